@@ -1,0 +1,103 @@
+// Reads and writes probabilities as a statistician does. Reading never rounds, and writing says so
+// whenever it leaves digits out.
+import big { Nat }
+import system
+import ./fraction { Fraction }
+
+pub type Probability = Fraction where it.numerator.compare(it.denominator) <= 0
+
+const ten = Nat.from_u64(10)
+
+// Without a limit, the few keys of 1e-9999999999 would ask for gigabytes of digits.
+const max_exponent = 9999
+
+// How many significant digits a short decimal has.
+const short_digits = 4
+
+// A decimal with more zeros than this after its point is written with an exponent.
+const max_leading_zeros = 5
+
+// Reads a number from 0 to 1, written as 0.05, .05, 5%, 5e-2 or 1/20.
+pub fn parse(text: Str) -> Probability? { Probability.of(try parse_number(text.trim())) }
+
+fn parse_number(text: Str) -> Fraction? {
+  if text.cut('/') is (above, some(below)) {
+    denominator = try parse_digits(below.trim())
+    if denominator.is_zero() { return none }
+    return Fraction(try parse_digits(above.trim()), denominator)
+  }
+
+  if text.strip_suffix("%") is some(percent) { return parse_decimal(percent.trim(), shift: 2) }
+
+  if text.lower_ascii().cut_text("e-") is (mantissa, some(digits)) {
+    exponent = try digits.to_u64()
+    if exponent > max_exponent { return none }
+    return parse_decimal(mantissa, shift: Int(exponent))
+  }
+
+  parse_decimal(text, shift: 0)
+}
+
+// Reads digits with an optional point, and moves the point `shift` places to the left.
+fn parse_decimal(text: Str, shift: Size) -> Fraction? {
+  (whole, after_point) = text.cut('.')
+  places = after_point else ""
+  Fraction(try parse_digits("{whole}{places}"), ten.pow(places.size + shift))
+}
+
+fn parse_digits(text: Str) -> Nat? { Nat.parse_decimal(text, system.no_limit) }
+
+// Returns text such as 1/20, or 1 for a whole number.
+pub fn as_fraction(value: Fraction) -> Text {
+  if is_whole(value) { "{value.numerator}" } else { "{value.numerator}/{value.denominator}" }
+}
+
+fn is_whole(value: Fraction) -> Bool { value.denominator.to_u64() == 1 }
+
+// Returns a decimal if one is exact, and otherwise a fraction. `parse` reads it back.
+pub fn as_exact(value: Probability) -> Text {
+  // A decimal that ends has no more places than its denominator has bits.
+  places = value.denominator.bit_length()
+  decimal = to_places(value, places)
+  if decimal.is_exact { decimal.text } else { as_fraction(value) }
+}
+
+// If it isn't exact, the text is below the value, so it's safe to use as a threshold.
+pub data ShortDecimal { text: Text, is_exact: Bool }
+
+// Returns the first few significant digits.
+pub fn as_short_decimal(value: Probability) -> ShortDecimal {
+  // The first significant digit is in this place or the next.
+  place = value.denominator.decimal().size - value.numerator.decimal().size
+  is_in_place = value.numerator.mul(ten.pow(place)).compare(value.denominator) >= 0
+  to_places(value, place + short_digits - (if is_in_place { 1 } else { 0 }))
+}
+
+// Returns text such as "1/20 (0.05)" or "1/60 (just over 0.01666)".
+pub fn in_prose(value: Probability) -> Text {
+  if is_whole(value) { return as_fraction(value) }
+  decimal = as_short_decimal(value)
+  "{as_fraction(value)} ({if decimal.is_exact { "" } else { "just over " }}{decimal.text})"
+}
+
+// Cuts the value off after this many decimal places.
+fn to_places(value: Probability, places: Size) -> ShortDecimal {
+  if is_whole(value) {
+    return ShortDecimal { text: as_fraction(value), is_exact: true }
+  }
+
+  scaled = value.numerator.mul(ten.pow(places))
+  division = scaled.div_rem(value.denominator) else panic("a denominator is never 0")
+  is_exact = division.remainder.is_zero()
+  var digits = division.quotient.decimal()
+  zeros = places - digits.size
+  while is_exact and digits.ends_with("0") { _ = digits.pop() }
+
+  text = if max_leading_zeros < zeros < max_exponent {
+    "{digits[..1]}{if digits.size > 1 { "." } else { "" }}{digits[1..]}e-{zeros + 1}"
+  } else {
+    "0.{"0".repeat(zeros)}{digits}"
+  }
+
+  ShortDecimal { text, is_exact }
+}
