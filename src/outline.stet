@@ -1,0 +1,152 @@
+// The tree of questions, kept as an outline: a list in reading order, with a depth for each. A
+// question's branch is the question and everything beneath it. An outline holds no p-values, so
+// nothing that's worked out from one can depend on them.
+
+pub type Name = Text where is_name(it), "must be one line of text that isn't blank"
+
+// Siblings divide their parent's allowance in proportion to their parts.
+pub type Parts = Int where it >= 1
+
+// Identifies a question wherever it's moved. An outline never uses one twice.
+pub type QuestionId = distinct Int
+
+pub data Question { id: QuestionId, name: Name, parts: Parts = 1 }
+
+pub type Outline {
+  pub readonly questions: List<Question> = [],
+  pub readonly depths: List<Size> = [],
+  next_id: Int = 0,
+}
+  claim @depths.size == @questions.size
+
+  // Every question is at the top level or has a parent.
+  claim is_nested(@depths)
+
+pub fn is_name(text: Str) -> Bool {
+  not text.chars.all(char => char.is_space())
+    and not text.chars.any(char => char.is_unsafe_to_print())
+}
+
+pub spec fn is_nested(depths: [Size]) -> Bool {
+  (depths.size == 0 or depths[0] == 0)
+    and every at in 1..depths.size { depths[at] <= depths[at - 1] + 1 }
+}
+
+// Whether the question at `inner` is nested under the one at `outer`, at any distance.
+pub spec fn Outline.is_beneath(self, inner: Int, outer: Int) -> Bool {
+  0 <= outer < inner < @depths.size
+    and every at in outer + 1..inner + 1 { @depths[at] > @depths[outer] }
+}
+
+// Whether `parent` is the parent of the question at `at`. The top level's parent is none.
+pub spec fn Outline.has_parent(self, at: Int, parent: Int?) -> Bool {
+  if parent is some(outer) {
+    @is_beneath(at, outer) and @depths[at] == @depths[outer] + 1
+  } else {
+    0 <= at < @depths.size and @depths[at] == 0
+  }
+}
+
+// What a question is called on the screen and in the procedure.
+pub fn label(at: Size) -> Text { "Q{at + 1}" }
+
+pub fn Outline.new() -> Outline { Outline {} }
+
+pub fn Outline.size(self) -> Size { @questions.size }
+
+// Returns the position of each question's parent.
+pub fn Outline.parents(self) -> List<Size?> {
+  claim result.size == @depths.size
+  claim every at, parent in result { @has_parent(at, parent) }
+
+  var parents = List<Size?>()
+  for at, depth in @depths {
+    invariant parents.size == at and every done, parent in parents { @has_parent(done, parent) }
+
+    if depth == 0 {
+      parents.push(none)
+      continue
+    }
+
+    var candidate = at - 1
+    while @depths[candidate] >= depth {
+      invariant 0 <= candidate < at and @depths[candidate] >= depth - 1
+      invariant every between in candidate + 1..at + 1 { @depths[between] >= depth }
+
+      candidate = parents[candidate] else panic("a nested question has a parent")
+    }
+
+    parents.push(candidate)
+  }
+
+  parents
+}
+
+// Returns the position just after the branch of the question at `at`.
+pub fn Outline.branch_end(self, at: Size) -> Size {
+  require at < @size()
+  claim at < result <= @depths.size
+  claim every inner in at + 1..result { @depths[inner] > @depths[at] }
+  claim result == @depths.size or @depths[result] <= @depths[at]
+
+  var end = at + 1
+  while end < @size() and @depths[end] > @depths[at] { end += 1 }
+  end
+}
+
+// Adds a question at the end. Returns false if there's no parent for one of that depth.
+pub fn Outline.append(edit self, depth: Size, take name: Name, parts: Parts = 1) -> Bool {
+  deepest = if @depths.last() is some(last) { last + 1 } else { 0 }
+  if depth > deepest { return false }
+  @insert(@size(), depth, name, parts)
+  true
+}
+
+// Adds a question as the next sibling of the one at `at`, and returns its position.
+pub fn Outline.add_sibling(edit self, at: Size, take name: Name) -> Size {
+  require at < @size()
+
+  end = @branch_end(at)
+  @insert(end, @depths[at], name)
+  end
+}
+
+// Adds a question as the last child of the one at `at`, and returns its position.
+pub fn Outline.add_child(edit self, at: Size, take name: Name) -> Size {
+  require at < @size()
+
+  end = @branch_end(at)
+  @insert(end, @depths[at] + 1, name)
+  end
+}
+
+fn Outline.insert(edit self, at: Size, depth: Size, take name: Name, parts: Parts = 1) {
+  proved require at <= @depths.size
+  proved require depth == 0 or (at > 0 and depth <= @depths[at - 1] + 1)
+  proved require at == @depths.size or @depths[at] <= depth
+
+  @questions.insert(at, Question { id: QuestionId(@next_id), name, parts })
+  @depths.insert(at, depth)
+  @next_id += 1
+}
+
+// Removes the question at `at` and everything beneath it.
+pub fn Outline.remove_branch(edit self, at: Size) {
+  require at < @size()
+
+  end = @branch_end(at)
+  @questions.remove_range(at, end)
+  @depths.remove_range(at, end)
+}
+
+pub fn Outline.rename(edit self, at: Size, take name: Name) {
+  require at < @size()
+
+  @questions[at].name = name
+}
+
+pub fn Outline.set_parts(edit self, at: Size, parts: Parts) {
+  require at < @size()
+
+  @questions[at].parts = parts
+}
