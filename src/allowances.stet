@@ -1,0 +1,82 @@
+// Shares out the starting allowance, before any results are seen.
+import big { Nat }
+import ./fraction { Fraction }
+import ./outline { Outline }
+
+// What one question gets. `family_parts` is the total of its own parts and its siblings', and
+// `allowance` is what it holds once every question above it has passed.
+pub data Share { parent: Size?, family_parts: Nat, allowance: Fraction }
+
+// The total parts of the questions that have this parent.
+pub spec fn parts_under(outline: Outline, parent: Int?) -> Int {
+  range_list(0, outline.questions.size).sum(at => {
+    if outline.has_parent(at, parent) { outline.questions[at].parts } else { 0 }
+  })
+}
+
+// Whether the question at `at` gets its parts' worth of its parent's allowance, or at the top level
+// of the starting allowance.
+pub spec fn has_its_share(outline: Outline, start: Fraction, shares: [Share], at: Int) -> Bool {
+  if not 0 <= at < shares.size or not outline.has_parent(at, shares[at].parent) { return false }
+  share = shares[at]
+  source = if share.parent is some(parent) { shares[parent].allowance } else { start }
+  whole = share.family_parts.value()
+  whole == parts_under(outline, share.parent)
+    and whole > 0
+    and share.allowance.equals(source.top() * outline.questions[at].parts, source.bottom() * whole)
+}
+
+pub spec fn is_shared_out(outline: Outline, start: Fraction, shares: [Share]) -> Bool {
+  shares.size == outline.questions.size
+    and every at in 0..shares.size { has_its_share(outline, start, shares, at) }
+}
+
+// Returns each question's share, in the outline's order.
+pub fn share_out(outline: Outline, start: Fraction) -> List<Share> {
+  claim is_shared_out(outline, start, result)
+
+  parents = outline.parents()
+  totals = family_totals(outline, parents)
+  var shares = List<Share>()
+  for at, parent in parents {
+    invariant shares.size == at
+    invariant every done in 0..at { has_its_share(outline, start, shares, done) }
+
+    source = if parent is some(above) { shares[above].allowance } else { start }
+    family_parts = totals[family(parent)]
+    allowance = source.portion(Nat.from_u64(u64(outline.questions[at].parts)), family_parts)
+    shares.push(Share { parent, family_parts, allowance })
+  }
+
+  shares
+}
+
+// Numbers the families from 0, which is the top level.
+fn family(parent: Size?) -> Int {
+  if parent is some(at) { at + 1 } else { 0 }
+}
+
+// Returns the total parts of each family.
+fn family_totals(outline: Outline, parents: [Size?]) -> List<Nat> {
+  proved require parents.size == outline.questions.size
+  proved require every at, parent in parents { outline.has_parent(at, parent) }
+  claim result.size == parents.size + 1
+  claim every parent in parents {
+    result[family(parent)].value() == parts_under(outline, parent)
+  }
+
+  var totals = List.filled(parents.size + 1, Nat.zero())
+  for at, parent in parents {
+    invariant totals.size == parents.size + 1
+    invariant every each_parent in parents {
+      totals[family(each_parent)].value() == range_list(0, at).sum(done => {
+        if outline.has_parent(done, each_parent) { outline.questions[done].parts } else { 0 }
+      })
+    }
+
+    edit total = totals[family(parent)]
+    total = total.add(Nat.from_u64(u64(outline.questions[at].parts)))
+  }
+
+  totals
+}
