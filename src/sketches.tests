@@ -1,6 +1,8 @@
-// Builds outlines for tests. In a sketch such as "A*4 -B --C D", each dash nests a question one
-// level deeper, and *4 gives it four parts.
+// Builds outlines and plans for tests. In a sketch such as "A*4 -B --C D", each dash nests a
+// question one level deeper, and *4 gives it four parts.
+import ./notation
 import ./outline { Outline }
+import ./plan { Plan, Scenario }
 
 pub fn from_sketch(sketch: Str) -> Outline {
   var outline = Outline()
@@ -38,4 +40,20 @@ pub fn from_lines(lines: [Line]) -> Outline {
   }
 
   outline
+}
+
+// Each of `sets` lists p-values in the outline's order, with ? for a missing one.
+pub fn plan_of(take outline: Outline, sets: [Str]) -> Plan {
+  var scenarios = List<Scenario>()
+  for set, p_values in sets {
+    var scenario = Scenario { name: "Set {set + 1}" }
+    for at, word in p_values.words().list() {
+      if word == "?" { continue }
+      scenario.p_values[outline.questions[at].id] = notation.parse(word) else panic("bad {word}")
+    }
+
+    scenarios.push(scenario)
+  }
+
+  Plan { ..Plan(), outline, scenarios }
 }

@@ -1,0 +1,28 @@
+// Everything that the statistician enters.
+import ./fraction { Fraction }
+import ./notation { Probability }
+import ./outline { Name, Outline, QuestionId }
+
+// With 0 nothing could be shown, and with 1 nothing would be controlled.
+pub type StartingAllowance = Probability where is_between_0_and_1(it), "must be between 0 and 1"
+
+// An imagined set of p-values. They go by id, so each follows its question through the tree. Those
+// of a removed question are harmless, since its id isn't used again.
+pub data Scenario { name: Name, p_values: Map<QuestionId, Probability> = Map() }
+
+pub type Scenarios = List<Scenario> where it.size > 0, "must have at least one set"
+
+pub data Plan { start: StartingAllowance, outline: Outline, scenarios: Scenarios }
+
+pub fn is_between_0_and_1(value: Fraction) -> Bool {
+  not value.is_zero() and value.numerator.compare(value.denominator) < 0
+}
+
+pub fn Plan.new() -> Plan {
+  Plan { start: Fraction.of(1, 20), outline: Outline(), scenarios: [Scenario { name: "Set 1" }] }
+}
+
+// Returns the p-value of each question, in the outline's order.
+pub fn Scenario.in_order(self, outline: Outline) -> List<Probability?> {
+  outline.questions.map(question => @p_values.get(question.id))
+}
