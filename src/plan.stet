@@ -14,8 +14,12 @@ pub type Scenarios = List<Scenario> where it.size > 0, "must have at least one s
 
 pub data Plan { start: StartingAllowance, outline: Outline, scenarios: Scenarios }
 
-pub fn is_between_0_and_1(value: Fraction) -> Bool {
+fn is_between_0_and_1(value: Fraction) -> Bool {
   not value.is_zero() and value.numerator.compare(value.denominator) < 0
+}
+
+pub fn parse_start(text: Str) -> StartingAllowance? {
+  StartingAllowance.of(try notation.parse(text))
 }
 
 pub fn Plan.new() -> Plan {
