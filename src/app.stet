@@ -1,14 +1,22 @@
 // What the user is doing, and what each command does to the plan. Nothing here draws.
 import unicode
 import ./analysis { Analysis }
-import ./outline { Name, Outline }
-import ./plan { Plan }
+import ./outline { Move, Name, Outline, Parts }
+import ./plan { Plan, StartingAllowance }
 
 pub table Command | key: Char | help: Str {
   add_sibling     | 'a'       | "add a question after this one"
   add_child       | 'c'       | "add a child beneath it"
   rename          | 'r'       | "rename it"
   delete          | 'd'       | "delete it and all beneath it"
+  move_up         | 'K'       | "move it above its sibling"
+  move_down       | 'J'       | "move it below its sibling"
+  nest            | '>'       | "nest it under the sibling above"
+  unnest          | '<'       | "move it out, beside its parent"
+  more_parts      | '+'       | "give it one more part"
+  fewer_parts     | '-'       | "give it one part fewer"
+  set_parts       | 's'       | "type its share, in parts"
+  set_start       | 'A'       | "set the starting allowance"
 }
 
 // What a line of text is being typed for.
@@ -16,6 +24,8 @@ pub table Field | title: Str {
   sibling_name  | "New question"
   child_name    | "New child question"
   question_name | "Name"
+  parts         | "Parts, as a whole number"
+  start         | "Starting allowance"
 }
 
 pub data Prompt { field: Field, text: Text = "" }
@@ -75,6 +85,14 @@ fn App.try_command(edit self, command: Command) fails Refusal {
     :add_child => @ask_about_question(:child_name)
     :rename => @ask_about_question(:question_name, @outline().questions[@selected()].name)
     :delete => @delete_branch()
+    :move_up => @move(:up)
+    :move_down => @move(:down)
+    :nest => @move(:nest)
+    :unnest => @move(:unnest)
+    :more_parts => @add_parts(1)
+    :fewer_parts => @add_parts(-1)
+    :set_parts => @ask_about_question(:parts)
+    :set_start => @prompt = Prompt { field: :start }
   }
 }
 
@@ -85,6 +103,8 @@ fn App.try_answer(edit self, field: Field, text: Str) fails Refusal {
     :sibling_name => row = draft.outline.add_sibling(row, parse_name(text))
     :child_name => row = draft.outline.add_child(row, parse_name(text))
     :question_name => draft.outline.rename(row, parse_name(text))
+    :parts => draft.outline.set_parts(row, parse_parts(text))
+    :start => draft.start = parse_start(text)
   }
 
   @adopt(draft)
@@ -121,9 +141,50 @@ fn App.delete_branch(edit self) fails Refusal {
   @notice = Notice { text }
 }
 
+fn App.move(edit self, move: Move) fails Refusal {
+  var draft = @analysis.plan
+  row = draft.outline.move(@selected(), move) else fail Refusal { reason: why_stuck(move) }
+  @adopt(draft)
+  @row = row
+}
+
+table why_stuck(move: Move) -> Str {
+  :up     => "It's already the first of its siblings."
+  :down   => "It's already the last of its siblings."
+  :nest   => "There's no sibling above it to nest it under."
+  :unnest => "It's already at the top level."
+}
+
+fn App.add_parts(edit self, extra: Int) fails Refusal {
+  at = @selected()
+  var draft = @analysis.plan
+  sum = draft.outline.questions[at].parts.checked_add(extra)
+    else fail Refusal { reason: "That's the most parts that a question can have." }
+
+  parts = Parts.of(sum) else fail Refusal {
+    reason: "A question has at least one part. To shrink its share, give its siblings more.",
+  }
+
+  draft.outline.set_parts(at, parts)
+  @adopt(draft)
+}
+
 // Every edit ends here.
 fn App.adopt(edit self, take draft: Plan) { @analysis = Frozen.of(Analysis(draft)) }
 
 fn parse_name(text: Str) -> Name fails Refusal {
   Name.of(text) else fail Refusal { reason: "A name is one line of text that isn't blank." }
+}
+
+fn parse_parts(text: Str) -> Parts fails Refusal {
+  if text.to_int() is some(number) and number >= 1 { return number }
+  fail Refusal {
+    reason: "Parts are a whole number from 1 up. For 80% and 20%, give two siblings 4 and 1, or 80 and 20.",
+  }
+}
+
+fn parse_start(text: Str) -> StartingAllowance fails Refusal {
+  plan.parse_start(text) else fail Refusal {
+    reason: "The starting allowance is above 0 and below 1, such as 0.05, 2.5% or 1/40.",
+  }
 }

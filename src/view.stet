@@ -70,7 +70,7 @@ fn command_keys(edit app: App) {
   if ui.is_pressed(:char('k')) { app.select_row(app.row - 1) }
   if ui.is_pressed(:char('j')) { app.select_row(app.row + 1) }
   if ui.is_pressed(:char('q')) { ui.quit() }
-  hints("a add  c child  d delete")
+  hints("a add  c child  J/K move  </> nest  +/- share  A allowance  d delete")
   hints("q quit")
 }
 
