@@ -1,8 +1,9 @@
 // What the user is doing, and what each command does to the plan. Nothing here draws.
 import unicode
 import ./analysis { Analysis }
+import ./notation { Probability }
 import ./outline { Move, Name, Outline, Parts }
-import ./plan { Plan, StartingAllowance }
+import ./plan { Plan, Scenario, StartingAllowance }
 
 pub table Command | key: Char | help: Str {
   add_sibling     | 'a'       | "add a question after this one"
@@ -17,15 +18,25 @@ pub table Command | key: Char | help: Str {
   fewer_parts     | '-'       | "give it one part fewer"
   set_parts       | 's'       | "type its share, in parts"
   set_start       | 'A'       | "set the starting allowance"
+  edit_p_value    | 'e'       | "edit its p-value"
+  clear_p_value   | 'x'       | "clear its p-value"
+  new_set         | 'n'       | "add a blank set of p-values"
+  copy_set        | 'N'       | "add a copy of this set"
+  rename_set      | 'R'       | "rename this set"
+  delete_set      | 'D'       | "delete this set"
 }
 
 // What a line of text is being typed for.
-pub table Field | title: Str {
-  sibling_name  | "New question"
-  child_name    | "New child question"
-  question_name | "Name"
-  parts         | "Parts, as a whole number"
-  start         | "Starting allowance"
+pub table Field   | title: Str {
+  sibling_name    | "New question"
+  child_name      | "New child question"
+  question_name   | "Name"
+  parts           | "Parts, as a whole number"
+  start           | "Starting allowance"
+  p_value         | "p-value"
+  new_set_name    | "New set of p-values"
+  copied_set_name | "Name of the copy"
+  set_name        | "Name of this set"
 }
 
 pub data Prompt { field: Field, text: Text = "" }
@@ -35,10 +46,11 @@ pub data Notice { text: Text, is_refusal: Bool = false }
 
 data Refusal { reason: Text }
 
-// `row` is the selected question, or 0 if there are none.
+// `row` is the selected question, or 0 if there are none. `set` is the selected set of p-values.
 pub type App {
   pub readonly analysis: Frozen<Analysis>,
   pub readonly row: Size = 0,
+  pub readonly set: Size = 0,
   pub readonly notice: Notice? = none,
   pub prompt: Prompt? = none,
 }
@@ -47,12 +59,28 @@ pub fn App.new(take plan: Plan) -> App { App { analysis: Frozen.of(Analysis(plan
 
 pub fn App.outline(self) -> read Outline { @analysis.plan.outline }
 
+pub fn App.scenario(self) -> read Scenario { @analysis.plan.scenarios[@set] }
+
 // Does nothing if there's no such question.
 pub fn App.select_row(edit self, row: Int) {
   if 0 <= row < @outline().size() and row != @row {
     @row = row
     @notice = none
   }
+}
+
+// Does nothing if there's no such set.
+pub fn App.select_set(edit self, set: Int) {
+  if 0 <= set < @analysis.outcomes.size {
+    @set = set
+    @notice = none
+  }
+}
+
+// Starts a new p-value with the key that was pressed, as a spreadsheet does.
+pub fn App.type_p_value(edit self, first: Char) {
+  @run(:edit_p_value)
+  if edit @prompt is some(prompt) { prompt.text = "{first}" }
 }
 
 pub fn App.run(edit self, command: Command) {
@@ -93,11 +121,20 @@ fn App.try_command(edit self, command: Command) fails Refusal {
     :fewer_parts => @add_parts(-1)
     :set_parts => @ask_about_question(:parts)
     :set_start => @prompt = Prompt { field: :start }
+    :edit_p_value => {
+      p_value = @analysis.outcomes[@set].p_values[@selected()]
+      @prompt = Prompt { field: :p_value, text: p_value.map(p => notation.as_exact(p)) else "" }
+    }
+    :clear_p_value => @clear_p_value()
+    :new_set => @prompt = Prompt { field: :new_set_name }
+    :copy_set => @prompt = Prompt { field: :copied_set_name }
+    :rename_set => @prompt = Prompt { field: :set_name, text: @scenario().name }
+    :delete_set => @delete_set()
   }
 }
 
 fn App.try_answer(edit self, field: Field, text: Str) fails Refusal {
-  var draft = @analysis.plan, row = @row
+  var draft = @analysis.plan, row = @row, set = @set
   match field {
     :sibling_name if draft.outline.size() == 0 => _ = draft.outline.append(0, parse_name(text))
     :sibling_name => row = draft.outline.add_sibling(row, parse_name(text))
@@ -105,10 +142,26 @@ fn App.try_answer(edit self, field: Field, text: Str) fails Refusal {
     :question_name => draft.outline.rename(row, parse_name(text))
     :parts => draft.outline.set_parts(row, parse_parts(text))
     :start => draft.start = parse_start(text)
+    :p_value => {
+      draft.set_p_value(set, row, if text.is_empty() { none } else { parse_p_value(text) })
+
+      // A set is usually typed from top to bottom.
+      if row + 1 < draft.outline.size() { row += 1 }
+    }
+    :new_set_name => {
+      set += 1
+      row = 0
+      draft.scenarios.insert(set, Scenario { name: parse_name(text) })
+    }
+    :copied_set_name => {
+      set += 1
+      draft.scenarios.insert(set, Scenario { ..@scenario(), name: parse_name(text) })
+    }
+    :set_name => draft.scenarios[set].name = parse_name(text)
   }
 
   @adopt(draft)
-  @row = row
+  (@row, @set) = (row, set)
 }
 
 fn App.selected(self) -> Size fails Refusal {
@@ -169,6 +222,24 @@ fn App.add_parts(edit self, extra: Int) fails Refusal {
   @adopt(draft)
 }
 
+fn App.clear_p_value(edit self) fails Refusal {
+  var draft = @analysis.plan
+  draft.set_p_value(@set, @selected(), none)
+  @adopt(draft)
+}
+
+fn App.delete_set(edit self) fails Refusal {
+  var draft = @analysis.plan
+  if draft.scenarios.size == 1 {
+    fail Refusal { reason: "This is the only set, so it has to stay." }
+  }
+
+  deleted = draft.scenarios.remove(@set)
+  @adopt(draft)
+  if @set == @analysis.outcomes.size { @set -= 1 }
+  @notice = Notice { text: "Deleted the set \"{deleted.name}\"." }
+}
+
 // Every edit ends here.
 fn App.adopt(edit self, take draft: Plan) { @analysis = Frozen.of(Analysis(draft)) }
 
@@ -187,4 +258,9 @@ fn parse_start(text: Str) -> StartingAllowance fails Refusal {
   plan.parse_start(text) else fail Refusal {
     reason: "The starting allowance is above 0 and below 1, such as 0.05, 2.5% or 1/40.",
   }
+}
+
+fn parse_p_value(text: Str) -> Probability fails Refusal {
+  notation.parse(text)
+    else fail Refusal { reason: "A p-value is a number from 0 to 1, such as 0.03, 5e-8 or 1/60." }
 }

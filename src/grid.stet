@@ -1,24 +1,36 @@
-// The table of questions: the tree, and each question's share and allowance.
+// The table of questions: the tree, each question's share and allowance, and a column of verdicts
+// for each set of p-values.
 import extra/term_ui as ui
 import extra/tui { Run, Style }
 import ./app { App }
 import ./notation { Probability }
 import ./outline { Outline, label }
+import ./verdicts { Verdict }
 
 // Each width includes the gap after its column.
 const share_width = 10
 const allowance_width = 17
+const set_width = 12
 const min_name_width = 12
 
 const heading = Style { bold: true }
 const muted = Style { dim: true }
 
-data Layout { label_width: Size, name_width: Size }
+// The sets from `first_set` up to `end_set` are on the screen.
+data Layout { label_width: Size, name_width: Size, first_set: Size, end_set: Size }
+
+// Each has a mark of its own, so that it can be read without color.
+table verdict_look(verdict: Verdict) -> (Str, Style) {
+  :passed     => ("✓", Style { color: :green })
+  :failed     => ("✗", Style { color: :red })
+  :no_p_value => ("?", Style { color: :yellow })
+  :blocked    => ("·", Style { dim: true })
+}
 
 pub fn show(edit app: App) {
   ui.with_size((columns, _) => {
     layout = lay_out(app, columns)
-    ui.styled_text(headings(layout), wraps: false)
+    ui.styled_text(headings(app, layout), wraps: false)
     selected = ui.list(
       "questions",
       app.outline().size(),
@@ -26,6 +38,8 @@ pub fn show(edit app: App) {
       takes_focus: app.prompt is none,
       at => { ui.styled_text(question_row(app, layout, at), wraps: false) },
     )
+
+    ui.styled_text(totals(app, layout), wraps: false)
 
     // A prompt is about the selected question, so the selection stays put while one is open.
     if app.prompt is none { app.select_row(selected) }
@@ -40,17 +54,47 @@ fn lay_out(app: App, columns: Size) -> Layout {
     wanted = max(wanted, 2 * tree.depths[at] + tui.display_width(question.name) + 2)
   }
 
+  // Long names give way until two sets can be compared.
   room = columns - label_width - share_width - allowance_width
-  Layout { label_width, name_width: max(min(wanted, room), min_name_width) }
+  set_count = app.analysis.outcomes.size
+  name_width = max(min(wanted, room - set_width * min(set_count, 2)), min_name_width)
+  sets_shown = max((room - name_width) / set_width, 1)
+  first_set = max(app.set + 1 - sets_shown, 0)
+  Layout { label_width, name_width, first_set, end_set: min(first_set + sets_shown, set_count) }
 }
 
-fn headings(layout: Layout) -> List<Run> {
-  [
+fn headings(app: App, layout: Layout) -> List<Run> {
+  var runs: List<Run> = [
     cell("", layout.label_width),
     cell("Question", layout.name_width, heading),
     cell("Parts", share_width, heading),
     cell("Allowance", allowance_width, heading),
   ]
+
+  for set in layout.first_set..layout.end_set {
+    style = Style { bold: true, color: if set == app.set { :yellow } else { :usual } }
+    runs.push(cell(app.analysis.plan.scenarios[set].name, set_width, style))
+  }
+
+  runs
+}
+
+fn totals(app: App, layout: Layout) -> List<Run> {
+  set_count = app.analysis.outcomes.size
+  are_all_shown = layout.end_set - layout.first_set == set_count
+  place = if are_all_shown { "" } else { "‹ set {app.set + 1} of {set_count} ›" }
+  var runs: List<Run> = [
+    cell("", layout.label_width),
+    cell("Conclusions", layout.name_width + share_width, heading),
+    cell(place, allowance_width, muted),
+  ]
+
+  for set in layout.first_set..layout.end_set {
+    passes = app.analysis.outcomes[set].pass_count()
+    runs.push(cell("{passes} of {app.outline().size()}", set_width, heading))
+  }
+
+  runs
 }
 
 fn question_row(app: App, layout: Layout, at: Size) -> List<Run> {
@@ -58,7 +102,7 @@ fn question_row(app: App, layout: Layout, at: Size) -> List<Run> {
   share = app.analysis.shares[at]
   is_selected = at == app.row
   lines = tree_lines(app.outline(), at, max_levels: layout.name_width / 4)
-  [
+  var runs: List<Run> = [
     cell("{if is_selected { "›" } else { " " }} {label(at)}", layout.label_width, Style {
       dim: not is_selected,
     }),
@@ -67,6 +111,17 @@ fn question_row(app: App, layout: Layout, at: Size) -> List<Run> {
     cell("{question.parts} of {share.family_parts}", share_width),
     cell(allowance_text(share.allowance), allowance_width, Style { color: :cyan }),
   ]
+
+  for set in layout.first_set..layout.end_set {
+    outcome = app.analysis.outcomes[set]
+    (mark, style) = verdict_look(outcome.verdicts[at])
+    p_value = outcome.p_values[at].map(p => p_value_text(p)) else ""
+    is_cursor = is_selected and set == app.set
+    runs.push(cell("{mark} {p_value}", set_width - 1, Style { ..style, reverse: is_cursor }))
+    runs.push(Run { text: " " })
+  }
+
+  runs
 }
 
 // Returns the lines that join a question to its parent, two columns for each level. The outermost
@@ -91,10 +146,19 @@ fn tree_lines(tree: Outline, at: Size, max_levels: Size) -> Text {
 
 // A fraction that doesn't fit is left out, since part of one would read as another number.
 fn allowance_text(allowance: Probability) -> Text {
-  short = notation.as_short_decimal(allowance)
-  decimal = if short.is_exact { short.text } else { "{short.text}…" }
+  decimal = short_decimal(allowance)
   both = "{notation.as_fraction(allowance).pad_end(5)} {decimal}"
   if both.char_count() < allowance_width { both } else { decimal }
+}
+
+fn p_value_text(p_value: Probability) -> Text {
+  exact = notation.as_exact(p_value)
+  if exact.size <= set_width - 4 { exact } else { short_decimal(p_value) }
+}
+
+fn short_decimal(value: Probability) -> Text {
+  short = notation.as_short_decimal(value)
+  if short.is_exact { short.text } else { "{short.text}…" }
 }
 
 // Fits text to a column, and leaves at least one space after it.

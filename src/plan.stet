@@ -26,6 +26,12 @@ pub fn Plan.new() -> Plan {
   Plan { start: Fraction.of(1, 20), outline: Outline(), scenarios: [Scenario { name: "Set 1" }] }
 }
 
+pub fn Plan.set_p_value(edit self, set: Size, at: Size, take p_value: Probability?) {
+  id = @outline.questions[at].id
+  edit p_values = @scenarios[set].p_values
+  if take p_value is some(value) { p_values[id] = value } else { _ = p_values.swap_remove(id) }
+}
+
 // Returns the p-value of each question, in the outline's order.
 pub fn Scenario.in_order(self, outline: Outline) -> List<Probability?> {
   outline.questions.map(question => @p_values.get(question.id))

@@ -69,9 +69,16 @@ fn command_keys(edit app: App) {
 
   if ui.is_pressed(:char('k')) { app.select_row(app.row - 1) }
   if ui.is_pressed(:char('j')) { app.select_row(app.row + 1) }
+  if ui.is_pressed(:char('h')) or ui.is_pressed(:left) { app.select_set(app.set - 1) }
+  if ui.is_pressed(:char('l')) or ui.is_pressed(:right) { app.select_set(app.set + 1) }
+  if ui.is_pressed(:enter) { app.run(:edit_p_value) }
+  for first in "0123456789.".chars {
+    if ui.is_pressed(:char(first)) { app.type_p_value(first) }
+  }
+
   if ui.is_pressed(:char('q')) { ui.quit() }
   hints("a add  c child  J/K move  </> nest  +/- share  A allowance  d delete")
-  hints("q quit")
+  hints("0-9 p-value  n new set  ←/→ set  q quit")
 }
 
 // Shows a line of hints, which are two spaces apart, and each begin with their keys.

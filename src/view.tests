@@ -2,6 +2,8 @@
 import ./sketches { from_sketch, plan_of, to_sketch }
 
 const down = "\x1b[B"
+const left = "\x1b[D"
+const right = "\x1b[C"
 const escape = "\x1b"
 const erase_line = "\x15"
 
@@ -119,4 +121,46 @@ test "the starting allowance is changed, within its range" {
   expect screen.shows("Starting allowance 1/40 (0.025)") and screen.shows("A 1 of 2 1/80 0.0125")
   screen.press("A{each("0", "1", "5", "")}\r")
   expect screen.shows("above 0 and below 1") and screen.shows("1/40 (0.025)")
+}
+
+test "p-values are typed down a column, and judged at once" {
+  var screen = open("A -B C -D E")
+  screen.press(".01\r0.02\r1/3\r5e-8\r")
+  expect screen.shows("A 1 of 3 1/60 0.01666… ✓ 0.01")
+  expect screen.shows("B 1 of 1 1/60 0.01666… ✗ 0.02")
+  expect screen.shows("C 1 of 3 1/60 0.01666… ✗ 1/3")
+  expect screen.shows("D 1 of 1 1/60 0.01666… · 5e-8")
+  expect screen.shows("› Q5 E 1 of 3 1/60 0.01666… ?")
+  expect screen.shows("Conclusions 1 of 5")
+}
+
+test "a p-value is edited or cleared" {
+  var screen = open("A", ["0.01"])
+  screen.press("\r5\r")
+  expect screen.shows("✓ 0.015")
+  screen.press(each("x", "e{erase_line}\r"))
+  expect screen.shows("0.05 ?")
+}
+
+test "a p-value that's refused stays to be corrected" {
+  var screen = open("A", ["0.01"])
+  screen.press("1.5\r")
+  expect screen.shows("from 0 to 1") and screen.shows("p-value: 1.5") and screen.shows("✓ 0.01")
+}
+
+test "sets are added, copied, renamed and deleted" {
+  var screen = open("A", ["0.01"])
+  screen.press("NCopy\rnBlank\r{left}{left}R{erase_line}First\r")
+  expect screen.shows("First Copy Blank") and screen.shows("✓ 0.01 ✓ 0.01 ?")
+  screen.press("{right}0.2\r")
+  expect screen.shows("✓ 0.01 ✗ 0.2 ?")
+  screen.press("DDD")
+  expect screen.shows("the only set") and screen.app.scenario().name == "First"
+}
+
+test "sets that don't fit scroll into view" {
+  var screen = open("A", ["0.1", "0.2", "0.3", "0.4", "0.5"])
+  expect screen.shows("set 1 of 5") and not screen.shows("0.5")
+  screen.press("llllll")
+  expect screen.shows("set 5 of 5") and screen.shows("✗ 0.5")
 }
