@@ -1,6 +1,7 @@
 // What the user is doing, and what each command does to the plan. Nothing here draws.
 import unicode
-import ./analysis { Analysis }
+import ./analysis { Analysis, Change }
+import ./commentary
 import ./notation { Probability }
 import ./outline { Move, Name, Outline, Parts }
 import ./plan { Plan, Scenario, StartingAllowance }
@@ -47,10 +48,12 @@ pub data Notice { text: Text, is_refusal: Bool = false }
 data Refusal { reason: Text }
 
 // `row` is the selected question, or 0 if there are none. `set` is the selected set of p-values.
+// `changes` are the conclusions that the last edit won or lost.
 pub type App {
   pub readonly analysis: Frozen<Analysis>,
   pub readonly row: Size = 0,
   pub readonly set: Size = 0,
+  pub readonly changes: List<Change> = [],
   pub readonly notice: Notice? = none,
   pub prompt: Prompt? = none,
 }
@@ -189,9 +192,8 @@ fn App.delete_branch(edit self) fails Refusal {
 
   text = "Deleted \"{draft.outline.questions[at].name}\"{others}."
   draft.outline.remove_branch(at)
-  @adopt(draft)
+  @adopt(draft, text)
   if at == @outline().size() and at > 0 { @row = at - 1 }
-  @notice = Notice { text }
 }
 
 fn App.move(edit self, move: Move) fails Refusal {
@@ -235,13 +237,19 @@ fn App.delete_set(edit self) fails Refusal {
   }
 
   deleted = draft.scenarios.remove(@set)
-  @adopt(draft)
+  @adopt(draft, "Deleted the set \"{deleted.name}\".")
   if @set == @analysis.outcomes.size { @set -= 1 }
-  @notice = Notice { text: "Deleted the set \"{deleted.name}\"." }
 }
 
-// Every edit ends here.
-fn App.adopt(edit self, take draft: Plan) { @analysis = Frozen.of(Analysis(draft)) }
+// Every edit ends here. `remark` says what it did, if the screen doesn't make that plain.
+fn App.adopt(edit self, take draft: Plan, take remark: Text? = none) {
+  analysis = Analysis(draft)
+  @changes = analysis.changes_since(@analysis.value)
+  var sentences = commentary.describe_changes(analysis, @changes)
+  if take remark is some(first) { sentences.insert(0, first) }
+  @notice = if sentences.is_empty() { none } else { Notice { text: sentences.join(" ") } }
+  @analysis = Frozen.of(analysis)
+}
 
 fn parse_name(text: Str) -> Name fails Refusal {
   Name.of(text) else fail Refusal { reason: "A name is one line of text that isn't blank." }

@@ -73,7 +73,7 @@ fn headings(app: App, layout: Layout) -> List<Run> {
 
   for set in layout.first_set..layout.end_set {
     style = Style { bold: true, color: if set == app.set { :yellow } else { :usual } }
-    runs.push(cell(app.analysis.plan.scenarios[set].name, set_width, style))
+    runs.push(cell(" {app.analysis.plan.scenarios[set].name}", set_width, style))
   }
 
   runs
@@ -91,7 +91,7 @@ fn totals(app: App, layout: Layout) -> List<Run> {
 
   for set in layout.first_set..layout.end_set {
     passes = app.analysis.outcomes[set].pass_count()
-    runs.push(cell("{passes} of {app.outline().size()}", set_width, heading))
+    runs.push(cell(" {passes} of {app.outline().size()}", set_width, heading))
   }
 
   runs
@@ -116,12 +116,17 @@ fn question_row(app: App, layout: Layout, at: Size) -> List<Run> {
     outcome = app.analysis.outcomes[set]
     (mark, style) = verdict_look(outcome.verdicts[at])
     p_value = outcome.p_values[at].map(p => p_value_text(p)) else ""
+    runs.push(Run { text: change_mark(app, set, at), style: Style { color: :yellow, bold: true } })
     is_cursor = is_selected and set == app.set
     runs.push(cell("{mark} {p_value}", set_width - 1, Style { ..style, reverse: is_cursor }))
-    runs.push(Run { text: " " })
   }
 
   runs
+}
+
+fn change_mark(app: App, set: Size, at: Size) -> Str {
+  change = app.changes.first_where(change => change.set == set and change.at == at) else return " "
+  if change.is_gained { "▲" } else { "▼" }
 }
 
 // Returns the lines that join a question to its parent, two columns for each level. The outermost

@@ -2,6 +2,7 @@
 import extra/term_ui as ui
 import extra/tui { Style }
 import ./app { App, Command }
+import ./commentary
 import ./grid
 import ./notation
 
@@ -33,7 +34,7 @@ pub fn show(edit app: App) {
   }
 
   ui.separator()
-  notice(app)
+  ui.column(height: :fixed(2), () => message(app))
   ui.column(height: :fixed(2), () => if app.prompt is none {
     command_keys(edit app)
   } else {
@@ -41,10 +42,12 @@ pub fn show(edit app: App) {
   })
 }
 
-fn notice(app: App) {
-  ui.column(height: :fixed(2), () => if app.notice is some(latest) {
+fn message(app: App) {
+  if app.notice is some(latest) {
     ui.text(latest.text, style: Style { color: if latest.is_refusal { :red } else { :yellow } })
-  })
+  } else if app.outline().size() > 0 {
+    ui.text(commentary.explain(app.analysis.value, app.set, app.row))
+  }
 }
 
 fn prompt_line(edit app: App) {

@@ -139,7 +139,7 @@ test "a p-value is edited or cleared" {
   screen.press("\r5\r")
   expect screen.shows("✓ 0.015")
   screen.press(each("x", "e{erase_line}\r"))
-  expect screen.shows("0.05 ?")
+  expect screen.shows("0.05 ▼?")
 }
 
 test "a p-value that's refused stays to be corrected" {
@@ -153,7 +153,7 @@ test "sets are added, copied, renamed and deleted" {
   screen.press("NCopy\rnBlank\r{left}{left}R{erase_line}First\r")
   expect screen.shows("First Copy Blank") and screen.shows("✓ 0.01 ✓ 0.01 ?")
   screen.press("{right}0.2\r")
-  expect screen.shows("✓ 0.01 ✗ 0.2 ?")
+  expect screen.shows("✓ 0.01 ▼✗ 0.2 ?")
   screen.press("DDD")
   expect screen.shows("the only set") and screen.app.scenario().name == "First"
 }
@@ -163,4 +163,32 @@ test "sets that don't fit scroll into view" {
   expect screen.shows("set 1 of 5") and not screen.shows("0.5")
   screen.press("llllll")
   expect screen.shows("set 5 of 5") and screen.shows("✗ 0.5")
+}
+
+test "the selected verdict is explained" {
+  var screen = open("A*4 -B -C --D ---E F -G", ["0.04 0.001 0.03 0 0 ? 0"])
+  expect screen.shows(
+    "Q1 passes: 0.04 is within 1/25 (0.04), which is 4/5 of the starting allowance."
+  )
+  screen.press("jj")
+  expect screen.shows("Q3 fails: 0.03 is above 1/50 (0.02), which is 1/2 of Q1's allowance.")
+  screen.press("jj")
+  expect screen.shows("Q5 isn't tested, since Q3 failed. It would hold 1/50 (0.02).")
+  screen.press("j")
+  expect screen.shows("Q6 needs a p-value. It holds 1/100 (0.01)")
+  screen.press("j")
+  expect screen.shows("Q7 isn't tested, since Q6 has no p-value.")
+}
+
+test "a move marks and names the conclusions that it wins and loses" {
+  var screen = open("A B -C", ["0.04 0.5 0.5", "0.5 0.01 0.02", "0.01 0.01 0.01"], size: (100, 24))
+  screen.press("j>")
+  expect screen.shows("Set 1 gains Q1. Set 2 loses Q2, Q3.")
+  expect screen.shows("▲✓ 0.04 ✗ 0.5 ✓ 0.01") and screen.shows("· 0.5 ▼· 0.02 ✓ 0.01")
+}
+
+test "one edit can both win and lose in a set" {
+  var screen = open("A B", ["0.03 0.02"])
+  screen.press("+")
+  expect screen.shows("Set 1 gains Q1 and loses Q2.")
 }
