@@ -25,6 +25,8 @@ pub table Command | key: Char | help: Str {
   copy_set        | 'N'       | "add a copy of this set"
   rename_set      | 'R'       | "rename this set"
   delete_set      | 'D'       | "delete this set"
+  undo            | 'u'       | "undo"
+  redo            | 'U'       | "redo"
 }
 
 // What a line of text is being typed for.
@@ -47,6 +49,9 @@ pub data Notice { text: Text, is_refusal: Bool = false }
 
 data Refusal { reason: Text }
 
+// A plan that undo or redo can go to, with the selection that it had.
+data Version { plan: Frozen<Plan>, row: Size, set: Size }
+
 // `row` is the selected question, or 0 if there are none. `set` is the selected set of p-values.
 // `changes` are the conclusions that the last edit won or lost.
 pub type App {
@@ -56,6 +61,8 @@ pub type App {
   pub readonly changes: List<Change> = [],
   pub readonly notice: Notice? = none,
   pub prompt: Prompt? = none,
+  past: List<Version> = [],
+  future: List<Version> = [],
 }
 
 pub fn App.new(take plan: Plan) -> App { App { analysis: Frozen.of(Analysis(plan)) } }
@@ -133,6 +140,16 @@ fn App.try_command(edit self, command: Command) fails Refusal {
     :copy_set => @prompt = Prompt { field: :copied_set_name }
     :rename_set => @prompt = Prompt { field: :set_name, text: @scenario().name }
     :delete_set => @delete_set()
+    :undo => {
+      earlier = @past.pop() else fail Refusal { reason: "There's nothing to undo." }
+      @future.push(@version())
+      @restore(earlier, "Undone.")
+    }
+    :redo => {
+      later = @future.pop() else fail Refusal { reason: "There's nothing to redo." }
+      @past.push(@version())
+      @restore(later, "Redone.")
+    }
   }
 }
 
@@ -243,7 +260,23 @@ fn App.delete_set(edit self) fails Refusal {
 
 // Every edit ends here. `remark` says what it did, if the screen doesn't make that plain.
 fn App.adopt(edit self, take draft: Plan, take remark: Text? = none) {
-  analysis = Analysis(draft)
+  if draft == @analysis.plan { return }
+  @past.push(@version())
+  @future.clear()
+  @analyze(draft, remark)
+}
+
+fn App.version(self) -> Version {
+  Version { plan: Frozen.of(@analysis.plan), row: @row, set: @set }
+}
+
+fn App.restore(edit self, version: Version, take remark: Text) {
+  @analyze(version.plan.value, remark)
+  (@row, @set) = (version.row, version.set)
+}
+
+fn App.analyze(edit self, take plan: Plan, take remark: Text?) {
+  analysis = Analysis(plan)
   @changes = analysis.changes_since(@analysis.value)
   var sentences = commentary.describe_changes(analysis, @changes)
   if take remark is some(first) { sentences.insert(0, first) }

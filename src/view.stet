@@ -81,7 +81,7 @@ fn command_keys(edit app: App) {
 
   if ui.is_pressed(:char('q')) { ui.quit() }
   hints("a add  c child  J/K move  </> nest  +/- share  A allowance  d delete")
-  hints("0-9 p-value  n new set  ←/→ set  q quit")
+  hints("0-9 p-value  n new set  ←/→ set  u undo  q quit")
 }
 
 // Shows a line of hints, which are two spaces apart, and each begin with their keys.
