@@ -42,6 +42,8 @@ pub table Field   | title: Str {
   set_name        | "Name of this set"
 }
 
+pub type Page = questions | procedure | help
+
 pub data Prompt { field: Field, text: Text = "" }
 
 // What the last command did, or why it was refused.
@@ -61,6 +63,7 @@ pub type App {
   pub readonly changes: List<Change> = [],
   pub readonly notice: Notice? = none,
   pub prompt: Prompt? = none,
+  pub page: Page = :questions,
   past: List<Version> = [],
   future: List<Version> = [],
 }

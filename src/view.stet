@@ -5,6 +5,7 @@ import ./app { App, Command }
 import ./commentary
 import ./grid
 import ./notation
+import ./procedure
 
 pub const theme = ui.Theme {
   selection: Style { bold: true },
@@ -17,6 +18,12 @@ const welcome = """
   Press a to add the first question.
   """
 
+const legend = """
+  Siblings divide their parent's allowance in proportion to their parts.
+  ✓ passes   ✗ fails   ? needs a p-value   · no allowance reaches it
+  ▲ and ▼ mark the conclusions that the last edit won and lost.
+  """
+
 // This runs again after every key, so it changes the state only inside a handler.
 pub fn show(edit app: App) {
   ui.row(gap: 2, () => {
@@ -27,6 +34,16 @@ pub fn show(edit app: App) {
   })
 
   ui.separator()
+  match app.page {
+    :questions => questions_page(edit app)
+    :procedure => procedure_page(edit app)
+    :help => help_page(edit app)
+  }
+
+  if app.prompt is none and ui.is_pressed(:char('q')) { ui.quit() }
+}
+
+fn questions_page(edit app: App) {
   if app.outline().size() == 0 {
     ui.column(height: :fill, padding: (2, 1), () => ui.text(welcome))
   } else {
@@ -79,9 +96,52 @@ fn command_keys(edit app: App) {
     if ui.is_pressed(:char(first)) { app.type_p_value(first) }
   }
 
-  if ui.is_pressed(:char('q')) { ui.quit() }
+  if ui.is_pressed(:char('p')) { app.page = :procedure }
+  if ui.is_pressed(:char('?')) { app.page = :help }
   hints("a add  c child  J/K move  </> nest  +/- share  A allowance  d delete")
-  hints("0-9 p-value  n new set  ←/→ set  u undo  q quit")
+  hints("0-9 p-value  n new set  ←/→ set  u undo  p procedure  ? help  q quit")
+}
+
+fn procedure_page(edit app: App) {
+  sentences = procedure.sentences(app.outline(), app.analysis.plan.start)
+  number_width = "{sentences.size}.".size
+  ui.scroll_list("procedure", sentences.size, index => ui.row(gap: 1, padding: (1, 0), () => {
+    ui.label(
+      "{index + 1}.",
+      style: Style { bold: true },
+      align: :right,
+      width: :fixed(number_width),
+    )
+    ui.text(sentences[index], width: :fill)
+  }))
+
+  ui.separator()
+  hints("↑/↓ scroll  Esc back  q quit")
+  if ui.is_pressed(:escape) or ui.is_pressed(:char('p')) { app.page = :questions }
+}
+
+fn help_page(edit app: App) {
+  ui.scroll("help", () => ui.column(gap: 1, padding: (1, 0), () => {
+    ui.text(legend)
+    ui.column(() => {
+      help_line("↑ ↓ j k", "choose a question")
+      help_line("← → h l", "choose a set of p-values")
+      help_line("0-9 .", "type a p-value, such as .03, 5e-8 or 1/60")
+      for command in Command.all { help_line("{command.key}", command.help) }
+      help_line("p", "read the procedure")
+    })
+  }))
+
+  ui.separator()
+  hints("↑/↓ scroll  Esc back  q quit")
+  if ui.is_pressed(:escape) or ui.is_pressed(:char('?')) { app.page = :questions }
+}
+
+fn help_line(keys: Str, meaning: Str) {
+  ui.row(() => {
+    ui.label(keys, style: Style { bold: true }, width: :fixed(9))
+    ui.text(meaning, width: :fill)
+  })
 }
 
 // Shows a line of hints, which are two spaces apart, and each begin with their keys.

@@ -252,3 +252,28 @@ test "any session, on a screen of any size, can be undone and redone" (
   screen.press("U".repeat(steps.size))
   expect screen.app.analysis.plan == last
 }
+
+test "the procedure is shown for the tree as it stands, and keys there don't edit it" {
+  var screen = open("A B", size: (100, 24))
+  screen.press("j>pd")
+  expect screen.shows(
+    `4. If Q1 passes, test Q2, "B", at 1/20 (0.05), which is all of Q1's allowance.`
+  )
+  screen.press(each(escape, "p"))
+  expect screen.shows("› Q2 └ B")
+}
+
+test "a long procedure scrolls" {
+  var screen = open("A ".repeat(60))
+  screen.press("p\x1b[F")
+  expect screen.shows("63. A question that does not pass")
+}
+
+test "help lists every command, and each has a key of its own" {
+  var screen = open("", size: (80, 40))
+  screen.press("?")
+  for command in Command.all { expect screen.shows("{command.key} {command.help}") }
+  expect Set.of(Command.all.map(command => command.key)).size == Command.all.size
+  screen.press("q")
+  expect screen.session.has_quit()
+}
