@@ -64,6 +64,8 @@ pub type App {
   pub readonly notice: Notice? = none,
   pub prompt: Prompt? = none,
   pub page: Page = :questions,
+  pub save_problem: Text? = none,
+  pub readonly revision: Int = 0,  // goes up whenever the plan changes
   past: List<Version> = [],
   future: List<Version> = [],
 }
@@ -285,6 +287,7 @@ fn App.analyze(edit self, take plan: Plan, take remark: Text?) {
   if take remark is some(first) { sentences.insert(0, first) }
   @notice = if sentences.is_empty() { none } else { Notice { text: sentences.join(" ") } }
   @analysis = Frozen.of(analysis)
+  @revision += 1
 }
 
 fn parse_name(text: Str) -> Name fails Refusal {

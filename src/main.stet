@@ -1,29 +1,55 @@
-// trial-order
+// trial-order FILE
 //
-// Plans the order in which a trial tests its questions, on the terminal.
+// Plans the order in which a trial tests its questions, on the terminal. The plan is saved in FILE
+// as it changes.
 import cli
 import io
 import screen_io { ScreenIo }
+import system
 import terminal
 import extra/term_ui as ui
 import ./app { App }
 import ./plan { Plan }
+import ./plan_file { FileProblem, PlanFile }
+import ./plan_format
 import ./view
 
-// Plans the order in which a trial tests its questions.
-data Options is cli.Cli {}
+// Plans the order in which a trial tests its questions, and keeps the plan in FILE.
+data Options { file: cli.File }
+
+Options is cli.Cli { file as "FILE" }
 
 // How long the program has to finish after a signal such as SIGTERM.
 const time_to_stop = 5s
+const save_interval = 250ms
 
 // The mouse is left to the terminal, so that text can be selected and copied.
 const screen_options = ui.Options { theme: view.theme, uses_mouse: false }
 
+type State { app: App, file: PlanFile, saved_revision: Int = 0 }
+
+fn State.is_saved(self) -> Bool { @saved_revision == @app.revision }
+
+fn State.save(edit self) fails FileProblem {
+  if @is_saved() { return }
+  @file.save(@app.analysis.plan)
+  @saved_revision = @app.revision
+}
+
+// After a failure she can keep working, under a warning, and the save is tried again.
+fn State.autosave(edit self) {
+  if not @is_saved() and ui.every("save", save_interval) {
+    @app.save_problem = none
+    @save() catch problem { @app.save_problem = problem.reason }
+  }
+}
+
 // Takes over the terminal, runs the view until it ends, and then puts the terminal back.
-fn run_on_screen(edit app: App) -> ui.Ending {
+fn run_on_screen(edit state: State) -> ui.Ending {
   (ending, received) = terminal.full_screen(time_to_stop, screen => with ScreenIo = screen.io() {
-    ui.run(edit app, screen_options, (edit draft, edit provider) => with ui.View = edit provider {
-      view.show(edit draft)
+    ui.run(edit state, screen_options, (edit draft, edit provider) => with ui.View = edit provider {
+      view.show(edit draft.app)
+      draft.autosave()
     })
   })
 
@@ -32,16 +58,33 @@ fn run_on_screen(edit app: App) -> ui.Ending {
   ending
 }
 
-fn main() -> u8 {
-  _ = cli.read<Options>("trial-order") catch e { return cli.report(e) }
-  var app = App(Plan())
-  ending = run_on_screen(edit app) catch e {
-    return io.report(1, "trial-order: can't use the terminal: {e}")
+fn report(message: Str) -> u8 { io.report(1, "trial-order: {system.unquoted_line(message)}") }
+
+fn edit_plan(take file: PlanFile, take opened: Plan) -> u8 {
+  var state = State { app: App(opened), file }
+  exit_code: u8 = {
+    match run_on_screen(edit state) {
+      :quit => 0
+      :interrupted => 130  // as a shell reports Ctrl-C
+    }
+  } catch e {
+    report("can't use the terminal: {e}")
   }
 
-  // Save the user's work however it ended, but act on what they chose only after a quit.
-  match ending {
-    :quit => 0
-    :interrupted => 130  // as a shell reports Ctrl-C
+  // The work is saved however the screen ended.
+  state.save() catch problem {
+    Console.print(plan_format.encode(state.app.analysis.plan).trim_end())
+    return report("can't save the plan, so it's printed above: {problem.reason}")
   }
+
+  exit_code
+}
+
+fn main() -> u8 {
+  options = cli.read<Options>("trial-order") catch e { return cli.report(e) }
+  (file, opened) = plan_file.open(options.file.path()) catch problem {
+    return report(problem.reason)
+  }
+
+  edit_plan(file, opened else Plan())
 }

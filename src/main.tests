@@ -1,35 +1,60 @@
 // These tests run the real main on a fake terminal. Time is simulated, so waiting takes no time.
 import sockets { FakeSignals }
-import system { FakeEnv, FakeLog, FakeStdin, FakeStdout }
+import system { FakeDisk, FakeEnv, FakeLog, FakeStdin, FakeStdout }
+import tasks
 import unix { FakeTerminal }
+import ./sketches { to_sketch }
 
-with Env = FakeEnv.new(),
+with Env = FakeEnv { vars: Map(), arguments: ["plan.json"] },
+  Fs, Disk, FileInfo, FileControl = FakeDisk.new(),
   Log = FakeLog.new(),
   Signals = FakeSignals.new(),
   Stdin = FakeStdin { input: [], stays_open: true },
   Stdout, Console = FakeStdout.new(),
   Terminal = FakeTerminal.new()
 
-test "q quits, and the terminal is put back" {
+fn saved_sketch() -> Text { to_sketch(plan_format.decode(Fs.files["plan.json"]).outline) }
+
+test "q quits, the terminal is put back, and the next run carries on" {
   // If the q were lost, the program would rightly keep running.
   run_as_written()
   Stdin.after(1s, "aSurvival\r")
   Stdin.after(2s, "q")
   expect main() == 0 and Terminal.mode is :normal
   expect Stdout.out.contains("Survival")
+
+  Stdin.after(1s, "cPain\rq")
+  expect main() == 0 and saved_sketch() == "Survival -Pain"
 }
 
-test "Ctrl-C isn't a success" {
+test "Ctrl-C isn't a success, but the work is saved" {
   run_as_written()
-  Stdin.after(1s, "\x03")
-  expect main() == 130
+  Stdin.after(1s, "aA\r\x03")
+  expect main() == 130 and saved_sketch() == "A"
 }
 
-test "the terminal is put back after SIGTERM" {
+test "the terminal is put back after SIGTERM, and the work is saved" {
   run_as_written()  // If the signal were lost, the program would rightly keep running.
+  Stdin.after(900ms, "aA\r")
   Signals.after(1s, :term)
   _ = main()
-  expect Terminal.mode is :normal and Signals.exit_signal == :term
+  expect Terminal.mode is :normal and Signals.exit_signal == :term and saved_sketch() == "A"
+}
+
+test "a plan that can't be saved is warned of, and printed at the end" {
+  run_as_written()
+  Fs.free_bytes = 0
+  Stdin.after(1s, "aA\r")
+  Stdin.after(2s, "q")
+  expect main() == 1
+  expect Stdout.out.contains("Not saved") and Stdout.out.contains(`"name": "A"`)
+}
+
+test "a file that isn't a plan is left alone" {
+  run_as_written()
+  Fs.files["plan.json"] = copy "shopping list".bytes
+  expect main() == 1 and Fs.files["plan.json"] == "shopping list"
+  expect Log.lines.any(line => line.contains("doesn't hold a plan"))
 }
 
 test "it says so if there's no terminal" {

@@ -33,6 +33,13 @@ pub fn show(edit app: App) {
     })
   })
 
+  if app.save_problem is some(reason) {
+    ui.text(
+      "Not saved: {reason}. If it's still unsaved when you quit, the plan will be printed.",
+      style: Style { color: :red, bold: true },
+    )
+  }
+
   ui.separator()
   match app.page {
     :questions => questions_page(edit app)
