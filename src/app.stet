@@ -61,9 +61,10 @@ pub type App {
   pub readonly row: Size = 0,
   pub readonly set: Size = 0,
   pub readonly changes: List<Change> = [],
-  pub readonly notice: Notice? = none,
+  pub notice: Notice? = none,
   pub prompt: Prompt? = none,
-  pub page: Page = :questions,
+  pub readonly page: Page = :questions,
+  pub is_confirming_export: Bool = false,
   pub save_problem: Text? = none,
   pub readonly revision: Int = 0,  // goes up whenever the plan changes
   past: List<Version> = [],
@@ -90,6 +91,11 @@ pub fn App.select_set(edit self, set: Int) {
     @set = set
     @notice = none
   }
+}
+
+pub fn App.turn_to(edit self, page: Page) {
+  @page = page
+  @notice = none
 }
 
 // Starts a new p-value with the key that was pressed, as a spreadsheet does.

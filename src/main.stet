@@ -1,4 +1,4 @@
-// trial-order FILE
+// trial-order FILE [--out TEXT_FILE] [--print]
 //
 // Plans the order in which a trial tests its questions, on the terminal. The plan is saved in FILE
 // as it changes.
@@ -9,15 +9,21 @@ import system
 import terminal
 import extra/term_ui as ui
 import ./app { App }
+import ./export { Paths }
 import ./plan { Plan }
 import ./plan_file { FileProblem, PlanFile }
 import ./plan_format
+import ./procedure
 import ./view
 
 // Plans the order in which a trial tests its questions, and keeps the plan in FILE.
-data Options { file: cli.File }
+data Options {
+  file: cli.File,
+  out: cli.File?,  // where w writes the procedure, in place of procedure.txt
+  print: Bool,     // print the plan's procedure and exit
+}
 
-Options is cli.Cli { file as "FILE" }
+Options is cli.Cli { file as "FILE", out as "--out TEXT_FILE" }
 
 // How long the program has to finish after a signal such as SIGTERM.
 const time_to_stop = 5s
@@ -45,10 +51,11 @@ fn State.autosave(edit self) {
 }
 
 // Takes over the terminal, runs the view until it ends, and then puts the terminal back.
-fn run_on_screen(edit state: State) -> ui.Ending {
+fn run_on_screen(edit state: State, paths: Paths) -> ui.Ending {
   (ending, received) = terminal.full_screen(time_to_stop, screen => with ScreenIo = screen.io() {
     ui.run(edit state, screen_options, (edit draft, edit provider) => with ui.View = edit provider {
       view.show(edit draft.app)
+      export.handle_keys(edit draft.app, paths)
       draft.autosave()
     })
   })
@@ -60,10 +67,10 @@ fn run_on_screen(edit state: State) -> ui.Ending {
 
 fn report(message: Str) -> u8 { io.report(1, "trial-order: {system.unquoted_line(message)}") }
 
-fn edit_plan(take file: PlanFile, take opened: Plan) -> u8 {
+fn edit_plan(take file: PlanFile, take opened: Plan, paths: Paths) -> u8 {
   var state = State { app: App(opened), file }
   exit_code: u8 = {
-    match run_on_screen(edit state) {
+    match run_on_screen(edit state, paths) {
       :quit => 0
       :interrupted => 130  // as a shell reports Ctrl-C
     }
@@ -80,11 +87,20 @@ fn edit_plan(take file: PlanFile, take opened: Plan) -> u8 {
   exit_code
 }
 
+fn print_procedure(opened: Plan?) -> u8 {
+  saved = opened else return report("there's no such plan")
+  Console.print(procedure.numbered(saved.outline, saved.start).trim_end())
+  0
+}
+
 fn main() -> u8 {
   options = cli.read<Options>("trial-order") catch e { return cli.report(e) }
   (file, opened) = plan_file.open(options.file.path()) catch problem {
     return report(problem.reason)
   }
 
-  edit_plan(file, opened else Plan())
+  if options.print { return print_procedure(opened) }
+
+  out: Path = if options.out is some(chosen) { chosen.path() } else { "procedure.txt" }
+  edit_plan(file, opened else Plan(), Paths { plan: options.file.path(), procedure: out })
 }

@@ -61,3 +61,48 @@ test "it says so if there's no terminal" {
   Terminal.attached = false
   expect main() == 1 and Log.lines.any(line => line.contains("can't use the terminal"))
 }
+
+test "w writes the procedure that --print prints" {
+  run_as_written()
+  Stdin.after(1s, "aA\rcB\rpwq")
+  expect main() == 0
+  expect Fs.files["procedure.txt"].contains(`4. If Q1 passes, test Q2, "B", at 1/20 (0.05)`)
+
+  Stdout.out.clear()
+  Env.arguments = ["plan.json", "--print"]
+  expect main() == 0 and Stdout.out == Fs.files["procedure.txt"]
+}
+
+test "a file is only replaced after a yes" {
+  run_as_written()
+  Env.arguments = ["plan.json", "--out", "notes.txt"]
+  Fs.files["notes.txt"] = copy "my notes".bytes
+  Stdin.after(1s, "pwnq")
+  expect main() == 0 and Fs.files["notes.txt"] == "my notes"
+
+  Stdin.after(1s, "pwyq")
+  expect main() == 0 and Fs.files["notes.txt"].starts_with("1. The starting allowance")
+}
+
+test "the procedure never replaces the plan" {
+  run_as_written()
+  Env.arguments = ["plan.json", "--out", "./plan.json"]
+  Stdin.after(1s, "aA\r")
+  Stdin.after(2s, "pwy")
+  Stdin.after(3s, "q")
+  expect main() == 0 and saved_sketch() == "A" and Stdout.out.contains("that file is the plan")
+}
+
+test "a procedure that can't be written says so" {
+  run_as_written()
+  Fs.free_bytes = 0
+  Stdin.after(1s, "pw")
+  Stdin.after(2s, "q")
+  expect main() == 0 and Stdout.out.contains("Not written")
+}
+
+test "there's nothing to print without a plan" {
+  run_as_written()
+  Env.arguments = ["plan.json", "--print"]
+  expect main() == 1 and Stdout.out.is_empty()
+}

@@ -1,7 +1,7 @@
 // What the screen shows, and what each key does.
 import extra/term_ui as ui
 import extra/tui { Style }
-import ./app { App, Command }
+import ./app { App, Command, Notice }
 import ./commentary
 import ./grid
 import ./notation
@@ -68,10 +68,14 @@ fn questions_page(edit app: App) {
 
 fn message(app: App) {
   if app.notice is some(latest) {
-    ui.text(latest.text, style: Style { color: if latest.is_refusal { :red } else { :yellow } })
+    show_notice(latest)
   } else if app.outline().size() > 0 {
     ui.text(commentary.explain(app.analysis.value, app.set, app.row))
   }
+}
+
+fn show_notice(notice: Notice) {
+  ui.text(notice.text, style: Style { color: if notice.is_refusal { :red } else { :yellow } })
 }
 
 fn prompt_line(edit app: App) {
@@ -103,8 +107,8 @@ fn command_keys(edit app: App) {
     if ui.is_pressed(:char(first)) { app.type_p_value(first) }
   }
 
-  if ui.is_pressed(:char('p')) { app.page = :procedure }
-  if ui.is_pressed(:char('?')) { app.page = :help }
+  if ui.is_pressed(:char('p')) { app.turn_to(:procedure) }
+  if ui.is_pressed(:char('?')) { app.turn_to(:help) }
   hints("a add  c child  J/K move  </> nest  +/- share  A allowance  d delete")
   hints("0-9 p-value  n new set  ←/→ set  u undo  p procedure  ? help  q quit")
 }
@@ -123,8 +127,9 @@ fn procedure_page(edit app: App) {
   }))
 
   ui.separator()
-  hints("↑/↓ scroll  Esc back  q quit")
-  if ui.is_pressed(:escape) or ui.is_pressed(:char('p')) { app.page = :questions }
+  if app.notice is some(latest) { show_notice(latest) }
+  hints("w write to a file  ↑/↓ scroll  Esc back  q quit")
+  if ui.is_pressed(:escape) or ui.is_pressed(:char('p')) { app.turn_to(:questions) }
 }
 
 fn help_page(edit app: App) {
@@ -135,13 +140,13 @@ fn help_page(edit app: App) {
       help_line("← → h l", "choose a set of p-values")
       help_line("0-9 .", "type a p-value, such as .03, 5e-8 or 1/60")
       for command in Command.all { help_line("{command.key}", command.help) }
-      help_line("p", "read the procedure")
+      help_line("p", "read the procedure, and then w writes it to a file")
     })
   }))
 
   ui.separator()
   hints("↑/↓ scroll  Esc back  q quit")
-  if ui.is_pressed(:escape) or ui.is_pressed(:char('?')) { app.page = :questions }
+  if ui.is_pressed(:escape) or ui.is_pressed(:char('?')) { app.turn_to(:questions) }
 }
 
 fn help_line(keys: Str, meaning: Str) {

@@ -1,0 +1,58 @@
+// The key that writes the procedure to a text file, and asks before it replaces one.
+import io
+import extra/term_ui as ui
+import ./app { App, Notice }
+import ./procedure
+
+pub data Paths { plan: Path, procedure: Path }
+
+pub fn handle_keys(edit app: App, paths: Paths) {
+  if app.page is :procedure and ui.is_pressed(:char('w')) {
+    write(edit app, paths, may_replace: false)
+  }
+
+  if app.is_confirming_export {
+    ui.dialog("replace", "Replace the file?", () => {
+      ui.text("{paths.procedure.display()} is already there.")
+      if ui.is_pressed(:char('y'), help: "replace it") { write(edit app, paths, may_replace: true) }
+      if ui.is_pressed(:escape, help: "keep it") or ui.is_pressed(:char('n')) {
+        app.is_confirming_export = false
+      }
+
+      ui.key_help()
+    })
+  }
+}
+
+fn write(edit app: App, paths: Paths, may_replace: Bool) {
+  // A file is only replaced with the user's consent.
+  claim if not may_replace { io.save never called }
+
+  app.is_confirming_export = false
+  app.notice = none
+  text = procedure.numbered(app.outline(), app.analysis.plan.start)
+  {
+    if io.is_same_file(paths.procedure, paths.plan) {
+      app.notice = Notice {
+        text: "Not written: that file is the plan. Choose another with --out.",
+        is_refusal: true,
+      }
+
+      return
+    }
+
+    if may_replace {
+      io.save(paths.procedure, text)
+    } else {
+      io.save_new(paths.procedure, text, wait: 1s)
+    }
+
+    app.notice = Notice { text: "Wrote the procedure to {paths.procedure.display()}." }
+  } catch e {
+    if e.reason is :exists {
+      app.is_confirming_export = true
+    } else {
+      app.notice = Notice { text: "Not written: {e}", is_refusal: true }
+    }
+  }
+}
