@@ -2,6 +2,7 @@
 // for each set of p-values.
 import extra/term_ui as ui
 import extra/tui { Run, Style }
+import ./allowances { Share }
 import ./app { App }
 import ./notation { Probability }
 import ./outline { Outline, label }
@@ -108,7 +109,7 @@ fn question_row(app: App, layout: Layout, at: Size) -> List<Run> {
     }),
     Run { text: lines, style: muted },
     cell(question.name, layout.name_width - lines.char_count()),
-    cell("{question.parts} of {share.family_parts}", share_width),
+    cell(parts_text(question.parts, share), share_width),
     cell(allowance_text(share.allowance), allowance_width, Style { color: :cyan }),
   ]
 
@@ -149,7 +150,12 @@ fn tree_lines(tree: Outline, at: Size, max_levels: Size) -> Text {
   lines.reversed().join("")
 }
 
-// A fraction that doesn't fit is left out, since part of one would read as another number.
+// Here and below, what doesn't fit is left out, since part of a number would read as another one.
+fn parts_text(parts: Int, share: Share) -> Text {
+  both = "{parts} of {share.family_parts}"
+  if both.size < share_width { both } else { "{parts}" }
+}
+
 fn allowance_text(allowance: Probability) -> Text {
   decimal = short_decimal(allowance)
   both = "{notation.as_fraction(allowance).pad_end(5)} {decimal}"

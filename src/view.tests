@@ -277,3 +277,16 @@ test "help lists every command, and each has a key of its own" {
   screen.press("q")
   expect screen.session.has_quit()
 }
+
+test "a number that doesn't fit its column is shortened honestly" {
+  screen = open("A*333 B*667", ["0.0166500001 ?"])
+  expect screen.shows("Q1 A 333 0.01665 ✗ 0.01665…")
+  expect screen.shows("Q1 fails: 0.0166500001 is above 333/20000 (0.01665)")
+}
+
+test "a very deep question keeps its name in view" {
+  sketch = List.filled_by(40, depth => "{"-".repeat(depth)}N{depth}").join(" ")
+  var screen = open(sketch)
+  screen.press("\x1b[F")
+  expect screen.shows("› Q40 … └ N39 1 of 1 1/20 0.05")
+}
