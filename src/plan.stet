@@ -7,8 +7,9 @@ import ./outline { Name, Outline, QuestionId }
 pub type StartingAllowance = Probability where is_between_0_and_1(it), "must be between 0 and 1"
 
 // An imagined set of p-values. They go by id, so each follows its question through the tree. Those
-// of a removed question are harmless, since its id isn't used again.
-pub data Scenario { name: Name, p_values: Map<QuestionId, Probability> = Map() }
+// of a removed question are harmless, since its id isn't used again. They're frozen so that the
+// versions that undo keeps share the sets that they have in common.
+pub data Scenario { name: Name, p_values: Frozen<Map<QuestionId, Probability>> = Frozen.of(Map()) }
 
 pub type Scenarios = List<Scenario> where it.size > 0, "must have at least one set"
 
@@ -26,10 +27,11 @@ pub fn Plan.new() -> Plan {
   Plan { start: Fraction.of(1, 20), outline: Outline(), scenarios: [Scenario { name: "Set 1" }] }
 }
 
-pub fn Plan.set_p_value(edit self, set: Size, at: Size, take p_value: Probability?) {
+pub fn Plan.set_p_value(edit self, set: Size, at: Size, p_value: Probability?) {
   id = @outline.questions[at].id
-  edit p_values = @scenarios[set].p_values
-  if take p_value is some(value) { p_values[id] = value } else { _ = p_values.swap_remove(id) }
+  @scenarios[set].p_values.edit_value(p_values => {
+    if p_value is some(value) { p_values[id] = value } else { _ = p_values.swap_remove(id) }
+  })
 }
 
 // Returns the p-value of each question, in the outline's order.

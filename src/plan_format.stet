@@ -1,7 +1,7 @@
 // A plan as JSON. Probabilities are strings, since other programs would round them as numbers.
 import json { Json }
-import ./notation
-import ./outline { Name, Outline, Parts, label }
+import ./notation { Probability }
+import ./outline { Name, Outline, Parts, QuestionId, label }
 import ./plan { Plan, Scenario, Scenarios, StartingAllowance }
 
 data SavedPlan { starting_allowance: Text, questions: List<SavedQuestion>, sets: List<SavedSet> }
@@ -53,13 +53,13 @@ fn decode_set(set: SavedSet, outline: Outline) -> Scenario fails InvalidPlan {
     fail InvalidPlan { reason: "{set.name} needs a p-value or a null for each question" }
   }
 
-  var scenario = Scenario { name: set.name }
+  var p_values = Map<QuestionId, Probability>()
   for at, entry in set.p_values {
     text = entry else continue
-    scenario.p_values[outline.questions[at].id] = notation.parse(text) else fail InvalidPlan {
+    p_values[outline.questions[at].id] = notation.parse(text) else fail InvalidPlan {
       reason: "the p-value of {label(at)} in {set.name} must be from 0 to 1",
     }
   }
 
-  scenario
+  Scenario { name: set.name, p_values: Frozen.of(p_values) }
 }

@@ -44,16 +44,15 @@ pub fn from_lines(lines: [Line]) -> Outline {
 
 // Each of `sets` lists p-values in the outline's order, with ? for a missing one.
 pub fn plan_of(take outline: Outline, sets: [Str]) -> Plan {
-  var scenarios = List<Scenario>()
+  scenarios = List.filled_by(sets.size, set => Scenario { name: "Set {set + 1}" })
+  var draft = Plan { ..Plan(), outline, scenarios }
   for set, p_values in sets {
-    var scenario = Scenario { name: "Set {set + 1}" }
     for at, word in p_values.words().list() {
-      if word == "?" { continue }
-      scenario.p_values[outline.questions[at].id] = notation.parse(word) else panic("bad {word}")
+      if word != "?" {
+        draft.set_p_value(set, at, notation.parse(word) else panic("bad {word}"))
+      }
     }
-
-    scenarios.push(scenario)
   }
 
-  Plan { ..Plan(), outline, scenarios }
+  draft
 }
