@@ -2,7 +2,6 @@
 // for each set of p-values.
 import extra/term_ui as ui
 import extra/tui { Run, Style }
-import ./allowances { Share }
 import ./app { App }
 import ./notation { Probability }
 import ./outline { Outline, label }
@@ -92,7 +91,8 @@ fn totals(app: App, layout: Layout) -> List<Run> {
 
   for set in layout.first_set..layout.end_set {
     passes = app.analysis.outcomes[set].pass_count()
-    runs.push(cell(" {passes} of {app.outline().size()}", set_width, heading))
+    total = out_of(passes, "{app.outline().size()}", set_width - 1)
+    runs.push(cell(" {total}", set_width, heading))
   }
 
   runs
@@ -109,7 +109,7 @@ fn question_row(app: App, layout: Layout, at: Size) -> List<Run> {
     }),
     Run { text: lines, style: muted },
     cell(question.name, layout.name_width - lines.char_count()),
-    cell(parts_text(question.parts, share), share_width),
+    cell(out_of(question.parts, "{share.family_parts}", share_width), share_width),
     cell(allowance_text(share.allowance), allowance_width, Style { color: :cyan }),
   ]
 
@@ -151,9 +151,9 @@ fn tree_lines(tree: Outline, at: Size, max_levels: Size) -> Text {
 }
 
 // Here and below, what doesn't fit is left out, since part of a number would read as another one.
-fn parts_text(parts: Int, share: Share) -> Text {
-  both = "{parts} of {share.family_parts}"
-  if both.size < share_width { both } else { "{parts}" }
+fn out_of(count: Int, total: Str, width: Size) -> Text {
+  both = "{count} of {total}"
+  if both.size < width { both } else { "{count}" }
 }
 
 fn allowance_text(allowance: Probability) -> Text {
