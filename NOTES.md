@@ -12,3 +12,17 @@
 5. The written procedure is the one that I tried on the screen, and no imagined p-value changes it.
 6. Rearranging the tree never loses a question, or gives it another question's p-values.
 7. My saved plan is never lost or overwritten without my being told.
+
+## Other rules
+- A new plan starts with an allowance of 1/20. It can be anything above 0 and below 1.
+- A question has at least one part, and keeps its parts when it's moved.
+- A question with no p-value doesn't pass, so it hands nothing down.
+- Questions are numbered Q1, Q2 and so on from the top, so a move renumbers them. Names may repeat.
+- A name is one line of text that isn't blank.
+- A plan always has at least one set of p-values.
+- An exponent goes no further than e-9999, so that a slip of the hand can't use up the memory.
+- A decimal that leaves digits out is cut short and never rounded up. It ends in … on the screen, and follows "just over" in a sentence.
+- Undo goes back to the start of this run, and no further.
+- A new plan's file is made at the first edit. A file that doesn't hold a valid plan is refused and left alone.
+- If a save fails, or another program has changed the file, a warning stays up and the save is tried again. A plan that's still unsaved at the end is printed, and the exit code is 1.
+- `w` asks before it replaces a file, and never writes over the plan.
