@@ -67,7 +67,6 @@ fn family_totals(outline: Outline, parents: [Size?]) -> List<Nat> {
 
   var totals = List.filled(parents.size + 1, Nat.zero())
   for at, parent in parents {
-    invariant totals.size == parents.size + 1
     invariant every each_parent in parents {
       totals[family(each_parent)].value() == range_list(0, at).sum(done => {
         if outline.has_parent(done, each_parent) { outline.questions[done].parts } else { 0 }

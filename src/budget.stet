@@ -140,8 +140,6 @@ proof fn family_is_within_source(
   prove source_units >= 0
   prove every at in 0..shares.size {
     (shares[at].parent == parent) == outline.has_parent(at, parent)
-  } by {
-    prove has_its_share(outline, start, shares, at)
   }
 
   prove every at in 0..shares.size {
@@ -149,7 +147,6 @@ proof fn family_is_within_source(
       whole > 0 and whole * units[at] == source_units * outline.questions[at].parts
     }
   } by {
-    prove has_its_share(outline, start, shares, at)
     if shares[at].parent == parent {
       portion_in_units(
         source,
@@ -175,12 +172,12 @@ proof fn family_is_within_source(
     at => if outline.has_parent(at, parent) { outline.questions[at].parts } else { 0 },
     at => if shares[at].parent == parent { whole * units[at] } else { 0 },
   )
+
+  // Each sibling has parts / whole of the source, and their parts add up to the whole.
   prove whole * family_units(shares, units, parent) == source_units * whole
-  if whole > 0 {
-    scaling_keeps_order(family_units(shares, units, parent), source_units, whole)
-  }
 }
 
+// Over a common denominator, a portion's numerator is parts / whole of its source's.
 proof fn portion_in_units(
   source: Fraction,
   source_units: Int,
@@ -195,19 +192,8 @@ proof fn portion_in_units(
   claim whole * units == source_units * parts
 
   multiply_both_sides(
-    portion.top() * denominator,
-    units * portion.bottom(),
-    source.bottom() * whole,
-  )
-  multiply_both_sides(
     portion.top() * (source.bottom() * whole),
     source.top() * parts * portion.bottom(),
     denominator,
   )
-  multiply_both_sides(
-    source.top() * denominator,
-    source_units * source.bottom(),
-    parts * portion.bottom(),
-  )
-  scaling_keeps_order(whole * units, source_units * parts, source.bottom() * portion.bottom())
 }

@@ -71,7 +71,6 @@ pub fn Outline.parents(self) -> List<Size?> {
 
     var candidate = at - 1
     while @depths[candidate] >= depth {
-      invariant 0 <= candidate < at and @depths[candidate] >= depth - 1
       invariant every between in candidate + 1..at + 1 { @depths[between] >= depth }
 
       candidate = parents[candidate] else panic("a nested question has a parent")

@@ -66,8 +66,6 @@ pub proof fn nothing_passes_beneath_a_failure(
   decreases inner
   claim verdicts[inner] == :blocked
 
-  prove has_its_share(outline, start, shares, inner)
-
   if shares[inner].parent is some(parent) and parent != outer {
     nothing_passes_beneath_a_failure(outline, start, shares, p_values, verdicts, outer, parent)
   }
