@@ -73,6 +73,20 @@ test "w writes the procedure that --print prints" {
   expect main() == 0 and Stdout.out == Fs.files["procedure.txt"]
 }
 
+test "a typed starting allowance reaches the file, the next run and the procedure" {
+  run_as_written()
+  (typed, saved, half) = each(("2.5%", "0.025", "1/80 (0.0125)"), ("1/3", "1/3", "1/6 (just over"))
+  Stdin.after(1s, "aA\raB\rA{typed}\rq")
+  expect main() == 0 and Fs.files["plan.json"].contains("\"starting_allowance\": \"{saved}\"")
+
+  Stdin.after(1s, "pwq")
+  expect main() == 0 and Fs.files["procedure.txt"].contains("Test Q2, \"B\", at {half}")
+
+  Stdout.out.clear()
+  Env.arguments = ["plan.json", "--print"]
+  expect main() == 0 and Stdout.out == Fs.files["procedure.txt"]
+}
+
 test "a file is only replaced after a yes" {
   run_as_written()
   Env.arguments = ["plan.json", "--out", "notes.txt"]

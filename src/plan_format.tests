@@ -1,4 +1,4 @@
-import ./sketches { Line, from_lines, from_sketch, plan_of, to_sketch }
+import ./sketches { Line, Start, from_lines, from_sketch, plan_of, to_sketch }
 
 const sample = """
   \{"starting_allowance": "0.025",
@@ -18,6 +18,10 @@ test "a file is read" {
   expect loaded.scenarios[0].in_order(loaded.outline) == [notation.parse("1/3"), none]
 }
 
+test "a file is written as it was read" {
+  expect encode(decode(sample)).words().list().join("") == sample.words().list().join("")
+}
+
 test "a file that breaks a rule is refused, with the reason" {
   expect refusal("0.025", each("0", "1", "x")) == "the starting allowance must be between 0 and 1"
   expect refusal(`"depth": 0`, `"depth": 1`) == "Q1 is nested too deep to have a parent"
@@ -35,9 +39,10 @@ test "a field that saving would erase is refused" {
     .starts_with(`"questions[0].*": isn't known`)
 }
 
-test "a plan reads back as it was" (rows: List<(Line, u8?)>) {
+test "a plan reads back as it was" (rows: List<(Line, u8?)>, start: Start) {
   p_values = rows.map(row => row.1.map(top => "{top}/300") else "?").join(" ")
-  original = plan_of(from_lines(rows.map(row => row.0)), [p_values, ""])
+  var original = plan_of(from_lines(rows.map(row => row.0)), [p_values, ""])
+  original.start = start.allowance()
   expect decode(encode(original)) == original
 }
 

@@ -1,5 +1,5 @@
 import ./analysis { Analysis }
-import ./sketches { Line, from_lines, from_sketch, plan_of }
+import ./sketches { Line, Start, from_lines, from_sketch, plan_of }
 
 test "the procedure has a numbered sentence for each question" {
   expect numbered(from_sketch("Survival*2 -Pain*3 --Sleep -Mood Safety"), Fraction.of(1, 20)) == """
@@ -13,6 +13,14 @@ test "the procedure has a numbered sentence for each question" {
     8. A question that does not pass hands nothing down, and no question beneath it is tested.
 
     """
+}
+
+test "the procedure shares out the plan's own starting allowance" {
+  steps = sentences(from_sketch("Survival*4 -Pain Safety"), Fraction.of(1, 40))
+  expect steps[0] == "The starting allowance for false positives is 1/40 (0.025)."
+  expect steps[2].starts_with(`Test Q1, "Survival", at 1/50 (0.02),`)
+  expect steps[3].starts_with(`If Q1 passes, test Q2, "Pain", at 1/50 (0.02),`)
+  expect steps[4].starts_with(`Test Q3, "Safety", at 1/200 (0.005),`)
 }
 
 fn between(text: Str, opening: Str, closing: Str) -> Str? {
@@ -44,9 +52,11 @@ type Thousandths = Int where 0 <= it <= 50
 
 test "following the sentences gives the conclusions that the plan showed" (
   rows: List<(Line, Thousandths)>,
+  start: Start,
 ) {
   p_values = rows.map(row => Int(row.1))
-  draft = plan_of(from_lines(rows.map(row => row.0)), [p_values.map(p => "{p}/1000").join(" ")])
+  var draft = plan_of(from_lines(rows.map(row => row.0)), [p_values.map(p => "{p}/1000").join(" ")])
+  draft.start = start.allowance()
   var shown = List<Int>()
   for at, verdict in Analysis(draft).outcomes[0].verdicts {
     if verdict == :passed { shown.push(at + 1) }

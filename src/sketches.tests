@@ -1,8 +1,9 @@
 // Builds outlines and plans for tests. In a sketch such as "A*4 -B --C D", each dash nests a
 // question one level deeper, and *4 gives it four parts.
+import ./fraction { Fraction }
 import ./notation
 import ./outline { Outline }
-import ./plan { Plan, Scenario }
+import ./plan { Plan, Scenario, StartingAllowance }
 
 pub fn from_sketch(sketch: Str) -> Outline {
   var outline = Outline()
@@ -41,6 +42,12 @@ pub fn from_lines(lines: [Line]) -> Outline {
 
   outline
 }
+
+// A generated starting allowance, which is top / (top + rest).
+pub data Start { top: FewParts, rest: Rest }
+pub type Rest = Int where 1 <= it <= 200
+
+pub fn Start.allowance(self) -> StartingAllowance { Fraction.of(u64(@top), u64(@top + @rest)) }
 
 // Each of `sets` lists p-values in the outline's order, with ? for a missing one.
 pub fn plan_of(take outline: Outline, sets: [Str]) -> Plan {

@@ -263,6 +263,14 @@ test "the procedure is shown for the tree as it stands, and keys there don't edi
   expect screen.shows("› Q2 └ B")
 }
 
+test "the procedure that's shown follows the starting allowance, and its undoing" {
+  var screen = open("A B", size: (100, 24))
+  screen.press("A1/40\rp")
+  expect screen.shows("positives is 1/40 (0.025).") and screen.shows(`"B", at 1/80 (0.0125)`)
+  screen.press("pup")
+  expect screen.shows("positives is 1/20 (0.05).") and screen.shows(`"B", at 1/40 (0.025)`)
+}
+
 test "a long procedure scrolls" {
   var screen = open("A ".repeat(60))
   screen.press("p\x1b[F")

@@ -19,7 +19,7 @@ COUNT = 2000
 SETS = 20
 
 
-def make_plan(next_depth):
+def make_plan(start, next_depth):
     questions, depth = [], 0
     for at in range(COUNT):
         questions.append({"name": f"Endpoint {at}", "depth": depth, "parts": random.randint(1, 9)})
@@ -29,7 +29,7 @@ def make_plan(next_depth):
         return f"{random.randint(1, 99)}e-{random.choice([3, 6, 12, 50, 400, 400, 400])}"
 
     sets = [{"name": f"Set {n}", "p_values": [p_value() for _ in questions]} for n in range(SETS)]
-    return {"starting_allowance": "0.05", "questions": questions, "sets": sets}
+    return {"starting_allowance": start, "questions": questions, "sets": sets}
 
 
 def share_out(plan):
@@ -64,7 +64,19 @@ def check_procedure(plan):
 
     # If every question that has children passes, exactly the starting amount is still in play.
     gates = set(parents)
-    assert sum(held for at, held in enumerate(allowances) if at not in gates) == Fraction(1, 20)
+    in_play = sum(held for at, held in enumerate(allowances) if at not in gates)
+    assert in_play == Fraction(plan["starting_allowance"])
+
+
+def values_in(plan):
+    """Returns all that a plan says, however its numbers are written."""
+    sets = [(each["name"], [Fraction(p) for p in each["p_values"]]) for each in plan["sets"]]
+    return Fraction(plan["starting_allowance"]), plan["questions"], sets
+
+
+def check_file(plan):
+    with open("plan.json") as file:
+        assert values_in(json.load(file)) == values_in(plan)
 
 
 def wait_for(terminal, pattern):
@@ -95,15 +107,16 @@ def check_screen(plan):
 
 random.seed(1)
 SHAPES = {
-    "flat": lambda at, depth: 0,
-    "bushy": lambda at, depth: max(depth + random.choice([1, 1, 0, -1, -2]), 0),
-    "deep": lambda at, depth: depth + at % 2,
+    "flat": ("0.05", lambda at, depth: 0),
+    "bushy": ("1/40", lambda at, depth: max(depth + random.choice([1, 1, 0, -1, -2]), 0)),
+    "deep": ("1/30", lambda at, depth: depth + at % 2),
 }
-for shape, next_depth in SHAPES.items():
+for shape, (start, next_depth) in SHAPES.items():
     started = time.monotonic()
-    plan = make_plan(next_depth)
+    plan = make_plan(start, next_depth)
     with open("plan.json", "w") as file:
         json.dump(plan, file)
     check_screen(plan)
+    check_file(plan)
     check_procedure(plan)
     print(f"{shape}: {pass_count(plan)} passed, in {time.monotonic() - started:.1f} s")
