@@ -23,6 +23,18 @@ pub type Outline {
   // Every question is at the top level or has a parent.
   claim is_nested(@depths)
 
+  // No two questions share an id, and so no two share their p-values.
+  claim @questions.all_distinct(question => question.id)
+  claim every question in @questions { Int(question.id) < @next_id }
+
+  // A new question never gets the id of a removed one, whose p-values may still be in a set.
+  claim every method {
+    @next_id >= old @next_id and every question in @questions {
+      Int(question.id) >= old @next_id
+        or any earlier in old @questions { earlier.id == question.id }
+    }
+  }
+
 pub fn is_name(text: Str) -> Bool {
   not text.chars.all(char => char.is_space())
     and not text.chars.any(char => char.is_unsafe_to_print())

@@ -28,6 +28,19 @@ pub fn Plan.new() -> Plan {
 }
 
 pub fn Plan.set_p_value(edit self, set: Size, at: Size, p_value: Probability?) {
+  require set < @scenarios.size and at < @outline.size()
+
+  // It's given to that question in that set, and to no other.
+  claim @outline == old @outline and @start == old @start
+  claim @scenarios.size == (old @scenarios).size
+  claim every each_set, scenario in @scenarios {
+    every each_at, question in @outline.questions {
+      earlier = (old @scenarios)[each_set].p_values.get(question.id)
+      scenario.p_values.get(question.id)
+        == if each_set == set and each_at == at { p_value } else { earlier }
+    }
+  }
+
   id = @outline.questions[at].id
   @scenarios[set].p_values.edit_value(p_values => {
     if p_value is some(value) { p_values[id] = value } else { _ = p_values.swap_remove(id) }
