@@ -1,7 +1,7 @@
 // The tree of questions, kept as an outline: a list in reading order, with a depth for each. A
 // question's branch is the question and everything beneath it. An outline holds no p-values, so
 // nothing that's worked out from one can depend on them.
-part moves
+part moves, lineage
 
 pub type Name = Text where is_name(it), "must be one line of text that isn't blank"
 
