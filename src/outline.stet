@@ -106,8 +106,24 @@ pub fn Outline.branch_end(self, at: Size) -> Size {
   end
 }
 
+// Whether `later` has the same questions, and one more at `at`.
+pub spec fn has_added(earlier: Outline, later: Outline, at: Int, name: Str, parts: Int) -> Bool {
+  0 <= at < later.questions.size
+    and later.questions.without(at) == earlier.questions
+    and later.questions[at].name == name
+    and later.questions[at].parts == parts
+}
+
 // Adds a question at the end. Returns false if there's no parent for one of that depth.
 pub fn Outline.append(edit self, depth: Size, take name: Name, parts: Parts = 1) -> Bool {
+  claim result == is_nested(old @depths + [depth])
+  claim if result {
+    has_added(old self, self, (old @questions).size, name, parts)
+      and @depths == old @depths + [depth]
+  } else {
+    self == old self
+  }
+
   deepest = if @depths.last() is some(last) { last + 1 } else { 0 }
   if depth > deepest { return false }
   @insert(@size(), depth, name, parts)
@@ -117,6 +133,8 @@ pub fn Outline.append(edit self, depth: Size, take name: Name, parts: Parts = 1)
 // Adds a question as the next sibling of the one at `at`, and returns its position.
 pub fn Outline.add_sibling(edit self, at: Size, take name: Name) -> Size {
   require at < @size()
+  claim has_added(old self, self, result, name, 1) and keeps_parents(old self, self, moved: none)
+  claim @are_neighbors(at, result)
 
   end = @branch_end(at)
   @insert(end, @depths[at], name)
@@ -126,6 +144,8 @@ pub fn Outline.add_sibling(edit self, at: Size, take name: Name) -> Size {
 // Adds a question as the last child of the one at `at`, and returns its position.
 pub fn Outline.add_child(edit self, at: Size, take name: Name) -> Size {
   require at < @size()
+  claim has_added(old self, self, result, name, 1) and keeps_parents(old self, self, moved: none)
+  claim @has_parent(result, at)
 
   end = @branch_end(at)
   @insert(end, @depths[at] + 1, name)
@@ -136,6 +156,9 @@ fn Outline.insert(edit self, at: Size, depth: Size, take name: Name, parts: Part
   proved require at <= @depths.size
   proved require depth == 0 or (at > 0 and depth <= @depths[at - 1] + 1)
   proved require at == @depths.size or @depths[at] <= depth
+  claim has_added(old self, self, at, name, parts)
+  claim @depths == (old @depths)[..at] + [depth] + (old @depths)[at..]
+  claim keeps_parents(old self, self, moved: none)
 
   @questions.insert(at, Question { id: QuestionId(@next_id), name, parts })
   @depths.insert(at, depth)
@@ -145,6 +168,8 @@ fn Outline.insert(edit self, at: Size, depth: Size, take name: Name, parts: Part
 // Removes the question at `at` and everything beneath it.
 pub fn Outline.remove_branch(edit self, at: Size) {
   require at < @size()
+  claim @questions == (old @questions)[..at] + (old @questions)[(old self).branch_end(at)..]
+  claim keeps_parents(old self, self, moved: none)
 
   end = @branch_end(at)
   @questions.remove_range(at, end)
@@ -153,12 +178,16 @@ pub fn Outline.remove_branch(edit self, at: Size) {
 
 pub fn Outline.rename(edit self, at: Size, take name: Name) {
   require at < @size()
+  claim @questions == (old @questions).with_item_at(at, Question { ..(old @questions)[at], name })
+  claim @depths == old @depths
 
   @questions[at].name = name
 }
 
 pub fn Outline.set_parts(edit self, at: Size, parts: Parts) {
   require at < @size()
+  claim @questions == (old @questions).with_item_at(at, Question { ..(old @questions)[at], parts })
+  claim @depths == old @depths
 
   @questions[at].parts = parts
 }
