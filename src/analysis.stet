@@ -1,9 +1,11 @@
 // A plan together with all that follows from it. The screen and the procedure read only this, and
 // its claims keep it from going stale.
 import ./allowances { Share, is_shared_out }
+import ./budget
 import ./notation { Probability }
 import ./outline { QuestionId }
 import ./plan { Plan }
+import ./totals { total_is_within }
 import ./verdicts { Verdict, is_judged }
 
 // What happens in one scenario. Both lists are in the outline's order.
@@ -58,4 +60,57 @@ pub fn Analysis.changes_since(self, earlier: Analysis) -> List<Change> {
   }
 
   changes
+}
+
+// Whether a question is left holding an allowance once a set has been judged. One that passes only
+// hands its allowance down if it has children.
+pub spec fn Analysis.is_left_holding(self, outcome: Outcome, at: Int) -> Bool {
+  has_children = any share in @shares { share.parent == at }
+  outcome.verdicts.get(at) is some(verdict)
+    and verdict != :blocked
+    and not (verdict == :passed and has_children)
+}
+
+// In every set of every plan, the allowances that are left in play total no more than the start.
+pub proof fn each_set_keeps_to_the_budget(analysis: Analysis, set: Size, is_counted: [Bool]) {
+  require set < analysis.outcomes.size and is_counted.size == analysis.shares.size
+  require every at, counts in is_counted {
+    counts == analysis.is_left_holding(analysis.outcomes[set], at)
+  }
+
+  claim total_is_within(analysis.shares, is_counted, analysis.plan.start)
+
+  outcome = analysis.outcomes[set]
+  has_handed_down =
+    range_list(0, is_counted.size).map(at => outcome.verdicts[at] == :passed and not is_counted[at])
+  budget.in_play_is_within_start(
+    analysis.plan.outline, analysis.plan.start, analysis.shares, has_handed_down, is_counted,
+  )
+}
+
+// This is why the budget matters. A trial's first false positive is at a question with no real
+// effect and none such above it. Whichever questions those are, their allowances total no more than
+// the start.
+pub proof fn separate_branches_keep_to_the_budget(analysis: Analysis, is_chosen: [Bool]) {
+  require is_chosen.size == analysis.shares.size
+  require every outer in 0..is_chosen.size {
+    every inner in 0..is_chosen.size {
+      if is_chosen[outer] and is_chosen[inner] {
+        not analysis.plan.outline.is_beneath(inner, outer)
+      }
+    }
+  }
+
+  claim total_is_within(analysis.shares, is_chosen, analysis.plan.start)
+
+  // They're all in play once every question above one of them has passed.
+  tree = analysis.plan.outline
+  places = range_list(0, is_chosen.size)
+  has_handed_down = places.map(outer => any inner in 0..is_chosen.size {
+    is_chosen[inner] and tree.is_beneath(inner, outer)
+  })
+
+  budget.in_play_is_within_start(
+    tree, analysis.plan.start, analysis.shares, has_handed_down, is_chosen,
+  )
 }

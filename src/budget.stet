@@ -1,10 +1,11 @@
 // Proves that the allowances in play never total more than the starting amount. Nothing here runs.
 //
-// To add fractions up, the proof puts them over a common denominator, which may be any that they
-// have. `units` are their numerators over that.
+// To add fractions up, the proof puts them over a common denominator. `units` are their numerators
+// over that.
 import ./allowances { Share, has_its_share, is_shared_out, parts_under }
 import ./fraction { Fraction }
 import ./outline { Outline }
+import ./totals { in_units, total_is_within, total_of, units_add_up }
 
 // Whether all that's above this question has handed its allowance down.
 pub spec fn is_reached(share: Share, has_handed_down: [Bool]) -> Bool {
@@ -13,8 +14,42 @@ pub spec fn is_reached(share: Share, has_handed_down: [Bool]) -> Bool {
 
 // `has_handed_down` is any moment of any trial, in whatever order its questions are tested. An
 // allowance is in play if it has reached its question, which hasn't yet handed it down. That
-// includes the allowances of the questions that have failed.
+// includes the allowances of the questions that have failed. `is_counted` may pick any of those in
+// play, or all of them.
 pub proof fn in_play_is_within_start(
+  outline: Outline,
+  start: Fraction,
+  shares: [Share],
+  has_handed_down: [Bool],
+  is_counted: [Bool],
+) {
+  require is_shared_out(outline, start, shares)
+  require has_handed_down.size == shares.size and is_counted.size == shares.size
+  require every at, share in shares {
+    if has_handed_down[at] { is_reached(share, has_handed_down) }
+  }
+
+  require every at, share in shares {
+    if is_counted[at] {
+      is_reached(share, has_handed_down) and not has_handed_down[at]
+    }
+  }
+
+  claim total_is_within(shares, is_counted, start)
+
+  common = in_units(start, shares, shares.size)
+  units_in_play_are_within_start(
+    outline, start, shares, has_handed_down, common.denominator, common.start_units, common.units,
+  )
+  units_add_up(shares, is_counted, common.denominator, common.units, shares.size)
+  counted = range_list(0, shares.size).sum(at => if is_counted[at] { common.units[at] } else { 0 })
+  prove every at in 0..shares.size { common.units[at] >= 0 }
+  prove counted <= common.start_units
+  total = total_of(shares, is_counted, shares.size)
+  prove total.top * common.denominator <= common.start_units * total.bottom
+}
+
+proof fn units_in_play_are_within_start(
   outline: Outline,
   start: Fraction,
   shares: [Share],
