@@ -5,6 +5,9 @@ import big { Nat }
 pub type Fraction { pub readonly numerator: Nat, pub readonly denominator: Nat }
   claim @denominator.value() > 0
 
+// A fraction that a claim works out. It needn't be in lowest terms.
+pub spec data Ratio { top: Int, bottom: Int }
+
 pub spec fn Fraction.top(self) -> Int { @numerator.value() }
 pub spec fn Fraction.bottom(self) -> Int { @denominator.value() }
 

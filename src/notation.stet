@@ -1,8 +1,9 @@
 // Reads and writes probabilities as a statistician does. Reading never rounds, and writing says so
 // whenever it leaves digits out.
-import big { Nat }
+import big { Nat, power }
 import system
 import ./fraction { Fraction }
+import ./numerals { decimal_value, is_read_as, stands_for, whole_value, written_value }
 
 pub type Probability = Fraction where it.numerator.compare(it.denominator) <= 0
 
@@ -18,9 +19,17 @@ const short_digits = 4
 const max_leading_zeros = 5
 
 // Reads a number from 0 to 1, written as 0.05, .05, 5%, 5e-2 or 1/20.
-pub fn parse(text: Str) -> Probability? { Probability.of(try parse_number(text.trim())) }
+pub fn parse(text: Str) -> Probability? {
+  claim if result is some(number) { stands_for(text, number) }
+  claim (result is not none)
+    == (written_value(text.trim()) is some(value) and value.top <= value.bottom)
+
+  Probability.of(try parse_number(text.trim()))
+}
 
 fn parse_number(text: Str) -> Fraction? {
+  claim is_read_as(written_value(text), result)
+
   if text.cut('/') is (above, some(below)) {
     denominator = try parse_digits(below.trim())
     if denominator.is_zero() { return none }
@@ -40,12 +49,20 @@ fn parse_number(text: Str) -> Fraction? {
 
 // Reads digits with an optional point, and moves the point `shift` places to the left.
 fn parse_decimal(text: Str, shift: Size) -> Fraction? {
+  claim is_read_as(decimal_value(text, power(10, shift)), result)
+
   (whole, after_point) = text.cut('.')
   places = after_point else ""
+  proof numerals.digits_join(whole, places)
+  proof big.exponents_add(10, places.size, shift)
   Fraction(try parse_digits("{whole}{places}"), ten.pow(places.size + shift))
 }
 
-fn parse_digits(text: Str) -> Nat? { Nat.parse_decimal(text, system.no_limit) }
+fn parse_digits(text: Str) -> Nat? {
+  claim whole_value(text) == if result is some(number) { some(number.value()) } else { none }
+
+  Nat.parse_decimal(text, system.no_limit)
+}
 
 // Returns text such as 1/20, or 1 for a whole number.
 pub fn as_fraction(value: Fraction) -> Text {

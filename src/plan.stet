@@ -1,6 +1,7 @@
 // Everything that the statistician enters.
 import ./fraction { Fraction }
 import ./notation { Probability }
+import ./numerals { stands_for, written_value }
 import ./outline { Name, Outline, QuestionId }
 
 // With 0 nothing could be shown, and with 1 nothing would be controlled.
@@ -20,6 +21,10 @@ fn is_between_0_and_1(value: Fraction) -> Bool {
 }
 
 pub fn parse_start(text: Str) -> StartingAllowance? {
+  claim if result is some(start) { stands_for(text, start) }
+  claim (result is not none)
+    == (written_value(text.trim()) is some(value) and 0 < value.top < value.bottom)
+
   StartingAllowance.of(try notation.parse(text))
 }
 

@@ -1,22 +1,19 @@
 // Adds allowances up exactly, and shows that any of them have a common denominator. Nothing here
 // runs.
 import ./allowances { Share }
-import ./fraction { Fraction }
-
-// A fraction that needn't be in lowest terms.
-pub spec data Total { top: Int, bottom: Int }
+import ./fraction { Fraction, Ratio }
 
 // The sum of the allowances that are counted, among the first `count`.
-pub spec fn total_of(shares: [Share], is_counted: [Bool], count: Int) -> Total {
+pub spec fn total_of(shares: [Share], is_counted: [Bool], count: Int) -> Ratio {
   require 0 <= count <= shares.size and is_counted.size == shares.size
   decreases count
   claim result.bottom > 0
 
-  if count == 0 { return Total { top: 0, bottom: 1 } }
+  if count == 0 { return Ratio { top: 0, bottom: 1 } }
   rest = total_of(shares, is_counted, count - 1)
   if not is_counted[count - 1] { return rest }
   last = shares[count - 1].allowance
-  Total {
+  Ratio {
     top: rest.top * last.bottom() + last.top() * rest.bottom,
     bottom: rest.bottom * last.bottom(),
   }
