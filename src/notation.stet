@@ -3,7 +3,10 @@
 import big { Nat, power }
 import system
 import ./fraction { Fraction }
-import ./numerals { decimal_value, is_read_as, stands_for, whole_value, written_value }
+import ./numerals {
+  decimal_value, fraction_text, is_cut_from, is_digits, is_read_as, stands_for, whole_value,
+  written_value,
+}
 
 pub type Probability = Fraction where it.numerator.compare(it.denominator) <= 0
 
@@ -66,6 +69,10 @@ fn parse_digits(text: Str) -> Nat? {
 
 // Returns text such as 1/20, or 1 for a whole number.
 pub fn as_fraction(value: Fraction) -> Text {
+  claim result == fraction_text(value)
+  claim stands_for(result, value)
+
+  proof numerals.fraction_reads_back(value)
   if is_whole(value) { "{value.numerator}" } else { "{value.numerator}/{value.denominator}" }
 }
 
@@ -73,6 +80,8 @@ fn is_whole(value: Fraction) -> Bool { value.denominator.to_u64() == 1 }
 
 // Returns a decimal if one is exact, and otherwise a fraction. `parse` reads it back.
 pub fn as_exact(value: Probability) -> Text {
+  claim stands_for(result, value)
+
   // A decimal that ends has no more places than its denominator has bits.
   places = value.denominator.bit_length()
   decimal = to_places(value, places)
@@ -84,6 +93,8 @@ pub data ShortDecimal { text: Text, is_exact: Bool }
 
 // Returns the first few significant digits.
 pub fn as_short_decimal(value: Probability) -> ShortDecimal {
+  claim is_cut_from(result.text, value, result.is_exact)
+
   // The first significant digit is in this place or the next.
   place = value.denominator.decimal().size - value.numerator.decimal().size
   is_in_place = value.numerator.mul(ten.pow(place)).compare(value.denominator) >= 0
@@ -99,7 +110,9 @@ pub fn in_prose(value: Probability) -> Text {
 
 // Cuts the value off after this many decimal places.
 fn to_places(value: Probability, places: Size) -> ShortDecimal {
-  if is_whole(value) {
+  claim is_cut_from(result.text, value, result.is_exact)
+
+  if value.is_zero() or value.numerator == value.denominator {
     return ShortDecimal { text: as_fraction(value), is_exact: true }
   }
 
@@ -108,13 +121,51 @@ fn to_places(value: Probability, places: Size) -> ShortDecimal {
   is_exact = division.remainder.is_zero()
   var digits = division.quotient.decimal()
   zeros = places - digits.size
-  while is_exact and digits.ends_with("0") { _ = digits.pop() }
-
-  text = if max_leading_zeros < zeros < max_exponent {
-    "{digits[..1]}{if digits.size > 1 { "." } else { "" }}{digits[1..]}e-{zeros + 1}"
-  } else {
-    "0.{"0".repeat(zeros)}{digits}"
+  proof value.numerator.equals_by_value(value.denominator)
+  proof decimal_back(division.quotient.value())
+  prove division.quotient.value() < power(10, places)
+  proof numerals.digits_fit(division.quotient.value(), places)
+  if is_exact {
+    spec all_digits = digits
+    drop_final_zeros(edit digits)
+    proof numerals.zeros_cancel(
+      value,
+      value_of_digits(digits, 10),
+      zeros + digits.size,
+      all_digits.size - digits.size,
+    )
   }
 
-  ShortDecimal { text, is_exact }
+  ShortDecimal { text: after_zeros(zeros, digits), is_exact }
+}
+
+fn drop_final_zeros(edit digits: Text) {
+  proved require is_digits(digits)
+  claim is_digits(digits) and digits.size <= (old digits).size
+  claim value_of_digits(old digits, 10)
+    == value_of_digits(digits, 10) * power(10, (old digits).size - digits.size)
+
+  while digits.ends_with("0") {
+    invariant is_digits(digits) and digits.size <= (old digits).size
+    invariant value_of_digits(old digits, 10)
+      == value_of_digits(digits, 10) * power(10, (old digits).size - digits.size)
+
+    _ = digits.pop()
+  }
+}
+
+// Writes the decimal that has this many zeros after its point, and then these digits.
+fn after_zeros(zeros: Size, digits: Str) -> Text {
+  proved require digits.size > 0 and is_digits(digits)
+  claim written_value(result.trim()) is some(value)
+    and value.top == value_of_digits(digits, 10)
+    and value.bottom == power(10, zeros + digits.size)
+
+  if max_leading_zeros < zeros < max_exponent {
+    proof numerals.exponent_reads_back(digits, zeros + 1)
+    "{digits[..1]}{if digits.size > 1 { "." } else { "" }}{digits[1..]}e-{zeros + 1}"
+  } else {
+    proof numerals.point_reads_back("0".repeat(zeros), digits)
+    "0.{"0".repeat(zeros)}{digits}"
+  }
 }
