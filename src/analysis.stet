@@ -17,6 +17,7 @@ pub type Analysis {
   pub readonly outcomes: List<Outcome>,
 }
   claim is_shared_out(@plan.outline, @plan.start, @shares)
+  claim @shares == allowances.share_out(@plan.outline, @plan.start)
   claim @outcomes.size == @plan.scenarios.size
   claim every outcome in @outcomes { is_judged(@shares, outcome.p_values, outcome.verdicts) }
 

@@ -28,9 +28,14 @@ fn write(edit app: App, paths: Paths, may_replace: Bool) {
   // A file is only replaced with the user's consent.
   claim if not may_replace { io.save never called }
 
+  // What's written is the procedure of the plan that's on the screen.
+  spec shown = procedure.numbered((old app).analysis.value)
+  claim before io.save(_, written, _) { written == shown }
+  claim before io.save_new(_, written, _) { written == shown }
+
   app.is_confirming_export = false
   app.notice = none
-  text = procedure.numbered(app.outline(), app.analysis.plan.start)
+  text = procedure.numbered(app.analysis.value)
   {
     if io.is_same_file(paths.procedure, paths.plan) {
       app.notice = Notice {

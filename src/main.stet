@@ -8,6 +8,7 @@ import screen_io { ScreenIo }
 import system
 import terminal
 import extra/term_ui as ui
+import ./analysis { Analysis }
 import ./app { App }
 import ./export { Paths }
 import ./plan { Plan }
@@ -87,9 +88,9 @@ fn edit_plan(take file: PlanFile, take opened: Plan, paths: Paths) -> u8 {
   exit_code
 }
 
-fn print_procedure(opened: Plan?) -> u8 {
+fn print_procedure(take opened: Plan?) -> u8 {
   saved = opened else return report("there's no such plan")
-  Console.print(procedure.numbered(saved.outline, saved.start).trim_end())
+  Console.print(procedure.numbered(Analysis(saved)).trim_end())
   0
 }
 

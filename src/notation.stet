@@ -103,6 +103,9 @@ pub fn as_short_decimal(value: Probability) -> ShortDecimal {
 
 // Returns text such as "1/20 (0.05)" or "1/60 (just over 0.01666)".
 pub fn in_prose(value: Probability) -> Text {
+  // The exact fraction comes first.
+  claim result == fraction_text(value) or result.starts_with(fraction_text(value) + " (")
+
   if is_whole(value) { return as_fraction(value) }
   decimal = as_short_decimal(value)
   "{as_fraction(value)} ({if decimal.is_exact { "" } else { "just over " }}{decimal.text})"

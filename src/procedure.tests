@@ -1,8 +1,12 @@
-import ./analysis { Analysis }
+import ./plan { Plan }
 import ./sketches { Line, Start, from_lines, from_sketch, plan_of }
 
+fn analysis_of(sketch: Str, start: Fraction) -> Analysis {
+  Analysis(Plan { ..plan_of(from_sketch(sketch), [""]), start })
+}
+
 test "the procedure has a numbered sentence for each question" {
-  expect numbered(from_sketch("Survival*2 -Pain*3 --Sleep -Mood Safety"), Fraction.of(1, 20)) == """
+  expect numbered(analysis_of("Survival*2 -Pain*3 --Sleep -Mood Safety", Fraction.of(1, 20))) == """
     1. The starting allowance for false positives is 1/20 (0.05).
     2. A question passes only if a step below tests it, and its p-value is at or below the exact fraction that it is tested at.
     3. Test Q1, "Survival", at 1/30 (just over 0.03333), which is 2/3 of the starting allowance.
@@ -16,7 +20,7 @@ test "the procedure has a numbered sentence for each question" {
 }
 
 test "the procedure shares out the plan's own starting allowance" {
-  steps = sentences(from_sketch("Survival*4 -Pain Safety"), Fraction.of(1, 40))
+  steps = sentences(analysis_of("Survival*4 -Pain Safety", Fraction.of(1, 40)))
   expect steps[0] == "The starting allowance for false positives is 1/40 (0.025)."
   expect steps[2].starts_with(`Test Q1, "Survival", at 1/50 (0.02),`)
   expect steps[3].starts_with(`If Q1 passes, test Q2, "Pain", at 1/50 (0.02),`)
@@ -62,5 +66,5 @@ test "following the sentences gives the conclusions that the plan showed" (
     if verdict == :passed { shown.push(at + 1) }
   }
 
-  expect follow(numbered(draft.outline, draft.start), p_values) == shown
+  expect follow(numbered(Analysis(draft)), p_values) == shown
 }

@@ -114,7 +114,7 @@ fn command_keys(edit app: App) {
 }
 
 fn procedure_page(edit app: App) {
-  sentences = procedure.sentences(app.outline(), app.analysis.plan.start)
+  sentences = procedure.sentences(app.analysis.value)
   number_width = "{sentences.size}.".size
   ui.scroll_list("procedure", sentences.size, index => ui.row(gap: 1, padding: (1, 0), () => {
     ui.label(
