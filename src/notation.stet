@@ -4,8 +4,8 @@ import big { Nat, power }
 import system
 import ./fraction { Fraction }
 import ./numerals {
-  decimal_value, fraction_text, is_cut_from, is_digits, is_read_as, stands_for, whole_value,
-  written_value,
+  decimal_value, fraction_text, is_cut_from, is_digits, is_probability, is_read_as, stands_for,
+  whole_value, written_value,
 }
 
 pub type Probability = Fraction where it.numerator.compare(it.denominator) <= 0
@@ -24,8 +24,7 @@ const max_leading_zeros = 5
 // Reads a number from 0 to 1, written as 0.05, .05, 5%, 5e-2 or 1/20.
 pub fn parse(text: Str) -> Probability? {
   claim if result is some(number) { stands_for(text, number) }
-  claim (result is not none)
-    == (written_value(text.trim()) is some(value) and value.top <= value.bottom)
+  claim (result is not none) == is_probability(text)
 
   Probability.of(try parse_number(text.trim()))
 }

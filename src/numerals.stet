@@ -25,6 +25,8 @@ pub spec fn whole_value(text: [u8]) -> Int? {
 
 // The value of a fraction, a percentage, a decimal with an exponent or a plain decimal.
 pub spec fn written_value(text: [u8]) -> Ratio? {
+  opaque
+
   if text.cut('/') is (above, some(below)) {
     top = try whole_value(above.trim())
     bottom = try whole_value(below.trim())
@@ -53,6 +55,10 @@ pub spec fn stands_for(text: [u8], number: Fraction) -> Bool {
   written_value(text.trim()) is some(value)
     and value.bottom > 0
     and number.equals(value.top, value.bottom)
+}
+
+pub spec fn is_probability(text: [u8]) -> Bool {
+  written_value(text.trim()) is some(value) and value.top <= value.bottom
 }
 
 // Whether the text stands for exactly this number, or if not `is_exact`, for a smaller one.

@@ -1,6 +1,7 @@
 // A plan as JSON. Probabilities are strings, since other programs would round them as numbers.
 import json { Json }
 import ./notation { Probability }
+import ./numerals { is_probability, stands_for }
 import ./outline { Name, Outline, Parts, QuestionId, label }
 import ./plan { Plan, Scenario, Scenarios, StartingAllowance }
 
@@ -14,7 +15,51 @@ SavedPlan is Json { is_saved = true }
 
 pub data InvalidPlan { reason: Text }
 
+// Whether `saved` says all that the plan does, with every number exact.
+spec fn is_record_of(saved: SavedPlan, plan: Plan) -> Bool {
+  stands_for(saved.starting_allowance, plan.start)
+    and lists_questions(saved.questions, plan.outline)
+    and saved.sets.size == plan.scenarios.size
+    and every set, scenario in plan.scenarios {
+      lists_p_values(saved.sets[set], scenario, plan.outline)
+    }
+}
+
+spec fn lists_questions(saved: [SavedQuestion], outline: Outline) -> Bool {
+  saved.size == outline.questions.size and every at, question in outline.questions {
+    saved[at].name == question.name
+      and saved[at].parts == question.parts
+      and saved[at].depth == outline.depths[at]
+  }
+}
+
+spec fn lists_p_values(saved: SavedSet, scenario: Scenario, outline: Outline) -> Bool {
+  saved.name == scenario.name
+    and saved.p_values.size == outline.questions.size
+    and every at, question in outline.questions {
+      is_entry_for(saved.p_values[at], scenario.p_values.get(question.id))
+    }
+}
+
+spec fn is_entry_for(entry: Text?, p_value: Probability?) -> Bool {
+  if p_value is some(value) {
+    entry is some(text) and stands_for(text, value)
+  } else {
+    entry is none
+  }
+}
+
 pub fn encode(plan: Plan) -> Text {
+  claim any saved: SavedPlan {
+    json.means_as_saved(result, saved) and is_record_of(saved, plan)
+  }
+
+  json.pretty(json.encode(to_saved(plan))) + "\n"
+}
+
+fn to_saved(plan: Plan) -> SavedPlan {
+  claim is_record_of(result, plan)
+
   var questions = List<SavedQuestion>()
   for at, question in plan.outline.questions {
     depth = plan.outline.depths[at]
@@ -26,17 +71,45 @@ pub fn encode(plan: Plan) -> Text {
     p_values: scenario.in_order(plan.outline).map(entry => entry.map(p => notation.as_exact(p))),
   })
 
-  saved = SavedPlan { starting_allowance: notation.as_exact(plan.start), questions, sets }
-  json.pretty(json.encode(saved)) + "\n"
+  SavedPlan { starting_allowance: notation.as_exact(plan.start), questions, sets }
 }
 
 pub fn decode(contents: [u8]) -> Plan fails InvalidPlan {
+  claim if succeeds {
+    any saved: SavedPlan {
+      json.means_as_saved(json.unmarked(contents), saved) and is_record_of(saved, result)
+    }
+  }
+
+  claim every saved: SavedPlan {
+    every original: Plan {
+      if is_utf8(json.unmarked(contents))
+          and json.means_as_saved(json.unmarked(contents), saved)
+          and is_record_of(saved, original) {
+        succeeds and is_record_of(saved, result)
+      }
+    }
+  }
+
   saved = json.decode_saved<SavedPlan>(contents) catch e { fail InvalidPlan { reason: "{e}" } }
+  from_saved(saved)
+}
+
+fn from_saved(saved: SavedPlan) -> Plan fails InvalidPlan {
+  claim if succeeds { is_record_of(saved, result) }
+
+  // Whatever a plan was saved as is accepted.
+  claim every original: Plan {
+    if is_record_of(saved, original) { succeeds }
+  }
+
   start = plan.parse_start(saved.starting_allowance)
     else fail InvalidPlan { reason: "the starting allowance must be between 0 and 1" }
 
   var outline = Outline()
   for at, question in saved.questions {
+    invariant lists_questions(saved.questions[..at], outline)
+
     if not outline.append(question.depth, question.name, question.parts) {
       fail InvalidPlan { reason: "{label(at)} is nested too deep to have a parent" }
     }
@@ -49,12 +122,26 @@ pub fn decode(contents: [u8]) -> Plan fails InvalidPlan {
 }
 
 fn decode_set(set: SavedSet, outline: Outline) -> Scenario fails InvalidPlan {
+  claim if succeeds { lists_p_values(set, result, outline) }
+  claim if set.p_values.size == outline.questions.size
+      and (every entry in set.p_values { entry is none or is_probability(entry else "") }) {
+    succeeds
+  }
+
   if set.p_values.size != outline.size() {
     fail InvalidPlan { reason: "{set.name} needs a p-value or a null for each question" }
   }
 
   var p_values = Map<QuestionId, Probability>()
   for at, entry in set.p_values {
+    invariant every done in 0..at {
+      is_entry_for(set.p_values[done], p_values.get(outline.questions[done].id))
+    }
+
+    invariant every later in at..outline.questions.size {
+      not p_values.has(outline.questions[later].id)
+    }
+
     text = entry else continue
     p_values[outline.questions[at].id] = notation.parse(text) else fail InvalidPlan {
       reason: "the p-value of {label(at)} in {set.name} must be from 0 to 1",
@@ -62,4 +149,49 @@ fn decode_set(set: SavedSet, outline: Outline) -> Scenario fails InvalidPlan {
   }
 
   Scenario { name: set.name, p_values: Frozen.of(p_values) }
+}
+
+// Whether two plans are the same to their user. Only their ids may differ.
+pub spec fn is_same_plan(first: Plan, second: Plan) -> Bool {
+  first.start.equals(second.start.top(), second.start.bottom())
+    and first.outline.depths == second.outline.depths
+    and first.scenarios.size == second.scenarios.size
+    and (every set, scenario in first.scenarios { scenario.name == second.scenarios[set].name })
+    and every at, question in first.outline.questions {
+      other = second.outline.questions[at]
+      question.name == other.name
+        and question.parts == other.parts
+        and every set, scenario in first.scenarios {
+          is_same_p_value(
+            scenario.p_values.get(question.id),
+            second.scenarios[set].p_values.get(other.id),
+          )
+        }
+    }
+}
+
+pub spec fn is_same_p_value(first: Probability?, second: Probability?) -> Bool {
+  value = first else return second is none
+  second is some(other) and value.equals(other.top(), other.bottom())
+}
+
+// Any plan that's saved can be opened, and is the same plan. Only the proof needs this function.
+pub fn read_back(original: Plan) -> Plan fails InvalidPlan {
+  claim succeeds and is_same_plan(result, original)
+
+  loaded = decode(encode(original))
+  prove every saved: SavedPlan {
+    if is_record_of(saved, loaded) and is_record_of(saved, original) {
+      is_same_plan(loaded, original)
+    }
+  } by {
+    one_record_one_plan(saved, loaded, original)
+  }
+
+  loaded
+}
+
+proof fn one_record_one_plan(saved: SavedPlan, first: Plan, second: Plan) {
+  require is_record_of(saved, first) and is_record_of(saved, second)
+  claim is_same_plan(first, second)
 }
