@@ -162,13 +162,19 @@ fn allowance_text(allowance: Probability) -> Text {
   if both.char_count() < allowance_width { both } else { decimal }
 }
 
+// Digits give way before an exponent does, since 1.25e-100 cut to 1.25e-1 is a far larger number.
 fn p_value_text(p_value: Probability) -> Text {
-  exact = notation.as_exact(p_value)
-  if exact.size <= set_width - 4 { exact } else { short_decimal(p_value) }
+  var text = notation.as_exact(p_value)
+  for digits in reverse 1..notation.short_digits + 1 {
+    if text.char_count() <= set_width - 4 { break }
+    text = short_decimal(p_value, digits)
+  }
+
+  text
 }
 
-fn short_decimal(value: Probability) -> Text {
-  short = notation.as_short_decimal(value)
+fn short_decimal(value: Probability, digits: Size = notation.short_digits) -> Text {
+  short = notation.as_short_decimal(value, digits)
   if short.is_exact { short.text } else { "{short.text}…" }
 }
 

@@ -15,8 +15,8 @@ const ten = Nat.from_u64(10)
 // Without a limit, the few keys of 1e-9999999999 would ask for gigabytes of digits.
 const max_exponent = 9999
 
-// How many significant digits a short decimal has.
-const short_digits = 4
+// How many significant digits a short decimal has, if there's room.
+pub const short_digits = 4
 
 // A decimal with more zeros than this after its point is written with an exponent.
 const max_leading_zeros = 5
@@ -91,13 +91,13 @@ pub fn as_exact(value: Probability) -> Text {
 pub data ShortDecimal { text: Text, is_exact: Bool }
 
 // Returns the first few significant digits.
-pub fn as_short_decimal(value: Probability) -> ShortDecimal {
+pub fn as_short_decimal(value: Probability, digits: Size = short_digits) -> ShortDecimal {
   claim is_cut_from(result.text, value, result.is_exact)
 
   // The first significant digit is in this place or the next.
   place = value.denominator.decimal().size - value.numerator.decimal().size
   is_in_place = value.numerator.mul(ten.pow(place)).compare(value.denominator) >= 0
-  to_places(value, place + short_digits - (if is_in_place { 1 } else { 0 }))
+  to_places(value, place + digits - (if is_in_place { 1 } else { 0 }))
 }
 
 // Returns text such as "1/20 (0.05)" or "1/60 (just over 0.01666)".

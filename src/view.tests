@@ -1,4 +1,5 @@
 // A Session runs the view with no terminal.
+import big { Nat }
 import ./sketches { from_sketch, plan_of, to_sketch }
 
 const down = "\x1b[B"
@@ -290,6 +291,31 @@ test "a number that doesn't fit its column is shortened honestly" {
   screen = open("A*333 B*667", ["0.0166500001 ?"])
   expect screen.shows("Q1 A 333 0.01665 ✗ 0.01665…")
   expect screen.shows("Q1 fails: 0.0166500001 is above 333/20000 (0.01665)")
+}
+
+test "a p-value's exponent is never cut short, which would read as a larger number" {
+  (typed, shown) = each(
+    ("1.25e-100", "✓ 1e-100…"),
+    ("1.2e-1000", "✓ 1e-1000…"),
+    ("1.234e-10", "✓ 1.2e-10…"),
+    ("1/30000000", "✓ 3.33e-8…"),
+    ("1.234e-8", "✓ 1.234e-8"),
+  )
+
+  expect open("A", [typed]).shows("0.05 {shown}")
+}
+
+test "a p-value in its column is exact, or marked and just below its value" (
+  top: u16,
+  exponent: u8,
+) {
+  typed = "0.{top}e-{Int(exponent) + 6}"
+  value = notation.parse(typed) else panic("{typed} is a p-value")
+  row = open("A", [typed]).text.cut_text("✓ ").1 else panic("{typed} passes")
+  word = row.words().get(0) else panic("it's shown")
+  shown = notation.parse(word.trim_suffix("…")) else panic("{word} isn't a number")
+  expect shown.is_at_most(value) and word.ends_with("…") == (shown != value)
+  expect value.portion(Nat.from_u64(1), Nat.from_u64(2)).is_at_most(shown)
 }
 
 test "a very deep question keeps its name in view" {
