@@ -28,6 +28,11 @@ fn write(edit app: App, paths: Paths, may_replace: Bool) {
   // A file is only replaced with the user's consent.
   claim if not may_replace { io.save never called }
 
+  // The plan is never the file that's replaced, and only a file that was just made is removed.
+  claim before io.save(path, _, _) { last io.is_same_file(path, paths.plan) returned false }
+  claim before io.remove(path, _) { io.save_new(path, _, _) returned _ }
+  claim never uses files except [io.is_same_file, io.save, io.save_new, io.remove]
+
   // What's written is the procedure of the plan that's on the screen.
   spec shown = procedure.numbered((old app).analysis.value)
   claim before io.save(_, written, _) { written == shown }
@@ -37,19 +42,18 @@ fn write(edit app: App, paths: Paths, may_replace: Bool) {
   app.notice = none
   text = procedure.numbered(app.analysis.value)
   {
-    if io.is_same_file(paths.procedure, paths.plan) {
-      app.notice = Notice {
-        text: "Not written: that file is the plan. Choose another with --out.",
-        is_refusal: true,
-      }
-
-      return
-    }
+    if io.is_same_file(paths.procedure, paths.plan) { return refuse_the_plan(edit app) }
 
     if may_replace {
       io.save(paths.procedure, text)
     } else {
       io.save_new(paths.procedure, text, wait: 1s)
+
+      // A plan that's yet to be saved has no file, so only now can the two names be compared.
+      if io.is_same_file(paths.procedure, paths.plan) {
+        io.remove(paths.procedure)
+        return refuse_the_plan(edit app)
+      }
     }
 
     app.notice = Notice { text: "Wrote the procedure to {paths.procedure.display()}." }
@@ -59,5 +63,12 @@ fn write(edit app: App, paths: Paths, may_replace: Bool) {
     } else {
       app.notice = Notice { text: "Not written: {e}", is_refusal: true }
     }
+  }
+}
+
+fn refuse_the_plan(edit app: App) {
+  app.notice = Notice {
+    text: "Not written: that file is the plan. Choose another with --out.",
+    is_refusal: true,
   }
 }

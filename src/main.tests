@@ -107,6 +107,14 @@ test "the procedure never replaces the plan" {
   expect main() == 0 and saved_sketch() == "A" and Stdout.out.contains("that file is the plan")
 }
 
+test "the procedure never takes the name of a plan that's yet to be saved" {
+  run_as_written()
+  Env.arguments = ["plan.json", "--out", "./plan.json"]
+  Stdin.after(1s, "pw")
+  Stdin.after(2s, "paA\rq")
+  expect main() == 0 and saved_sketch() == "A" and Stdout.out.contains("that file is the plan")
+}
+
 test "a procedure that can't be written says so" {
   run_as_written()
   Fs.free_bytes = 0
