@@ -70,6 +70,11 @@ pub type App {
   past: List<Version> = [],
   future: List<Version> = [],
 }
+  // No edit goes unnoticed by the save.
+  claim every method {
+    @revision > old @revision
+      or (@revision == old @revision and identical(@analysis, old @analysis))
+  }
 
 pub fn App.new(take plan: Plan) -> App { App { analysis: Frozen.of(Analysis(plan)) } }
 

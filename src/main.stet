@@ -26,6 +26,9 @@ data Options {
 
 Options is cli.Cli { file as "FILE", out as "--out TEXT_FILE" }
 
+// The plan and the procedure are each written in one place, which has its own claims.
+claim never uses files except [files.read, PlanFile.save, export.write]
+
 // How long the program has to finish after a signal such as SIGTERM.
 const time_to_stop = 5s
 const save_interval = 250ms
@@ -38,6 +41,12 @@ type State { app: App, file: PlanFile, saved_revision: Int = 0 }
 fn State.is_saved(self) -> Bool { @saved_revision == @app.revision }
 
 fn State.save(edit self) fails FileProblem {
+  // The plan only counts as saved once it has been.
+  claim @is_saved() == succeeds and identical(@app, old @app)
+  claim if succeeds and not (old self).is_saved() {
+    any PlanFile.save(_, saved) returned _ { identical(saved, @app.analysis.plan) }
+  }
+
   if @is_saved() { return }
   @file.save(@app.analysis.plan)
   @saved_revision = @app.revision
@@ -69,6 +78,9 @@ fn run_on_screen(edit state: State, paths: Paths) -> ui.Ending {
 fn report(message: Str) -> u8 { io.report(1, "trial-order: {system.unquoted_line(message)}") }
 
 fn edit_plan(take file: PlanFile, take opened: Plan, paths: Paths) -> u8 {
+  // The work is saved however the screen ended.
+  claim any finish(_, _) returned code { result == code }
+
   var state = State { app: App(opened), file }
   exit_code: u8 = {
     match run_on_screen(edit state, paths) {
@@ -79,7 +91,13 @@ fn edit_plan(take file: PlanFile, take opened: Plan, paths: Paths) -> u8 {
     report("can't use the terminal: {e}")
   }
 
-  // The work is saved however the screen ended.
+  finish(edit state, exit_code)
+}
+
+fn finish(edit state: State, exit_code: u8) -> u8 {
+  // A run never ends quietly with its work unsaved.
+  claim state.is_saved() or (Console.print called and report called)
+
   state.save() catch problem {
     Console.print(plan_format.encode(state.app.analysis.plan).trim_end())
     return report("can't save the plan, so it's printed above: {problem.reason}")

@@ -50,6 +50,46 @@ test "a plan that can't be saved is warned of, and printed at the end" {
   expect Stdout.out.contains("Not saved") and Stdout.out.contains(`"name": "A"`)
 }
 
+// Runs main, and does `meanwhile` two seconds in.
+fn main_with(meanwhile: fn()) -> u8 {
+  codes = tasks.map([true, false], is_main => {
+    if is_main { return main() }
+    _ = tasks.sleep(2s)
+    meanwhile()
+    u8(0)
+  })
+
+  codes[0]
+}
+
+test "a save that failed is tried again, with no further edit" {
+  run_as_written()
+  Fs.free_bytes = 0
+  Stdin.after(1s, "aA\r")
+  Stdin.after(4s, "q")
+  expect main_with(() => {
+    Fs.free_bytes = 1_000_000
+    _ = tasks.sleep(1s)
+    expect saved_sketch() == "A"
+  }) == 0
+}
+
+test "what another program saves during a run is kept, and she's told" {
+  run_as_written()
+  Stdin.after(1s, "aA\r")
+  Stdin.after(3s, "aB\r")
+  Stdin.after(4s, "q")
+  expect main_with(() => { Fs.files["plan.json"] = copy "theirs".bytes }) == 1
+  expect Fs.files["plan.json"] == "theirs" and Stdout.out.contains(`"name": "B"`)
+  expect Log.lines.any(line => line.contains("another program has changed the file"))
+}
+
+test "a plan that can't be read isn't taken for a new one" {
+  run_as_written()
+  io.make_folders("plan.json")
+  expect main() == 1 and Log.lines.any(line => line.contains("can't read the plan"))
+}
+
 test "a file that isn't a plan is left alone" {
   run_as_written()
   Fs.files["plan.json"] = copy "shopping list".bytes

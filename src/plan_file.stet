@@ -15,6 +15,17 @@ pub type PlanFile {
 
 // Returns no plan if the file isn't there yet.
 pub fn open(path: Path) -> (PlanFile, Plan?) fails FileProblem {
+  claim never uses files except [files.read]
+
+  // A file that's there is never taken for a new plan, which would then be saved over it.
+  claim if succeeds and result.1 is none {
+    any io.read(_, _) failed e { e.reason is :missing }
+  }
+
+  claim if succeeds and result.1 is some(loaded) {
+    any io.read(from, _) returned bytes { from == path and plan_format.decode(bytes) == loaded }
+  }
+
   contents = io.read(path) catch e {
     if e.reason is :missing { return (PlanFile { path, contents: none }, none) }
     fail FileProblem { reason: "can't read the plan: {e}" }
@@ -28,8 +39,25 @@ pub fn open(path: Path) -> (PlanFile, Plan?) fails FileProblem {
 }
 
 pub fn PlanFile.save(edit self, plan: Plan) fails FileProblem {
+  claim never uses files except [io.update]
+  claim if succeeds {
+    io.update returned _ and @contents is some(saved) and saved.value == plan_format.encode(plan)
+  }
+
+  // Another program's work is never taken for this run's, even after a save that fails.
+  claim every bytes: List<u8> {
+    if @has_seen(bytes) {
+      (old self).has_seen(bytes) or bytes == plan_format.encode(plan)
+    }
+  }
+
   encoded = Frozen.of(plan_format.encode(plan).into_bytes())
   io.update(copy @path, wait: 1s, found => {
+    // Only this plan is written, and only over what this run has read or written itself.
+    claim if succeeds {
+      result == encoded.value and (found is none or (old self).has_seen(found else []))
+    }
+
     if found is some(bytes) and not @is_ours(bytes) {
       fail FileProblem { reason: "another program has changed the file" }
     }
@@ -45,6 +73,13 @@ pub fn PlanFile.save(edit self, plan: Plan) fails FileProblem {
 }
 
 fn PlanFile.is_ours(self, bytes: [u8]) -> Bool {
+  claim result == @has_seen(bytes)
+
   (@contents is some(known) and known.value == bytes)
     or @unconfirmed.any(tried => tried.value == bytes)
+}
+
+spec fn PlanFile.has_seen(self, bytes: [u8]) -> Bool {
+  (@contents is some(known) and known.value == bytes)
+    or any tried in @unconfirmed { tried.value == bytes }
 }
