@@ -1,0 +1,326 @@
+// Presses generated keys, and compares the screen, the procedure and the saved file with a plain
+// model. The model has no ids or depths, and does its own arithmetic.
+import json { Json }
+import extra/term_ui as ui
+import ./app { App }
+import ./outline { Move }
+import ./plan { Plan }
+import ./plan_format
+import ./procedure
+import ./sketches { FewParts }
+import ./view
+
+const home = "\x1b[H"
+const erase_line = "\x15"
+
+data Amount { top: Int, bottom: Int }
+
+fn Amount.times(self, parts: Int, whole: Int) -> Amount {
+  divisor = (@top * parts).gcd(@bottom * whole)
+  Amount { top: @top * parts / divisor, bottom: @bottom * whole / divisor }
+}
+
+// Some are typed in one way and shown in another, and several can tie with an allowance.
+table Number | typed: Str | shown: Str | top: Int | bottom: Int {
+  tiny       | "5e-8"     | "5e-8"     | 1        | 20_000_000
+  eightieth  | "1/80"     | "0.0125"   | 1        | 80
+  sixtieth   | "2/120"    | "1/60"     | 1        | 60
+  fortieth   | "2.5%"     | "0.025"    | 1        | 40
+  twentieth  | ".050"     | "0.05"     | 1        | 20
+  third      | "1/3"      | "1/3"      | 1        | 3
+}
+
+// A node holds its own p-value for each set. Names are unique, and the top level's parent is "".
+data Node { name: Text, parent: Text, parts: Int = 1, p_values: List<Number?> }
+
+// Siblings are in the order that they have in `nodes`.
+data Model { start: Number = :twentieth, nodes: List<Node> = [], set_count: Int = 1 }
+
+data Row { node: Node, depth: Int, allowance: Amount }
+
+fn Model.rows_under(self, parent: Str, depth: Int, source: Amount) -> List<Row> {
+  family = @nodes.filter(node => node.parent == parent)
+  var rows = List<Row>()
+  for node in family {
+    allowance = source.times(node.parts, family.sum(sibling => sibling.parts))
+    rows.push(Row { node, depth, allowance })
+    rows.append(@rows_under(node.name, depth + 1, allowance))
+  }
+
+  rows
+}
+
+fn Model.rows(self) -> List<Row> {
+  @rows_under("", 0, Amount { top: @start.top, bottom: @start.bottom })
+}
+
+fn Model.place(self, name: Str) -> Size {
+  @nodes.find_where(node => node.name == name) else panic("there's no {name}")
+}
+
+fn Model.move(edit self, at: Size, move: Move) {
+  parent = copy @nodes[at].parent
+  above = @nodes[..at].find_last_where(node => node.parent == parent)
+  below = @nodes[at + 1..].find_where(node => node.parent == parent)
+  match move {
+    :up => if above is some(sibling) { @nodes.swap(at, sibling) }
+    :down => if below is some(offset) { @nodes.swap(at, at + 1 + offset) }
+    :nest => if above is some(sibling) {
+      moved = @nodes.remove(at)
+      @nodes.push(Node { ..moved, parent: @nodes[sibling].name })
+    }
+    :unnest => if parent != "" {
+      moved = @nodes.remove(at)
+      place = @place(parent)
+      @nodes.insert(place + 1, Node { ..moved, parent: @nodes[place].parent })
+    }
+  }
+}
+
+type Edit =
+  | add_sibling
+  | add_child
+  | delete
+  | move(Move)
+  | set_parts(FewParts)
+  | set_start(Number)
+  | set_p_value(Number?)
+  | new_set
+  | copy_set
+  | delete_set
+  | undo
+
+table move_key(move: Move) -> Str {
+  :up     => "K"
+  :down   => "J"
+  :nest   => ">"
+  :unnest => "<"
+}
+
+// Makes an edit to the node at `at`, in the set at `set`. Returns the keys that do the same.
+fn Model.apply(edit self, change: Edit, at: Size, set: Size, name: Str) -> Text {
+  blank = List<Number?>.filled(@set_count, none)
+  match change {
+    :add_sibling => {
+      @nodes.insert(at + 1, Node { name, parent: @nodes[at].parent, p_values: blank })
+      "a{name}\r"
+    }
+    :add_child => {
+      @nodes.push(Node { name, parent: @nodes[at].name, p_values: blank })
+      "c{name}\r"
+    }
+    :delete => {
+      _ = @nodes.remove(at)  // Its descendants can no longer be reached.
+      "d"
+    }
+    :move(move) => {
+      @move(at, move)
+      move_key(move)
+    }
+    :set_parts(parts) => {
+      @nodes[at].parts = parts
+      "s{parts}\r"
+    }
+    :set_start(start) => {
+      @start = start
+      "A{start.typed}\r"
+    }
+    :set_p_value(p_value) => {
+      @nodes[at].p_values[set] = p_value
+      if p_value is some(number) { "e{erase_line}{number.typed}\r" } else { "x" }
+    }
+    :new_set | :copy_set => {
+      for edit node in @nodes {
+        node.p_values.insert(set + 1, if change is :copy_set { node.p_values[set] } else { none })
+      }
+
+      @set_count += 1
+      if change is :copy_set { "N{name}\r" } else { "n{name}\r" }
+    }
+    :delete_set => {
+      if @set_count > 1 {
+        for edit node in @nodes { _ = node.p_values.remove(set) }
+        @set_count -= 1
+      }
+
+      "D"
+    }
+    :undo => panic("the session keeps the versions")
+  }
+}
+
+fn mark(rows: [Row], row: Row, set: Size) -> Str {
+  if rows.first_where(above => above.node.name == row.node.parent) is some(parent)
+      and mark(rows, parent, set) != "✓" {
+    return "·"
+  }
+
+  p_value = row.node.p_values[set] else return "?"
+  if i128(p_value.top) * row.allowance.bottom <= i128(row.allowance.top) * p_value.bottom {
+    "✓"
+  } else {
+    "✗"
+  }
+}
+
+fn check_screen(model: Model, screen: Str) {
+  rows = model.rows()
+  lines =
+    screen.replace("▲", " ").replace("▼", " ").lines().map(line => line.words().list().join(" "))
+  expect lines[0].contains("Starting allowance {model.start.top}/{model.start.bottom} (")
+  for at, row in rows {
+    var cells = List<Text>()
+    for set, p_value in row.node.p_values {
+      cells.push(mark(rows, row, set))
+      if p_value is some(number) { cells.push(number.shown) }
+    }
+
+    line = lines[at + 3]
+    expect line.contains("Q{at + 1} ") and line.contains(" {row.node.name} {row.node.parts} of ")
+    expect line.ends_with(" {cells.join(" ")}")
+
+    // A longer fraction is left out, and only its decimal is shown.
+    allowance = "{row.allowance.top}/{row.allowance.bottom}"
+    if allowance.size <= 5 { expect line.contains(" {allowance} ") }
+  }
+}
+
+fn check_procedure(model: Model, text: Str) {
+  rows = model.rows()
+  lines = text.lines()
+  expect lines.size == rows.size + 3
+  expect lines[0].contains(" is {model.start.top}/{model.start.bottom} (")
+  for at, row in rows {
+    parent = rows.find_where(above => above.node.name == row.node.parent)
+    gate = if parent is some(above) { "If Q{above + 1} passes, test" } else { "Test" }
+    allowance = "{row.allowance.top}/{row.allowance.bottom}"
+    expect lines[at + 2].starts_with(
+      "{at + 3}. {gate} Q{at + 1}, \"{row.node.name}\", at {allowance} ("
+    )
+  }
+}
+
+data File is Json { starting_allowance: Text, questions: List<FileQuestion>, sets: List<FileSet> }
+data FileQuestion { name: Text, depth: Int, parts: Int }
+data FileSet { p_values: List<Text?> }
+
+fn check_file(model: Model, text: Str) {
+  rows = model.rows()
+  expect json.decode<File>(text) == File {
+    starting_allowance: model.start.shown,
+    questions: rows.map(row => FileQuestion {
+      name: row.node.name,
+      depth: row.depth,
+      parts: row.node.parts,
+    }),
+    sets: List.filled_by(model.set_count, set => FileSet {
+      p_values: rows.map(row => row.node.p_values[set].map(number => "{number.shown}")),
+    }),
+  }
+}
+
+// `row` and `set` choose among those that there are.
+data Step { change: Edit, row: u8, set: u8 }
+type Steps = List<Step> where it.size <= 12
+
+// `versions` ends with the model of the plan as it stands.
+type Run { app: App, session: ui.Session, versions: List<Model> = [Model {}], names_used: Int = 0 }
+
+fn Run.press(edit self, keys: Str) -> Text {
+  @session.send_keys(keys)
+  @session.render((edit provider) => with ui.View = edit provider { view.show(edit @app) }).text()
+}
+
+fn Run.take_step(edit self, step: Step) {
+  var model = copy @versions[@versions.size - 1]
+  rows = model.rows()
+  @names_used += 1
+  name = "N{@names_used}"
+  var keys = "u"
+  if step.change is :undo {
+    if @versions.size > 1 { _ = @versions.pop() }
+  } else {
+    if rows.is_empty() {
+      model.nodes.push(Node { name, parent: "", p_values: List.filled(model.set_count, none) })
+      keys = "a{name}\r"
+    } else {
+      (row, set) = (step.row % rows.size, step.set % model.set_count)
+      keys = home + "j".repeat(row) + "h".repeat(model.set_count) + "l".repeat(set)
+      keys.add(model.apply(step.change, model.place(rows[row].node.name), set, name))
+    }
+
+    if model != @versions[@versions.size - 1] { @versions.push(model) }
+  }
+
+  screen = @press(keys)
+  now = @versions[@versions.size - 1]
+  check_screen(now, screen)
+  check_procedure(now, procedure.numbered(@app.analysis.value))
+  check_file(now, plan_format.encode(@app.analysis.plan))
+}
+
+// Builds the tree N1 -N2 --N3 -N4 N5, with two sets that differ in every row.
+fn begin() -> Run {
+  var run = Run { app: App(Plan()), session: ui.Session((220, 30), view.theme) }
+  _ = run.press("")
+  for (change, row) in [
+    (Edit.add_sibling, u8(0)),
+    (:add_child, 0),
+    (:add_child, 1),
+    (:add_sibling, 1),
+    (:add_sibling, 0),
+  ] {
+    run.take_step(Step { change, row, set: 0 })
+  }
+
+  for set in 0..2 {
+    if set > 0 { run.take_step(Step { change: :new_set, row: 0, set: 0 }) }
+    for row in 0..5 {
+      run.take_step(Step {
+        change: :set_p_value(Number.all[row + set]),
+        row: u8(row),
+        set: u8(set),
+      })
+    }
+  }
+
+  run
+}
+
+test "the screen, the procedure and the file agree with a plain model" (steps: Steps) {
+  set_time_limit(120s)
+  var run = begin()
+  for step in steps { run.take_step(step) }
+}
+
+test "each edit, in each set, agrees with the model and can be undone" {
+  set_time_limit(120s)
+  var run = begin()
+  moves = Move.all.map(move => Edit.move(move))
+  others: List<Edit> = [
+    :add_sibling,
+    :add_child,
+    :delete,
+    :set_parts(3),
+    :set_start(:fortieth),
+    :set_p_value(none),
+    :set_p_value(:third),
+    :new_set,
+    :copy_set,
+    :delete_set,
+  ]
+  for change in moves + others {
+    for (row, set) in [(u8(1), u8(0)), (3, 1)] {
+      version_count = run.versions.size
+      run.take_step(Step { change, row, set })
+      if run.versions.size > version_count { run.take_step(Step { change: :undo, row, set }) }
+    }
+  }
+}
+
+test "a question added after a deletion inherits no p-value" {
+  var run = begin()
+  for (change, row) in [(Edit.delete, u8(4)), (:add_sibling, 0), (:delete, 1), (:add_child, 0)] {
+    run.take_step(Step { change, row, set: 0 })
+  }
+}
