@@ -3,6 +3,7 @@ import sockets { FakeSignals }
 import system { FakeDisk, FakeEnv, FakeLog, FakeStdin, FakeStdout }
 import tasks
 import unix { FakeTerminal }
+import extra/tui
 import ./sketches { to_sketch }
 
 with Env = FakeEnv { vars: Map(), arguments: ["plan.json"] },
@@ -50,6 +51,12 @@ test "a plan that can't be saved is warned of, and printed at the end" {
   expect Stdout.out.contains("Not saved") and Stdout.out.contains(`"name": "A"`)
 }
 
+fn screen_text() -> Text {
+  var screen = tui.Pane.new(80, 24, 0)
+  _ = screen.push(Stdout.out)
+  screen.frame(0).text()
+}
+
 // Runs main, and does `meanwhile` two seconds in.
 fn main_with(meanwhile: fn()) -> u8 {
   codes = tasks.map([true, false], is_main => {
@@ -62,15 +69,16 @@ fn main_with(meanwhile: fn()) -> u8 {
   codes[0]
 }
 
-test "a save that failed is tried again, with no further edit" {
+test "a save that failed is tried again, and its warning stays up until then" {
   run_as_written()
   Fs.free_bytes = 0
   Stdin.after(1s, "aA\r")
   Stdin.after(4s, "q")
   expect main_with(() => {
+    expect screen_text().contains("Not saved")
     Fs.free_bytes = 1_000_000
     _ = tasks.sleep(1s)
-    expect saved_sketch() == "A"
+    expect saved_sketch() == "A" and not screen_text().contains("Not saved")
   }) == 0
 }
 
