@@ -45,8 +45,6 @@ pub proof fn in_play_is_within_start(
   counted = range_list(0, shares.size).sum(at => if is_counted[at] { common.units[at] } else { 0 })
   prove every at in 0..shares.size { common.units[at] >= 0 }
   prove counted <= common.start_units
-  total = total_of(shares, is_counted, shares.size)
-  prove total.top * common.denominator <= common.start_units * total.bottom
 }
 
 proof fn units_in_play_are_within_start(
@@ -225,10 +223,4 @@ proof fn portion_in_units(
   require source.equals(source_units, denominator) and portion.equals(units, denominator)
   require portion.equals(source.top() * parts, source.bottom() * whole)
   claim whole * units == source_units * parts
-
-  multiply_both_sides(
-    portion.top() * (source.bottom() * whole),
-    source.top() * parts * portion.bottom(),
-    denominator,
-  )
 }

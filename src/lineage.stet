@@ -68,10 +68,4 @@ proof fn swapping_keeps_parent(
   require later == swapped(depths, first, second, end) and 0 <= at < depths.size
   claim parent_place(later, swapped_place(at, first, second, end))
     == swapped_place(parent_place(depths, at), first, second, end)
-
-  prove is_parent_place(
-    later,
-    swapped_place(at, first, second, end),
-    swapped_place(parent_place(depths, at), first, second, end),
-  )
 }

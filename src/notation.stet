@@ -124,8 +124,6 @@ fn to_places(value: Probability, places: Size) -> ShortDecimal {
   var digits = division.quotient.decimal()
   zeros = places - digits.size
   proof value.numerator.equals_by_value(value.denominator)
-  proof decimal_back(division.quotient.value())
-  prove division.quotient.value() < power(10, places)
   proof numerals.digits_fit(division.quotient.value(), places)
   if is_exact {
     spec all_digits = digits

@@ -160,5 +160,4 @@ pub proof fn zeros_cancel(number: Fraction, top: Int, places: Int, dropped: Int)
   claim number.equals(top, power(10, places))
 
   big.exponents_add(10, places, dropped)
-  prove (number.top() * power(10, places) - top * number.bottom()) * power(10, dropped) == 0
 }

@@ -61,11 +61,7 @@ pub fn numbered(analysis: Analysis) -> Text {
 
   steps = sentences(analysis)
   var text = ""
-  for index, sentence in steps {
-    invariant text == as_numbered_lines(steps[..index])
-
-    text.add("{index + 1}. {sentence}\n")
-  }
+  for index, sentence in steps { text.add("{index + 1}. {sentence}\n") }
 
   text
 }
