@@ -38,7 +38,11 @@ const screen_options = ui.Options { theme: view.theme, uses_mouse: false }
 
 type State { app: App, file: PlanFile, saved_revision: Int = 0 }
 
-fn State.is_saved(self) -> Bool { @saved_revision == @app.revision }
+fn State.is_saved(self) -> Bool {
+  claim result == (@saved_revision == @app.revision)
+
+  @saved_revision == @app.revision
+}
 
 fn State.save(edit self) fails FileProblem {
   // The plan only counts as saved once it has been.

@@ -26,6 +26,13 @@ pub fn open(path: Path) -> (PlanFile, Plan?) fails FileProblem {
     any io.read(from, _) returned bytes { from == path and plan_format.decode(bytes) == loaded }
   }
 
+  // All that a new run may save over is what it has just read.
+  claim every seen: List<u8> {
+    if succeeds and result.0.has_seen(seen) {
+      any io.read(_, _) returned bytes { bytes == seen }
+    }
+  }
+
   contents = io.read(path) catch e {
     if e.reason is :missing { return (PlanFile { path, contents: none }, none) }
     fail FileProblem { reason: "can't read the plan: {e}" }
@@ -79,7 +86,7 @@ fn PlanFile.is_ours(self, bytes: [u8]) -> Bool {
     or @unconfirmed.any(tried => tried.value == bytes)
 }
 
-spec fn PlanFile.has_seen(self, bytes: [u8]) -> Bool {
+pub spec fn PlanFile.has_seen(self, bytes: [u8]) -> Bool {
   (@contents is some(known) and known.value == bytes)
     or any tried in @unconfirmed { tried.value == bytes }
 }
