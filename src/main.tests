@@ -92,6 +92,26 @@ test "what another program saves during a run is kept, and she's told" {
   expect Log.lines.any(line => line.contains("another program has changed the file"))
 }
 
+test "a plan whose file is removed after the last edit is written again" {
+  run_as_written()
+  Stdin.after(1s, "aA\r")
+  Stdin.after(3s, each("q", "\x03"))
+  _ = main_with(() => {
+    io.remove("plan.json") catch _ { panic("it can't be removed") }
+  })
+
+  expect Fs.files.has("plan.json") and saved_sketch() == "A"
+}
+
+test "a plan whose file is replaced after the last edit is printed, and she's told" {
+  run_as_written()
+  Stdin.after(1s, "aA\r")
+  Stdin.after(3s, "q")
+  expect main_with(() => { Fs.files["plan.json"] = copy "theirs".bytes }) == 1
+  expect Fs.files["plan.json"] == "theirs" and Stdout.out.contains(`"name": "A"`)
+  expect Log.lines.any(line => line.contains("another program has changed the file"))
+}
+
 test "a plan that can't be read isn't taken for a new one" {
   run_as_written()
   io.make_folders("plan.json")
