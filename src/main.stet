@@ -99,8 +99,11 @@ fn edit_plan(take file: PlanFile, take opened: Plan, paths: Paths) -> u8 {
 }
 
 fn finish(edit state: State, exit_code: u8) -> u8 {
-  // A run never ends quietly with its work unsaved.
-  claim state.is_saved() or (Console.print called and report called)
+  // A run never ends quietly with its work unsaved. An earlier save doesn't count, because the
+  // file may have been removed or replaced since.
+  claim state.app.revision == 0
+    or (any PlanFile.save(_, saved) returned _ { identical(saved, state.app.analysis.plan) })
+    or (Console.print called and report called)
 
   state.save() catch problem {
     Console.print(plan_format.encode(state.app.analysis.plan).trim_end())
