@@ -24,5 +24,6 @@
 - A decimal that leaves digits out is cut short and never rounded up. It ends in … on the screen, and follows "just over" in a sentence. A p-value that's too wide for its column loses digits, and never part of its exponent.
 - Undo goes back to the start of this run, and no further.
 - A new plan's file is made at the first edit. A file that doesn't hold a valid plan is refused and left alone.
-- If a save fails, or another program has changed the file, a warning stays up and the save is tried again. A plan that's still unsaved at the end is printed, and the exit code is 1.
+- The plan is saved after each edit, and once more at the end of a run that made any. A file that has been removed is written again. The file isn't watched between saves.
+- If a save fails, or finds that another program has changed the file, a warning stays up and the save is tried again. If the save at the end fails, the plan is printed, and the exit code is 1.
 - `w` asks before it replaces a file, and never writes over the plan, or takes the name of one that's yet to be saved.

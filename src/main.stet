@@ -46,12 +46,11 @@ fn State.is_saved(self) -> Bool {
 
 fn State.save(edit self) fails FileProblem {
   // The plan only counts as saved once it has been.
-  claim @is_saved() == succeeds and identical(@app, old @app)
-  claim if succeeds and not (old self).is_saved() {
+  claim @is_saved() == (succeeds or (old self).is_saved()) and identical(@app, old @app)
+  claim if succeeds {
     any PlanFile.save(_, saved) returned _ { identical(saved, @app.analysis.plan) }
   }
 
-  if @is_saved() { return }
   @file.save(@app.analysis.plan)
   @saved_revision = @app.revision
 }
@@ -104,6 +103,9 @@ fn finish(edit state: State, exit_code: u8) -> u8 {
   claim state.app.revision == 0
     or (any PlanFile.save(_, saved) returned _ { identical(saved, state.app.analysis.plan) })
     or (Console.print called and report called)
+
+  // A run that only looked has no work to lose, and leaves the file to whoever is editing it.
+  if state.app.revision == 0 { return exit_code }
 
   state.save() catch problem {
     Console.print(plan_format.encode(state.app.analysis.plan).trim_end())

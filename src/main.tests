@@ -112,6 +112,23 @@ test "a plan whose file is replaced after the last edit is printed, and she's to
   expect Log.lines.any(line => line.contains("another program has changed the file"))
 }
 
+test "a run that makes no edit makes no file, and doesn't mind another's" {
+  run_as_written()
+  Stdin.after(1s, "q")
+  expect main() == 0 and not Fs.files.has("plan.json")
+
+  Stdin.after(3s, "q")
+  expect main_with(() => { Fs.files["plan.json"] = copy "theirs".bytes }) == 0
+  expect Fs.files["plan.json"] == "theirs"
+}
+
+test "a disk that fills after the last save is no cause for alarm" {
+  run_as_written()
+  Stdin.after(1s, "aA\r")
+  Stdin.after(3s, "q")
+  expect main_with(() => { Fs.free_bytes = 0 }) == 0 and saved_sketch() == "A"
+}
+
 test "a plan that can't be read isn't taken for a new one" {
   run_as_written()
   io.make_folders("plan.json")
