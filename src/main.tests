@@ -1,4 +1,5 @@
 // These tests run the real main on a fake terminal. Time is simulated, so waiting takes no time.
+import file_details
 import sockets { FakeSignals }
 import system { FakeDisk, FakeEnv, FakeLog, FakeStdin, FakeStdout }
 import tasks
@@ -198,6 +199,14 @@ test "the procedure never takes the name of a plan that's yet to be saved" {
   Stdin.after(1s, "pw")
   Stdin.after(2s, "paA\rq")
   expect main() == 0 and saved_sketch() == "A" and Stdout.out.contains("that file is the plan")
+}
+
+test "nor does it take that name through a link" {
+  run_as_written()
+  file_details.make_symlink("plan.json", "procedure.txt")
+  Stdin.after(1s, "pwy")
+  Stdin.after(2s, "paA\rq")
+  expect main() == 0 and saved_sketch() == "A"
 }
 
 test "a procedure that can't be written says so" {
