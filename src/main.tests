@@ -209,6 +209,26 @@ test "nor does it take that name through a link" {
   expect main() == 0 and saved_sketch() == "A"
 }
 
+test "however the two names are linked, w leaves the plan a file of its own" {
+  run_as_written()
+  links: List<(Path, Path)> = each(
+    [],
+    [("procedure.txt", "plan.json")],
+    [("procedure.txt", "other"), ("other", "plan.json")],
+    [("plan.json", "procedure.txt")],
+    [("plan.json", "other"), ("procedure.txt", "other")],
+    [("plan.json", "other")],
+    [("procedure.txt", "other")],
+  )
+
+  for (at, target) in links { file_details.make_symlink(target, at) }
+  (first_keys, sketch) = each(("", "B"), ("aA\r", "A B"))
+  Stdin.after(1s, first_keys)
+  Stdin.after(2s, each("pwy", "pwywy", "pwn"))
+  Stdin.after(3s, "paB\rq")
+  expect main() == 0 and to_sketch(plan_format.decode(io.read("plan.json")).outline) == sketch
+}
+
 test "a procedure that can't be written says so" {
   run_as_written()
   Fs.free_bytes = 0
