@@ -31,7 +31,7 @@ fn write(edit app: App, paths: Paths, may_replace: Bool) {
   // The plan is never the file that's replaced, and only a file that was just made is removed.
   claim before io.save(path, _, _) { last io.is_same_file(path, paths.plan) returned false }
   claim before io.remove(path, _) { io.save_new(path, _, _) returned _ }
-  claim never uses files except [io.is_same_file, io.save, io.save_new, io.remove]
+  claim never uses files except [io.is_same_file, io.stat, io.save, io.save_new, io.remove]
 
   // What's written is the procedure of the plan that's on the screen.
   spec shown = procedure.numbered((old app).analysis.value)
@@ -45,6 +45,11 @@ fn write(edit app: App, paths: Paths, may_replace: Bool) {
     if io.is_same_file(paths.procedure, paths.plan) { return refuse_the_plan(edit app) }
 
     if may_replace {
+      // A link to a missing file can't be told apart from a plan that has no file yet.
+      if io.stat(paths.procedure) is none and io.stat(paths.plan) is none {
+        return refuse(edit app, "that link may lead to the plan, which has no file yet.")
+      }
+
       io.save(paths.procedure, text)
     } else {
       io.save_new(paths.procedure, text, wait: 1s)
@@ -58,17 +63,14 @@ fn write(edit app: App, paths: Paths, may_replace: Bool) {
 
     app.notice = Notice { text: "Wrote the procedure to {paths.procedure.display()}." }
   } catch e {
-    if e.reason is :exists {
-      app.is_confirming_export = true
-    } else {
-      app.notice = Notice { text: "Not written: {e}", is_refusal: true }
-    }
+    if e.reason is :exists { app.is_confirming_export = true } else { refuse(edit app, "{e}") }
   }
 }
 
 fn refuse_the_plan(edit app: App) {
-  app.notice = Notice {
-    text: "Not written: that file is the plan. Choose another with --out.",
-    is_refusal: true,
-  }
+  refuse(edit app, "that file is the plan. Choose another with --out.")
+}
+
+fn refuse(edit app: App, reason: Str) {
+  app.notice = Notice { text: "Not written: {reason}", is_refusal: true }
 }

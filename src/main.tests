@@ -229,6 +229,14 @@ test "however the two names are linked, w leaves the plan a file of its own" {
   expect main() == 0 and to_sketch(plan_format.decode(io.read("plan.json")).outline) == sketch
 }
 
+test "once the plan has a file, w follows a link to one that's missing" {
+  run_as_written()
+  file_details.make_symlink("protocol.txt", "procedure.txt")
+  Stdin.after(1s, "aA\r")
+  Stdin.after(2s, "pwyq")
+  expect main() == 0 and Fs.files["protocol.txt"].starts_with("1. The starting allowance")
+}
+
 test "a procedure that can't be written says so" {
   run_as_written()
   Fs.free_bytes = 0
