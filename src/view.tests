@@ -305,6 +305,11 @@ test "a p-value's exponent is never cut short, which would read as a larger numb
   expect open("A", [typed]).shows("0.05 {shown}")
 }
 
+test "a p-value of a few millionths keeps its digits" {
+  (typed, shown) = each(("1.5e-6", "1.5e-6"), ("0.0000095", "9.5e-6"), ("1/300001", "3.33e-6…"))
+  expect open("A", [typed]).shows("0.05 ✓ {shown}")
+}
+
 test "a p-value in its column is exact, or marked and just below its value" (
   top: u16,
   exponent: u8,
