@@ -314,10 +314,11 @@ test "a p-value in its column is exact, or marked and just below its value" (
   top: u16,
   exponent: u8,
 ) {
-  typed = "0.{top}e-{Int(exponent) + 6}"
+  // Notation changes within the first few exponents, so each of those is always tried.
+  typed = "0.{top}e-{each(Int(exponent), each(0..8))}"
   value = notation.parse(typed) else panic("{typed} is a p-value")
-  row = open("A", [typed]).text.cut_text("✓ ").1 else panic("{typed} passes")
-  word = row.words().get(0) else panic("it's shown")
+  row = open("A", [typed]).text.lines().first_where(line => line.starts_with("› Q1"))
+  word = row?.words().last() else panic("it's shown")
   shown = notation.parse(word.trim_suffix("…")) else panic("{word} isn't a number")
   expect shown.is_at_most(value) and word.ends_with("…") == (shown != value)
   expect value.portion(Nat.from_u64(1), Nat.from_u64(2)).is_at_most(shown)
