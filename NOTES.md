@@ -21,6 +21,7 @@
 - A name is one line of text that isn't blank.
 - A plan always has at least one set of p-values.
 - An exponent goes no further than e-9999, so that a slip of the hand can't use up the memory.
+- A decimal below 0.00001 is written with an exponent, as in 5e-6.
 - A decimal that leaves digits out is cut short and never rounded up. It ends in … on the screen, and follows "just over" in a sentence. A p-value that's too wide for its column loses digits, and never part of its exponent.
 - Undo goes back to the start of this run, and no further.
 - A new plan's file is made at the first edit. A file that doesn't hold a valid plan is refused and left alone.

@@ -18,8 +18,9 @@ const max_exponent = 9999
 // How many significant digits a short decimal has, if there's room.
 pub const short_digits = 4
 
-// A decimal with more zeros than this after its point is written with an exponent.
-const max_leading_zeros = 5
+// A decimal with more zeros than this after its point is written with an exponent. With any more,
+// a p-value's column would have no room for a digit after them.
+const max_leading_zeros = 4
 
 // Reads a number from 0 to 1, written as 0.05, .05, 5%, 5e-2 or 1/20.
 pub fn parse(text: Str) -> Probability? {

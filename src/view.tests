@@ -306,7 +306,7 @@ test "a p-value's exponent is never cut short, which would read as a larger numb
 }
 
 test "a p-value of a few millionths keeps its digits" {
-  (typed, shown) = each(("1.5e-6", "1.5e-6"), ("0.0000095", "9.5e-6"), ("1/300001", "3.33e-6…"))
+  (typed, shown) = each(("1.5e-6", "1.5e-6"), ("0.0000095", "9.5e-6"), ("10/3000001", "3.33e-6…"))
   expect open("A", [typed]).shows("0.05 ✓ {shown}")
 }
 
