@@ -324,6 +324,11 @@ test "a p-value in its column is exact, or marked and just below its value" (
   expect value.portion(Nat.from_u64(1), Nat.from_u64(2)).is_at_most(shown)
 }
 
+test "a narrow screen doesn't cut a p-value down to a larger one" {
+  p_value = each("5e-100", "1/1200")
+  expect open("A", [p_value], size: (53, 24)).shows("✓ {p_value}")
+}
+
 test "a very deep question keeps its name in view" {
   sketch = List.filled_by(40, depth => "{"-".repeat(depth)}N{depth}").join(" ")
   var screen = open(sketch)
