@@ -329,6 +329,31 @@ test "a narrow screen doesn't cut a p-value down to a larger one" {
   expect open("A", [p_value], size: (53, 24)).shows("✓ {p_value}")
 }
 
+// Returns the words that follow `name` on its line, apart from the marks of scrolling.
+fn Screen.words_after(self, name: Str) -> List<Text> {
+  rest = @text.cut_text(name).1 else return []
+  rest.cut('\n').0.replace("┃", "").replace("‹ set 1 of 2 ›", "").words().map(word => "{word}")
+}
+
+test "a screen of any width shows each number in the table whole, or not at all" {
+  set_time_limit(120s)
+  sketch = "First*1000 Second*25 {each("", "Other ".repeat(30))}"
+  sets: List<Str> = each(["1.25e-10 1/120000"], ["1.25e-10 1/120000", "5e-100 ?"])
+  wide = open(sketch, sets, size: (200, 24))
+  width = each(0..=90)
+  narrow = open(sketch, sets, size: (width, 24))
+  for name in ["First", "Second", "Conclusions"] {
+    whole_words = wide.words_after(name)
+    numbers = narrow.words_after(name).filter(word => word.bytes.any(byte => byte.is_digit()))
+    expect numbers.all(number => whole_words.has(number))
+  }
+
+  // The verdicts are the last thing to give way.
+  if width >= 30 {
+    expect narrow.shows("✓ 1.25e-10") and narrow.shows("✓ 1/120000")
+  }
+}
+
 test "a very deep question keeps its name in view" {
   sketch = List.filled_by(40, depth => "{"-".repeat(depth)}N{depth}").join(" ")
   var screen = open(sketch)
