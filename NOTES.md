@@ -23,6 +23,7 @@
 - An exponent goes no further than e-9999, so that a slip of the hand can't use up the memory.
 - A decimal below 0.00001 is written with an exponent, as in 5e-6.
 - A decimal that leaves digits out is cut short and never rounded up. It ends in … on the screen, and follows "just over" in a sentence. A p-value that's too wide for its column loses digits, and never part of its exponent.
+- On a narrow screen the table leaves out whole columns: the parts, then the allowance, and the verdicts last. The heading and the message beneath the table end in … if they don't fit, even within a number.
 - Undo goes back to the start of this run, and no further.
 - A new plan's file is made at the first edit. A file that doesn't hold a valid plan is refused and left alone.
 - The plan is saved after each edit, and once more at the end of a run that made any. A file that has been removed is written again. The file isn't watched between saves.

@@ -8,16 +8,24 @@ import ./outline { Outline, label }
 import ./verdicts { Verdict }
 
 // Each width includes the gap after its column.
-const share_width = 10
-const allowance_width = 17
+const full_share_width = 10
+const full_allowance_width = 17
 const set_width = 12
 const min_name_width = 12
 
 const heading = Style { bold: true }
 const muted = Style { dim: true }
 
-// The sets from `first_set` up to `end_set` are on the screen.
-data Layout { label_width: Size, name_width: Size, first_set: Size, end_set: Size }
+// The sets from `first_set` up to `end_set` are on the screen. A column that's left out has a
+// width of 0.
+data Layout {
+  label_width: Size,
+  name_width: Size,
+  share_width: Size,
+  allowance_width: Size,
+  first_set: Size,
+  end_set: Size,
+}
 
 // Each has a mark of its own, so that it can be read without color.
 table verdict_look(verdict: Verdict) -> (Str, Style) {
@@ -54,21 +62,28 @@ fn lay_out(app: App, columns: Size) -> Layout {
     wanted = max(wanted, 2 * tree.depths[at] + tui.display_width(question.name) + 2)
   }
 
+  // The screen's edge would cut a number short, so whole columns give way: the parts, then the
+  // allowance, and the verdicts last.
+  spare = columns - label_width - min_name_width - set_width
+  share_width = if spare >= full_allowance_width + full_share_width { full_share_width } else { 0 }
+  allowance_width = if spare >= full_allowance_width { full_allowance_width } else { 0 }
+
   // Long names give way until two sets can be compared.
   room = columns - label_width - share_width - allowance_width
   set_count = app.analysis.outcomes.size
   name_width = max(min(wanted, room - set_width * min(set_count, 2)), min_name_width)
-  sets_shown = max((room - name_width) / set_width, 1)
+  sets_shown = max((room - name_width) / set_width, 0)
   first_set = max(app.set + 1 - sets_shown, 0)
-  Layout { label_width, name_width, first_set, end_set: min(first_set + sets_shown, set_count) }
+  end_set = min(first_set + sets_shown, set_count)
+  Layout { label_width, name_width, share_width, allowance_width, first_set, end_set }
 }
 
 fn headings(app: App, layout: Layout) -> List<Run> {
   var runs: List<Run> = [
     cell("", layout.label_width),
     cell("Question", layout.name_width, heading),
-    cell("Parts", share_width, heading),
-    cell("Allowance", allowance_width, heading),
+    cell("Parts", layout.share_width, heading),
+    cell("Allowance", layout.allowance_width, heading),
   ]
 
   for set in layout.first_set..layout.end_set {
@@ -85,8 +100,8 @@ fn totals(app: App, layout: Layout) -> List<Run> {
   place = if are_all_shown { "" } else { "‹ set {app.set + 1} of {set_count} ›" }
   var runs: List<Run> = [
     cell("", layout.label_width),
-    cell("Conclusions", layout.name_width + share_width, heading),
-    cell(place, allowance_width, muted),
+    cell("Conclusions", layout.name_width + layout.share_width, heading),
+    cell(place, layout.allowance_width, muted),
   ]
 
   for set in layout.first_set..layout.end_set {
@@ -109,8 +124,8 @@ fn question_row(app: App, layout: Layout, at: Size) -> List<Run> {
     }),
     Run { text: lines, style: muted },
     cell(question.name, layout.name_width - lines.char_count()),
-    cell(out_of(question.parts, "{share.family_parts}", share_width), share_width),
-    cell(allowance_text(share.allowance), allowance_width, Style { color: :cyan }),
+    cell(out_of(question.parts, "{share.family_parts}", full_share_width), layout.share_width),
+    cell(allowance_text(share.allowance), layout.allowance_width, Style { color: :cyan }),
   ]
 
   for set in layout.first_set..layout.end_set {
@@ -159,7 +174,7 @@ fn out_of(count: Int, total: Str, width: Size) -> Text {
 fn allowance_text(allowance: Probability) -> Text {
   decimal = short_decimal(allowance)
   both = "{notation.as_fraction(allowance).pad_end(5)} {decimal}"
-  if both.char_count() < allowance_width { both } else { decimal }
+  if both.char_count() < full_allowance_width { both } else { decimal }
 }
 
 // Digits give way before an exponent does, since 1.25e-100 cut to 1.25e-1 is a far larger number.
@@ -180,6 +195,7 @@ fn short_decimal(value: Probability, digits: Size = notation.short_digits) -> Te
 
 // Fits text to a column, and leaves at least one space after it.
 fn cell(text: Str, width: Size, style: Style = Style {}) -> Run {
+  if width == 0 { return Run { text: "", style } }
   shown = tui.truncate(text, width - 1)
   Run { text: shown + " ".repeat(width - tui.display_width(shown)), style }
 }
