@@ -3,6 +3,9 @@
 ## Open questions
 - **Should an allowance ever move sideways or back up?** SPEC.md only passes it down, so here a question that passes and has no children keeps its allowance. Procedures that recycle it, such as Holm's or the fallback, can't be written.
 - **May part of an allowance be left unassigned?** Here it can't. A share is a whole number of parts, and siblings divide all of their parent's allowance in proportion to their parts. To hold some back, lower the starting allowance.
+- **Should a plan that can't be saved go to a second file?** Here it's only printed at the end, so it's lost if you close the terminal while the warning is up. A second file would keep it, but the program would have to write somewhere that you didn't name.
+- **Should `<` stay the key that moves a question out?** Papers give p-values as `<0.001`. Typed here, that moves the question out of its parent, which changes the procedure, and then enters 0.001. Undo puts it back. Another key would rule the slip out.
+- **Should a set's column widen for its name?** Here it shows ten characters, to fit more sets, so "Optimistic A" and "Optimistic B" both read "Optimisti…" on any screen.
 
 ## Rules that must always hold
 1. My allowances are exact fractions. No rounding ever decides whether a question passes.
