@@ -5,7 +5,7 @@ import system { FakeDisk, FakeEnv, FakeLog, FakeStdin, FakeStdout }
 import tasks
 import unix { FakeTerminal }
 import extra/tui
-import ./sketches { to_sketch }
+import ./sketches { heart_json, to_sketch }
 
 with Env = FakeEnv { vars: Map(), arguments: ["plan.json"] },
   Fs, Disk, FileInfo, FileControl = FakeDisk.new(),
@@ -68,6 +68,31 @@ fn main_with(meanwhile: fn()) -> u8 {
   })
 
   codes[0]
+}
+
+fn start_with_heart() {
+  run_as_written()
+  Env.arguments = ["heart.json"]
+  Fs.files["heart.json"] = copy heart_json
+}
+
+test "a p-value that's typed as a bound is refused, and leaves the plan as it was" {
+  start_with_heart()
+  (down, bound, row) =
+    each(("jj", "<0.001", "› Q3 │ └ Walking distance"), ("jjj", ">0.5", "› Q4 ├ Quality of life"))
+  Stdin.after(1s, "{down}{bound}\r")
+  Stdin.after(2500ms, "\x1b")
+  Stdin.after(3s, "u")
+  Stdin.after(5s, "q")
+  expect main_with(() => {
+    expect screen_text().contains(row) and screen_text().contains("p-value: {bound}")
+    expect screen_text().contains("A bound can't be tested. Enter one number")
+    _ = tasks.sleep(2s)
+    expect screen_text().contains(row) and screen_text().contains("✓ 0.018")
+    expect screen_text().contains("There's nothing to undo.")
+  }) == 0
+
+  expect Fs.files["heart.json"] == heart_json
 }
 
 test "a save that failed is tried again, and its warning stays up until then" {

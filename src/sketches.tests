@@ -5,6 +5,8 @@ import ./notation
 import ./outline { Outline }
 import ./plan { Plan, Scenario, StartingAllowance }
 
+pub const heart_json: [u8] = embed "../examples/heart.json"
+
 pub fn from_sketch(sketch: Str) -> Outline {
   var outline = Outline()
   for word in sketch.words() {
