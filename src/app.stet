@@ -29,6 +29,9 @@ pub table Command | key: Char | help: Str {
   redo            | 'U'       | "redo"
 }
 
+// No key edits the plan if she might press it to begin a p-value, or a bound on one.
+claim every command: Command { command.key is not '0'..='9' | '.' | '<' | '>' }
+
 // What a line of text is being typed for.
 pub table Field   | title: Str {
   sibling_name    | "New question"
@@ -118,6 +121,12 @@ pub fn App.run(edit self, command: Command) {
 
 // Acts on what's been typed. If that's refused, the prompt stays open for a correction.
 pub fn App.submit(edit self) {
+  // Whatever is typed as a p-value, all that the procedure depends on stays as it was.
+  claim if (old @prompt)?.field == :p_value {
+    @analysis.plan.outline == (old @analysis).plan.outline
+      and @analysis.plan.start == (old @analysis).plan.start
+  }
+
   prompt = copy (@prompt else return)
   @notice = none
   @try_answer(prompt.field, unicode.trim(prompt.text)) catch refusal {

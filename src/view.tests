@@ -149,6 +149,49 @@ test "a p-value that's refused stays to be corrected" {
   expect screen.shows("from 0 to 1") and screen.shows("p-value: 1.5") and screen.shows("✓ 0.01")
 }
 
+// A p-value as a paper might give it. Not all of them are in range.
+data Reported { form: Form, digits: u8 }
+type Form = decimal | bare_point | percent | exponent | fraction
+
+fn Reported.text(self) -> Text {
+  match @form {
+    :decimal => "0.{@digits}"
+    :bare_point => ".0{@digits}"
+    :percent => "{@digits}%"
+    :exponent => "5e-{@digits}"
+    :fraction => "1/{@digits}"
+  }
+}
+
+test "typing a p-value never changes the questions, their parts or the procedure" (
+  reported: Reported,
+  row: u8,
+) {
+  set_time_limit(120s)
+  var screen = open("A*4 -B --C -D*2 E", ["0.01 0.01 0.5 ? 0.01"])
+  before = copy screen.app.analysis.value
+  sign = each("", "<", ">", "< ", ">=")
+  screen.press("{"j".repeat(row % 5)}{sign}{reported.text()}\r")
+  after = screen.app.analysis.value
+  expect after.plan.outline == before.plan.outline
+  expect procedure.numbered(after) == procedure.numbered(before)
+
+  // Nor is a bound taken for the number that's in it.
+  if sign != "" { expect after.plan == before.plan }
+}
+
+test "a bound is refused and stays to be corrected, however its prompt was opened" {
+  var screen = open("A B", ["0.01 0.02"])
+  bound = each("<0.001", ">0.5", "<", "> 5%")
+  opening = each("", "e{erase_line}", "\r{erase_line}", "7{erase_line}", "e{erase_line} ")
+  screen.press("j{opening}{bound}\r")
+  expect screen.shows("A bound can't be tested. Enter one number")
+  expect screen.shows("p-value: {bound}") and screen.app.revision == 0
+
+  screen.press("{erase_line}0.001\r")
+  expect screen.shows("B 1 of 2 1/40 0.025 ✓ 0.001") and screen.app.prompt is none
+}
+
 test "sets are added, copied, renamed and deleted" {
   var screen = open("A", ["0.01"])
   screen.press("NCopy\rnBlank\r{left}{left}R{erase_line}First\r")
