@@ -4,7 +4,6 @@
 - **Should an allowance ever move sideways or back up?** SPEC.md only passes it down, so here a question that passes and has no children keeps its allowance. Procedures that recycle it, such as Holm's or the fallback, can't be written.
 - **May part of an allowance be left unassigned?** Here it can't. A share is a whole number of parts, and siblings divide all of their parent's allowance in proportion to their parts. To hold some back, lower the starting allowance.
 - **Should a plan that can't be saved go to a second file?** Here it's only printed at the end, so it's lost if you close the terminal while the warning is up. A second file would keep it, but the program would have to write somewhere that you didn't name.
-- **Should `<` stay the key that moves a question out?** Papers give p-values as `<0.001`. Typed here, that moves the question out of its parent, which changes the procedure, and then enters 0.001. Undo puts it back. Another key would rule the slip out.
 - **Should a set's column widen for its name?** Here it shows ten characters, to fit more sets, so "Optimistic A" and "Optimistic B" both read "Optimisti…" on any screen.
 
 ## Rules that must always hold
@@ -15,6 +14,7 @@
 5. The written procedure is the one that I tried on the screen, and no imagined p-value changes it.
 6. Rearranging the tree never loses a question, or gives it another question's p-values.
 7. My saved plan is never lost or overwritten without my being told.
+8. Typing a p-value, with or without `<` or `>` before it, never changes my questions, their parts or the procedure.
 
 ## Other rules
 - A new plan starts with an allowance of 1/20. It can be anything above 0 and below 1.

@@ -13,8 +13,8 @@ pub table Command | key: Char | help: Str {
   delete          | 'd'       | "delete it and all beneath it"
   move_up         | 'K'       | "move it above its sibling"
   move_down       | 'J'       | "move it below its sibling"
-  nest            | '>'       | "nest it under the sibling above"
-  unnest          | '<'       | "move it out, beside its parent"
+  nest            | 'L'       | "nest it under the sibling above"
+  unnest          | 'H'       | "move it out, beside its parent"
   more_parts      | '+'       | "give it one more part"
   fewer_parts     | '-'       | "give it one part fewer"
   set_parts       | 's'       | "type its share, in parts"
@@ -328,6 +328,10 @@ fn parse_start(text: Str) -> StartingAllowance fails Refusal {
 }
 
 fn parse_p_value(text: Str) -> Probability fails Refusal {
+  if text.starts_with("<") or text.starts_with(">") {
+    fail Refusal { reason: "A bound can't be tested. Enter one number, such as 0.001." }
+  }
+
   notation.parse(text)
     else fail Refusal { reason: "A p-value is a number from 0 to 1, such as 0.03, 5e-8 or 1/60." }
 }

@@ -79,7 +79,7 @@ fn start_with_heart() {
 test "a p-value that's typed as a bound is refused, and leaves the plan as it was" {
   start_with_heart()
   (down, bound, row) =
-    each(("jj", "<0.001", "› Q3 │ └ Walking distance"), ("jjj", ">0.5", "› Q4 ├ Quality of life"))
+    each(("jj", "<0.001", "› Q3 │ └ Walking distance"), ("jjj", ">0.5", "› Q4 └ Quality of life"))
   Stdin.after(1s, "{down}{bound}\r")
   Stdin.after(2500ms, "\x1b")
   Stdin.after(3s, "u")

@@ -93,8 +93,8 @@ type Edit =
 table move_key(move: Move) -> Str {
   :up     => "K"
   :down   => "J"
-  :nest   => ">"
-  :unnest => "<"
+  :nest   => "L"
+  :unnest => "H"
 }
 
 // Makes an edit to the node at `at`, in the set at `set`. Returns the keys that do the same.

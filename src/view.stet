@@ -103,13 +103,15 @@ fn command_keys(edit app: App) {
   if ui.is_pressed(:char('h')) or ui.is_pressed(:left) { app.select_set(app.set - 1) }
   if ui.is_pressed(:char('l')) or ui.is_pressed(:right) { app.select_set(app.set + 1) }
   if ui.is_pressed(:enter) { app.run(:edit_p_value) }
-  for first in "0123456789.".chars {
+
+  // A bound opens the prompt only to be refused there, or its digits would pass for the p-value.
+  for first in "0123456789.<>".chars {
     if ui.is_pressed(:char(first)) { app.type_p_value(first) }
   }
 
   if ui.is_pressed(:char('p')) { app.turn_to(:procedure) }
   if ui.is_pressed(:char('?')) { app.turn_to(:help) }
-  hints("a add  c child  J/K move  </> nest  +/- share  A allowance  r rename  d delete")
+  hints("a add  c child  J/K move  H/L nest  +/- share  A allowance  r rename  d delete")
   hints("0-9 p-value  n new set  ←/→ set  u undo  p procedure  ? help  q quit")
 }
 
@@ -139,6 +141,7 @@ fn help_page(edit app: App) {
       help_line("↑ ↓ j k", "choose a question")
       help_line("← → h l", "choose a set of p-values")
       help_line("0-9 .", "type a p-value, such as .03, 5e-8 or 1/60")
+      help_line("< >", "start a p-value too, but a bound such as <0.001 is refused")
       for command in Command.all { help_line("{command.key}", command.help) }
       help_line("p", "read the procedure, and then w writes it to a file")
     })

@@ -1,6 +1,8 @@
 // A Session runs the view with no terminal.
 import big { Nat }
-import ./sketches { from_sketch, plan_of, to_sketch }
+import ./plan { Plan }
+import ./plan_format
+import ./sketches { from_sketch, heart_json, plan_of, to_sketch }
 
 const down = "\x1b[B"
 const left = "\x1b[D"
@@ -11,11 +13,15 @@ const erase_line = "\x15"
 type Screen { app: App, session: ui.Session, text: Text = "" }
 
 fn open(sketch: Str, sets: [Str] = [""], size: (Int, Int) = (80, 24)) -> Screen {
-  var screen = Screen {
-    app: App(plan_of(from_sketch(sketch), sets)),
-    session: ui.Session(size, theme),
-  }
+  open_plan(plan_of(from_sketch(sketch), sets), size)
+}
 
+fn open_heart(columns: Int = 80) -> Screen {
+  open_plan(plan_format.decode(heart_json), (columns, 24))
+}
+
+fn open_plan(take opened: Plan, size: (Int, Int)) -> Screen {
+  var screen = Screen { app: App(opened), session: ui.Session(size, theme) }
   screen.press("")
   screen
 }
@@ -84,16 +90,29 @@ test "the selection follows a question that's moved" {
   var screen = open("A B -C D")
   screen.press("jK")
   expect screen.sketch() == "B -C A D" and screen.shows("› Q1 B")
-  screen.press("JJ>")
+  screen.press("JJL")
   expect screen.sketch() == "A D -B --C" and screen.shows("› Q3 └ B 1 of 1 1/40")
-  screen.press("<")
+  screen.press("H")
   expect screen.sketch() == "A D B -C" and screen.shows("› Q3 B 1 of 3 1/60")
+}
+
+test "H moves a branch out, and L nests it again" {
+  var screen = open_heart()
+  expect screen.shows("H/L nest")
+  screen.press("jjH")
+  names = ["Hospital stays", "Walking distance", "Quality of life"]
+  expect names.all(name => screen.shows("{name} 1 of 3 1/75"))
+  expect screen.shows("Conclusions 3 of 7")
+
+  screen.press("L")
+  expect screen.shows("Hospital stays 1 of 2 1/50") and screen.shows("Walking distance 1 of 1 1/50")
+  expect screen.shows("Quality of life 1 of 2 1/50") and screen.shows("Conclusions 6 of 7")
 }
 
 test "a move that's impossible says why" {
   var screen = open("A")
   (key, reason) =
-    each(("K", "first of its"), ("J", "last of its"), (">", "no sibling above"), ("<", "top level"))
+    each(("K", "first of its"), ("J", "last of its"), ("L", "no sibling above"), ("H", "top level"))
   screen.press(key)
   expect screen.shows(reason) and screen.sketch() == "A"
 }
@@ -226,7 +245,7 @@ test "the selected verdict is explained" {
 
 test "a move marks and names the conclusions that it wins and loses" {
   var screen = open("A B -C", ["0.04 0.5 0.5", "0.5 0.01 0.02", "0.01 0.01 0.01"], size: (100, 24))
-  screen.press("j>")
+  screen.press("jL")
   expect screen.shows("Set 1 gains Q1. Set 2 loses Q2, Q3.")
   expect screen.shows("▲✓ 0.04 ✗ 0.5 ✓ 0.01") and screen.shows("· 0.5 ▼· 0.02 ✓ 0.01")
 }
@@ -299,7 +318,7 @@ test "any session, on a screen of any size, can be undone and redone" (
 
 test "the procedure is shown for the tree as it stands, and keys there don't edit it" {
   var screen = open("A B", size: (100, 24))
-  screen.press("j>pd")
+  screen.press("jLpd")
   expect screen.shows(
     `4. If Q1 passes, test Q2, "B", at 1/20 (0.05), which is all of Q1's allowance.`
   )
