@@ -118,6 +118,28 @@ test "what another program saves during a run is kept, and she's told" {
   expect Log.lines.any(line => line.contains("another program has changed the file"))
 }
 
+// Adds a question to the heart example, and runs main while the example's text is put back.
+fn main_with_heart_put_back() -> u8 {
+  Stdin.after(1s, "aBleeding\r")
+  main_with(() => {
+    expect Fs.files["heart.json"] != heart_json
+    Fs.files["heart.json"] = copy heart_json
+  })
+}
+
+test "a plan whose file is replaced is kept beside it when the terminal closes" {
+  start_with_heart()
+  Signals.after(3s, :hup)
+  _ = main_with_heart_put_back()
+  expect Signals.exit_signal == :hup and Fs.files["heart.json"] == heart_json
+  expect Fs.files.has("heart.json.unsaved-1")
+  expect plan_format.decode(Fs.files["heart.json.unsaved-1"]).outline.size() == 8
+
+  Stdout.out.clear()
+  Env.arguments = ["heart.json.unsaved-1", "--print"]
+  expect main() == 0 and Stdout.out.contains("Bleeding")
+}
+
 test "a plan whose file is removed after the last edit is written again" {
   run_as_written()
   Stdin.after(1s, "aA\r")
