@@ -99,10 +99,16 @@ fn edit_plan(take file: PlanFile, take opened: Plan, paths: Paths) -> u8 {
 
 fn finish(edit state: State, exit_code: u8) -> u8 {
   // A run never ends quietly with its work unsaved. An earlier save doesn't count, because the
-  // file may have been removed or replaced since.
+  // file may have been removed or replaced since. Nobody may be left to read what's printed, so
+  // that's only for when a new file can't be written either.
   claim state.app.revision == 0
     or (any PlanFile.save(_, saved) returned _ { identical(saved, state.app.analysis.plan) })
-    or (Console.print called and report called)
+    or (report called and any io.save_new(_, written, _) returned _ {
+      written == plan_format.encode(state.app.analysis.plan)
+    })
+    or (Console.print called
+      and report called
+      and any io.save_new(_, _, _) failed e { e.reason is not :exists })
 
   // A run that only looked has no work to lose, and leaves the file to whoever is editing it.
   if state.app.revision == 0 { return exit_code }

@@ -3,7 +3,7 @@ import file_details
 import sockets { FakeSignals }
 import system { FakeDisk, FakeEnv, FakeLog, FakeStdin, FakeStdout }
 import tasks
-import unix { FakeTerminal }
+import unix { FakeTerminal, SignalKind }
 import extra/tui
 import ./sketches { heart_json, to_sketch }
 
@@ -15,7 +15,9 @@ with Env = FakeEnv { vars: Map(), arguments: ["plan.json"] },
   Stdout, Console = FakeStdout.new(),
   Terminal = FakeTerminal.new()
 
-fn saved_sketch() -> Text { to_sketch(plan_format.decode(Fs.files["plan.json"]).outline) }
+fn saved_sketch(name: Str = "plan.json") -> Text {
+  to_sketch(plan_format.decode(Fs.files[name]).outline)
+}
 
 test "q quits, the terminal is put back, and the next run carries on" {
   // If the q were lost, the program would rightly keep running.
@@ -138,6 +140,83 @@ test "a plan whose file is replaced is kept beside it when the terminal closes" 
   Stdout.out.clear()
   Env.arguments = ["heart.json.unsaved-1", "--print"]
   expect main() == 0 and Stdout.out.contains("Bleeding")
+}
+
+// What can happen to the plan's file so that it can't be saved, though its folder can be written.
+type Mishap = replaced | replaced_by_folder | made_read_only | linked_to_missing_folder
+
+fn suffer(mishap: Mishap) {
+  match mishap {
+    :replaced => io.save("plan.json", "theirs")
+    :replaced_by_folder => {
+      io.remove("plan.json")
+      io.make_folders("plan.json")
+    }
+    :made_read_only => file_details.chmod("plan.json", 0o444)
+    :linked_to_missing_folder => {
+      io.remove("plan.json")
+      file_details.make_symlink("gone/plan.json", "plan.json")
+    }
+  }
+}
+
+test "however a run ends and its save fails, its last plan is in a file" {
+  run_as_written()
+  set_time_limit(120s)
+  mishap = each(Mishap.all)
+  Stdin.after(1s, "aA\r")
+
+  // The last edit comes long before the end, or too late for the save that follows an edit.
+  Stdin.after(each(3s, 4s), "aB\r")
+  signal: SignalKind? = each(none, :hup, :term, :int, :quit)
+  if signal is some(sent) {
+    Signals.after(4010ms, sent)
+  } else {
+    keys = each("q", "\x03", "")
+    if keys == "" { Stdin.stays_open = false } else { Stdin.after(4010ms, keys) }
+  }
+
+  expect main_with(() => {
+    suffer(mishap) catch e { panic("{e}") }
+  }) == 1
+
+  expect Signals.exit_signal == signal
+  expect Fs.files.has("plan.json.unsaved-1") and saved_sketch("plan.json.unsaved-1") == "A B"
+}
+
+type Occupant = file | empty_file | folder | link_to_file | link_to_nothing | link_to_itself
+type Occupants = List<Occupant?> where it.size <= 12
+
+fn occupy(name: Path, occupant: Occupant) {
+  match occupant {
+    :file => io.save(name, "other text")
+    :empty_file => io.save(name, "")
+    :folder => io.make_folders(name)
+    :link_to_file => file_details.make_symlink("notes.txt", name)
+    :link_to_nothing => file_details.make_symlink("missing.txt", name)
+    :link_to_itself => file_details.make_symlink(name, name)
+  }
+}
+
+test "unsaved work takes the lowest free number, and writes over nothing" (occupants: Occupants) {
+  run_as_written()
+  set_time_limit(120s)
+  io.save("notes.txt", "my notes")
+  for at, place in occupants {
+    if place is some(occupant) { occupy("./plan.json.unsaved-{at + 1}", occupant) }
+  }
+
+  var expected = copy Fs.files
+  Stdin.after(1s, "aA\r")
+  Stdin.after(3s, "q")
+  expect main_with(() => { Fs.files["plan.json"] = copy "theirs".bytes }) == 1
+
+  name = "plan.json.unsaved-{(occupants.find(none) else occupants.size) + 1}"
+  expect Fs.files.has(name) and saved_sketch(name) == "A"
+  expect Log.lines.any(line => line.contains(name))
+  expected["plan.json"] = copy "theirs".bytes
+  expected[name] = Fs.files[name]
+  expect Fs.files == expected
 }
 
 test "a plan whose file is removed after the last edit is written again" {
