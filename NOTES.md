@@ -3,7 +3,6 @@
 ## Open questions
 - **Should an allowance ever move sideways or back up?** SPEC.md only passes it down, so here a question that passes and has no children keeps its allowance. Procedures that recycle it, such as Holm's or the fallback, can't be written.
 - **May part of an allowance be left unassigned?** Here it can't. A share is a whole number of parts, and siblings divide all of their parent's allowance in proportion to their parts. To hold some back, lower the starting allowance.
-- **Should a plan that can't be saved go to a second file?** Here it's only printed at the end, so it's lost if you close the terminal while the warning is up. A second file would keep it, but the program would have to write somewhere that you didn't name.
 - **Should a set's column widen for its name?** Here it shows ten characters, to fit more sets, so "Optimistic A" and "Optimistic B" both read "Optimisti…" on any screen.
 
 ## Rules that must always hold
@@ -15,6 +14,8 @@
 6. Rearranging the tree never loses a question, or gives it another question's p-values.
 7. My saved plan is never lost or overwritten without my being told.
 8. Typing a p-value, with or without `<` or `>` before it, never changes my questions, their parts or the procedure.
+9. A run that made an edit leaves its last plan in a file, unless neither the plan's file nor a new one beside it can be written.
+10. Keeping my unsaved work never writes over anything.
 
 ## Other rules
 - A new plan starts with an allowance of 1/20. It can be anything above 0 and below 1.
@@ -30,5 +31,7 @@
 - Undo goes back to the start of this run, and no further.
 - A new plan's file is made at the first edit. A file that doesn't hold a valid plan is refused and left alone.
 - The plan is saved after each edit, and once more at the end of a run that made any. A file that has been removed is written again. The file isn't watched between saves.
-- If a save fails, or finds that another program has changed the file, a warning stays up and the save is tried again. If the save at the end fails, the plan is printed, and the exit code is 1.
+- If a save fails, or finds that another program has changed the file, a warning stays up and the save is tried again.
+- If the save at the end fails, the exit code is 1, unless a signal ended the run, which then ends by that signal.
+- An `.unsaved` file goes beside the name that I gave, even if that's a link to another folder, and has the permissions of any new file.
 - `w` asks before it replaces a file, and never writes over the plan, or takes the name of one that's yet to be saved. So until the plan has a file, `w` won't follow a link to a missing one.

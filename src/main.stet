@@ -15,6 +15,7 @@ import ./plan { Plan }
 import ./plan_file { FileProblem, PlanFile }
 import ./plan_format
 import ./procedure
+import ./unsaved
 import ./view
 
 // Plans the order in which a trial tests its questions, and keeps the plan in FILE.
@@ -26,8 +27,8 @@ data Options {
 
 Options is cli.Cli { file as "FILE", out as "--out TEXT_FILE" }
 
-// The plan and the procedure are each written in one place, which has its own claims.
-claim never uses files except [files.read, PlanFile.save, export.write]
+// The plan, unsaved work and the procedure are each written in one place, which has its own claims.
+claim never uses files except [files.read, PlanFile.save, unsaved.keep, export.write]
 
 // How long the program has to finish after a signal such as SIGTERM.
 const time_to_stop = 5s
@@ -82,7 +83,7 @@ fn report(message: Str) -> u8 { io.report(1, "trial-order: {system.unquoted_line
 
 fn edit_plan(take file: PlanFile, take opened: Plan, paths: Paths) -> u8 {
   // The work is saved however the screen ended.
-  claim any finish(_, _) returned code { result == code }
+  claim any finish(_, _, _) returned code { result == code }
 
   var state = State { app: App(opened), file }
   exit_code: u8 = {
@@ -94,10 +95,10 @@ fn edit_plan(take file: PlanFile, take opened: Plan, paths: Paths) -> u8 {
     report("can't use the terminal: {e}")
   }
 
-  finish(edit state, exit_code)
+  finish(edit state, paths.plan, exit_code)
 }
 
-fn finish(edit state: State, exit_code: u8) -> u8 {
+fn finish(edit state: State, plan_path: Path, exit_code: u8) -> u8 {
   // A run never ends quietly with its work unsaved. An earlier save doesn't count, because the
   // file may have been removed or replaced since. Nobody may be left to read what's printed, so
   // that's only for when a new file can't be written either.
@@ -114,8 +115,13 @@ fn finish(edit state: State, exit_code: u8) -> u8 {
   if state.app.revision == 0 { return exit_code }
 
   state.save() catch problem {
-    Console.print(plan_format.encode(state.app.analysis.plan).trim_end())
-    return report("can't save the plan, so it's printed above: {problem.reason}")
+    text = plan_format.encode(state.app.analysis.plan)
+    kept = unsaved.keep(plan_path, text) catch _ {
+      Console.print(text.trim_end())
+      return report("can't save the plan, so it's printed above: {problem.reason}")
+    }
+
+    return report("can't save the plan, so it's in {kept.display()} instead: {problem.reason}")
   }
 
   exit_code

@@ -116,7 +116,8 @@ test "what another program saves during a run is kept, and she's told" {
   Stdin.after(3s, "aB\r")
   Stdin.after(4s, "q")
   expect main_with(() => { Fs.files["plan.json"] = copy "theirs".bytes }) == 1
-  expect Fs.files["plan.json"] == "theirs" and Stdout.out.contains(`"name": "B"`)
+  expect Fs.files["plan.json"] == "theirs" and saved_sketch("plan.json.unsaved-1") == "A B"
+  expect Stdout.out.contains("Not saved") and Stdout.out.contains(".unsaved file")
   expect Log.lines.any(line => line.contains("another program has changed the file"))
 }
 
@@ -140,6 +141,36 @@ test "a plan whose file is replaced is kept beside it when the terminal closes" 
   Stdout.out.clear()
   Env.arguments = ["heart.json.unsaved-1", "--print"]
   expect main() == 0 and Stdout.out.contains("Bleeding")
+}
+
+test "unsaved work passes over a file and a link that have its name" {
+  start_with_heart()
+  Fs.files["heart.json.unsaved-1"] = copy "other text".bytes
+  file_details.make_symlink("missing.txt", "heart.json.unsaved-2")
+  Stdin.after(3s, "q")
+  expect main_with_heart_put_back() == 1
+  expect saved_sketch("heart.json.unsaved-3").contains("Bleeding")
+  expect Log.lines.any(line => line.contains("heart.json.unsaved-3"))
+  expect Fs.files["heart.json.unsaved-1"] == "other text" and not io.exists("missing.txt")
+  expect file_details.link_target("heart.json.unsaved-2") == "missing.txt"
+}
+
+test "a plan whose folder is removed is printed, and one that's left alone makes no second file" {
+  run_as_written()
+  Env.arguments = ["plans/heart.json"]
+  Fs.files["plans/heart.json"] = copy heart_json
+  Stdin.after(1s, "aBleeding\r")
+  Stdin.after(3s, "q")
+  if each(true, false) {
+    expect main_with(() => {
+      io.remove_tree("plans") catch e { panic("{e}") }
+    }) == 1
+
+    expect Stdout.out.contains(`"name": "Bleeding"`) and Fs.files.is_empty()
+    expect Log.lines.any(line => line.contains("it's printed above"))
+  } else {
+    expect main() == 0 and Fs.files.keys() == ["plans/heart.json"]
+  }
 }
 
 // What can happen to the plan's file so that it can't be saved, though its folder can be written.
@@ -184,7 +215,7 @@ test "however a run ends and its save fails, its last plan is in a file" {
   expect Fs.files.has("plan.json.unsaved-1") and saved_sketch("plan.json.unsaved-1") == "A B"
 }
 
-type Occupant = file | empty_file | folder | link_to_file | link_to_nothing | link_to_itself
+type Occupant = file | empty_file | folder | link_to_file | link_to_nothing | link_to_loop
 type Occupants = List<Occupant?> where it.size <= 12
 
 fn occupy(name: Path, occupant: Occupant) {
@@ -194,7 +225,7 @@ fn occupy(name: Path, occupant: Occupant) {
     :folder => io.make_folders(name)
     :link_to_file => file_details.make_symlink("notes.txt", name)
     :link_to_nothing => file_details.make_symlink("missing.txt", name)
-    :link_to_itself => file_details.make_symlink(name, name)
+    :link_to_loop => file_details.make_symlink("loop", name)
   }
 }
 
@@ -202,6 +233,7 @@ test "unsaved work takes the lowest free number, and writes over nothing" (occup
   run_as_written()
   set_time_limit(120s)
   io.save("notes.txt", "my notes")
+  file_details.make_symlink("loop", "loop")
   for at, place in occupants {
     if place is some(occupant) { occupy("./plan.json.unsaved-{at + 1}", occupant) }
   }
@@ -230,12 +262,13 @@ test "a plan whose file is removed after the last edit is written again" {
   expect Fs.files.has("plan.json") and saved_sketch() == "A"
 }
 
-test "a plan whose file is replaced after the last edit is printed, and she's told" {
+test "a plan whose file is replaced after the last edit is kept, and she's told" {
   run_as_written()
   Stdin.after(1s, "aA\r")
   Stdin.after(3s, "q")
   expect main_with(() => { Fs.files["plan.json"] = copy "theirs".bytes }) == 1
-  expect Fs.files["plan.json"] == "theirs" and Stdout.out.contains(`"name": "A"`)
+  expect Fs.files["plan.json"] == "theirs" and saved_sketch("plan.json.unsaved-1") == "A"
+  expect not Stdout.out.contains(`"name": "A"`)
   expect Log.lines.any(line => line.contains("another program has changed the file"))
 }
 

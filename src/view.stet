@@ -35,7 +35,7 @@ pub fn show(edit app: App) {
 
   if app.save_problem is some(reason) {
     ui.text(
-      "Not saved: {reason}. If it's still unsaved when you quit, the plan will be printed.",
+      "Not saved: {reason}. If it's still unsaved when this run ends, the plan will go to a new .unsaved file beside it, or be printed if that fails too.",
       style: Style { color: :red, bold: true },
     )
   }
