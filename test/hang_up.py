@@ -16,38 +16,66 @@ from pathlib import Path
 PROGRAM = os.environ["PROGRAM"]
 THEIRS = "another program's text"
 
-
-def wait_until(is_done, terminal):
-    deadline = time.monotonic() + 30
-    while not is_done():
-        assert time.monotonic() < deadline, "the program didn't get that far"
-        try:
-            seen.extend(os.read(terminal, 1 << 16))
-        except BlockingIOError:
-            time.sleep(0.01)
+# It's large enough for a signal to come in the middle of a save.
+PLAN = json.dumps({
+    "starting_allowance": "0.05",
+    "questions": [{"name": "Survival", "depth": 0, "parts": 1}] * 2000,
+    "sets": [{"name": "Hopeful", "p_values": ["3e-400"] * 2000}] * 10,
+})
 
 
-plan = Path("plans/plan.json").absolute()
-plan.parent.mkdir()
+class Run:
+    """A run that has added a question and saved it, in a file that has since been replaced."""
+
+    def __init__(self, name):
+        self.plan = Path(f"../{name}.json").absolute()
+        self.plan.write_text(PLAN)
+        os.symlink("elsewhere/missing", f"{self.plan}.unsaved-1")
+        self.child, self.terminal = pty.fork()
+        if self.child == 0:
+            fcntl.ioctl(0, termios.TIOCSWINSZ, struct.pack("4H", 24, 80, 0, 0))
+            signal.signal(signal.SIGHUP, signal.SIG_DFL)
+            os.execve(PROGRAM, [PROGRAM, self.plan], {"TERM": "xterm"})
+
+        self.seen = b""
+        os.set_blocking(self.terminal, False)
+        self.wait_until(lambda: b"Conclusions" in self.seen)
+        os.write(self.terminal, b"aBleeding\r")
+        self.wait_until(lambda: "Bleeding" in self.plan.read_text())
+        self.plan.write_text(THEIRS)
+
+    def wait_until(self, is_done):
+        deadline = time.monotonic() + 30
+        while not is_done():
+            assert time.monotonic() < deadline, "the program didn't get that far"
+            try:
+                self.seen += os.read(self.terminal, 1 << 16)
+            except BlockingIOError:
+                time.sleep(0.01)
+
+    def quit(self, key):
+        """Returns as the last save begins, which is once the program has left the full screen."""
+        os.write(self.terminal, key)
+        self.wait_until(lambda: b"\x1b[?1049l" in self.seen)
+        time.sleep(0.01)
+
+    def check_end(self):
+        """Checks that the work was kept, and returns the exit code."""
+        code = os.waitstatus_to_exitcode(os.waitpid(self.child, 0)[1])
+        assert self.plan.read_text() == THEIRS and not os.path.exists("missing")
+        kept = json.loads(Path(f"{self.plan}.unsaved-2").read_text())
+        assert len(kept["questions"]) == 2001 and kept["questions"][1]["name"] == "Bleeding"
+        return code
+
+
 os.mkdir("elsewhere")
 os.chdir("elsewhere")
-os.symlink("../missing", f"{plan}.unsaved-1")
 
-child, terminal = pty.fork()
-if child == 0:
-    fcntl.ioctl(0, termios.TIOCSWINSZ, struct.pack("4H", 24, 80, 0, 0))
-    signal.signal(signal.SIGHUP, signal.SIG_DFL)
-    os.execve(PROGRAM, [PROGRAM, plan], {"TERM": "xterm"})
+run = Run("closed")
+os.close(run.terminal)
+assert run.check_end() == -signal.SIGHUP
 
-seen = bytearray()
-os.set_blocking(terminal, False)
-wait_until(lambda: b"Press" in seen, terminal)
-os.write(terminal, b"aBleeding\r")
-wait_until(plan.exists, terminal)
-plan.write_text(THEIRS)
-os.close(terminal)
-
-assert os.waitstatus_to_exitcode(os.waitpid(child, 0)[1]) == -signal.SIGHUP
-assert plan.read_text() == THEIRS and not os.path.exists(f"{plan}.unsaved-1")
-kept = json.loads(Path(f"{plan}.unsaved-2").read_text())
-assert [question["name"] for question in kept["questions"]] == ["Bleeding"]
+run = Run("quit-and-closed")
+run.quit(b"q")
+os.close(run.terminal)
+run.check_end()
