@@ -1,5 +1,5 @@
 #!/usr/bin/env python3
-"""Closes a real terminal under the built program, whose plan another program has replaced.
+"""Stops the built program on a real terminal, after another program has replaced its plan.
 
 The plan is outside the working folder, which the limits in package.stet have to allow for.
 """
@@ -15,6 +15,7 @@ from pathlib import Path
 
 PROGRAM = os.environ["PROGRAM"]
 THEIRS = "another program's text"
+SIGNALS = [signal.SIGHUP, signal.SIGINT, signal.SIGQUIT, signal.SIGTERM]
 
 # It's large enough for a signal to come in the middle of a save.
 PLAN = json.dumps({
@@ -34,7 +35,8 @@ class Run:
         self.child, self.terminal = pty.fork()
         if self.child == 0:
             fcntl.ioctl(0, termios.TIOCSWINSZ, struct.pack("4H", 24, 80, 0, 0))
-            signal.signal(signal.SIGHUP, signal.SIG_DFL)
+            for each in SIGNALS:
+                signal.signal(each, signal.SIG_DFL)
             os.execve(PROGRAM, [PROGRAM, self.plan], {"TERM": "xterm"})
 
         self.seen = b""
@@ -74,6 +76,14 @@ os.chdir("elsewhere")
 run = Run("closed")
 os.close(run.terminal)
 assert run.check_end() == -signal.SIGHUP
+
+for key in [b"q", b"\x03"]:
+    for sent in SIGNALS:
+        run = Run(f"{key.hex()}-{sent.name}")
+        run.quit(key)
+        os.kill(run.child, sent)
+        run.check_end()
+        os.close(run.terminal)
 
 run = Run("quit-and-closed")
 run.quit(b"q")
