@@ -32,6 +32,6 @@
 - A new plan's file is made at the first edit. A file that doesn't hold a valid plan is refused and left alone.
 - The plan is saved after each edit, and once more at the end of a run that made any. A file that has been removed is written again. The file isn't watched between saves.
 - If a save fails, or finds that another program has changed the file, a warning stays up and the save is tried again.
-- If the save at the end fails, the exit code is 1, unless a signal ended the run, which then ends by that signal.
+- If the save at the end fails, the exit code is 1, unless a signal ended the run, which then ends by that signal. A signal leaves five seconds for that save, even if it comes after `q`.
 - An `.unsaved` file goes beside the name that I gave, even if that's a link to another folder, and has the permissions of any new file.
 - `w` asks before it replaces a file, and never writes over the plan, or takes the name of one that's yet to be saved. So until the plan has a file, `w` won't follow a link to a missing one.

@@ -5,7 +5,9 @@
 import cli
 import io
 import screen_io { ScreenIo }
+import sockets
 import system
+import tasks
 import terminal
 import extra/term_ui as ui
 import ./analysis { Analysis }
@@ -66,7 +68,7 @@ fn State.autosave(edit self) {
 
 // Takes over the terminal, runs the view until it ends, and then puts the terminal back.
 fn run_on_screen(edit state: State, paths: Paths) -> ui.Ending {
-  (ending, received) = terminal.full_screen(time_to_stop, screen => with ScreenIo = screen.io() {
+  (ending, _) = terminal.full_screen(time_to_stop, screen => with ScreenIo = screen.io() {
     ui.run(edit state, screen_options, (edit draft, edit provider) => with ui.View = edit provider {
       view.show(edit draft.app)
       export.handle_keys(edit draft.app, paths)
@@ -74,8 +76,6 @@ fn run_on_screen(edit state: State, paths: Paths) -> ui.Ending {
     })
   })
 
-  // If a signal stopped the program, it exits by that signal once main has returned.
-  if received is some(signal) { Signals.exit_with_signal(signal) }
   ending
 }
 
@@ -95,7 +95,7 @@ fn edit_plan(take file: PlanFile, take opened: Plan, paths: Paths) -> u8 {
     report("can't use the terminal: {e}")
   }
 
-  finish(edit state, paths.plan, exit_code)
+  tasks.uncanceled(forever, () => finish(edit state, paths.plan, exit_code))
 }
 
 fn finish(edit state: State, plan_path: Path, exit_code: u8) -> u8 {
@@ -142,5 +142,14 @@ fn main() -> u8 {
   if options.print { return print_procedure(opened) }
 
   out: Path = if options.out is some(chosen) { chosen.path() } else { "procedure.txt" }
-  edit_plan(file, opened else Plan(), Paths { plan: options.file.path(), procedure: out })
+  paths = Paths { plan: options.file.path(), procedure: out }
+
+  // These are caught until the last save is over, and not just while the screen is up.
+  (exit_code, received) = sockets.until_signal([:hup, :int, :quit, :term], time_to_stop, () => {
+    edit_plan(file, opened else Plan(), paths)
+  })
+
+  // If a signal stopped the program, it exits by that signal once main has returned.
+  if received is some(signal) { Signals.exit_with_signal(signal) }
+  exit_code
 }
