@@ -11,7 +11,7 @@ import tasks
 import terminal
 import extra/term_ui as ui
 import ./analysis { Analysis }
-import ./app { App }
+import ./app { App, Notice }
 import ./export { Paths }
 import ./plan { Plan }
 import ./plan_file { FileProblem, PlanFile }
@@ -86,6 +86,12 @@ fn edit_plan(take file: PlanFile, take opened: Plan, paths: Paths) -> u8 {
   claim any finish(_, _, _) returned code { result == code }
 
   var state = State { app: App(opened), file }
+  if unsaved.first_name(paths.plan) is some(name) {
+    state.app.notice = Notice {
+      text: "{name} is beside this plan, and may hold work that wasn't saved.",
+    }
+  }
+
   exit_code: u8 = {
     match run_on_screen(edit state, paths) {
       :quit => 0

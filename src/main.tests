@@ -141,6 +141,13 @@ test "a plan whose file is replaced is kept beside it when the terminal closes" 
   Stdout.out.clear()
   Env.arguments = ["heart.json.unsaved-1", "--print"]
   expect main() == 0 and Stdout.out.contains("Bleeding")
+
+  Stdout.out.clear()
+  Env.arguments = ["heart.json"]
+  Stdin.after(3s, "q")
+  expect main_with(() => {
+    expect screen_text().contains("heart.json.unsaved-1 is beside")
+  }) == 0
 }
 
 test "unsaved work passes over a file and a link that have its name" {
@@ -249,6 +256,35 @@ test "unsaved work takes the lowest free number, and writes over nothing" (occup
   expected["plan.json"] = copy "theirs".bytes
   expected[name] = Fs.files[name]
   expect Fs.files == expected
+}
+
+test "the first message names an .unsaved-1 of any kind, which a run then leaves alone" {
+  run_as_written()
+  folder: Path = "./{"a long name ".repeat(15)}"
+  io.make_folders(folder)
+  Env.arguments = ["{folder.display()}/plan.json"]
+  if each(true, false) { io.save("{folder}/plan.json", heart_json) }
+  occupant = each(Occupant.all)
+  occupy("{folder}/plan.json.unsaved-1", occupant)
+  before = io.stat_no_follow("{folder}/plan.json.unsaved-1")
+
+  Stdin.after(3s, "aA\rq")
+  expect main_with(() => {
+    expect screen_text().contains("\nplan.json.unsaved-1 is beside")
+  }) == 0
+
+  expect io.stat_no_follow("{folder}/plan.json.unsaved-1") == before
+}
+
+test "no unsaved work is mentioned without an .unsaved-1, or by --print" {
+  start_with_heart()
+  Fs.files["heart.json.unsaved-2"] = copy heart_json
+  Stdin.after(3s, "q")
+  expect main_with(() => { expect screen_text().contains("Q1 passes") }) == 0
+
+  Fs.files["heart.json.unsaved-1"] = copy heart_json
+  Env.arguments = ["heart.json", "--print"]
+  expect main() == 0 and not Stdout.out.contains("unsaved") and Log.lines.is_empty()
 }
 
 test "a plan whose file is removed after the last edit is written again" {

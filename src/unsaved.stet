@@ -1,7 +1,18 @@
 // Keeps work that can't be saved in a new file beside the plan's, such as plan.json.unsaved-1.
 import io
+import system { FileName }
 
 fn numbered(plan: Path, number: Int) -> Path { "{plan}.unsaved-{number}" }
+
+// Returns the name of the plan's first such file, if it's there. It leaves out the folder, which
+// could push the name off the screen.
+pub fn first_name(plan: Path) -> FileName? {
+  first = numbered(plan, 1)
+
+  // A name that can't be looked up, such as one that's too long, mustn't keep the plan closed.
+  is_there = io.exists(first) catch _ { false }
+  if is_there { first.name() } else { none }
+}
 
 // Writes `text` under the lowest number whose name is free, and returns that name.
 pub fn keep(plan: Path, text: Str) -> Path fails io.Error {
