@@ -35,3 +35,4 @@
 - If the save at the end fails, the exit code is 1, unless a signal ended the run, which then ends by that signal. A signal leaves five seconds for that save, even if it comes after `q`.
 - An `.unsaved` file goes beside the name that I gave, even if that's a link to another folder, and has the permissions of any new file.
 - `w` asks before it replaces a file, and never writes over the plan, or takes the name of one that's yet to be saved. So until the plan has a file, `w` won't follow a link to a missing one.
+- An `.unsaved` file is only changed if I open it as my plan, or name it with `--out`. So `w` won't follow a link to one, whichever plan it came from.

@@ -3,6 +3,7 @@ import io
 import extra/term_ui as ui
 import ./app { App, Notice }
 import ./procedure
+import ./unsaved
 
 pub data Paths { plan: Path, procedure: Path }
 
@@ -31,7 +32,17 @@ fn write(edit app: App, paths: Paths, may_replace: Bool) {
   // The plan is never the file that's replaced, and only a file that was just made is removed.
   claim before io.save(path, _, _) { last io.is_same_file(path, paths.plan) returned false }
   claim before io.remove(path, _) { io.save_new(path, _, _) returned _ }
-  claim never uses files except [io.is_same_file, io.stat, io.save, io.save_new, io.remove]
+  claim never uses files except [
+    io.is_same_file,
+    io.stat,
+    unsaved.is_linked_from,
+    io.save,
+    io.save_new,
+    io.remove,
+  ]
+
+  // Unsaved work is only replaced under its own name.
+  claim before io.save(path, _, _) { last unsaved.is_linked_from(path) returned false }
 
   // What's written is the procedure of the plan that's on the screen.
   spec shown = procedure.numbered((old app).analysis.value)
@@ -48,6 +59,10 @@ fn write(edit app: App, paths: Paths, may_replace: Bool) {
       // A link to a missing file can't be told apart from a plan that has no file yet.
       if io.stat(paths.procedure) is none and io.stat(paths.plan) is none {
         return refuse(edit app, "that link may lead to the plan, which has no file yet.")
+      }
+
+      if unsaved.is_linked_from(paths.procedure) {
+        return refuse(edit app, "that link leads to unsaved work. Choose another file with --out.")
       }
 
       io.save(paths.procedure, text)

@@ -432,6 +432,36 @@ test "once the plan has a file, w follows a link to one that's missing" {
   expect main() == 0 and Fs.files["protocol.txt"].starts_with("1. The starting allowance")
 }
 
+test "w doesn't follow a link to unsaved work, but does to other files" {
+  start_with_heart()
+  (target, is_spared): (Path, Bool) = each(
+    ("heart.json.unsaved-1", true),
+    ("other-plan.json.unsaved-12", true),
+    ("heart.json.unsaved-notes", false),
+    ("draft-1", false),
+  )
+
+  io.save(target, "my work")
+  file_details.make_symlink(target, "between")
+  file_details.make_symlink(each(target, "between"), "procedure.txt")
+  Stdin.after(1s, "pwy")
+  Stdin.after(2s, "q")
+  expect main() == 0 and (io.read_text(target) == "my work") == is_spared
+  expect Stdout.out.contains("leads to unsaved work") == is_spared
+}
+
+test "unsaved work is changed if it's opened as the plan, or named with --out" {
+  start_with_heart()
+  Fs.files["heart.json.unsaved-1"] = copy heart_json
+  Env.arguments = ["heart.json.unsaved-1"]
+  Stdin.after(1s, "aBleeding\rq")
+  expect main() == 0 and saved_sketch("heart.json.unsaved-1").contains("Bleeding")
+
+  Env.arguments = ["heart.json", "--out", "heart.json.unsaved-1"]
+  Stdin.after(1s, "pwyq")
+  expect main() == 0 and Fs.files["heart.json.unsaved-1"].starts_with("1. The starting allowance")
+}
+
 test "a procedure that can't be written says so" {
   run_as_written()
   Fs.free_bytes = 0

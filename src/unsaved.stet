@@ -14,6 +14,16 @@ pub fn first_name(plan: Path) -> FileName? {
   if is_there { first.name() } else { none }
 }
 
+// Whether saving to `path` would follow a link to such a file, of this plan or any other.
+pub fn is_linked_from(path: Path) -> Bool fails io.Error {
+  claim never uses files except [files.read]
+
+  if io.stat_no_follow(path)?.kind != :link or io.stat(path) is none { return false }
+  target = io.real_path(path)
+  (stem, number) = target.cut_last('-')
+  stem.ends_with(".unsaved") and number?.to_u64() is not none
+}
+
 // Writes `text` under the lowest number whose name is free, and returns that name.
 pub fn keep(plan: Path, text: Str) -> Path fails io.Error {
   // Nothing is written over, since this call fails if a file, a folder or a link has the name.
