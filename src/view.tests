@@ -221,6 +221,24 @@ test "sets are added, copied, renamed and deleted" {
   expect screen.shows("the only set") and screen.app.scenario().name == "First"
 }
 
+fn open_optimistic(columns: Int) -> Screen {
+  var screen = open_heart(columns)
+  screen.press("R{erase_line}Optimistic A\rNOptimistic B\r")
+  screen
+}
+
+test "sets with long names are told apart by their headings, where there's room" {
+  screen = open_optimistic(each(100, 160))
+  expect screen.shows("Optimistic A Optimistic B Near miss")
+  expect screen.text.contains("\nQ1 passes")
+}
+
+test "where there's no room for the chosen set's name, the explanation begins with it" {
+  screen = open_optimistic(78)
+  expect screen.shows("Allowance Optimisti… Optimisti…")
+  expect screen.text.contains("\nOptimistic B: Q1 passes")
+}
+
 test "sets that don't fit scroll into view" {
   var screen = open("A", ["0.1", "0.2", "0.3", "0.4", "0.5"])
   expect screen.shows("set 1 of 5") and not screen.shows("0.5")
