@@ -3,7 +3,6 @@
 ## Open questions
 - **Should an allowance ever move sideways or back up?** SPEC.md only passes it down, so here a question that passes and has no children keeps its allowance. Procedures that recycle it, such as Holm's or the fallback, can't be written.
 - **May part of an allowance be left unassigned?** Here it can't. A share is a whole number of parts, and siblings divide all of their parent's allowance in proportion to their parts. To hold some back, lower the starting allowance.
-- **Should a set's column widen for its name?** Here it shows ten characters, to fit more sets, so "Optimistic A" and "Optimistic B" both read "Optimisti…" on any screen.
 
 ## Rules that must always hold
 1. My allowances are exact fractions. No rounding ever decides whether a question passes.
@@ -28,6 +27,8 @@
 - A decimal below 0.00001 is written with an exponent, as in 5e-6.
 - A decimal that leaves digits out is cut short and never rounded up. It ends in … on the screen, and follows "just over" in a sentence. A p-value that's too wide for its column loses digits, and never part of its exponent.
 - On a narrow screen the table leaves out whole columns: the parts, then the allowance, and the verdicts last. The heading and the message beneath the table end in … if they don't fit, even within a number.
+- Width that's left over widens the columns of sets with long names, shortest first and then from the left, so that the most are whole. No set or column narrows or goes for it.
+- If no heading shows the whole of the chosen set's name, the explanation of a verdict begins with it. A name that wraps there takes rows from the table, down to one question.
 - Undo goes back to the start of this run, and no further.
 - A new plan's file is made at the first edit. A file that doesn't hold a valid plan is refused and left alone.
 - The plan is saved after each edit, and once more at the end of a run that made any. A file that has been removed is written again. The file isn't watched between saves.

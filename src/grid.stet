@@ -10,22 +10,22 @@ import ./verdicts { Verdict }
 // Each width includes the gap after its column.
 const full_share_width = 10
 const full_allowance_width = 17
-const set_width = 12
+const min_set_width = 12
 const min_name_width = 12
 
 const heading = Style { bold: true }
 const muted = Style { dim: true }
 
-// The sets from `first_set` up to `end_set` are on the screen. A column that's left out has a
-// width of 0.
-data Layout {
+// `sets` are those that are on the screen. Any other column that's left out has a width of 0.
+pub type Layout {
   label_width: Size,
   name_width: Size,
   share_width: Size,
   allowance_width: Size,
-  first_set: Size,
-  end_set: Size,
+  sets: List<SetColumn>,
 }
+
+data SetColumn { set: Size, width: Size }
 
 // Each has a mark of its own, so that it can be read without color.
 table verdict_look(verdict: Verdict) -> (Str, Style) {
@@ -35,26 +35,23 @@ table verdict_look(verdict: Verdict) -> (Str, Style) {
   :blocked    => ("·", Style { dim: true })
 }
 
-pub fn show(edit app: App) {
-  ui.with_size((columns, _) => {
-    layout = lay_out(app, columns)
-    ui.styled_text(headings(app, layout), wraps: false)
-    selected = ui.list(
-      "questions",
-      app.outline().size(),
-      app.row,
-      takes_focus: app.prompt is none,
-      at => { ui.styled_text(question_row(app, layout, at), wraps: false) },
-    )
+pub fn show(edit app: App, layout: Layout) {
+  ui.styled_text(headings(app, layout), wraps: false)
+  selected = ui.list(
+    "questions",
+    app.outline().size(),
+    app.row,
+    takes_focus: app.prompt is none,
+    at => { ui.styled_text(question_row(app, layout, at), wraps: false) },
+  )
 
-    ui.styled_text(totals(app, layout), wraps: false)
+  ui.styled_text(totals(app, layout), wraps: false)
 
-    // A prompt is about the selected question, so the selection stays put while one is open.
-    if app.prompt is none { app.select_row(selected) }
-  })
+  // A prompt is about the selected question, so the selection stays put while one is open.
+  if app.prompt is none { app.select_row(selected) }
 }
 
-fn lay_out(app: App, columns: Size) -> Layout {
+pub fn lay_out(app: App, columns: Size) -> Layout {
   tree = app.outline()
   label_width = label(tree.size()).size + 3
   var wanted = 0
@@ -64,18 +61,43 @@ fn lay_out(app: App, columns: Size) -> Layout {
 
   // The screen's edge would cut a number short, so whole columns give way: the parts, then the
   // allowance, and the verdicts last.
-  spare = columns - label_width - min_name_width - set_width
+  spare = columns - label_width - min_name_width - min_set_width
   share_width = if spare >= full_allowance_width + full_share_width { full_share_width } else { 0 }
   allowance_width = if spare >= full_allowance_width { full_allowance_width } else { 0 }
 
   // Long names give way until two sets can be compared.
   room = columns - label_width - share_width - allowance_width
   set_count = app.analysis.outcomes.size
-  name_width = max(min(wanted, room - set_width * min(set_count, 2)), min_name_width)
-  sets_shown = max((room - name_width) / set_width, 0)
+  name_width = max(min(wanted, room - min_set_width * min(set_count, 2)), min_name_width)
+  sets_shown = max((room - name_width) / min_set_width, 0)
   first_set = max(app.set + 1 - sets_shown, 0)
   end_set = min(first_set + sets_shown, set_count)
-  Layout { label_width, name_width, share_width, allowance_width, first_set, end_set }
+  sets = set_columns(app, first_set, end_set, room - name_width)
+  Layout { label_width, name_width, share_width, allowance_width, sets }
+}
+
+// Width that's left over goes to the shortest names first, so that the most are whole.
+fn set_columns(app: App, first_set: Size, end_set: Size, room: Int) -> List<SetColumn> {
+  var columns = List<SetColumn>()
+  for set in first_set..end_set { columns.push(SetColumn { set, width: min_set_width }) }
+
+  var left_over = room - min_set_width * columns.size
+  for set in columns.map(column => column.set).sorted_by(set => heading_width(app, set)) {
+    extra = (heading_width(app, set) - min_set_width).clamp(0, left_over)
+    columns[set - first_set].width += extra
+    left_over -= extra
+  }
+
+  columns
+}
+
+fn set_heading(app: App, set: Size) -> Text { " {app.analysis.plan.scenarios[set].name}" }
+
+fn heading_width(app: App, set: Size) -> Size { tui.display_width(set_heading(app, set)) + 1 }
+
+// Whether the selected set's heading has the whole of its name.
+pub fn names_selected_set(app: App, layout: Layout) -> Bool {
+  layout.sets.any(column => column.set == app.set and column.width >= heading_width(app, app.set))
 }
 
 fn headings(app: App, layout: Layout) -> List<Run> {
@@ -86,9 +108,9 @@ fn headings(app: App, layout: Layout) -> List<Run> {
     cell("Allowance", layout.allowance_width, heading),
   ]
 
-  for set in layout.first_set..layout.end_set {
+  for SetColumn { set, width } in layout.sets {
     style = Style { bold: true, color: if set == app.set { :yellow } else { :usual } }
-    runs.push(cell(" {app.analysis.plan.scenarios[set].name}", set_width, style))
+    runs.push(cell(set_heading(app, set), width, style))
   }
 
   runs
@@ -96,7 +118,7 @@ fn headings(app: App, layout: Layout) -> List<Run> {
 
 fn totals(app: App, layout: Layout) -> List<Run> {
   set_count = app.analysis.outcomes.size
-  are_all_shown = layout.end_set - layout.first_set == set_count
+  are_all_shown = layout.sets.size == set_count
   place = if are_all_shown { "" } else { "‹ set {app.set + 1} of {set_count} ›" }
   var runs: List<Run> = [
     cell("", layout.label_width),
@@ -104,10 +126,10 @@ fn totals(app: App, layout: Layout) -> List<Run> {
     cell(place, layout.allowance_width, muted),
   ]
 
-  for set in layout.first_set..layout.end_set {
+  for SetColumn { set, width } in layout.sets {
     passes = app.analysis.outcomes[set].pass_count()
-    total = out_of(passes, "{app.outline().size()}", set_width - 1)
-    runs.push(cell(" {total}", set_width, heading))
+    total = out_of(passes, "{app.outline().size()}", min_set_width - 1)
+    runs.push(cell(" {total}", width, heading))
   }
 
   runs
@@ -128,13 +150,13 @@ fn question_row(app: App, layout: Layout, at: Size) -> List<Run> {
     cell(allowance_text(share.allowance), layout.allowance_width, Style { color: :cyan }),
   ]
 
-  for set in layout.first_set..layout.end_set {
+  for SetColumn { set, width } in layout.sets {
     outcome = app.analysis.outcomes[set]
     (mark, style) = verdict_look(outcome.verdicts[at])
     p_value = outcome.p_values[at].map(p => p_value_text(p)) else ""
     runs.push(Run { text: change_mark(app, set, at), style: Style { color: :yellow, bold: true } })
     is_cursor = is_selected and set == app.set
-    runs.push(cell("{mark} {p_value}", set_width - 1, Style { ..style, reverse: is_cursor }))
+    runs.push(cell("{mark} {p_value}", width - 1, Style { ..style, reverse: is_cursor }))
   }
 
   runs
@@ -181,7 +203,7 @@ fn allowance_text(allowance: Probability) -> Text {
 fn p_value_text(p_value: Probability) -> Text {
   var text = notation.as_exact(p_value)
   for digits in reverse 1..notation.short_digits + 1 {
-    if text.char_count() <= set_width - 4 { break }
+    if text.char_count() <= min_set_width - 4 { break }
     text = short_decimal(p_value, digits)
   }
 

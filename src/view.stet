@@ -51,26 +51,38 @@ pub fn show(edit app: App) {
 }
 
 fn questions_page(edit app: App) {
-  if app.outline().size() == 0 {
-    ui.column(height: :fill, padding: (2, 1), () => ui.text(welcome))
-  } else {
-    grid.show(edit app)
-  }
+  ui.with_size((columns, rows) => {
+    layout = grid.lay_out(app, columns)
+    if app.outline().size() == 0 {
+      ui.column(height: :fill, padding: (2, 1), () => ui.text(welcome))
+    } else {
+      // On a short screen, the table gives way to the message and the prompt.
+      ui.with_size((_, _) => grid.show(edit app, layout))
+    }
 
-  ui.separator()
-  ui.column(height: :fixed(2), () => message(app))
-  ui.column(height: :fixed(2), () => if app.prompt is none {
-    command_keys(edit app)
-  } else {
-    prompt_line(edit app)
+    ui.separator()
+    set_name = if grid.names_selected_set(app, layout) { "" } else { "{app.scenario().name}: " }
+    ui.column(height: :fixed(message_height(set_name, columns, rows)), () => message(app, set_name))
+    ui.column(height: :fixed(2), () => if app.prompt is none {
+      command_keys(edit app)
+    } else {
+      prompt_line(edit app)
+    })
   })
 }
 
-fn message(app: App) {
+// The message has two rows. A name that wraps adds more, for as long as the table keeps a question.
+fn message_height(set_name: Str, columns: Size, rows: Size) -> Size {
+  other_rows = 6  // the headings, one question, the totals, a separator and the hints
+  name_rows = tui.wrap([tui.Run { text: set_name, style: Style {} }], columns).size
+  max(min(name_rows + 1, rows - other_rows), 2)
+}
+
+fn message(app: App, set_name: Str) {
   if app.notice is some(latest) {
     show_notice(latest)
   } else if app.outline().size() > 0 {
-    ui.text(commentary.explain(app.analysis.value, app.set, app.row))
+    ui.text("{set_name}{commentary.explain(app.analysis.value, app.set, app.row)}")
   }
 }
 

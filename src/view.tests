@@ -500,6 +500,18 @@ test "a screen of any width shows each number in the table whole, or not at all"
   }
 }
 
+test "on a short screen, the table gives way to the prompt" {
+  var screen = open("A B C", size: (80, each(7..12)))
+  screen.press("<0.001\r")
+  expect screen.shows("A bound can't be tested.") and screen.shows("p-value: <0.001")
+}
+
+test "keys still work on a screen with no room to draw" {
+  var screen = open("A B", size: (each(0, 80), each(0..4)))
+  screen.press("jL")
+  expect screen.sketch() == "A -B"
+}
+
 test "a very deep question keeps its name in view" {
   sketch = List.filled_by(40, depth => "{"-".repeat(depth)}N{depth}").join(" ")
   var screen = open(sketch)
