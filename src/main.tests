@@ -475,3 +475,10 @@ test "there's nothing to print without a plan" {
   Env.arguments = ["plan.json", "--print"]
   expect main() == 1 and Stdout.out.is_empty()
 }
+
+test "--print with --out is refused" {
+  start_with_heart()
+  Env.arguments = ["heart.json", "--print", "--out", "x.txt"]
+  expect main() == 2 and Stdout.out.is_empty() and not Fs.files.has("x.txt")
+  expect Log.lines.any(line => line.contains("--out is for w"))
+}
