@@ -482,3 +482,19 @@ test "--print with --out is refused" {
   expect main() == 2 and Stdout.out.is_empty() and not Fs.files.has("x.txt")
   expect Log.lines.any(line => line.contains("--out is for w"))
 }
+
+test "a run that prints never ignores --out, however it's given and whatever the files hold" {
+  run_as_written()
+  plan_text: Str? = each(none, "shopping list", heart_json.utf8())
+  if plan_text is some(text) { io.save("plan.json", text) }
+  if each(true, false) { io.save("x.txt", "my notes") }
+  before = copy Fs.files
+  Env.arguments = each(
+    ["--print", "--out", "x.txt", "plan.json"],
+    ["--out=x.txt", "plan.json", "--print"],
+    ["plan.json", "--out", "procedure.txt", "--print"],
+  )
+
+  expect main() == 2 and Stdout.out.is_empty() and Fs.files == before
+  expect Log.lines.any(line => line.contains("--out is for w"))
+}
