@@ -1,4 +1,4 @@
-// trial-order FILE [--out TEXT_FILE] [--print]
+// trial-order FILE [--out TEXT_FILE | --print]
 //
 // Plans the order in which a trial tests its questions, on the terminal. The plan is saved in FILE
 // as it changes.
@@ -25,7 +25,7 @@ data Options {
   file: cli.File,
   out: cli.File?,  // where w writes the procedure, in place of procedure.txt
   print: Bool,     // print the plan's procedure and exit
-}
+} where not print or out is none, "--out is for w, so it can't be used with --print"
 
 Options is cli.Cli { file as "FILE", out as "--out TEXT_FILE" }
 
