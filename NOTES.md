@@ -1,8 +1,7 @@
 # Notes
 
 ## Open questions
-- **Should an allowance ever move sideways or back up?** SPEC.md only passes it down, so here a question that passes and has no children keeps its allowance. Procedures that recycle it, such as Holm's or the fallback, can't be written.
-- **May part of an allowance be left unassigned?** Here it can't. A share is a whole number of parts, and siblings divide all of their parent's allowance in proportion to their parts. To hold some back, lower the starting allowance.
+None.
 
 ## Rules that must always hold
 1. My allowances are exact fractions. No rounding ever decides whether a question passes.
@@ -15,6 +14,8 @@
 8. Typing a p-value, with or without `<` or `>` before it, never changes my questions, their parts or the procedure.
 9. A run that made an edit leaves its last plan in a file, unless neither the plan's file nor a new one beside it can be written.
 10. Keeping my unsaved work never writes over anything.
+11. An allowance only moves down. A question that passes and has no children keeps its allowance, so procedures that recycle it, such as Holm's or the fallback, can't be written.
+12. Siblings divide all of their parent's allowance, in proportion to their whole numbers of parts. To hold some back, I lower the starting allowance.
 
 ## Other rules
 - A new plan starts with an allowance of 1/20. It can be anything above 0 and below 1.
