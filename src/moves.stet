@@ -1,4 +1,5 @@
-// Rearranges an outline. A question always moves with its whole branch, and keeps its parts.
+// Rearranges an outline. A question always moves with its whole branch, and keeps its parts and
+// its children's rule.
 part of outline
 
 // `up` and `down` swap a question with a sibling. `nest` makes it the last child of the sibling
@@ -39,8 +40,8 @@ pub spec fn has_landed(earlier: Outline, later: Outline, at: Int, to: Int, move:
 pub fn Outline.move(edit self, at: Size, move: Move) -> Size? {
   require at < @size()
 
-  // No question is lost, copied or altered.
-  claim is_permutation(@questions, old @questions)
+  // No question or rule is lost, copied or altered.
+  claim is_permutation(@questions, old @questions) and @top_level_rule == old @top_level_rule
   claim if result is some(to) {
     to < @questions.size and @questions[to] == (old @questions)[at]
   }

@@ -11,11 +11,17 @@ pub type Parts = Int where it >= 1
 // Identifies a question wherever it's moved. An outline never uses one twice.
 pub type QuestionId = distinct Int
 
-pub data Question { id: QuestionId, name: Name, parts: Parts = 1 }
+// A family is one question's children, or the top level. Its rule says what becomes of a member's
+// parts once that whole branch has passed: they lie idle, go to the next unfinished sibling, or are
+// shared among all of those.
+pub type Rule = keep | next | share
+
+pub data Question { id: QuestionId, name: Name, parts: Parts = 1, children_rule: Rule = :keep }
 
 pub type Outline {
   pub readonly questions: List<Question> = [],
   pub readonly depths: List<Size> = [],
+  pub readonly top_level_rule: Rule = :keep,
   next_id: Int = 0,
 }
   claim @depths.size == @questions.size
@@ -67,6 +73,11 @@ pub fn Outline.new() -> Outline { Outline {} }
 
 pub fn Outline.size(self) -> Size { @questions.size }
 
+// Returns the rule of the family that has this parent.
+pub fn Outline.rule_under(self, parent: Size?) -> Rule {
+  if parent is some(at) { @questions[at].children_rule } else { @top_level_rule }
+}
+
 // Returns the position of each question's parent.
 pub fn Outline.parents(self) -> List<Size?> {
   claim result.size == @depths.size
@@ -106,12 +117,14 @@ pub fn Outline.branch_end(self, at: Size) -> Size {
   end
 }
 
-// Whether `later` has the same questions, and one more at `at`.
+// Whether `later` has the same questions and rules, and one more question at `at`.
 pub spec fn has_added(earlier: Outline, later: Outline, at: Int, name: Str, parts: Int) -> Bool {
   0 <= at < later.questions.size
     and later.questions.without(at) == earlier.questions
     and later.questions[at].name == name
     and later.questions[at].parts == parts
+    and later.questions[at].children_rule == :keep
+    and later.top_level_rule == earlier.top_level_rule
 }
 
 // Adds a question at the end. Returns false if there's no parent for one of that depth.
@@ -169,7 +182,7 @@ fn Outline.insert(edit self, at: Size, depth: Size, take name: Name, parts: Part
 pub fn Outline.remove_branch(edit self, at: Size) {
   require at < @size()
   claim @questions == (old @questions)[..at] + (old @questions)[(old self).branch_end(at)..]
-  claim keeps_parents(old self, self, moved: none)
+  claim keeps_parents(old self, self, moved: none) and @top_level_rule == old @top_level_rule
 
   end = @branch_end(at)
   @questions.remove_range(at, end)
@@ -179,7 +192,7 @@ pub fn Outline.remove_branch(edit self, at: Size) {
 pub fn Outline.rename(edit self, at: Size, take name: Name) {
   require at < @size()
   claim @questions == (old @questions).with_item_at(at, Question { ..(old @questions)[at], name })
-  claim @depths == old @depths
+  claim @depths == old @depths and @top_level_rule == old @top_level_rule
 
   @questions[at].name = name
 }
@@ -187,7 +200,22 @@ pub fn Outline.rename(edit self, at: Size, take name: Name) {
 pub fn Outline.set_parts(edit self, at: Size, parts: Parts) {
   require at < @size()
   claim @questions == (old @questions).with_item_at(at, Question { ..(old @questions)[at], parts })
-  claim @depths == old @depths
+  claim @depths == old @depths and @top_level_rule == old @top_level_rule
 
   @questions[at].parts = parts
+}
+
+// Sets the rule of the family that has this parent, whether or not it has any members.
+pub fn Outline.set_rule(edit self, parent: Size?, rule: Rule) {
+  require parent is not some(at) or at < @size()
+  claim @depths == old @depths
+  claim if parent is some(at) {
+    question = Question { ..(old @questions)[at], children_rule: rule }
+    @questions == (old @questions).with_item_at(at, question)
+      and @top_level_rule == old @top_level_rule
+  } else {
+    @questions == old @questions and @top_level_rule == rule
+  }
+
+  if parent is some(at) { @questions[at].children_rule = rule } else { @top_level_rule = rule }
 }

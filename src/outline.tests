@@ -68,6 +68,18 @@ test "an unnested branch leaves its later siblings with their parent" {
   expect after_move("A -B --C -D E", "B", :unnest) == "A -D B -C E"
 }
 
+test "a rule moves with its parent, and a moved question leaves its family's behind" {
+  expect after_move(":share A:next -B:share --C -D", "B", :unnest) == ":share A:next -D B:share -C"
+}
+
+test "a rule lasts while its parent has no children, and a new question's is keep" {
+  var outline = from_sketch(":share A:next -B")
+  outline.remove_branch(1)
+  _ = outline.add_child(0, "C")
+  _ = outline.add_sibling(0, "D")
+  expect to_sketch(outline) == ":share A:next -C D"
+}
+
 test "a question with nowhere to go stays put" {
   expect after_move("A -B C -D", "B", each(:up, :down, :nest)) == "stuck"
   expect after_move("A -B C -D", "A", each(:up, :nest, :unnest)) == "stuck"

@@ -2,11 +2,18 @@
 import json { Json }
 import ./notation { Probability }
 import ./numerals { is_probability, stands_for }
-import ./outline { Name, Outline, Parts, QuestionId, label }
+import ./outline { Name, Outline, Parts, QuestionId, Rule, label }
 import ./plan { Plan, Scenario, Scenarios, StartingAllowance }
 
-data SavedPlan { starting_allowance: Text, questions: List<SavedQuestion>, sets: List<SavedSet> }
-data SavedQuestion { name: Name, depth: Size, parts: Parts }
+// A rule that's left out is keep, so a plan that hands nothing on is saved as it always was.
+data SavedPlan {
+  starting_allowance: Text,
+  top_level_rule: Rule?,
+  questions: List<SavedQuestion>,
+  sets: List<SavedSet>,
+}
+
+data SavedQuestion { name: Name, depth: Size, parts: Parts, children_rule: Rule? }
 
 // `p_values` has an entry for each question, in the same order.
 data SavedSet { name: Name, p_values: List<Text?> }
@@ -18,6 +25,7 @@ pub data InvalidPlan { reason: Text }
 // Whether `saved` says all that the plan does, with every number exact.
 spec fn is_record_of(saved: SavedPlan, plan: Plan) -> Bool {
   stands_for(saved.starting_allowance, plan.start)
+    and (saved.top_level_rule else :keep) == plan.outline.top_level_rule
     and lists_questions(saved.questions, plan.outline)
     and saved.sets.size == plan.scenarios.size
     and every set, scenario in plan.scenarios {
@@ -29,6 +37,7 @@ spec fn lists_questions(saved: [SavedQuestion], outline: Outline) -> Bool {
   saved.size == outline.questions.size and every at, question in outline.questions {
     saved[at].name == question.name
       and saved[at].parts == question.parts
+      and (saved[at].children_rule else :keep) == question.children_rule
       and saved[at].depth == outline.depths[at]
   }
 }
@@ -62,8 +71,12 @@ fn to_saved(plan: Plan) -> SavedPlan {
 
   var questions = List<SavedQuestion>()
   for at, question in plan.outline.questions {
-    depth = plan.outline.depths[at]
-    questions.push(SavedQuestion { name: question.name, depth, parts: question.parts })
+    questions.push(SavedQuestion {
+      name: question.name,
+      depth: plan.outline.depths[at],
+      parts: question.parts,
+      children_rule: unless_keep(question.children_rule),
+    })
   }
 
   sets = plan.scenarios.map(scenario => SavedSet {
@@ -71,7 +84,12 @@ fn to_saved(plan: Plan) -> SavedPlan {
     p_values: scenario.in_order(plan.outline).map(entry => entry.map(p => notation.as_exact(p))),
   })
 
-  SavedPlan { starting_allowance: notation.as_exact(plan.start), questions, sets }
+  top_level_rule = unless_keep(plan.outline.top_level_rule)
+  SavedPlan { starting_allowance: notation.as_exact(plan.start), top_level_rule, questions, sets }
+}
+
+fn unless_keep(rule: Rule) -> Rule? {
+  if rule == :keep { none } else { rule }
 }
 
 pub fn decode(contents: [u8]) -> Plan fails InvalidPlan {
@@ -113,7 +131,11 @@ fn from_saved(saved: SavedPlan) -> Plan fails InvalidPlan {
     if not outline.append(question.depth, question.name, question.parts) {
       fail InvalidPlan { reason: "{label(at)} is nested too deep to have a parent" }
     }
+
+    outline.set_rule(at, question.children_rule else :keep)
   }
+
+  outline.set_rule(none, saved.top_level_rule else :keep)
 
   var scenarios = List<Scenario>()
   for set in saved.sets { scenarios.push(decode_set(set, outline)) }
@@ -155,12 +177,14 @@ fn decode_set(set: SavedSet, outline: Outline) -> Scenario fails InvalidPlan {
 pub spec fn is_same_plan(first: Plan, second: Plan) -> Bool {
   first.start.equals(second.start.top(), second.start.bottom())
     and first.outline.depths == second.outline.depths
+    and first.outline.top_level_rule == second.outline.top_level_rule
     and first.scenarios.size == second.scenarios.size
     and (every set, scenario in first.scenarios { scenario.name == second.scenarios[set].name })
     and every at, question in first.outline.questions {
       other = second.outline.questions[at]
       question.name == other.name
         and question.parts == other.parts
+        and question.children_rule == other.children_rule
         and every set, scenario in first.scenarios {
           is_same_p_value(
             scenario.p_values.get(question.id),

@@ -39,9 +39,26 @@ test "a field that saving would erase is refused" {
     .starts_with(`"questions[0].*": isn't known`)
 }
 
-test "a plan reads back as it was" (rows: List<(Line, u8?)>, start: Start) {
+test "rules are read and written, even that of a question with no children" {
+  text = sample
+    .replace(`"questions"`, `"top_level_rule": "share", "questions"`)
+    .replace(`"parts": 1`, `"parts": 1, "children_rule": "next"`)
+  expect to_sketch(decode(text).outline) == ":share A*3 -B:next"
+  expect encode(decode(text)).words().list().join("") == text.words().list().join("")
+  expect decode(text.replace("share", "keep").replace("next", "keep")) == decode(sample)
+}
+
+test "an unknown rule is refused" {
+  rule = each(`"shrae"`, `"Next"`, `""`, "1", "true")
+  expect refusal(`"questions"`, "\"top_level_rule\": {rule}, \"questions\"")
+    .contains("top_level_rule")
+  expect refusal(`"parts": 3`, "\"parts\": 3, \"children_rule\": {rule}")
+    .contains("questions[0].children_rule")
+}
+
+test "a plan reads back as it was" (rows: List<(Line, u8?)>, rule: Rule, start: Start) {
   p_values = rows.map(row => row.1.map(top => "{top}/300") else "?").join(" ")
-  var original = plan_of(from_lines(rows.map(row => row.0)), [p_values, ""])
+  var original = plan_of(from_lines(rows.map(row => row.0), rule), [p_values, ""])
   original.start = start.allowance()
   expect decode(encode(original)) == original
 }

@@ -1,8 +1,9 @@
 // Builds outlines and plans for tests. In a sketch such as "A*4 -B --C D", each dash nests a
-// question one level deeper, and *4 gives it four parts.
+// question one level deeper, and *4 gives it four parts. In ":share A:next -B -C D", the top level
+// is under share, and A's children are under next.
 import ./fraction { Fraction }
 import ./notation
-import ./outline { Outline }
+import ./outline { Outline, Rule }
 import ./plan { Plan, Scenario, StartingAllowance }
 
 pub const heart_json: [u8] = embed "../examples/heart.json"
@@ -10,10 +11,18 @@ pub const heart_json: [u8] = embed "../examples/heart.json"
 pub fn from_sketch(sketch: Str) -> Outline {
   var outline = Outline()
   for word in sketch.words() {
-    depth = word.count("-")
-    (name, digits) = word[depth..].cut('*')
+    (question, rule_name) = word.cut(':')
+    rule = Rule.from_name(rule_name else "keep") else panic("bad rule in {word}")
+    if question.is_empty() {
+      outline.set_rule(none, rule)
+      continue
+    }
+
+    depth = question.count("-")
+    (name, digits) = question[depth..].cut('*')
     parts = (digits else "1").to_int() else panic("bad parts in {word}")
     if not outline.append(depth, name, parts) { panic("{word} has no parent") }
+    outline.set_rule(outline.size() - 1, rule)
   }
 
   outline
@@ -21,24 +30,28 @@ pub fn from_sketch(sketch: Str) -> Outline {
 
 pub fn to_sketch(outline: Outline) -> Text {
   var words = List<Text>()
+  if outline.top_level_rule != :keep { words.push(":{outline.top_level_rule.name}") }
   for at, question in outline.questions {
     parts = if question.parts == 1 { "" } else { "*{question.parts}" }
-    words.push("{"-".repeat(outline.depths[at])}{question.name}{parts}")
+    rule = if question.children_rule == :keep { "" } else { ":{question.children_rule.name}" }
+    words.push("{"-".repeat(outline.depths[at])}{question.name}{parts}{rule}")
   }
 
   words.join(" ")
 }
 
 // One line of a generated outline. It's nested `climb` levels less deep than it could be.
-pub data Line { climb: Climb, parts: FewParts }
+pub data Line { climb: Climb, parts: FewParts, children_rule: Rule }
 pub type Climb = Int where 0 <= it <= 3
 pub type FewParts = Int where 1 <= it <= 7
 
-pub fn from_lines(lines: [Line]) -> Outline {
+pub fn from_lines(lines: [Line], top_level_rule: Rule = :keep) -> Outline {
   var outline = Outline(), deepest = 0
+  outline.set_rule(none, top_level_rule)
   for at, line in lines {
     depth = max(deepest - line.climb, 0)
     if not outline.append(depth, "N{at}", line.parts) { panic("line {at} has no parent") }
+    outline.set_rule(at, line.children_rule)
     deepest = depth + 1
   }
 
