@@ -1,11 +1,12 @@
 // Shares out the starting allowance, before any results are seen.
 import big { Nat }
 import ./fraction { Fraction }
-import ./outline { Outline }
+import ./outline { Outline, Parts, Rule }
 
-// What one question gets. `family_parts` is the total of its own parts and its siblings', and
-// `allowance` is what it holds once every question above it has passed.
-pub data Share { parent: Size?, family_parts: Nat, allowance: Fraction }
+// What one question gets. `rule` is its family's, and `family_parts` is the total of its own parts
+// and its siblings'. `allowance` is what it holds once every question above it has passed, before
+// anything is handed on.
+pub data Share { parent: Size?, rule: Rule, parts: Parts, family_parts: Nat, allowance: Fraction }
 
 // The total parts of the questions that have this parent.
 pub spec fn parts_under(outline: Outline, parent: Int?) -> Int {
@@ -23,6 +24,8 @@ pub spec fn has_its_share(outline: Outline, start: Fraction, shares: [Share], at
   whole = share.family_parts.value()
   whole == parts_under(outline, share.parent)
     and whole > 0
+    and share.rule == outline.rule_under(share.parent)
+    and share.parts == outline.questions[at].parts
     and share.allowance.equals(source.top() * outline.questions[at].parts, source.bottom() * whole)
 }
 
@@ -44,15 +47,16 @@ pub fn share_out(outline: Outline, start: Fraction) -> List<Share> {
 
     source = if parent is some(above) { shares[above].allowance } else { start }
     family_parts = totals[family(parent)]
-    allowance = source.portion(Nat.from_u64(u64(outline.questions[at].parts)), family_parts)
-    shares.push(Share { parent, family_parts, allowance })
+    parts = outline.questions[at].parts
+    allowance = source.portion(Nat.from_u64(u64(parts)), family_parts)
+    shares.push(Share { parent, rule: outline.rule_under(parent), parts, family_parts, allowance })
   }
 
   shares
 }
 
 // Numbers the families from 0, which is the top level.
-fn family(parent: Size?) -> Int {
+pub fn family(parent: Size?) -> Int {
   if parent is some(at) { at + 1 } else { 0 }
 }
 

@@ -58,3 +58,22 @@ pub fn Fraction.portion(self, parts: Nat, whole: Nat) -> Fraction {
 
   Fraction(@numerator.mul(parts), @denominator.mul(whole))
 }
+
+// A fraction that isn't kept in lowest terms, for work in which reducing would take most of the
+// time.
+pub data Product { numerator: Nat, denominator: Nat }
+
+pub spec fn Product.ratio(self) -> Ratio {
+  Ratio { top: @numerator.value(), bottom: @denominator.value() }
+}
+
+pub fn Product.new(value: Fraction) -> Product {
+  Product { numerator: value.numerator, denominator: value.denominator }
+}
+
+// Returns this product times parts / whole.
+pub fn Product.portion(self, parts: Nat, whole: Nat) -> Product {
+  Product { numerator: @numerator.mul(parts), denominator: @denominator.mul(whole) }
+}
+
+pub fn Product.reduced(self) -> Fraction { Fraction(@numerator, @denominator) }
