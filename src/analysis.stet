@@ -2,14 +2,10 @@
 // its claims keep it from going stale.
 import ./allowances { Share, is_shared_out }
 import ./budget
-import ./notation { Probability }
 import ./outline { QuestionId }
 import ./plan { Plan }
 import ./totals { total_is_within }
-import ./verdicts { Verdict, is_judged }
-
-// What happens in one scenario. Both lists are in the outline's order.
-pub data Outcome { p_values: List<Probability?>, verdicts: List<Verdict> }
+import ./verdicts { Outcome, is_judged }
 
 pub type Analysis {
   pub readonly plan: Plan,
@@ -19,7 +15,7 @@ pub type Analysis {
   claim is_shared_out(@plan.outline, @plan.start, @shares)
   claim @shares == allowances.share_out(@plan.outline, @plan.start)
   claim @outcomes.size == @plan.scenarios.size
-  claim every outcome in @outcomes { is_judged(@shares, outcome.p_values, outcome.verdicts) }
+  claim every outcome in @outcomes { is_judged(@plan.start, @shares, outcome) }
 
   // Each question is judged by its own p-value.
   claim every set, outcome in @outcomes {
@@ -35,14 +31,11 @@ pub fn Analysis.new(take plan: Plan) -> Analysis {
   shares = allowances.share_out(plan.outline, plan.start)
   var outcomes = List<Outcome>()
   for scenario in plan.scenarios {
-    p_values = scenario.in_order(plan.outline)
-    outcomes.push(Outcome { verdicts: verdicts.judge(shares, p_values), p_values })
+    outcomes.push(verdicts.judge(plan.start, shares, scenario.in_order(plan.outline)))
   }
 
   Analysis { plan, shares, outcomes }
 }
-
-pub fn Outcome.pass_count(self) -> Size { @verdicts.count(verdict => verdict == :passed) }
 
 // Compares the questions that both plans have. If a scenario has come or gone, the rest can't be
 // paired up, but nor has that edit changed them.

@@ -4,13 +4,9 @@
 // over that.
 import ./allowances { Share, has_its_share, is_shared_out, parts_under }
 import ./fraction { Fraction }
+import ./handing_on { is_reached }
 import ./outline { Outline }
 import ./totals { in_units, total_is_within, total_of, units_add_up }
-
-// Whether all that's above this question has handed its allowance down.
-pub spec fn is_reached(share: Share, has_handed_down: [Bool]) -> Bool {
-  if share.parent is some(parent) { has_handed_down.get(parent) == some(true) } else { true }
-}
 
 // `has_handed_down` is any moment of any trial, in whatever order its questions are tested. An
 // allowance is in play if it has reached its question, which hasn't yet handed it down. That

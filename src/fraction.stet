@@ -76,4 +76,8 @@ pub fn Product.portion(self, parts: Nat, whole: Nat) -> Product {
   Product { numerator: @numerator.mul(parts), denominator: @denominator.mul(whole) }
 }
 
+pub fn Product.covers(self, value: Fraction) -> Bool {
+  value.numerator.mul(@denominator).compare(@numerator.mul(value.denominator)) <= 0
+}
+
 pub fn Product.reduced(self) -> Fraction { Fraction(@numerator, @denominator) }

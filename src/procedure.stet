@@ -28,14 +28,23 @@ pub spec fn is_test_of(sentence: [u8], at: Int, name: [u8], share: Share) -> Boo
   }
 }
 
-// Whether the steps give the starting allowance, and a test of each question in turn.
+// Whether a family of two or more has next or share.
+pub spec fn hands_on(shares: [Share]) -> Bool {
+  any at, share in shares {
+    share.rule != :keep and any earlier in 0..at { shares[earlier].parent == share.parent }
+  }
+}
+
+// Whether the steps give the starting allowance, and a test of each question in turn. There are
+// only more of them if something can be handed on.
 pub spec fn is_procedure_of(
   steps: [Text],
   start: Fraction,
   questions: [Question],
   shares: [Share],
 ) -> Bool {
-  steps.size == questions.size + 3
+  steps.size >= questions.size + 3
+    and (steps.size > questions.size + 3) == hands_on(shares)
     and shares.size == questions.size
     and gives_amount(steps[0], "The starting allowance for false positives is ", start)
     and every at, question in questions { is_test_of(steps[at + 2], at, question.name, shares[at]) }
@@ -85,7 +94,64 @@ fn write_steps(start: Probability, questions: [Question], shares: [Share]) -> Li
   steps.push(
     "A question that does not pass hands nothing down, and no question beneath it is tested."
   )
+
+  families = families_that_hand_on(shares)
+  if families.is_empty() { return steps }
+  steps.extend(terms_of_handing_on)
+  for members in families { steps.push(family_step(shares, members)) }
+  steps.extend(rules_of_rounds)
   steps
+}
+
+const terms_of_handing_on: List<Text> = [
+  "The fractions in the tests above are those before anything is handed on, and a question is tested at the exact allowance that it holds at the time, which the steps below may raise.",
+  "A question's children are those that are tested if it passes, and a family is either one question's children or the top level, which is the questions that wait for no other.",
+  "A question's branch is finished when that question and every question beneath it have passed, and an unfinished branch hands nothing to the other members of its family.",
+  "Whatever allowance reaches a question that has passed, then or later, adds to that question's allowance, which its children divide.",
+]
+
+const rules_of_rounds: List<Text> = [
+  "In any other family, each member has the proportion that its test gives of the allowance that the family divides, and what a finished branch has lies idle.",
+  "Testing goes in rounds, each of which tests every question that holds an allowance and has not passed, and then moves the allowances as the steps above say.",
+  "A question that fails in one round may pass in a later one, and testing ends when a round passes nothing.",
+]
+
+// Returns the members of each family of two or more that has next or share.
+fn families_that_hand_on(shares: [Share]) -> List<List<Size>> {
+  claim result.is_empty() == not hands_on(shares)
+
+  var families = Map<Size?, List<Size>>()
+  for at, share in shares {
+    if share.rule != :keep { families.get_or_insert(share.parent, []).push(at) }
+  }
+
+  families.values().filter(members => members.size >= 2)
+}
+
+fn family_step(shares: [Share], members: [Size]) -> Text {
+  first = shares[members[0]]
+  family = if first.parent is some(parent) {
+    "of {label(parent)}'s children"
+  } else {
+    "at the top level"
+  }
+
+  listed = members.map(at => "{label(at)} ({shares[at].parts.with_noun("part", "parts")})")
+  meaning = match first.rule {
+    :keep => panic("keep hands nothing on")
+    :next => "they divide {source(first)} in proportion to their parts, and when a member's branch is finished, its parts and any that it was handed go to the nearest member later in this list whose branch is unfinished, or lie idle if there is none"
+    :share => "the members whose branches are unfinished divide the whole of {source(first)} in proportion to their parts"
+  }
+
+  "The family {family}, {as_list(listed)}, has the rule \"{first.rule.name}\": {meaning}."
+}
+
+// Returns text such as "Q1, Q2 and Q5".
+pub fn as_list(items: [Text]) -> Text {
+  require items.size > 0
+
+  last = items.size - 1
+  if last == 0 { items[0] } else { "{items[..last].join(", ")} and {items[last]}" }
 }
 
 fn test_step(at: Size, question: Question, share: Share) -> Text {
@@ -100,6 +166,9 @@ fn test_step(at: Size, question: Question, share: Share) -> Text {
 pub fn origin(question: Question, share: Share) -> Text {
   portion = Fraction(Nat.from_u64(u64(question.parts)), share.family_parts)
   amount = if portion == Fraction.of(1, 1) { "all" } else { as_fraction(portion) }
-  source = if share.parent is some(parent) { "{label(parent)}'s" } else { "the starting" }
-  "{amount} of {source} allowance"
+  "{amount} of {source(share)}"
+}
+
+fn source(share: Share) -> Text {
+  "{if share.parent is some(parent) { "{label(parent)}'s" } else { "the starting" }} allowance"
 }

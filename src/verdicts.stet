@@ -1,85 +1,89 @@
-// Decides which questions pass, for one imagined set of p-values.
-import ./allowances { Share, has_its_share, is_shared_out }
-import ./budget { is_reached }
+// Gives each question its verdict, once the rounds are over.
+import ./allowances { Share, is_shared_out }
 import ./fraction { Fraction }
+import ./handing_on
 import ./notation { Probability }
 import ./outline { Outline }
+import ./rounds { Trial }
 
 // `no_p_value` is a question that holds an allowance and has nothing to compare with it. `blocked`
 // is one that holds none, since a question above it didn't pass.
 pub type Verdict = passed | failed | no_p_value | blocked
 
-pub spec fn is_within(p_value: Fraction, allowance: Fraction) -> Bool {
-  p_value.top() * allowance.bottom() <= allowance.top() * p_value.bottom()
-}
+// What happens in one scenario. `passed_in` is the round in which a question passed. All three
+// lists are in the outline's order.
+pub data Outcome { p_values: List<Probability?>, passed_in: List<Size?>, verdicts: List<Verdict> }
 
-// The verdict that a question deserves, given the verdict on its parent.
-pub spec fn deserved(share: Share, p_value: Probability?, verdicts: [Verdict]) -> Verdict {
-  if share.parent is some(parent) and verdicts.get(parent) != some(:passed) { return :blocked }
-  value = p_value else return :no_p_value
-  if is_within(value, share.allowance) { :passed } else { :failed }
-}
+// The verdict that a question deserves, given the rounds and the verdict on its parent.
+pub spec fn deserved(share: Share, outcome: Outcome, at: Int) -> Verdict {
+  require 0 <= at < outcome.passed_in.size and at < outcome.p_values.size
 
-pub spec fn is_judged(shares: [Share], p_values: [Probability?], verdicts: [Verdict]) -> Bool {
-  verdicts.size == shares.size
-    and p_values.size == shares.size
-    and every at, share in shares { verdicts[at] == deserved(share, p_values[at], verdicts) }
-}
-
-// Returns each question's verdict. All three lists are in the outline's order.
-pub fn judge(shares: [Share], p_values: [Probability?]) -> List<Verdict> {
-  require p_values.size == shares.size
-  claim is_judged(shares, p_values, result)
-
-  var verdicts = List<Verdict>()
-  for at, share in shares {
-    invariant verdicts.size == at
-    invariant every done in 0..at {
-      (shares[done].parent else -1) < done
-        and verdicts[done] == deserved(shares[done], p_values[done], verdicts)
-    }
-
-    is_blocked = share.parent is some(parent) and verdicts[parent] != :passed
-    verdicts.push(if is_blocked { :blocked } else { compare(p_values[at], share.allowance) })
+  if outcome.passed_in[at] is not none { return :passed }
+  if share.parent is some(parent) and outcome.verdicts.get(parent) != some(:passed) {
+    return :blocked
   }
 
-  verdicts
+  if outcome.p_values[at] is none { :no_p_value } else { :failed }
 }
 
-fn compare(p_value: Probability?, allowance: Fraction) -> Verdict {
-  value = p_value else return :no_p_value
-  if value.is_at_most(allowance) { :passed } else { :failed }
+pub spec fn is_judged(start: Fraction, shares: [Share], outcome: Outcome) -> Bool {
+  outcome.verdicts.size == shares.size
+    and outcome.p_values.size == shares.size
+    and Trial { start, shares, p_values: outcome.p_values }.is_recorded_in(outcome.passed_in)
+    and every at, share in shares { outcome.verdicts[at] == deserved(share, outcome, at) }
 }
+
+pub fn judge(start: Fraction, shares: [Share], take p_values: List<Probability?>) -> Outcome {
+  require p_values.size == shares.size
+  claim is_judged(start, shares, result) and result.p_values == old p_values
+
+  passed_in = Trial { start, shares, p_values }.run()
+  var verdicts = List<Verdict>()
+  for at, share in shares {
+    verdicts.push(
+      if passed_in[at] is not none {
+        :passed
+      } else if share.parent is some(parent) and passed_in[parent] is none {
+        :blocked
+      } else if p_values[at] is none {
+        :no_p_value
+      } else {
+        :failed
+      }
+    )
+  }
+
+  Outcome { p_values, passed_in, verdicts }
+}
+
+pub fn Outcome.pass_count(self) -> Size { @verdicts.count(verdict => verdict == :passed) }
 
 // No conclusion is drawn beneath a question that didn't pass, however far down it is.
 pub proof fn nothing_passes_beneath_a_failure(
   outline: Outline,
   start: Fraction,
   shares: [Share],
-  p_values: [Probability?],
-  verdicts: [Verdict],
+  outcome: Outcome,
   outer: Int,
   inner: Int,
 ) {
-  require is_shared_out(outline, start, shares) and is_judged(shares, p_values, verdicts)
-  require outline.is_beneath(inner, outer) and verdicts[outer] != :passed
+  require is_shared_out(outline, start, shares) and is_judged(start, shares, outcome)
+  require outline.is_beneath(inner, outer) and outcome.verdicts[outer] != :passed
   decreases inner
-  claim verdicts[inner] == :blocked
+  claim outcome.verdicts[inner] == :blocked
 
   if shares[inner].parent is some(parent) and parent != outer {
-    nothing_passes_beneath_a_failure(outline, start, shares, p_values, verdicts, outer, parent)
+    nothing_passes_beneath_a_failure(outline, start, shares, outcome, outer, parent)
   }
 }
 
 // Only a question that an allowance has reached can pass. So the questions that pass are a moment
 // of a trial, as `budget.in_play_is_within_start` requires.
-pub proof fn passing_keeps_to_the_budget(
-  shares: [Share],
-  p_values: [Probability?],
-  verdicts: [Verdict],
-) {
-  require is_judged(shares, p_values, verdicts)
+pub proof fn passing_keeps_to_the_budget(start: Fraction, shares: [Share], outcome: Outcome) {
+  require is_judged(start, shares, outcome)
 
-  spec has_passed = verdicts.map(verdict => verdict == :passed)
-  claim every at, share in shares { is_reached(share, has_passed) == (verdicts[at] != :blocked) }
+  spec has_passed = outcome.verdicts.map(verdict => verdict == :passed)
+  claim every at, share in shares {
+    handing_on.is_reached(share, has_passed) == (outcome.verdicts[at] != :blocked)
+  }
 }

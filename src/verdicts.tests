@@ -4,8 +4,9 @@ import ./sketches { from_sketch }
 
 // A ? stands for a missing p-value. The starting allowance is 0.05.
 fn verdicts_of(sketch: Str, p_values: Str) -> List<Verdict> {
-  shares = allowances.share_out(from_sketch(sketch), Fraction.of(1, 20))
-  judge(shares, p_values.words().map(word => notation.parse(word)))
+  start = Fraction.of(1, 20)
+  shares = allowances.share_out(from_sketch(sketch), start)
+  judge(start, shares, p_values.words().map(word => notation.parse(word))).verdicts
 }
 
 expect verdicts_of("", "").is_empty()
@@ -27,6 +28,6 @@ test "a question with no p-value passes nothing down" {
   expect verdicts_of("A -B", "? 0") == [:no_p_value, :blocked]
 }
 
-test "a sibling gains nothing from another's success or failure" {
+test "under keep, a sibling gains nothing from another's success or failure" {
   expect verdicts_of("A B", "{each("0", "1")} 0.03")[1] == :failed
 }
