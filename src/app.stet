@@ -3,7 +3,7 @@ import unicode
 import ./analysis { Analysis, Change }
 import ./commentary
 import ./notation { Probability }
-import ./outline { Move, Name, Outline, Parts }
+import ./outline { Move, Name, Outline, Parts, Rule, label }
 import ./plan { Plan, Scenario, StartingAllowance }
 
 pub table Command | key: Char | help: Str {
@@ -18,6 +18,7 @@ pub table Command | key: Char | help: Str {
   more_parts      | '+'       | "give it one more part"
   fewer_parts     | '-'       | "give it one part fewer"
   set_parts       | 's'       | "type its share, in parts"
+  step_rule       | 'f'       | "step its family's rule through keep, next and share"
   set_start       | 'A'       | "set the starting allowance"
   edit_p_value    | 'e'       | "edit its p-value"
   clear_p_value   | 'x'       | "clear its p-value"
@@ -155,6 +156,7 @@ fn App.try_command(edit self, command: Command) fails Refusal {
     :more_parts => @add_parts(1)
     :fewer_parts => @add_parts(-1)
     :set_parts => @ask_about_question(:parts)
+    :step_rule => @step_rule()
     :set_start => @prompt = Prompt { field: :start }
     :edit_p_value => {
       p_value = @analysis.outcomes[@set].p_values[@selected()]
@@ -264,6 +266,21 @@ fn App.add_parts(edit self, extra: Int) fails Refusal {
 
   draft.outline.set_parts(at, parts)
   @adopt(draft)
+}
+
+fn App.step_rule(edit self) fails Refusal {
+  parent = @analysis.shares[@selected()].parent
+  var draft = @analysis.plan
+  rule = rule_after(draft.outline.rule_under(parent))
+  draft.outline.set_rule(parent, rule)
+  family = if parent is some(at) { "{label(at)}'s children" } else { "the top level" }
+  @adopt(draft, "The rule for {family} is now {rule.name}.")
+}
+
+table rule_after(rule: Rule) -> Rule {
+  :keep  => :next
+  :next  => :share
+  :share => :keep
 }
 
 fn App.clear_p_value(edit self) fails Refusal {

@@ -20,6 +20,14 @@ fn Amount.times(self, parts: Int, whole: Int) -> Amount {
   Amount { top: @top * parts / divisor, bottom: @bottom * whole / divisor }
 }
 
+fn Amount.plus(self, other: Amount) -> Amount {
+  bottom = @bottom / @bottom.gcd(other.bottom) * other.bottom
+  Amount { top: @top * (bottom / @bottom) + other.top * (bottom / other.bottom), bottom }.times(
+    1,
+    1,
+  )
+}
+
 // Some are typed in one way and shown in another, and several can tie with an allowance.
 table Number | typed: Str | shown: Str | top: Int | bottom: Int {
   tiny       | "5e-8"     | "5e-8"     | 1        | 20_000_000
@@ -31,10 +39,16 @@ table Number | typed: Str | shown: Str | top: Int | bottom: Int {
 }
 
 // A node holds its own p-value for each set. Names are unique, and the top level's parent is "".
-data Node { name: Text, parent: Text, parts: Int = 1, p_values: List<Number?> }
+// `rule` is its children's.
+data Node { name: Text, parent: Text, parts: Int = 1, rule: Text = "keep", p_values: List<Number?> }
 
 // Siblings are in the order that they have in `nodes`.
-data Model { start: Number = :twentieth, nodes: List<Node> = [], set_count: Int = 1 }
+data Model {
+  start: Number = :twentieth,
+  rule: Text = "keep",
+  nodes: List<Node> = [],
+  set_count: Int = 1,
+}
 
 data Row { node: Node, depth: Int, allowance: Amount }
 
@@ -56,6 +70,56 @@ fn Model.rows(self) -> List<Row> {
 
 fn Model.place(self, name: Str) -> Size {
   @nodes.find_where(node => node.name == name) else panic("there's no {name}")
+}
+
+fn Model.rule_under(self, parent: Str) -> Str {
+  if parent == "" { @rule } else { @nodes[@place(parent)].rule }
+}
+
+// The questions that have passed, with what each held when it did.
+type Passes = Map<Text, Amount>
+
+fn Model.is_finished(self, name: Str, passes: Passes) -> Bool {
+  passes.has(name) and @nodes.all(node => node.parent != name or @is_finished(node.name, passes))
+}
+
+// Takes `source` down the family under `parent`, and notes what each waiting question then holds.
+fn Model.pour(self, parent: Str, source: Amount, passes: Passes, edit held: Map<Text, Amount>) {
+  rule = @rule_under(parent)
+  family = @nodes.filter(node => {
+    node.parent == parent and not (rule == "share" and @is_finished(node.name, passes))
+  })
+
+  nothing = Amount { top: 0, bottom: 1 }
+  var handed = nothing
+  for node in family {
+    amount = source.times(node.parts, family.sum(sibling => sibling.parts)).plus(handed)
+    handed = if rule == "next" and @is_finished(node.name, passes) { amount } else { nothing }
+    if passes.has(node.name) {
+      @pour(node.name, amount, passes, edit held)
+    } else {
+      held[node.name] = amount
+    }
+  }
+}
+
+fn Model.test_in_rounds(self, set: Size) -> Passes {
+  var passes = Passes()
+  for _ in @nodes {
+    var held = Map<Text, Amount>()
+    @pour("", Amount { top: @start.top, bottom: @start.bottom }, passes, edit held)
+    for name, amount in held {
+      if is_within(@nodes[@place(name)].p_values[set] else continue, amount) {
+        passes[name] = amount
+      }
+    }
+  }
+
+  passes
+}
+
+fn is_within(p_value: Number, amount: Amount) -> Bool {
+  i128(p_value.top) * amount.bottom <= i128(amount.top) * p_value.bottom
 }
 
 fn Model.move(edit self, at: Size, move: Move) {
@@ -83,6 +147,7 @@ type Edit =
   | delete
   | move(Move)
   | set_parts(FewParts)
+  | step_rule
   | set_start(Number)
   | set_p_value(Number?)
   | new_set
@@ -121,6 +186,17 @@ fn Model.apply(edit self, change: Edit, at: Size, set: Size, name: Str) -> Text 
       @nodes[at].parts = parts
       "s{parts}\r"
     }
+    :step_rule => {
+      parent = copy @nodes[at].parent
+      rule: Text = match @rule_under(parent) {
+        "keep" => "next"
+        "next" => "share"
+        else => "keep"
+      }
+
+      if parent == "" { @rule = rule } else { @nodes[@place(parent)].rule = rule }
+      "f"
+    }
     :set_start(start) => {
       @start = start
       "A{start.typed}\r"
@@ -149,18 +225,10 @@ fn Model.apply(edit self, change: Edit, at: Size, set: Size, name: Str) -> Text 
   }
 }
 
-fn mark(rows: [Row], row: Row, set: Size) -> Str {
-  if rows.first_where(above => above.node.name == row.node.parent) is some(parent)
-      and mark(rows, parent, set) != "✓" {
-    return "·"
-  }
-
-  p_value = row.node.p_values[set] else return "?"
-  if i128(p_value.top) * row.allowance.bottom <= i128(row.allowance.top) * p_value.bottom {
-    "✓"
-  } else {
-    "✗"
-  }
+fn mark(row: Row, set: Size, passes: Passes) -> Str {
+  if row.node.parent != "" and not passes.has(row.node.parent) { return "·" }
+  if row.node.p_values[set] is none { return "?" }
+  if passes.has(row.node.name) { "✓" } else { "✗" }
 }
 
 fn check_screen(model: Model, screen: Str) {
@@ -168,10 +236,11 @@ fn check_screen(model: Model, screen: Str) {
   lines =
     screen.replace("▲", " ").replace("▼", " ").lines().map(line => line.words().list().join(" "))
   expect lines[0].contains("Starting allowance {model.start.top}/{model.start.bottom} (")
+  passes = List.filled_by(model.set_count, set => model.test_in_rounds(set))
   for at, row in rows {
     var cells = List<Text>()
     for set, p_value in row.node.p_values {
-      cells.push(mark(rows, row, set))
+      cells.push(mark(row, set, passes[set]))
       if p_value is some(number) { cells.push(number.shown) }
     }
 
@@ -188,7 +257,22 @@ fn check_screen(model: Model, screen: Str) {
 fn check_procedure(model: Model, text: Str) {
   rows = model.rows()
   lines = text.lines()
-  expect lines.size == rows.size + 3
+  var family_count = 0
+  for parent in Set.of(rows.map(row => row.node.parent)) {
+    var members = List<Text>()
+    for at, row in rows {
+      parts = row.node.parts.with_noun("part", "parts")
+      if row.node.parent == parent { members.push("Q{at + 1} ({parts})") }
+    }
+
+    rule = model.rule_under(parent)
+    if rule == "keep" or members.size < 2 { continue }
+    family_count += 1
+    expect text.replace(") and Q", "), Q")
+      .contains(", {members.join(", ")}, has the rule \"{rule}\"")
+  }
+
+  expect lines.size == rows.size + 3 + if family_count == 0 { 0 } else { family_count + 7 }
   expect lines[0].contains(" is {model.start.top}/{model.start.bottom} (")
   for at, row in rows {
     parent = rows.find_where(above => above.node.name == row.node.parent)
@@ -200,18 +284,26 @@ fn check_procedure(model: Model, text: Str) {
   }
 }
 
-data File is Json { starting_allowance: Text, questions: List<FileQuestion>, sets: List<FileSet> }
-data FileQuestion { name: Text, depth: Int, parts: Int }
+data File is Json {
+  starting_allowance: Text,
+  top_level_rule: Text = "keep",
+  questions: List<FileQuestion>,
+  sets: List<FileSet>,
+}
+
+data FileQuestion { name: Text, depth: Int, parts: Int, children_rule: Text = "keep" }
 data FileSet { p_values: List<Text?> }
 
 fn check_file(model: Model, text: Str) {
   rows = model.rows()
   expect json.decode<File>(text) == File {
     starting_allowance: model.start.shown,
+    top_level_rule: model.rule,
     questions: rows.map(row => FileQuestion {
       name: row.node.name,
       depth: row.depth,
       parts: row.node.parts,
+      children_rule: row.node.rule,
     }),
     sets: List.filled_by(model.set_count, set => FileSet {
       p_values: rows.map(row => row.node.p_values[set].map(number => "{number.shown}")),
@@ -222,6 +314,8 @@ fn check_file(model: Model, text: Str) {
 // `row` and `set` choose among those that there are.
 data Step { change: Edit, row: u8, set: u8 }
 type Steps = List<Step> where it.size <= 12
+type FewSteps = List<Step> where it.size <= 4
+type Presses = Int where 0 <= it <= 2
 
 // `versions` ends with the model of the plan as it stands.
 type Run { app: App, session: ui.Session, versions: List<Model> = [Model {}], names_used: Int = 0 }
@@ -293,6 +387,25 @@ test "the screen, the procedure and the file agree with a plain model" (steps: S
   for step in steps { run.take_step(step) }
 }
 
+test "so they do from a start with rules, and p-values that can finish a branch" (
+  top_presses: Presses,
+  inner_presses: Presses,
+  p_values: [Number; 5],
+  steps: FewSteps,
+) {
+  set_time_limit(120s)
+  var run = begin()
+  for (row, presses) in [(u8(0), top_presses), (u8(1), inner_presses)] {
+    for _ in 0..presses { run.take_step(Step { change: :step_rule, row, set: 0 }) }
+  }
+
+  for row, p_value in p_values {
+    run.take_step(Step { change: :set_p_value(p_value), row: u8(row), set: 0 })
+  }
+
+  for step in steps { run.take_step(step) }
+}
+
 test "each edit, in each set, agrees with the model and can be undone" {
   set_time_limit(120s)
   var run = begin()
@@ -302,6 +415,7 @@ test "each edit, in each set, agrees with the model and can be undone" {
     :add_child,
     :delete,
     :set_parts(3),
+    :step_rule,
     :set_start(:fortieth),
     :set_p_value(none),
     :set_p_value(:third),

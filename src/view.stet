@@ -24,6 +24,13 @@ const legend = """
   ▲ and ▼ mark the conclusions that the last edit won and lost.
   """
 
+const rules_legend = """
+  A branch is finished when its question and all beneath it have passed. Each family of siblings has a rule for a finished member's parts:
+  keep: they lie idle.
+  next: they go to the nearest unfinished sibling below, if there is one.
+  share: the unfinished siblings divide the family's whole allowance.
+  """
+
 // This runs again after every key, so it changes the state only inside a handler.
 pub fn show(edit app: App) {
   ui.row(gap: 2, () => {
@@ -124,7 +131,7 @@ fn command_keys(edit app: App) {
   if ui.is_pressed(:char('p')) { app.turn_to(:procedure) }
   if ui.is_pressed(:char('?')) { app.turn_to(:help) }
   hints("a add  c child  J/K move  H/L nest  +/- share  A allowance  r rename  d delete")
-  hints("0-9 p-value  n new set  ←/→ set  u undo  p procedure  ? help  q quit")
+  hints("f rule  0-9 p-value  n new set  ←/→ set  u undo  p procedure  ? help  q quit")
 }
 
 fn procedure_page(edit app: App) {
@@ -157,6 +164,8 @@ fn help_page(edit app: App) {
       for command in Command.all { help_line("{command.key}", command.help) }
       help_line("p", "read the procedure, and then w writes it to a file")
     })
+
+    ui.text(rules_legend)
   }))
 
   ui.separator()

@@ -42,7 +42,7 @@ fn Screen.sketch(self) -> Text { to_sketch(@app.outline()) }
 test "an empty plan says how to begin" {
   var screen = open("")
   expect screen.shows("Press a to add the first question.")
-  screen.press(each("c", "r", "d"))
+  screen.press(each("c", "r", "d", "f"))
   expect screen.shows("There are no questions yet.") and screen.app.prompt is none
 }
 
@@ -133,6 +133,31 @@ test "parts that are out of range are refused" {
   screen = open("A*{Int.max_value()}")
   screen.press("+")
   expect screen.shows("the most parts")
+}
+
+test "f steps a family through the rules, even an only child's, and says which it has" {
+  var screen = open("A -B C")
+  expect screen.shows("f rule") and screen.shows("q quit")
+  screen.press("f")
+  expect screen.sketch() == ":next A -B C" and screen.shows("rule for the top level is now next.")
+  screen.press("jff")
+  expect screen.sketch() == ":next A:share -B C"
+  expect screen.shows("The rule for Q1's children is now share.")
+  screen.press("f")
+  expect screen.sketch() == ":next A -B C" and screen.shows("is now keep.")
+  screen.press("uu")
+  expect screen.sketch() == ":next A:next -B C"
+  screen.press("U")
+  expect screen.sketch() == ":next A:share -B C"
+}
+
+test "a rule stays with its parent through a move, and while it has no children" {
+  var screen = open_heart()
+  screen.press("jjjjfkH")
+  rest = "Survival*4 -Hospital stays --Walking distance Quality of life:next"
+  expect screen.sketch() == "{rest} -Fatigue -Sleep Stroke"
+  screen.press("jddkcA\raB\r")
+  expect screen.sketch() == "{rest} -A -B Stroke"
 }
 
 test "the starting allowance is changed, within its range" {
