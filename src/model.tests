@@ -227,8 +227,9 @@ fn Model.apply(edit self, change: Edit, at: Size, set: Size, name: Str) -> Text 
 
 fn mark(row: Row, set: Size, passes: Passes) -> Str {
   if row.node.parent != "" and not passes.has(row.node.parent) { return "·" }
-  if row.node.p_values[set] is none { return "?" }
-  if passes.has(row.node.name) { "✓" } else { "✗" }
+  p_value = row.node.p_values[set] else return "?"
+  if not passes.has(row.node.name) { return "✗" }
+  if is_within(p_value, row.allowance) { "✓" } else { "✓»" }
 }
 
 fn check_screen(model: Model, screen: Str) {
@@ -247,6 +248,9 @@ fn check_screen(model: Model, screen: Str) {
     line = lines[at + 3]
     expect line.contains("Q{at + 1} ") and line.contains(" {row.node.name} {row.node.parts} of ")
     expect line.ends_with(" {cells.join(" ")}")
+    for rule in ["next", "share"] {
+      expect line.contains(" {rule} ") == (model.rule_under(row.node.parent) == rule)
+    }
 
     // A longer fraction is left out, and only its decimal is shown.
     allowance = "{row.allowance.top}/{row.allowance.bottom}"

@@ -21,6 +21,7 @@ const welcome = """
 const legend = """
   Siblings divide their parent's allowance in proportion to their parts.
   ✓ passes   ✗ fails   ? needs a p-value   · no allowance reaches it
+  ✓» passes above its Allowance column, on what finished branches handed on
   ▲ and ▼ mark the conclusions that the last edit won and lost.
   """
 
@@ -29,6 +30,7 @@ const rules_legend = """
   keep: they lie idle.
   next: they go to the nearest unfinished sibling below, if there is one.
   share: the unfinished siblings divide the family's whole allowance.
+  The Rule column shows next or share on each member. The Allowance column is before anything is handed on.
   """
 
 // This runs again after every key, so it changes the state only inside a handler.

@@ -151,6 +151,42 @@ test "f steps a family through the rules, even an only child's, and says which i
   expect screen.sketch() == ":next A:share -B C"
 }
 
+test "the table names each family's rule at 80 columns, unless all have keep" {
+  var screen = open_heart()
+  before = copy screen.text
+  screen.press("ffjf")
+  expect screen.text.lines()[2..10] == [
+    "     Question          Parts     Rule  Allowance         Hopeful     Near miss",
+    "  Q1 Survival          4 of 5    share 1/25  0.04        ✓ 0.004     ✓» 0.045",
+    "› Q2 ├ Hospital stays  1 of 2    next  1/50  0.02        ✓ 0.011     ✓ 0.002",
+    "  Q3 │ └ Walking dist… 1 of 1          1/50  0.02        ✓ 0.018     ✓ 0.01",
+    "  Q4 └ Quality of life 1 of 2    next  1/50  0.02        ✓ 0.015    ▲✓» 0.03",
+    "  Q5   ├ Fatigue       1 of 2          1/100 0.01        ✓ 0.008    ▲✓ 0.001",
+    "  Q6   └ Sleep         1 of 2          1/100 0.01        ✗ 0.03      ✗ 0.2",
+    "  Q7 Stroke            1 of 5    share 1/100 0.01        ✓ 0.006     ✓ 0.004",
+  ]
+
+  screen.press("uuu")
+  expect screen.text.lines()[2] == before.lines()[2] and not screen.shows("Rule")
+}
+
+test "a pass on what was handed on is marked, and keeps its p-value's digits" {
+  (typed, shown) = each(
+    ("0.05", "✓» 0.05"),
+    ("0.03125", "✓» 0.03125"),
+    ("1/30000", "✓ 1/30000"),
+    ("0.031251", "✓»0.031251"),
+    ("0.0312511", "✓»0.03125…"),
+    ("0.025", "✓ 0.025"),
+    ("0.051", "✗ 0.051"),
+  )
+  var screen = open(":next A B", ["0 {typed}", "0 {typed}"], size: (80, 50))
+  expect screen.shows("B 1 of 2 next 1/40 0.025 {shown} {shown}")
+  screen.press("?")
+  expect screen.shows("✓» passes above its Allowance column")
+    and screen.shows("share: the unfinished")
+}
+
 test "a rule stays with its parent through a move, and while it has no children" {
   var screen = open_heart()
   screen.press("jjjjfkH")
@@ -508,7 +544,7 @@ fn Screen.words_after(self, name: Str) -> List<Text> {
 
 test "a screen of any width shows each number in the table whole, or not at all" {
   set_time_limit(120s)
-  sketch = "First*1000 Second*25 {each("", "Other ".repeat(30))}"
+  sketch = "{each("", ":share")} First*1000 Second*25 {each("", "Other ".repeat(30))}"
   sets: List<Str> = each(["1.25e-10 1/120000"], ["1.25e-10 1/120000", "5e-100 ?"])
   wide = open(sketch, sets, size: (200, 24))
   width = each(0..=90)
@@ -523,6 +559,18 @@ test "a screen of any width shows each number in the table whole, or not at all"
   if width >= 30 {
     expect narrow.shows("✓ 1.25e-10") and narrow.shows("✓ 1/120000")
   }
+}
+
+test "on a narrow screen, the parts give way, then the rule, and then the allowance" {
+  (width, row) = each(
+    (62, "Q2 B 1 of 2 share 1/40 0.025 ✓»0.031251"),
+    (61, "Q2 B share 1/40 0.025 ✓»0.031251"),
+    (52, "Q2 B share 1/40 0.025 ✓»0.031251"),
+    (51, "Q2 B 1/40 0.025 ✓»0.031251"),
+    (45, "Q2 B ✓»0.031251"),
+  )
+
+  expect open(":share A B", ["0 0.031251"], size: (width, 24)).shows(row)
 }
 
 test "on a short screen, the table gives way to the prompt" {
