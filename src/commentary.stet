@@ -1,22 +1,59 @@
 // Says in words why a question has its verdict, and what an edit has done to the conclusions.
 import ./analysis { Analysis, Change }
+import ./handing_on
 import ./notation { as_exact, in_prose }
-import ./outline { label }
+import ./outline { Outline, label }
 import ./procedure
 
-pub fn explain(analysis: Analysis, set: Size, at: Size) -> Text {
+// This many neighboring siblings, or more, are named as a range.
+const shortest_range = 5
+
+pub data Explanation { text: Text, names_givers: Bool }
+
+pub fn explain(analysis: Analysis, set: Size, at: Size) -> Explanation {
   outcome = analysis.outcomes[set]
   share = analysis.shares[at]
-  allowance = in_prose(share.allowance)
-  origin = procedure.origin(analysis.plan.outline.questions[at], share)
+  moment = outcome.moment_of(at)
+  givers = handing_on.givers_to(analysis.shares, moment, at)
+  column = in_prose(share.allowance)
+  allowance = if not givers.is_empty() {
+    held = in_prose(handing_on.allowance_at(analysis.plan.start, analysis.shares, moment, at))
+    "{held}, up from {column} with what {name_givers(analysis.plan.outline, givers)} handed on"
+  } else if outcome.verdicts[at] == :blocked {
+    column
+  } else {
+    "{column}, which is {procedure.origin(analysis.plan.outline.questions[at], share)}"
+  }
+
   p_value = outcome.p_values[at].map(p => as_exact(p)) else ""
-  match outcome.verdicts[at] {
-    :passed => "{label(at)} passes: {p_value} is within {allowance}, which is {origin}."
-    :failed => "{label(at)} fails: {p_value} is above {allowance}, which is {origin}."
-    :no_p_value => "{label(at)} needs a p-value. It holds {allowance}, which is {origin}."
+  text = match outcome.verdicts[at] {
+    :passed => "{label(at)} passes: {p_value} is within {allowance}."
+    :failed => "{label(at)} fails: {p_value} is above {allowance}."
+    :no_p_value => "{label(at)} needs a p-value. It holds {allowance}."
     :blocked =>
       "{label(at)} isn't tested, since {blocker(analysis, set, at)}. It would hold {allowance}."
   }
+
+  Explanation { text, names_givers: not givers.is_empty() }
+}
+
+// Returns text such as "the finished branches Q1 to Q8, Q10 and Q11".
+fn name_givers(tree: Outline, givers: [Size]) -> Text {
+  var names = List<Text>(), first = 0
+  for index, giver in givers {
+    after = tree.branch_end(giver)
+    if givers.get(index + 1) == after and tree.depths[after] == tree.depths[giver] { continue }
+    neighbors = givers[first..index + 1]
+    if neighbors.size >= shortest_range {
+      names.push("{label(neighbors[0])} to {label(giver)}")
+    } else {
+      names.append(neighbors.map(at => label(at)))
+    }
+
+    first = index + 1
+  }
+
+  "the finished {if givers.size == 1 { "branch" } else { "branches" }} {procedure.as_list(names)}"
 }
 
 // Names the question at which the allowance stopped.

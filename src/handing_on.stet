@@ -103,6 +103,47 @@ pub fn allowances_at(start: Fraction, shares: [Share], has_passed: [Bool]) -> Li
   held
 }
 
+// Returns what one question holds, or would hold if it had been reached.
+pub fn allowance_at(start: Fraction, shares: [Share], has_passed: [Bool], at: Size) -> Fraction {
+  require has_passed.size == shares.size and at < shares.size
+
+  all_portions = portions(shares, finished_branches(shares, has_passed))
+  var held = all_portions[at].of(Product(start)), inner = at
+  while shares[inner].parent is some(parent) {
+    held = all_portions[parent].of(held)
+    inner = parent
+  }
+
+  held.reduced()
+}
+
+// Returns the finished branches that have added to what an unfinished one holds, from the top. They
+// are its siblings, or those of a question above it.
+pub fn givers_to(shares: [Share], has_passed: [Bool], at: Size) -> List<Size> {
+  require has_passed.size == shares.size and at < shares.size
+
+  // In each family, this is the member through which an allowance would reach the question.
+  var heirs = List<Size?>.filled(shares.size + 1, none), inner: Size? = at
+  while inner is some(heir) {
+    inner = shares[heir].parent
+    heirs[family(inner)] = heir
+  }
+
+  finished = finished_branches(shares, has_passed)
+  var givers = List<Size>()
+  for member, share in reverse shares {
+    heir = heirs[family(share.parent)] else continue
+    if share.rule == :keep or (share.rule == :next and member >= heir) { continue }
+    if finished[member] {
+      givers.push(member)
+    } else if share.rule == :next {
+      heirs[family(share.parent)] = none  // This one takes all that comes from above it.
+    }
+  }
+
+  givers.reversed()
+}
+
 fn finished_branches(shares: [Share], has_passed: [Bool]) -> List<Bool> {
   var finished = copy has_passed
   for at, share in reverse shares {

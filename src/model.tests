@@ -1,8 +1,9 @@
-// Presses generated keys, and compares the screen, the procedure and the saved file with a plain
-// model. The model has no ids or depths, and does its own arithmetic.
+// Presses generated keys, and compares the screen, the explanations, the procedure and the saved
+// file with a plain model. The model has no ids or depths, and does its own arithmetic.
 import json { Json }
 import extra/term_ui as ui
 import ./app { App }
+import ./commentary
 import ./outline { Move }
 import ./plan { Plan }
 import ./plan_format
@@ -76,42 +77,65 @@ fn Model.rule_under(self, parent: Str) -> Str {
   if parent == "" { @rule } else { @nodes[@place(parent)].rule }
 }
 
-// The questions that have passed, with what each held when it did.
-type Passes = Map<Text, Amount>
+// `givers` are the finished branches that have added to the amount.
+data Holding { amount: Amount, givers: List<Text> = [] }
+type Holdings = Map<Text, Holding>
 
-fn Model.is_finished(self, name: Str, passes: Passes) -> Bool {
+fn Model.is_finished(self, name: Str, passes: Holdings) -> Bool {
   passes.has(name) and @nodes.all(node => node.parent != name or @is_finished(node.name, passes))
 }
 
 // Takes `source` down the family under `parent`, and notes what each waiting question then holds.
-fn Model.pour(self, parent: Str, source: Amount, passes: Passes, edit held: Map<Text, Amount>) {
+fn Model.pour(self, parent: Str, source: Holding, passes: Holdings, edit held: Holdings) {
   rule = @rule_under(parent)
-  family = @nodes.filter(node => {
-    node.parent == parent and not (rule == "share" and @is_finished(node.name, passes))
-  })
+  (finished, unfinished) = (
+    @nodes.filter(node => node.parent == parent and @is_finished(node.name, passes)),
+    @nodes.filter(node => node.parent == parent and not @is_finished(node.name, passes)),
+  )
 
-  nothing = Amount { top: 0, bottom: 1 }
+  family = if rule == "share" { unfinished } else { @nodes.filter(node => node.parent == parent) }
+  sharers = finished.filter(_ => rule == "share").map(node => node.name)
+  nothing = Holding { amount: Amount { top: 0, bottom: 1 } }
   var handed = nothing
   for node in family {
-    amount = source.times(node.parts, family.sum(sibling => sibling.parts)).plus(handed)
-    handed = if rule == "next" and @is_finished(node.name, passes) { amount } else { nothing }
+    own = source.amount.times(node.parts, family.sum(sibling => sibling.parts))
+    amount = own.plus(handed.amount)
+    if finished.has(node) {
+      if rule == "next" {
+        handed = Holding { amount, givers: handed.givers + [node.name] }
+      }
+
+      continue
+    }
+
+    holding = Holding { amount, givers: source.givers + sharers + handed.givers }
+    handed = nothing
     if passes.has(node.name) {
-      @pour(node.name, amount, passes, edit held)
+      @pour(node.name, holding, passes, edit held)
     } else {
-      held[node.name] = amount
+      held[node.name] = holding
     }
   }
 }
 
-fn Model.test_in_rounds(self, set: Size) -> Passes {
-  var passes = Passes()
+fn Model.waiting(self, passes: Holdings) -> Holdings {
+  var held = Holdings()
+  @pour(
+    "",
+    Holding { amount: Amount { top: @start.top, bottom: @start.bottom } },
+    passes,
+    edit held,
+  )
+  held
+}
+
+// Returns the questions that pass, with what each held when it did.
+fn Model.test_in_rounds(self, set: Size) -> Holdings {
+  var passes = Holdings()
   for _ in @nodes {
-    var held = Map<Text, Amount>()
-    @pour("", Amount { top: @start.top, bottom: @start.bottom }, passes, edit held)
-    for name, amount in held {
-      if is_within(@nodes[@place(name)].p_values[set] else continue, amount) {
-        passes[name] = amount
-      }
+    for name, holding in @waiting(passes) {
+      p_value = @nodes[@place(name)].p_values[set] else continue
+      if is_within(p_value, holding.amount) { passes[name] = holding }
     }
   }
 
@@ -225,7 +249,7 @@ fn Model.apply(edit self, change: Edit, at: Size, set: Size, name: Str) -> Text 
   }
 }
 
-fn mark(row: Row, set: Size, passes: Passes) -> Str {
+fn mark(row: Row, set: Size, passes: Holdings) -> Str {
   if row.node.parent != "" and not passes.has(row.node.parent) { return "·" }
   p_value = row.node.p_values[set] else return "?"
   if not passes.has(row.node.name) { return "✗" }
@@ -255,6 +279,25 @@ fn check_screen(model: Model, screen: Str) {
     // A longer fraction is left out, and only its decimal is shown.
     allowance = "{row.allowance.top}/{row.allowance.bottom}"
     if allowance.size <= 5 { expect line.contains(" {allowance} ") }
+  }
+}
+
+fn check_explanations(model: Model, app: App, set: Size) {
+  rows = model.rows()
+  passes = model.test_in_rounds(set)
+  waiting = model.waiting(passes)
+  for at, row in rows {
+    Holding { amount, givers } =
+      copy (passes.get(row.node.name) else waiting.get(row.node.name) else continue)
+    text = commentary.explain(app.analysis.value, set, at).text
+    (held, added) = text.cut_text(", up from ")
+    expect held.contains(" {amount.top}/{amount.bottom} (")
+    expect (added is none) == (amount == row.allowance)
+    if added is some(rest) and not rest.contains(" to Q") {
+      expect rest.starts_with("{row.allowance.top}/{row.allowance.bottom} (")
+      named = rest.replace(",", "").words().filter_map(word => word.strip_prefix("Q")?.to_int())
+      expect named.map(number => rows[number - 1].node.name).sorted() == givers.sorted()
+    }
   }
 }
 
@@ -353,6 +396,7 @@ fn Run.take_step(edit self, step: Step) {
   screen = @press(keys)
   now = @versions[@versions.size - 1]
   check_screen(now, screen)
+  for set in 0..now.set_count { check_explanations(now, @app, set) }
   check_procedure(now, procedure.numbered(@app.analysis.value))
   check_file(now, plan_format.encode(@app.analysis.plan))
 }

@@ -58,6 +58,15 @@ pub fn judge(start: Fraction, shares: [Share], take p_values: List<Probability?>
 
 pub fn Outcome.pass_count(self) -> Size { @verdicts.count(verdict => verdict == :passed) }
 
+// Returns which questions had passed when this one got its verdict. That was as the round in which
+// it passed began, or else the last round.
+pub fn Outcome.moment_of(self, at: Size) -> List<Bool> {
+  @passed_in.map(entry => {
+    round = entry else return false
+    @passed_in[at] is not some(own) or round < own
+  })
+}
+
 // No conclusion is drawn beneath a question that didn't pass, however far down it is.
 pub proof fn nothing_passes_beneath_a_failure(
   outline: Outline,

@@ -71,7 +71,7 @@ fn questions_page(edit app: App) {
 
     ui.separator()
     set_name = if grid.names_selected_set(app, layout) { "" } else { "{app.scenario().name}: " }
-    ui.column(height: :fixed(message_height(set_name, columns, rows)), () => message(app, set_name))
+    message(app, set_name, columns, rows)
     ui.column(height: :fixed(2), () => if app.prompt is none {
       command_keys(edit app)
     } else {
@@ -80,19 +80,24 @@ fn questions_page(edit app: App) {
   })
 }
 
-// The message has two rows. A name that wraps adds more, for as long as the table keeps a question.
-fn message_height(set_name: Str, columns: Size, rows: Size) -> Size {
+// The message has two rows. A set's name that wraps adds more, and so does naming finished
+// branches, for as long as the table keeps a question.
+fn message(app: App, set_name: Str, columns: Size, rows: Size) {
+  var text = "", wanted = rows_for(set_name, columns) + 1
+  if app.notice is none and app.outline().size() > 0 {
+    explanation = commentary.explain(app.analysis.value, app.set, app.row)
+    text = "{set_name}{explanation.text}"
+    if explanation.names_givers { wanted = max(wanted, rows_for(text, columns)) }
+  }
+
   other_rows = 6  // the headings, one question, the totals, a separator and the hints
-  name_rows = tui.wrap([tui.Run { text: set_name, style: Style {} }], columns).size
-  max(min(name_rows + 1, rows - other_rows), 2)
+  ui.column(height: :fixed(max(min(wanted, rows - other_rows), 2)), () => {
+    if app.notice is some(latest) { show_notice(latest) } else { ui.text(text) }
+  })
 }
 
-fn message(app: App, set_name: Str) {
-  if app.notice is some(latest) {
-    show_notice(latest)
-  } else if app.outline().size() > 0 {
-    ui.text("{set_name}{commentary.explain(app.analysis.value, app.set, app.row)}")
-  }
+fn rows_for(text: Str, columns: Size) -> Size {
+  tui.wrap([tui.Run { text, style: Style {} }], columns).size
 }
 
 fn show_notice(notice: Notice) {

@@ -388,6 +388,112 @@ test "the selected verdict is explained" {
   expect screen.shows("Q7 isn't tested, since Q6 has no p-value.")
 }
 
+// Chooses a question, and returns its explanation as one line.
+fn Screen.explanation(edit self, number: Int) -> Text {
+  @press("\x1b[Fk\x1b[H{"j".repeat(number - 1)}")
+  beneath = @text.split_text("─").last() else ""
+  beneath.cut_text("a add").0.words().list().join(" ")
+}
+
+// Checks that the explanations give these allowances, from Q1 on.
+fn Screen.check_allowances(edit self, allowances: Str) {
+  for at, allowance in allowances.words().list() {
+    expect @explanation(at + 1).cut_text(" (").0.ends_with(" {allowance}")
+  }
+}
+
+// Returns the marks of each question's verdicts, as in "▲✓» ✗".
+fn Screen.marks(self) -> Text {
+  table_rows = @text.lines()[3..3 + @app.outline().size()].join(" ")
+  table_rows.words().filter(word => ["✓", "✗", "·", "?"].any(mark => word.contains(mark))).join(" ")
+}
+
+test "the high dose hands its allowance to the low dose, once all of its questions pass" {
+  var screen = open("High -B --C Low -E --F", [".0001 .001 .004 .03 .002 .04"])
+  expect screen.shows("Conclusions 3 of 6")
+  screen.press("f")
+  expect screen.shows("Conclusions 6 of 6") and screen.marks() == "✓ ✓ ✓ ▲✓» ▲✓ ▲✓»"
+  expect screen.text.lines()[3..9].all(line => line.contains(" 1/40  0.025 "))
+  expect screen.shows("The rule for the top level is now next. Set 1 gains Q4, Q5, Q6.")
+  expect screen.explanation(4)
+    == "Q4 passes: 0.03 is within 1/20 (0.05), up from 1/40 (0.025) with what the finished branch Q1 handed on."
+
+  screen.press("kx")
+  expect screen.shows("Conclusions 2 of 6") and screen.marks() == "✓ ✓ ▼? ▼✗ ▼· ▼·"
+  expect screen.explanation(4)
+    == "Q4 fails: 0.03 is above 1/40 (0.025), which is 1/2 of the starting allowance."
+}
+
+test "each verdict of the fallback and of Holm's procedure has the allowance of its round" {
+  var screen = open("A B C", [".05 1/60 .025"])
+  expect screen.marks() == "✗ ✓ ✗"
+  screen.press("f")
+  expect screen.marks() == "✗ ✓ ▲✓»"
+  screen.check_allowances("1/60 1/60 1/30")
+  screen.press("f")
+  expect screen.marks() == "▲✓» ✓ ✓»"
+  screen.check_allowances("1/20 1/60 1/40")
+  screen.press(".0251\r")
+  expect screen.marks() == "▼✗ ✓ ▼✗"
+  screen.check_allowances("1/40 1/60 1/40")
+}
+
+test "parts go past a finished sibling, and unequal ones are shared in proportion" {
+  (sketch, p_values, marks, allowances) = each(
+    (":next A B C", ".01 .01 .05", "✓ ✓ ✓»", "1/60 1/60 1/20"),
+    (":next A*3 B*2 C", ".04 .01 .02", "✗ ✓ ✓»", "1/40 1/60 1/40"),
+    (":share A*3 B*2 C", ".04 .01 .02", "✗ ✓ ✗", "3/80 1/60 1/80"),
+  )
+
+  var screen = open(sketch, [p_values])
+  expect screen.marks() == marks
+  screen.check_allowances(allowances)
+}
+
+test "rules work within rules, and are undone one at a time" {
+  var screen = open_heart()
+  expect screen.shows("Conclusions 6 of 7 1 of 7")
+  screen.press("ffl")
+  expect screen.shows("Conclusions 6 of 7 4 of 7")
+  expect screen.explanation(1).starts_with("Q1 passes: 0.045 is within 1/20 ")
+  expect screen.explanation(4).starts_with("Q4 fails: 0.03 is above 1/40 ")
+
+  screen.press("kkf")
+  expect screen.shows("Conclusions 6 of 7 6 of 7")
+  expect screen.explanation(4).starts_with("Q4 passes: 0.03 is within 1/20 ")
+  screen.press("h")
+  expect screen.explanation(6).starts_with("Q6 fails: 0.03 is above 1/40 ")
+
+  screen.press("kf")
+  expect screen.shows("Conclusions 7 of 7 6 of 7")
+  expect screen.marks() == "✓ ✓» ✓ ✓ ✓ ✓ ✓ ✓» ✓ ✓ ▲✓» ✗ ✓ ✓"
+  expect screen.explanation(5)
+    == "Q5 passes: 0.008 is within 1/80 (0.0125), up from 1/100 (0.01) with what the finished branch Q7 handed on."
+  expect screen.explanation(6)
+    == "Q6 passes: 0.03 is within 1/20 (0.05), up from 1/100 (0.01) with what the finished branches Q2, Q5 and Q7 handed on."
+
+  screen.press("uuuu")
+  expect screen.shows("Conclusions 6 of 7 1 of 7")
+    and screen.app.analysis.plan == open_heart().app.analysis.plan
+}
+
+test "a question that waits is told what it holds, and only of the branches that added to it" {
+  var screen = open(":next A B C D -E F", ["0 1 0 ? 0 0"])
+  added = "1/50 (0.02), up from 1/100 (0.01) with what the finished branch Q3 handed on."
+  expect screen.explanation(4) == "Q4 needs a p-value. It holds {added}"
+  expect screen.explanation(5) == "Q5 isn't tested, since Q4 has no p-value. It would hold {added}"
+}
+
+test "many neighbors are named as a range, and a long list takes rows from the table" {
+  var screen = open(":share A -B C D E F G H I J", ["0 0 0 0 0 0 1 0 0 1"])
+  expect screen.explanation(7).ends_with("the finished branches Q1 to Q6, Q8 and Q9 handed on.")
+
+  screen = open(":share {"A B ".repeat(50)}", ["0 1 ".repeat(50)])
+  odd = List.filled_by(49, at => "Q{2 * at + 1}").join(", ")
+  expect screen.explanation(100).ends_with("the finished branches {odd} and Q99 handed on.")
+  expect screen.shows("› Q100 B")
+}
+
 test "a move marks and names the conclusions that it wins and loses" {
   var screen = open("A B -C", ["0.04 0.5 0.5", "0.5 0.01 0.02", "0.01 0.01 0.01"], size: (100, 24))
   screen.press("jL")
