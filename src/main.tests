@@ -368,6 +368,58 @@ test "a typed starting allowance reaches the file, the next run and the procedur
   expect main() == 0 and Stdout.out == Fs.files["procedure.txt"]
 }
 
+fn printed_procedure() -> Text {
+  Stdout.out.clear()
+  Env.arguments = ["heart.json", "--print"]
+  expect main() == 0
+  Env.arguments = ["heart.json"]
+  Stdout.out.utf8_lossy()
+}
+
+test "rules reach the procedure, the file and the next run, and a misspelled one is refused" {
+  start_with_heart()
+  Stdin.after(1s, "ffjfjjjfpwq")
+  expect main() == 0
+  written = io.read_text("procedure.txt")
+  expect written.count("has the rule") == 3 and printed_procedure() == written
+  expect written.contains(`top level, Q1 (4 parts) and Q7 (1 part), has the rule "share"`)
+  expect written.contains(`Q1's children, Q2 (1 part) and Q4 (1 part), has the rule "next"`)
+  expect written.contains(`Q4's children, Q5 (1 part) and Q6 (1 part), has the rule "next"`)
+
+  Stdin.after(3s, "0.9\rpwyq")
+  expect main_with(() => { expect screen_text().contains("7 of 7      6 of 7") }) == 0
+  expect saved_sketch("heart.json").starts_with(":share Survival*4:next")
+  expect Fs.files["heart.json"].contains(`"0.9"`)
+  expect Fs.files["procedure.txt"] == written and printed_procedure() == written
+
+  misspelled = Fs.files["heart.json"].replace(each("share", "next"), "shear")
+  Fs.files["heart.json"] = misspelled
+  expect main() == 1 and Fs.files["heart.json"] == misspelled
+  expect Log.lines.any(line => line.contains("doesn't hold a plan") and line.contains("_rule"))
+}
+
+test "a plan from before there were rules prints what it did, until a family of two hands on" {
+  start_with_heart()
+  before = """
+    1. The starting allowance for false positives is 1/20 (0.05).
+    2. A question passes only if a step below tests it, and its p-value is at or below the exact fraction that it is tested at.
+    3. Test Q1, "Survival", at 1/25 (0.04), which is 4/5 of the starting allowance.
+    4. If Q1 passes, test Q2, "Hospital stays", at 1/50 (0.02), which is 1/2 of Q1's allowance.
+    5. If Q2 passes, test Q3, "Walking distance", at 1/50 (0.02), which is all of Q2's allowance.
+    6. If Q1 passes, test Q4, "Quality of life", at 1/50 (0.02), which is 1/2 of Q1's allowance.
+    7. If Q4 passes, test Q5, "Fatigue", at 1/100 (0.01), which is 1/2 of Q4's allowance.
+    8. If Q4 passes, test Q6, "Sleep", at 1/100 (0.01), which is 1/2 of Q4's allowance.
+    9. Test Q7, "Stroke", at 1/100 (0.01), which is 1/5 of the starting allowance.
+    10. A question that does not pass hands nothing down, and no question beneath it is tested.
+
+    """
+
+  expect printed_procedure() == before
+  Stdin.after(3s, each("jjfq", "fffq"))
+  expect main_with(() => { expect screen_text().contains("6 of 7      1 of 7") }) == 0
+  expect printed_procedure() == before
+}
+
 test "a file is only replaced after a yes" {
   run_as_written()
   Env.arguments = ["plan.json", "--out", "notes.txt"]
