@@ -9,14 +9,17 @@ import re
 import select
 import struct
 import subprocess
+import sys
 import termios
 import time
-from collections import Counter
+from collections import Counter, defaultdict
+from contextlib import contextmanager
 from fractions import Fraction
 
 PROGRAM = os.environ["PROGRAM"]
 COUNT = 2000
 SETS = 20
+sys.setrecursionlimit(2 * COUNT)
 
 
 def make_plan(start, next_depth):
@@ -30,6 +33,18 @@ def make_plan(start, next_depth):
 
     sets = [{"name": f"Set {n}", "p_values": [p_value() for _ in questions]} for n in range(SETS)]
     return {"starting_allowance": start, "questions": questions, "sets": sets}
+
+
+def with_rules(plan):
+    """Gives most families next or share, and the first set p-values near their allowances."""
+    plan["top_level_rule"] = "share"
+    parents, allowances = share_out(plan)
+    for at, question in enumerate(plan["questions"]):
+        if random.random() < 0.9:
+            question["children_rule"] = random.choice(["next", "share"])
+        most = 101 if at in parents else 500
+        plan["sets"][0]["p_values"][at] = str(allowances[at] * random.randint(1, most) / 100)
+    return plan
 
 
 def share_out(plan):
@@ -48,11 +63,33 @@ def share_out(plan):
 
 
 def pass_count(plan):
-    passed = {-1}
-    for at, (parent, allowance) in enumerate(zip(*share_out(plan))):
-        if parent in passed and Fraction(plan["sets"][0]["p_values"][at]) <= allowance:
-            passed.add(at)
-    return len(passed) - 1
+    """Tests the first set one question at a time, until none can pass."""
+    questions, children, passed = plan["questions"], defaultdict(list), set()
+    for at, parent in enumerate(share_out(plan)[0]):
+        children[parent].append(at)
+
+    def test_family(parent, rule, source):
+        """Returns whether all of the family is finished."""
+        whole = sum(questions[at]["parts"] for at in children[parent])
+        if rule == "share":
+            whole -= sum(questions[at]["parts"] for at in children[parent] if at in finished)
+        handed = 0
+        for at in children[parent]:
+            parts = handed + questions[at]["parts"]
+            if at not in finished:
+                held = source * parts / whole
+                if Fraction(plan["sets"][0]["p_values"][at]) <= held:
+                    passed.add(at)
+                    if test_family(at, questions[at].get("children_rule"), held):
+                        finished.add(at)
+            handed = parts if rule == "next" and at in finished else 0
+        return finished.issuperset(children[parent])
+
+    finished, count = set(), -1
+    while count < len(passed):
+        count = len(passed)
+        test_family(-1, plan.get("top_level_rule"), Fraction(plan["starting_allowance"]))
+    return count
 
 
 def check_procedure(plan):
@@ -71,7 +108,7 @@ def check_procedure(plan):
 def values_in(plan):
     """Returns all that a plan says, however its numbers are written."""
     sets = [(each["name"], [Fraction(p) for p in each["p_values"]]) for each in plan["sets"]]
-    return Fraction(plan["starting_allowance"]), plan["questions"], sets
+    return Fraction(plan["starting_allowance"]), plan.get("top_level_rule"), plan["questions"], sets
 
 
 def check_file(plan):
@@ -86,23 +123,55 @@ def wait_for(terminal, pattern):
         seen += os.read(terminal, 1 << 16)
 
 
-def check_screen(plan):
-    """Checks the verdicts, and gives the first question another part."""
+@contextmanager
+def on_screen(plan):
+    """Opens the plan on a terminal, and quits afterward."""
+    with open("plan.json", "w") as file:
+        json.dump(plan, file)
     terminal, its_end = pty.openpty()
     fcntl.ioctl(its_end, termios.TIOCSWINSZ, struct.pack("4H", 40, 120, 0, 0))
     child = subprocess.Popen(
         [PROGRAM, "plan.json"], stdin=its_end, stdout=its_end, env={"TERM": "xterm"}
     )
     try:
-        wait_for(terminal, rf"Conclusions.* set 1 of {SETS} [^ ]* +(\x1b\[[0-9;]*m)* {pass_count(plan)} ")
-        os.write(terminal, b"+\x1b[Fkkp")
-        wait_for(terminal, "write to a file")
+        yield terminal
         os.write(terminal, b"q")
         wait_for(terminal, r"\x1b\[\?1049l")  # It has left the full screen.
         assert child.wait(30) == 0
     finally:
         child.kill()
+
+
+def check_screen(plan):
+    """Checks the verdicts, and gives the first question another part."""
+    with on_screen(plan) as terminal:
+        wait_for(terminal, rf"Conclusions.* set 1 of {SETS} [^ ]* +(\x1b\[[0-9;]*m)* {pass_count(plan)} ")
+        os.write(terminal, b"+\x1b[Fkkp")
+        wait_for(terminal, "write to a file")
     plan["questions"][0]["parts"] += 1
+
+
+def check_many_rounds():
+    """Each round passes one of 500 siblings, and an edit still shows within a second."""
+    p_values = [f"1/{20 * (501 - k)}" for k in range(1, 501)]
+    plan = {
+        "starting_allowance": "0.05",
+        "top_level_rule": "share",
+        "questions": [{"name": "Endpoint", "depth": 0, "parts": 1}] * 500,
+        "sets": [{"name": f"Set {n}", "p_values": p_values} for n in range(1, 6)],
+    }
+    with on_screen(plan) as terminal:
+        wait_for(terminal, "(500 of 500.*){5}")
+        started = time.monotonic()
+        os.write(terminal, b"1/9999\r")
+        wait_for(terminal, "Set 1 loses Q1, Q2")
+        assert time.monotonic() - started < 1
+
+        # Only what changes is drawn, so turn the page and come back to read the whole line.
+        os.write(terminal, b"p")
+        wait_for(terminal, "write to a file")
+        os.write(terminal, b"p")
+        wait_for(terminal, "Conclusions.* 0 of 500(.* 500 of 500){4}")
 
 
 random.seed(1)
@@ -112,11 +181,14 @@ SHAPES = {
     "deep": ("1/30", lambda at, depth: depth + at % 2),
 }
 for shape, (start, next_depth) in SHAPES.items():
-    started = time.monotonic()
-    plan = make_plan(start, next_depth)
-    with open("plan.json", "w") as file:
-        json.dump(plan, file)
-    check_screen(plan)
-    check_file(plan)
-    check_procedure(plan)
-    print(f"{shape}: {pass_count(plan)} passed, in {time.monotonic() - started:.1f} s")
+    for rules in ["keep", "mixed rules"]:
+        started = time.monotonic()
+        plan = make_plan(start, next_depth)
+        if rules != "keep":
+            plan = with_rules(plan)
+        check_screen(plan)
+        check_file(plan)
+        check_procedure(plan)
+        print(f"{shape}, {rules}: {pass_count(plan)} passed, in {time.monotonic() - started:.1f} s")
+
+check_many_rounds()
