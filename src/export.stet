@@ -41,6 +41,10 @@ fn write(edit app: App, paths: Paths, may_replace: Bool) {
     io.remove,
   ]
 
+  // No other file is touched.
+  claim before io.save(path, _, _) { path == paths.procedure }
+  claim before io.save_new(path, _, _) { path == paths.procedure }
+
   // Unsaved work is only replaced under its own name.
   claim before io.save(path, _, _) { last unsaved.is_linked_from(path) returned false }
 

@@ -47,6 +47,7 @@ pub fn open(path: Path) -> (PlanFile, Plan?) fails FileProblem {
 
 pub fn PlanFile.save(edit self, plan: Plan) fails FileProblem {
   claim never uses files except [io.update]
+  claim before io.update(path) { path == old @path }
   claim if succeeds {
     io.update returned _ and @contents is some(saved) and saved.value == plan_format.encode(plan)
   }

@@ -28,6 +28,10 @@ pub fn is_linked_from(path: Path) -> Bool fails io.Error {
 pub fn keep(plan: Path, text: Str) -> Path fails io.Error {
   // Nothing is written over, since this call fails if a file, a folder or a link has the name.
   claim never uses files except [io.save_new]
+  claim before io.save_new(path, _, _) {
+    any tried: Int { tried >= 1 and path == numbered(plan, tried) }
+  }
+
   claim if succeeds {
     any io.save_new(path, written, _) returned _ { path == result and written == text }
   }
