@@ -34,9 +34,55 @@ pub spec fn is_shared_out(outline: Outline, start: Fraction, shares: [Share]) ->
     and every at in 0..shares.size { has_its_share(outline, start, shares, at) }
 }
 
+// Whether each parent comes before its children, and siblings are under one rule.
+pub spec fn is_tree(shares: [Share]) -> Bool {
+  every at, share in shares {
+    (share.parent else -1) < at and every other in shares {
+      if other.parent == share.parent { other.rule == share.rule }
+    }
+  }
+}
+
+pub spec fn parts_in_family(shares: [Share], parent: Int?) -> Int {
+  range_list(0, shares.size)
+    .sum(at => if shares[at].parent == parent { shares[at].parts } else { 0 })
+}
+
+// What `is_shared_out` says of the shares alone, which is all that the rounds look at.
+pub spec fn is_divided(start: Fraction, shares: [Share]) -> Bool {
+  is_tree(shares) and every share in shares {
+    source = if share.parent is some(parent) { shares[parent].allowance } else { start }
+    whole = parts_in_family(shares, share.parent)
+    share.allowance.equals(source.top() * share.parts, source.bottom() * whole)
+  }
+}
+
+proof fn shared_out_is_divided(outline: Outline, start: Fraction, shares: [Share]) {
+  require is_shared_out(outline, start, shares)
+  claim is_divided(start, shares)
+
+  prove every at, share in shares {
+    (share.parent else -1) < at and share.rule == outline.rule_under(share.parent)
+  } by {
+    prove has_its_share(outline, start, shares, at)
+  }
+
+  prove every share in shares {
+    parts_in_family(shares, share.parent) == parts_under(outline, share.parent)
+  } by {
+    prove every other in 0..shares.size {
+      (shares[other].parent == share.parent) == outline.has_parent(other, share.parent)
+        and shares[other].parts == outline.questions[other].parts
+    } by {
+      prove has_its_share(outline, start, shares, other)
+    }
+  }
+}
+
 // Returns each question's share, in the outline's order.
 pub fn share_out(outline: Outline, start: Fraction) -> List<Share> {
   claim is_shared_out(outline, start, result)
+  claim is_divided(start, result) by { shared_out_is_divided(outline, start, result) }
 
   parents = outline.parents()
   totals = family_totals(outline, parents)

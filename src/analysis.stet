@@ -1,6 +1,6 @@
 // A plan together with all that follows from it. The screen and the procedure read only this, and
 // its claims keep it from going stale.
-import ./allowances { Share, is_shared_out }
+import ./allowances { Share, is_divided, is_shared_out }
 import ./budget
 import ./outline { QuestionId }
 import ./plan { Plan }
@@ -12,7 +12,7 @@ pub type Analysis {
   pub readonly shares: List<Share>,
   pub readonly outcomes: List<Outcome>,
 }
-  claim is_shared_out(@plan.outline, @plan.start, @shares)
+  claim is_shared_out(@plan.outline, @plan.start, @shares) and is_divided(@plan.start, @shares)
   claim @shares == allowances.share_out(@plan.outline, @plan.start)
   claim @outcomes.size == @plan.scenarios.size
   claim every outcome in @outcomes { is_judged(@plan.start, @shares, outcome) }

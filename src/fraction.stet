@@ -8,6 +8,17 @@ pub type Fraction { pub readonly numerator: Nat, pub readonly denominator: Nat }
 // A fraction that a claim works out. It needn't be in lowest terms.
 pub spec data Ratio { top: Int, bottom: Int }
 
+pub spec fn Ratio.equals(self, top: Int, bottom: Int) -> Bool { @top * bottom == top * @bottom }
+
+pub spec fn Ratio.times(self, other: Ratio) -> Ratio {
+  Ratio { top: @top * other.top, bottom: @bottom * other.bottom }
+}
+
+pub spec fn Ratio.is_at_most(self, other: Ratio) -> Bool {
+  @top * other.bottom <= other.top * @bottom
+}
+
+pub spec fn Fraction.ratio(self) -> Ratio { Ratio { top: @top(), bottom: @bottom() } }
 pub spec fn Fraction.top(self) -> Int { @numerator.value() }
 pub spec fn Fraction.bottom(self) -> Int { @denominator.value() }
 
@@ -73,11 +84,14 @@ pub fn Product.new(value: Fraction) -> Product {
 
 // Returns this product times parts / whole.
 pub fn Product.portion(self, parts: Nat, whole: Nat) -> Product {
+  claim result.ratio().top == @ratio().top * parts.value()
+  claim result.ratio().bottom == @ratio().bottom * whole.value()
+
   Product { numerator: @numerator.mul(parts), denominator: @denominator.mul(whole) }
 }
 
 pub fn Product.covers(self, value: Fraction) -> Bool {
+  claim result == value.ratio().is_at_most(@ratio())
+
   value.numerator.mul(@denominator).compare(@numerator.mul(value.denominator)) <= 0
 }
-
-pub fn Product.reduced(self) -> Fraction { Fraction(@numerator, @denominator) }

@@ -10,7 +10,11 @@ fn held_after(sketch: Str, passed: Str) -> Text {
   start = Fraction.of(1, 20)
   has_passed = outline.questions.map(question => passed.contains(question.name))
   allowances_at(start, allowances.share_out(outline, start), has_passed)
-    .map(held => held.map(product => notation.as_fraction(product.reduced())) else "-")
+    .map(
+      held => held.map(
+        product => notation.as_fraction(Fraction(product.numerator, product.denominator))
+      ) else "-"
+    )
     .join(" ")
 }
 

@@ -1,7 +1,7 @@
 // Writes the procedure as numbered sentences, for a protocol. Its gates and thresholds are the
 // analysis's own, which the screen shows and the verdicts go by.
 import big { Nat }
-import ./allowances { Share }
+import ./allowances { Share, is_tree }
 import ./analysis { Analysis }
 import ./fraction { Fraction }
 import ./notation { Probability, as_fraction, in_prose }
@@ -82,7 +82,7 @@ pub proof fn p_values_change_nothing(first: Analysis, second: Analysis) {
 }
 
 fn write_steps(start: Probability, questions: [Question], shares: [Share]) -> List<Text> {
-  proved require shares.size == questions.size
+  proved require shares.size == questions.size and is_tree(shares)
   claim is_procedure_of(result, start, questions, shares)
 
   var steps: List<Text> = [
@@ -118,10 +118,24 @@ const rules_of_rounds: List<Text> = [
 
 // Returns the members of each family of two or more that has next or share.
 fn families_that_hand_on(shares: [Share]) -> List<List<Size>> {
+  proved require is_tree(shares)
   claim result.is_empty() == not hands_on(shares)
 
   var families = Map<Size?, List<Size>>()
   for at, share in shares {
+    invariant every parent, members in families {
+      members.size > 0 and any done in 0..at { shares[done].parent == parent }
+    }
+
+    invariant every done in 0..at {
+      shares[done].rule == :keep or families.has(shares[done].parent)
+    }
+
+    invariant (any _, members in families { members.size >= 2 }) == any done in 0..at {
+      shares[done].rule != :keep
+        and any earlier in 0..done { shares[earlier].parent == shares[done].parent }
+    }
+
     if share.rule != :keep { families.get_or_insert(share.parent, []).push(at) }
   }
 

@@ -1,22 +1,21 @@
 // Tests one imagined set of p-values in rounds, until a round passes nothing.
-import ./allowances { Share }
-import ./fraction { Fraction, Ratio }
+part passing
+
+import ./allowances { Share, is_divided }
+import ./fraction { Fraction }
+import ./growth { leads_to }
 import ./handing_on { allowance_of, is_reached }
 import ./notation { Probability }
 
 // `shares` and `p_values` are in the outline's order.
 pub data Trial { start: read Fraction, shares: [Share], p_values: [Probability?] }
 
-pub spec fn is_within(p_value: Fraction, allowance: Ratio) -> Bool {
-  p_value.top() * allowance.bottom <= allowance.top * p_value.bottom()
-}
-
 // Whether a question that's tested at this moment would pass.
 pub spec fn Trial.can_pass(self, has_passed: [Bool], at: Int) -> Bool {
   0 <= at < @shares.size
     and is_reached(@shares[at], has_passed)
     and @p_values.get(at) is some(some(p_value))
-    and is_within(p_value, allowance_of(@start, @shares, has_passed, at))
+    and p_value.ratio().is_at_most(allowance_of(@start, @shares, has_passed, at))
 }
 
 // Which questions have passed after this many rounds.
@@ -47,35 +46,68 @@ pub spec fn Trial.is_recorded_in(self, passed_in: [Size?]) -> Bool {
 
 // Returns the round in which each question passes, if it does. The first is 0.
 pub fn Trial.run(self) -> List<Size?> {
-  require @p_values.size == @shares.size
+  proved require @p_values.size == @shares.size and is_divided(@start, @shares)
   claim @is_recorded_in(result)
 
-  if @shares.all(share => share.rule == :keep) { return @run_downward() }
+  if @shares.all(share => share.rule == :keep) {
+    downward = @run_downward()
+    proof downward_is_in_rounds(self, downward)
+    return downward
+  }
 
   var passed_in = List<Size?>.filled(@shares.size, none), round = 0
   loop {
+    invariant @is_recorded_up_to(passed_in, round)
+
     has_passed = passed_in.map(entry => entry is not none)
-    var is_last = true
-    for at, held in handing_on.allowances_at(@start, @shares, has_passed) {
-      if not has_passed[at]
-          and held is some(allowance)
-          and @p_values[at] is some(p_value)
-          and allowance.covers(p_value) {
-        passed_in[at] = round
-        is_last = false
-      }
+    prove has_passed == @passed_after(round)
+    passes = @test_round(has_passed)
+    if not passes.has(true) { return passed_in }
+    for at, does_pass in passes {
+      if does_pass { passed_in[at] = round }
     }
 
-    if is_last { return passed_in }
     round += 1
   }
+}
+
+// Whether `passed_in` has just the questions that pass in the first `count` rounds.
+spec fn Trial.is_recorded_up_to(self, passed_in: [Size?], count: Int) -> Bool {
+  count >= 0 and passed_in.size == @shares.size and every at, entry in passed_in {
+    (entry is not none) == @passed_after(count)[at]
+      and if entry is some(round) {
+        not @passed_after(round)[at] and @passed_after(round + 1)[at]
+      }
+  }
+}
+
+// Returns which questions pass in this round.
+fn Trial.test_round(self, has_passed: [Bool]) -> List<Bool> {
+  proved require @p_values.size == @shares.size and is_divided(@start, @shares)
+  proved require has_passed.size == @shares.size
+  claim result.size == @shares.size
+  claim every at, passes in result { passes == (not has_passed[at] and @can_pass(has_passed, at)) }
+
+  held = handing_on.allowances_at(@start, @shares, has_passed)
+  List.filled_by(held.size, at => {
+    not has_passed[at]
+      and held[at] is some(allowance)
+      and @p_values[at] is some(p_value)
+      and allowance.covers(p_value)
+  })
 }
 
 // Where nothing is handed on, a question passes in the round after its parent or never. So one look
 // at each is enough, however deep the tree is.
 fn Trial.run_downward(self) -> List<Size?> {
+  proved require @p_values.size == @shares.size and is_divided(@start, @shares)
+  proved require every share in @shares { share.rule == :keep }
+  claim result.size == @shares.size and every at in 0..result.size { @follows_parent(result, at) }
+
   var passed_in = List<Size?>()
   for at, share in @shares {
+    invariant passed_in.size == at and every done in 0..at { @follows_parent(passed_in, done) }
+
     round: Size? = if share.parent is some(parent) {
       passed_in[parent].map(earlier => earlier + 1)
     } else {

@@ -65,7 +65,7 @@ test "testing one at a time, in any order, passes the same questions" (
     held = handing_on.allowances_at(start, shares, has_passed)
     ready = List.filled_by(rows.size, at => at).filter(at => {
       allowance = held[at] else return false
-      not has_passed[at] and p_values[at] is some(p) and p.is_at_most(allowance.reduced())
+      not has_passed[at] and p_values[at] is some(p) and allowance.covers(p)
     })
 
     if ready.is_empty() { break }

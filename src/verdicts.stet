@@ -1,5 +1,5 @@
 // Gives each question its verdict, once the rounds are over.
-import ./allowances { Share, is_shared_out }
+import ./allowances { Share, is_divided, is_shared_out }
 import ./fraction { Fraction }
 import ./handing_on
 import ./notation { Probability }
@@ -14,32 +14,42 @@ pub type Verdict = passed | failed | no_p_value | blocked
 // lists are in the outline's order.
 pub data Outcome { p_values: List<Probability?>, passed_in: List<Size?>, verdicts: List<Verdict> }
 
-// The verdict that a question deserves, given the rounds and the verdict on its parent.
-pub spec fn deserved(share: Share, outcome: Outcome, at: Int) -> Verdict {
-  require 0 <= at < outcome.passed_in.size and at < outcome.p_values.size
+// The verdict that a question deserves, given the rounds.
+pub spec fn deserved(
+  share: Share,
+  p_values: [Probability?],
+  passed_in: [Size?],
+  at: Int,
+) -> Verdict {
+  require 0 <= at < passed_in.size and at < p_values.size
 
-  if outcome.passed_in[at] is not none { return :passed }
-  if share.parent is some(parent) and outcome.verdicts.get(parent) != some(:passed) {
-    return :blocked
-  }
-
-  if outcome.p_values[at] is none { :no_p_value } else { :failed }
+  if passed_in[at] is not none { return :passed }
+  if share.parent is some(parent) and passed_in.get(parent) is not some(some(_)) { return :blocked }
+  if p_values[at] is none { :no_p_value } else { :failed }
 }
 
 pub spec fn is_judged(start: Fraction, shares: [Share], outcome: Outcome) -> Bool {
   outcome.verdicts.size == shares.size
     and outcome.p_values.size == shares.size
+    and outcome.passed_in.size == shares.size
     and Trial { start, shares, p_values: outcome.p_values }.is_recorded_in(outcome.passed_in)
-    and every at, share in shares { outcome.verdicts[at] == deserved(share, outcome, at) }
+    and every at, share in shares {
+      outcome.verdicts[at] == deserved(share, outcome.p_values, outcome.passed_in, at)
+    }
 }
 
 pub fn judge(start: Fraction, shares: [Share], take p_values: List<Probability?>) -> Outcome {
-  require p_values.size == shares.size
+  proved require p_values.size == shares.size and is_divided(start, shares)
   claim is_judged(start, shares, result) and result.p_values == old p_values
 
   passed_in = Trial { start, shares, p_values }.run()
   var verdicts = List<Verdict>()
   for at, share in shares {
+    invariant verdicts.size == at
+    invariant every done in 0..at {
+      verdicts[done] == deserved(shares[done], p_values, passed_in, done)
+    }
+
     verdicts.push(
       if passed_in[at] is not none {
         :passed
@@ -81,6 +91,8 @@ pub proof fn nothing_passes_beneath_a_failure(
   decreases inner
   claim outcome.verdicts[inner] == :blocked
 
+  passing_keeps_to_the_budget(start, shares, outcome)
+  prove allowances.has_its_share(outline, start, shares, inner)
   if shares[inner].parent is some(parent) and parent != outer {
     nothing_passes_beneath_a_failure(outline, start, shares, outcome, outer, parent)
   }
@@ -94,5 +106,13 @@ pub proof fn passing_keeps_to_the_budget(start: Fraction, shares: [Share], outco
   spec has_passed = outcome.verdicts.map(verdict => verdict == :passed)
   claim every at, share in shares {
     handing_on.is_reached(share, has_passed) == (outcome.verdicts[at] != :blocked)
+  } by {
+    if outcome.passed_in[at] is not none {
+      rounds.passes_are_reached(
+        Trial { start, shares, p_values: outcome.p_values },
+        outcome.passed_in,
+        at,
+      )
+    }
   }
 }

@@ -1,0 +1,125 @@
+// Lemmas about which questions pass. Nothing here runs.
+part of rounds
+
+pub spec fn Trial.is_within_column(self, at: Int) -> Bool {
+  0 <= at < @shares.size
+    and @p_values.get(at) is some(some(p_value))
+    and p_value.ratio().is_at_most(@shares[at].allowance.ratio())
+}
+
+spec fn Trial.follows_parent(self, passed_in: [Size?], at: Int) -> Bool {
+  require 0 <= at < passed_in.size <= @shares.size
+
+  if not @is_within_column(at) { return passed_in[at] is none }
+  parent = @shares[at].parent else return passed_in[at] == 0
+  if parent >= at { return false }
+  earlier = passed_in[parent] else return passed_in[at] is none
+  passed_in[at] is some(round) and round == earlier + 1
+}
+
+// Until something is handed on, a question is tested at the Allowance column's figure.
+pub proof fn column_decides(trial: Trial, has_passed: [Bool], at: Int) {
+  require is_divided(trial.start, trial.shares) and 0 <= at < trial.shares.size
+  require growth.is_as_shared_out(trial.shares, has_passed)
+  claim trial.can_pass(has_passed, at)
+    == (is_reached(trial.shares[at], has_passed) and trial.is_within_column(at))
+
+  growth.column_is_before_handing_on(trial.start, trial.shares, has_passed, at)
+  column = trial.shares[at].allowance.ratio()
+  held = allowance_of(trial.start, trial.shares, has_passed, at)
+  if trial.p_values.get(at) is some(some(p_value)) {
+    if p_value.ratio().is_at_most(column) {
+      growth.order_is_transitive(p_value.ratio(), column, held)
+    }
+
+    if p_value.ratio().is_at_most(held) {
+      growth.order_is_transitive(p_value.ratio(), held, column)
+    }
+  }
+}
+
+proof fn downward_is_in_rounds(trial: Trial, passed_in: [Size?]) {
+  require is_divided(trial.start, trial.shares) and passed_in.size == trial.shares.size
+  require every share in trial.shares { share.rule == :keep }
+  require every at in 0..passed_in.size { trial.follows_parent(passed_in, at) }
+  claim trial.is_recorded_in(passed_in)
+
+  has_passed = passed_in.map(entry => entry is not none)
+  prove every at, passed in has_passed { passed or not trial.can_pass(has_passed, at) } by {
+    column_decides(trial, has_passed, at)
+    prove trial.follows_parent(passed_in, at)
+  }
+
+  prove every at, entry in passed_in {
+    if entry is some(round) {
+      not trial.passed_after(round)[at] and trial.passed_after(round + 1)[at]
+    }
+  } by {
+    if entry is some(its_round) {
+      downward_after(trial, passed_in, its_round)
+      downward_after(trial, passed_in, its_round + 1)
+    }
+  }
+}
+
+proof fn downward_after(trial: Trial, passed_in: [Size?], count: Int) {
+  require is_divided(trial.start, trial.shares) and passed_in.size == trial.shares.size
+  require every share in trial.shares { share.rule == :keep }
+  require every at in 0..passed_in.size { trial.follows_parent(passed_in, at) }
+  decreases count
+  claim every at, entry in passed_in {
+    trial.passed_after(count)[at] == (entry is some(round) and round < count)
+  }
+
+  if count > 0 {
+    downward_after(trial, passed_in, count - 1)
+    prove every at, entry in passed_in {
+      trial.passed_after(count)[at] == (entry is some(round) and round < count)
+    } by {
+      column_decides(trial, trial.passed_after(count - 1), at)
+      prove trial.follows_parent(passed_in, at)
+    }
+  }
+}
+
+// A question that could pass at one moment still can at any later one.
+pub proof fn chance_is_kept(trial: Trial, earlier: [Bool], later: [Bool], at: Int) {
+  require leads_to(earlier, later) and trial.can_pass(earlier, at) and later.get(at) == some(false)
+  claim trial.can_pass(later, at)
+
+  growth.allowance_grows(trial.start, trial.shares, earlier, later, at)
+  before = allowance_of(trial.start, trial.shares, earlier, at)
+  after = allowance_of(trial.start, trial.shares, later, at)
+  prove before.is_at_most(after)
+  if trial.p_values.get(at) is some(some(p_value)) {
+    growth.order_is_transitive(p_value.ratio(), before, after)
+  }
+}
+
+// Wherever testing can end, all that the rounds pass has passed.
+pub proof fn rounds_lead_to_any_end(trial: Trial, count: Int, end: [Bool]) {
+  require trial.is_over(end)
+  decreases count
+  claim leads_to(trial.passed_after(count), end)
+
+  if count > 0 {
+    rounds_lead_to_any_end(trial, count - 1, end)
+    before = trial.passed_after(count - 1)
+    prove every at in 0..end.size {
+      if trial.can_pass(before, at) { end[at] }
+    } by {
+      if not end[at] { chance_is_kept(trial, before, end, at) }
+    }
+  }
+}
+
+// Only a question that an allowance has reached can pass.
+pub proof fn passes_are_reached(trial: Trial, passed_in: [Size?], at: Int) {
+  require trial.is_recorded_in(passed_in) and 0 <= at < passed_in.size and passed_in[at] is not none
+  claim is_reached(trial.shares[at], passed_in.map(entry => entry is not none))
+
+  if passed_in[at] is some(round) {
+    prove trial.can_pass(trial.passed_after(round), at)
+    rounds_lead_to_any_end(trial, round, passed_in.map(entry => entry is not none))
+  }
+}
