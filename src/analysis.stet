@@ -1,7 +1,7 @@
 // A plan together with all that follows from it. The screen and the procedure read only this, and
 // its claims keep it from going stale.
 import ./allowances { Share, is_divided, is_shared_out }
-import ./budget
+import ./budget { amounts_at }
 import ./outline { QuestionId }
 import ./plan { Plan }
 import ./totals { total_is_within }
@@ -57,7 +57,7 @@ pub fn Analysis.changes_since(self, earlier: Analysis) -> List<Change> {
 }
 
 // Whether a question is left holding an allowance once a set has been judged. One that passes only
-// hands its allowance down if it has children.
+// hands its allowance down if it has children. What it has handed to a sibling counts as theirs.
 pub spec fn Analysis.is_left_holding(self, outcome: Outcome, at: Int) -> Bool {
   has_children = any share in @shares { share.parent == at }
   outcome.verdicts.get(at) is some(verdict)
@@ -72,20 +72,24 @@ pub proof fn each_set_keeps_to_the_budget(analysis: Analysis, set: Size, is_coun
     counts == analysis.is_left_holding(analysis.outcomes[set], at)
   }
 
-  claim total_is_within(analysis.shares, is_counted, analysis.plan.start)
+  spec has_passed = analysis.outcomes[set].verdicts.map(verdict => verdict == :passed)
+  spec start = analysis.plan.start
+  claim total_is_within(amounts_at(start, analysis.shares, has_passed), is_counted, start)
 
-  outcome = analysis.outcomes[set]
-  has_handed_down =
-    range_list(0, is_counted.size).map(at => outcome.verdicts[at] == :passed and not is_counted[at])
-  budget.in_play_is_within_start(
-    analysis.plan.outline, analysis.plan.start, analysis.shares, has_handed_down, is_counted,
-  )
+  verdicts.passing_keeps_to_the_budget(start, analysis.shares, analysis.outcomes[set])
+  has_handed_down = range_list(0, is_counted.size).map(at => has_passed[at] and not is_counted[at])
+  budget.in_play_is_within_start(start, analysis.shares, has_passed, has_handed_down, is_counted)
 }
 
 // This is why the budget matters. A trial's first false positive is at a question with no real
-// effect and none such above it. Whichever questions those are, their allowances total no more than
-// the start.
-pub proof fn separate_branches_keep_to_the_budget(analysis: Analysis, is_chosen: [Bool]) {
+// effect and none such above it. Whichever questions those are, and whatever else has passed and
+// handed its allowance on, theirs total no more than the start. At the moment when nothing has
+// passed, those are the Allowance column's figures.
+pub proof fn separate_branches_keep_to_the_budget(
+  analysis: Analysis,
+  has_passed: [Bool],
+  is_chosen: [Bool],
+) {
   require is_chosen.size == analysis.shares.size
   require every outer in 0..is_chosen.size {
     every inner in 0..is_chosen.size {
@@ -95,16 +99,15 @@ pub proof fn separate_branches_keep_to_the_budget(analysis: Analysis, is_chosen:
     }
   }
 
-  claim total_is_within(analysis.shares, is_chosen, analysis.plan.start)
+  spec start = analysis.plan.start
+  claim total_is_within(amounts_at(start, analysis.shares, has_passed), is_chosen, start)
 
-  // They're all in play once every question above one of them has passed.
+  // They're all in play once every question above one of them has handed its allowance down.
   tree = analysis.plan.outline
   places = range_list(0, is_chosen.size)
   has_handed_down = places.map(outer => any inner in 0..is_chosen.size {
     is_chosen[inner] and tree.is_beneath(inner, outer)
   })
 
-  budget.in_play_is_within_start(
-    tree, analysis.plan.start, analysis.shares, has_handed_down, is_chosen,
-  )
+  budget.in_play_is_within_start(start, analysis.shares, has_passed, has_handed_down, is_chosen)
 }

@@ -2,24 +2,35 @@
 //
 // To add fractions up, the proof puts them over a common denominator. `units` are their numerators
 // over that.
-import ./allowances { Share, has_its_share, is_shared_out, parts_under }
-import ./fraction { Fraction }
-import ./handing_on { is_reached }
-import ./outline { Outline }
-import ./totals { in_units, total_is_within, total_of, units_add_up }
+import ./allowances { Share, is_tree }
+import ./fraction { Fraction, Ratio }
+import ./handing_on {
+  allowance_of, is_reached, parts_carried, parts_counted, portion_of, source_of, whole_of,
+}
+import ./totals { in_units, total_is_within, units_add_up }
 
-// `has_handed_down` is any moment of any trial, in whatever order its questions are tested. An
-// allowance is in play if it has reached its question, which hasn't yet handed it down. That
-// includes the allowances of the questions that have failed. `is_counted` may pick any of those in
-// play, or all of them.
+// What each question holds at one moment, or would hold if it had been reached.
+pub spec fn amounts_at(start: Fraction, shares: [Share], has_passed: [Bool]) -> [Ratio] {
+  opaque
+
+  claim result.size == shares.size
+  claim every at, amount in result { amount == allowance_of(start, shares, has_passed, at) }
+
+  range_list(0, shares.size).map(at => allowance_of(start, shares, has_passed, at))
+}
+
+// `has_passed` is any moment of any trial, under any rules, in whatever order its questions are
+// tested. An allowance is in play if it has reached its question, which hasn't yet handed it down.
+// That includes the allowances of the questions that have failed. `is_counted` may pick any of
+// those in play, or all of them.
 pub proof fn in_play_is_within_start(
-  outline: Outline,
   start: Fraction,
   shares: [Share],
+  has_passed: [Bool],
   has_handed_down: [Bool],
   is_counted: [Bool],
 ) {
-  require is_shared_out(outline, start, shares)
+  require is_tree(shares)
   require has_handed_down.size == shares.size and is_counted.size == shares.size
   require every at, share in shares {
     if has_handed_down[at] { is_reached(share, has_handed_down) }
@@ -31,49 +42,47 @@ pub proof fn in_play_is_within_start(
     }
   }
 
-  claim total_is_within(shares, is_counted, start)
+  spec amounts = amounts_at(start, shares, has_passed)
+  claim total_is_within(amounts, is_counted, start)
 
-  common = in_units(start, shares, shares.size)
+  common = in_units(start, amounts, shares.size)
   units_in_play_are_within_start(
-    outline, start, shares, has_handed_down, common.denominator, common.start_units, common.units,
+    start, shares, has_passed, has_handed_down, common.denominator, common.start_units,
+    common.units,
   )
-  units_add_up(shares, is_counted, common.denominator, common.units, shares.size)
+  units_add_up(amounts, is_counted, common.denominator, common.units, shares.size)
   counted = range_list(0, shares.size).sum(at => if is_counted[at] { common.units[at] } else { 0 })
   prove every at in 0..shares.size { common.units[at] >= 0 }
   prove counted <= common.start_units
 }
 
 proof fn units_in_play_are_within_start(
-  outline: Outline,
   start: Fraction,
   shares: [Share],
+  has_passed: [Bool],
   has_handed_down: [Bool],
   denominator: Int,
   start_units: Int,
   units: [Int],
 ) {
-  require is_shared_out(outline, start, shares)
-  require has_handed_down.size == shares.size
+  require is_tree(shares) and has_handed_down.size == shares.size
   require every at, share in shares {
     if has_handed_down[at] { is_reached(share, has_handed_down) }
   }
 
   require denominator > 0 and start.equals(start_units, denominator)
   require units.size == shares.size
-  require every at, share in shares { share.allowance.equals(units[at], denominator) }
+  require every at in 0..shares.size {
+    allowance_of(start, shares, has_passed, at).equals(units[at], denominator)
+  }
+
   claim range_list(0, shares.size).sum(at => {
     if is_reached(shares[at], has_handed_down) and not has_handed_down[at] { units[at] } else { 0 }
   }) <= start_units
 
-  family_is_within_source(outline, start, shares, denominator, start_units, units, none)
+  family_is_within_source(start, shares, has_passed, denominator, start_units, units, none)
   prove every at in 0..shares.size { family_units(shares, units, at) <= units[at] } by {
-    family_is_within_source(outline, start, shares, denominator, start_units, units, at)
-  }
-
-  prove every at, share in shares {
-    if share.parent is some(parent) { parent < at }
-  } by {
-    prove has_its_share(outline, start, shares, at)
+    family_is_within_source(start, shares, has_passed, denominator, start_units, units, at)
   }
 
   handing_down_adds_nothing(shares, has_handed_down, units, shares.size)
@@ -147,45 +156,41 @@ proof fn handing_down_adds_nothing(
 
 // Siblings' allowances total no more than the one that they divide.
 proof fn family_is_within_source(
-  outline: Outline,
   start: Fraction,
   shares: [Share],
+  has_passed: [Bool],
   denominator: Int,
   start_units: Int,
   units: [Int],
   parent: Int?,
 ) {
-  require is_shared_out(outline, start, shares)
+  require is_tree(shares)
   require denominator > 0 and start.equals(start_units, denominator)
   require units.size == shares.size
-  require every at, share in shares { share.allowance.equals(units[at], denominator) }
+  require every at in 0..shares.size {
+    allowance_of(start, shares, has_passed, at).equals(units[at], denominator)
+  }
+
   require if parent is some(at) { 0 <= at < shares.size }
   claim family_units(shares, units, parent)
     <= if parent is some(at) { units[at] } else { start_units }
 
-  source = if parent is some(at) { shares[at].allowance } else { start }
+  source = source_of(start, shares, has_passed, parent)
   source_units = if parent is some(at) { units[at] } else { start_units }
-  whole = parts_under(outline, parent)
-  prove source_units >= 0
-  prove every at in 0..shares.size {
-    (shares[at].parent == parent) == outline.has_parent(at, parent)
-  }
-
+  whole = whole_of(shares, has_passed, parent)
+  prove source.equals(source_units, denominator) and source.bottom > 0 and source.top >= 0
+  prove source_units >= 0 and whole >= 0
   prove every at in 0..shares.size {
     if shares[at].parent == parent {
-      whole > 0 and whole * units[at] == source_units * outline.questions[at].parts
+      whole * units[at] == source_units * portion_of(shares, has_passed, at).top
+        and (whole > 0 or units[at] == 0)
     }
   } by {
     if shares[at].parent == parent {
-      portion_in_units(
-        source,
-        source_units,
-        shares[at].allowance,
-        units[at],
-        denominator,
-        outline.questions[at].parts,
-        whole,
-      )
+      portion = portion_of(shares, has_passed, at)
+      prove allowance_of(start, shares, has_passed, at) == source.times(portion)
+      prove portion.top == 0 or portion.bottom == whole
+      portion_in_units(source, source_units, portion, units[at], denominator, whole)
     }
   }
 
@@ -198,25 +203,58 @@ proof fn family_is_within_source(
   sum_scaled(
     range_list(0, shares.size),
     source_units,
-    at => if outline.has_parent(at, parent) { outline.questions[at].parts } else { 0 },
+    at => if shares[at].parent == parent { portion_of(shares, has_passed, at).top } else { 0 },
     at => if shares[at].parent == parent { whole * units[at] } else { 0 },
   )
 
-  // Each sibling has parts / whole of the source, and their parts add up to the whole.
-  prove whole * family_units(shares, units, parent) == source_units * whole
+  // Each sibling has its parts / whole of the source, and their parts add up to no more than the
+  // whole.
+  held = parts_held(shares, has_passed, parent, shares.size)
+  prove whole * family_units(shares, units, parent) == source_units * held
+  no_part_is_held_twice(shares, has_passed, parent, shares.size)
+  prove held <= whole
+  if whole == 0 { prove family_units(shares, units, parent) <= 0 }
 }
 
-// Over a common denominator, a portion's numerator is parts / whole of its source's.
+// The parts that a family's members hold, among the first `count` questions.
+spec fn parts_held(shares: [Share], has_passed: [Bool], parent: Int?, count: Int) -> Int {
+  require 0 <= count <= shares.size
+
+  range_list(0, count).sum(at => {
+    if shares[at].parent == parent { portion_of(shares, has_passed, at).top } else { 0 }
+  })
+}
+
+// What's handed on has left its giver. Under next, a part is either held or on its way down.
+proof fn no_part_is_held_twice(shares: [Share], has_passed: [Bool], parent: Int?, count: Int) {
+  require is_tree(shares) and 0 <= count <= shares.size
+  decreases count
+
+  spec is_under_next = any share in shares { share.parent == parent and share.rule == :next }
+  spec carried = if is_under_next { parts_carried(shares, has_passed, parent, count) } else { 0 }
+  claim parts_held(shares, has_passed, parent, count) + carried == range_list(0, count).sum(at => {
+    if shares[at].parent == parent { parts_counted(shares, has_passed, at) } else { 0 }
+  })
+
+  if count > 0 {
+    no_part_is_held_twice(shares, has_passed, parent, count - 1)
+    if shares[count - 1].parent == parent {
+      prove is_under_next == (shares[count - 1].rule == :next)
+    }
+  }
+}
+
+// Over a common denominator, a portion's numerator is its parts / whole of its source's.
 proof fn portion_in_units(
-  source: Fraction,
+  source: Ratio,
   source_units: Int,
-  portion: Fraction,
+  portion: Ratio,
   units: Int,
   denominator: Int,
-  parts: Int,
   whole: Int,
 ) {
-  require source.equals(source_units, denominator) and portion.equals(units, denominator)
-  require portion.equals(source.top() * parts, source.bottom() * whole)
-  claim whole * units == source_units * parts
+  require source.bottom > 0 and portion.bottom > 0 and (portion.top == 0 or portion.bottom == whole)
+  require source.equals(source_units, denominator)
+    and source.times(portion).equals(units, denominator)
+  claim whole * units == source_units * portion.top and (whole > 0 or units == 0)
 }
