@@ -21,10 +21,16 @@ pub spec fn has_its_share(outline: Outline, start: Fraction, shares: [Share], at
   if not 0 <= at < shares.size or not outline.has_parent(at, shares[at].parent) { return false }
   share = shares[at]
   source = if share.parent is some(parent) { shares[parent].allowance } else { start }
+  rule = if share.parent is some(parent) {
+    outline.questions[parent].children_rule
+  } else {
+    outline.top_level_rule
+  }
+
   whole = share.family_parts.value()
   whole == parts_under(outline, share.parent)
     and whole > 0
-    and share.rule == outline.rule_under(share.parent)
+    and share.rule == rule
     and share.parts == outline.questions[at].parts
     and share.allowance.equals(source.top() * outline.questions[at].parts, source.bottom() * whole)
 }

@@ -1,9 +1,15 @@
 // A plan together with all that follows from it. The screen and the procedure read only this, and
 // its claims keep it from going stale.
-import ./allowances { Share, is_divided, is_shared_out }
+part guarantees
+
+import ./allowances { Share, has_its_share, is_divided, is_shared_out, parts_in_family }
 import ./budget { amounts_at }
+import ./fraction { Ratio }
+import ./growth
+import ./handing_on { is_finished }
 import ./outline { QuestionId }
 import ./plan { Plan }
+import ./rounds { Trial }
 import ./totals { total_is_within }
 import ./verdicts { Outcome, is_judged }
 

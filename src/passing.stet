@@ -96,6 +96,25 @@ pub proof fn chance_is_kept(trial: Trial, earlier: [Bool], later: [Bool], at: In
   }
 }
 
+// A question that's been reached never holds less than the Allowance column's figure.
+pub proof fn column_is_enough(trial: Trial, has_passed: [Bool], at: Int) {
+  require is_divided(trial.start, trial.shares) and trial.is_within_column(at)
+  require has_passed.size == trial.shares.size and not has_passed[at]
+  require is_reached(trial.shares[at], has_passed)
+  claim trial.can_pass(has_passed, at)
+
+  growth.column_is_before_handing_on(trial.start, trial.shares, trial.passed_after(0), at)
+  growth.allowance_grows(trial.start, trial.shares, trial.passed_after(0), has_passed, at)
+  column = trial.shares[at].allowance.ratio()
+  first = allowance_of(trial.start, trial.shares, trial.passed_after(0), at)
+  held = allowance_of(trial.start, trial.shares, has_passed, at)
+  prove first.is_at_most(held)
+  growth.order_is_transitive(column, first, held)
+  if trial.p_values.get(at) is some(some(p_value)) {
+    growth.order_is_transitive(p_value.ratio(), column, held)
+  }
+}
+
 // Wherever testing can end, all that the rounds pass has passed.
 pub proof fn rounds_lead_to_any_end(trial: Trial, count: Int, end: [Bool]) {
   require trial.is_over(end)
@@ -121,5 +140,52 @@ pub proof fn passes_are_reached(trial: Trial, passed_in: [Size?], at: Int) {
   if passed_in[at] is some(round) {
     prove trial.can_pass(trial.passed_after(round), at)
     rounds_lead_to_any_end(trial, round, passed_in.map(entry => entry is not none))
+  }
+}
+
+// Which questions have passed after these have been tested, one at a time. Allowances move after
+// each test, and a question may be tested many times.
+pub spec fn Trial.passed_in_turn(self, order: [Int]) -> [Bool] {
+  decreases order.size
+  claim result.size == @shares.size
+
+  last = order.last() else return @passed_after(0)
+  before = @passed_in_turn(order[..order.size - 1])
+  if @can_pass(before, last) { before.with_item_at(last, true) } else { before }
+}
+
+// Wherever testing can end, all that passes in any order has passed.
+pub proof fn turns_lead_to_any_end(trial: Trial, order: [Int], end: [Bool]) {
+  require trial.is_over(end)
+  decreases order.size
+  claim leads_to(trial.passed_in_turn(order), end)
+
+  if order.last() is some(last) {
+    turns_lead_to_any_end(trial, order[..order.size - 1], end)
+    before = trial.passed_in_turn(order[..order.size - 1])
+    if trial.can_pass(before, last) and not end[last] { chance_is_kept(trial, before, end, last) }
+  }
+}
+
+proof fn passes_are_kept(trial: Trial, earlier: Int, later: Int, at: Int) {
+  require earlier <= later and 0 <= at < trial.shares.size and trial.passed_after(earlier)[at]
+  decreases later - earlier
+  claim trial.passed_after(later)[at]
+
+  if earlier < later { passes_are_kept(trial, earlier, later - 1, at) }
+}
+
+// The record of the rounds gives the moment at which any of them began.
+pub proof fn record_gives_each_round(trial: Trial, passed_in: [Size?], count: Int, at: Int) {
+  require trial.is_recorded_in(passed_in) and 0 <= at < passed_in.size
+  claim trial.passed_after(count)[at] == (passed_in[at] is some(round) and round < count)
+
+  rounds_lead_to_any_end(trial, count, passed_in.map(entry => entry is not none))
+  if passed_in[at] is some(round) {
+    if round < count {
+      passes_are_kept(trial, round + 1, count, at)
+    } else if trial.passed_after(count)[at] {
+      passes_are_kept(trial, count, round, at)
+    }
   }
 }

@@ -1,0 +1,205 @@
+// Proves what a user relies on when allowances are handed on, for any plan and any set of p-values.
+// Nothing here runs.
+part of analysis
+
+pub spec fn trial_of(analysis: Analysis, set: Size) -> Trial {
+  require set < analysis.outcomes.size
+
+  Trial {
+    start: analysis.plan.start,
+    shares: analysis.shares,
+    p_values: analysis.outcomes[set].p_values,
+  }
+}
+
+pub spec fn passes_of(analysis: Analysis, set: Size) -> [Bool] {
+  require set < analysis.outcomes.size
+  claim result == analysis.outcomes[set].passed_in.map(entry => entry is not none)
+
+  analysis.outcomes[set].verdicts.map(verdict => verdict == :passed)
+}
+
+// Testing the questions one at a time, in any order, until none can pass, passes the same ones as
+// the rounds do.
+pub proof fn order_of_testing_changes_nothing(analysis: Analysis, set: Size, order: [Int]) {
+  require set < analysis.outcomes.size
+
+  spec trial = trial_of(analysis, set)
+
+  require trial.is_over(trial.passed_in_turn(order))
+
+  claim trial.passed_in_turn(order) == passes_of(analysis, set)
+
+  rounds.turns_lead_to_any_end(trial, order, passes_of(analysis, set))
+  prove every at, entry in analysis.outcomes[set].passed_in {
+    entry is none or trial.passed_in_turn(order)[at]
+  } by {
+    if entry is some(round) {
+      rounds.rounds_lead_to_any_end(trial, round + 1, trial.passed_in_turn(order))
+    }
+  }
+}
+
+// Whether two plans have the same starting allowance, tree and parts. Their rules may differ.
+pub spec fn is_shared_alike(first: Analysis, second: Analysis) -> Bool {
+  first.plan.start == second.plan.start
+    and first.plan.outline.depths == second.plan.outline.depths
+    and every at, question in first.plan.outline.questions {
+      question.parts == second.plan.outline.questions[at].parts
+    }
+}
+
+// Whatever passes with keep throughout passes under any rules.
+pub proof fn handing_on_costs_no_conclusion(kept: Analysis, ruled: Analysis, set: Size, at: Size) {
+  require is_shared_alike(kept, ruled) and kept.plan.outline.top_level_rule == :keep
+  require every question in kept.plan.outline.questions { question.children_rule == :keep }
+  require set < kept.outcomes.size and set < ruled.outcomes.size and at < kept.shares.size
+  require kept.outcomes[set].p_values == ruled.outcomes[set].p_values
+  require kept.outcomes[set].verdicts[at] == :passed
+  decreases at
+  claim ruled.outcomes[set].verdicts[at] == :passed
+
+  // It passed at the Allowance column's figure, which is the same in both plans.
+  prove every each, share in kept.shares { share.rule == :keep } by {
+    prove has_its_share(kept.plan.outline, kept.plan.start, kept.shares, each)
+  }
+
+  round = kept.outcomes[set].passed_in[at] else 0
+  rounds.column_decides(trial_of(kept, set), trial_of(kept, set).passed_after(round), at)
+  prove trial_of(kept, set).is_within_column(at)
+  rules_leave_the_column_alone(kept, ruled, at)
+  if kept.outcomes[set].p_values[at] is some(p_value) {
+    growth.order_is_transitive(
+      p_value.ratio(),
+      kept.shares[at].allowance.ratio(),
+      ruled.shares[at].allowance.ratio(),
+    )
+  }
+
+  rounds.passes_are_reached(trial_of(kept, set), kept.outcomes[set].passed_in, at)
+  if kept.shares[at].parent is some(parent) {
+    handing_on_costs_no_conclusion(kept, ruled, set, parent)
+  }
+
+  if not passes_of(ruled, set)[at] {
+    rounds.column_is_enough(trial_of(ruled, set), passes_of(ruled, set), at)
+  }
+}
+
+// No rule changes the Allowance column.
+pub proof fn rules_leave_the_column_alone(first: Analysis, second: Analysis, at: Size) {
+  require is_shared_alike(first, second) and at < first.shares.size
+  decreases at
+
+  spec other = second.shares[at]
+  claim first.shares[at].parent == other.parent
+  claim first.shares[at].allowance.equals(other.allowance.top(), other.allowance.bottom())
+
+  prove every each, share in first.shares {
+    share.parent == second.shares[each].parent and share.parts == second.shares[each].parts
+  } by {
+    prove has_its_share(first.plan.outline, first.plan.start, first.shares, each)
+    prove has_its_share(second.plan.outline, second.plan.start, second.shares, each)
+  }
+
+  whole = parts_in_family(first.shares, other.parent)
+  prove whole == parts_in_family(second.shares, other.parent) and whole > 0
+  if other.parent is some(parent) { rules_leave_the_column_alone(first, second, parent) }
+  source = if other.parent is some(parent) {
+    first.shares[parent].allowance
+  } else {
+    first.plan.start
+  }
+
+  equal = if other.parent is some(parent) {
+    second.shares[parent].allowance
+  } else {
+    second.plan.start
+  }
+
+  growth.same_portion(
+    first.shares[at].allowance.ratio(),
+    source.ratio(),
+    equal.ratio(),
+    other.parts,
+    whole,
+  )
+  portion = equal.ratio().times(Ratio { top: other.parts, bottom: whole })
+  growth.order_is_transitive(first.shares[at].allowance.ratio(), portion, other.allowance.ratio())
+  growth.order_is_transitive(other.allowance.ratio(), portion, first.shares[at].allowance.ratio())
+}
+
+// A branch is finished exactly when its question and all beneath it in the outline have passed.
+pub proof fn finished_means_all_have_passed(analysis: Analysis, has_passed: [Bool], at: Size) {
+  require has_passed.size == analysis.shares.size and at < has_passed.size
+  decreases has_passed.size - at
+
+  spec tree = analysis.plan.outline
+  claim is_finished(analysis.shares, has_passed, at)
+    == (has_passed[at]
+      and every inner, passed in has_passed { passed or not tree.is_beneath(inner, at) })
+
+  if is_finished(analysis.shares, has_passed, at) {
+    prove every inner, passed in has_passed { passed or not tree.is_beneath(inner, at) } by {
+      if tree.is_beneath(inner, at) { all_beneath_are_finished(analysis, has_passed, at, inner) }
+    }
+  } else if has_passed[at] {
+    prove every child in at + 1..has_passed.size {
+      if analysis.shares[child].parent == at
+          and not is_finished(analysis.shares, has_passed, child) {
+        any inner, passed in has_passed { not passed and tree.is_beneath(inner, at) }
+      }
+    } by {
+      prove has_its_share(tree, analysis.plan.start, analysis.shares, child)
+      finished_means_all_have_passed(analysis, has_passed, child)
+    }
+  }
+}
+
+proof fn all_beneath_are_finished(analysis: Analysis, has_passed: [Bool], outer: Int, inner: Int) {
+  require is_finished(analysis.shares, has_passed, outer)
+  require analysis.plan.outline.is_beneath(inner, outer)
+  decreases inner
+  claim is_finished(analysis.shares, has_passed, inner)
+
+  prove has_its_share(analysis.plan.outline, analysis.plan.start, analysis.shares, inner)
+
+  if analysis.shares[inner].parent is some(parent) and parent != outer {
+    all_beneath_are_finished(analysis, has_passed, outer, parent)
+  }
+}
+
+// An explanation goes by the round in which its question passed, or else by the last, and the
+// allowance of that moment is what decided the verdict.
+pub proof fn explanations_go_by_the_deciding_round(
+  analysis: Analysis,
+  set: Size,
+  at: Size,
+  moment: [Bool],
+) {
+  require set < analysis.outcomes.size and at < analysis.shares.size
+
+  spec trial = trial_of(analysis, set)
+  spec outcome = analysis.outcomes[set]
+
+  require outcome.moment_of(at) == moment
+
+  claim moment
+    == if outcome.passed_in[at] is some(round) {
+      trial.passed_after(round)
+    } else {
+      passes_of(analysis, set)
+    }
+
+  claim trial.can_pass(moment, at) == (outcome.verdicts[at] == :passed)
+
+  if outcome.passed_in[at] is some(round) {
+    prove every other, passed in moment { passed == trial.passed_after(round)[other] } by {
+      rounds.record_gives_each_round(trial, outcome.passed_in, round, other)
+    }
+
+    prove moment == trial.passed_after(round)
+  } else {
+    prove moment == passes_of(analysis, set)
+  }
+}
