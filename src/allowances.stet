@@ -67,20 +67,12 @@ proof fn shared_out_is_divided(outline: Outline, start: Fraction, shares: [Share
   require is_shared_out(outline, start, shares)
   claim is_divided(start, shares)
 
-  prove every at, share in shares {
-    (share.parent else -1) < at and share.rule == outline.rule_under(share.parent)
-  } by {
-    prove has_its_share(outline, start, shares, at)
-  }
-
   prove every share in shares {
     parts_in_family(shares, share.parent) == parts_under(outline, share.parent)
   } by {
     prove every other in 0..shares.size {
       (shares[other].parent == share.parent) == outline.has_parent(other, share.parent)
         and shares[other].parts == outline.questions[other].parts
-    } by {
-      prove has_its_share(outline, start, shares, other)
     }
   }
 }

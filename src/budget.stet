@@ -148,8 +148,6 @@ proof fn handing_down_adds_nothing(
         == units[last]
       prove after + range_list(0, shares.size).sum(at => if at == last { units[at] } else { 0 })
         == before + family_units(shares, units, last)
-    } else {
-      prove after == before
     }
   }
 }
@@ -178,7 +176,6 @@ proof fn family_is_within_source(
   source = source_of(start, shares, has_passed, parent)
   source_units = if parent is some(at) { units[at] } else { start_units }
   whole = whole_of(shares, has_passed, parent)
-  prove source.equals(source_units, denominator) and source.bottom > 0 and source.top >= 0
   prove source_units >= 0 and whole >= 0
   prove every at in 0..shares.size {
     if shares[at].parent == parent {
@@ -188,8 +185,6 @@ proof fn family_is_within_source(
   } by {
     if shares[at].parent == parent {
       portion = portion_of(shares, has_passed, at)
-      prove allowance_of(start, shares, has_passed, at) == source.times(portion)
-      prove portion.top == 0 or portion.bottom == whole
       portion_in_units(source, source_units, portion, units[at], denominator, whole)
     }
   }
@@ -212,8 +207,6 @@ proof fn family_is_within_source(
   held = parts_held(shares, has_passed, parent, shares.size)
   prove whole * family_units(shares, units, parent) == source_units * held
   no_part_is_held_twice(shares, has_passed, parent, shares.size)
-  prove held <= whole
-  if whole == 0 { prove family_units(shares, units, parent) <= 0 }
 }
 
 // The parts that a family's members hold, among the first `count` questions.

@@ -44,6 +44,8 @@ proof fn portion_grows(shares: [Share], earlier: [Bool], later: [Bool], at: Int)
   }
 
   more_is_carried(shares, earlier, later, shares[at].parent, at)
+
+  // Under share, the whole only shrinks as members finish.
   prove whole_of(shares, earlier, shares[at].parent) >= whole_of(shares, later, shares[at].parent)
 }
 

@@ -150,7 +150,6 @@ pub proof fn finished_means_all_have_passed(analysis: Analysis, has_passed: [Boo
         any inner, passed in has_passed { not passed and tree.is_beneath(inner, at) }
       }
     } by {
-      prove has_its_share(tree, analysis.plan.start, analysis.shares, child)
       finished_means_all_have_passed(analysis, has_passed, child)
     }
   }
@@ -199,7 +198,5 @@ pub proof fn explanations_go_by_the_deciding_round(
     }
 
     prove moment == trial.passed_after(round)
-  } else {
-    prove moment == passes_of(analysis, set)
   }
 }

@@ -110,7 +110,6 @@ pub fn allowances_at(start: Fraction, shares: [Share], has_passed: [Bool]) -> Li
   var held = List<Product?>()
   for at, portion in portions(shares, has_passed, finished) {
     invariant held.size == at
-    invariant every done, entry in held { is_held(start, shares, has_passed, done, entry) }
 
     parent = shares[at].parent
     if finished[at] or (parent is some(above) and not has_passed[above]) {
@@ -190,11 +189,6 @@ fn finished_branches(shares: [Share], has_passed: [Bool]) -> List<Bool> {
 
   var finished = copy has_passed
   for at, share in reverse shares {
-    invariant finished.size == shares.size
-    invariant every done in at..shares.size {
-      finished[done] == is_finished(shares, has_passed, done)
-    }
-
     invariant every outer in 0..at {
       finished[outer]
         == (has_passed[outer] and every child in at..shares.size {
@@ -226,9 +220,6 @@ fn portions(shares: [Share], has_passed: [Bool], finished: [Bool]) -> List<Porti
   var carried = List.filled(shares.size + 1, i128(0)), found = List<Portion>()
   for at, share in shares {
     invariant found.size == at and carried.size == shares.size + 1
-    invariant every done, portion in found {
-      portion.ratio() == portion_of(shares, has_passed, done)
-    }
 
     invariant every other in shares {
       carried.get(family(other.parent)) is not some(parts)

@@ -25,17 +25,6 @@ pub proof fn column_decides(trial: Trial, has_passed: [Bool], at: Int) {
     == (is_reached(trial.shares[at], has_passed) and trial.is_within_column(at))
 
   growth.column_is_before_handing_on(trial.start, trial.shares, has_passed, at)
-  column = trial.shares[at].allowance.ratio()
-  held = allowance_of(trial.start, trial.shares, has_passed, at)
-  if trial.p_values.get(at) is some(some(p_value)) {
-    if p_value.ratio().is_at_most(column) {
-      growth.order_is_transitive(p_value.ratio(), column, held)
-    }
-
-    if p_value.ratio().is_at_most(held) {
-      growth.order_is_transitive(p_value.ratio(), held, column)
-    }
-  }
 }
 
 proof fn downward_is_in_rounds(trial: Trial, passed_in: [Size?]) {
@@ -47,7 +36,6 @@ proof fn downward_is_in_rounds(trial: Trial, passed_in: [Size?]) {
   has_passed = passed_in.map(entry => entry is not none)
   prove every at, passed in has_passed { passed or not trial.can_pass(has_passed, at) } by {
     column_decides(trial, has_passed, at)
-    prove trial.follows_parent(passed_in, at)
   }
 
   prove every at, entry in passed_in {
@@ -77,7 +65,6 @@ proof fn downward_after(trial: Trial, passed_in: [Size?], count: Int) {
       trial.passed_after(count)[at] == (entry is some(round) and round < count)
     } by {
       column_decides(trial, trial.passed_after(count - 1), at)
-      prove trial.follows_parent(passed_in, at)
     }
   }
 }
@@ -88,12 +75,6 @@ pub proof fn chance_is_kept(trial: Trial, earlier: [Bool], later: [Bool], at: In
   claim trial.can_pass(later, at)
 
   growth.allowance_grows(trial.start, trial.shares, earlier, later, at)
-  before = allowance_of(trial.start, trial.shares, earlier, at)
-  after = allowance_of(trial.start, trial.shares, later, at)
-  prove before.is_at_most(after)
-  if trial.p_values.get(at) is some(some(p_value)) {
-    growth.order_is_transitive(p_value.ratio(), before, after)
-  }
 }
 
 // A question that's been reached never holds less than the Allowance column's figure.
@@ -108,11 +89,7 @@ pub proof fn column_is_enough(trial: Trial, has_passed: [Bool], at: Int) {
   column = trial.shares[at].allowance.ratio()
   first = allowance_of(trial.start, trial.shares, trial.passed_after(0), at)
   held = allowance_of(trial.start, trial.shares, has_passed, at)
-  prove first.is_at_most(held)
   growth.order_is_transitive(column, first, held)
-  if trial.p_values.get(at) is some(some(p_value)) {
-    growth.order_is_transitive(p_value.ratio(), column, held)
-  }
 }
 
 // Wherever testing can end, all that the rounds pass has passed.
@@ -138,7 +115,6 @@ pub proof fn passes_are_reached(trial: Trial, passed_in: [Size?], at: Int) {
   claim is_reached(trial.shares[at], passed_in.map(entry => entry is not none))
 
   if passed_in[at] is some(round) {
-    prove trial.can_pass(trial.passed_after(round), at)
     rounds_lead_to_any_end(trial, round, passed_in.map(entry => entry is not none))
   }
 }
@@ -182,10 +158,6 @@ pub proof fn record_gives_each_round(trial: Trial, passed_in: [Size?], count: In
 
   rounds_lead_to_any_end(trial, count, passed_in.map(entry => entry is not none))
   if passed_in[at] is some(round) {
-    if round < count {
-      passes_are_kept(trial, round + 1, count, at)
-    } else if trial.passed_after(count)[at] {
-      passes_are_kept(trial, count, round, at)
-    }
+    if round >= count and trial.passed_after(count)[at] { passes_are_kept(trial, count, round, at) }
   }
 }

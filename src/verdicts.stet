@@ -45,11 +45,6 @@ pub fn judge(start: Fraction, shares: [Share], take p_values: List<Probability?>
   passed_in = Trial { start, shares, p_values }.run()
   var verdicts = List<Verdict>()
   for at, share in shares {
-    invariant verdicts.size == at
-    invariant every done in 0..at {
-      verdicts[done] == deserved(shares[done], p_values, passed_in, done)
-    }
-
     verdicts.push(
       if passed_in[at] is not none {
         :passed
@@ -92,7 +87,6 @@ pub proof fn nothing_passes_beneath_a_failure(
   claim outcome.verdicts[inner] == :blocked
 
   passing_keeps_to_the_budget(start, shares, outcome)
-  prove allowances.has_its_share(outline, start, shares, inner)
   if shares[inner].parent is some(parent) and parent != outer {
     nothing_passes_beneath_a_failure(outline, start, shares, outcome, outer, parent)
   }
