@@ -11,7 +11,7 @@ None.
 5. The written procedure is the one that I tried on the screen, and no imagined p-value changes it. A reader who has only its text reaches the screen's verdicts, for any p-values.
 6. Rearranging the tree never loses a question, or gives it another question's p-values.
 7. My saved plan is never lost or overwritten without my being told.
-8. Typing a p-value, with or without `<` or `>` before it, never changes my questions, their parts or the procedure.
+8. Typing a p-value, with or without `<` or `>` before it, never changes my questions, their parts, their rules or the procedure.
 9. A run that made an edit leaves its last plan in a file, unless neither the plan's file nor a new one beside it can be written.
 10. Keeping my unsaved work never writes over anything.
 11. Only a finished branch hands anything to its siblings, and only by its family's rule. A branch is finished when its question and all beneath it have passed. Whatever reaches a question that has passed, then or later, goes to its children by their rule.
