@@ -64,9 +64,7 @@ pub proof fn handing_on_costs_no_conclusion(kept: Analysis, ruled: Analysis, set
     prove has_its_share(kept.plan.outline, kept.plan.start, kept.shares, each)
   }
 
-  round = kept.outcomes[set].passed_in[at] else 0
-  rounds.column_decides(trial_of(kept, set), trial_of(kept, set).passed_after(round), at)
-  prove trial_of(kept, set).is_within_column(at)
+  rounds.kept_passes_are_within_column(trial_of(kept, set), kept.outcomes[set].passed_in, at)
   rules_leave_the_column_alone(kept, ruled, at)
   if kept.outcomes[set].p_values[at] is some(p_value) {
     growth.order_is_transitive(

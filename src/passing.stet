@@ -27,6 +27,15 @@ pub proof fn column_decides(trial: Trial, has_passed: [Bool], at: Int) {
   growth.column_is_before_handing_on(trial.start, trial.shares, has_passed, at)
 }
 
+pub proof fn kept_passes_are_within_column(trial: Trial, passed_in: [Size?], at: Int) {
+  require is_divided(trial.start, trial.shares)
+    and every share in trial.shares { share.rule == :keep }
+  require trial.is_recorded_in(passed_in) and 0 <= at < passed_in.size and passed_in[at] is not none
+  claim trial.is_within_column(at)
+
+  if passed_in[at] is some(round) { column_decides(trial, trial.passed_after(round), at) }
+}
+
 proof fn downward_is_in_rounds(trial: Trial, passed_in: [Size?]) {
   require is_divided(trial.start, trial.shares) and passed_in.size == trial.shares.size
   require every share in trial.shares { share.rule == :keep }
