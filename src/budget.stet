@@ -204,8 +204,8 @@ proof fn family_is_within_source(
 
   // Each sibling has its parts / whole of the source, and their parts add up to no more than the
   // whole.
-  held = parts_held(shares, has_passed, parent, shares.size)
-  prove whole * family_units(shares, units, parent) == source_units * held
+  prove whole * family_units(shares, units, parent)
+    == source_units * parts_held(shares, has_passed, parent, shares.size)
   no_part_is_held_twice(shares, has_passed, parent, shares.size)
 }
 

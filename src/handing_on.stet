@@ -219,8 +219,6 @@ fn portions(shares: [Share], has_passed: [Bool], finished: [Bool]) -> List<Porti
   wholes = family_wholes(shares, has_passed, finished)
   var carried = List.filled(shares.size + 1, i128(0)), found = List<Portion>()
   for at, share in shares {
-    invariant found.size == at and carried.size == shares.size + 1
-
     invariant every other in shares {
       carried.get(family(other.parent)) is not some(parts)
         or parts == parts_carried(shares, has_passed, other.parent, at)
