@@ -19,10 +19,16 @@ None.
 13. Handing on never costs a conclusion: whatever passes with keep throughout passes under any rules.
 14. Testing the questions one at a time, in any order, until none can pass, gives the same verdicts as the rounds.
 15. A run leaves nothing made or changed but the plan, its `.unsaved` files and the procedure's file.
+16. Once the figure that I type after `=` is accepted, it's exactly that question's allowance in the Allowance column.
+17. The only things that such a figure changes in my plan are that family's parts. A refused one changes nothing.
 
 ## Other rules
 - A new plan starts with an allowance of 1/20. It can be anything above 0 and below 1.
 - A question has at least one part, and keeps its parts when it's moved.
+- A figure for an allowance is refused if it would leave nothing for the siblings that make up the difference. The refusal gives the amount to stay below.
+- A question with no siblings holds all of its parent's allowance, or of the starting allowance, so any other figure for it is refused.
+- A figure is never rounded to fit. It's refused if the smallest parts that give it would be more than a question can have, which is 2^63 - 1.
+- Typing the figure that a question already has still reduces its family's parts, so 80 and 20 become 4 and 1, and an only child's become 1. If they're the smallest already, it isn't an edit.
 - A family's rule belongs to its parent, or to the plan for the top level. It moves with that parent, and lasts while it has no children. A moved question comes under its new family's rule. New questions and plans start with keep.
 - A question with no p-value doesn't pass, so it hands nothing down.
 - Questions are numbered Q1, Q2 and so on from the top, so a move renumbers them. Names may repeat.
