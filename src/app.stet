@@ -17,7 +17,7 @@ pub table Command | key: Char | help: Str {
   unnest          | 'H'       | "move it out, beside its parent"
   more_parts      | '+'       | "give it one more part"
   fewer_parts     | '-'       | "give it one part fewer"
-  set_parts       | 's'       | "type its share, in parts"
+  set_parts       | 's'       | "type its parts"
   step_rule       | 'f'       | "step its family's rule through keep, next and share"
   set_start       | 'A'       | "set the starting allowance"
   edit_p_value    | 'e'       | "edit its p-value"

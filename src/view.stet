@@ -137,7 +137,7 @@ fn command_keys(edit app: App) {
 
   if ui.is_pressed(:char('p')) { app.turn_to(:procedure) }
   if ui.is_pressed(:char('?')) { app.turn_to(:help) }
-  hints("a add  c child  J/K move  H/L nest  +/- share  A allowance  r rename  d delete")
+  hints("a add  c child  J/K move  H/L nest  +/- parts  A allowance  r rename  d delete")
   hints("f rule  0-9 p-value  n new set  ←/→ set  u undo  p procedure  ? help  q quit")
 }
 

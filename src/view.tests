@@ -600,6 +600,15 @@ test "help lists every command, and each has a key of its own" {
   expect screen.session.has_quit()
 }
 
+test "the hints and the help say parts for parts, and keep share for the rule" {
+  var screen = open("A B", size: (80, 50))
+  expect screen.shows("+/- parts") and screen.shows("d delete") and not screen.shows("share")
+  screen.press("?")
+  expect screen.shows("s type its parts")
+  expect screen.text.lines()
+    .all(line => not line.contains("share") or line.contains("next") or line.contains("share: "))
+}
+
 test "a number that doesn't fit its column is shortened honestly" {
   screen = open("A*333 B*667", ["0.0166500001 ?"])
   expect screen.shows("Q1 A 333 0.01665 ✗ 0.01665…")
