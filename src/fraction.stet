@@ -39,7 +39,7 @@ pub fn Fraction.new(numerator: Nat, denominator: Nat) -> Fraction {
 }
 
 // The library's gcd isn't proved, so this checks that cancelling it loses nothing.
-fn divide_exactly(number: Nat, divisor: Nat) -> Nat {
+pub fn divide_exactly(number: Nat, divisor: Nat) -> Nat {
   claim result.value() * divisor.value() == number.value() and divisor.value() > 0
 
   division = number.div_rem(divisor) else panic("a common divisor is never 0")
