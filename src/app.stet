@@ -2,9 +2,11 @@
 import unicode
 import ./analysis { Analysis, Change }
 import ./commentary
+import ./figures { Misfit }
 import ./notation { Probability }
 import ./outline { Move, Name, Outline, Parts, Rule, label }
 import ./plan { Plan, Scenario, StartingAllowance }
+import ./procedure
 
 pub table Command | key: Char | help: Str {
   add_sibling     | 'a'       | "add a question after this one"
@@ -18,6 +20,7 @@ pub table Command | key: Char | help: Str {
   more_parts      | '+'       | "give it one more part"
   fewer_parts     | '-'       | "give it one part fewer"
   set_parts       | 's'       | "type its parts"
+  set_allowance   | '='       | "type its allowance, which sets its family's parts"
   step_rule       | 'f'       | "step its family's rule through keep, next and share"
   set_start       | 'A'       | "set the starting allowance"
   edit_p_value    | 'e'       | "edit its p-value"
@@ -39,6 +42,7 @@ pub table Field   | title: Str {
   child_name      | "New child question"
   question_name   | "Name"
   parts           | "Parts, as a whole number"
+  allowance       | "Allowance of this question"
   start           | "Starting allowance"
   p_value         | "p-value"
   new_set_name    | "New set of p-values"
@@ -156,6 +160,7 @@ fn App.try_command(edit self, command: Command) fails Refusal {
     :more_parts => @add_parts(1)
     :fewer_parts => @add_parts(-1)
     :set_parts => @ask_about_question(:parts)
+    :set_allowance => @ask_about_question(:allowance)
     :step_rule => @step_rule()
     :set_start => @prompt = Prompt { field: :start }
     :edit_p_value => {
@@ -188,6 +193,7 @@ fn App.try_answer(edit self, field: Field, text: Str) fails Refusal {
     :child_name => row = draft.outline.add_child(row, parse_name(text))
     :question_name => draft.outline.rename(row, parse_name(text))
     :parts => draft.outline.set_parts(row, parse_parts(text))
+    :allowance => draft.outline = @outline_giving(parse_allowance(text))
     :start => draft.start = parse_start(text)
     :p_value => {
       draft.set_p_value(set, row, if text.is_empty() { none } else { parse_p_value(text) })
@@ -268,6 +274,27 @@ fn App.add_parts(edit self, extra: Int) fails Refusal {
   @adopt(draft)
 }
 
+fn App.outline_giving(self, figure: StartingAllowance) -> Outline fails Refusal {
+  figures.outline_giving(@analysis.value, @row, figure) catch misfit {
+    fail Refusal { reason: @why_not(misfit) }
+  }
+}
+
+fn App.why_not(self, misfit: Misfit) -> Text {
+  match misfit {
+    :no_siblings => {
+      share = @analysis.shares[@row]
+      origin = procedure.origin(@outline().questions[@row], share)
+      "It has no siblings to make up the difference, so it has {origin}, {notation.in_prose(share.allowance)}."
+    }
+    :leaves_none_below(room) =>
+      "That leaves nothing for the siblings below it. Enter less than {notation.in_prose(room)}."
+    :leaves_none_above(room) =>
+      "That leaves nothing for the siblings above it. Enter less than {notation.in_prose(room)}."
+    :too_many_parts => "To give exactly that figure would take more parts than a question can have."
+  }
+}
+
 fn App.step_rule(edit self) fails Refusal {
   parent = @analysis.shares[@selected()].parent
   var draft = @analysis.plan
@@ -341,6 +368,12 @@ fn parse_parts(text: Str) -> Parts fails Refusal {
 fn parse_start(text: Str) -> StartingAllowance fails Refusal {
   plan.parse_start(text) else fail Refusal {
     reason: "The starting allowance is above 0 and below 1, such as 0.05, 2.5% or 1/40.",
+  }
+}
+
+fn parse_allowance(text: Str) -> StartingAllowance fails Refusal {
+  plan.parse_start(text) else fail Refusal {
+    reason: "An allowance is a number above 0 and below 1, such as 0.035, 3% or 1/60.",
   }
 }
 

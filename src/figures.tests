@@ -1,4 +1,3 @@
-import ./notation
 import ./plan { Plan }
 import ./sketches { Line, Start, from_lines, from_sketch, plan_of, to_sketch }
 

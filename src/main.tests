@@ -377,6 +377,26 @@ fn printed_procedure() -> Text {
   Stdout.out.utf8_lossy()
 }
 
+test "a typed allowance reaches the procedure, the file and the next run, as parts" {
+  start_with_heart()
+  Stdin.after(1s, "jjj=3e-2\rq")
+  expect main() == 0
+  expect saved_sketch("heart.json")
+    == "Survival*4 -Hospital stays --Walking distance -Quality of life*3 --Fatigue --Sleep Stroke"
+
+  Stdout.out.clear()
+  Env.arguments = ["heart.json", "--print"]
+  expect main() == 0
+  expect Stdout.out.contains(`test Q4, "Quality of life", at 3/100 (0.03), which is 3/4 of Q1's`)
+
+  Stdout.out.clear()
+  Env.arguments = ["heart.json"]
+  Stdin.after(3s, "q")
+  expect main_with(() => {
+    expect screen_text().contains("1 of 4    1/100") and screen_text().contains("3 of 4    3/100")
+  }) == 0
+}
+
 test "rules reach the procedure, the file and the next run, and a misspelled one is refused" {
   start_with_heart()
   Stdin.after(1s, "ffjfjjjfpwq")
