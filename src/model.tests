@@ -1,5 +1,6 @@
 // Presses generated keys, and compares the screen, the explanations, the procedure and the saved
 // file with a plain model. The model has no ids or depths, and does its own arithmetic.
+import big { Nat }
 import json { Json }
 import extra/term_ui as ui
 import ./app { App }
@@ -12,21 +13,42 @@ import ./sketches { FewParts }
 import ./view
 
 const home = "\x1b[H"
+const escape = "\x1b"
 const erase_line = "\x15"
 
-data Amount { top: Int, bottom: Int }
+// Typed allowances can make parts that are too large to multiply as Ints.
+data Amount { top: Nat, bottom: Nat }
 
-fn Amount.times(self, parts: Int, whole: Int) -> Amount {
-  divisor = (@top * parts).gcd(@bottom * whole)
-  Amount { top: @top * parts / divisor, bottom: @bottom * whole / divisor }
+fn quotient(number: Nat, divisor: Nat) -> Nat {
+  number.div_rem(divisor)?.quotient else panic("it's divided by 0")
+}
+
+fn reduced(top: Nat, bottom: Nat) -> Amount {
+  divisor = top.gcd(bottom)
+  Amount { top: quotient(top, divisor), bottom: quotient(bottom, divisor) }
+}
+
+fn Amount.new(top: Int, bottom: Int = 1) -> Amount {
+  reduced(Nat.from_u64(u64(top)), Nat.from_u64(u64(bottom)))
+}
+
+fn Amount.times(self, parts: Amount, whole: Amount) -> Amount {
+  reduced(@top.mul(parts.top).mul(whole.bottom), @bottom.mul(parts.bottom).mul(whole.top))
 }
 
 fn Amount.plus(self, other: Amount) -> Amount {
-  bottom = @bottom / @bottom.gcd(other.bottom) * other.bottom
-  Amount { top: @top * (bottom / @bottom) + other.top * (bottom / other.bottom), bottom }.times(
-    1,
-    1,
-  )
+  reduced(@top.mul(other.bottom).add(other.top.mul(@bottom)), @bottom.mul(other.bottom))
+}
+
+// Returns none if `other` is larger.
+fn Amount.minus(self, other: Amount) -> Amount? {
+  reduced(try @top.mul(other.bottom).checked_sub(other.top.mul(@bottom)), @bottom.mul(other.bottom))
+}
+
+fn total(amounts: [Amount]) -> Amount {
+  var sum = Amount(0)
+  for amount in amounts { sum = sum.plus(amount) }
+  sum
 }
 
 // Some are typed in one way and shown in another, and several can tie with an allowance.
@@ -38,6 +60,8 @@ table Number | typed: Str | shown: Str | top: Int | bottom: Int {
   twentieth  | ".050"     | "0.05"     | 1        | 20
   third      | "1/3"      | "1/3"      | 1        | 3
 }
+
+fn Number.amount(self) -> Amount { Amount(@top, @bottom) }
 
 // A node holds its own p-value for each set. Names are unique, and the top level's parent is "".
 // `rule` is its children's.
@@ -51,13 +75,15 @@ data Model {
   set_count: Int = 1,
 }
 
+fn parts_in(family: [Node]) -> Amount { total(family.map(node => Amount(node.parts))) }
+
 data Row { node: Node, depth: Int, allowance: Amount }
 
 fn Model.rows_under(self, parent: Str, depth: Int, source: Amount) -> List<Row> {
   family = @nodes.filter(node => node.parent == parent)
   var rows = List<Row>()
   for node in family {
-    allowance = source.times(node.parts, family.sum(sibling => sibling.parts))
+    allowance = source.times(Amount(node.parts), parts_in(family))
     rows.push(Row { node, depth, allowance })
     rows.append(@rows_under(node.name, depth + 1, allowance))
   }
@@ -65,9 +91,7 @@ fn Model.rows_under(self, parent: Str, depth: Int, source: Amount) -> List<Row> 
   rows
 }
 
-fn Model.rows(self) -> List<Row> {
-  @rows_under("", 0, Amount { top: @start.top, bottom: @start.bottom })
-}
+fn Model.rows(self) -> List<Row> { @rows_under("", 0, @start.amount()) }
 
 fn Model.place(self, name: Str) -> Size {
   @nodes.find_where(node => node.name == name) else panic("there's no {name}")
@@ -95,10 +119,10 @@ fn Model.pour(self, parent: Str, source: Holding, passes: Holdings, edit held: H
 
   family = if rule == "share" { unfinished } else { @nodes.filter(node => node.parent == parent) }
   sharers = finished.filter(_ => rule == "share").map(node => node.name)
-  nothing = Holding { amount: Amount { top: 0, bottom: 1 } }
+  nothing = Holding { amount: Amount(0) }
   var handed = nothing
   for node in family {
-    own = source.amount.times(node.parts, family.sum(sibling => sibling.parts))
+    own = source.amount.times(Amount(node.parts), parts_in(family))
     amount = own.plus(handed.amount)
     if finished.has(node) {
       if rule == "next" {
@@ -120,12 +144,7 @@ fn Model.pour(self, parent: Str, source: Holding, passes: Holdings, edit held: H
 
 fn Model.waiting(self, passes: Holdings) -> Holdings {
   var held = Holdings()
-  @pour(
-    "",
-    Holding { amount: Amount { top: @start.top, bottom: @start.bottom } },
-    passes,
-    edit held,
-  )
+  @pour("", Holding { amount: @start.amount() }, passes, edit held)
   held
 }
 
@@ -142,9 +161,7 @@ fn Model.test_in_rounds(self, set: Size) -> Holdings {
   passes
 }
 
-fn is_within(p_value: Number, amount: Amount) -> Bool {
-  i128(p_value.top) * amount.bottom <= i128(amount.top) * p_value.bottom
-}
+fn is_within(p_value: Number, amount: Amount) -> Bool { amount.minus(p_value.amount()) is not none }
 
 fn Model.move(edit self, at: Size, move: Move) {
   parent = copy @nodes[at].parent
@@ -165,12 +182,36 @@ fn Model.move(edit self, at: Size, move: Move) {
   }
 }
 
+// Returns the new parts of the node's family, from the top, or none if the figure is refused.
+fn Model.parts_giving(self, node: Node, figure: Amount) -> List<Int>? {
+  family = @rows().filter(row => row.node.parent == node.parent)
+  at = family.find_where(row => row.node == node) else panic("it's in its own family")
+  var amounts = family.map(row => row.allowance)
+  (first, end) = if at + 1 < family.size { (at + 1, family.size) } else { (0, at) }
+  had = total(amounts[first..end])
+  left = try had.plus(amounts[at]).minus(figure)
+  if left.top.is_zero() != (family.size == 1) { return none }
+  amounts[at] = figure
+  for edit amount in amounts[first..end] { amount = amount.times(left, had) }
+
+  // From a first of 1, scale up just enough to make each whole in turn.
+  var parts = amounts.map(amount => Amount(1).times(amount, amounts[0]))
+  for member in 0..parts.size {
+    scale = Amount { top: parts[member].bottom, bottom: Nat.from_u64(1) }
+    parts = parts.map(each_one => each_one.times(scale, Amount(1)))
+  }
+
+  fitting = parts.filter_map(whole => "{whole.top}".to_int())
+  if fitting.size == parts.size { fitting } else { none }
+}
+
 type Edit =
   | add_sibling
   | add_child
   | delete
   | move(Move)
   | set_parts(FewParts)
+  | set_allowance(Number)
   | step_rule
   | set_start(Number)
   | set_p_value(Number?)
@@ -209,6 +250,15 @@ fn Model.apply(edit self, change: Edit, at: Size, set: Size, name: Str) -> Text 
     :set_parts(parts) => {
       @nodes[at].parts = parts
       "s{parts}\r"
+    }
+    :set_allowance(figure) => {
+      node = copy @nodes[at]
+      parts = @parts_giving(node, figure.amount()) else return "={figure.typed}\r{escape}"
+      for member, sibling in @nodes.filter(other => other.parent == node.parent) {
+        @nodes[@place(sibling.name)].parts = parts[member]
+      }
+
+      "={figure.typed}\r"
     }
     :step_rule => {
       parent = copy @nodes[at].parent
@@ -256,6 +306,12 @@ fn mark(row: Row, set: Size, passes: Holdings) -> Str {
   if is_within(p_value, row.allowance) { "✓" } else { "✓»" }
 }
 
+// The column has room for nine characters.
+fn parts_cell(node: Node, family: [Node]) -> Text {
+  (own, both) = ("{node.parts}", "{node.parts} of {parts_in(family).top}")
+  if both.size <= 9 { both } else if own.size <= 9 { own } else { "{own[..8]}…" }
+}
+
 fn check_screen(model: Model, screen: Str) {
   rows = model.rows()
   lines =
@@ -270,7 +326,8 @@ fn check_screen(model: Model, screen: Str) {
     }
 
     line = lines[at + 3]
-    expect line.contains("Q{at + 1} ") and line.contains(" {row.node.name} {row.node.parts} of ")
+    parts = parts_cell(row.node, model.nodes.filter(node => node.parent == row.node.parent))
+    expect line.contains("Q{at + 1} ") and line.contains(" {row.node.name} {parts} ")
     expect line.ends_with(" {cells.join(" ")}")
     for rule in ["next", "share"] {
       expect line.contains(" {rule} ") == (model.rule_under(row.node.parent) == rule)
@@ -463,6 +520,8 @@ test "each edit, in each set, agrees with the model and can be undone" {
     :add_child,
     :delete,
     :set_parts(3),
+    :set_allowance(:sixtieth),
+    :set_allowance(:third),
     :step_rule,
     :set_start(:fortieth),
     :set_p_value(none),
@@ -478,6 +537,19 @@ test "each edit, in each set, agrees with the model and can be undone" {
       if run.versions.size > version_count { run.take_step(Step { change: :undo, row, set }) }
     }
   }
+}
+
+test "tiny allowances, one after another, agree with the model until their parts are too many" {
+  var run = begin()
+  for _ in 0..4 { run.take_step(Step { change: :add_sibling, row: 0, set: 0 }) }
+  for _ in 0..4 {
+    run.take_step(Step { change: :set_allowance(:tiny), row: 8, set: 0 })
+    run.take_step(Step { change: :move(:up), row: 8, set: 0 })
+    run.take_step(Step { change: :set_parts(7), row: 0, set: 0 })
+  }
+
+  run.take_step(Step { change: :set_allowance(:tiny), row: 0, set: 0 })
+  expect run.app.outline().questions[0].parts == 7
 }
 
 test "a question added after a deletion inherits no p-value" {
