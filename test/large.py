@@ -2,6 +2,7 @@
 """Runs large plans through the built program, and checks it against Python's own fractions."""
 import fcntl
 import json
+import math
 import os
 import pty
 import random
@@ -151,6 +152,29 @@ def check_screen(plan):
     plan["questions"][0]["parts"] += 1
 
 
+def check_typed_allowance(plan):
+    """Types a figure in the deepest family of two or more, once a far too fine one is refused."""
+    parents, allowances = share_out(plan)
+    questions, sizes = plan["questions"], Counter(parents)
+    _, parent = max((each["depth"], at) for each, at in zip(questions, parents) if sizes[at] > 1)
+    family = [at for at in range(COUNT) if parents[at] == parent]
+    chosen, last = family[-2:]
+    figure = allowances[chosen] * Fraction(3, 7)
+    with on_screen(plan) as terminal:
+        wait_for(terminal, "Conclusions")
+        os.write(terminal, b"\x1b[F" + b"k" * (COUNT - 1 - chosen) + b"=1e-9999\r")
+        wait_for(terminal, "more.*parts")
+        os.write(terminal, f"\x15{figure}\rp".encode())
+        wait_for(terminal, "write to a file")
+
+    allowances[last] += allowances[chosen] - figure
+    allowances[chosen] = figure
+    ratios = [allowances[at] / figure for at in family]
+    scale = math.lcm(*(ratio.denominator for ratio in ratios))
+    for at, ratio in zip(family, ratios):
+        questions[at]["parts"] = int(ratio * scale)
+
+
 def check_many_rounds():
     """Each round passes one of 500 siblings, and an edit still shows within a second."""
     p_values = [f"1/{20 * (501 - k)}" for k in range(1, 501)]
@@ -187,6 +211,8 @@ for shape, (start, next_depth) in SHAPES.items():
         if rules != "keep":
             plan = with_rules(plan)
         check_screen(plan)
+        check_file(plan)
+        check_typed_allowance(plan)
         check_file(plan)
         check_procedure(plan)
         print(f"{shape}, {rules}: {pass_count(plan)} passed, in {time.monotonic() - started:.1f} s")
