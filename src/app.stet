@@ -7,6 +7,7 @@ import ./notation { Probability }
 import ./outline { Move, Name, Outline, Parts, Rule, label }
 import ./plan { Plan, Scenario, StartingAllowance }
 import ./procedure
+import ./proportions { takes_figure }
 
 pub table Command | key: Char | help: Str {
   add_sibling     | 'a'       | "add a question after this one"
@@ -130,6 +131,17 @@ pub fn App.submit(edit self) {
   claim if (old @prompt)?.field == :p_value {
     @analysis.plan.outline == (old @analysis).plan.outline
       and @analysis.plan.start == (old @analysis).plan.start
+  }
+
+  // A figure that's accepted is the chosen question's allowance, and changes only its family's
+  // parts. One that's refused leaves the prompt open, and changes nothing.
+  claim if old @prompt is some(asked) and asked.field == :allowance {
+    if @prompt is none {
+      takes_figure((old @analysis).value, @analysis.value, @row, unicode.trim(asked.text))
+        and @row == old @row
+    } else {
+      identical(self, App { ..old self, notice: @notice })
+    }
   }
 
   prompt = copy (@prompt else return)

@@ -1,10 +1,14 @@
 // Works out the parts that give a question the allowance that was typed for it.
 import big { Nat }
-import ./allowances { Share }
+import ./allowances { Share, is_divided, parts_in_family }
 import ./analysis { Analysis }
 import ./fraction { Fraction }
 import ./outline { Outline, Parts }
 import ./plan { StartingAllowance }
+import ./proportions {
+  are_weights_for, changes_only_parts_under, follows_weights, has_room_for, is_given,
+  is_last_sibling, makes_up, parts_making_up,
+}
 
 // Why no parts give a figure. `room` is what the question and the siblings that would make up the
 // difference hold between them.
@@ -23,21 +27,66 @@ pub fn outline_giving(analysis: Analysis, at: Size, figure: StartingAllowance) -
     fails Misfit {
   require at < analysis.shares.size
 
-  shares = analysis.shares
+  spec start = analysis.plan.start
+  claim if succeeds {
+    changes_only_parts_under(analysis.shares[at].parent, analysis.plan.outline, result)
+  }
+
+  claim if succeeds {
+    every later: Analysis {
+      if later.plan.outline == result and later.plan.start == start {
+        is_given(analysis.shares, later.shares, at, figure)
+      }
+    }
+  }
+
+  claim has_room_for(start, analysis.shares, at, figure) == (succeeds or fails :too_many_parts)
+
+  weights = weights_giving(analysis.plan.start, analysis.shares, at, figure)
+  divisor = common_divisor(weights)
+  outline = with_parts_from(analysis.plan.outline, weights, divisor)
+  prove every later: Analysis {
+    if later.plan.outline == outline and later.plan.start == start {
+      is_given(analysis.shares, later.shares, at, figure)
+    }
+  } by {
+    proportions.weights_give_the_figure(analysis, later, at, figure, weights, divisor.value())
+  }
+
+  outline
+}
+
+// Returns whole numbers in proportion to the family's new allowances, and 0 for the other
+// questions.
+fn weights_giving(
+  start: Fraction,
+  shares: [Share],
+  at: Size,
+  figure: StartingAllowance,
+) -> List<Nat> fails Misfit {
+  proved require at < shares.size and is_divided(start, shares)
+  proved require shares[at].family_parts.value() == parts_in_family(shares, shares[at].parent)
+  claim if succeeds { are_weights_for(start, shares, at, figure, result) }
+  claim succeeds == has_room_for(start, shares, at, figure) and not fails :too_many_parts
+
   parent = shares[at].parent
-  source = if parent is some(above) { shares[above].allowance } else { analysis.plan.start }
+  source = if parent is some(above) { shares[above].allowance } else { start }
   is_last = not shares[at + 1..].any(share => share.parent == parent)
   roles = List.filled_by(shares.size, other => role_of(shares, at, is_last, other))
-  making_up = parts_making_up(shares, roles)
+  making_up = total_making_up(shares, roles)
+  prove is_last == is_last_sibling(shares, at)
+  prove every other, role in roles { (role == :makes_up) == makes_up(shares, at, other) }
+  prove making_up.value() == parts_making_up(shares, at)
   if making_up.is_zero() {
-    if figure != source { fail Misfit.no_siblings }
-    var outline = analysis.plan.outline
-    outline.set_parts(at, 1)
-    return outline
+    if not (figure.is_at_most(source) and source.is_at_most(figure)) { fail Misfit.no_siblings }
+    alone = roles.map(role => Nat.from_u64(if role == :chosen { 1 } else { 0 }))
+    proof proportions.only_child_weighs_all(start, shares, at, figure, alone)
+    return alone
   }
 
   // Over a common denominator, these are one of the present parts, the figure, and what it leaves.
   whole = shares[at].family_parts
+  proof proportions.family_has_parts(shares, at)
   in_play = making_up.add(parts_of(shares[at]))
   one_part = source.numerator.mul(figure.denominator)
   wanted = figure.numerator.mul(source.denominator).mul(whole)
@@ -47,15 +96,28 @@ pub fn outline_giving(analysis: Analysis, at: Size, figure: StartingAllowance) -
     fail if is_last { Misfit.leaves_none_above(room) } else { Misfit.leaves_none_below(room) }
   }
 
+  prove wanted.value() > 0 and one_part.value() > 0
+
   // All are multiplied by `making_up`, so that what's left divides evenly among those parts.
+  (own, kept_part) = (wanted.mul(making_up), one_part.mul(making_up))
   weights = List.filled_by(shares.size, other => match roles[other] {
-    :chosen => wanted.mul(making_up)
-    :keeps_its_own => parts_of(shares[other]).mul(one_part).mul(making_up)
+    :chosen => own
+    :keeps_its_own => parts_of(shares[other]).mul(kept_part)
     :makes_up => parts_of(shares[other]).mul(rest)
     :outside_family => Nat.zero()
   })
 
-  with_smallest_parts(analysis.plan.outline, weights)
+  proof proportions.scaled_parts_are_weights(
+    start,
+    shares,
+    at,
+    figure,
+    weights,
+    own.value(),
+    kept_part.value(),
+    rest.value(),
+  )
+  weights
 }
 
 fn role_of(shares: [Share], at: Size, is_last: Bool, other: Size) -> Role {
@@ -66,21 +128,41 @@ fn role_of(shares: [Share], at: Size, is_last: Bool, other: Size) -> Role {
 
 fn parts_of(share: Share) -> Nat { Nat.from_u64(u64(share.parts)) }
 
-fn parts_making_up(shares: [Share], roles: [Role]) -> Nat {
+fn total_making_up(shares: [Share], roles: [Role]) -> Nat {
+  proved require roles.size == shares.size
+  claim result.value() == range_list(0, shares.size)
+    .sum(at => if roles[at] == :makes_up { shares[at].parts } else { 0 })
+
   var total = Nat.zero()
   for at, role in roles {
+    invariant total.value() == range_list(0, at)
+      .sum(done => if roles[done] == :makes_up { shares[done].parts } else { 0 })
+
     if role == :makes_up { total = total.add(parts_of(shares[at])) }
   }
 
   total
 }
 
-// Gives the questions the smallest parts that are in proportion to their weights. One whose weight
-// is 0 is left alone.
-fn with_smallest_parts(take outline: Outline, weights: [Nat]) -> Outline fails Misfit {
+fn common_divisor(weights: [Nat]) -> Nat {
   var divisor = Nat.zero()
   for weight in weights { divisor = divisor.gcd(weight) }
+  divisor
+}
+
+// Gives each question its weight over `divisor`, as its parts. One whose weight is 0 is left alone.
+fn with_parts_from(earlier: Outline, weights: [Nat], divisor: Nat) -> Outline fails Misfit {
+  proved require weights.size == earlier.questions.size
+  claim if succeeds {
+    follows_weights(earlier, result, weights, divisor.value(), weights.size)
+  }
+
+  claim succeeds or fails :too_many_parts
+
+  var outline = earlier
   for at, weight in weights {
+    invariant follows_weights(earlier, outline, weights, divisor.value(), at)
+
     if weight.is_zero() { continue }
     parts = as_parts(fraction.divide_exactly(weight, divisor)) else fail Misfit.too_many_parts
     outline.set_parts(at, parts)

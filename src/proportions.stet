@@ -1,0 +1,430 @@
+// Says what a typed allowance has to do, and proves that parts in the right proportions do it.
+// Nothing here runs.
+import big { Nat }
+import ./allowances { Share, has_its_share, is_divided, is_shared_out, is_tree, parts_in_family }
+import ./analysis { Analysis }
+import ./fraction { Fraction, Ratio }
+import ./growth
+import ./numerals { stands_for }
+import ./outline { Outline }
+
+pub spec fn is_last_sibling(shares: [Share], at: Int) -> Bool {
+  require 0 <= at < shares.size
+
+  every below in at + 1..shares.size { shares[below].parent != shares[at].parent }
+}
+
+// Whether the question at `other` helps to make up the difference for the one at `at`.
+pub spec fn makes_up(shares: [Share], at: Int, other: Int) -> Bool {
+  require 0 <= at < shares.size and 0 <= other < shares.size
+
+  shares[other].parent == shares[at].parent
+    and if is_last_sibling(shares, at) { other < at } else { other > at }
+}
+
+pub spec fn keeps_its_own(shares: [Share], at: Int, other: Int) -> Bool {
+  require 0 <= at < shares.size and 0 <= other < shares.size
+
+  shares[other].parent == shares[at].parent and other < at and not is_last_sibling(shares, at)
+}
+
+pub spec fn parts_making_up(shares: [Share], at: Int) -> Int {
+  require 0 <= at < shares.size
+
+  range_list(0, shares.size)
+    .sum(other => if makes_up(shares, at, other) { shares[other].parts } else { 0 })
+}
+
+// What the family of the question at `at` divides.
+pub spec fn source_for(start: Fraction, shares: [Share], at: Int) -> Fraction {
+  require 0 <= at < shares.size and is_tree(shares)
+
+  if shares[at].parent is some(parent) { shares[parent].allowance } else { start }
+}
+
+// Whether a figure leaves something for the siblings that make up the difference. If there are
+// none, it has to be all that there is.
+pub spec fn has_room_for(start: Fraction, shares: [Share], at: Int, figure: Fraction) -> Bool {
+  require 0 <= at < shares.size and is_tree(shares)
+
+  source = source_for(start, shares, at)
+  if parts_making_up(shares, at) == 0 { return figure.equals(source.top(), source.bottom()) }
+  in_play = parts_making_up(shares, at) + shares[at].parts
+  whole = parts_in_family(shares, shares[at].parent)
+  figure.top() * source.bottom() * whole < source.top() * figure.bottom() * in_play
+}
+
+// Whether the question at `at` now has the figure, while each of its siblings either has what it
+// had, or is in the same proportion to the others that make up the difference.
+pub spec fn is_given(before: [Share], after: [Share], at: Int, figure: Fraction) -> Bool {
+  0 <= at < before.size
+    and after.size == before.size
+    and after[at].allowance.equals(figure.top(), figure.bottom())
+    and (every other, had in before {
+      if keeps_its_own(before, at, other) {
+        after[other].allowance.equals(had.allowance.top(), had.allowance.bottom())
+      }
+    })
+    and every one in 0..before.size {
+      every other in 0..before.size {
+        if makes_up(before, at, one) and makes_up(before, at, other) {
+          after[one].parts * before[other].parts == after[other].parts * before[one].parts
+        }
+      }
+    }
+}
+
+// Whether the outlines have the same tree, ids, names and rules.
+pub spec fn differ_only_in_parts(earlier: Outline, later: Outline) -> Bool {
+  later.depths == earlier.depths
+    and later.top_level_rule == earlier.top_level_rule
+    and every at, was in earlier.questions {
+      now = later.questions[at]
+      now.id == was.id and now.name == was.name and now.children_rule == was.children_rule
+    }
+}
+
+pub spec fn changes_only_parts_under(parent: Int?, earlier: Outline, later: Outline) -> Bool {
+  differ_only_in_parts(earlier, later) and every at, was in earlier.questions {
+    earlier.has_parent(at, parent) or later.questions[at].parts == was.parts
+  }
+}
+
+// Whether the question at `at` has the allowance that was typed, and its family's parts are all
+// that have changed.
+pub spec fn takes_figure(earlier: Analysis, later: Analysis, at: Int, typed: [u8]) -> Bool {
+  0 <= at < earlier.shares.size
+    and (any figure: Fraction {
+      stands_for(typed, figure) and is_given(earlier.shares, later.shares, at, figure)
+    })
+    and changes_only_parts_under(
+      earlier.shares[at].parent,
+      earlier.plan.outline,
+      later.plan.outline,
+    )
+    and later.plan.start == earlier.plan.start
+    and later.plan.scenarios == earlier.plan.scenarios
+}
+
+// Whether each of the first `count` questions that has a weight has parts to match.
+pub spec fn follows_weights(
+  earlier: Outline,
+  later: Outline,
+  weights: [Nat],
+  divisor: Int,
+  count: Int,
+) -> Bool {
+  weights.size == earlier.questions.size
+    and differ_only_in_parts(earlier, later)
+    and every at, weight in weights {
+      if at < count and weight.value() > 0 {
+        later.questions[at].parts * divisor == weight.value()
+      } else {
+        later.questions[at].parts == earlier.questions[at].parts
+      }
+    }
+}
+
+pub spec fn total_weight(weights: [Nat], count: Int) -> Int {
+  require 0 <= count <= weights.size
+
+  range_list(0, count).sum(at => weights[at].value())
+}
+
+// Whether just this family has weights, which as its parts would give the figure.
+pub spec fn are_weights_for(
+  start: Fraction,
+  shares: [Share],
+  at: Int,
+  figure: Fraction,
+  weights: [Nat],
+) -> Bool {
+  require 0 <= at < shares.size and is_tree(shares)
+
+  if weights.size != shares.size { return false }
+  source = source_for(start, shares, at)
+  total = total_weight(weights, weights.size)
+  whole = parts_in_family(shares, shares[at].parent)
+  figure.equals(source.top() * weights[at].value(), source.bottom() * total)
+    and (every other, share in shares {
+      (weights[other].value() > 0) == (share.parent == shares[at].parent)
+    })
+    and (every other, share in shares {
+      if keeps_its_own(shares, at, other) { weights[other].value() * whole == share.parts * total }
+    })
+    and every one in 0..shares.size {
+      every other in 0..shares.size {
+        if makes_up(shares, at, one) and makes_up(shares, at, other) {
+          weights[one].value() * shares[other].parts == weights[other].value() * shares[one].parts
+        }
+      }
+    }
+}
+
+// Whether the question at `at` weighs `own`, and each part of a sibling's weighs `kept` if that one
+// keeps its allowance, and `rest` if it makes up the difference.
+pub spec fn are_scaled_parts(
+  shares: [Share],
+  at: Int,
+  weights: [Nat],
+  own: Int,
+  kept: Int,
+  rest: Int,
+) -> Bool {
+  0 <= at < shares.size and weights.size == shares.size and every other, share in shares {
+    weights[other].value()
+      == if other == at {
+        own
+      } else if keeps_its_own(shares, at, other) {
+        share.parts * kept
+      } else if makes_up(shares, at, other) {
+        share.parts * rest
+      } else {
+        0
+      }
+  }
+}
+
+proof fn scaled_parts_add_up(
+  shares: [Share],
+  at: Int,
+  weights: [Nat],
+  own: Int,
+  kept: Int,
+  rest: Int,
+  count: Int,
+) {
+  require are_scaled_parts(shares, at, weights, own, kept, rest) and 0 <= count <= shares.size
+  decreases count
+
+  spec whole = range_list(0, count)
+    .sum(other => if shares[other].parent == shares[at].parent { shares[other].parts } else { 0 })
+  spec making_up = range_list(0, count)
+    .sum(other => if makes_up(shares, at, other) { shares[other].parts } else { 0 })
+  claim total_weight(weights, count)
+    == whole * kept
+      + making_up * (rest - kept)
+      + if at < count { own - shares[at].parts * kept } else { 0 }
+
+  if count > 0 {
+    scaled_parts_add_up(shares, at, weights, own, kept, rest, count - 1)
+  }
+}
+
+pub proof fn scaled_parts_are_weights(
+  start: Fraction,
+  shares: [Share],
+  at: Int,
+  figure: Fraction,
+  weights: [Nat],
+  own: Int,
+  kept: Int,
+  rest: Int,
+) {
+  require is_tree(shares) and are_scaled_parts(shares, at, weights, own, kept, rest)
+
+  spec source = source_for(start, shares, at)
+  spec whole = parts_in_family(shares, shares[at].parent)
+  spec making_up = parts_making_up(shares, at)
+
+  require own > 0 and kept > 0 and rest > 0
+  require own + making_up * rest == (making_up + shares[at].parts) * kept
+  require figure.equals(source.top() * own, source.bottom() * whole * kept)
+
+  claim are_weights_for(start, shares, at, figure, weights)
+
+  scaled_parts_add_up(shares, at, weights, own, kept, rest, shares.size)
+  prove total_weight(weights, weights.size) == whole * kept
+}
+
+pub proof fn only_child_weighs_all(
+  start: Fraction,
+  shares: [Share],
+  at: Int,
+  figure: Fraction,
+  weights: [Nat],
+) {
+  require 0 <= at < shares.size and is_tree(shares) and parts_making_up(shares, at) == 0
+  require has_room_for(start, shares, at, figure) and weights.size == shares.size
+  require every other, weight in weights {
+    weight.value() == if other == at { 1 } else { 0 }
+  }
+
+  claim are_weights_for(start, shares, at, figure, weights)
+
+  prove every other in 0..shares.size { not makes_up(shares, at, other) }
+  prove every other, share in shares { other == at or share.parent != shares[at].parent }
+
+  scaled_parts_add_up(shares, at, weights, 1, 0, 0, shares.size)
+  prove total_weight(weights, weights.size) == 1
+}
+
+pub proof fn family_has_parts(shares: [Share], at: Int) {
+  require 0 <= at < shares.size
+  claim parts_in_family(shares, shares[at].parent) > 0
+}
+
+// Whether two plans have the same start and tree, and the same parts outside this family.
+spec fn is_alike_outside(parent: Int?, earlier: Analysis, later: Analysis) -> Bool {
+  later.plan.start == earlier.plan.start
+    and later.shares.size == earlier.shares.size
+    and every at, was in earlier.shares {
+      later.shares[at].parent == was.parent
+        and (was.parent == parent or later.shares[at].parts == was.parts)
+    }
+}
+
+// A family's parts have no bearing on its parent's allowance, or on any above that.
+proof fn source_is_left_alone(parent: Int, earlier: Analysis, later: Analysis, at: Int) {
+  require is_alike_outside(parent, earlier, later) and 0 <= at <= parent < earlier.shares.size
+  decreases at
+
+  spec was = earlier.shares[at]
+  claim later.shares[at].allowance.equals(was.allowance.top(), was.allowance.bottom())
+
+  whole = parts_in_family(earlier.shares, was.parent)
+  prove was.parent != parent
+  prove whole == parts_in_family(later.shares, was.parent)
+  family_has_parts(earlier.shares, at)
+  if was.parent is some(above) { source_is_left_alone(parent, earlier, later, above) }
+  portions_are_equal(
+    later.shares[at].allowance,
+    source_for(later.plan.start, later.shares, at),
+    Ratio { top: was.parts, bottom: whole },
+    was.allowance,
+    source_for(earlier.plan.start, earlier.shares, at),
+    Ratio { top: was.parts, bottom: whole },
+  )
+}
+
+// Equal portions of equal sources are equal.
+proof fn portions_are_equal(
+  first: Fraction,
+  first_source: Fraction,
+  first_portion: Ratio,
+  second: Fraction,
+  second_source: Fraction,
+  second_portion: Ratio,
+) {
+  spec one = first_source.ratio().times(first_portion)
+  spec other = second_source.ratio().times(second_portion)
+
+  require first_portion.bottom > 0 and second_portion.bottom > 0
+  require first.equals(one.top, one.bottom) and second.equals(other.top, other.bottom)
+  require first_source.equals(second_source.top(), second_source.bottom())
+  require first_portion.equals(second_portion.top, second_portion.bottom)
+
+  claim first.equals(second.top(), second.bottom())
+
+  prove one.equals(other.top, other.bottom)
+  equality_is_transitive(first.ratio(), one, other)
+  equality_is_transitive(first.ratio(), other, second.ratio())
+}
+
+proof fn equality_is_transitive(first: Ratio, middle: Ratio, last: Ratio) {
+  require middle.bottom > 0
+  require first.equals(middle.top, middle.bottom) and middle.equals(last.top, last.bottom)
+  claim first.equals(last.top, last.bottom)
+}
+
+proof fn divisor_cancels(top: Int, bottom: Int, other_top: Int, other_bottom: Int, divisor: Int) {
+  require divisor > 0 and top * divisor * other_bottom == other_top * bottom * divisor
+  claim top * other_bottom == other_top * bottom
+}
+
+proof fn parts_add_up(shares: [Share], parent: Int?, weights: [Nat], divisor: Int, count: Int) {
+  require 0 <= count <= shares.size and weights.size == shares.size
+  require every at, share in shares {
+    weights[at].value() == if share.parent == parent { share.parts * divisor } else { 0 }
+  }
+
+  decreases count
+  claim total_weight(weights, count)
+    == divisor * range_list(0, count)
+      .sum(at => if shares[at].parent == parent { shares[at].parts } else { 0 })
+
+  if count > 0 { parts_add_up(shares, parent, weights, divisor, count - 1) }
+}
+
+pub proof fn weights_give_the_figure(
+  earlier: Analysis,
+  later: Analysis,
+  at: Int,
+  figure: Fraction,
+  weights: [Nat],
+  divisor: Int,
+) {
+  spec before = earlier.shares
+  spec after = later.shares
+  spec start = earlier.plan.start
+
+  require 0 <= at < before.size and are_weights_for(start, before, at, figure, weights)
+  require follows_weights(earlier.plan.outline, later.plan.outline, weights, divisor, weights.size)
+  require later.plan.start == start
+
+  claim is_given(before, after, at, figure)
+
+  parent = before[at].parent
+  prove every other, was in before {
+    after[other].parent == was.parent
+      and (was.parent == parent or after[other].parts == was.parts)
+      and weights[other].value()
+        == if was.parent == parent { after[other].parts * divisor } else { 0 }
+  } by {
+    prove has_its_share(earlier.plan.outline, start, before, other)
+    prove has_its_share(later.plan.outline, start, after, other)
+  }
+
+  if parent is some(above) { source_is_left_alone(above, earlier, later, above) }
+  parts_add_up(after, parent, weights, divisor, after.size)
+  (source, new_source) = (source_for(start, before, at), source_for(start, after, at))
+  (whole, new_whole) = (parts_in_family(before, parent), parts_in_family(after, parent))
+  total = total_weight(weights, weights.size)
+  family_has_parts(before, at)
+  family_has_parts(after, at)
+  prove total == divisor * new_whole and divisor > 0
+  portions_are_equal(
+    after[at].allowance,
+    new_source,
+    Ratio { top: after[at].parts, bottom: new_whole },
+    figure,
+    source,
+    Ratio { top: weights[at].value(), bottom: total },
+  )
+
+  prove every other, had in before {
+    if keeps_its_own(before, at, other) {
+      after[other].allowance.equals(had.allowance.top(), had.allowance.bottom())
+    }
+  } by {
+    prove weights[other].value() == after[other].parts * divisor
+    prove weights[other].value() * whole == had.parts * total
+    divisor_cancels(after[other].parts, new_whole, had.parts, whole, divisor)
+    portions_are_equal(
+      after[other].allowance,
+      new_source,
+      Ratio { top: after[other].parts, bottom: new_whole },
+      had.allowance,
+      source,
+      Ratio { top: had.parts, bottom: whole },
+    )
+  }
+
+  prove every one in 0..before.size {
+    every other in 0..before.size {
+      if makes_up(before, at, one) and makes_up(before, at, other) {
+        after[one].parts * before[other].parts == after[other].parts * before[one].parts
+      }
+    }
+  } by {
+    prove weights[one].value() == after[one].parts * divisor
+    prove weights[other].value() == after[other].parts * divisor
+    divisor_cancels(
+      after[one].parts,
+      after[other].parts,
+      before[one].parts,
+      before[other].parts,
+      divisor,
+    )
+  }
+}
