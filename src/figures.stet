@@ -91,6 +91,9 @@ fn weights_giving(
   one_part = source.numerator.mul(figure.denominator)
   wanted = figure.numerator.mul(source.denominator).mul(whole)
   left = one_part.mul(in_play).checked_sub(wanted)
+  prove has_room_for(start, shares, at, figure)
+    == (wanted.value() < one_part.value() * in_play.value())
+
   if left is not some(rest) or rest.is_zero() {
     room = source.portion(in_play, whole)
     fail if is_last { Misfit.leaves_none_above(room) } else { Misfit.leaves_none_below(room) }
@@ -135,9 +138,6 @@ fn total_making_up(shares: [Share], roles: [Role]) -> Nat {
 
   var total = Nat.zero()
   for at, role in roles {
-    invariant total.value() == range_list(0, at)
-      .sum(done => if roles[done] == :makes_up { shares[done].parts } else { 0 })
-
     if role == :makes_up { total = total.add(parts_of(shares[at])) }
   }
 
@@ -153,16 +153,12 @@ fn common_divisor(weights: [Nat]) -> Nat {
 // Gives each question its weight over `divisor`, as its parts. One whose weight is 0 is left alone.
 fn with_parts_from(earlier: Outline, weights: [Nat], divisor: Nat) -> Outline fails Misfit {
   proved require weights.size == earlier.questions.size
-  claim if succeeds {
-    follows_weights(earlier, result, weights, divisor.value(), weights.size)
-  }
+  claim if succeeds { follows_weights(earlier, result, weights, divisor.value()) }
 
   claim succeeds or fails :too_many_parts
 
   var outline = earlier
   for at, weight in weights {
-    invariant follows_weights(earlier, outline, weights, divisor.value(), at)
-
     if weight.is_zero() { continue }
     parts = as_parts(fraction.divide_exactly(weight, divisor)) else fail Misfit.too_many_parts
     outline.set_parts(at, parts)

@@ -1,10 +1,9 @@
 // Says what a typed allowance has to do, and proves that parts in the right proportions do it.
 // Nothing here runs.
 import big { Nat }
-import ./allowances { Share, has_its_share, is_divided, is_shared_out, is_tree, parts_in_family }
+import ./allowances { Share, has_its_share, is_tree, parts_in_family }
 import ./analysis { Analysis }
 import ./fraction { Fraction, Ratio }
-import ./growth
 import ./numerals { stands_for }
 import ./outline { Outline }
 
@@ -106,18 +105,17 @@ pub spec fn takes_figure(earlier: Analysis, later: Analysis, at: Int, typed: [u8
     and later.plan.scenarios == earlier.plan.scenarios
 }
 
-// Whether each of the first `count` questions that has a weight has parts to match.
+// Whether each question that has a weight has parts to match, and all else is as it was.
 pub spec fn follows_weights(
   earlier: Outline,
   later: Outline,
   weights: [Nat],
   divisor: Int,
-  count: Int,
 ) -> Bool {
   weights.size == earlier.questions.size
     and differ_only_in_parts(earlier, later)
     and every at, weight in weights {
-      if at < count and weight.value() > 0 {
+      if weight.value() > 0 {
         later.questions[at].parts * divisor == weight.value()
       } else {
         later.questions[at].parts == earlier.questions[at].parts
@@ -253,10 +251,8 @@ pub proof fn only_child_weighs_all(
   claim are_weights_for(start, shares, at, figure, weights)
 
   prove every other in 0..shares.size { not makes_up(shares, at, other) }
-  prove every other, share in shares { other == at or share.parent != shares[at].parent }
 
   scaled_parts_add_up(shares, at, weights, 1, 0, 0, shares.size)
-  prove total_weight(weights, weights.size) == 1
 }
 
 pub proof fn family_has_parts(shares: [Share], at: Int) {
@@ -283,7 +279,6 @@ proof fn source_is_left_alone(parent: Int, earlier: Analysis, later: Analysis, a
   claim later.shares[at].allowance.equals(was.allowance.top(), was.allowance.bottom())
 
   whole = parts_in_family(earlier.shares, was.parent)
-  prove was.parent != parent
   prove whole == parts_in_family(later.shares, was.parent)
   family_has_parts(earlier.shares, at)
   if was.parent is some(above) { source_is_left_alone(parent, earlier, later, above) }
@@ -317,14 +312,6 @@ proof fn portions_are_equal(
   claim first.equals(second.top(), second.bottom())
 
   prove one.equals(other.top, other.bottom)
-  equality_is_transitive(first.ratio(), one, other)
-  equality_is_transitive(first.ratio(), other, second.ratio())
-}
-
-proof fn equality_is_transitive(first: Ratio, middle: Ratio, last: Ratio) {
-  require middle.bottom > 0
-  require first.equals(middle.top, middle.bottom) and middle.equals(last.top, last.bottom)
-  claim first.equals(last.top, last.bottom)
 }
 
 proof fn divisor_cancels(top: Int, bottom: Int, other_top: Int, other_bottom: Int, divisor: Int) {
@@ -359,7 +346,7 @@ pub proof fn weights_give_the_figure(
   spec start = earlier.plan.start
 
   require 0 <= at < before.size and are_weights_for(start, before, at, figure, weights)
-  require follows_weights(earlier.plan.outline, later.plan.outline, weights, divisor, weights.size)
+  require follows_weights(earlier.plan.outline, later.plan.outline, weights, divisor)
   require later.plan.start == start
 
   claim is_given(before, after, at, figure)
