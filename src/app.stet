@@ -342,6 +342,7 @@ fn App.delete_set(edit self) fails Refusal {
 // Every edit ends here. `remark` says what it did, if the screen doesn't make that plain.
 fn App.adopt(edit self, take draft: Plan, take remark: Text? = none) {
   claim @analysis.plan.outline == (old draft).outline and @analysis.plan.start == (old draft).start
+  claim identical(@analysis, old @analysis) or identical(@analysis.plan, old draft)
 
   if draft == @analysis.plan { return }
   @past.push(@version())
