@@ -98,6 +98,36 @@ test "a p-value that's typed as a bound is refused, and leaves the plan as it wa
   expect Fs.files["heart.json"] == heart_json
 }
 
+const heart_sketch =
+  "Survival*4 -Hospital stays --Walking distance -Quality of life --Fatigue --Sleep Stroke"
+
+test "Esc cancels a prompt though a p-value comes with it" {
+  start_with_heart()
+  before = printed_procedure()
+  Stdin.after(1s, each("=", "A", "r"))
+  Stdin.after(1500ms, "\x1b0.03\r")
+  Stdin.after(3s, "q")
+  expect main() == 0 and saved_sketch("heart.json") == heart_sketch
+  expect Fs.files["heart.json"] == heart_json.replace(`"0.004",`, `"0.03",`)
+  expect printed_procedure() == before
+}
+
+test "the key that comes with an Esc acts as usual" {
+  start_with_heart()
+  Stdin.after(1s, "=\x1bj")
+  Stdin.after(3s, "\x03")
+  _ = main_with(() => {
+    expect screen_text().contains("› Q2") and not screen_text().contains("Esc cancel")
+  })
+}
+
+test "Alt-b and Alt-f move by words at a prompt" {
+  start_with_heart()
+  Stdin.after(1s, "jjr\x1bbtest \x1bfs\rq")
+  expect main() == 0
+  expect Fs.files["heart.json"] == heart_json.replace("Walking distance", "Walking test distances")
+}
+
 test "a save that failed is tried again, and its warning stays up until then" {
   run_as_written()
   Fs.free_bytes = 0
