@@ -128,6 +128,67 @@ test "Alt-b and Alt-f move by words at a prompt" {
   expect Fs.files["heart.json"] == heart_json.replace("Walking distance", "Walking test distances")
 }
 
+data Aftermath { exit_code: u8, files: Map<Text, List<u8>>, screen: Text }
+
+// Opens a fresh copy of the heart example, sends these pieces with pauses between, and then Ctrl-C.
+fn after_sending(pieces: [Str], pause: Duration) -> Aftermath {
+  start_with_heart()
+  Fs.files["procedure.txt"] = copy "my notes".bytes
+  Stdout.out.clear()
+  Stdin.scheduled.clear()
+  for at, piece in pieces { Stdin.after(100ms + pause * at, piece) }
+  Stdin.after(2s, "\x03")
+  exit_code = main()
+
+  // This is the last that was drawn before the program left the full screen.
+  Stdout.out = copy Stdout.out.cut_bytes("\x1b[?1049l").0
+  Aftermath { exit_code, files: Fs.files, screen: screen_text() }
+}
+
+// Checks that `opening`, Esc and `keys` do the same in a hurry as they do at leisure.
+fn check_quick_escape(opening: Str, keys: Str) {
+  at_leisure = after_sending([opening, "\x1b", keys], 500ms)
+  expect after_sending(["{opening}\x1b{keys}"], 0s) == at_leisure
+  expect after_sending(["{opening}\x1b", keys], 20ms) == at_leisure
+}
+
+test "any key does the same however soon it follows an Esc, unless the two look like another" {
+  set_time_limit(120s)
+  key = Char(u8(each(0..128)))
+  if key is 'b' | 'f' | 'd' | '\x7f' | '[' | 'O' { return }
+  check_quick_escape("=.01", "{key}0.03\r")
+}
+
+test "so do arrows, signs, pastes and more Escs, wherever Esc is pressed" {
+  set_time_limit(120s)
+  opening = each("", "A.01", "rx", "aNew", "s7", "nNew", "0.5", "=abc\r", "?", "p", "pw")
+  key = each("", "y", "≥", "\x1b", "\x1b\x1b", "\x1b[B", "\x1bOC", "\x1b[200~d\x1b[201~")
+  check_quick_escape(opening, "{key}1/60\r")
+}
+
+test "word keys and special keys edit a prompt, whole or in pieces, and are never commands" {
+  set_time_limit(120s)
+  (keys, name) = each(
+    ("\x1bb", "Walking Xdistance"),
+    ("\x01\x1bf", "WalkingX distance"),
+    ("\x01\x1bd", "X distance"),
+    ("\x1b\x7f", "Walking X"),
+    ("\x1b[D", "Walking distancXe"),
+    ("\x1bOH", "XWalking distance"),
+    ("\x1b[1;3D", "Walking Xdistance"),
+    ("\x1b[H\x1b[3~", "Xalking distance"),
+    ("\x1b[15~", "Walking distanceX"),
+    ("\x1b[200~ in m\x1b[201~", "Walking distance in mX"),
+  )
+
+  split = each(0..keys.size)
+  renamed = after_sending(["jjr{keys[..split]}", "{keys[split..]}X\r"], 20ms)
+  expect renamed.files["heart.json"] == heart_json.replace("Walking distance", name)
+
+  ignored = after_sending([keys[..split], keys[split..]], 20ms)
+  expect ignored.files["heart.json"] == heart_json and ignored.screen.contains("Q1 passes")
+}
+
 test "a save that failed is tried again, and its warning stays up until then" {
   run_as_written()
   Fs.free_bytes = 0

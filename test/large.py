@@ -198,6 +198,27 @@ def check_many_rounds():
         wait_for(terminal, "Conclusions.* 0 of 500(.* 500 of 500){4}")
 
 
+def check_busy_escape():
+    """An Esc cancels though it waits, with the keys after it, for a slow edit to finish."""
+    p_values = [f"1/{20 * (COUNT - at)}" for at in range(COUNT)]
+    plan = {
+        "starting_allowance": "0.05",
+        "top_level_rule": "share",
+        "questions": [{"name": "Endpoint", "depth": 0, "parts": 1} for _ in range(COUNT)],
+        "sets": [{"name": f"Set {n}", "p_values": list(p_values)} for n in range(10)],
+    }
+    with on_screen(plan) as terminal:
+        wait_for(terminal, "Conclusions")
+        for key in "+=\x1b0.03\rp":
+            os.write(terminal, key.encode())
+            time.sleep(0.25)
+        wait_for(terminal, "write to a file")
+
+    plan["questions"][0]["parts"] = 2
+    plan["sets"][0]["p_values"][0] = "0.03"
+    check_file(plan)
+
+
 random.seed(1)
 SHAPES = {
     "flat": ("0.05", lambda at, depth: 0),
@@ -218,3 +239,4 @@ for shape, (start, next_depth) in SHAPES.items():
         print(f"{shape}, {rules}: {pass_count(plan)} passed, in {time.monotonic() - started:.1f} s")
 
 check_many_rounds()
+check_busy_escape()
