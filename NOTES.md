@@ -21,6 +21,7 @@ None.
 15. A run leaves nothing made or changed but the plan, its `.unsaved` files and the procedure's file.
 16. Once the figure that I type after `=` is accepted, it's exactly that question's allowance in the Allowance column.
 17. The only things that such a figure changes in my plan are that family's parts. A refused one changes nothing.
+18. What I typed at a prompt that I cancelled, and a p-value that I type next, never change my procedure.
 
 ## Other rules
 - A new plan starts with an allowance of 1/20. It can be anything above 0 and below 1.
@@ -44,6 +45,8 @@ None.
 - Width that's left over widens the columns of sets with long names, shortest first and then from the left, so that the most are whole. No set or column narrows or goes for it.
 - If no heading shows the whole of the chosen set's name, the explanation of a verdict begins with it. A name that wraps there takes rows from the table, down to one question.
 - The procedure only speaks of handing on if a family of two or more has next or share. Those sentences come last, so the tests keep their numbers.
+- Esc is a key of its own on every page, and not just at a prompt. So Alt and a key act as Esc and then that key, except for the four that edit by words, which do nothing outside a prompt.
+- Two Escs and the rest of an arrow's code are Esc and that arrow, though a few terminals send Alt and an arrow that way.
 - Undo goes back to the start of this run, and no further.
 - A new plan's file is made at the first edit. A file that doesn't hold a valid plan is refused and left alone.
 - The file gives a rule as `top_level_rule`, or as a question's `children_rule`. Keep is left out, and a missing rule is keep. A file with an unknown rule is refused and left alone.

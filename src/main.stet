@@ -17,6 +17,7 @@ import ./plan { Plan }
 import ./plan_file { FileProblem, PlanFile }
 import ./plan_format
 import ./procedure
+import ./quick_escape { Keyboard, SeparateEscape }
 import ./unsaved
 import ./view
 
@@ -66,14 +67,20 @@ fn State.autosave(edit self) {
   }
 }
 
+fn run_view(edit state: State, paths: Paths) -> ui.Ending {
+  ui.run(edit state, screen_options, (edit draft, edit provider) => with ui.View = edit provider {
+    view.show(edit draft.app)
+    export.handle_keys(edit draft.app, paths)
+    draft.autosave()
+  })
+}
+
 // Takes over the terminal, runs the view until it ends, and then puts the terminal back.
 fn run_on_screen(edit state: State, paths: Paths) -> ui.Ending {
-  (ending, _) = terminal.full_screen(time_to_stop, screen => with ScreenIo = screen.io() {
-    ui.run(edit state, screen_options, (edit draft, edit provider) => with ui.View = edit provider {
-      view.show(edit draft.app)
-      export.handle_keys(edit draft.app, paths)
-      draft.autosave()
-    })
+  (ending, _) = terminal.full_screen(time_to_stop, screen => {
+    with ScreenIo = screen.io(), Keyboard = quick_escape.Input(), ScreenIo = SeparateEscape {} {
+      run_view(edit state, paths)
+    }
   })
 
   ending

@@ -140,8 +140,11 @@ fn after_sending(pieces: [Str], pause: Duration) -> Aftermath {
   Stdin.after(2s, "\x03")
   exit_code = main()
 
-  // This is the last that was drawn before the program left the full screen.
-  Stdout.out = copy Stdout.out.cut_bytes("\x1b[?1049l").0
+  // If a piece ended the run, there may have been no time to draw the keys before it.
+  if not Stdin.scheduled.is_empty() { return Aftermath { exit_code, files: Fs.files, screen: "" } }
+
+  // Stay on the full screen, to see what was last drawn there.
+  Stdout.out = Stdout.out.replace("\x1b[?1049l", "")
   Aftermath { exit_code, files: Fs.files, screen: screen_text() }
 }
 
