@@ -317,6 +317,59 @@ test "however a run ends and its save fails, its last plan is in a file" {
   expect Fs.files.has("plan.json.unsaved-1") and saved_sketch("plan.json.unsaved-1") == "A B"
 }
 
+// Standard output that takes nothing from `frozen_at` on. A write that can't wait would block the
+// program until it's killed, so by then the plan with `sketch` has to be in a file.
+type FreezingStdout { frozen_at: MonotonicTime, sketch: Text }
+
+fn FreezingStdout.check_before_blocking(self) {
+  if Clock.monotonic() >= @frozen_at { expect is_in_a_file(@sketch) }
+}
+
+FreezingStdout is Stdout {
+  fn write(self, data: [u8]) {
+    @check_before_blocking()
+    Stdout.write(data)
+  }
+
+  fn flush(self) -> Stdout.flush {
+    @check_before_blocking()
+    Stdout.flush()
+  }
+
+  fn write_unbuffered(self, data: [u8], more_ms: Int) -> Stdout.write_unbuffered {
+    if Clock.monotonic() < @frozen_at { return Stdout.write_unbuffered(data, more_ms) }
+    _ = tasks.sleep(forever)
+    :canceled
+  }
+}
+
+fn is_in_a_file(sketch: Str) -> Bool {
+  Fs.files.any(
+    (_, contents) => { to_sketch(plan_format.decode(contents).outline) == sketch } catch _ { false }
+  )
+}
+
+test "nothing blocks on a frozen terminal until the last plan is in a file" {
+  run_as_written()
+  set_time_limit(120s)
+  mishap = each(Mishap.all)
+  Stdin.after(1s, "aA\r")
+
+  // She goes on typing, or tries to quit or suspend it, before she gives up and sends the signal.
+  (typed, sketch) = each(("", "A"), ("???", "A"), ("aB\r", "A B"))
+  Stdin.after(3s, typed)
+  Stdin.after(4s, each("", "q", "\x03", "\x1a"))
+  Terminal.after(4500ms, 100, 30)
+  Signals.after(5s, each(:hup, :term, :int, :quit))
+  with Stdout = FreezingStdout { frozen_at: Clock.monotonic() + 2500ms, sketch } {
+    _ = main_with(() => {
+      suffer(mishap) catch e { panic("{e}") }
+    })
+  }
+
+  expect saved_sketch("plan.json.unsaved-1") == sketch
+}
+
 type Occupant = file | empty_file | folder | link_to_file | link_to_nothing | link_to_loop
 type Occupants = List<Occupant?> where it.size <= 12
 
