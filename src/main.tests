@@ -319,7 +319,8 @@ test "however a run ends and its save fails, its last plan is in a file" {
 
 // Standard output that takes nothing from `frozen_at` on. A write that can't wait would block the
 // program until it's killed, so by then the plan with `sketch` has to be in a file.
-type FreezingStdout { frozen_at: MonotonicTime, sketch: Text }
+// If it `takes_part`, as a terminal that fills up does, it sticks in the middle of a draw.
+type FreezingStdout { frozen_at: MonotonicTime, takes_part: Bool, sketch: Text }
 
 fn FreezingStdout.check_before_blocking(self) {
   if Clock.monotonic() >= @frozen_at { expect is_in_a_file(@sketch) }
@@ -339,7 +340,9 @@ FreezingStdout is Stdout {
   fn write_unbuffered(self, data: [u8], more_ms: Int) -> Stdout.write_unbuffered {
     if Clock.monotonic() < @frozen_at { return Stdout.write_unbuffered(data, more_ms) }
     _ = tasks.sleep(forever)
-    :canceled
+    if not @takes_part or data.size < 2 { return :canceled }
+    _ = tasks.uncanceled(forever, () => tasks.sleep(Duration.from_ms(more_ms)))
+    :torn(1)
   }
 }
 
@@ -361,7 +364,11 @@ test "nothing blocks on a frozen terminal until the last plan is in a file" {
   Stdin.after(4s, each("", "q", "\x03", "\x1a"))
   Terminal.after(4500ms, 100, 30)
   Signals.after(5s, each(:hup, :term, :int, :quit))
-  with Stdout = FreezingStdout { frozen_at: Clock.monotonic() + 2500ms, sketch } {
+
+  // A shell's `kill` and `timeout` send SIGCONT too, at which the screen is set up again.
+  if each(false, true) { Signals.after(4900ms, :cont) }
+  frozen_at = Clock.monotonic() + 2500ms
+  with Stdout = FreezingStdout { frozen_at, takes_part: each(false, true), sketch } {
     _ = main_with(() => {
       suffer(mishap) catch e { panic("{e}") }
     })

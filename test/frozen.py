@@ -67,11 +67,20 @@ class Run:
 # Each takes some seconds to give up on its terminal, so they all wait together.
 runs = []
 for freeze in [Run.fill, Run.suspend_output]:
-    for sent in [signal.SIGTERM, signal.SIGHUP]:
-        run = Run(f"{freeze.__name__}-{sent.name}")
+    for name, keys, signals in [
+        ("term", b"", [signal.SIGTERM]),
+        ("hup", b"", [signal.SIGHUP]),
+        ("term-and-cont", b"", [signal.SIGTERM, signal.SIGCONT]),
+        ("quit-first", b"q", [signal.SIGTERM]),
+        ("ctrl-z-first", b"\x1a", [signal.SIGTERM]),
+    ]:
+        run = Run(f"{freeze.__name__}-{name}")
         freeze(run)
-        os.kill(run.child, sent)
-        runs.append((run, sent))
+        os.write(run.terminal, keys)
+        time.sleep(0.1)
+        for sent in signals:
+            os.kill(run.child, sent)
+        runs.append((run, signals[0]))
 
 for run, sent in runs:
     run.check_end(sent)
