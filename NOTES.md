@@ -12,7 +12,7 @@ None.
 6. Rearranging the tree never loses a question, or gives it another question's p-values.
 7. My saved plan is never lost or overwritten without my being told.
 8. Typing a p-value, with or without `<` or `>` before it, never changes my questions, their parts, their rules or the procedure.
-9. A run that made an edit leaves its last plan in a file, unless neither the plan's file nor a new one beside it can be written.
+9. A run that made an edit leaves its last plan in a file, even if a signal ends it while the terminal is frozen, unless neither the plan's file nor a new one beside it can be written.
 10. Keeping my unsaved work never writes over anything.
 11. Only a finished branch hands anything to its siblings, and only by its family's rule. A branch is finished when its question and all beneath it have passed. Whatever reaches a question that has passed, then or later, goes to its children by their rule.
 12. Until one of them finishes, siblings divide all of their parent's allowance, in proportion to their whole numbers of parts. To hold some back, I lower the starting allowance.
@@ -53,6 +53,7 @@ None.
 - The plan is saved after each edit, and once more at the end of a run that made any. A file that has been removed is written again. The file isn't watched between saves.
 - If a save fails, or finds that another program has changed the file, a warning stays up and the save is tried again.
 - If the save at the end fails, the exit code is 1, unless a signal ended the run, which then ends by that signal. A signal leaves five seconds for that save, even if it comes after `q`.
+- While the terminal is frozen, keys may go unread, and those make no edit if a signal then ends the run. The plan is saved at once, but the run may take some ten seconds to give up on the terminal.
 - An `.unsaved` file goes beside the name that I gave, even if that's a link to another folder, and has the permissions of any new file.
 - `w` asks before it replaces a file, and never writes over the plan, or takes the name of one that's yet to be saved. So until the plan has a file, `w` won't follow a link to a missing one.
 - An `.unsaved` file is only changed if I open it as my plan, or name it with `--out`. So `w` won't follow a link to one, whichever plan it came from.

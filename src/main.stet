@@ -6,13 +6,14 @@ import cli
 import io
 import screen_io { ScreenIo }
 import sockets
-import system
+import system { Stdout }
 import tasks
 import terminal
 import extra/term_ui as ui
 import ./analysis { Analysis }
 import ./app { App, Notice }
 import ./export { Paths }
+import ./held_output { Backlog, Held, HoldWrites, WaitToSuspend }
 import ./plan { Plan }
 import ./plan_file { FileProblem, PlanFile }
 import ./plan_format
@@ -75,12 +76,22 @@ fn run_view(edit state: State, paths: Paths) -> ui.Ending {
   })
 }
 
-// Takes over the terminal, runs the view until it ends, and then puts the terminal back.
-fn run_on_screen(edit state: State, paths: Paths) -> ui.Ending {
-  (ending, _) = terminal.full_screen(time_to_stop, screen => {
-    with ScreenIo = screen.io(), Keyboard = quick_escape.Input(), ScreenIo = SeparateEscape {} {
-      run_view(edit state, paths)
+// Why the last save of a run failed, and the new file that has the plan instead, if there is one.
+data Unsaved { problem: FileProblem, kept_in: Path? }
+
+// Takes over the terminal, runs the view until it ends, saves, and then puts the terminal back.
+// That comes last, because a frozen terminal blocks it until a signal's time to stop has run out.
+fn run_on_screen(edit state: State, paths: Paths, edit left: Unsaved?) -> ui.Ending {
+  (ending, _) = terminal.full_screen(time_to_stop, screen => with Held = Backlog() {
+    view_ending = with Stdout = HoldWrites {}, ScreenIo = screen.io(), ScreenIo = WaitToSuspend {} {
+      with Keyboard = quick_escape.Input(), ScreenIo = SeparateEscape {} {
+        run_view(edit state, paths)
+      }
     }
+
+    left = tasks.uncanceled(forever, () => save_last(edit state, paths.plan))
+    _ = held_output.write_held()
+    view_ending
   })
 
   ending
@@ -89,8 +100,11 @@ fn run_on_screen(edit state: State, paths: Paths) -> ui.Ending {
 fn report(message: Str) -> u8 { io.report(1, "trial-order: {system.unquoted_line(message)}") }
 
 fn edit_plan(take file: PlanFile, take opened: Plan, paths: Paths) -> u8 {
-  // The work is saved however the screen ended.
-  claim any finish(_, _, _) returned code { result == code }
+  // The work is saved however the view ended, and a run never ends quietly with it unsaved.
+  claim after run_view(_, _) returned _ { save_last called }
+  claim after save_last(_, _) returned some(work) {
+    any report_unsaved(told, _) returned code { identical(told, work) and result == code }
+  }
 
   var state = State { app: App(opened), file }
   if unsaved.first_name(paths.plan) is some(name) {
@@ -99,8 +113,9 @@ fn edit_plan(take file: PlanFile, take opened: Plan, paths: Paths) -> u8 {
     }
   }
 
+  var left: Unsaved? = none
   exit_code: u8 = {
-    match run_on_screen(edit state, paths) {
+    match run_on_screen(edit state, paths, edit left) {
       :quit => 0
       :interrupted => 130  // as a shell reports Ctrl-C
     }
@@ -108,36 +123,43 @@ fn edit_plan(take file: PlanFile, take opened: Plan, paths: Paths) -> u8 {
     report("can't use the terminal: {e}")
   }
 
-  tasks.uncanceled(forever, () => finish(edit state, paths.plan, exit_code))
+  if left is some(work) { report_unsaved(work, state.app.analysis.plan) } else { exit_code }
 }
 
-fn finish(edit state: State, plan_path: Path, exit_code: u8) -> u8 {
-  // A run never ends quietly with its work unsaved. An earlier save doesn't count, because the
-  // file may have been removed or replaced since. Nobody may be left to read what's printed, so
-  // that's only for when a new file can't be written either.
-  claim state.app.revision == 0
-    or (any PlanFile.save(_, saved) returned _ { identical(saved, state.app.analysis.plan) })
-    or (report called and any io.save_new(_, written, _) returned _ {
-      written == plan_format.encode(state.app.analysis.plan)
-    })
-    or (Console.print called
-      and report called
-      and any io.save_new(_, _, _) failed e { e.reason is not :exists })
+fn save_last(edit state: State, plan_path: Path) -> Unsaved? {
+  // An earlier save doesn't count, because the file may have been removed or replaced since.
+  claim identical(state.app, (old state).app)
+  claim match result {
+    none => state.app.revision == 0
+      or any PlanFile.save(_, saved) returned _ { identical(saved, state.app.analysis.plan) }
+    some(work) if work.kept_in is some(kept) => any io.save_new(path, written, _) returned _ {
+      path == kept and written == plan_format.encode(state.app.analysis.plan)
+    }
+    some(_) => any io.save_new(_, _, _) failed e { e.reason is not :exists }
+  }
 
   // A run that only looked has no work to lose, and leaves the file to whoever is editing it.
-  if state.app.revision == 0 { return exit_code }
+  if state.app.revision == 0 { return none }
 
   state.save() catch problem {
     text = plan_format.encode(state.app.analysis.plan)
-    kept = unsaved.keep(plan_path, text) catch _ {
-      Console.print(text.trim_end())
-      return report("can't save the plan, so it's printed above: {problem.reason}")
-    }
-
-    return report("can't save the plan, so it's in {kept.display()} instead: {problem.reason}")
+    kept_in = unsaved.keep(plan_path, text) catch _ { return Unsaved { problem, kept_in: none } }
+    return Unsaved { problem, kept_in }
   }
 
-  exit_code
+  none
+}
+
+fn report_unsaved(work: Unsaved, last_plan: Plan) -> u8 {
+  // Nobody may be left to read what's printed, so that's only for when no file can be written.
+  claim result == 1 and report called and (work.kept_in is none) == (Console.print called)
+
+  if work.kept_in is some(kept) {
+    return report("can't save the plan, so it's in {kept.display()} instead: {work.problem.reason}")
+  }
+
+  Console.print(plan_format.encode(last_plan).trim_end())
+  report("can't save the plan, so it's printed above: {work.problem.reason}")
 }
 
 fn print_procedure(take opened: Plan?) -> u8 {

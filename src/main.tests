@@ -3,7 +3,7 @@ import file_details
 import sockets { FakeSignals }
 import system { FakeDisk, FakeEnv, FakeLog, FakeStdin, FakeStdout }
 import tasks
-import unix { FakeTerminal, SignalKind }
+import unix { FakeTerminal, InputMode, SignalKind, Terminal }
 import extra/tui
 import ./app { Command }
 import ./sketches { heart_json, to_sketch }
@@ -375,6 +375,31 @@ test "nothing blocks on a frozen terminal until the last plan is in a file" {
   }
 
   expect saved_sketch("plan.json.unsaved-1") == sketch
+}
+
+// Checks that the program has left the full screen by the time that it stops.
+type WatchedTerminal {}
+
+WatchedTerminal is Terminal {
+  forward is_terminal, size, set_exit_sequence, redirect_output, restore_output
+
+  fn set_input_mode(self, mode: InputMode) -> Terminal.set_input_mode {
+    if mode is :stopped { expect Stdout.out.contains("\x1b[?1049l") }
+    Terminal.set_input_mode(mode)
+  }
+}
+
+test "Ctrl-Z gives the shell its screen back, and the table is drawn again afterward" {
+  start_with_heart()
+  Stdin.after(1s, "\x1a")
+  Signals.after(1100ms, :cont)  // as `fg` sends
+  Stdin.after(3s, "q")
+  with Terminal = WatchedTerminal {} {
+    expect main_with(() => {
+      expect Stdout.out.utf8_lossy().count("\x1b[?1049h") == 2
+      expect screen_text().contains("Q1 passes")
+    }) == 0
+  }
 }
 
 type Occupant = file | empty_file | folder | link_to_file | link_to_nothing | link_to_loop

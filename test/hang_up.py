@@ -56,9 +56,8 @@ class Run:
                 time.sleep(0.01)
 
     def quit(self, key):
-        """Returns as the last save begins, which is once the program has left the full screen."""
+        """Returns as the last save begins."""
         os.write(self.terminal, key)
-        self.wait_until(lambda: b"\x1b[?1049l" in self.seen)
         time.sleep(0.01)
 
     def check_end(self):
