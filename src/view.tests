@@ -198,6 +198,40 @@ test "a typed allowance is the one before anything is handed on, and the rules s
   expect screen.explanation(3).starts_with("Q3 fails: 0.018 is above 1/80 ")
 }
 
+// Returns what's beneath the table, as one line.
+fn Screen.message(self) -> Text {
+  beneath = @text.split_text("─").last() else ""
+  beneath.cut_text("a add").0.words().list().join(" ")
+}
+
+test "a typed allowance says which siblings made up the difference, unless nothing changed" {
+  var screen = open("A B C")
+  screen.press("=.03\r")
+  expect screen.message() == "Q1's allowance is now 3/100 (0.03), which lowers Q2 and Q3."
+  screen.press("j=.01\r")
+  expect screen.message().starts_with("Q2 needs a p-value.")
+  screen.press("j=.005\r")
+  expect screen.message() == "Q3's allowance is now 1/200 (0.005), which raises Q1 and Q2."
+  expect screen.sketch() == "A*27 B*9 C*4"
+
+  screen = open("A ".repeat(8))
+  screen.press("=.015\r")
+  expect screen.message() == "Q1's allowance is now 3/200 (0.015), which lowers Q2 to Q8."
+
+  screen = open("A*80 B*20")
+  screen.press("=4%\r")
+  expect screen.sketch() == "A*4 B" and screen.app.notice is none
+}
+
+test "an allowance that was meant as a p-value says what it did, and is undone at once" {
+  var screen = open_heart()
+  screen.press("P=0.03\r")
+  expect screen.message()
+    == "Q1's allowance is now 3/100 (0.03), which lowers Q7. Hopeful loses Q3, Q5."
+  screen.press("u")
+  expect screen.shows("Survival 4 of 5") and screen.shows("Stroke 1 of 5")
+}
+
 test "an allowance that's refused says why, stays to be corrected and changes nothing" {
   takes = "An allowance is a number above 0 and below 1, such as 0.035, 3% or 1/60."
   (keys, typed, reason) = each(
@@ -481,8 +515,7 @@ test "the selected verdict is explained" {
 // Chooses a question, and returns its explanation as one line.
 fn Screen.explanation(edit self, number: Int) -> Text {
   @press("\x1b[Fk\x1b[H{"j".repeat(number - 1)}")
-  beneath = @text.split_text("─").last() else ""
-  beneath.cut_text("a add").0.words().list().join(" ")
+  @message()
 }
 
 // Checks that the explanations give these allowances, from Q1 on.
