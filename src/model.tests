@@ -388,6 +388,45 @@ fn check_procedure(model: Model, text: Str) {
   }
 }
 
+// Returns the sentence that `=` owes her, for the figure that she typed for the row at `at`.
+fn sentence_owed(earlier: Model, later: Model, at: Size, figure: Number) -> Text? {
+  (before, after) = (earlier.rows(), later.rows())
+  if before[at].allowance == after[at].allowance { return none }
+  var raised = List<Text>(), lowered = List<Text>()
+  for other, row in after {
+    had = before[other].allowance
+    if other == at or row.node.parent != after[at].node.parent or row.allowance == had { continue }
+    edit moved = if row.allowance.minus(had) is none { lowered } else { raised }
+    moved.push("Q{other + 1}")
+  }
+
+  expect raised.is_empty() != lowered.is_empty()
+  (verb, labels) = if raised.is_empty() { ("lowers", lowered) } else { ("raises", raised) }
+  last = labels.size - 1
+  names = match labels.size {
+    1 => labels[0]
+    2..=4 => "{labels[..last].join(", ")} and {labels[last]}"
+    else => "{labels[0]} to {labels[last]}"
+  }
+
+  decimal = match figure {
+    :sixtieth => "just over 0.01666"
+    :third => "just over 0.3333"
+    else => figure.shown
+  }
+
+  "Q{at + 1}'s allowance is now {figure.top}/{figure.bottom} ({decimal}), which {verb} {names}."
+}
+
+fn check_message(owed: Text?, screen: Str) {
+  beneath = (screen.split_text("─").last() else "").trim()
+  if owed is some(sentence) {
+    expect beneath.starts_with(sentence)
+  } else {
+    expect not beneath.contains("allowance is now")
+  }
+}
+
 data File is Json {
   starting_allowance: Text,
   top_level_rule: Text = "keep",
@@ -434,7 +473,7 @@ fn Run.take_step(edit self, step: Step) {
   rows = model.rows()
   @names_used += 1
   name = "N{@names_used}"
-  var keys = "u"
+  var keys = "u", owed: Text? = none
   if step.change is :undo {
     if @versions.size > 1 { _ = @versions.pop() }
   } else {
@@ -445,6 +484,9 @@ fn Run.take_step(edit self, step: Step) {
       (row, set) = (step.row % rows.size, step.set % model.set_count)
       keys = home + "j".repeat(row) + "h".repeat(model.set_count) + "l".repeat(set)
       keys.add(model.apply(step.change, model.place(rows[row].node.name), set, name))
+      if step.change is :set_allowance(figure) {
+        owed = sentence_owed(@versions[@versions.size - 1], model, row, figure)
+      }
     }
 
     if model != @versions[@versions.size - 1] { @versions.push(model) }
@@ -453,6 +495,7 @@ fn Run.take_step(edit self, step: Step) {
   screen = @press(keys)
   now = @versions[@versions.size - 1]
   check_screen(now, screen)
+  check_message(owed, screen)
   for set in 0..now.set_count { check_explanations(now, @app, set) }
   check_procedure(now, procedure.numbered(@app.analysis.value))
   check_file(now, plan_format.encode(@app.analysis.plan))
@@ -550,6 +593,23 @@ test "tiny allowances, one after another, agree with the model until their parts
 
   run.take_step(Step { change: :set_allowance(:tiny), row: 0, set: 0 })
   expect run.app.outline().questions[0].parts == 7
+}
+
+test "a figure for any member of a family of any size is told as the model tells it" {
+  set_time_limit(120s)
+  var run = begin()
+  for _ in 0..5 {
+    run.take_step(Step { change: :add_sibling, row: 0, set: 0 })
+    for row in 0..run.app.outline().size() {
+      for figure in [Number.tiny, :sixtieth] {
+        version_count = run.versions.size
+        run.take_step(Step { change: :set_allowance(figure), row: u8(row), set: 0 })
+        if run.versions.size > version_count {
+          run.take_step(Step { change: :undo, row: 0, set: 0 })
+        }
+      }
+    }
+  }
 }
 
 test "a question added after a deletion inherits no p-value" {

@@ -232,6 +232,19 @@ test "an allowance that was meant as a p-value says what it did, and is undone a
   expect screen.shows("Survival 4 of 5") and screen.shows("Stroke 1 of 5")
 }
 
+test "the siblings that a figure moves are named on a screen of any width" (width: TableWidth) {
+  set_time_limit(120s)
+  (sketch, keys, ending) = each(
+    ("A ".repeat(5), "=.001", "raises Q2, Q3, Q4 and Q5."),
+    ("A B", "j=1/184467440737095516160", "raises Q1."),
+    ("A ".repeat(300), "=.04", "lowers Q2 to Q300."),
+  )
+
+  var screen = open(sketch, ["1e-4 ".repeat(sketch.words().count())], size: (width, 24))
+  screen.press("{keys}\r")
+  expect screen.message().contains(", which {ending}") and screen.shows("› Q")
+}
+
 test "an allowance that's refused says why, stays to be corrected and changes nothing" {
   takes = "An allowance is a number above 0 and below 1, such as 0.035, 3% or 1/60."
   (keys, typed, reason) = each(
