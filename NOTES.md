@@ -1,7 +1,7 @@
 # Notes
 
 ## Open questions
-None.
+- Should `P=0.03` on the heart example's Q1 say "raises Q7"? The ticket's case 6 has "lowers Q7", but its rule is "lowers" if the siblings fell, and Q7 goes up from 0.01 to 0.02 as Q1 goes down from 0.04 to 0.03. The program follows the rule, and says "raises".
 
 ## Rules that must always hold
 1. My allowances are exact fractions. No rounding ever decides whether a question passes.
@@ -22,6 +22,7 @@ None.
 16. Once the figure that I type after `=` is accepted, it's exactly that question's allowance in the Allowance column.
 17. The only things that such a figure changes in my plan are that family's parts. A refused one changes nothing.
 18. What I typed at a prompt that I cancelled, and a p-value that I type next, never change my procedure.
+19. When `=` changes a sibling's allowance, I'm told.
 
 ## Other rules
 - A new plan starts with an allowance of 1/20. It can be anything above 0 and below 1.
@@ -30,6 +31,7 @@ None.
 - A question with no siblings holds all of its parent's allowance, or of the starting allowance, so any other figure for it is refused.
 - A figure is never rounded to fit. It's refused if the smallest parts that give it would be more than a question can have, which is 2^63 - 1.
 - Typing the figure that a question already has still reduces its family's parts, so 80 and 20 become 4 and 1, and an only child's become 1. If they're the smallest already, it isn't an edit.
+- If the sentence about a typed allowance needs more than two rows, it takes them from the table, down to one question. The conclusions after it may be cut short.
 - A family's rule belongs to its parent, or to the plan for the top level. It moves with that parent, and lasts while it has no children. A moved question comes under its new family's rule. New questions and plans start with keep.
 - A question with no p-value doesn't pass, so it hands nothing down.
 - Questions are numbered Q1, Q2 and so on from the top, so a move renumbers them. Names may repeat.

@@ -55,8 +55,9 @@ pub type Page = questions | procedure | help
 
 pub data Prompt { field: Field, text: Text = "" }
 
-// What the last command did, or why it was refused.
-pub data Notice { text: Text, is_refusal: Bool = false }
+// What the last command did, or why it was refused. `vital` is as much of the start of its text as
+// the screen has to make room for.
+pub data Notice { text: Text, is_refusal: Bool = false, vital: Text = "" }
 
 data Refusal { reason: Text }
 
@@ -225,8 +226,17 @@ fn App.try_answer(edit self, field: Field, text: Str) fails Refusal {
     :set_name => draft.scenarios[set].name = parse_name(text)
   }
 
+  earlier = @analysis
   @adopt(draft)
   (@row, @set) = (row, set)
+  if field == :allowance { @tell_of_figure(earlier.value) }
+}
+
+// Begins the message with what a typed allowance did. Any conclusions won or lost follow.
+fn App.tell_of_figure(edit self, earlier: Analysis) {
+  vital = commentary.describe_figure(earlier, @analysis.value, @row) else return
+  text = if @notice is some(conclusions) { "{vital} {conclusions.text}" } else { vital }
+  @notice = Notice { text, vital }
 }
 
 fn App.selected(self) -> Size fails Refusal {

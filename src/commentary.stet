@@ -1,4 +1,4 @@
-// Says in words why a question has its verdict, and what an edit has done to the conclusions.
+// Says in words why a question has its verdict, and what an edit has done to the plan.
 import ./analysis { Analysis, Change }
 import ./handing_on
 import ./notation { as_exact, in_prose }
@@ -39,13 +39,18 @@ pub fn explain(analysis: Analysis, set: Size, at: Size) -> Explanation {
 
 // Returns text such as "the finished branches Q1 to Q8, Q10 and Q11".
 fn name_givers(tree: Outline, givers: [Size]) -> Text {
+  "the finished {if givers.size == 1 { "branch" } else { "branches" }} {name_all(tree, givers)}"
+}
+
+// Returns text such as "Q1 to Q8, Q10 and Q11".
+fn name_all(tree: Outline, places: [Size]) -> Text {
   var names = List<Text>(), first = 0
-  for index, giver in givers {
-    after = tree.branch_end(giver)
-    if givers.get(index + 1) == after and tree.depths[after] == tree.depths[giver] { continue }
-    neighbors = givers[first..index + 1]
+  for index, place in places {
+    after = tree.branch_end(place)
+    if places.get(index + 1) == after and tree.depths[after] == tree.depths[place] { continue }
+    neighbors = places[first..index + 1]
     if neighbors.size >= shortest_range {
-      names.push("{label(neighbors[0])} to {label(giver)}")
+      names.push("{label(neighbors[0])} to {label(place)}")
     } else {
       names.append(neighbors.map(at => label(at)))
     }
@@ -53,7 +58,7 @@ fn name_givers(tree: Outline, givers: [Size]) -> Text {
     first = index + 1
   }
 
-  "the finished {if givers.size == 1 { "branch" } else { "branches" }} {procedure.as_list(names)}"
+  procedure.as_list(names)
 }
 
 // Names the question at which the allowance stopped.
@@ -65,6 +70,20 @@ fn blocker(analysis: Analysis, set: Size, blocked: Size) -> Text {
   }
 
   "{label(at)} {if verdicts[at] == :failed { "failed" } else { "has no p-value" }}"
+}
+
+// Says what a figure that was typed for the question at `at` has done to its family, if anything.
+pub fn describe_figure(earlier: Analysis, later: Analysis, at: Size) -> Text? {
+  var moved = List<Size>()
+  for other, share in later.shares {
+    is_sibling = other != at and share.parent == later.shares[at].parent
+    if is_sibling and share.allowance != earlier.shares[other].allowance { moved.push(other) }
+  }
+
+  if moved.is_empty() { return none }
+  figure = later.shares[at].allowance
+  verb = if figure.is_at_most(earlier.shares[at].allowance) { "raises" } else { "lowers" }
+  "{label(at)}'s allowance is now {in_prose(figure)}, which {verb} {name_all(later.plan.outline, moved)}."
 }
 
 // Returns a sentence for each set that has changed, such as "Hopeful gains Q2 and loses Q4, Q5."

@@ -80,14 +80,20 @@ fn questions_page(edit app: App) {
   })
 }
 
-// The message has two rows. A set's name that wraps adds more, and so does naming finished
-// branches, for as long as the table keeps a question.
+// The message has two rows. A set's name that wraps adds more, and so do naming finished branches
+// and the vital part of a notice, for as long as the table keeps a question.
 fn message(app: App, set_name: Str, columns: Size, rows: Size) {
   var text = "", wanted = rows_for(set_name, columns) + 1
   if app.notice is none and app.outline().size() > 0 {
     explanation = commentary.explain(app.analysis.value, app.set, app.row)
     text = "{set_name}{explanation.text}"
     if explanation.names_givers { wanted = max(wanted, rows_for(text, columns)) }
+  }
+
+  if app.notice is some(latest) {
+    // The mark for what's cut off mustn't take the place of a vital word.
+    cut_mark = if latest.vital == latest.text { "" } else { " …" }
+    wanted = max(wanted, rows_for("{latest.vital}{cut_mark}", columns))
   }
 
   other_rows = 6  // the headings, one question, the totals, a separator and the hints

@@ -158,7 +158,8 @@ test "a typed allowance is one edit, which marks what it wins and loses" {
   screen.press("=4.5%\r")
   expect screen.shows("› Q1 Survival 9 of 10 9/200") and screen.shows("Stroke 1 of 10 1/200")
   expect screen.shows("Hospital stays 1 of 2 9/400") and screen.shows("Conclusions 5 of 7 4 of 7")
-  expect screen.shows("Hopeful loses Q7. Near miss gains Q1, Q2, Q3.")
+  expect screen.message()
+    == "Q1's allowance is now 9/200 (0.045), which lowers Q7. Hopeful loses Q7. Near miss gains Q1, Q2, Q3."
   expect screen.marks() == "✓ ▲✓ ✓ ▲✓ ✓ ▲✓ ✓ ✗ ✓ · ✗ · ▼✗ ✓"
 
   screen.press("u")
@@ -225,9 +226,11 @@ test "a typed allowance says which siblings made up the difference, unless nothi
 
 test "an allowance that was meant as a p-value says what it did, and is undone at once" {
   var screen = open_heart()
+  expect screen.shows("Q7 Stroke 1 of 5 1/100 0.01")
   screen.press("P=0.03\r")
+  expect screen.shows("Q7 Stroke 2 of 5 1/50 0.02")
   expect screen.message()
-    == "Q1's allowance is now 3/100 (0.03), which lowers Q7. Hopeful loses Q3, Q5."
+    == "Q1's allowance is now 3/100 (0.03), which raises Q7. Hopeful loses Q3, Q5."
   screen.press("u")
   expect screen.shows("Survival 4 of 5") and screen.shows("Stroke 1 of 5")
 }
