@@ -412,6 +412,22 @@ test "a bound is refused and stays to be corrected, however its prompt was opene
   expect screen.shows("B 1 of 2 1/40 0.025 ✓ 0.001") and screen.app.prompt is none
 }
 
+test "a sign or a comma before a p-value is kept, and refused" {
+  var screen = open_heart()
+  (typed, reason) = each(
+    ("≥0.01", "A bound can't be tested."),
+    ("≤0.001", "A bound can't be tested."),
+    (",01", "A p-value is a number from 0 to 1"),
+  )
+
+  screen.press("jj{typed}\r")
+  expect screen.shows("p-value: {typed}") and screen.shows(reason)
+  screen.press(escape)
+  screen.press("u")
+  expect screen.shows("Walking distance 1 of 1 1/50 0.02 ✓ 0.018")
+  expect screen.shows("There's nothing to undo.")
+}
+
 test "sets are added, copied, renamed and deleted" {
   var screen = open("A", ["0.01"])
   screen.press("NCopy\rnBlank\r{left}{left}R{erase_line}First\r")
