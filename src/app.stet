@@ -35,7 +35,9 @@ pub table Command | key: Char | help: Str {
 }
 
 // No key edits the plan if she might press it to begin a p-value, or a bound on one.
-claim every command: Command { command.key is not '0'..='9' | '.' | '<' | '>' }
+claim every command: Command {
+  command.key is not '0'..='9' | '.' | ',' | '<' | '>' | '≤' | '≥' | '≦' | '≧' | '⩽' | '⩾'
+}
 
 // What a line of text is being typed for.
 pub table Field   | title: Str {

@@ -428,6 +428,21 @@ test "a sign or a comma before a p-value is kept, and refused" {
   expect screen.shows("There's nothing to undo.")
 }
 
+test "a reported p-value means the same typed into the table as into its prompt" (
+  reported: Reported,
+) {
+  set_time_limit(120s)
+  sign = each("", ",", "<", ">", "≤", "≥", "≦", "≧", "⩽", "⩾")
+  var direct = open("A B"), prompted = open("A B")
+  direct.press("{sign}{reported.text()}\r")
+  prompted.press("e{sign}{reported.text()}\r")
+  expect direct.text == prompted.text
+
+  // And a sign is never taken for nothing.
+  if sign != "" { expect direct.app.revision == 0 }
+  if sign is not "" | "," { expect direct.shows("A bound can't be tested.") }
+}
+
 test "sets are added, copied, renamed and deleted" {
   var screen = open("A", ["0.01"])
   screen.press("NCopy\rnBlank\r{left}{left}R{erase_line}First\r")
