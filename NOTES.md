@@ -11,7 +11,7 @@
 5. The written procedure is the one that I tried on the screen, and no imagined p-value changes it. A reader who has only its text reaches the screen's verdicts, for any p-values.
 6. Rearranging the tree never loses a question, or gives it another question's p-values.
 7. My saved plan is never lost or overwritten without my being told.
-8. Typing a p-value, with or without `<` or `>` before it, never changes my questions, their parts, their rules or the procedure.
+8. Typing a p-value, with or without `<`, `>`, `≤`, `≥` or `,` before it, never changes my questions, their parts, their rules or the procedure.
 9. A run that made an edit leaves its last plan in a file, even if a signal ends it while the terminal is frozen, unless neither the plan's file nor a new one beside it can be written.
 10. Keeping my unsaved work never writes over anything.
 11. Only a finished branch hands anything to its siblings, and only by its family's rule. A branch is finished when its question and all beneath it have passed. Whatever reaches a question that has passed, then or later, goes to its children by their rule.
@@ -37,6 +37,7 @@
 - Questions are numbered Q1, Q2 and so on from the top, so a move renumbers them. Names may repeat.
 - A name is one line of text that isn't blank.
 - A plan always has at least one set of p-values.
+- `≦`, `≧`, `⩽` and `⩾` start a p-value and are refused, as `≤` and `≥` are. Any other key that isn't a command, such as `P` or `~`, does nothing in the table.
 - An exponent goes no further than e-9999, so that a slip of the hand can't use up the memory.
 - A decimal below 0.00001 is written with an exponent, as in 5e-6.
 - A decimal that leaves digits out is cut short and never rounded up. It ends in … on the screen, and follows "just over" in a sentence. A p-value that's too wide for its column loses digits, and never part of its exponent.

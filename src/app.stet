@@ -34,6 +34,9 @@ pub table Command | key: Char | help: Str {
   redo            | 'U'       | "redo"
 }
 
+// Journals print "at most" and "at least" in three ways each.
+pub const bound_signs = "<>≤≥≦≧⩽⩾"
+
 // No key edits the plan if she might press it to begin a p-value, or a bound on one.
 claim every command: Command {
   command.key is not '0'..='9' | '.' | ',' | '<' | '>' | '≤' | '≥' | '≦' | '≧' | '⩽' | '⩾'
@@ -405,7 +408,7 @@ fn parse_allowance(text: Str) -> StartingAllowance fails Refusal {
 }
 
 fn parse_p_value(text: Str) -> Probability fails Refusal {
-  if text.starts_with("<") or text.starts_with(">") {
+  if bound_signs.chars.any(sign => text.starts_with("{sign}")) {
     fail Refusal { reason: "A bound can't be tested. Enter one number, such as 0.001." }
   }
 

@@ -1,7 +1,7 @@
 // What the screen shows, and what each key does.
 import extra/term_ui as ui
 import extra/tui { Style }
-import ./app { App, Command, Notice }
+import ./app { App, Command, Notice, bound_signs }
 import ./commentary
 import ./grid
 import ./notation
@@ -11,6 +11,8 @@ pub const theme = ui.Theme {
   selection: Style { bold: true },
   inactive_selection: Style { bold: true },
 }
+
+const p_value_starts: Text = "0123456789.,{bound_signs}"
 
 const welcome = """
   A trial has a small allowance for false positives, to share among its questions. A question passes if its p-value is within its allowance, and then hands that down to the questions nested beneath it.
@@ -136,8 +138,9 @@ fn command_keys(edit app: App) {
   if ui.is_pressed(:char('l')) or ui.is_pressed(:right) { app.select_set(app.set + 1) }
   if ui.is_pressed(:enter) { app.run(:edit_p_value) }
 
-  // A bound opens the prompt only to be refused there, or its digits would pass for the p-value.
-  for first in "0123456789.<>".chars {
+  // A comma or a bound opens the prompt only to be refused there, or the digits after it would pass
+  // for the p-value.
+  for first in p_value_starts.chars {
     if ui.is_pressed(:char(first)) { app.type_p_value(first) }
   }
 
@@ -173,7 +176,7 @@ fn help_page(edit app: App) {
       help_line("↑ ↓ j k", "choose a question")
       help_line("← → h l", "choose a set of p-values")
       help_line("0-9 .", "type a p-value, such as .03, 5e-8 or 1/60")
-      help_line("< >", "start a p-value too, but a bound such as <0.001 is refused")
+      help_line("< > ≤ ≥", "start a p-value too, but a bound such as <0.001 is refused")
       for command in Command.all { help_line("{command.key}", command.help) }
       help_line("p", "read the procedure, and then w writes it to a file")
     })

@@ -390,7 +390,7 @@ test "typing a p-value never changes the questions, their parts or the procedure
   set_time_limit(120s)
   var screen = open("A*4 -B --C -D*2 E", ["0.01 0.01 0.5 ? 0.01"])
   before = copy screen.app.analysis.value
-  sign = each("", "<", ">", "< ", ">=")
+  sign = each("", "<", ">", "< ", ">=", "≤", "≥", ",")
   screen.press("{"j".repeat(row % 5)}{sign}{reported.text()}\r")
   after = screen.app.analysis.value
   expect after.plan.outline == before.plan.outline
