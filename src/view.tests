@@ -269,6 +269,22 @@ test "an allowance that's refused says why, stays to be corrected and changes no
     and screen.app.analysis.plan == open_heart().app.analysis.plan
 }
 
+const way_on = "set each of the family's parts to 1 with s and type the figures from the top down, or use a shorter figure."
+
+test "a figure that would take too many parts is refused with a way on, which works" {
+  var screen = open("A B C D")
+  screen.press("jjj=.007\rkkk=.001\rjjj=.012\rkk=.006\rjj=.011\rkk")
+  expect screen.app.revision == 5
+  screen.press("=.015\r")
+  expect screen.message().contains("more parts than a question can have.")
+  expect screen.message().contains(way_on) and screen.shows("Allowance of this question: .015")
+  expect screen.app.revision == 5
+
+  screen.press(escape)
+  screen.press("ks1\rjs1\rjs1\rjs1\rkkk=.001\rj=.015\rj=.023\r")
+  expect screen.sketch() == "A B*15 C*23 D*11"
+}
+
 test "Esc cancels an allowance that would have been accepted" {
   var screen = open("A B")
   screen.press("=.01{escape}")
