@@ -285,6 +285,23 @@ test "a figure that would take too many parts is refused with a way on, which wo
   expect screen.sketch() == "A B*15 C*23 D*11"
 }
 
+test "each refusal of a figure shows, to its last word, what she can type instead" (
+  width: TableWidth,
+) {
+  set_time_limit(120s)
+  (keys, ending) = each(
+    ("=abc", "such as 0.035, 3% or 1/60."),
+    ("=5%", "Enter less than 1/20 (0.05)."),
+    ("jjj=.045", "Enter less than 1/25 (0.04)."),
+    ("jj=.01", "all of Q2's allowance, 1/50 (0.02)."),
+    ("=1e-30", way_on),
+  )
+
+  var screen = open_heart(each(80, width))
+  screen.press("{keys}\r")
+  expect screen.message().contains(ending) and screen.shows("› Q") and screen.shows("Enter accept")
+}
+
 test "Esc cancels an allowance that would have been accepted" {
   var screen = open("A B")
   screen.press("=.01{escape}")
