@@ -31,7 +31,7 @@
 - A question with no siblings holds all of its parent's allowance, or of the starting allowance, so any other figure for it is refused.
 - A figure is never rounded to fit. It's refused if the smallest parts that give it would be more than a question can have, which is 2^63 - 1.
 - Typing the figure that a question already has still reduces its family's parts, so 80 and 20 become 4 and 1, and an only child's become 1. If they're the smallest already, it isn't an edit.
-- If the sentence about a typed allowance needs more than two rows, it takes them from the table, down to one question. The conclusions after it may be cut short.
+- If a refusal at a prompt, or the sentence about a typed allowance, needs more than two rows, it takes them from the table, down to one question. The conclusions after that sentence may be cut short.
 - A family's rule belongs to its parent, or to the plan for the top level. It moves with that parent, and lasts while it has no children. A moved question comes under its new family's rule. New questions and plans start with keep.
 - A question with no p-value doesn't pass, so it hands nothing down.
 - Questions are numbered Q1, Q2 and so on from the top, so a move renumbers them. Names may repeat.

@@ -153,7 +153,7 @@ pub fn App.submit(edit self) {
   prompt = copy (@prompt else return)
   @notice = none
   @try_answer(prompt.field, unicode.trim(prompt.text)) catch refusal {
-    @notice = Notice { text: refusal.reason, is_refusal: true }
+    @notice = Notice { text: refusal.reason, is_refusal: true, vital: refusal.reason }
     return
   }
 
@@ -318,7 +318,7 @@ fn App.why_not(self, misfit: Misfit) -> Text {
       "That leaves nothing for the siblings below it. Enter less than {notation.in_prose(room)}."
     :leaves_none_above(room) =>
       "That leaves nothing for the siblings above it. Enter less than {notation.in_prose(room)}."
-    :too_many_parts => "To give exactly that figure would take more parts than a question can have."
+    :too_many_parts => "To give exactly that figure would take more parts than a question can have. You can press Esc, set each of the family's parts to 1 with s and type the figures from the top down, or use a shorter figure."
   }
 }
 
