@@ -2,19 +2,15 @@
 // file with a plain model. The model has no ids or depths, and does its own arithmetic.
 import big { Nat }
 import json { Json }
-import extra/term_ui as ui
 import ./app { App }
 import ./commentary
+import ./keys { erase_line, escape, home }
 import ./outline { Move }
 import ./plan { Plan }
 import ./plan_format
 import ./procedure
+import ./screens { Screen, open_plan }
 import ./sketches { FewParts }
-import ./view
-
-const home = "\x1b[H"
-const escape = "\x1b"
-const erase_line = "\x15"
 
 // Typed allowances can make parts that are too large to multiply as Ints.
 data Amount { top: Nat, bottom: Nat }
@@ -418,8 +414,7 @@ fn sentence_owed(earlier: Model, later: Model, at: Size, figure: Number) -> Text
   "Q{at + 1}'s allowance is now {figure.top}/{figure.bottom} ({decimal}), which {verb} {names}."
 }
 
-fn check_message(owed: Text?, screen: Str) {
-  beneath = (screen.split_text("─").last() else "").trim()
+fn check_message(owed: Text?, beneath: Str) {
   if owed is some(sentence) {
     expect beneath.starts_with(sentence)
   } else {
@@ -461,12 +456,7 @@ type FewSteps = List<Step> where it.size <= 4
 type Presses = Int where 0 <= it <= 2
 
 // `versions` ends with the model of the plan as it stands.
-type Run { app: App, session: ui.Session, versions: List<Model> = [Model {}], names_used: Int = 0 }
-
-fn Run.press(edit self, keys: Str) -> Text {
-  @session.send_keys(keys)
-  @session.render((edit provider) => with ui.View = edit provider { view.show(edit @app) }).text()
-}
+type Run { screen: Screen, versions: List<Model> = [Model {}], names_used: Int = 0 }
 
 fn Run.take_step(edit self, step: Step) {
   var model = copy @versions[@versions.size - 1]
@@ -492,19 +482,18 @@ fn Run.take_step(edit self, step: Step) {
     if model != @versions[@versions.size - 1] { @versions.push(model) }
   }
 
-  screen = @press(keys)
+  @screen.press(keys)
   now = @versions[@versions.size - 1]
-  check_screen(now, screen)
-  check_message(owed, screen)
-  for set in 0..now.set_count { check_explanations(now, @app, set) }
-  check_procedure(now, procedure.numbered(@app.analysis.value))
-  check_file(now, plan_format.encode(@app.analysis.plan))
+  check_screen(now, @screen.text)
+  check_message(owed, @screen.beneath_table())
+  for set in 0..now.set_count { check_explanations(now, @screen.app, set) }
+  check_procedure(now, procedure.numbered(@screen.app.analysis.value))
+  check_file(now, plan_format.encode(@screen.app.analysis.plan))
 }
 
 // Builds the tree N1 -N2 --N3 -N4 N5, with two sets that differ in every row.
 fn begin() -> Run {
-  var run = Run { app: App(Plan()), session: ui.Session((220, 30), view.theme) }
-  _ = run.press("")
+  var run = Run { screen: open_plan(Plan(), (220, 30)) }
   for (change, row) in [
     (Edit.add_sibling, u8(0)),
     (:add_child, 0),
@@ -535,7 +524,7 @@ test "the screen, the procedure and the file agree with a plain model" (steps: S
   for step in steps { run.take_step(step) }
 }
 
-test "so they do from a start with rules, and p-values that can finish a branch" (
+test "a session that starts with rules, and p-values that can finish a branch, agrees with the model" (
   top_presses: Presses,
   inner_presses: Presses,
   p_values: [Number; 5],
@@ -592,7 +581,7 @@ test "tiny allowances, one after another, agree with the model until their parts
   }
 
   run.take_step(Step { change: :set_allowance(:tiny), row: 0, set: 0 })
-  expect run.app.outline().questions[0].parts == 7
+  expect run.screen.app.outline().questions[0].parts == 7
 }
 
 test "a figure for any member of a family of any size is told as the model tells it" {
@@ -600,7 +589,7 @@ test "a figure for any member of a family of any size is told as the model tells
   var run = begin()
   for _ in 0..5 {
     run.take_step(Step { change: :add_sibling, row: 0, set: 0 })
-    for row in 0..run.app.outline().size() {
+    for row in 0..run.screen.app.outline().size() {
       for figure in [Number.tiny, :sixtieth] {
         version_count = run.versions.size
         run.take_step(Step { change: :set_allowance(figure), row: u8(row), set: 0 })

@@ -1,43 +1,8 @@
 // A Session runs the view with no terminal.
 import big { Nat }
-import ./plan { Plan }
-import ./plan_format
-import ./sketches { from_sketch, heart_json, plan_of, to_sketch }
-
-const down = "\x1b[B"
-const left = "\x1b[D"
-const right = "\x1b[C"
-const escape = "\x1b"
-const erase_line = "\x15"
-
-type Screen { app: App, session: ui.Session, text: Text = "" }
-
-fn open(sketch: Str, sets: [Str] = [""], size: (Int, Int) = (80, 24)) -> Screen {
-  open_plan(plan_of(from_sketch(sketch), sets), size)
-}
-
-fn open_heart(columns: Int = 80) -> Screen {
-  open_plan(plan_format.decode(heart_json), (columns, 24))
-}
-
-fn open_plan(take opened: Plan, size: (Int, Int)) -> Screen {
-  var screen = Screen { app: App(opened), session: ui.Session(size, theme) }
-  screen.press("")
-  screen
-}
-
-fn Screen.press(edit self, keys: Str) {
-  @session.send_keys(keys)
-  @text =
-    @session.render((edit provider) => with ui.View = edit provider { show(edit @app) }).text()
-}
-
-// Whether a line has these words, however they're spaced.
-fn Screen.shows(self, words: Str) -> Bool {
-  @text.lines().any(line => line.words().list().join(" ").contains(words))
-}
-
-fn Screen.sketch(self) -> Text { to_sketch(@app.outline()) }
+import ./keys { down, end, erase_line, escape, left, right }
+import ./screens { Screen, TableWidth, open, open_heart, open_plan }
+import ./sketches { from_sketch, plan_of }
 
 test "an empty plan says how to begin" {
   var screen = open("")
@@ -197,12 +162,6 @@ test "a typed allowance is the one before anything is handed on, and the rules s
   expect screen.shows("Conclusions 5 of 7 6 of 7")
   expect screen.explanation(2).starts_with("Q2 passes: 0.011 is within 1/80 ")
   expect screen.explanation(3).starts_with("Q3 fails: 0.018 is above 1/80 ")
-}
-
-// Returns what's beneath the table, as one line.
-fn Screen.message(self) -> Text {
-  beneath = @text.split_text("─").last() else ""
-  beneath.cut_text("a add").0.words().list().join(" ")
 }
 
 test "a typed allowance says which siblings made up the difference, unless nothing changed" {
@@ -495,19 +454,18 @@ fn open_optimistic(columns: Int) -> Screen {
 test "sets with long names are told apart by their headings, where there's room" {
   screen = open_optimistic(each(100, 160))
   expect screen.shows("Optimistic A Optimistic B Near miss")
-  expect screen.text.contains("\nQ1 passes")
+  expect screen.beneath_table().starts_with("Q1 passes")
 }
 
 test "where there's no room for the chosen set's name, the explanation begins with it" {
   screen = open_optimistic(78)
   expect screen.shows("Allowance Optimisti… Optimisti…")
-  expect screen.text.contains("\nOptimistic B: Q1 passes")
+  expect screen.beneath_table().starts_with("Optimistic B: Q1 passes")
 }
 
 data DrawnName { length: NameLength, is_wide: Bool }
 type NameLength = Int where 0 <= it <= 40
 type DrawnNames = List<DrawnName> where 1 <= it.size <= 5
-type TableWidth = Int where 20 <= it <= 170
 
 // Opens a plan whose first question passes in each of these sets.
 fn open_sets(names: [Text], sketch: Str, chosen: Size, width: Int) -> Screen {
@@ -564,10 +522,9 @@ test "long names of sets use all the spare width and no more, and the chosen one
     if at + 1 < shown.size or not are_all_whole { expect room <= needed }
   }
 
-  beneath = screen.text.replace("\n", "").replace(" ", "").split_text("─").last() else ""
-  expect beneath.starts_with(
-    if headings.contains(names[chosen]) { "Q1" } else { "{names[chosen]}:Q1" }
-  )
+  expect screen.message()
+    .replace(" ", "")
+    .starts_with(if headings.contains(names[chosen]) { "Q1" } else { "{names[chosen]}:Q1" })
 }
 
 test "sets that don't fit scroll into view" {
@@ -592,23 +549,11 @@ test "the selected verdict is explained" {
   expect screen.shows("Q7 isn't tested, since Q6 has no p-value.")
 }
 
-// Chooses a question, and returns its explanation as one line.
-fn Screen.explanation(edit self, number: Int) -> Text {
-  @press("\x1b[Fk\x1b[H{"j".repeat(number - 1)}")
-  @message()
-}
-
 // Checks that the explanations give these allowances, from Q1 on.
 fn Screen.check_allowances(edit self, allowances: Str) {
   for at, allowance in allowances.words().list() {
     expect @explanation(at + 1).cut_text(" (").0.ends_with(" {allowance}")
   }
-}
-
-// Returns the marks of each question's verdicts, as in "▲✓» ✗".
-fn Screen.marks(self) -> Text {
-  table_rows = @text.lines()[3..3 + @app.outline().size()].join(" ")
-  table_rows.words().filter(word => ["✓", "✗", "·", "?"].any(mark => word.contains(mark))).join(" ")
 }
 
 test "the high dose hands its allowance to the low dose, once all of its questions pass" {
@@ -790,7 +735,7 @@ test "the procedure that's shown follows the starting allowance, and its undoing
 
 test "a long procedure scrolls" {
   var screen = open("A ".repeat(60))
-  screen.press("p\x1b[F")
+  screen.press("p{end}")
   expect screen.shows("63. A question that does not pass")
 }
 
@@ -854,12 +799,6 @@ test "a narrow screen doesn't cut a p-value down to a larger one" {
   expect open("A", [p_value], size: (53, 24)).shows("✓ {p_value}")
 }
 
-// Returns the words that follow `name` on its line, apart from the marks of scrolling.
-fn Screen.words_after(self, name: Str) -> List<Text> {
-  rest = @text.cut_text(name).1 else return []
-  rest.cut('\n').0.replace("┃", "").replace("‹ set 1 of 2 ›", "").words().map(word => "{word}")
-}
-
 test "a screen of any width shows each number in the table whole, or not at all" {
   set_time_limit(120s)
   sketch = "{each("", ":share")} First*1000 Second*25 {each("", "Other ".repeat(30))}"
@@ -906,6 +845,6 @@ test "keys still work on a screen with no room to draw" {
 test "a very deep question keeps its name in view" {
   sketch = List.filled_by(40, depth => "{"-".repeat(depth)}N{depth}").join(" ")
   var screen = open(sketch)
-  screen.press("\x1b[F")
+  screen.press(end)
   expect screen.shows("› Q40 … └ N39 1 of 1 1/20 0.05")
 }
