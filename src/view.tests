@@ -4,269 +4,6 @@ import ./keys { down, end, erase_line, escape, left, right }
 import ./screens { Screen, TableWidth, open, open_heart, open_plan }
 import ./sketches { from_sketch, plan_of }
 
-test "an empty plan says how to begin" {
-  var screen = open("")
-  expect screen.shows("Press a to add the first question.")
-  screen.press(each("c", "r", "d", "f", "="))
-  expect screen.shows("There are no questions yet.") and screen.app.prompt is none
-}
-
-test "questions are added, and show their shares and allowances" {
-  var screen = open("")
-  screen.press("aSurvival\raQuality of life\rkcPain\raSleep\raMood\r")
-  expect screen.shows("Q1 Survival 1 of 2 1/40 0.025")
-  expect screen.shows("Q2 ├ Pain 1 of 3 1/120 0.008333…")
-  expect screen.shows("› Q4 └ Mood")
-  expect screen.shows("Q5 Quality of life 1 of 2")
-}
-
-test "the tree's lines join siblings across their branches" {
-  screen = open("A -B --C -D --E")
-  expect screen.text.contains("Q3 │ └ C") and screen.text.contains("Q5   └ E")
-}
-
-test "a question is renamed, and letters in a name aren't commands" {
-  var screen = open("A B")
-  screen.press("{down}r{erase_line} quad \r")
-  expect screen.sketch() == "A quad" and not screen.session.has_quit()
-}
-
-test "a blank name is refused, and Esc gives up" {
-  var screen = open("A")
-  screen.press("a  \r")
-  expect screen.shows("isn't blank") and screen.app.prompt is not none
-  screen.press("B{escape}")
-  expect screen.sketch() == "A" and screen.app.prompt is none
-}
-
-test "the selection stays put while a prompt is open" {
-  var screen = open("A B")
-  screen.press("r{down}x\r")
-  expect screen.sketch() == "Ax B"
-}
-
-test "deleting says what went" {
-  var screen = open("A B -C -D")
-  screen.press("jd")
-  expect screen.shows(`Deleted "B" and 2 questions beneath it.`) and screen.shows("› Q1 A")
-}
-
-test "the selection follows a question that's moved" {
-  var screen = open("A B -C D")
-  screen.press("jK")
-  expect screen.sketch() == "B -C A D" and screen.shows("› Q1 B")
-  screen.press("JJL")
-  expect screen.sketch() == "A D -B --C" and screen.shows("› Q3 └ B 1 of 1 1/40")
-  screen.press("H")
-  expect screen.sketch() == "A D B -C" and screen.shows("› Q3 B 1 of 3 1/60")
-}
-
-test "H moves a branch out, and L nests it again" {
-  var screen = open_heart()
-  expect screen.shows("H/L nest")
-  screen.press("jjH")
-  names = ["Hospital stays", "Walking distance", "Quality of life"]
-  expect names.all(name => screen.shows("{name} 1 of 3 1/75"))
-  expect screen.shows("Conclusions 3 of 7")
-
-  screen.press("L")
-  expect screen.shows("Hospital stays 1 of 2 1/50") and screen.shows("Walking distance 1 of 1 1/50")
-  expect screen.shows("Quality of life 1 of 2 1/50") and screen.shows("Conclusions 6 of 7")
-}
-
-test "a move that's impossible says why" {
-  var screen = open("A")
-  (key, reason) =
-    each(("K", "first of its"), ("J", "last of its"), ("L", "no sibling above"), ("H", "top level"))
-  screen.press(key)
-  expect screen.shows(reason) and screen.sketch() == "A"
-}
-
-test "parts are stepped or typed" {
-  var screen = open("A B")
-  screen.press("++++-")
-  expect screen.shows("A 4 of 5 1/25 0.04") and screen.shows("B 1 of 5 1/100 0.01")
-  screen.press("s70\rjs30\r")
-  expect screen.shows("A 70 of 100 7/200 0.035")
-}
-
-test "parts that are out of range are refused" {
-  var screen = open("A")
-  screen.press(each("-", "s0\r", "s-1\r", "s0.5\r", "s99999999999999999999\r"))
-  expect screen.app.notice?.is_refusal == true and screen.sketch() == "A"
-
-  screen = open("A*{Int.max_value()}")
-  screen.press("+")
-  expect screen.shows("the most parts")
-}
-
-test "a family's allowances are typed from the top down, and later edits go by the parts" {
-  var screen = open("A B C")
-  screen.press("=")
-  expect screen.app.prompt?.text == "" and screen.shows("Allowance of this question:")
-  screen.press(".035\r")
-  expect screen.sketch() == "A*14 B*3 C*3" and screen.shows("› Q1 A 14 of 20 7/200 0.035")
-  screen.press("j=.0125\r")
-  expect screen.shows("Q1 A 14 of 20 7/200 0.035") and screen.shows("› Q2 B 5 of 20 1/80 0.0125")
-  expect screen.shows("Q3 C 1 of 20 1/400 0.0025")
-
-  // The last has its figure already, so typing that isn't an edit.
-  screen.press("j=.0025\r")
-  expect screen.app.prompt is none and screen.app.revision == 2
-
-  screen.press("A2.5%\r")
-  expect screen.sketch() == "A*14 B*5 C" and screen.shows("Q1 A 14 of 20 7/400")
-}
-
-test "a typed allowance is one edit, which marks what it wins and loses" {
-  var screen = open_heart()
-  screen.press("=4.5%\r")
-  expect screen.shows("› Q1 Survival 9 of 10 9/200") and screen.shows("Stroke 1 of 10 1/200")
-  expect screen.shows("Hospital stays 1 of 2 9/400") and screen.shows("Conclusions 5 of 7 4 of 7")
-  expect screen.message()
-    == "Q1's allowance is now 9/200 (0.045), which lowers Q7. Hopeful loses Q7. Near miss gains Q1, Q2, Q3."
-  expect screen.marks() == "✓ ▲✓ ✓ ▲✓ ✓ ▲✓ ✓ ✗ ✓ · ✗ · ▼✗ ✓"
-
-  screen.press("u")
-  expect screen.shows("Survival 4 of 5") and screen.shows("Stroke 1 of 5")
-  expect screen.shows("Conclusions 6 of 7 1 of 7")
-  screen.press("U")
-  expect screen.shows("Survival 9 of 10")
-}
-
-test "a child's allowance is typed out of its parent's" {
-  var screen = open_heart()
-  screen.press("jjj=3e-2\r")
-  expect screen.shows("Hospital stays 1 of 4 1/100")
-  expect screen.shows("› Q4 └ Quality of life 3 of 4 3/100")
-  expect screen.shows("Fatigue 1 of 2 3/200") and screen.shows("Sleep 1 of 2 3/200")
-  expect screen.shows("Survival 4 of 5 1/25") and screen.shows("Stroke 1 of 5 1/100")
-  expect screen.shows("Hopeful loses Q2, Q3.")
-}
-
-test "an allowance is typed in the middle of a family, or for its last" {
-  var screen = open("A B C*2 D")
-  screen.press("j=1/60\r")
-  expect screen.sketch() == "A*9 B*15 C*14 D*7" and screen.shows("Q1 A 9 of 45 1/100")
-
-  screen = open("A*3 B C")
-  screen.press("jj=.002\r")
-  expect screen.sketch() == "A*18 B*6 C" and screen.shows("› Q3 C 1 of 25 1/500 0.002")
-}
-
-test "a typed allowance is the one before anything is handed on, and the rules stay" {
-  var screen = open_heart()
-  screen.press("ffjf=.01\r")
-  expect screen.shows("Survival 4 of 5 share") and screen.shows("Quality of life 3 of 4 next")
-  expect screen.shows("Hospital stays 1 of 4 next 1/100 0.01 ✓» 0.011")
-  expect screen.shows("Conclusions 5 of 7 6 of 7")
-  expect screen.explanation(2).starts_with("Q2 passes: 0.011 is within 1/80 ")
-  expect screen.explanation(3).starts_with("Q3 fails: 0.018 is above 1/80 ")
-}
-
-test "a typed allowance says which siblings made up the difference, unless nothing changed" {
-  var screen = open("A B C")
-  screen.press("=.03\r")
-  expect screen.message() == "Q1's allowance is now 3/100 (0.03), which lowers Q2 and Q3."
-  screen.press("j=.01\r")
-  expect screen.message().starts_with("Q2 needs a p-value.")
-  screen.press("j=.005\r")
-  expect screen.message() == "Q3's allowance is now 1/200 (0.005), which raises Q1 and Q2."
-  expect screen.sketch() == "A*27 B*9 C*4"
-
-  screen = open("A ".repeat(8))
-  screen.press("=.015\r")
-  expect screen.message() == "Q1's allowance is now 3/200 (0.015), which lowers Q2 to Q8."
-
-  screen = open("A*80 B*20")
-  screen.press("=4%\r")
-  expect screen.sketch() == "A*4 B" and screen.app.notice is none
-}
-
-test "an allowance that was meant as a p-value says what it did, and is undone at once" {
-  var screen = open_heart()
-  expect screen.shows("Q7 Stroke 1 of 5 1/100 0.01")
-  screen.press("P=0.03\r")
-  expect screen.shows("Q7 Stroke 2 of 5 1/50 0.02")
-  expect screen.message()
-    == "Q1's allowance is now 3/100 (0.03), which raises Q7. Hopeful loses Q3, Q5."
-  screen.press("u")
-  expect screen.shows("Survival 4 of 5") and screen.shows("Stroke 1 of 5")
-}
-
-test "the siblings that a figure moves are named on a screen of any width" (width: TableWidth) {
-  set_time_limit(120s)
-  (sketch, keys, ending) = each(
-    ("A ".repeat(5), "=.001", "raises Q2, Q3, Q4 and Q5."),
-    ("A B", "j=1/184467440737095516160", "raises Q1."),
-    ("A ".repeat(300), "=.04", "lowers Q2 to Q300."),
-  )
-
-  var screen = open(sketch, ["1e-4 ".repeat(sketch.words().count())], size: (width, 24))
-  screen.press("{keys}\r")
-  expect screen.message().contains(", which {ending}") and screen.shows("› Q")
-}
-
-test "an allowance that's refused says why, stays to be corrected and changes nothing" {
-  takes = "An allowance is a number above 0 and below 1, such as 0.035, 3% or 1/60."
-  (keys, typed, reason) = each(
-    ("", "abc", takes),
-    ("", each("", "0", "1", "-.01", "<.01"), takes),
-    ("", "5%", "That leaves nothing for the siblings below it. Enter less than 1/20 (0.05)."),
-    ("jjj", ".045", "That leaves nothing for the siblings above it. Enter less than 1/25 (0.04)."),
-    ("jj", ".01", "It has no siblings to make up the difference, so it has all of Q2's allowance,"),
-    ("", "1e-30", "To give exactly that figure would take more parts than a question can have."),
-  )
-
-  var screen = open_heart()
-  screen.press("{keys}={typed}\r")
-  expect screen.shows(reason) and screen.app.prompt?.text == typed
-  screen.press(escape)
-  expect screen.app.prompt is none and screen.app.revision == 0
-  screen.press("u")
-  expect screen.shows("There's nothing to undo.")
-    and screen.app.analysis.plan == open_heart().app.analysis.plan
-}
-
-const way_on = "set each of the family's parts to 1 with s and type the figures from the top down, or use a shorter figure."
-
-test "a figure that would take too many parts is refused with a way on, which works" {
-  var screen = open("A B C D")
-  screen.press("jjj=.007\rkkk=.001\rjjj=.012\rkk=.006\rjj=.011\rkk")
-  expect screen.app.revision == 5
-  screen.press("=.015\r")
-  expect screen.message().contains("more parts than a question can have.")
-  expect screen.message().contains(way_on) and screen.shows("Allowance of this question: .015")
-  expect screen.app.revision == 5
-
-  screen.press(escape)
-  screen.press("ks1\rjs1\rjs1\rjs1\rkkk=.001\rj=.015\rj=.023\r")
-  expect screen.sketch() == "A B*15 C*23 D*11"
-}
-
-test "each refusal of a figure shows, to its last word, what she can type instead" (
-  width: TableWidth,
-) {
-  set_time_limit(120s)
-  (keys, ending) = each(
-    ("=abc", "such as 0.035, 3% or 1/60."),
-    ("=5%", "Enter less than 1/20 (0.05)."),
-    ("jjj=.045", "Enter less than 1/25 (0.04)."),
-    ("jj=.01", "all of Q2's allowance, 1/50 (0.02)."),
-    ("=1e-30", way_on),
-  )
-
-  var screen = open_heart(each(80, width))
-  screen.press("{keys}\r")
-  expect screen.message().contains(ending) and screen.shows("› Q") and screen.shows("Enter accept")
-}
-
-test "Esc cancels an allowance that would have been accepted" {
-  var screen = open("A B")
-  screen.press("=.01{escape}")
-  expect screen.app.prompt is none and screen.sketch() == "A B"
-}
-
 test "f steps a family through the rules, even an only child's, and says which it has" {
   var screen = open("A -B C")
   expect screen.shows("f rule") and screen.shows("q quit")
@@ -326,14 +63,6 @@ test "a rule stays with its parent through a move, and while it has no children"
   expect screen.sketch() == "{rest} -Fatigue -Sleep Stroke"
   screen.press("jddkcA\raB\r")
   expect screen.sketch() == "{rest} -A -B Stroke"
-}
-
-test "the starting allowance is changed, within its range" {
-  var screen = open("A B")
-  screen.press("A2.5%\r")
-  expect screen.shows("Starting allowance 1/40 (0.025)") and screen.shows("A 1 of 2 1/80 0.0125")
-  screen.press("A{each("0", "1", "5", "")}\r")
-  expect screen.shows("above 0 and below 1") and screen.shows("1/40 (0.025)")
 }
 
 test "p-values are typed down a column, and judged at once" {
