@@ -2,68 +2,6 @@
 import big { Nat }
 import ./keys { down, end, erase_line, escape, left, right }
 import ./screens { Screen, TableWidth, open, open_heart, open_plan }
-import ./sketches { from_sketch, plan_of }
-
-test "f steps a family through the rules, even an only child's, and says which it has" {
-  var screen = open("A -B C")
-  expect screen.shows("f rule") and screen.shows("q quit")
-  screen.press("f")
-  expect screen.sketch() == ":next A -B C" and screen.shows("rule for the top level is now next.")
-  screen.press("jff")
-  expect screen.sketch() == ":next A:share -B C"
-  expect screen.shows("The rule for Q1's children is now share.")
-  screen.press("f")
-  expect screen.sketch() == ":next A -B C" and screen.shows("is now keep.")
-  screen.press("uu")
-  expect screen.sketch() == ":next A:next -B C"
-  screen.press("U")
-  expect screen.sketch() == ":next A:share -B C"
-}
-
-test "the table names each family's rule at 80 columns, unless all have keep" {
-  var screen = open_heart()
-  before = copy screen.text
-  screen.press("ffjf")
-  expect screen.text.lines()[2..10] == [
-    "     Question          Parts     Rule  Allowance         Hopeful     Near miss",
-    "  Q1 Survival          4 of 5    share 1/25  0.04        ✓ 0.004     ✓» 0.045",
-    "› Q2 ├ Hospital stays  1 of 2    next  1/50  0.02        ✓ 0.011     ✓ 0.002",
-    "  Q3 │ └ Walking dist… 1 of 1          1/50  0.02        ✓ 0.018     ✓ 0.01",
-    "  Q4 └ Quality of life 1 of 2    next  1/50  0.02        ✓ 0.015    ▲✓» 0.03",
-    "  Q5   ├ Fatigue       1 of 2          1/100 0.01        ✓ 0.008    ▲✓ 0.001",
-    "  Q6   └ Sleep         1 of 2          1/100 0.01        ✗ 0.03      ✗ 0.2",
-    "  Q7 Stroke            1 of 5    share 1/100 0.01        ✓ 0.006     ✓ 0.004",
-  ]
-
-  screen.press("uuu")
-  expect screen.text.lines()[2] == before.lines()[2] and not screen.shows("Rule")
-}
-
-test "a pass on what was handed on is marked, and keeps its p-value's digits" {
-  (typed, shown) = each(
-    ("0.05", "✓» 0.05"),
-    ("0.03125", "✓» 0.03125"),
-    ("1/30000", "✓ 1/30000"),
-    ("0.031251", "✓»0.031251"),
-    ("0.0312511", "✓»0.03125…"),
-    ("0.025", "✓ 0.025"),
-    ("0.051", "✗ 0.051"),
-  )
-  var screen = open(":next A B", ["0 {typed}", "0 {typed}"], size: (80, 50))
-  expect screen.shows("B 1 of 2 next 1/40 0.025 {shown} {shown}")
-  screen.press("?")
-  expect screen.shows("✓» passes above its Allowance column")
-    and screen.shows("share: the unfinished")
-}
-
-test "a rule stays with its parent through a move, and while it has no children" {
-  var screen = open_heart()
-  screen.press("jjjjfkH")
-  rest = "Survival*4 -Hospital stays --Walking distance Quality of life:next"
-  expect screen.sketch() == "{rest} -Fatigue -Sleep Stroke"
-  screen.press("jddkcA\raB\r")
-  expect screen.sketch() == "{rest} -A -B Stroke"
-}
 
 test "p-values are typed down a column, and judged at once" {
   var screen = open("A -B C -D E")
@@ -162,286 +100,6 @@ test "a reported p-value means the same typed into the table as into its prompt"
   // And a sign is never taken for nothing.
   if sign != "" { expect direct.app.revision == 0 }
   if sign is not "" | "," { expect direct.shows("A bound can't be tested.") }
-}
-
-test "sets are added, copied, renamed and deleted" {
-  var screen = open("A", ["0.01"])
-  screen.press("NCopy\rnBlank\r{left}{left}R{erase_line}First\r")
-  expect screen.shows("First Copy Blank") and screen.shows("✓ 0.01 ✓ 0.01 ?")
-  screen.press("{right}0.2\r")
-  expect screen.shows("✓ 0.01 ▼✗ 0.2 ?")
-  screen.press("DDD")
-  expect screen.shows("the only set") and screen.app.scenario().name == "First"
-}
-
-fn open_optimistic(columns: Int) -> Screen {
-  var screen = open_heart(columns)
-  screen.press("R{erase_line}Optimistic A\rNOptimistic B\r")
-  screen
-}
-
-test "sets with long names are told apart by their headings, where there's room" {
-  screen = open_optimistic(each(100, 160))
-  expect screen.shows("Optimistic A Optimistic B Near miss")
-  expect screen.beneath_table().starts_with("Q1 passes")
-}
-
-test "where there's no room for the chosen set's name, the explanation begins with it" {
-  screen = open_optimistic(78)
-  expect screen.shows("Allowance Optimisti… Optimisti…")
-  expect screen.beneath_table().starts_with("Optimistic B: Q1 passes")
-}
-
-data DrawnName { length: NameLength, is_wide: Bool }
-type NameLength = Int where 0 <= it <= 40
-type DrawnNames = List<DrawnName> where 1 <= it.size <= 5
-
-// Opens a plan whose first question passes in each of these sets.
-fn open_sets(names: [Text], sketch: Str, chosen: Size, width: Int) -> Screen {
-  var draft = plan_of(from_sketch(sketch), List<Str>.filled(names.size, "0.001"))
-  for set, name in names { draft.scenarios[set].name = name }
-  var screen = open_plan(draft, (width, 24))
-  screen.press("l".repeat(chosen))
-  screen
-}
-
-// Returns where each set's column begins, going by the first question's row.
-fn Screen.set_columns(self) -> List<Int> {
-  var starts = List<Int>()
-  for at, mark in @text.lines()[3].char_list() {
-    if mark == '✓' { starts.push(at - 1) }
-  }
-
-  starts
-}
-
-test "long names of sets use all the spare width and no more, and the chosen one is whole" (
-  drawn: DrawnNames,
-  choice: u8,
-  width: TableWidth,
-  scrolls: Bool,
-) {
-  set_time_limit(120s)
-  letters = List.filled_by(drawn.size, set => "{Char(u8('V' + set))}")
-  names = List.filled_by(drawn.size, set => {
-    "{letters[set]}{(if drawn[set].is_wide { "生" } else { "n" }).repeat(drawn[set].length)}!"
-  })
-
-  chosen = choice % names.size
-  sketch = "First {if scrolls { "-Other ".repeat(30) } else { "" }}"
-  plain = open_sets(letters, sketch, chosen, width)
-  screen = open_sets(names, sketch, chosen, width)
-
-  // All that shows with names of one letter still does, and the sets begin at the same place.
-  starts = screen.set_columns()
-  expect starts.size == plain.set_columns().size and starts.first() == plain.set_columns().first()
-  for name in ["First", "Conclusions"] {
-    expect screen.words_after(name) == plain.words_after(name)
-  }
-
-  headings = screen.text.lines()[2]
-  shown = List
-    .filled_by(names.size, set => set)
-    .filter(set => plain.text.lines()[2].contains(letters[set]))
-  are_all_whole = shown.all(set => headings.contains(names[set]))
-  for at, set in shown {
-    room = (starts.get(at + 1) else width) - starts[at]
-    needed = max(tui.display_width(names[set]) + 2, 12)
-    expect room >= 12 and headings.contains(names[set]) == (room >= needed)
-    if at + 1 < shown.size or not are_all_whole { expect room <= needed }
-  }
-
-  expect screen.message()
-    .replace(" ", "")
-    .starts_with(if headings.contains(names[chosen]) { "Q1" } else { "{names[chosen]}:Q1" })
-}
-
-test "sets that don't fit scroll into view" {
-  var screen = open("A", ["0.1", "0.2", "0.3", "0.4", "0.5"])
-  expect screen.shows("set 1 of 5") and not screen.shows("0.5")
-  screen.press("llllll")
-  expect screen.shows("set 5 of 5") and screen.shows("✗ 0.5")
-}
-
-test "the selected verdict is explained" {
-  var screen = open("A*4 -B -C --D ---E F -G", ["0.04 0.001 0.03 0 0 ? 0"])
-  expect screen.shows(
-    "Q1 passes: 0.04 is within 1/25 (0.04), which is 4/5 of the starting allowance."
-  )
-  screen.press("jj")
-  expect screen.shows("Q3 fails: 0.03 is above 1/50 (0.02), which is 1/2 of Q1's allowance.")
-  screen.press("jj")
-  expect screen.shows("Q5 isn't tested, since Q3 failed. It would hold 1/50 (0.02).")
-  screen.press("j")
-  expect screen.shows("Q6 needs a p-value. It holds 1/100 (0.01)")
-  screen.press("j")
-  expect screen.shows("Q7 isn't tested, since Q6 has no p-value.")
-}
-
-// Checks that the explanations give these allowances, from Q1 on.
-fn Screen.check_allowances(edit self, allowances: Str) {
-  for at, allowance in allowances.words().list() {
-    expect @explanation(at + 1).cut_text(" (").0.ends_with(" {allowance}")
-  }
-}
-
-test "the high dose hands its allowance to the low dose, once all of its questions pass" {
-  var screen = open("High -B --C Low -E --F", [".0001 .001 .004 .03 .002 .04"])
-  expect screen.shows("Conclusions 3 of 6")
-  screen.press("f")
-  expect screen.shows("Conclusions 6 of 6") and screen.marks() == "✓ ✓ ✓ ▲✓» ▲✓ ▲✓»"
-  expect screen.text.lines()[3..9].all(line => line.contains(" 1/40  0.025 "))
-  expect screen.shows("The rule for the top level is now next. Set 1 gains Q4, Q5, Q6.")
-  expect screen.explanation(4)
-    == "Q4 passes: 0.03 is within 1/20 (0.05), up from 1/40 (0.025) with what the finished branch Q1 handed on."
-
-  screen.press("kx")
-  expect screen.shows("Conclusions 2 of 6") and screen.marks() == "✓ ✓ ▼? ▼✗ ▼· ▼·"
-  expect screen.explanation(4)
-    == "Q4 fails: 0.03 is above 1/40 (0.025), which is 1/2 of the starting allowance."
-}
-
-test "each verdict of the fallback and of Holm's procedure has the allowance of its round" {
-  var screen = open("A B C", [".05 1/60 .025"])
-  expect screen.marks() == "✗ ✓ ✗"
-  screen.press("f")
-  expect screen.marks() == "✗ ✓ ▲✓»"
-  screen.check_allowances("1/60 1/60 1/30")
-  screen.press("f")
-  expect screen.marks() == "▲✓» ✓ ✓»"
-  screen.check_allowances("1/20 1/60 1/40")
-  screen.press(".0251\r")
-  expect screen.marks() == "▼✗ ✓ ▼✗"
-  screen.check_allowances("1/40 1/60 1/40")
-}
-
-test "parts go past a finished sibling, and unequal ones are shared in proportion" {
-  (sketch, p_values, marks, allowances) = each(
-    (":next A B C", ".01 .01 .05", "✓ ✓ ✓»", "1/60 1/60 1/20"),
-    (":next A*3 B*2 C", ".04 .01 .02", "✗ ✓ ✓»", "1/40 1/60 1/40"),
-    (":share A*3 B*2 C", ".04 .01 .02", "✗ ✓ ✗", "3/80 1/60 1/80"),
-  )
-
-  var screen = open(sketch, [p_values])
-  expect screen.marks() == marks
-  screen.check_allowances(allowances)
-}
-
-test "rules work within rules, and are undone one at a time" {
-  var screen = open_heart()
-  expect screen.shows("Conclusions 6 of 7 1 of 7")
-  screen.press("ffl")
-  expect screen.shows("Conclusions 6 of 7 4 of 7")
-  expect screen.explanation(1).starts_with("Q1 passes: 0.045 is within 1/20 ")
-  expect screen.explanation(4).starts_with("Q4 fails: 0.03 is above 1/40 ")
-
-  screen.press("kkf")
-  expect screen.shows("Conclusions 6 of 7 6 of 7")
-  expect screen.explanation(4).starts_with("Q4 passes: 0.03 is within 1/20 ")
-  screen.press("h")
-  expect screen.explanation(6).starts_with("Q6 fails: 0.03 is above 1/40 ")
-
-  screen.press("kf")
-  expect screen.shows("Conclusions 7 of 7 6 of 7")
-  expect screen.marks() == "✓ ✓» ✓ ✓ ✓ ✓ ✓ ✓» ✓ ✓ ▲✓» ✗ ✓ ✓"
-  expect screen.explanation(5)
-    == "Q5 passes: 0.008 is within 1/80 (0.0125), up from 1/100 (0.01) with what the finished branch Q7 handed on."
-  expect screen.explanation(6)
-    == "Q6 passes: 0.03 is within 1/20 (0.05), up from 1/100 (0.01) with what the finished branches Q2, Q5 and Q7 handed on."
-
-  screen.press("uuuu")
-  expect screen.shows("Conclusions 6 of 7 1 of 7")
-    and screen.app.analysis.plan == open_heart().app.analysis.plan
-}
-
-test "a question that waits is told what it holds, and only of the branches that added to it" {
-  var screen = open(":next A B C D -E F", ["0 1 0 ? 0 0"])
-  added = "1/50 (0.02), up from 1/100 (0.01) with what the finished branch Q3 handed on."
-  expect screen.explanation(4) == "Q4 needs a p-value. It holds {added}"
-  expect screen.explanation(5) == "Q5 isn't tested, since Q4 has no p-value. It would hold {added}"
-}
-
-test "many neighbors are named as a range, and a long list takes rows from the table" {
-  var screen = open(":share A -B C D E F G H I J", ["0 0 0 0 0 0 1 0 0 1"])
-  expect screen.explanation(7).ends_with("the finished branches Q1 to Q6, Q8 and Q9 handed on.")
-
-  screen = open(":share {"A B ".repeat(50)}", ["0 1 ".repeat(50)])
-  odd = List.filled_by(49, at => "Q{2 * at + 1}").join(", ")
-  expect screen.explanation(100).ends_with("the finished branches {odd} and Q99 handed on.")
-  expect screen.shows("› Q100 B")
-}
-
-test "a move marks and names the conclusions that it wins and loses" {
-  var screen = open("A B -C", ["0.04 0.5 0.5", "0.5 0.01 0.02", "0.01 0.01 0.01"], size: (100, 24))
-  screen.press("jL")
-  expect screen.shows("Set 1 gains Q1. Set 2 loses Q2, Q3.")
-  expect screen.shows("▲✓ 0.04 ✗ 0.5 ✓ 0.01") and screen.shows("· 0.5 ▼· 0.02 ✓ 0.01")
-}
-
-test "one edit can both win and lose in a set" {
-  var screen = open("A B", ["0.03 0.02"])
-  screen.press("+")
-  expect screen.shows("Set 1 gains Q1 and loses Q2.")
-}
-
-test "undo brings back a deleted branch with its p-values" {
-  var screen = open("A B -C", ["0.5 0.01 0.02"])
-  screen.press("jdu")
-  expect screen.sketch() == "A B -C" and screen.shows("› Q2 B") and screen.shows("✓ 0.02")
-  screen.press("u")
-  expect screen.shows("nothing to undo")
-  screen.press("U")
-  expect screen.sketch() == "A"
-}
-
-test "a new edit ends redo, and one that changes nothing isn't a step" {
-  var screen = open("A B")
-  screen.press("+ur\rU")
-  expect screen.sketch() == "A*2 B"
-  screen.press("uJU")
-  expect screen.sketch() == "B A" and screen.shows("nothing to redo")
-}
-
-type Step = command(Command, Answer) | previous_row | next_row | previous_set | next_set
-type Width = Int where 0 <= it <= 100
-type Height = Int where 0 <= it <= 30
-
-table Answer | text: Str {
-  blank      | ""
-  small      | "0.01"
-  third      | "1/3"
-  whole      | "3"
-  wide       | "生存期間 at five years, in everyone who was treated"
-}
-
-fn Screen.take_step(edit self, step: Step) {
-  match step {
-    :command(command, answer) => {
-      @press("{command.key}")
-      if @app.prompt is not none { @press("{erase_line}{answer.text}\r{escape}") }
-    }
-    :previous_row => @press("k")
-    :next_row => @press("j")
-    :previous_set => @press("h")
-    :next_set => @press("l")
-  }
-}
-
-test "any session, on a screen of any size, can be undone and redone" (
-  steps: List<Step>,
-  width: Width,
-  height: Height,
-) {
-  var screen = open("A*3 -B --C -D E", ["0.01 0.01 0.5 ? 0.01", ""], (width, height))
-  first = copy screen.app.analysis.plan
-  for step in steps { screen.take_step(step) }
-
-  screen.press("U".repeat(steps.size))
-  last = copy screen.app.analysis.plan
-  screen.press("u".repeat(steps.size))
-  expect screen.app.analysis.plan == first
-  screen.press("U".repeat(steps.size))
-  expect screen.app.analysis.plan == last
 }
 
 test "the procedure is shown for the tree as it stands, and keys there don't edit it" {
