@@ -22,7 +22,7 @@ test "under keep, a finished branch's parts lie idle" {
   expect held_after("A B C", "A") == "- 1/60 1/60"
 }
 
-test "under next, they go to the nearest unfinished sibling below, with any that it was handed" {
+test "under next, a finished branch's parts and any handed to it go to the nearest unfinished sibling" {
   expect held_after(":next A B C D", "A") == "- 1/40 1/80 1/80"
   expect held_after(":next A B C D", "AB") == "- - 3/80 1/80"
   expect held_after(":next A B C D", "AC") == "- 1/40 - 1/40"

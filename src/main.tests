@@ -6,6 +6,7 @@ import tasks
 import unix { FakeTerminal, InputMode, SignalKind, Terminal }
 import extra/tui
 import ./app { Command }
+import ./keys { ctrl_c, ctrl_z, escape }
 import ./sketches { heart_json, to_sketch }
 
 with Env = FakeEnv { vars: Map(), arguments: ["plan.json"] },
@@ -16,53 +17,11 @@ with Env = FakeEnv { vars: Map(), arguments: ["plan.json"] },
   Stdout, Console = FakeStdout.new(),
   Terminal = FakeTerminal.new()
 
-fn saved_sketch(name: Str = "plan.json") -> Text {
-  to_sketch(plan_format.decode(Fs.files[name]).outline)
-}
+// `main` is private, so other modules' tests start it through this.
+pub fn run() -> u8 { main() }
 
-test "q quits, the terminal is put back, and the next run carries on" {
-  // If the q were lost, the program would rightly keep running.
-  run_as_written()
-  Stdin.after(1s, "aSurvival\r")
-  Stdin.after(2s, "q")
-  expect main() == 0 and Terminal.mode is :normal
-  expect Stdout.out.contains("Survival")
-
-  Stdin.after(1s, "cPain\rq")
-  expect main() == 0 and saved_sketch() == "Survival -Pain"
-}
-
-test "Ctrl-C isn't a success, but the work is saved" {
-  run_as_written()
-  Stdin.after(1s, "aA\r\x03")
-  expect main() == 130 and saved_sketch() == "A"
-}
-
-test "the terminal is put back after SIGTERM, and the work is saved" {
-  run_as_written()  // If the signal were lost, the program would rightly keep running.
-  Stdin.after(900ms, "aA\r")
-  Signals.after(1s, :term)
-  _ = main()
-  expect Terminal.mode is :normal and Signals.exit_signal == :term and saved_sketch() == "A"
-}
-
-test "a plan that can't be saved is warned of, and printed at the end" {
-  run_as_written()
-  Fs.free_bytes = 0
-  Stdin.after(1s, "aA\r")
-  Stdin.after(2s, "q")
-  expect main() == 1
-  expect Stdout.out.contains("Not saved") and Stdout.out.contains(`"name": "A"`)
-}
-
-fn screen_text() -> Text {
-  var screen = tui.Pane.new(80, 24, 0)
-  _ = screen.push(Stdout.out)
-  screen.frame(0).text()
-}
-
-// Runs main, and does `meanwhile` two seconds in.
-fn main_with(meanwhile: fn()) -> u8 {
+// Runs the program, and does `meanwhile` two seconds in.
+pub fn run_with(meanwhile: fn()) -> u8 {
   codes = tasks.map([true, false], is_main => {
     if is_main { return main() }
     _ = tasks.sleep(2s)
@@ -73,10 +32,69 @@ fn main_with(meanwhile: fn()) -> u8 {
   codes[0]
 }
 
-fn start_with_heart() {
+pub fn start_with_heart() {
   run_as_written()
   Env.arguments = ["heart.json"]
-  Fs.files["heart.json"] = copy heart_json
+  put_file("heart.json", heart_json)
+}
+
+// Writes a file as another program would.
+pub fn put_file(name: Str, contents: [u8]) { Fs.files[name] = copy contents }
+
+pub fn saved_sketch(name: Str = "plan.json") -> Text {
+  to_sketch(plan_format.decode(Fs.files[name]).outline)
+}
+
+pub fn screen_text() -> Text {
+  var screen = tui.Pane.new(80, 24, 0)
+  _ = screen.push(Stdout.out)
+  screen.frame(0).text()
+}
+
+pub fn was_logged(text: Str) -> Bool { Log.lines.any(line => line.contains(text)) }
+
+// Returns all that --print prints for this plan. The next run has the arguments that the last had.
+pub fn printed_procedure(name: Str) -> Text {
+  Stdout.out.clear()
+  arguments = replace(edit Env.arguments, [name, "--print"])
+  expect main() == 0
+  Env.arguments = arguments
+  replace(edit Stdout.out, []).utf8_lossy()
+}
+
+test "q quits, the terminal is put back, and the next run carries on" {
+  // If the q were lost, the program would rightly keep running.
+  run_as_written()
+  Stdin.after(1s, "aSurvival\r")
+  Stdin.after(2s, "q")
+  expect run() == 0 and Terminal.mode is :normal
+  expect Stdout.out.contains("Survival")
+
+  Stdin.after(1s, "cPain\rq")
+  expect run() == 0 and saved_sketch() == "Survival -Pain"
+}
+
+test "Ctrl-C isn't a success, but the work is saved" {
+  run_as_written()
+  Stdin.after(1s, "aA\r{ctrl_c}")
+  expect run() == 130 and saved_sketch() == "A"
+}
+
+test "the terminal is put back after SIGTERM, and the work is saved" {
+  run_as_written()  // If the signal were lost, the program would rightly keep running.
+  Stdin.after(900ms, "aA\r")
+  Signals.after(1s, :term)
+  _ = run()
+  expect Terminal.mode is :normal and Signals.exit_signal == :term and saved_sketch() == "A"
+}
+
+test "a plan that can't be saved is warned of, and printed at the end" {
+  run_as_written()
+  Fs.free_bytes = 0
+  Stdin.after(1s, "aA\r")
+  Stdin.after(2s, "q")
+  expect run() == 1
+  expect Stdout.out.contains("Not saved") and Stdout.out.contains(`"name": "A"`)
 }
 
 test "a p-value that's typed as a bound is refused, and leaves the plan as it was" {
@@ -84,10 +102,10 @@ test "a p-value that's typed as a bound is refused, and leaves the plan as it wa
   (down, bound, row) =
     each(("jj", "<0.001", "› Q3 │ └ Walking distance"), ("jjj", ">0.5", "› Q4 └ Quality of life"))
   Stdin.after(1s, "{down}{bound}\r")
-  Stdin.after(2500ms, "\x1b")
+  Stdin.after(2500ms, escape)
   Stdin.after(3s, "u")
   Stdin.after(5s, "q")
-  expect main_with(() => {
+  expect run_with(() => {
     expect screen_text().contains(row) and screen_text().contains("p-value: {bound}")
     expect screen_text().contains("A bound can't be tested. Enter one number")
     _ = tasks.sleep(2s)
@@ -103,20 +121,20 @@ const heart_sketch =
 
 test "Esc cancels a prompt though a p-value comes with it" {
   start_with_heart()
-  before = printed_procedure()
+  before = printed_procedure("heart.json")
   Stdin.after(1s, each("=", "A", "r"))
   Stdin.after(1500ms, "\x1b0.03\r")
   Stdin.after(3s, "q")
-  expect main() == 0 and saved_sketch("heart.json") == heart_sketch
+  expect run() == 0 and saved_sketch("heart.json") == heart_sketch
   expect Fs.files["heart.json"] == heart_json.replace(`"0.004",`, `"0.03",`)
-  expect printed_procedure() == before
+  expect printed_procedure("heart.json") == before
 }
 
 test "the key that comes with an Esc acts as usual" {
   start_with_heart()
   Stdin.after(1s, "=\x1bj")
-  Stdin.after(3s, "\x03")
-  _ = main_with(() => {
+  Stdin.after(3s, ctrl_c)
+  _ = run_with(() => {
     expect screen_text().contains("› Q2") and not screen_text().contains("Esc cancel")
   })
 }
@@ -124,7 +142,7 @@ test "the key that comes with an Esc acts as usual" {
 test "Alt-b and Alt-f move by words at a prompt" {
   start_with_heart()
   Stdin.after(1s, "jjr\x1bbtest \x1bfs\rq")
-  expect main() == 0
+  expect run() == 0
   expect Fs.files["heart.json"] == heart_json.replace("Walking distance", "Walking test distances")
 }
 
@@ -133,12 +151,12 @@ data Aftermath { exit_code: u8, files: Map<Text, List<u8>>, screen: Text }
 // Opens a fresh copy of the heart example, sends these pieces with pauses between, and then Ctrl-C.
 fn after_sending(pieces: [Str], pause: Duration) -> Aftermath {
   start_with_heart()
-  Fs.files["procedure.txt"] = copy "my notes".bytes
+  put_file("procedure.txt", "my notes")
   Stdout.out.clear()
   Stdin.scheduled.clear()
   for at, piece in pieces { Stdin.after(100ms + pause * at, piece) }
-  Stdin.after(2s, "\x03")
-  exit_code = main()
+  Stdin.after(2s, ctrl_c)
+  exit_code = run()
 
   // If a piece ended the run, there may have been no time to draw the keys before it.
   if not Stdin.scheduled.is_empty() { return Aftermath { exit_code, files: Fs.files, screen: "" } }
@@ -162,7 +180,7 @@ test "any key does the same however soon it follows an Esc, unless the two look 
   check_quick_escape("=.01", "{key}0.03\r")
 }
 
-test "so do arrows, signs, pastes and more Escs, wherever Esc is pressed" {
+test "an arrow, a sign, a paste or another Esc does the same however soon it follows an Esc, on any page" {
   set_time_limit(120s)
   opening = each("", "A.01", "rx", "aNew", "s7", "nNew", "0.5", "=abc\r", "?", "p", "pw")
   key = each("", "y", "≥", "\x1b", "\x1b\x1b", "\x1b[B", "\x1bOC", "\x1b[200~d\x1b[201~")
@@ -197,7 +215,7 @@ test "a save that failed is tried again, and its warning stays up until then" {
   Fs.free_bytes = 0
   Stdin.after(1s, "aA\r")
   Stdin.after(4s, "q")
-  expect main_with(() => {
+  expect run_with(() => {
     expect screen_text().contains("Not saved")
     Fs.free_bytes = 1_000_000
     _ = tasks.sleep(1s)
@@ -210,49 +228,44 @@ test "what another program saves during a run is kept, and she's told" {
   Stdin.after(1s, "aA\r")
   Stdin.after(3s, "aB\r")
   Stdin.after(4s, "q")
-  expect main_with(() => { Fs.files["plan.json"] = copy "theirs".bytes }) == 1
+  expect run_with(() => { put_file("plan.json", "theirs") }) == 1
   expect Fs.files["plan.json"] == "theirs" and saved_sketch("plan.json.unsaved-1") == "A B"
   expect Stdout.out.contains("Not saved") and Stdout.out.contains(".unsaved file")
-  expect Log.lines.any(line => line.contains("another program has changed the file"))
+  expect was_logged("another program has changed the file")
 }
 
 // Adds a question to the heart example, and runs main while the example's text is put back.
-fn main_with_heart_put_back() -> u8 {
+fn run_with_heart_put_back() -> u8 {
   Stdin.after(1s, "aBleeding\r")
-  main_with(() => {
+  run_with(() => {
     expect Fs.files["heart.json"] != heart_json
-    Fs.files["heart.json"] = copy heart_json
+    put_file("heart.json", heart_json)
   })
 }
 
 test "a plan whose file is replaced is kept beside it when the terminal closes" {
   start_with_heart()
   Signals.after(3s, :hup)
-  _ = main_with_heart_put_back()
+  _ = run_with_heart_put_back()
   expect Signals.exit_signal == :hup and Fs.files["heart.json"] == heart_json
   expect Fs.files.has("heart.json.unsaved-1")
   expect plan_format.decode(Fs.files["heart.json.unsaved-1"]).outline.size() == 8
+  expect printed_procedure("heart.json.unsaved-1").contains("Bleeding")
 
-  Stdout.out.clear()
-  Env.arguments = ["heart.json.unsaved-1", "--print"]
-  expect main() == 0 and Stdout.out.contains("Bleeding")
-
-  Stdout.out.clear()
-  Env.arguments = ["heart.json"]
   Stdin.after(3s, "q")
-  expect main_with(() => {
+  expect run_with(() => {
     expect screen_text().contains("heart.json.unsaved-1 is beside")
   }) == 0
 }
 
 test "unsaved work passes over a file and a link that have its name" {
   start_with_heart()
-  Fs.files["heart.json.unsaved-1"] = copy "other text".bytes
+  put_file("heart.json.unsaved-1", "other text")
   file_details.make_symlink("missing.txt", "heart.json.unsaved-2")
   Stdin.after(3s, "q")
-  expect main_with_heart_put_back() == 1
+  expect run_with_heart_put_back() == 1
   expect saved_sketch("heart.json.unsaved-3").contains("Bleeding")
-  expect Log.lines.any(line => line.contains("heart.json.unsaved-3"))
+  expect was_logged("heart.json.unsaved-3")
   expect Fs.files["heart.json.unsaved-1"] == "other text" and not io.exists("missing.txt")
   expect file_details.link_target("heart.json.unsaved-2") == "missing.txt"
 }
@@ -260,18 +273,18 @@ test "unsaved work passes over a file and a link that have its name" {
 test "a plan whose folder is removed is printed, and one that's left alone makes no second file" {
   run_as_written()
   Env.arguments = ["plans/heart.json"]
-  Fs.files["plans/heart.json"] = copy heart_json
+  put_file("plans/heart.json", heart_json)
   Stdin.after(1s, "aBleeding\r")
   Stdin.after(3s, "q")
   if each(true, false) {
-    expect main_with(() => {
+    expect run_with(() => {
       io.remove_tree("plans") catch e { panic("{e}") }
     }) == 1
 
     expect Stdout.out.contains(`"name": "Bleeding"`) and Fs.files.is_empty()
-    expect Log.lines.any(line => line.contains("it's printed above"))
+    expect was_logged("it's printed above")
   } else {
-    expect main() == 0 and Fs.files.keys() == ["plans/heart.json"]
+    expect run() == 0 and Fs.files.keys() == ["plans/heart.json"]
   }
 }
 
@@ -279,17 +292,21 @@ test "a plan whose folder is removed is printed, and one that's left alone makes
 type Mishap = replaced | replaced_by_folder | made_read_only | linked_to_missing_folder
 
 fn suffer(mishap: Mishap) {
-  match mishap {
-    :replaced => io.save("plan.json", "theirs")
-    :replaced_by_folder => {
-      io.remove("plan.json")
-      io.make_folders("plan.json")
+  {
+    match mishap {
+      :replaced => io.save("plan.json", "theirs")
+      :replaced_by_folder => {
+        io.remove("plan.json")
+        io.make_folders("plan.json")
+      }
+      :made_read_only => file_details.chmod("plan.json", 0o444)
+      :linked_to_missing_folder => {
+        io.remove("plan.json")
+        file_details.make_symlink("gone/plan.json", "plan.json")
+      }
     }
-    :made_read_only => file_details.chmod("plan.json", 0o444)
-    :linked_to_missing_folder => {
-      io.remove("plan.json")
-      file_details.make_symlink("gone/plan.json", "plan.json")
-    }
+  } catch e {
+    panic("{e}")
   }
 }
 
@@ -305,13 +322,11 @@ test "however a run ends and its save fails, its last plan is in a file" {
   if signal is some(sent) {
     Signals.after(4010ms, sent)
   } else {
-    keys = each("q", "\x03", "")
+    keys = each("q", ctrl_c, "")
     if keys == "" { Stdin.stays_open = false } else { Stdin.after(4010ms, keys) }
   }
 
-  expect main_with(() => {
-    suffer(mishap) catch e { panic("{e}") }
-  }) == 1
+  expect run_with(() => suffer(mishap)) == 1
 
   expect Signals.exit_signal == signal
   expect Fs.files.has("plan.json.unsaved-1") and saved_sketch("plan.json.unsaved-1") == "A B"
@@ -361,7 +376,7 @@ test "nothing blocks on a frozen terminal until the last plan is in a file" {
   // She goes on typing, or tries to quit or suspend it, before she gives up and sends the signal.
   (typed, sketch) = each(("", "A"), ("???", "A"), ("aB\r", "A B"))
   Stdin.after(3s, typed)
-  Stdin.after(4s, each("", "q", "\x03", "\x1a"))
+  Stdin.after(4s, each("", "q", ctrl_c, ctrl_z))
   Terminal.after(4500ms, 100, 30)
   Signals.after(5s, each(:hup, :term, :int, :quit))
 
@@ -369,9 +384,7 @@ test "nothing blocks on a frozen terminal until the last plan is in a file" {
   if each(false, true) { Signals.after(4900ms, :cont) }
   frozen_at = Clock.monotonic() + 2500ms
   with Stdout = FreezingStdout { frozen_at, takes_part: each(false, true), sketch } {
-    _ = main_with(() => {
-      suffer(mishap) catch e { panic("{e}") }
-    })
+    _ = run_with(() => suffer(mishap))
   }
 
   expect saved_sketch("plan.json.unsaved-1") == sketch
@@ -391,11 +404,11 @@ WatchedTerminal is Terminal {
 
 test "Ctrl-Z gives the shell its screen back, and the table is drawn again afterward" {
   start_with_heart()
-  Stdin.after(1s, "\x1a")
+  Stdin.after(1s, ctrl_z)
   Signals.after(1100ms, :cont)  // as `fg` sends
   Stdin.after(3s, "q")
   with Terminal = WatchedTerminal {} {
-    expect main_with(() => {
+    expect run_with(() => {
       expect Stdout.out.utf8_lossy().count("\x1b[?1049h") == 2
       expect screen_text().contains("Q1 passes")
     }) == 0
@@ -428,11 +441,11 @@ test "unsaved work takes the lowest free number, and writes over nothing" (occup
   var expected = copy Fs.files
   Stdin.after(1s, "aA\r")
   Stdin.after(3s, "q")
-  expect main_with(() => { Fs.files["plan.json"] = copy "theirs".bytes }) == 1
+  expect run_with(() => { put_file("plan.json", "theirs") }) == 1
 
   name = "plan.json.unsaved-{(occupants.find(none) else occupants.size) + 1}"
   expect Fs.files.has(name) and saved_sketch(name) == "A"
-  expect Log.lines.any(line => line.contains(name))
+  expect was_logged(name)
   expected["plan.json"] = copy "theirs".bytes
   expected[name] = Fs.files[name]
   expect Fs.files == expected
@@ -449,7 +462,7 @@ test "the first message names an .unsaved-1 of any kind, which a run then leaves
   before = io.stat_no_follow("{folder}/plan.json.unsaved-1")
 
   Stdin.after(3s, "aA\rq")
-  expect main_with(() => {
+  expect run_with(() => {
     expect screen_text().contains("\nplan.json.unsaved-1 is beside")
   }) == 0
 
@@ -458,20 +471,19 @@ test "the first message names an .unsaved-1 of any kind, which a run then leaves
 
 test "no unsaved work is mentioned without an .unsaved-1, or by --print" {
   start_with_heart()
-  Fs.files["heart.json.unsaved-2"] = copy heart_json
+  put_file("heart.json.unsaved-2", heart_json)
   Stdin.after(3s, "q")
-  expect main_with(() => { expect screen_text().contains("Q1 passes") }) == 0
+  expect run_with(() => { expect screen_text().contains("Q1 passes") }) == 0
 
-  Fs.files["heart.json.unsaved-1"] = copy heart_json
-  Env.arguments = ["heart.json", "--print"]
-  expect main() == 0 and not Stdout.out.contains("unsaved") and Log.lines.is_empty()
+  put_file("heart.json.unsaved-1", heart_json)
+  expect not printed_procedure("heart.json").contains("unsaved") and Log.lines.is_empty()
 }
 
 test "a plan whose file is removed after the last edit is written again" {
   run_as_written()
   Stdin.after(1s, "aA\r")
-  Stdin.after(3s, each("q", "\x03"))
-  _ = main_with(() => {
+  Stdin.after(3s, each("q", ctrl_c))
+  _ = run_with(() => {
     io.remove("plan.json") catch _ { panic("it can't be removed") }
   })
 
@@ -482,19 +494,19 @@ test "a plan whose file is replaced after the last edit is kept, and she's told"
   run_as_written()
   Stdin.after(1s, "aA\r")
   Stdin.after(3s, "q")
-  expect main_with(() => { Fs.files["plan.json"] = copy "theirs".bytes }) == 1
+  expect run_with(() => { put_file("plan.json", "theirs") }) == 1
   expect Fs.files["plan.json"] == "theirs" and saved_sketch("plan.json.unsaved-1") == "A"
   expect not Stdout.out.contains(`"name": "A"`)
-  expect Log.lines.any(line => line.contains("another program has changed the file"))
+  expect was_logged("another program has changed the file")
 }
 
 test "a run that makes no edit makes no file, and doesn't mind another's" {
   run_as_written()
   Stdin.after(1s, "q")
-  expect main() == 0 and not Fs.files.has("plan.json")
+  expect run() == 0 and not Fs.files.has("plan.json")
 
   Stdin.after(3s, "q")
-  expect main_with(() => { Fs.files["plan.json"] = copy "theirs".bytes }) == 0
+  expect run_with(() => { put_file("plan.json", "theirs") }) == 0
   expect Fs.files["plan.json"] == "theirs"
 }
 
@@ -502,76 +514,58 @@ test "a disk that fills after the last save is no cause for alarm" {
   run_as_written()
   Stdin.after(1s, "aA\r")
   Stdin.after(3s, "q")
-  expect main_with(() => { Fs.free_bytes = 0 }) == 0 and saved_sketch() == "A"
+  expect run_with(() => { Fs.free_bytes = 0 }) == 0 and saved_sketch() == "A"
 }
 
 test "a plan that can't be read isn't taken for a new one" {
   run_as_written()
   io.make_folders("plan.json")
-  expect main() == 1 and Log.lines.any(line => line.contains("can't read the plan"))
+  expect run() == 1 and was_logged("can't read the plan")
 }
 
 test "a file that isn't a plan is left alone" {
   run_as_written()
-  Fs.files["plan.json"] = copy "shopping list".bytes
-  expect main() == 1 and Fs.files["plan.json"] == "shopping list"
-  expect Log.lines.any(line => line.contains("doesn't hold a plan"))
+  put_file("plan.json", "shopping list")
+  expect run() == 1 and Fs.files["plan.json"] == "shopping list"
+  expect was_logged("doesn't hold a plan")
 }
 
-test "it says so if there's no terminal" {
+test "a run with no terminal says so" {
   Terminal.attached = false
-  expect main() == 1 and Log.lines.any(line => line.contains("can't use the terminal"))
+  expect run() == 1 and was_logged("can't use the terminal")
 }
 
 test "w writes the procedure that --print prints" {
   run_as_written()
   Stdin.after(1s, "aA\rcB\rpwq")
-  expect main() == 0
+  expect run() == 0
   expect Fs.files["procedure.txt"].contains(`4. If Q1 passes, test Q2, "B", at 1/20 (0.05)`)
-
-  Stdout.out.clear()
-  Env.arguments = ["plan.json", "--print"]
-  expect main() == 0 and Stdout.out == Fs.files["procedure.txt"]
+  expect printed_procedure("plan.json") == io.read_text("procedure.txt")
 }
 
 test "a typed starting allowance reaches the file, the next run and the procedure" {
   run_as_written()
   (typed, saved, half) = each(("2.5%", "0.025", "1/80 (0.0125)"), ("1/3", "1/3", "1/6 (just over"))
   Stdin.after(1s, "aA\raB\rA{typed}\rq")
-  expect main() == 0 and Fs.files["plan.json"].contains("\"starting_allowance\": \"{saved}\"")
+  expect run() == 0 and Fs.files["plan.json"].contains("\"starting_allowance\": \"{saved}\"")
 
   Stdin.after(1s, "pwq")
-  expect main() == 0 and Fs.files["procedure.txt"].contains("Test Q2, \"B\", at {half}")
-
-  Stdout.out.clear()
-  Env.arguments = ["plan.json", "--print"]
-  expect main() == 0 and Stdout.out == Fs.files["procedure.txt"]
-}
-
-fn printed_procedure() -> Text {
-  Stdout.out.clear()
-  Env.arguments = ["heart.json", "--print"]
-  expect main() == 0
-  Env.arguments = ["heart.json"]
-  Stdout.out.utf8_lossy()
+  expect run() == 0 and Fs.files["procedure.txt"].contains("Test Q2, \"B\", at {half}")
+  expect printed_procedure("plan.json") == io.read_text("procedure.txt")
 }
 
 test "a typed allowance reaches the procedure, the file and the next run, as parts" {
   start_with_heart()
   Stdin.after(1s, "jjj=3e-2\rq")
-  expect main() == 0
+  expect run() == 0
   expect saved_sketch("heart.json")
     == "Survival*4 -Hospital stays --Walking distance -Quality of life*3 --Fatigue --Sleep Stroke"
 
-  Stdout.out.clear()
-  Env.arguments = ["heart.json", "--print"]
-  expect main() == 0
-  expect Stdout.out.contains(`test Q4, "Quality of life", at 3/100 (0.03), which is 3/4 of Q1's`)
+  expect printed_procedure("heart.json")
+    .contains(`test Q4, "Quality of life", at 3/100 (0.03), which is 3/4 of Q1's`)
 
-  Stdout.out.clear()
-  Env.arguments = ["heart.json"]
   Stdin.after(3s, "q")
-  expect main_with(() => {
+  expect run_with(() => {
     expect screen_text().contains("1 of 4    1/100") and screen_text().contains("3 of 4    3/100")
   }) == 0
 }
@@ -579,22 +573,22 @@ test "a typed allowance reaches the procedure, the file and the next run, as par
 test "rules reach the procedure, the file and the next run, and a misspelled one is refused" {
   start_with_heart()
   Stdin.after(1s, "ffjfjjjfpwq")
-  expect main() == 0
+  expect run() == 0
   written = io.read_text("procedure.txt")
-  expect written.count("has the rule") == 3 and printed_procedure() == written
+  expect written.count("has the rule") == 3 and printed_procedure("heart.json") == written
   expect written.contains(`top level, Q1 (4 parts) and Q7 (1 part), has the rule "share"`)
   expect written.contains(`Q1's children, Q2 (1 part) and Q4 (1 part), has the rule "next"`)
   expect written.contains(`Q4's children, Q5 (1 part) and Q6 (1 part), has the rule "next"`)
 
   Stdin.after(3s, "0.9\rpwyq")
-  expect main_with(() => { expect screen_text().contains("7 of 7      6 of 7") }) == 0
+  expect run_with(() => { expect screen_text().contains("7 of 7      6 of 7") }) == 0
   expect saved_sketch("heart.json").starts_with(":share Survival*4:next")
   expect Fs.files["heart.json"].contains(`"0.9"`)
-  expect Fs.files["procedure.txt"] == written and printed_procedure() == written
+  expect Fs.files["procedure.txt"] == written and printed_procedure("heart.json") == written
 
   misspelled = Fs.files["heart.json"].replace(each("share", "next"), "shear")
   Fs.files["heart.json"] = misspelled
-  expect main() == 1 and Fs.files["heart.json"] == misspelled
+  expect run() == 1 and Fs.files["heart.json"] == misspelled
   expect Log.lines.any(line => line.contains("doesn't hold a plan") and line.contains("_rule"))
 }
 
@@ -614,21 +608,21 @@ test "a plan from before there were rules prints what it did, until a family of 
 
     """
 
-  expect printed_procedure() == before
+  expect printed_procedure("heart.json") == before
   Stdin.after(3s, each("jjfq", "fffq"))
-  expect main_with(() => { expect screen_text().contains("6 of 7      1 of 7") }) == 0
-  expect printed_procedure() == before
+  expect run_with(() => { expect screen_text().contains("6 of 7      1 of 7") }) == 0
+  expect printed_procedure("heart.json") == before
 }
 
-test "a file is only replaced after a yes" {
+test "w only replaces a file after a yes" {
   run_as_written()
   Env.arguments = ["plan.json", "--out", "notes.txt"]
-  Fs.files["notes.txt"] = copy "my notes".bytes
+  put_file("notes.txt", "my notes")
   Stdin.after(1s, "pwnq")
-  expect main() == 0 and Fs.files["notes.txt"] == "my notes"
+  expect run() == 0 and Fs.files["notes.txt"] == "my notes"
 
   Stdin.after(1s, "pwyq")
-  expect main() == 0 and Fs.files["notes.txt"].starts_with("1. The starting allowance")
+  expect run() == 0 and Fs.files["notes.txt"].starts_with("1. The starting allowance")
 }
 
 test "the procedure never replaces the plan" {
@@ -637,7 +631,7 @@ test "the procedure never replaces the plan" {
   Stdin.after(1s, "aA\r")
   Stdin.after(2s, "pwy")
   Stdin.after(3s, "q")
-  expect main() == 0 and saved_sketch() == "A" and Stdout.out.contains("that file is the plan")
+  expect run() == 0 and saved_sketch() == "A" and Stdout.out.contains("that file is the plan")
 }
 
 test "the procedure never takes the name of a plan that's yet to be saved" {
@@ -645,15 +639,15 @@ test "the procedure never takes the name of a plan that's yet to be saved" {
   Env.arguments = ["plan.json", "--out", "./plan.json"]
   Stdin.after(1s, "pw")
   Stdin.after(2s, "paA\rq")
-  expect main() == 0 and saved_sketch() == "A" and Stdout.out.contains("that file is the plan")
+  expect run() == 0 and saved_sketch() == "A" and Stdout.out.contains("that file is the plan")
 }
 
-test "nor does it take that name through a link" {
+test "the procedure never takes, through a link, the name of a plan that's yet to be saved" {
   run_as_written()
   file_details.make_symlink("plan.json", "procedure.txt")
   Stdin.after(1s, "pwy")
   Stdin.after(2s, "paA\rq")
-  expect main() == 0 and saved_sketch() == "A"
+  expect run() == 0 and saved_sketch() == "A"
 }
 
 test "however the two names are linked, w leaves the plan a file of its own" {
@@ -673,7 +667,7 @@ test "however the two names are linked, w leaves the plan a file of its own" {
   Stdin.after(1s, first_keys)
   Stdin.after(2s, each("pwy", "pwywy", "pwn"))
   Stdin.after(3s, "paB\rq")
-  expect main() == 0 and to_sketch(plan_format.decode(io.read("plan.json")).outline) == sketch
+  expect run() == 0 and to_sketch(plan_format.decode(io.read("plan.json")).outline) == sketch
 }
 
 test "once the plan has a file, w follows a link to one that's missing" {
@@ -681,7 +675,7 @@ test "once the plan has a file, w follows a link to one that's missing" {
   file_details.make_symlink("protocol.txt", "procedure.txt")
   Stdin.after(1s, "aA\r")
   Stdin.after(2s, "pwyq")
-  expect main() == 0 and Fs.files["protocol.txt"].starts_with("1. The starting allowance")
+  expect run() == 0 and Fs.files["protocol.txt"].starts_with("1. The starting allowance")
 }
 
 test "w doesn't follow a link to unsaved work, but does to other files" {
@@ -698,20 +692,20 @@ test "w doesn't follow a link to unsaved work, but does to other files" {
   file_details.make_symlink(each(target, "between"), "procedure.txt")
   Stdin.after(1s, "pwy")
   Stdin.after(2s, "q")
-  expect main() == 0 and (io.read_text(target) == "my work") == is_spared
+  expect run() == 0 and (io.read_text(target) == "my work") == is_spared
   expect Stdout.out.contains("leads to unsaved work") == is_spared
 }
 
 test "unsaved work is changed if it's opened as the plan, or named with --out" {
   start_with_heart()
-  Fs.files["heart.json.unsaved-1"] = copy heart_json
+  put_file("heart.json.unsaved-1", heart_json)
   Env.arguments = ["heart.json.unsaved-1"]
   Stdin.after(1s, "aBleeding\rq")
-  expect main() == 0 and saved_sketch("heart.json.unsaved-1").contains("Bleeding")
+  expect run() == 0 and saved_sketch("heart.json.unsaved-1").contains("Bleeding")
 
   Env.arguments = ["heart.json", "--out", "heart.json.unsaved-1"]
   Stdin.after(1s, "pwyq")
-  expect main() == 0 and Fs.files["heart.json.unsaved-1"].starts_with("1. The starting allowance")
+  expect run() == 0 and Fs.files["heart.json.unsaved-1"].starts_with("1. The starting allowance")
 }
 
 test "a procedure that can't be written says so" {
@@ -719,20 +713,20 @@ test "a procedure that can't be written says so" {
   Fs.free_bytes = 0
   Stdin.after(1s, "pw")
   Stdin.after(2s, "q")
-  expect main() == 0 and Stdout.out.contains("Not written")
+  expect run() == 0 and Stdout.out.contains("Not written")
 }
 
 test "there's nothing to print without a plan" {
   run_as_written()
   Env.arguments = ["plan.json", "--print"]
-  expect main() == 1 and Stdout.out.is_empty()
+  expect run() == 1 and Stdout.out.is_empty()
 }
 
 test "--print with --out is refused" {
   start_with_heart()
   Env.arguments = ["heart.json", "--print", "--out", "x.txt"]
-  expect main() == 2 and Stdout.out.is_empty() and not Fs.files.has("x.txt")
-  expect Log.lines.any(line => line.contains("--out is for w"))
+  expect run() == 2 and Stdout.out.is_empty() and not Fs.files.has("x.txt")
+  expect was_logged("--out is for w")
 }
 
 test "a run that prints never ignores --out, however it's given and whatever the files hold" {
@@ -747,8 +741,8 @@ test "a run that prints never ignores --out, however it's given and whatever the
     ["plan.json", "--out", "procedure.txt", "--print"],
   )
 
-  expect main() == 2 and Stdout.out.is_empty() and Fs.files == before
-  expect Log.lines.any(line => line.contains("--out is for w"))
+  expect run() == 2 and Stdout.out.is_empty() and Fs.files == before
+  expect was_logged("--out is for w")
 }
 
 // All that a run could change about a file, a folder or a link.
@@ -796,9 +790,9 @@ fn check_what_is_left(place: PlanPlace, out: OutPlace, keys: Str, trouble: Troub
   run_as_written()
   Env.vars["HOME"] = "/home/me"
   Env.arguments = "{place.given} {out.options}".words().map(word => "{word}")
-  for name in ["heart.json", "/plans/heart.json"] { Fs.files[name] = copy heart_json }
+  for name in ["heart.json", "/plans/heart.json"] { put_file(name, heart_json) }
   for name in ["notes.txt", "draft.txt", "heart.json.unsaved-1", "/home/me/notes", "/tmp/notes"] {
-    Fs.files[name] = copy "other text".bytes
+    put_file(name, "other text")
   }
 
   file_details.make_symlink("/plans/heart.json", "link.json")
@@ -808,14 +802,14 @@ fn check_what_is_left(place: PlanPlace, out: OutPlace, keys: Str, trouble: Troub
   Stdin.after(3s, keys)
   match end {
     :quit => Stdin.after(4s, "q")
-    :ctrl_c => Stdin.after(4s, "\x03")
+    :ctrl_c => Stdin.after(4s, ctrl_c)
     :hang_up => Signals.after(4s, :hup)
   }
 
-  _ = main_with(() => match trouble {
+  _ = run_with(() => match trouble {
     :no_trouble => {}
     :plan_replaced => if place is not :no_folder {
-      Fs.files[place.file.trim_prefix("/here/")] = copy "theirs".bytes
+      put_file(place.file.trim_prefix("/here/"), "theirs")
     }
     :disk_full => Fs.free_bytes = 0
   })
@@ -842,7 +836,7 @@ test "a run leaves nothing made or changed but the plan, its .unsaved files and 
   )
 }
 
-test "nor does any command leave anything else" {
+test "no command leaves anything made or changed but the plan" {
   keys = "j{each(Command.all).key}{each("2", ".01")}\r??"
   check_what_is_left(:here, :usual, keys, :no_trouble, :ctrl_c)
 }
