@@ -9,58 +9,7 @@ import ./app { Command }
 import ./keys { ctrl_c, ctrl_z, escape }
 import ./sketches { heart_json, to_sketch }
 
-with Env = FakeEnv { vars: Map(), arguments: ["plan.json"] },
-  Fs, Disk, FileInfo, FileControl = FakeDisk.new(),
-  Log = FakeLog.new(),
-  Signals = FakeSignals.new(),
-  Stdin = FakeStdin { input: [], stays_open: true },
-  Stdout, Console = FakeStdout.new(),
-  Terminal = FakeTerminal.new()
-
-// `main` is private, so other modules' tests start it through this.
-pub fn run() -> u8 { main() }
-
-// Runs the program, and does `meanwhile` two seconds in.
-pub fn run_with(meanwhile: fn()) -> u8 {
-  codes = tasks.map([true, false], is_main => {
-    if is_main { return main() }
-    _ = tasks.sleep(2s)
-    meanwhile()
-    u8(0)
-  })
-
-  codes[0]
-}
-
-pub fn start_with_heart() {
-  run_as_written()
-  Env.arguments = ["heart.json"]
-  put_file("heart.json", heart_json)
-}
-
-// Writes a file as another program would.
-pub fn put_file(name: Str, contents: [u8]) { Fs.files[name] = copy contents }
-
-pub fn saved_sketch(name: Str = "plan.json") -> Text {
-  to_sketch(plan_format.decode(Fs.files[name]).outline)
-}
-
-pub fn screen_text() -> Text {
-  var screen = tui.Pane.new(80, 24, 0)
-  _ = screen.push(Stdout.out)
-  screen.frame(0).text()
-}
-
-pub fn was_logged(text: Str) -> Bool { Log.lines.any(line => line.contains(text)) }
-
-// Returns all that --print prints for this plan. The next run has the arguments that the last had.
-pub fn printed_procedure(name: Str) -> Text {
-  Stdout.out.clear()
-  arguments = replace(edit Env.arguments, [name, "--print"])
-  expect main() == 0
-  Env.arguments = arguments
-  replace(edit Stdout.out, []).utf8_lossy()
-}
+with main
 
 test "q quits, the terminal is put back, and the next run carries on" {
   // If the q were lost, the program would rightly keep running.
@@ -114,100 +63,6 @@ test "a p-value that's typed as a bound is refused, and leaves the plan as it wa
   }) == 0
 
   expect Fs.files["heart.json"] == heart_json
-}
-
-const heart_sketch =
-  "Survival*4 -Hospital stays --Walking distance -Quality of life --Fatigue --Sleep Stroke"
-
-test "Esc cancels a prompt though a p-value comes with it" {
-  start_with_heart()
-  before = printed_procedure("heart.json")
-  Stdin.after(1s, each("=", "A", "r"))
-  Stdin.after(1500ms, "\x1b0.03\r")
-  Stdin.after(3s, "q")
-  expect run() == 0 and saved_sketch("heart.json") == heart_sketch
-  expect Fs.files["heart.json"] == heart_json.replace(`"0.004",`, `"0.03",`)
-  expect printed_procedure("heart.json") == before
-}
-
-test "the key that comes with an Esc acts as usual" {
-  start_with_heart()
-  Stdin.after(1s, "=\x1bj")
-  Stdin.after(3s, ctrl_c)
-  _ = run_with(() => {
-    expect screen_text().contains("› Q2") and not screen_text().contains("Esc cancel")
-  })
-}
-
-test "Alt-b and Alt-f move by words at a prompt" {
-  start_with_heart()
-  Stdin.after(1s, "jjr\x1bbtest \x1bfs\rq")
-  expect run() == 0
-  expect Fs.files["heart.json"] == heart_json.replace("Walking distance", "Walking test distances")
-}
-
-data Aftermath { exit_code: u8, files: Map<Text, List<u8>>, screen: Text }
-
-// Opens a fresh copy of the heart example, sends these pieces with pauses between, and then Ctrl-C.
-fn after_sending(pieces: [Str], pause: Duration) -> Aftermath {
-  start_with_heart()
-  put_file("procedure.txt", "my notes")
-  Stdout.out.clear()
-  Stdin.scheduled.clear()
-  for at, piece in pieces { Stdin.after(100ms + pause * at, piece) }
-  Stdin.after(2s, ctrl_c)
-  exit_code = run()
-
-  // If a piece ended the run, there may have been no time to draw the keys before it.
-  if not Stdin.scheduled.is_empty() { return Aftermath { exit_code, files: Fs.files, screen: "" } }
-
-  // Stay on the full screen, to see what was last drawn there.
-  Stdout.out = Stdout.out.replace("\x1b[?1049l", "")
-  Aftermath { exit_code, files: Fs.files, screen: screen_text() }
-}
-
-// Checks that `opening`, Esc and `keys` do the same in a hurry as they do at leisure.
-fn check_quick_escape(opening: Str, keys: Str) {
-  at_leisure = after_sending([opening, "\x1b", keys], 500ms)
-  expect after_sending(["{opening}\x1b{keys}"], 0s) == at_leisure
-  expect after_sending(["{opening}\x1b", keys], 20ms) == at_leisure
-}
-
-test "any key does the same however soon it follows an Esc, unless the two look like another" {
-  set_time_limit(120s)
-  key = Char(u8(each(0..128)))
-  if key is 'b' | 'f' | 'd' | '\x7f' | '[' | 'O' { return }
-  check_quick_escape("=.01", "{key}0.03\r")
-}
-
-test "an arrow, a sign, a paste or another Esc does the same however soon it follows an Esc, on any page" {
-  set_time_limit(120s)
-  opening = each("", "A.01", "rx", "aNew", "s7", "nNew", "0.5", "=abc\r", "?", "p", "pw")
-  key = each("", "y", "≥", "\x1b", "\x1b\x1b", "\x1b[B", "\x1bOC", "\x1b[200~d\x1b[201~")
-  check_quick_escape(opening, "{key}1/60\r")
-}
-
-test "word keys and special keys edit a prompt, whole or in pieces, and are never commands" {
-  set_time_limit(120s)
-  (keys, name) = each(
-    ("\x1bb", "Walking Xdistance"),
-    ("\x01\x1bf", "WalkingX distance"),
-    ("\x01\x1bd", "X distance"),
-    ("\x1b\x7f", "Walking X"),
-    ("\x1b[D", "Walking distancXe"),
-    ("\x1bOH", "XWalking distance"),
-    ("\x1b[1;3D", "Walking Xdistance"),
-    ("\x1b[H\x1b[3~", "Xalking distance"),
-    ("\x1b[15~", "Walking distanceX"),
-    ("\x1b[200~ in m\x1b[201~", "Walking distance in mX"),
-  )
-
-  split = each(0..keys.size)
-  renamed = after_sending(["jjr{keys[..split]}", "{keys[split..]}X\r"], 20ms)
-  expect renamed.files["heart.json"] == heart_json.replace("Walking distance", name)
-
-  ignored = after_sending([keys[..split], keys[split..]], 20ms)
-  expect ignored.files["heart.json"] == heart_json and ignored.screen.contains("Q1 passes")
 }
 
 test "a save that failed is tried again, and its warning stays up until then" {
@@ -535,167 +390,6 @@ test "a run with no terminal says so" {
   expect run() == 1 and was_logged("can't use the terminal")
 }
 
-test "w writes the procedure that --print prints" {
-  run_as_written()
-  Stdin.after(1s, "aA\rcB\rpwq")
-  expect run() == 0
-  expect Fs.files["procedure.txt"].contains(`4. If Q1 passes, test Q2, "B", at 1/20 (0.05)`)
-  expect printed_procedure("plan.json") == io.read_text("procedure.txt")
-}
-
-test "a typed starting allowance reaches the file, the next run and the procedure" {
-  run_as_written()
-  (typed, saved, half) = each(("2.5%", "0.025", "1/80 (0.0125)"), ("1/3", "1/3", "1/6 (just over"))
-  Stdin.after(1s, "aA\raB\rA{typed}\rq")
-  expect run() == 0 and Fs.files["plan.json"].contains("\"starting_allowance\": \"{saved}\"")
-
-  Stdin.after(1s, "pwq")
-  expect run() == 0 and Fs.files["procedure.txt"].contains("Test Q2, \"B\", at {half}")
-  expect printed_procedure("plan.json") == io.read_text("procedure.txt")
-}
-
-test "a typed allowance reaches the procedure, the file and the next run, as parts" {
-  start_with_heart()
-  Stdin.after(1s, "jjj=3e-2\rq")
-  expect run() == 0
-  expect saved_sketch("heart.json")
-    == "Survival*4 -Hospital stays --Walking distance -Quality of life*3 --Fatigue --Sleep Stroke"
-
-  expect printed_procedure("heart.json")
-    .contains(`test Q4, "Quality of life", at 3/100 (0.03), which is 3/4 of Q1's`)
-
-  Stdin.after(3s, "q")
-  expect run_with(() => {
-    expect screen_text().contains("1 of 4    1/100") and screen_text().contains("3 of 4    3/100")
-  }) == 0
-}
-
-test "rules reach the procedure, the file and the next run, and a misspelled one is refused" {
-  start_with_heart()
-  Stdin.after(1s, "ffjfjjjfpwq")
-  expect run() == 0
-  written = io.read_text("procedure.txt")
-  expect written.count("has the rule") == 3 and printed_procedure("heart.json") == written
-  expect written.contains(`top level, Q1 (4 parts) and Q7 (1 part), has the rule "share"`)
-  expect written.contains(`Q1's children, Q2 (1 part) and Q4 (1 part), has the rule "next"`)
-  expect written.contains(`Q4's children, Q5 (1 part) and Q6 (1 part), has the rule "next"`)
-
-  Stdin.after(3s, "0.9\rpwyq")
-  expect run_with(() => { expect screen_text().contains("7 of 7      6 of 7") }) == 0
-  expect saved_sketch("heart.json").starts_with(":share Survival*4:next")
-  expect Fs.files["heart.json"].contains(`"0.9"`)
-  expect Fs.files["procedure.txt"] == written and printed_procedure("heart.json") == written
-
-  misspelled = Fs.files["heart.json"].replace(each("share", "next"), "shear")
-  Fs.files["heart.json"] = misspelled
-  expect run() == 1 and Fs.files["heart.json"] == misspelled
-  expect Log.lines.any(line => line.contains("doesn't hold a plan") and line.contains("_rule"))
-}
-
-test "a plan from before there were rules prints what it did, until a family of two hands on" {
-  start_with_heart()
-  before = """
-    1. The starting allowance for false positives is 1/20 (0.05).
-    2. A question passes only if a step below tests it, and its p-value is at or below the exact fraction that it is tested at.
-    3. Test Q1, "Survival", at 1/25 (0.04), which is 4/5 of the starting allowance.
-    4. If Q1 passes, test Q2, "Hospital stays", at 1/50 (0.02), which is 1/2 of Q1's allowance.
-    5. If Q2 passes, test Q3, "Walking distance", at 1/50 (0.02), which is all of Q2's allowance.
-    6. If Q1 passes, test Q4, "Quality of life", at 1/50 (0.02), which is 1/2 of Q1's allowance.
-    7. If Q4 passes, test Q5, "Fatigue", at 1/100 (0.01), which is 1/2 of Q4's allowance.
-    8. If Q4 passes, test Q6, "Sleep", at 1/100 (0.01), which is 1/2 of Q4's allowance.
-    9. Test Q7, "Stroke", at 1/100 (0.01), which is 1/5 of the starting allowance.
-    10. A question that does not pass hands nothing down, and no question beneath it is tested.
-
-    """
-
-  expect printed_procedure("heart.json") == before
-  Stdin.after(3s, each("jjfq", "fffq"))
-  expect run_with(() => { expect screen_text().contains("6 of 7      1 of 7") }) == 0
-  expect printed_procedure("heart.json") == before
-}
-
-test "w only replaces a file after a yes" {
-  run_as_written()
-  Env.arguments = ["plan.json", "--out", "notes.txt"]
-  put_file("notes.txt", "my notes")
-  Stdin.after(1s, "pwnq")
-  expect run() == 0 and Fs.files["notes.txt"] == "my notes"
-
-  Stdin.after(1s, "pwyq")
-  expect run() == 0 and Fs.files["notes.txt"].starts_with("1. The starting allowance")
-}
-
-test "the procedure never replaces the plan" {
-  run_as_written()
-  Env.arguments = ["plan.json", "--out", "./plan.json"]
-  Stdin.after(1s, "aA\r")
-  Stdin.after(2s, "pwy")
-  Stdin.after(3s, "q")
-  expect run() == 0 and saved_sketch() == "A" and Stdout.out.contains("that file is the plan")
-}
-
-test "the procedure never takes the name of a plan that's yet to be saved" {
-  run_as_written()
-  Env.arguments = ["plan.json", "--out", "./plan.json"]
-  Stdin.after(1s, "pw")
-  Stdin.after(2s, "paA\rq")
-  expect run() == 0 and saved_sketch() == "A" and Stdout.out.contains("that file is the plan")
-}
-
-test "the procedure never takes, through a link, the name of a plan that's yet to be saved" {
-  run_as_written()
-  file_details.make_symlink("plan.json", "procedure.txt")
-  Stdin.after(1s, "pwy")
-  Stdin.after(2s, "paA\rq")
-  expect run() == 0 and saved_sketch() == "A"
-}
-
-test "however the two names are linked, w leaves the plan a file of its own" {
-  run_as_written()
-  links: List<(Path, Path)> = each(
-    [],
-    [("procedure.txt", "plan.json")],
-    [("procedure.txt", "other"), ("other", "plan.json")],
-    [("plan.json", "procedure.txt")],
-    [("plan.json", "other"), ("procedure.txt", "other")],
-    [("plan.json", "other")],
-    [("procedure.txt", "other")],
-  )
-
-  for (at, target) in links { file_details.make_symlink(target, at) }
-  (first_keys, sketch) = each(("", "B"), ("aA\r", "A B"))
-  Stdin.after(1s, first_keys)
-  Stdin.after(2s, each("pwy", "pwywy", "pwn"))
-  Stdin.after(3s, "paB\rq")
-  expect run() == 0 and to_sketch(plan_format.decode(io.read("plan.json")).outline) == sketch
-}
-
-test "once the plan has a file, w follows a link to one that's missing" {
-  run_as_written()
-  file_details.make_symlink("protocol.txt", "procedure.txt")
-  Stdin.after(1s, "aA\r")
-  Stdin.after(2s, "pwyq")
-  expect run() == 0 and Fs.files["protocol.txt"].starts_with("1. The starting allowance")
-}
-
-test "w doesn't follow a link to unsaved work, but does to other files" {
-  start_with_heart()
-  (target, is_spared): (Path, Bool) = each(
-    ("heart.json.unsaved-1", true),
-    ("other-plan.json.unsaved-12", true),
-    ("heart.json.unsaved-notes", false),
-    ("draft-1", false),
-  )
-
-  io.save(target, "my work")
-  file_details.make_symlink(target, "between")
-  file_details.make_symlink(each(target, "between"), "procedure.txt")
-  Stdin.after(1s, "pwy")
-  Stdin.after(2s, "q")
-  expect run() == 0 and (io.read_text(target) == "my work") == is_spared
-  expect Stdout.out.contains("leads to unsaved work") == is_spared
-}
-
 test "unsaved work is changed if it's opened as the plan, or named with --out" {
   start_with_heart()
   put_file("heart.json.unsaved-1", heart_json)
@@ -706,43 +400,6 @@ test "unsaved work is changed if it's opened as the plan, or named with --out" {
   Env.arguments = ["heart.json", "--out", "heart.json.unsaved-1"]
   Stdin.after(1s, "pwyq")
   expect run() == 0 and Fs.files["heart.json.unsaved-1"].starts_with("1. The starting allowance")
-}
-
-test "a procedure that can't be written says so" {
-  run_as_written()
-  Fs.free_bytes = 0
-  Stdin.after(1s, "pw")
-  Stdin.after(2s, "q")
-  expect run() == 0 and Stdout.out.contains("Not written")
-}
-
-test "there's nothing to print without a plan" {
-  run_as_written()
-  Env.arguments = ["plan.json", "--print"]
-  expect run() == 1 and Stdout.out.is_empty()
-}
-
-test "--print with --out is refused" {
-  start_with_heart()
-  Env.arguments = ["heart.json", "--print", "--out", "x.txt"]
-  expect run() == 2 and Stdout.out.is_empty() and not Fs.files.has("x.txt")
-  expect was_logged("--out is for w")
-}
-
-test "a run that prints never ignores --out, however it's given and whatever the files hold" {
-  run_as_written()
-  plan_text: Str? = each(none, "shopping list", heart_json.utf8())
-  if plan_text is some(text) { io.save("plan.json", text) }
-  if each(true, false) { io.save("x.txt", "my notes") }
-  before = copy Fs.files
-  Env.arguments = each(
-    ["--print", "--out", "x.txt", "plan.json"],
-    ["--out=x.txt", "plan.json", "--print"],
-    ["plan.json", "--out", "procedure.txt", "--print"],
-  )
-
-  expect run() == 2 and Stdout.out.is_empty() and Fs.files == before
-  expect was_logged("--out is for w")
 }
 
 // All that a run could change about a file, a folder or a link.
