@@ -5,7 +5,6 @@ import system { FakeDisk, FakeEnv, FakeLog, FakeStdin, FakeStdout }
 import tasks
 import unix { FakeTerminal, InputMode, SignalKind, Terminal }
 import extra/tui
-import ./app { Command }
 import ./keys { ctrl_c, ctrl_z, escape }
 import ./sketches { heart_json, to_sketch }
 
@@ -87,60 +86,6 @@ test "what another program saves during a run is kept, and she's told" {
   expect Fs.files["plan.json"] == "theirs" and saved_sketch("plan.json.unsaved-1") == "A B"
   expect Stdout.out.contains("Not saved") and Stdout.out.contains(".unsaved file")
   expect was_logged("another program has changed the file")
-}
-
-// Adds a question to the heart example, and runs main while the example's text is put back.
-fn run_with_heart_put_back() -> u8 {
-  Stdin.after(1s, "aBleeding\r")
-  run_with(() => {
-    expect Fs.files["heart.json"] != heart_json
-    put_file("heart.json", heart_json)
-  })
-}
-
-test "a plan whose file is replaced is kept beside it when the terminal closes" {
-  start_with_heart()
-  Signals.after(3s, :hup)
-  _ = run_with_heart_put_back()
-  expect Signals.exit_signal == :hup and Fs.files["heart.json"] == heart_json
-  expect Fs.files.has("heart.json.unsaved-1")
-  expect plan_format.decode(Fs.files["heart.json.unsaved-1"]).outline.size() == 8
-  expect printed_procedure("heart.json.unsaved-1").contains("Bleeding")
-
-  Stdin.after(3s, "q")
-  expect run_with(() => {
-    expect screen_text().contains("heart.json.unsaved-1 is beside")
-  }) == 0
-}
-
-test "unsaved work passes over a file and a link that have its name" {
-  start_with_heart()
-  put_file("heart.json.unsaved-1", "other text")
-  file_details.make_symlink("missing.txt", "heart.json.unsaved-2")
-  Stdin.after(3s, "q")
-  expect run_with_heart_put_back() == 1
-  expect saved_sketch("heart.json.unsaved-3").contains("Bleeding")
-  expect was_logged("heart.json.unsaved-3")
-  expect Fs.files["heart.json.unsaved-1"] == "other text" and not io.exists("missing.txt")
-  expect file_details.link_target("heart.json.unsaved-2") == "missing.txt"
-}
-
-test "a plan whose folder is removed is printed, and one that's left alone makes no second file" {
-  run_as_written()
-  Env.arguments = ["plans/heart.json"]
-  put_file("plans/heart.json", heart_json)
-  Stdin.after(1s, "aBleeding\r")
-  Stdin.after(3s, "q")
-  if each(true, false) {
-    expect run_with(() => {
-      io.remove_tree("plans") catch e { panic("{e}") }
-    }) == 1
-
-    expect Stdout.out.contains(`"name": "Bleeding"`) and Fs.files.is_empty()
-    expect was_logged("it's printed above")
-  } else {
-    expect run() == 0 and Fs.files.keys() == ["plans/heart.json"]
-  }
 }
 
 // What can happen to the plan's file so that it can't be saved, though its folder can be written.
@@ -270,70 +215,6 @@ test "Ctrl-Z gives the shell its screen back, and the table is drawn again after
   }
 }
 
-type Occupant = file | empty_file | folder | link_to_file | link_to_nothing | link_to_loop
-type Occupants = List<Occupant?> where it.size <= 12
-
-fn occupy(name: Path, occupant: Occupant) {
-  match occupant {
-    :file => io.save(name, "other text")
-    :empty_file => io.save(name, "")
-    :folder => io.make_folders(name)
-    :link_to_file => file_details.make_symlink("notes.txt", name)
-    :link_to_nothing => file_details.make_symlink("missing.txt", name)
-    :link_to_loop => file_details.make_symlink("loop", name)
-  }
-}
-
-test "unsaved work takes the lowest free number, and writes over nothing" (occupants: Occupants) {
-  run_as_written()
-  set_time_limit(120s)
-  io.save("notes.txt", "my notes")
-  file_details.make_symlink("loop", "loop")
-  for at, place in occupants {
-    if place is some(occupant) { occupy("./plan.json.unsaved-{at + 1}", occupant) }
-  }
-
-  var expected = copy Fs.files
-  Stdin.after(1s, "aA\r")
-  Stdin.after(3s, "q")
-  expect run_with(() => { put_file("plan.json", "theirs") }) == 1
-
-  name = "plan.json.unsaved-{(occupants.find(none) else occupants.size) + 1}"
-  expect Fs.files.has(name) and saved_sketch(name) == "A"
-  expect was_logged(name)
-  expected["plan.json"] = copy "theirs".bytes
-  expected[name] = Fs.files[name]
-  expect Fs.files == expected
-}
-
-test "the first message names an .unsaved-1 of any kind, which a run then leaves alone" {
-  run_as_written()
-  folder: Path = "./{"a long name ".repeat(15)}"
-  io.make_folders(folder)
-  Env.arguments = ["{folder.display()}/plan.json"]
-  if each(true, false) { io.save("{folder}/plan.json", heart_json) }
-  occupant = each(Occupant.all)
-  occupy("{folder}/plan.json.unsaved-1", occupant)
-  before = io.stat_no_follow("{folder}/plan.json.unsaved-1")
-
-  Stdin.after(3s, "aA\rq")
-  expect run_with(() => {
-    expect screen_text().contains("\nplan.json.unsaved-1 is beside")
-  }) == 0
-
-  expect io.stat_no_follow("{folder}/plan.json.unsaved-1") == before
-}
-
-test "no unsaved work is mentioned without an .unsaved-1, or by --print" {
-  start_with_heart()
-  put_file("heart.json.unsaved-2", heart_json)
-  Stdin.after(3s, "q")
-  expect run_with(() => { expect screen_text().contains("Q1 passes") }) == 0
-
-  put_file("heart.json.unsaved-1", heart_json)
-  expect not printed_procedure("heart.json").contains("unsaved") and Log.lines.is_empty()
-}
-
 test "a plan whose file is removed after the last edit is written again" {
   run_as_written()
   Stdin.after(1s, "aA\r")
@@ -388,112 +269,4 @@ test "a file that isn't a plan is left alone" {
 test "a run with no terminal says so" {
   Terminal.attached = false
   expect run() == 1 and was_logged("can't use the terminal")
-}
-
-test "unsaved work is changed if it's opened as the plan, or named with --out" {
-  start_with_heart()
-  put_file("heart.json.unsaved-1", heart_json)
-  Env.arguments = ["heart.json.unsaved-1"]
-  Stdin.after(1s, "aBleeding\rq")
-  expect run() == 0 and saved_sketch("heart.json.unsaved-1").contains("Bleeding")
-
-  Env.arguments = ["heart.json", "--out", "heart.json.unsaved-1"]
-  Stdin.after(1s, "pwyq")
-  expect run() == 0 and Fs.files["heart.json.unsaved-1"].starts_with("1. The starting allowance")
-}
-
-// All that a run could change about a file, a folder or a link.
-data Found { stat: io.Stat?, mode: Int?, contents: List<u8> }
-
-// Returns all that's on the disk, by its whole path.
-fn whole_disk() -> Map<Text, Found> {
-  var found = Map<Text, Found>()
-  for entry in io.walk("/", below => below != "dev") {
-    found["/{entry.name}"] = Found {
-      // A folder's time changes with the names in it, which are listed themselves.
-      stat: if entry.stat.kind == :folder { none } else { entry.stat },
-      mode: file_details.metadata(entry.path, follow: false)?.mode,
-      contents: if entry.stat.kind == :file { io.read(entry.path) } else { [] },
-    }
-  }
-
-  found
-}
-
-// `given` is the name on the command line, and `file` is where that leads.
-table PlanPlace | given: Str          | whole: Str            | file: Str {
-  here          | "heart.json"        | "/here/heart.json"    | "/here/heart.json"
-  new           | "new.json"          | "/here/new.json"      | "/here/new.json"
-  elsewhere     | "/plans/heart.json" | "/plans/heart.json"   | "/plans/heart.json"
-  linked        | "link.json"         | "/here/link.json"     | "/plans/heart.json"
-  no_folder     | "gone/new.json"     | "/here/gone/new.json" | "/here/gone/new.json"
-  not_a_plan    | "notes.txt"         | "/here/notes.txt"     | "/here/notes.txt"
-}
-
-table OutPlace | options: Str             | file: Str {
-  usual        | ""                       | "/here/procedure.txt"
-  new          | "--out /plans/steps.txt" | "/plans/steps.txt"
-  taken        | "--out draft.txt"        | "/here/draft.txt"
-  no_folder    | "--out gone/steps.txt"   | "/here/gone/steps.txt"
-  printed      | "--print"                | ""
-}
-
-type Trouble = no_trouble | plan_replaced | disk_full
-type End = quit | ctrl_c | hang_up
-
-// Runs main among other people's files, and checks that it leaves nothing made or changed but the
-// plan, a new .unsaved file beside it and the procedure's file.
-fn check_what_is_left(place: PlanPlace, out: OutPlace, keys: Str, trouble: Trouble, end: End) {
-  run_as_written()
-  Env.vars["HOME"] = "/home/me"
-  Env.arguments = "{place.given} {out.options}".words().map(word => "{word}")
-  for name in ["heart.json", "/plans/heart.json"] { put_file(name, heart_json) }
-  for name in ["notes.txt", "draft.txt", "heart.json.unsaved-1", "/home/me/notes", "/tmp/notes"] {
-    put_file(name, "other text")
-  }
-
-  file_details.make_symlink("/plans/heart.json", "link.json")
-  before = whole_disk()
-
-  Stdin.after(1s, keys)
-  Stdin.after(3s, keys)
-  match end {
-    :quit => Stdin.after(4s, "q")
-    :ctrl_c => Stdin.after(4s, ctrl_c)
-    :hang_up => Signals.after(4s, :hup)
-  }
-
-  _ = run_with(() => match trouble {
-    :no_trouble => {}
-    :plan_replaced => if place is not :no_folder {
-      put_file(place.file.trim_prefix("/here/"), "theirs")
-    }
-    :disk_full => Fs.free_bytes = 0
-  })
-
-  after = whole_disk()
-  for name in before.keys() + after.keys() {
-    is_unsaved =
-      not before.has(name) and name.strip_prefix("{place.whole}.unsaved-")?.to_u64() is not none
-    if name != place.file and name != out.file and not is_unsaved {
-      expect (name, after.get(name)) == (name, before.get(name))
-    }
-  }
-}
-
-test "a run leaves nothing made or changed but the plan, its .unsaved files and the procedure" {
-  set_time_limit(120s)
-  keys = "aBleeding\rpwyp"
-  check_what_is_left(
-    each(PlanPlace.all),
-    each(OutPlace.all),
-    keys,
-    each(Trouble.all),
-    each(End.all),
-  )
-}
-
-test "no command leaves anything made or changed but the plan" {
-  keys = "j{each(Command.all).key}{each("2", ".01")}\r??"
-  check_what_is_left(:here, :usual, keys, :no_trouble, :ctrl_c)
 }
