@@ -2,6 +2,8 @@
 import file_details
 import io
 import system { Stdout }
+import tasks
+import /src/keys { escape }
 import /src/main {
   printed_procedure, put_file, run, run_with, saved_sketch, screen_text, start_with_heart,
   was_logged,
@@ -101,6 +103,23 @@ test "w only replaces a file after a yes" {
   expect run() == 0 and Fs.files["notes.txt"].starts_with("1. The starting allowance")
 }
 
+test "a second w asks first, and Esc closes that question and leaves the procedure showing" {
+  start_with_heart()
+  Stdin.after(1s, "pw")
+  Stdin.after(2500ms, "w")
+  Stdin.after(3500ms, escape)
+  Stdin.after(5s, "q")
+  expect run_with(() => {
+    expect screen_text().contains("Wrote the procedure to procedure.txt.")
+    _ = tasks.sleep(1s)
+    expect screen_text().contains("Replace the file?")
+    expect screen_text().contains("procedure.txt is already there.")
+    _ = tasks.sleep(1s)
+    expect not screen_text().contains("Replace the file?")
+    expect screen_text().contains("1. The starting allowance")
+  }) == 0
+}
+
 test "the procedure never replaces the plan" {
   run_as_written()
   Env.arguments = ["plan.json", "--out", "./plan.json"]
@@ -178,6 +197,22 @@ test "a procedure that can't be written says so" {
   Stdin.after(1s, "pw")
   Stdin.after(2s, "q")
   expect run() == 0 and Stdout.out.contains("Not written")
+}
+
+test "a plan that's been emptied prints the three sentences that every procedure has" {
+  run_as_written()
+  Stdin.after(1s, "aA\rd")
+  Stdin.after(3s, "q")
+  expect run_with(() => {
+    expect screen_text().contains("Press a to add the first question.")
+  }) == 0
+
+  expect printed_procedure("plan.json") == """
+    1. The starting allowance for false positives is 1/20 (0.05).
+    2. A question passes only if a step below tests it, and its p-value is at or below the exact fraction that it is tested at.
+    3. A question that does not pass hands nothing down, and no question beneath it is tested.
+
+    """
 }
 
 test "there's nothing to print without a plan" {

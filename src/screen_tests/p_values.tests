@@ -1,6 +1,6 @@
 // Typing, editing and clearing a p-value.
 import /src/keys { erase_line }
-import /src/screens { open }
+import /src/screens { open, open_heart }
 
 test "p-values are typed down a column, and judged at once" {
   var screen = open("A -B C -D E")
@@ -25,4 +25,11 @@ test "a p-value that's refused stays to be corrected" {
   var screen = open("A", ["0.01"])
   screen.press("1.5\r")
   expect screen.shows("from 0 to 1") and screen.shows("p-value: 1.5") and screen.shows("✓ 0.01")
+}
+
+test "a p-value with a positive exponent is refused" {
+  var screen = open_heart()
+  screen.press("1.0E+00\r")
+  expect screen.shows("A p-value is a number from 0 to 1, such as 0.03, 5e-8 or 1/60.")
+  expect screen.shows("p-value: 1.0E+00")
 }

@@ -43,6 +43,19 @@ test "sets are added, copied, renamed and deleted" {
   expect screen.shows("the only set") and screen.app.scenario().name == "First"
 }
 
+test "a new set goes after the chosen one, and deleting one chooses the next, or else the last" {
+  var screen = open_heart(120)
+  screen.press("jjjNCopy\r")
+  expect screen.shows("› Q4")
+  screen.press("nBlank\r")
+  expect screen.shows("› Q1") and screen.shows("Hopeful Copy Blank Near miss")
+  screen.press("D")
+  expect screen.message() == `Deleted the set "Blank".`
+  expect screen.app.scenario().name == "Near miss"
+  screen.press("D")
+  expect screen.message() == `Deleted the set "Near miss".` and screen.app.scenario().name == "Copy"
+}
+
 test "sets that don't fit scroll into view" {
   var screen = open("A", ["0.1", "0.2", "0.3", "0.4", "0.5"])
   expect screen.shows("set 1 of 5") and not screen.shows("0.5")

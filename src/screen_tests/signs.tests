@@ -1,9 +1,9 @@
-// A p-value that's typed with a sign or a comma before it, which must never pass for the number.
+// A p-value that's typed with a sign or a comma before it.
 import tasks
 import /src/keys { erase_line, escape }
 import /src/main { run_with, screen_text, start_with_heart }
 import /src/procedure
-import /src/screens { open }
+import /src/screens { open, open_heart }
 import /src/sketches { heart_json }
 
 const not_testable = "A bound can't be tested. Enter one number"
@@ -79,4 +79,15 @@ test "giving up on a p-value with a sign leaves nothing to undo, and the file as
   }) == 0
 
   expect Fs.files["heart.json"] == heart_json
+}
+
+test "a key before a p-value is ignored if it's no command, and carried out if it is one" {
+  var screen = open_heart()
+  (typed, row) = each(
+    ("~0.01", "Q1 Survival 4 of 5 1/25 0.04 ✓ 0.01 ✗ 0.045"),
+    ("-0.03", "Q1 Survival 3 of 4 3/80 0.0375 ✓ 0.03 ✗ 0.045"),
+  )
+
+  screen.press("{typed}\r")
+  expect screen.shows(row)
 }

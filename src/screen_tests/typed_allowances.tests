@@ -168,3 +168,27 @@ test "Esc cancels an allowance that would have been accepted" {
   screen.press("=.01{escape}")
   expect screen.app.prompt is none and screen.sketch() == "A B"
 }
+
+test "a lone question has the whole allowance, and typing that only reduces its parts" {
+  var screen = open("A")
+  screen.press("-")
+  expect screen.message()
+    == "A question has at least one part. To shrink its share, give its siblings more."
+  screen.press("=.03\r")
+  expect screen.message().starts_with(
+    "It has no siblings to make up the difference, so it has all of the starting allowance, 1/20 (0.05)."
+  )
+
+  screen.press(escape)
+  screen.press("s7\r=5%\r")
+  expect screen.shows("Q1 A 1 of 1") and screen.message().starts_with("Q1 needs a p-value.")
+  screen.press("u")
+  expect screen.shows("Q1 A 7 of 7")
+}
+
+test "a range of siblings that a figure moves may span a child, which keeps its parts" {
+  var screen = open("A B -C D E F G")
+  screen.press("=.01\r")
+  expect screen.message() == "Q1's allowance is now 1/100 (0.01), which lowers Q2 to Q7."
+  expect screen.sketch() == "A*5 B*4 -C D*4 E*4 F*4 G*4"
+}

@@ -1,7 +1,7 @@
 // Undo and redo.
 import /src/app { Command }
-import /src/keys { erase_line, escape }
-import /src/screens { Screen, open }
+import /src/keys { end, erase_line, escape }
+import /src/screens { Screen, open, open_heart }
 
 type Step = command(Command, Answer) | previous_row | next_row | previous_set | next_set
 type Width = Int where 0 <= it <= 100
@@ -61,4 +61,15 @@ test "any session, on a screen of any size, can be undone and redone" (
   expect screen.app.analysis.plan == first
   screen.press("U".repeat(steps.size))
   expect screen.app.analysis.plan == last
+}
+
+test "a deletion, its undoing and its redoing each say what they win, and choose a question" {
+  var screen = open_heart()
+  screen.press("{end}d")
+  expect screen.message() == `Deleted "Stroke". Near miss gains Q1, Q2, Q3.`
+  expect screen.shows("› Q6")
+  screen.press("u")
+  expect screen.message() == "Undone. Near miss loses Q1, Q2, Q3." and screen.shows("› Q7")
+  screen.press("U")
+  expect screen.message() == "Redone. Near miss gains Q1, Q2, Q3." and screen.shows("› Q6")
 }
