@@ -2,8 +2,8 @@ import ./notation
 import ./sketches { from_sketch }
 
 fn allowances_of(sketch: Str) -> Text {
-  shares = share_out(from_sketch(sketch), Fraction.of(1, 20))
-  shares.map(share => notation.as_fraction(share.allowance)).join(" ")
+  stakes = stakes_of(from_sketch(sketch), Fraction.of(1, 20))
+  stakes.map(stake => notation.as_fraction(stake.allowance)).join(" ")
 }
 
 expect allowances_of("") == ""
@@ -18,7 +18,7 @@ test "an only child gets all of its parent's allowance, whatever its parts" {
   expect allowances_of("A -B*7 --C") == "1/20 1/20 1/20"
 }
 
-test "cousins don't share with each other" {
+test "cousins' parts have no bearing on each other" {
   expect allowances_of("A*4 -B --C --D*2 -E F -G") == "1/25 1/50 1/150 1/75 1/50 1/100 1/100"
 }
 

@@ -2,7 +2,7 @@
 // its claims keep it from going stale.
 part guarantees
 
-import ./allowances { Share, has_its_share, is_divided, is_shared_out, parts_in_family }
+import ./allowances { Stake, has_its_stake, is_divided, are_stakes_of, parts_in_family }
 import ./budget { amounts_at }
 import ./fraction { Ratio }
 import ./growth
@@ -15,13 +15,13 @@ import ./verdicts { Outcome, is_judged }
 
 pub type Analysis {
   pub readonly plan: Plan,
-  pub readonly shares: List<Share>,
+  pub readonly stakes: List<Stake>,
   pub readonly outcomes: List<Outcome>,
 }
-  claim is_shared_out(@plan.outline, @plan.start, @shares) and is_divided(@plan.start, @shares)
-  claim @shares == allowances.share_out(@plan.outline, @plan.start)
+  claim are_stakes_of(@plan.outline, @plan.start, @stakes) and is_divided(@plan.start, @stakes)
+  claim @stakes == allowances.stakes_of(@plan.outline, @plan.start)
   claim @outcomes.size == @plan.scenarios.size
-  claim every outcome in @outcomes { is_judged(@plan.start, @shares, outcome) }
+  claim every outcome in @outcomes { is_judged(@plan.start, @stakes, outcome) }
 
   // Each question is judged by its own p-value.
   claim every set, outcome in @outcomes {
@@ -34,13 +34,13 @@ pub type Analysis {
 pub data Change { set: Size, at: Size, is_gained: Bool }
 
 pub fn Analysis.new(take plan: Plan) -> Analysis {
-  shares = allowances.share_out(plan.outline, plan.start)
+  stakes = allowances.stakes_of(plan.outline, plan.start)
   var outcomes = List<Outcome>()
   for scenario in plan.scenarios {
-    outcomes.push(verdicts.judge(plan.start, shares, scenario.in_order(plan.outline)))
+    outcomes.push(verdicts.judge(plan.start, stakes, scenario.in_order(plan.outline)))
   }
 
-  Analysis { plan, shares, outcomes }
+  Analysis { plan, stakes, outcomes }
 }
 
 // Compares the questions that both plans have. If a scenario has come or gone, the rest can't be
@@ -65,7 +65,7 @@ pub fn Analysis.changes_since(self, earlier: Analysis) -> List<Change> {
 // Whether a question is left holding an allowance once a set has been judged. One that passes only
 // hands its allowance down if it has children. What it has handed to a sibling counts as theirs.
 pub spec fn Analysis.is_left_holding(self, outcome: Outcome, at: Int) -> Bool {
-  has_children = any share in @shares { share.parent == at }
+  has_children = any stake in @stakes { stake.parent == at }
   outcome.verdicts.get(at) is some(verdict)
     and verdict != :blocked
     and not (verdict == :passed and has_children)
@@ -73,18 +73,18 @@ pub spec fn Analysis.is_left_holding(self, outcome: Outcome, at: Int) -> Bool {
 
 // In every set of every plan, the allowances that are left in play total no more than the start.
 pub proof fn each_set_keeps_to_the_budget(analysis: Analysis, set: Size, is_counted: [Bool]) {
-  require set < analysis.outcomes.size and is_counted.size == analysis.shares.size
+  require set < analysis.outcomes.size and is_counted.size == analysis.stakes.size
   require every at, counts in is_counted {
     counts == analysis.is_left_holding(analysis.outcomes[set], at)
   }
 
   spec has_passed = analysis.outcomes[set].verdicts.map(verdict => verdict == :passed)
   spec start = analysis.plan.start
-  claim total_is_within(amounts_at(start, analysis.shares, has_passed), is_counted, start)
+  claim total_is_within(amounts_at(start, analysis.stakes, has_passed), is_counted, start)
 
-  verdicts.passing_keeps_to_the_budget(start, analysis.shares, analysis.outcomes[set])
+  verdicts.passing_keeps_to_the_budget(start, analysis.stakes, analysis.outcomes[set])
   has_handed_down = range_list(0, is_counted.size).map(at => has_passed[at] and not is_counted[at])
-  budget.in_play_is_within_start(start, analysis.shares, has_passed, has_handed_down, is_counted)
+  budget.in_play_is_within_start(start, analysis.stakes, has_passed, has_handed_down, is_counted)
 }
 
 // This is why the budget matters. A trial's first false positive is at a question with no real
@@ -96,7 +96,7 @@ pub proof fn separate_branches_keep_to_the_budget(
   has_passed: [Bool],
   is_chosen: [Bool],
 ) {
-  require is_chosen.size == analysis.shares.size
+  require is_chosen.size == analysis.stakes.size
   require every outer in 0..is_chosen.size {
     every inner in 0..is_chosen.size {
       if is_chosen[outer] and is_chosen[inner] {
@@ -106,7 +106,7 @@ pub proof fn separate_branches_keep_to_the_budget(
   }
 
   spec start = analysis.plan.start
-  claim total_is_within(amounts_at(start, analysis.shares, has_passed), is_chosen, start)
+  claim total_is_within(amounts_at(start, analysis.stakes, has_passed), is_chosen, start)
 
   // They're all in play once every question above one of them has handed its allowance down.
   tree = analysis.plan.outline
@@ -115,5 +115,5 @@ pub proof fn separate_branches_keep_to_the_budget(
     is_chosen[inner] and tree.is_beneath(inner, outer)
   })
 
-  budget.in_play_is_within_start(start, analysis.shares, has_passed, has_handed_down, is_chosen)
+  budget.in_play_is_within_start(start, analysis.stakes, has_passed, has_handed_down, is_chosen)
 }

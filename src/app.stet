@@ -310,9 +310,9 @@ fn App.outline_giving(self, figure: StartingAllowance) -> Outline fails Refusal 
 fn App.why_not(self, misfit: Misfit) -> Text {
   match misfit {
     :no_siblings => {
-      share = @analysis.shares[@row]
-      origin = procedure.origin(@outline().questions[@row], share)
-      "It has no siblings to make up the difference, so it has {origin}, {notation.in_prose(share.allowance)}."
+      stake = @analysis.stakes[@row]
+      origin = procedure.origin(@outline().questions[@row], stake)
+      "It has no siblings to make up the difference, so it has {origin}, {notation.in_prose(stake.allowance)}."
     }
     :leaves_none_below(room) =>
       "That leaves nothing for the siblings below it. Enter less than {notation.in_prose(room)}."
@@ -323,7 +323,7 @@ fn App.why_not(self, misfit: Misfit) -> Text {
 }
 
 fn App.step_rule(edit self) fails Refusal {
-  parent = @analysis.shares[@selected()].parent
+  parent = @analysis.stakes[@selected()].parent
   var draft = @analysis.plan
   rule = rule_after(draft.outline.rule_under(parent))
   draft.outline.set_rule(parent, rule)

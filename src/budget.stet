@@ -2,7 +2,7 @@
 //
 // To add fractions up, the proof puts them over a common denominator. `units` are their numerators
 // over that.
-import ./allowances { Share, is_tree }
+import ./allowances { Stake, is_tree }
 import ./fraction { Fraction, Ratio }
 import ./handing_on {
   allowance_of, is_reached, parts_carried, parts_counted, portion_of, source_of, whole_of,
@@ -10,13 +10,13 @@ import ./handing_on {
 import ./totals { in_units, total_is_within, units_add_up }
 
 // What each question holds at one moment, or would hold if it had been reached.
-pub spec fn amounts_at(start: Fraction, shares: [Share], has_passed: [Bool]) -> [Ratio] {
+pub spec fn amounts_at(start: Fraction, stakes: [Stake], has_passed: [Bool]) -> [Ratio] {
   opaque
 
-  claim result.size == shares.size
-  claim every at, amount in result { amount == allowance_of(start, shares, has_passed, at) }
+  claim result.size == stakes.size
+  claim every at, amount in result { amount == allowance_of(start, stakes, has_passed, at) }
 
-  range_list(0, shares.size).map(at => allowance_of(start, shares, has_passed, at))
+  range_list(0, stakes.size).map(at => allowance_of(start, stakes, has_passed, at))
 }
 
 // `has_passed` is any moment of any trial, under any rules, in whatever order its questions are
@@ -25,129 +25,129 @@ pub spec fn amounts_at(start: Fraction, shares: [Share], has_passed: [Bool]) -> 
 // those in play, or all of them.
 pub proof fn in_play_is_within_start(
   start: Fraction,
-  shares: [Share],
+  stakes: [Stake],
   has_passed: [Bool],
   has_handed_down: [Bool],
   is_counted: [Bool],
 ) {
-  require is_tree(shares)
-  require has_handed_down.size == shares.size and is_counted.size == shares.size
-  require every at, share in shares {
-    if has_handed_down[at] { is_reached(share, has_handed_down) }
+  require is_tree(stakes)
+  require has_handed_down.size == stakes.size and is_counted.size == stakes.size
+  require every at, stake in stakes {
+    if has_handed_down[at] { is_reached(stake, has_handed_down) }
   }
 
-  require every at, share in shares {
+  require every at, stake in stakes {
     if is_counted[at] {
-      is_reached(share, has_handed_down) and not has_handed_down[at]
+      is_reached(stake, has_handed_down) and not has_handed_down[at]
     }
   }
 
-  spec amounts = amounts_at(start, shares, has_passed)
+  spec amounts = amounts_at(start, stakes, has_passed)
   claim total_is_within(amounts, is_counted, start)
 
-  common = in_units(start, amounts, shares.size)
+  common = in_units(start, amounts, stakes.size)
   units_in_play_are_within_start(
-    start, shares, has_passed, has_handed_down, common.denominator, common.start_units,
+    start, stakes, has_passed, has_handed_down, common.denominator, common.start_units,
     common.units,
   )
-  units_add_up(amounts, is_counted, common.denominator, common.units, shares.size)
-  counted = range_list(0, shares.size).sum(at => if is_counted[at] { common.units[at] } else { 0 })
-  prove every at in 0..shares.size { common.units[at] >= 0 }
+  units_add_up(amounts, is_counted, common.denominator, common.units, stakes.size)
+  counted = range_list(0, stakes.size).sum(at => if is_counted[at] { common.units[at] } else { 0 })
+  prove every at in 0..stakes.size { common.units[at] >= 0 }
   prove counted <= common.start_units
 }
 
 proof fn units_in_play_are_within_start(
   start: Fraction,
-  shares: [Share],
+  stakes: [Stake],
   has_passed: [Bool],
   has_handed_down: [Bool],
   denominator: Int,
   start_units: Int,
   units: [Int],
 ) {
-  require is_tree(shares) and has_handed_down.size == shares.size
-  require every at, share in shares {
-    if has_handed_down[at] { is_reached(share, has_handed_down) }
+  require is_tree(stakes) and has_handed_down.size == stakes.size
+  require every at, stake in stakes {
+    if has_handed_down[at] { is_reached(stake, has_handed_down) }
   }
 
   require denominator > 0 and start.equals(start_units, denominator)
-  require units.size == shares.size
-  require every at in 0..shares.size {
-    allowance_of(start, shares, has_passed, at).equals(units[at], denominator)
+  require units.size == stakes.size
+  require every at in 0..stakes.size {
+    allowance_of(start, stakes, has_passed, at).equals(units[at], denominator)
   }
 
-  claim range_list(0, shares.size).sum(at => {
-    if is_reached(shares[at], has_handed_down) and not has_handed_down[at] { units[at] } else { 0 }
+  claim range_list(0, stakes.size).sum(at => {
+    if is_reached(stakes[at], has_handed_down) and not has_handed_down[at] { units[at] } else { 0 }
   }) <= start_units
 
-  family_is_within_source(start, shares, has_passed, denominator, start_units, units, none)
-  prove every at in 0..shares.size { family_units(shares, units, at) <= units[at] } by {
-    family_is_within_source(start, shares, has_passed, denominator, start_units, units, at)
+  family_is_within_source(start, stakes, has_passed, denominator, start_units, units, none)
+  prove every at in 0..stakes.size { family_units(stakes, units, at) <= units[at] } by {
+    family_is_within_source(start, stakes, has_passed, denominator, start_units, units, at)
   }
 
-  handing_down_adds_nothing(shares, has_handed_down, units, shares.size)
+  handing_down_adds_nothing(stakes, has_handed_down, units, stakes.size)
 }
 
-spec fn family_units(shares: [Share], units: [Int], parent: Int?) -> Int {
-  require units.size == shares.size
+spec fn family_units(stakes: [Stake], units: [Int], parent: Int?) -> Int {
+  require units.size == stakes.size
 
-  range_list(0, shares.size).sum(at => if shares[at].parent == parent { units[at] } else { 0 })
+  range_list(0, stakes.size).sum(at => if stakes[at].parent == parent { units[at] } else { 0 })
 }
 
 // Whether a question is in play when only the first `count` questions have had their turn.
-spec fn is_in_play(shares: [Share], has_handed_down: [Bool], count: Int, at: Int) -> Bool {
-  require has_handed_down.size == shares.size and 0 <= at < shares.size
+spec fn is_in_play(stakes: [Stake], has_handed_down: [Bool], count: Int, at: Int) -> Bool {
+  require has_handed_down.size == stakes.size and 0 <= at < stakes.size
 
-  is_reached(shares[at], has_handed_down)
-    and (shares[at].parent else -1) < count
+  is_reached(stakes[at], has_handed_down)
+    and (stakes[at].parent else -1) < count
     and not (at < count and has_handed_down[at])
 }
 
-spec fn units_in_play(shares: [Share], has_handed_down: [Bool], units: [Int], count: Int) -> Int {
-  require has_handed_down.size == shares.size and units.size == shares.size
+spec fn units_in_play(stakes: [Stake], has_handed_down: [Bool], units: [Int], count: Int) -> Int {
+  require has_handed_down.size == stakes.size and units.size == stakes.size
 
-  range_list(0, shares.size).sum(at => {
-    if is_in_play(shares, has_handed_down, count, at) { units[at] } else { 0 }
+  range_list(0, stakes.size).sum(at => {
+    if is_in_play(stakes, has_handed_down, count, at) { units[at] } else { 0 }
   })
 }
 
 // Each question in turn swaps its own allowance for its children's, which total no more.
 proof fn handing_down_adds_nothing(
-  shares: [Share],
+  stakes: [Stake],
   has_handed_down: [Bool],
   units: [Int],
   count: Int,
 ) {
-  require has_handed_down.size == shares.size and units.size == shares.size
-  require 0 <= count <= shares.size
-  require every at, share in shares {
-    if share.parent is some(parent) { parent < at }
+  require has_handed_down.size == stakes.size and units.size == stakes.size
+  require 0 <= count <= stakes.size
+  require every at, stake in stakes {
+    if stake.parent is some(parent) { parent < at }
   }
 
-  require every at, share in shares {
-    if has_handed_down[at] { is_reached(share, has_handed_down) }
+  require every at, stake in stakes {
+    if has_handed_down[at] { is_reached(stake, has_handed_down) }
   }
 
-  require every at in 0..shares.size { family_units(shares, units, at) <= units[at] }
+  require every at in 0..stakes.size { family_units(stakes, units, at) <= units[at] }
   decreases count
-  claim units_in_play(shares, has_handed_down, units, count) <= family_units(shares, units, none)
+  claim units_in_play(stakes, has_handed_down, units, count) <= family_units(stakes, units, none)
 
   if count > 0 {
     last = count - 1
-    handing_down_adds_nothing(shares, has_handed_down, units, last)
-    before = units_in_play(shares, has_handed_down, units, last)
-    after = units_in_play(shares, has_handed_down, units, count)
+    handing_down_adds_nothing(stakes, has_handed_down, units, last)
+    before = units_in_play(stakes, has_handed_down, units, last)
+    after = units_in_play(stakes, has_handed_down, units, count)
     if has_handed_down[last] {
       sum_differs_at(
-        range_list(0, shares.size),
+        range_list(0, stakes.size),
         last,
         at => if at == last { units[at] } else { 0 },
         _ => 0,
       )
-      prove range_list(0, shares.size).sum(at => if at == last { units[at] } else { 0 })
+      prove range_list(0, stakes.size).sum(at => if at == last { units[at] } else { 0 })
         == units[last]
-      prove after + range_list(0, shares.size).sum(at => if at == last { units[at] } else { 0 })
-        == before + family_units(shares, units, last)
+      prove after + range_list(0, stakes.size).sum(at => if at == last { units[at] } else { 0 })
+        == before + family_units(stakes, units, last)
     }
   }
 }
@@ -155,84 +155,84 @@ proof fn handing_down_adds_nothing(
 // Siblings' allowances total no more than the one that they divide.
 proof fn family_is_within_source(
   start: Fraction,
-  shares: [Share],
+  stakes: [Stake],
   has_passed: [Bool],
   denominator: Int,
   start_units: Int,
   units: [Int],
   parent: Int?,
 ) {
-  require is_tree(shares)
+  require is_tree(stakes)
   require denominator > 0 and start.equals(start_units, denominator)
-  require units.size == shares.size
-  require every at in 0..shares.size {
-    allowance_of(start, shares, has_passed, at).equals(units[at], denominator)
+  require units.size == stakes.size
+  require every at in 0..stakes.size {
+    allowance_of(start, stakes, has_passed, at).equals(units[at], denominator)
   }
 
-  require if parent is some(at) { 0 <= at < shares.size }
-  claim family_units(shares, units, parent)
+  require if parent is some(at) { 0 <= at < stakes.size }
+  claim family_units(stakes, units, parent)
     <= if parent is some(at) { units[at] } else { start_units }
 
-  source = source_of(start, shares, has_passed, parent)
+  source = source_of(start, stakes, has_passed, parent)
   source_units = if parent is some(at) { units[at] } else { start_units }
-  whole = whole_of(shares, has_passed, parent)
+  whole = whole_of(stakes, has_passed, parent)
   prove source_units >= 0 and whole >= 0
-  prove every at in 0..shares.size {
-    if shares[at].parent == parent {
-      whole * units[at] == source_units * portion_of(shares, has_passed, at).top
+  prove every at in 0..stakes.size {
+    if stakes[at].parent == parent {
+      whole * units[at] == source_units * portion_of(stakes, has_passed, at).top
         and (whole > 0 or units[at] == 0)
     }
   } by {
-    if shares[at].parent == parent {
-      portion = portion_of(shares, has_passed, at)
+    if stakes[at].parent == parent {
+      portion = portion_of(stakes, has_passed, at)
       portion_in_units(source, source_units, portion, units[at], denominator, whole)
     }
   }
 
   sum_scaled(
-    range_list(0, shares.size),
+    range_list(0, stakes.size),
     whole,
-    at => if shares[at].parent == parent { units[at] } else { 0 },
-    at => if shares[at].parent == parent { whole * units[at] } else { 0 },
+    at => if stakes[at].parent == parent { units[at] } else { 0 },
+    at => if stakes[at].parent == parent { whole * units[at] } else { 0 },
   )
   sum_scaled(
-    range_list(0, shares.size),
+    range_list(0, stakes.size),
     source_units,
-    at => if shares[at].parent == parent { portion_of(shares, has_passed, at).top } else { 0 },
-    at => if shares[at].parent == parent { whole * units[at] } else { 0 },
+    at => if stakes[at].parent == parent { portion_of(stakes, has_passed, at).top } else { 0 },
+    at => if stakes[at].parent == parent { whole * units[at] } else { 0 },
   )
 
   // Each sibling has its parts / whole of the source, and their parts add up to no more than the
   // whole.
-  prove whole * family_units(shares, units, parent)
-    == source_units * parts_held(shares, has_passed, parent, shares.size)
-  no_part_is_held_twice(shares, has_passed, parent, shares.size)
+  prove whole * family_units(stakes, units, parent)
+    == source_units * parts_held(stakes, has_passed, parent, stakes.size)
+  no_part_is_held_twice(stakes, has_passed, parent, stakes.size)
 }
 
 // The parts that a family's members hold, among the first `count` questions.
-spec fn parts_held(shares: [Share], has_passed: [Bool], parent: Int?, count: Int) -> Int {
-  require 0 <= count <= shares.size
+spec fn parts_held(stakes: [Stake], has_passed: [Bool], parent: Int?, count: Int) -> Int {
+  require 0 <= count <= stakes.size
 
   range_list(0, count).sum(at => {
-    if shares[at].parent == parent { portion_of(shares, has_passed, at).top } else { 0 }
+    if stakes[at].parent == parent { portion_of(stakes, has_passed, at).top } else { 0 }
   })
 }
 
 // What's handed on has left its giver. Under next, a part is either held or on its way down.
-proof fn no_part_is_held_twice(shares: [Share], has_passed: [Bool], parent: Int?, count: Int) {
-  require is_tree(shares) and 0 <= count <= shares.size
+proof fn no_part_is_held_twice(stakes: [Stake], has_passed: [Bool], parent: Int?, count: Int) {
+  require is_tree(stakes) and 0 <= count <= stakes.size
   decreases count
 
-  spec is_under_next = any share in shares { share.parent == parent and share.rule == :next }
-  spec carried = if is_under_next { parts_carried(shares, has_passed, parent, count) } else { 0 }
-  claim parts_held(shares, has_passed, parent, count) + carried == range_list(0, count).sum(at => {
-    if shares[at].parent == parent { parts_counted(shares, has_passed, at) } else { 0 }
+  spec is_under_next = any stake in stakes { stake.parent == parent and stake.rule == :next }
+  spec carried = if is_under_next { parts_carried(stakes, has_passed, parent, count) } else { 0 }
+  claim parts_held(stakes, has_passed, parent, count) + carried == range_list(0, count).sum(at => {
+    if stakes[at].parent == parent { parts_counted(stakes, has_passed, at) } else { 0 }
   })
 
   if count > 0 {
-    no_part_is_held_twice(shares, has_passed, parent, count - 1)
-    if shares[count - 1].parent == parent {
-      prove is_under_next == (shares[count - 1].rule == :next)
+    no_part_is_held_twice(stakes, has_passed, parent, count - 1)
+    if stakes[count - 1].parent == parent {
+      prove is_under_next == (stakes[count - 1].rule == :next)
     }
   }
 }

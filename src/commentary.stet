@@ -12,17 +12,17 @@ pub data Explanation { text: Text, names_givers: Bool }
 
 pub fn explain(analysis: Analysis, set: Size, at: Size) -> Explanation {
   outcome = analysis.outcomes[set]
-  share = analysis.shares[at]
+  stake = analysis.stakes[at]
   moment = outcome.moment_of(at)
-  givers = handing_on.givers_to(analysis.shares, moment, at)
-  column = in_prose(share.allowance)
+  givers = handing_on.givers_to(analysis.stakes, moment, at)
+  column = in_prose(stake.allowance)
   allowance = if not givers.is_empty() {
-    held = in_prose(handing_on.allowance_at(analysis.plan.start, analysis.shares, moment, at))
+    held = in_prose(handing_on.allowance_at(analysis.plan.start, analysis.stakes, moment, at))
     "{held}, up from {column} with what {name_givers(analysis.plan.outline, givers)} handed on"
   } else if outcome.verdicts[at] == :blocked {
     column
   } else {
-    "{column}, which is {procedure.origin(analysis.plan.outline.questions[at], share)}"
+    "{column}, which is {procedure.origin(analysis.plan.outline.questions[at], stake)}"
   }
 
   p_value = outcome.p_values[at].map(p => as_exact(p)) else ""
@@ -66,7 +66,7 @@ fn blocker(analysis: Analysis, set: Size, blocked: Size) -> Text {
   verdicts = analysis.outcomes[set].verdicts
   var at = blocked
   while verdicts[at] == :blocked {
-    at = analysis.shares[at].parent else panic("a top-level question is never blocked")
+    at = analysis.stakes[at].parent else panic("a top-level question is never blocked")
   }
 
   "{label(at)} {if verdicts[at] == :failed { "failed" } else { "has no p-value" }}"
@@ -75,14 +75,14 @@ fn blocker(analysis: Analysis, set: Size, blocked: Size) -> Text {
 // Says what a figure that was typed for the question at `at` has done to its family, if anything.
 pub fn describe_figure(earlier: Analysis, later: Analysis, at: Size) -> Text? {
   var moved = List<Size>()
-  for other, share in later.shares {
-    is_sibling = other != at and share.parent == later.shares[at].parent
-    if is_sibling and share.allowance != earlier.shares[other].allowance { moved.push(other) }
+  for other, stake in later.stakes {
+    is_sibling = other != at and stake.parent == later.stakes[at].parent
+    if is_sibling and stake.allowance != earlier.stakes[other].allowance { moved.push(other) }
   }
 
   if moved.is_empty() { return none }
-  figure = later.shares[at].allowance
-  verb = if figure.is_at_most(earlier.shares[at].allowance) { "raises" } else { "lowers" }
+  figure = later.stakes[at].allowance
+  verb = if figure.is_at_most(earlier.stakes[at].allowance) { "raises" } else { "lowers" }
   "{label(at)}'s allowance is now {in_prose(figure)}, which {verb} {name_all(later.plan.outline, moved)}."
 }
 

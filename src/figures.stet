@@ -1,6 +1,6 @@
 // Works out the parts that give a question the allowance that was typed for it.
 import big { Nat }
-import ./allowances { Share, is_divided, parts_in_family }
+import ./allowances { Stake, is_divided, parts_in_family }
 import ./analysis { Analysis }
 import ./fraction { Fraction }
 import ./outline { Outline, Parts }
@@ -25,29 +25,29 @@ type Role = chosen | keeps_its_own | makes_up | outside_family
 // for its family.
 pub fn outline_giving(analysis: Analysis, at: Size, figure: StartingAllowance) -> Outline
     fails Misfit {
-  require at < analysis.shares.size
+  require at < analysis.stakes.size
 
   spec start = analysis.plan.start
   claim if succeeds {
-    changes_only_parts_under(analysis.shares[at].parent, analysis.plan.outline, result)
+    changes_only_parts_under(analysis.stakes[at].parent, analysis.plan.outline, result)
   }
 
   claim if succeeds {
     every later: Analysis {
       if later.plan.outline == result and later.plan.start == start {
-        is_given(analysis.shares, later.shares, at, figure)
+        is_given(analysis.stakes, later.stakes, at, figure)
       }
     }
   }
 
-  claim has_room_for(start, analysis.shares, at, figure) == (succeeds or fails :too_many_parts)
+  claim has_room_for(start, analysis.stakes, at, figure) == (succeeds or fails :too_many_parts)
 
-  weights = weights_giving(analysis.plan.start, analysis.shares, at, figure)
+  weights = weights_giving(analysis.plan.start, analysis.stakes, at, figure)
   divisor = common_divisor(weights)
   outline = with_parts_from(analysis.plan.outline, weights, divisor)
   prove every later: Analysis {
     if later.plan.outline == outline and later.plan.start == start {
-      is_given(analysis.shares, later.shares, at, figure)
+      is_given(analysis.stakes, later.stakes, at, figure)
     }
   } by {
     proportions.weights_give_the_figure(analysis, later, at, figure, weights, divisor.value())
@@ -60,38 +60,38 @@ pub fn outline_giving(analysis: Analysis, at: Size, figure: StartingAllowance) -
 // questions.
 fn weights_giving(
   start: Fraction,
-  shares: [Share],
+  stakes: [Stake],
   at: Size,
   figure: StartingAllowance,
 ) -> List<Nat> fails Misfit {
-  proved require at < shares.size and is_divided(start, shares)
-  proved require shares[at].family_parts.value() == parts_in_family(shares, shares[at].parent)
-  claim if succeeds { are_weights_for(start, shares, at, figure, result) }
-  claim succeeds == has_room_for(start, shares, at, figure) and not fails :too_many_parts
+  proved require at < stakes.size and is_divided(start, stakes)
+  proved require stakes[at].family_parts.value() == parts_in_family(stakes, stakes[at].parent)
+  claim if succeeds { are_weights_for(start, stakes, at, figure, result) }
+  claim succeeds == has_room_for(start, stakes, at, figure) and not fails :too_many_parts
 
-  parent = shares[at].parent
-  source = if parent is some(above) { shares[above].allowance } else { start }
-  is_last = not shares[at + 1..].any(share => share.parent == parent)
-  roles = List.filled_by(shares.size, other => role_of(shares, at, is_last, other))
-  making_up = total_making_up(shares, roles)
-  prove is_last == is_last_sibling(shares, at)
-  prove every other, role in roles { (role == :makes_up) == makes_up(shares, at, other) }
-  prove making_up.value() == parts_making_up(shares, at)
+  parent = stakes[at].parent
+  source = if parent is some(above) { stakes[above].allowance } else { start }
+  is_last = not stakes[at + 1..].any(stake => stake.parent == parent)
+  roles = List.filled_by(stakes.size, other => role_of(stakes, at, is_last, other))
+  making_up = total_making_up(stakes, roles)
+  prove is_last == is_last_sibling(stakes, at)
+  prove every other, role in roles { (role == :makes_up) == makes_up(stakes, at, other) }
+  prove making_up.value() == parts_making_up(stakes, at)
   if making_up.is_zero() {
     if not (figure.is_at_most(source) and source.is_at_most(figure)) { fail Misfit.no_siblings }
     alone = roles.map(role => Nat.from_u64(if role == :chosen { 1 } else { 0 }))
-    proof proportions.only_child_weighs_all(start, shares, at, figure, alone)
+    proof proportions.only_child_weighs_all(start, stakes, at, figure, alone)
     return alone
   }
 
   // Over a common denominator, these are one of the present parts, the figure, and what it leaves.
-  whole = shares[at].family_parts
-  proof proportions.family_has_parts(shares, at)
-  in_play = making_up.add(parts_of(shares[at]))
+  whole = stakes[at].family_parts
+  proof proportions.family_has_parts(stakes, at)
+  in_play = making_up.add(parts_of(stakes[at]))
   one_part = source.numerator.mul(figure.denominator)
   wanted = figure.numerator.mul(source.denominator).mul(whole)
   left = one_part.mul(in_play).checked_sub(wanted)
-  prove has_room_for(start, shares, at, figure)
+  prove has_room_for(start, stakes, at, figure)
     == (wanted.value() < one_part.value() * in_play.value())
 
   if left is not some(rest) or rest.is_zero() {
@@ -103,16 +103,16 @@ fn weights_giving(
 
   // All are multiplied by `making_up`, so that what's left divides evenly among those parts.
   (own, kept_part) = (wanted.mul(making_up), one_part.mul(making_up))
-  weights = List.filled_by(shares.size, other => match roles[other] {
+  weights = List.filled_by(stakes.size, other => match roles[other] {
     :chosen => own
-    :keeps_its_own => parts_of(shares[other]).mul(kept_part)
-    :makes_up => parts_of(shares[other]).mul(rest)
+    :keeps_its_own => parts_of(stakes[other]).mul(kept_part)
+    :makes_up => parts_of(stakes[other]).mul(rest)
     :outside_family => Nat.zero()
   })
 
   proof proportions.scaled_parts_are_weights(
     start,
-    shares,
+    stakes,
     at,
     figure,
     weights,
@@ -123,22 +123,22 @@ fn weights_giving(
   weights
 }
 
-fn role_of(shares: [Share], at: Size, is_last: Bool, other: Size) -> Role {
-  if shares[other].parent != shares[at].parent { return :outside_family }
+fn role_of(stakes: [Stake], at: Size, is_last: Bool, other: Size) -> Role {
+  if stakes[other].parent != stakes[at].parent { return :outside_family }
   if other == at { return :chosen }
   if other > at or is_last { :makes_up } else { :keeps_its_own }
 }
 
-fn parts_of(share: Share) -> Nat { Nat.from_u64(u64(share.parts)) }
+fn parts_of(stake: Stake) -> Nat { Nat.from_u64(u64(stake.parts)) }
 
-fn total_making_up(shares: [Share], roles: [Role]) -> Nat {
-  proved require roles.size == shares.size
-  claim result.value() == range_list(0, shares.size)
-    .sum(at => if roles[at] == :makes_up { shares[at].parts } else { 0 })
+fn total_making_up(stakes: [Stake], roles: [Role]) -> Nat {
+  proved require roles.size == stakes.size
+  claim result.value() == range_list(0, stakes.size)
+    .sum(at => if roles[at] == :makes_up { stakes[at].parts } else { 0 })
 
   var total = Nat.zero()
   for at, role in roles {
-    if role == :makes_up { total = total.add(parts_of(shares[at])) }
+    if role == :makes_up { total = total.add(parts_of(stakes[at])) }
   }
 
   total

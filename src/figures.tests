@@ -62,16 +62,16 @@ test "a figure that's accepted is given exactly, by the smallest parts for that 
   outline = from_lines([first] + lines.first_items(20))
   before = Analysis(Plan { ..Plan(), start: start.allowance(), outline })
   at = choice % outline.size()
-  parent = before.shares[at].parent
-  source = if parent is some(above) { before.shares[above].allowance } else { before.plan.start }
+  parent = before.stakes[at].parent
+  source = if parent is some(above) { before.stakes[above].allowance } else { before.plan.start }
   figure = source.portion(portion.allowance().numerator, portion.allowance().denominator)
   family = List
     .filled_by(outline.size(), other => other)
-    .filter(other => before.shares[other].parent == parent)
+    .filter(other => before.stakes[other].parent == parent)
 
   keepers = family.filter(other => other < at and family.last() != at)
-  total = family.sum(other => before.shares[other].parts)
-  free = total - keepers.sum(other => before.shares[other].parts)
+  total = family.sum(other => before.stakes[other].parts)
+  free = total - keepers.sum(other => before.stakes[other].parts)
   fits = family.size > 1 and portion.top * total < free * (portion.top + portion.rest)
   given = outline_giving(before, at, figure) catch _ {
     expect not fits
@@ -79,19 +79,19 @@ test "a figure that's accepted is given exactly, by the smallest parts for that 
   }
 
   expect fits
-  after = allowances.share_out(given, before.plan.start)
+  after = allowances.stakes_of(given, before.plan.start)
   expect after[at].allowance == figure
-  expect keepers.all(other => after[other].allowance == before.shares[other].allowance)
+  expect keepers.all(other => after[other].allowance == before.stakes[other].allowance)
 
   growth = family
     .filter(other => other != at and not keepers.has(other))
-    .map(other => Fraction.of(u64(after[other].parts), u64(before.shares[other].parts)))
+    .map(other => Fraction.of(u64(after[other].parts), u64(before.stakes[other].parts)))
   expect growth.all(factor => factor == growth[0])
 
   var divisor = 0, restored = given
   for other in family {
     divisor = divisor.gcd(after[other].parts)
-    restored.set_parts(other, before.shares[other].parts)
+    restored.set_parts(other, before.stakes[other].parts)
   }
 
   expect divisor == 1 and restored == outline

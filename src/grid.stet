@@ -1,15 +1,15 @@
-// The table of questions: the tree, each question's share, rule and allowance, and a column of
+// The table of questions: the tree, each question's parts, rule and allowance, and a column of
 // verdicts for each set of p-values.
 import extra/term_ui as ui
 import extra/tui { Run, Style }
-import ./allowances { Share }
+import ./allowances { Stake }
 import ./app { App }
 import ./notation { Probability }
 import ./outline { Outline, label }
 import ./verdicts { Outcome, Verdict }
 
 // Each width includes the gap after its column.
-const full_share_width = 10
+const full_parts_width = 10
 const full_rule_width = 6
 const full_allowance_width = 17
 const min_set_width = 12
@@ -22,7 +22,7 @@ const muted = Style { dim: true }
 pub type Layout {
   label_width: Size,
   name_width: Size,
-  share_width: Size,
+  parts_width: Size,
   rule_width: Size,
   allowance_width: Size,
   sets: List<SetColumn>,
@@ -65,10 +65,10 @@ pub fn lay_out(app: App, columns: Size) -> Layout {
   // The screen's edge would cut a number short, so whole columns give way: the parts, then the
   // rule, then the allowance, and the verdicts last.
   spare = columns - label_width - min_name_width - min_set_width
-  has_rules = app.analysis.shares.any(share => share.rule != :keep)
+  has_rules = app.analysis.stakes.any(stake => stake.rule != :keep)
   rule_wanted = if has_rules { full_rule_width } else { 0 }
-  share_width = if spare >= full_allowance_width + rule_wanted + full_share_width {
-    full_share_width
+  parts_width = if spare >= full_allowance_width + rule_wanted + full_parts_width {
+    full_parts_width
   } else {
     0
   }
@@ -77,14 +77,14 @@ pub fn lay_out(app: App, columns: Size) -> Layout {
   allowance_width = if spare >= full_allowance_width { full_allowance_width } else { 0 }
 
   // Long names give way until two sets can be compared.
-  room = columns - label_width - share_width - rule_width - allowance_width
+  room = columns - label_width - parts_width - rule_width - allowance_width
   set_count = app.analysis.outcomes.size
   name_width = max(min(wanted, room - min_set_width * min(set_count, 2)), min_name_width)
   sets_shown = max((room - name_width) / min_set_width, 0)
   first_set = max(app.set + 1 - sets_shown, 0)
   end_set = min(first_set + sets_shown, set_count)
   sets = set_columns(app, first_set, end_set, room - name_width)
-  Layout { label_width, name_width, share_width, rule_width, allowance_width, sets }
+  Layout { label_width, name_width, parts_width, rule_width, allowance_width, sets }
 }
 
 // Width that's left over goes to the shortest names first, so that the most are whole.
@@ -115,7 +115,7 @@ fn headings(app: App, layout: Layout) -> List<Run> {
   var runs: List<Run> = [
     cell("", layout.label_width),
     cell("Question", layout.name_width, heading),
-    cell("Parts", layout.share_width, heading),
+    cell("Parts", layout.parts_width, heading),
     cell("Rule", layout.rule_width, heading),
     cell("Allowance", layout.allowance_width, heading),
   ]
@@ -134,7 +134,7 @@ fn totals(app: App, layout: Layout) -> List<Run> {
   place = if are_all_shown { "" } else { "‹ set {app.set + 1} of {set_count} ›" }
   var runs: List<Run> = [
     cell("", layout.label_width),
-    cell("Conclusions", layout.name_width + layout.share_width + layout.rule_width, heading),
+    cell("Conclusions", layout.name_width + layout.parts_width + layout.rule_width, heading),
     cell(place, layout.allowance_width, muted),
   ]
 
@@ -149,7 +149,7 @@ fn totals(app: App, layout: Layout) -> List<Run> {
 
 fn question_row(app: App, layout: Layout, at: Size) -> List<Run> {
   question = app.outline().questions[at]
-  share = app.analysis.shares[at]
+  stake = app.analysis.stakes[at]
   is_selected = at == app.row
   lines = tree_lines(app.outline(), at, max_levels: layout.name_width / 4)
   var runs: List<Run> = [
@@ -158,14 +158,14 @@ fn question_row(app: App, layout: Layout, at: Size) -> List<Run> {
     }),
     Run { text: lines, style: muted },
     cell(question.name, layout.name_width - lines.char_count()),
-    cell(out_of(question.parts, "{share.family_parts}", full_share_width), layout.share_width),
-    cell(if share.rule == :keep { "" } else { share.rule.name }, layout.rule_width),
-    cell(allowance_text(share.allowance), layout.allowance_width, Style { color: :cyan }),
+    cell(out_of(question.parts, "{stake.family_parts}", full_parts_width), layout.parts_width),
+    cell(if stake.rule == :keep { "" } else { stake.rule.name }, layout.rule_width),
+    cell(allowance_text(stake.allowance), layout.allowance_width, Style { color: :cyan }),
   ]
 
   for SetColumn { set, width } in layout.sets {
     outcome = app.analysis.outcomes[set]
-    (text, style) = verdict_text(outcome, share, at, room: width - 2)
+    (text, style) = verdict_text(outcome, stake, at, room: width - 2)
     runs.push(Run { text: change_mark(app, set, at), style: Style { color: :yellow, bold: true } })
     is_cursor = is_selected and set == app.set
     runs.push(cell(text, width - 1, Style { ..style, reverse: is_cursor }))
@@ -174,11 +174,11 @@ fn question_row(app: App, layout: Layout, at: Size) -> List<Run> {
   runs
 }
 
-fn verdict_text(outcome: Outcome, share: Share, at: Size, room: Int) -> (Text, Style) {
+fn verdict_text(outcome: Outcome, stake: Stake, at: Size, room: Int) -> (Text, Style) {
   (mark, style) = verdict_look(outcome.verdicts[at])
   p_value = outcome.p_values[at] else return ("{mark}", style)
   number = p_value_text(p_value)
-  if outcome.verdicts[at] != :passed or p_value.is_at_most(share.allowance) {
+  if outcome.verdicts[at] != :passed or p_value.is_at_most(stake.allowance) {
     return ("{mark} {number}", style)
   }
 

@@ -7,7 +7,7 @@ pub spec fn trial_of(analysis: Analysis, set: Size) -> Trial {
 
   Trial {
     start: analysis.plan.start,
-    shares: analysis.shares,
+    stakes: analysis.stakes,
     p_values: analysis.outcomes[set].p_values,
   }
 }
@@ -41,7 +41,7 @@ pub proof fn order_of_testing_changes_nothing(analysis: Analysis, set: Size, ord
 }
 
 // Whether two plans have the same starting allowance, tree and parts. Their rules may differ.
-pub spec fn is_shared_alike(first: Analysis, second: Analysis) -> Bool {
+pub spec fn is_divided_alike(first: Analysis, second: Analysis) -> Bool {
   first.plan.start == second.plan.start
     and first.plan.outline.depths == second.plan.outline.depths
     and every at, question in first.plan.outline.questions {
@@ -51,17 +51,17 @@ pub spec fn is_shared_alike(first: Analysis, second: Analysis) -> Bool {
 
 // Whatever passes with keep throughout passes under any rules.
 pub proof fn handing_on_costs_no_conclusion(kept: Analysis, ruled: Analysis, set: Size, at: Size) {
-  require is_shared_alike(kept, ruled) and kept.plan.outline.top_level_rule == :keep
+  require is_divided_alike(kept, ruled) and kept.plan.outline.top_level_rule == :keep
   require every question in kept.plan.outline.questions { question.children_rule == :keep }
-  require set < kept.outcomes.size and set < ruled.outcomes.size and at < kept.shares.size
+  require set < kept.outcomes.size and set < ruled.outcomes.size and at < kept.stakes.size
   require kept.outcomes[set].p_values == ruled.outcomes[set].p_values
   require kept.outcomes[set].verdicts[at] == :passed
   decreases at
   claim ruled.outcomes[set].verdicts[at] == :passed
 
   // It passed at the Allowance column's figure, which is the same in both plans.
-  prove every each, share in kept.shares { share.rule == :keep } by {
-    prove has_its_share(kept.plan.outline, kept.plan.start, kept.shares, each)
+  prove every each, stake in kept.stakes { stake.rule == :keep } by {
+    prove has_its_stake(kept.plan.outline, kept.plan.start, kept.stakes, each)
   }
 
   rounds.kept_passes_are_within_column(trial_of(kept, set), kept.outcomes[set].passed_in, at)
@@ -69,13 +69,13 @@ pub proof fn handing_on_costs_no_conclusion(kept: Analysis, ruled: Analysis, set
   if kept.outcomes[set].p_values[at] is some(p_value) {
     growth.order_is_transitive(
       p_value.ratio(),
-      kept.shares[at].allowance.ratio(),
-      ruled.shares[at].allowance.ratio(),
+      kept.stakes[at].allowance.ratio(),
+      ruled.stakes[at].allowance.ratio(),
     )
   }
 
   rounds.passes_are_reached(trial_of(kept, set), kept.outcomes[set].passed_in, at)
-  if kept.shares[at].parent is some(parent) {
+  if kept.stakes[at].parent is some(parent) {
     handing_on_costs_no_conclusion(kept, ruled, set, parent)
   }
 
@@ -86,65 +86,65 @@ pub proof fn handing_on_costs_no_conclusion(kept: Analysis, ruled: Analysis, set
 
 // No rule changes the Allowance column.
 pub proof fn rules_leave_the_column_alone(first: Analysis, second: Analysis, at: Size) {
-  require is_shared_alike(first, second) and at < first.shares.size
+  require is_divided_alike(first, second) and at < first.stakes.size
   decreases at
 
-  spec other = second.shares[at]
-  claim first.shares[at].parent == other.parent
-  claim first.shares[at].allowance.equals(other.allowance.top(), other.allowance.bottom())
+  spec other = second.stakes[at]
+  claim first.stakes[at].parent == other.parent
+  claim first.stakes[at].allowance.equals(other.allowance.top(), other.allowance.bottom())
 
-  prove every each, share in first.shares {
-    share.parent == second.shares[each].parent and share.parts == second.shares[each].parts
+  prove every each, stake in first.stakes {
+    stake.parent == second.stakes[each].parent and stake.parts == second.stakes[each].parts
   } by {
-    prove has_its_share(first.plan.outline, first.plan.start, first.shares, each)
-    prove has_its_share(second.plan.outline, second.plan.start, second.shares, each)
+    prove has_its_stake(first.plan.outline, first.plan.start, first.stakes, each)
+    prove has_its_stake(second.plan.outline, second.plan.start, second.stakes, each)
   }
 
-  whole = parts_in_family(first.shares, other.parent)
-  prove whole == parts_in_family(second.shares, other.parent) and whole > 0
+  whole = parts_in_family(first.stakes, other.parent)
+  prove whole == parts_in_family(second.stakes, other.parent) and whole > 0
   if other.parent is some(parent) { rules_leave_the_column_alone(first, second, parent) }
   source = if other.parent is some(parent) {
-    first.shares[parent].allowance
+    first.stakes[parent].allowance
   } else {
     first.plan.start
   }
 
   equal = if other.parent is some(parent) {
-    second.shares[parent].allowance
+    second.stakes[parent].allowance
   } else {
     second.plan.start
   }
 
   growth.same_portion(
-    first.shares[at].allowance.ratio(),
+    first.stakes[at].allowance.ratio(),
     source.ratio(),
     equal.ratio(),
     other.parts,
     whole,
   )
   portion = equal.ratio().times(Ratio { top: other.parts, bottom: whole })
-  growth.order_is_transitive(first.shares[at].allowance.ratio(), portion, other.allowance.ratio())
-  growth.order_is_transitive(other.allowance.ratio(), portion, first.shares[at].allowance.ratio())
+  growth.order_is_transitive(first.stakes[at].allowance.ratio(), portion, other.allowance.ratio())
+  growth.order_is_transitive(other.allowance.ratio(), portion, first.stakes[at].allowance.ratio())
 }
 
 // A branch is finished exactly when its question and all beneath it in the outline have passed.
 pub proof fn finished_means_all_have_passed(analysis: Analysis, has_passed: [Bool], at: Size) {
-  require has_passed.size == analysis.shares.size and at < has_passed.size
+  require has_passed.size == analysis.stakes.size and at < has_passed.size
   decreases has_passed.size - at
 
   spec tree = analysis.plan.outline
-  claim is_finished(analysis.shares, has_passed, at)
+  claim is_finished(analysis.stakes, has_passed, at)
     == (has_passed[at]
       and every inner, passed in has_passed { passed or not tree.is_beneath(inner, at) })
 
-  if is_finished(analysis.shares, has_passed, at) {
+  if is_finished(analysis.stakes, has_passed, at) {
     prove every inner, passed in has_passed { passed or not tree.is_beneath(inner, at) } by {
       if tree.is_beneath(inner, at) { all_beneath_are_finished(analysis, has_passed, at, inner) }
     }
   } else if has_passed[at] {
     prove every child in at + 1..has_passed.size {
-      if analysis.shares[child].parent == at
-          and not is_finished(analysis.shares, has_passed, child) {
+      if analysis.stakes[child].parent == at
+          and not is_finished(analysis.stakes, has_passed, child) {
         any inner, passed in has_passed { not passed and tree.is_beneath(inner, at) }
       }
     } by {
@@ -154,14 +154,14 @@ pub proof fn finished_means_all_have_passed(analysis: Analysis, has_passed: [Boo
 }
 
 proof fn all_beneath_are_finished(analysis: Analysis, has_passed: [Bool], outer: Int, inner: Int) {
-  require is_finished(analysis.shares, has_passed, outer)
+  require is_finished(analysis.stakes, has_passed, outer)
   require analysis.plan.outline.is_beneath(inner, outer)
   decreases inner
-  claim is_finished(analysis.shares, has_passed, inner)
+  claim is_finished(analysis.stakes, has_passed, inner)
 
-  prove has_its_share(analysis.plan.outline, analysis.plan.start, analysis.shares, inner)
+  prove has_its_stake(analysis.plan.outline, analysis.plan.start, analysis.stakes, inner)
 
-  if analysis.shares[inner].parent is some(parent) and parent != outer {
+  if analysis.stakes[inner].parent is some(parent) and parent != outer {
     all_beneath_are_finished(analysis, has_passed, outer, parent)
   }
 }
@@ -174,7 +174,7 @@ pub proof fn explanations_go_by_the_deciding_round(
   at: Size,
   moment: [Bool],
 ) {
-  require set < analysis.outcomes.size and at < analysis.shares.size
+  require set < analysis.outcomes.size and at < analysis.stakes.size
 
   spec trial = trial_of(analysis, set)
   spec outcome = analysis.outcomes[set]

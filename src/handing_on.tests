@@ -9,7 +9,7 @@ fn held_after(sketch: Str, passed: Str) -> Text {
   outline = from_sketch(sketch)
   start = Fraction.of(1, 20)
   has_passed = outline.questions.map(question => passed.contains(question.name))
-  allowances_at(start, allowances.share_out(outline, start), has_passed)
+  allowances_at(start, allowances.stakes_of(outline, start), has_passed)
     .map(
       held => held.map(
         product => notation.as_fraction(Fraction(product.numerator, product.denominator))
@@ -57,14 +57,14 @@ test "at any moment, the questions that are waiting hold no more than the start"
   rule: Rule,
   start: Start,
 ) {
-  shares = allowances.share_out(from_lines(rows.map(row => row.0), rule), start.allowance())
+  stakes = allowances.stakes_of(from_lines(rows.map(row => row.0), rule), start.allowance())
   var has_passed = List<Bool>()
-  for at, share in shares {
-    has_passed.push(rows[at].1 and (share.parent.map(parent => has_passed[parent]) else true))
+  for at, stake in stakes {
+    has_passed.push(rows[at].1 and (stake.parent.map(parent => has_passed[parent]) else true))
   }
 
   var total = Fraction.of(0, 1)
-  for at, held in allowances_at(start.allowance(), shares, has_passed) {
+  for at, held in allowances_at(start.allowance(), stakes, has_passed) {
     if held is some(amount) and not has_passed[at] {
       total = Fraction(
         total.numerator.mul(amount.denominator).add(amount.numerator.mul(total.denominator)),

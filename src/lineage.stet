@@ -25,7 +25,7 @@ pub spec fn Outline.parent_id(self, at: Int) -> QuestionId? {
   if place < 0 { none } else { @questions[place].id }
 }
 
-// This is the same parent whose allowance the question shares.
+// This is the same parent from which the question gets its allowance.
 pub proof fn parent_id_names_the_parent(outline: Outline, at: Int, parent: Int?) {
   require outline.has_parent(at, parent)
   claim outline.parent_id(at)

@@ -2,16 +2,16 @@
 part of rounds
 
 pub spec fn Trial.is_within_column(self, at: Int) -> Bool {
-  0 <= at < @shares.size
+  0 <= at < @stakes.size
     and @p_values.get(at) is some(some(p_value))
-    and p_value.ratio().is_at_most(@shares[at].allowance.ratio())
+    and p_value.ratio().is_at_most(@stakes[at].allowance.ratio())
 }
 
 spec fn Trial.follows_parent(self, passed_in: [Size?], at: Int) -> Bool {
-  require 0 <= at < passed_in.size <= @shares.size
+  require 0 <= at < passed_in.size <= @stakes.size
 
   if not @is_within_column(at) { return passed_in[at] is none }
-  parent = @shares[at].parent else return passed_in[at] == 0
+  parent = @stakes[at].parent else return passed_in[at] == 0
   if parent >= at { return false }
   earlier = passed_in[parent] else return passed_in[at] is none
   passed_in[at] is some(round) and round == earlier + 1
@@ -19,17 +19,17 @@ spec fn Trial.follows_parent(self, passed_in: [Size?], at: Int) -> Bool {
 
 // Until something is handed on, a question is tested at the Allowance column's figure.
 pub proof fn column_decides(trial: Trial, has_passed: [Bool], at: Int) {
-  require is_divided(trial.start, trial.shares) and 0 <= at < trial.shares.size
-  require growth.is_as_shared_out(trial.shares, has_passed)
+  require is_divided(trial.start, trial.stakes) and 0 <= at < trial.stakes.size
+  require growth.nothing_is_handed_on(trial.stakes, has_passed)
   claim trial.can_pass(has_passed, at)
-    == (is_reached(trial.shares[at], has_passed) and trial.is_within_column(at))
+    == (is_reached(trial.stakes[at], has_passed) and trial.is_within_column(at))
 
-  growth.column_is_before_handing_on(trial.start, trial.shares, has_passed, at)
+  growth.column_is_before_handing_on(trial.start, trial.stakes, has_passed, at)
 }
 
 pub proof fn kept_passes_are_within_column(trial: Trial, passed_in: [Size?], at: Int) {
-  require is_divided(trial.start, trial.shares)
-    and every share in trial.shares { share.rule == :keep }
+  require is_divided(trial.start, trial.stakes)
+    and every stake in trial.stakes { stake.rule == :keep }
   require trial.is_recorded_in(passed_in) and 0 <= at < passed_in.size and passed_in[at] is not none
   claim trial.is_within_column(at)
 
@@ -37,8 +37,8 @@ pub proof fn kept_passes_are_within_column(trial: Trial, passed_in: [Size?], at:
 }
 
 proof fn downward_is_in_rounds(trial: Trial, passed_in: [Size?]) {
-  require is_divided(trial.start, trial.shares) and passed_in.size == trial.shares.size
-  require every share in trial.shares { share.rule == :keep }
+  require is_divided(trial.start, trial.stakes) and passed_in.size == trial.stakes.size
+  require every stake in trial.stakes { stake.rule == :keep }
   require every at in 0..passed_in.size { trial.follows_parent(passed_in, at) }
   claim trial.is_recorded_in(passed_in)
 
@@ -60,8 +60,8 @@ proof fn downward_is_in_rounds(trial: Trial, passed_in: [Size?]) {
 }
 
 proof fn downward_after(trial: Trial, passed_in: [Size?], count: Int) {
-  require is_divided(trial.start, trial.shares) and passed_in.size == trial.shares.size
-  require every share in trial.shares { share.rule == :keep }
+  require is_divided(trial.start, trial.stakes) and passed_in.size == trial.stakes.size
+  require every stake in trial.stakes { stake.rule == :keep }
   require every at in 0..passed_in.size { trial.follows_parent(passed_in, at) }
   decreases count
   claim every at, entry in passed_in {
@@ -83,21 +83,21 @@ pub proof fn chance_is_kept(trial: Trial, earlier: [Bool], later: [Bool], at: In
   require leads_to(earlier, later) and trial.can_pass(earlier, at) and later.get(at) == some(false)
   claim trial.can_pass(later, at)
 
-  growth.allowance_grows(trial.start, trial.shares, earlier, later, at)
+  growth.allowance_grows(trial.start, trial.stakes, earlier, later, at)
 }
 
 // A question that's been reached never holds less than the Allowance column's figure.
 pub proof fn column_is_enough(trial: Trial, has_passed: [Bool], at: Int) {
-  require is_divided(trial.start, trial.shares) and trial.is_within_column(at)
-  require has_passed.size == trial.shares.size and not has_passed[at]
-  require is_reached(trial.shares[at], has_passed)
+  require is_divided(trial.start, trial.stakes) and trial.is_within_column(at)
+  require has_passed.size == trial.stakes.size and not has_passed[at]
+  require is_reached(trial.stakes[at], has_passed)
   claim trial.can_pass(has_passed, at)
 
-  growth.column_is_before_handing_on(trial.start, trial.shares, trial.passed_after(0), at)
-  growth.allowance_grows(trial.start, trial.shares, trial.passed_after(0), has_passed, at)
-  column = trial.shares[at].allowance.ratio()
-  first = allowance_of(trial.start, trial.shares, trial.passed_after(0), at)
-  held = allowance_of(trial.start, trial.shares, has_passed, at)
+  growth.column_is_before_handing_on(trial.start, trial.stakes, trial.passed_after(0), at)
+  growth.allowance_grows(trial.start, trial.stakes, trial.passed_after(0), has_passed, at)
+  column = trial.stakes[at].allowance.ratio()
+  first = allowance_of(trial.start, trial.stakes, trial.passed_after(0), at)
+  held = allowance_of(trial.start, trial.stakes, has_passed, at)
   growth.order_is_transitive(column, first, held)
 }
 
@@ -121,7 +121,7 @@ pub proof fn rounds_lead_to_any_end(trial: Trial, count: Int, end: [Bool]) {
 // Only a question that an allowance has reached can pass.
 pub proof fn passes_are_reached(trial: Trial, passed_in: [Size?], at: Int) {
   require trial.is_recorded_in(passed_in) and 0 <= at < passed_in.size and passed_in[at] is not none
-  claim is_reached(trial.shares[at], passed_in.map(entry => entry is not none))
+  claim is_reached(trial.stakes[at], passed_in.map(entry => entry is not none))
 
   if passed_in[at] is some(round) {
     rounds_lead_to_any_end(trial, round, passed_in.map(entry => entry is not none))
@@ -132,7 +132,7 @@ pub proof fn passes_are_reached(trial: Trial, passed_in: [Size?], at: Int) {
 // each test, and a question may be tested many times.
 pub spec fn Trial.passed_in_turn(self, order: [Int]) -> [Bool] {
   decreases order.size
-  claim result.size == @shares.size
+  claim result.size == @stakes.size
 
   last = order.last() else return @passed_after(0)
   before = @passed_in_turn(order[..order.size - 1])
@@ -153,7 +153,7 @@ pub proof fn turns_lead_to_any_end(trial: Trial, order: [Int], end: [Bool]) {
 }
 
 proof fn passes_are_kept(trial: Trial, earlier: Int, later: Int, at: Int) {
-  require earlier <= later and 0 <= at < trial.shares.size and trial.passed_after(earlier)[at]
+  require earlier <= later and 0 <= at < trial.stakes.size and trial.passed_after(earlier)[at]
   decreases later - earlier
   claim trial.passed_after(later)[at]
 

@@ -1,7 +1,7 @@
 // Writes the procedure as numbered sentences, for a protocol. Its gates and thresholds are the
 // analysis's own, which the screen shows and the verdicts go by.
 import big { Nat }
-import ./allowances { Share, is_tree }
+import ./allowances { Stake, is_tree }
 import ./analysis { Analysis }
 import ./fraction { Fraction }
 import ./notation { Probability, as_fraction, in_prose }
@@ -15,23 +15,23 @@ pub spec fn gives_amount(text: [u8], opening: [u8], amount: Fraction) -> Bool {
 }
 
 // Whether a sentence tests the question at `at` at its allowance, and only once its parent passes.
-pub spec fn is_test_of(sentence: [u8], at: Int, name: [u8], share: Share) -> Bool {
+pub spec fn is_test_of(sentence: [u8], at: Int, name: [u8], stake: Stake) -> Bool {
   subject = "Q" + decimal(at + 1) + ", \"" + name + "\", at "
-  if share.parent is some(parent) {
+  if stake.parent is some(parent) {
     gives_amount(
       sentence,
       "If Q" + decimal(parent + 1) + " passes, test " + subject,
-      share.allowance,
+      stake.allowance,
     )
   } else {
-    gives_amount(sentence, "Test " + subject, share.allowance)
+    gives_amount(sentence, "Test " + subject, stake.allowance)
   }
 }
 
 // Whether a family of two or more has next or share.
-pub spec fn hands_on(shares: [Share]) -> Bool {
-  any at, share in shares {
-    share.rule != :keep and any earlier in 0..at { shares[earlier].parent == share.parent }
+pub spec fn hands_on(stakes: [Stake]) -> Bool {
+  any at, stake in stakes {
+    stake.rule != :keep and any earlier in 0..at { stakes[earlier].parent == stake.parent }
   }
 }
 
@@ -41,13 +41,13 @@ pub spec fn is_procedure_of(
   steps: [Text],
   start: Fraction,
   questions: [Question],
-  shares: [Share],
+  stakes: [Stake],
 ) -> Bool {
   steps.size >= questions.size + 3
-    and (steps.size > questions.size + 3) == hands_on(shares)
-    and shares.size == questions.size
+    and (steps.size > questions.size + 3) == hands_on(stakes)
+    and stakes.size == questions.size
     and gives_amount(steps[0], "The starting allowance for false positives is ", start)
-    and every at, question in questions { is_test_of(steps[at + 2], at, question.name, shares[at]) }
+    and every at, question in questions { is_test_of(steps[at + 2], at, question.name, stakes[at]) }
 }
 
 pub spec fn as_numbered_lines(steps: [Text]) -> [u8] {
@@ -58,10 +58,10 @@ pub spec fn as_numbered_lines(steps: [Text]) -> [u8] {
 // Returns the sentences, without their numbers.
 pub fn sentences(analysis: Analysis) -> List<Text> {
   claim is_procedure_of(
-    result, analysis.plan.start, analysis.plan.outline.questions, analysis.shares,
+    result, analysis.plan.start, analysis.plan.outline.questions, analysis.stakes,
   )
 
-  write_steps(analysis.plan.start, analysis.plan.outline.questions, analysis.shares)
+  write_steps(analysis.plan.start, analysis.plan.outline.questions, analysis.stakes)
 }
 
 // Returns a line for each sentence.
@@ -81,24 +81,24 @@ pub proof fn p_values_change_nothing(first: Analysis, second: Analysis) {
   claim sentences(first) == sentences(second)
 }
 
-fn write_steps(start: Probability, questions: [Question], shares: [Share]) -> List<Text> {
-  proved require shares.size == questions.size and is_tree(shares)
-  claim is_procedure_of(result, start, questions, shares)
+fn write_steps(start: Probability, questions: [Question], stakes: [Stake]) -> List<Text> {
+  proved require stakes.size == questions.size and is_tree(stakes)
+  claim is_procedure_of(result, start, questions, stakes)
 
   var steps: List<Text> = [
     "The starting allowance for false positives is {in_prose(start)}.",
     "A question passes only if a step below tests it, and its p-value is at or below the exact fraction that it is tested at.",
   ]
 
-  for at, share in shares { steps.push(test_step(at, questions[at], share)) }
+  for at, stake in stakes { steps.push(test_step(at, questions[at], stake)) }
   steps.push(
     "A question that does not pass hands nothing down, and no question beneath it is tested."
   )
 
-  families = families_that_hand_on(shares)
+  families = families_that_hand_on(stakes)
   if families.is_empty() { return steps }
   steps.extend(terms_of_handing_on)
-  for members in families { steps.push(family_step(shares, members)) }
+  for members in families { steps.push(family_step(stakes, members)) }
   steps.extend(rules_of_rounds)
   steps
 }
@@ -117,40 +117,40 @@ const rules_of_rounds: List<Text> = [
 ]
 
 // Returns the members of each family of two or more that has next or share.
-fn families_that_hand_on(shares: [Share]) -> List<List<Size>> {
-  proved require is_tree(shares)
-  claim result.is_empty() == not hands_on(shares)
+fn families_that_hand_on(stakes: [Stake]) -> List<List<Size>> {
+  proved require is_tree(stakes)
+  claim result.is_empty() == not hands_on(stakes)
 
   var families = Map<Size?, List<Size>>()
-  for at, share in shares {
+  for at, stake in stakes {
     invariant every parent, members in families {
-      members.size > 0 and any done in 0..at { shares[done].parent == parent }
+      members.size > 0 and any done in 0..at { stakes[done].parent == parent }
     }
 
     invariant every done in 0..at {
-      shares[done].rule == :keep or families.has(shares[done].parent)
+      stakes[done].rule == :keep or families.has(stakes[done].parent)
     }
 
     invariant (any _, members in families { members.size >= 2 }) == any done in 0..at {
-      shares[done].rule != :keep
-        and any earlier in 0..done { shares[earlier].parent == shares[done].parent }
+      stakes[done].rule != :keep
+        and any earlier in 0..done { stakes[earlier].parent == stakes[done].parent }
     }
 
-    if share.rule != :keep { families.get_or_insert(share.parent, []).push(at) }
+    if stake.rule != :keep { families.get_or_insert(stake.parent, []).push(at) }
   }
 
   families.values().filter(members => members.size >= 2)
 }
 
-fn family_step(shares: [Share], members: [Size]) -> Text {
-  first = shares[members[0]]
+fn family_step(stakes: [Stake], members: [Size]) -> Text {
+  first = stakes[members[0]]
   family = if first.parent is some(parent) {
     "of {label(parent)}'s children"
   } else {
     "at the top level"
   }
 
-  listed = members.map(at => "{label(at)} ({shares[at].parts.with_noun("part", "parts")})")
+  listed = members.map(at => "{label(at)} ({stakes[at].parts.with_noun("part", "parts")})")
   meaning = match first.rule {
     :keep => panic("keep hands nothing on")
     :next => "they divide {source(first)} in proportion to their parts, and when a member's branch is finished, its parts and any that it was handed go to the nearest member later in this list whose branch is unfinished, or lie idle if there is none"
@@ -168,21 +168,21 @@ pub fn as_list(items: [Text]) -> Text {
   if last == 0 { items[0] } else { "{items[..last].join(", ")} and {items[last]}" }
 }
 
-fn test_step(at: Size, question: Question, share: Share) -> Text {
-  claim is_test_of(result, at, question.name, share)
+fn test_step(at: Size, question: Question, stake: Stake) -> Text {
+  claim is_test_of(result, at, question.name, stake)
 
-  opening = if share.parent is some(parent) { "If {label(parent)} passes, test" } else { "Test" }
-  threshold = in_prose(share.allowance)
-  "{opening} {label(at)}, \"{question.name}\", at {threshold}, which is {origin(question, share)}."
+  opening = if stake.parent is some(parent) { "If {label(parent)} passes, test" } else { "Test" }
+  threshold = in_prose(stake.allowance)
+  "{opening} {label(at)}, \"{question.name}\", at {threshold}, which is {origin(question, stake)}."
 }
 
 // Says where an allowance comes from, as in "1/2 of Q1's allowance".
-pub fn origin(question: Question, share: Share) -> Text {
-  portion = Fraction(Nat.from_u64(u64(question.parts)), share.family_parts)
+pub fn origin(question: Question, stake: Stake) -> Text {
+  portion = Fraction(Nat.from_u64(u64(question.parts)), stake.family_parts)
   amount = if portion == Fraction.of(1, 1) { "all" } else { as_fraction(portion) }
-  "{amount} of {source(share)}"
+  "{amount} of {source(stake)}"
 }
 
-fn source(share: Share) -> Text {
-  "{if share.parent is some(parent) { "{label(parent)}'s" } else { "the starting" }} allowance"
+fn source(stake: Stake) -> Text {
+  "{if stake.parent is some(parent) { "{label(parent)}'s" } else { "the starting" }} allowance"
 }

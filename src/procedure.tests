@@ -20,7 +20,7 @@ test "the procedure has a numbered sentence for each question" {
     """
 }
 
-test "the procedure shares out the plan's own starting allowance" {
+test "the procedure divides the plan's own starting allowance" {
   steps = sentences(analysis_of("Survival*4 -Pain Safety", Fraction.of(1, 40)))
   expect steps[0] == "The starting allowance for false positives is 1/40 (0.025)."
   expect steps[2].starts_with(`Test Q1, "Survival", at 1/50 (0.02),`)

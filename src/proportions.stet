@@ -1,61 +1,61 @@
 // Says what a typed allowance has to do, and proves that parts in the right proportions do it.
 // Nothing here runs.
 import big { Nat }
-import ./allowances { Share, has_its_share, is_tree, parts_in_family }
+import ./allowances { Stake, has_its_stake, is_tree, parts_in_family }
 import ./analysis { Analysis }
 import ./fraction { Fraction, Ratio }
 import ./numerals { stands_for }
 import ./outline { Outline }
 
-pub spec fn is_last_sibling(shares: [Share], at: Int) -> Bool {
-  require 0 <= at < shares.size
+pub spec fn is_last_sibling(stakes: [Stake], at: Int) -> Bool {
+  require 0 <= at < stakes.size
 
-  every below in at + 1..shares.size { shares[below].parent != shares[at].parent }
+  every below in at + 1..stakes.size { stakes[below].parent != stakes[at].parent }
 }
 
 // Whether the question at `other` helps to make up the difference for the one at `at`.
-pub spec fn makes_up(shares: [Share], at: Int, other: Int) -> Bool {
-  require 0 <= at < shares.size and 0 <= other < shares.size
+pub spec fn makes_up(stakes: [Stake], at: Int, other: Int) -> Bool {
+  require 0 <= at < stakes.size and 0 <= other < stakes.size
 
-  shares[other].parent == shares[at].parent
-    and if is_last_sibling(shares, at) { other < at } else { other > at }
+  stakes[other].parent == stakes[at].parent
+    and if is_last_sibling(stakes, at) { other < at } else { other > at }
 }
 
-pub spec fn keeps_its_own(shares: [Share], at: Int, other: Int) -> Bool {
-  require 0 <= at < shares.size and 0 <= other < shares.size
+pub spec fn keeps_its_own(stakes: [Stake], at: Int, other: Int) -> Bool {
+  require 0 <= at < stakes.size and 0 <= other < stakes.size
 
-  shares[other].parent == shares[at].parent and other < at and not is_last_sibling(shares, at)
+  stakes[other].parent == stakes[at].parent and other < at and not is_last_sibling(stakes, at)
 }
 
-pub spec fn parts_making_up(shares: [Share], at: Int) -> Int {
-  require 0 <= at < shares.size
+pub spec fn parts_making_up(stakes: [Stake], at: Int) -> Int {
+  require 0 <= at < stakes.size
 
-  range_list(0, shares.size)
-    .sum(other => if makes_up(shares, at, other) { shares[other].parts } else { 0 })
+  range_list(0, stakes.size)
+    .sum(other => if makes_up(stakes, at, other) { stakes[other].parts } else { 0 })
 }
 
 // What the family of the question at `at` divides.
-pub spec fn source_for(start: Fraction, shares: [Share], at: Int) -> Fraction {
-  require 0 <= at < shares.size and is_tree(shares)
+pub spec fn source_for(start: Fraction, stakes: [Stake], at: Int) -> Fraction {
+  require 0 <= at < stakes.size and is_tree(stakes)
 
-  if shares[at].parent is some(parent) { shares[parent].allowance } else { start }
+  if stakes[at].parent is some(parent) { stakes[parent].allowance } else { start }
 }
 
 // Whether a figure leaves something for the siblings that make up the difference. If there are
 // none, it has to be all that there is.
-pub spec fn has_room_for(start: Fraction, shares: [Share], at: Int, figure: Fraction) -> Bool {
-  require 0 <= at < shares.size and is_tree(shares)
+pub spec fn has_room_for(start: Fraction, stakes: [Stake], at: Int, figure: Fraction) -> Bool {
+  require 0 <= at < stakes.size and is_tree(stakes)
 
-  source = source_for(start, shares, at)
-  if parts_making_up(shares, at) == 0 { return figure.equals(source.top(), source.bottom()) }
-  in_play = parts_making_up(shares, at) + shares[at].parts
-  whole = parts_in_family(shares, shares[at].parent)
+  source = source_for(start, stakes, at)
+  if parts_making_up(stakes, at) == 0 { return figure.equals(source.top(), source.bottom()) }
+  in_play = parts_making_up(stakes, at) + stakes[at].parts
+  whole = parts_in_family(stakes, stakes[at].parent)
   figure.top() * source.bottom() * whole < source.top() * figure.bottom() * in_play
 }
 
 // Whether the question at `at` now has the figure, while each of its siblings either has what it
 // had, or is in the same proportion to the others that make up the difference.
-pub spec fn is_given(before: [Share], after: [Share], at: Int, figure: Fraction) -> Bool {
+pub spec fn is_given(before: [Stake], after: [Stake], at: Int, figure: Fraction) -> Bool {
   0 <= at < before.size
     and after.size == before.size
     and after[at].allowance.equals(figure.top(), figure.bottom())
@@ -92,12 +92,12 @@ pub spec fn changes_only_parts_under(parent: Int?, earlier: Outline, later: Outl
 // Whether the question at `at` has the allowance that was typed, and its family's parts are all
 // that have changed.
 pub spec fn takes_figure(earlier: Analysis, later: Analysis, at: Int, typed: [u8]) -> Bool {
-  0 <= at < earlier.shares.size
+  0 <= at < earlier.stakes.size
     and (any figure: Fraction {
-      stands_for(typed, figure) and is_given(earlier.shares, later.shares, at, figure)
+      stands_for(typed, figure) and is_given(earlier.stakes, later.stakes, at, figure)
     })
     and changes_only_parts_under(
-      earlier.shares[at].parent,
+      earlier.stakes[at].parent,
       earlier.plan.outline,
       later.plan.outline,
     )
@@ -132,28 +132,28 @@ pub spec fn total_weight(weights: [Nat], count: Int) -> Int {
 // Whether just this family has weights, which as its parts would give the figure.
 pub spec fn are_weights_for(
   start: Fraction,
-  shares: [Share],
+  stakes: [Stake],
   at: Int,
   figure: Fraction,
   weights: [Nat],
 ) -> Bool {
-  require 0 <= at < shares.size and is_tree(shares)
+  require 0 <= at < stakes.size and is_tree(stakes)
 
-  if weights.size != shares.size { return false }
-  source = source_for(start, shares, at)
+  if weights.size != stakes.size { return false }
+  source = source_for(start, stakes, at)
   total = total_weight(weights, weights.size)
-  whole = parts_in_family(shares, shares[at].parent)
+  whole = parts_in_family(stakes, stakes[at].parent)
   figure.equals(source.top() * weights[at].value(), source.bottom() * total)
-    and (every other, share in shares {
-      (weights[other].value() > 0) == (share.parent == shares[at].parent)
+    and (every other, stake in stakes {
+      (weights[other].value() > 0) == (stake.parent == stakes[at].parent)
     })
-    and (every other, share in shares {
-      if keeps_its_own(shares, at, other) { weights[other].value() * whole == share.parts * total }
+    and (every other, stake in stakes {
+      if keeps_its_own(stakes, at, other) { weights[other].value() * whole == stake.parts * total }
     })
-    and every one in 0..shares.size {
-      every other in 0..shares.size {
-        if makes_up(shares, at, one) and makes_up(shares, at, other) {
-          weights[one].value() * shares[other].parts == weights[other].value() * shares[one].parts
+    and every one in 0..stakes.size {
+      every other in 0..stakes.size {
+        if makes_up(stakes, at, one) and makes_up(stakes, at, other) {
+          weights[one].value() * stakes[other].parts == weights[other].value() * stakes[one].parts
         }
       }
     }
@@ -162,21 +162,21 @@ pub spec fn are_weights_for(
 // Whether the question at `at` weighs `own`, and each part of a sibling's weighs `kept` if that one
 // keeps its allowance, and `rest` if it makes up the difference.
 pub spec fn are_scaled_parts(
-  shares: [Share],
+  stakes: [Stake],
   at: Int,
   weights: [Nat],
   own: Int,
   kept: Int,
   rest: Int,
 ) -> Bool {
-  0 <= at < shares.size and weights.size == shares.size and every other, share in shares {
+  0 <= at < stakes.size and weights.size == stakes.size and every other, stake in stakes {
     weights[other].value()
       == if other == at {
         own
-      } else if keeps_its_own(shares, at, other) {
-        share.parts * kept
-      } else if makes_up(shares, at, other) {
-        share.parts * rest
+      } else if keeps_its_own(stakes, at, other) {
+        stake.parts * kept
+      } else if makes_up(stakes, at, other) {
+        stake.parts * rest
       } else {
         0
       }
@@ -184,7 +184,7 @@ pub spec fn are_scaled_parts(
 }
 
 proof fn scaled_parts_add_up(
-  shares: [Share],
+  stakes: [Stake],
   at: Int,
   weights: [Nat],
   own: Int,
@@ -192,26 +192,26 @@ proof fn scaled_parts_add_up(
   rest: Int,
   count: Int,
 ) {
-  require are_scaled_parts(shares, at, weights, own, kept, rest) and 0 <= count <= shares.size
+  require are_scaled_parts(stakes, at, weights, own, kept, rest) and 0 <= count <= stakes.size
   decreases count
 
   spec whole = range_list(0, count)
-    .sum(other => if shares[other].parent == shares[at].parent { shares[other].parts } else { 0 })
+    .sum(other => if stakes[other].parent == stakes[at].parent { stakes[other].parts } else { 0 })
   spec making_up = range_list(0, count)
-    .sum(other => if makes_up(shares, at, other) { shares[other].parts } else { 0 })
+    .sum(other => if makes_up(stakes, at, other) { stakes[other].parts } else { 0 })
   claim total_weight(weights, count)
     == whole * kept
       + making_up * (rest - kept)
-      + if at < count { own - shares[at].parts * kept } else { 0 }
+      + if at < count { own - stakes[at].parts * kept } else { 0 }
 
   if count > 0 {
-    scaled_parts_add_up(shares, at, weights, own, kept, rest, count - 1)
+    scaled_parts_add_up(stakes, at, weights, own, kept, rest, count - 1)
   }
 }
 
 pub proof fn scaled_parts_are_weights(
   start: Fraction,
-  shares: [Share],
+  stakes: [Stake],
   at: Int,
   figure: Fraction,
   weights: [Nat],
@@ -219,75 +219,75 @@ pub proof fn scaled_parts_are_weights(
   kept: Int,
   rest: Int,
 ) {
-  require is_tree(shares) and are_scaled_parts(shares, at, weights, own, kept, rest)
+  require is_tree(stakes) and are_scaled_parts(stakes, at, weights, own, kept, rest)
 
-  spec source = source_for(start, shares, at)
-  spec whole = parts_in_family(shares, shares[at].parent)
-  spec making_up = parts_making_up(shares, at)
+  spec source = source_for(start, stakes, at)
+  spec whole = parts_in_family(stakes, stakes[at].parent)
+  spec making_up = parts_making_up(stakes, at)
 
   require own > 0 and kept > 0 and rest > 0
-  require own + making_up * rest == (making_up + shares[at].parts) * kept
+  require own + making_up * rest == (making_up + stakes[at].parts) * kept
   require figure.equals(source.top() * own, source.bottom() * whole * kept)
 
-  claim are_weights_for(start, shares, at, figure, weights)
+  claim are_weights_for(start, stakes, at, figure, weights)
 
-  scaled_parts_add_up(shares, at, weights, own, kept, rest, shares.size)
+  scaled_parts_add_up(stakes, at, weights, own, kept, rest, stakes.size)
   prove total_weight(weights, weights.size) == whole * kept
 }
 
 pub proof fn only_child_weighs_all(
   start: Fraction,
-  shares: [Share],
+  stakes: [Stake],
   at: Int,
   figure: Fraction,
   weights: [Nat],
 ) {
-  require 0 <= at < shares.size and is_tree(shares) and parts_making_up(shares, at) == 0
-  require has_room_for(start, shares, at, figure) and weights.size == shares.size
+  require 0 <= at < stakes.size and is_tree(stakes) and parts_making_up(stakes, at) == 0
+  require has_room_for(start, stakes, at, figure) and weights.size == stakes.size
   require every other, weight in weights {
     weight.value() == if other == at { 1 } else { 0 }
   }
 
-  claim are_weights_for(start, shares, at, figure, weights)
+  claim are_weights_for(start, stakes, at, figure, weights)
 
-  prove every other in 0..shares.size { not makes_up(shares, at, other) }
+  prove every other in 0..stakes.size { not makes_up(stakes, at, other) }
 
-  scaled_parts_add_up(shares, at, weights, 1, 0, 0, shares.size)
+  scaled_parts_add_up(stakes, at, weights, 1, 0, 0, stakes.size)
 }
 
-pub proof fn family_has_parts(shares: [Share], at: Int) {
-  require 0 <= at < shares.size
-  claim parts_in_family(shares, shares[at].parent) > 0
+pub proof fn family_has_parts(stakes: [Stake], at: Int) {
+  require 0 <= at < stakes.size
+  claim parts_in_family(stakes, stakes[at].parent) > 0
 }
 
 // Whether two plans have the same start and tree, and the same parts outside this family.
 spec fn is_alike_outside(parent: Int?, earlier: Analysis, later: Analysis) -> Bool {
   later.plan.start == earlier.plan.start
-    and later.shares.size == earlier.shares.size
-    and every at, was in earlier.shares {
-      later.shares[at].parent == was.parent
-        and (was.parent == parent or later.shares[at].parts == was.parts)
+    and later.stakes.size == earlier.stakes.size
+    and every at, was in earlier.stakes {
+      later.stakes[at].parent == was.parent
+        and (was.parent == parent or later.stakes[at].parts == was.parts)
     }
 }
 
 // A family's parts have no bearing on its parent's allowance, or on any above that.
 proof fn source_is_left_alone(parent: Int, earlier: Analysis, later: Analysis, at: Int) {
-  require is_alike_outside(parent, earlier, later) and 0 <= at <= parent < earlier.shares.size
+  require is_alike_outside(parent, earlier, later) and 0 <= at <= parent < earlier.stakes.size
   decreases at
 
-  spec was = earlier.shares[at]
-  claim later.shares[at].allowance.equals(was.allowance.top(), was.allowance.bottom())
+  spec was = earlier.stakes[at]
+  claim later.stakes[at].allowance.equals(was.allowance.top(), was.allowance.bottom())
 
-  whole = parts_in_family(earlier.shares, was.parent)
-  prove whole == parts_in_family(later.shares, was.parent)
-  family_has_parts(earlier.shares, at)
+  whole = parts_in_family(earlier.stakes, was.parent)
+  prove whole == parts_in_family(later.stakes, was.parent)
+  family_has_parts(earlier.stakes, at)
   if was.parent is some(above) { source_is_left_alone(parent, earlier, later, above) }
   portions_are_equal(
-    later.shares[at].allowance,
-    source_for(later.plan.start, later.shares, at),
+    later.stakes[at].allowance,
+    source_for(later.plan.start, later.stakes, at),
     Ratio { top: was.parts, bottom: whole },
     was.allowance,
-    source_for(earlier.plan.start, earlier.shares, at),
+    source_for(earlier.plan.start, earlier.stakes, at),
     Ratio { top: was.parts, bottom: whole },
   )
 }
@@ -319,18 +319,18 @@ proof fn divisor_cancels(top: Int, bottom: Int, other_top: Int, other_bottom: In
   claim top * other_bottom == other_top * bottom
 }
 
-proof fn parts_add_up(shares: [Share], parent: Int?, weights: [Nat], divisor: Int, count: Int) {
-  require 0 <= count <= shares.size and weights.size == shares.size
-  require every at, share in shares {
-    weights[at].value() == if share.parent == parent { share.parts * divisor } else { 0 }
+proof fn parts_add_up(stakes: [Stake], parent: Int?, weights: [Nat], divisor: Int, count: Int) {
+  require 0 <= count <= stakes.size and weights.size == stakes.size
+  require every at, stake in stakes {
+    weights[at].value() == if stake.parent == parent { stake.parts * divisor } else { 0 }
   }
 
   decreases count
   claim total_weight(weights, count)
     == divisor * range_list(0, count)
-      .sum(at => if shares[at].parent == parent { shares[at].parts } else { 0 })
+      .sum(at => if stakes[at].parent == parent { stakes[at].parts } else { 0 })
 
-  if count > 0 { parts_add_up(shares, parent, weights, divisor, count - 1) }
+  if count > 0 { parts_add_up(stakes, parent, weights, divisor, count - 1) }
 }
 
 pub proof fn weights_give_the_figure(
@@ -341,8 +341,8 @@ pub proof fn weights_give_the_figure(
   weights: [Nat],
   divisor: Int,
 ) {
-  spec before = earlier.shares
-  spec after = later.shares
+  spec before = earlier.stakes
+  spec after = later.stakes
   spec start = earlier.plan.start
 
   require 0 <= at < before.size and are_weights_for(start, before, at, figure, weights)
@@ -358,8 +358,8 @@ pub proof fn weights_give_the_figure(
       and weights[other].value()
         == if was.parent == parent { after[other].parts * divisor } else { 0 }
   } by {
-    prove has_its_share(earlier.plan.outline, start, before, other)
-    prove has_its_share(later.plan.outline, start, after, other)
+    prove has_its_stake(earlier.plan.outline, start, before, other)
+    prove has_its_stake(later.plan.outline, start, after, other)
   }
 
   if parent is some(above) { source_is_left_alone(above, earlier, later, above) }

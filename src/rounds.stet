@@ -1,29 +1,29 @@
 // Tests one imagined set of p-values in rounds, until a round passes nothing.
 part passing
 
-import ./allowances { Share, is_divided }
+import ./allowances { Stake, is_divided }
 import ./fraction { Fraction }
 import ./growth { leads_to }
 import ./handing_on { allowance_of, is_reached }
 import ./notation { Probability }
 
-// `shares` and `p_values` are in the outline's order.
-pub data Trial { start: read Fraction, shares: [Share], p_values: [Probability?] }
+// `stakes` and `p_values` are in the outline's order.
+pub data Trial { start: read Fraction, stakes: [Stake], p_values: [Probability?] }
 
 // Whether a question that's tested at this moment would pass.
 pub spec fn Trial.can_pass(self, has_passed: [Bool], at: Int) -> Bool {
-  0 <= at < @shares.size
-    and is_reached(@shares[at], has_passed)
+  0 <= at < @stakes.size
+    and is_reached(@stakes[at], has_passed)
     and @p_values.get(at) is some(some(p_value))
-    and p_value.ratio().is_at_most(allowance_of(@start, @shares, has_passed, at))
+    and p_value.ratio().is_at_most(allowance_of(@start, @stakes, has_passed, at))
 }
 
 // Which questions have passed after this many rounds.
 pub spec fn Trial.passed_after(self, count: Int) -> [Bool] {
   decreases count
-  claim result.size == @shares.size
+  claim result.size == @stakes.size
 
-  places = range_list(0, @shares.size)
+  places = range_list(0, @stakes.size)
   if count <= 0 { return places.map(_ => false) }
   before = @passed_after(count - 1)
   places.map(at => before[at] or @can_pass(before, at))
@@ -31,7 +31,7 @@ pub spec fn Trial.passed_after(self, count: Int) -> [Bool] {
 
 // Whether no other question can pass.
 pub spec fn Trial.is_over(self, has_passed: [Bool]) -> Bool {
-  has_passed.size == @shares.size
+  has_passed.size == @stakes.size
     and every at, passed in has_passed { passed or not @can_pass(has_passed, at) }
 }
 
@@ -46,16 +46,16 @@ pub spec fn Trial.is_recorded_in(self, passed_in: [Size?]) -> Bool {
 
 // Returns the round in which each question passes, if it does. The first is 0.
 pub fn Trial.run(self) -> List<Size?> {
-  proved require @p_values.size == @shares.size and is_divided(@start, @shares)
+  proved require @p_values.size == @stakes.size and is_divided(@start, @stakes)
   claim @is_recorded_in(result)
 
-  if @shares.all(share => share.rule == :keep) {
+  if @stakes.all(stake => stake.rule == :keep) {
     downward = @run_downward()
     proof downward_is_in_rounds(self, downward)
     return downward
   }
 
-  var passed_in = List<Size?>.filled(@shares.size, none), round = 0
+  var passed_in = List<Size?>.filled(@stakes.size, none), round = 0
   loop {
     invariant @is_recorded_up_to(passed_in, round)
 
@@ -73,7 +73,7 @@ pub fn Trial.run(self) -> List<Size?> {
 
 // Whether `passed_in` has just the questions that pass in the first `count` rounds.
 spec fn Trial.is_recorded_up_to(self, passed_in: [Size?], count: Int) -> Bool {
-  count >= 0 and passed_in.size == @shares.size and every at, entry in passed_in {
+  count >= 0 and passed_in.size == @stakes.size and every at, entry in passed_in {
     (entry is not none) == @passed_after(count)[at]
       and if entry is some(round) {
         not @passed_after(round)[at] and @passed_after(round + 1)[at]
@@ -83,12 +83,12 @@ spec fn Trial.is_recorded_up_to(self, passed_in: [Size?], count: Int) -> Bool {
 
 // Returns which questions pass in this round.
 fn Trial.test_round(self, has_passed: [Bool]) -> List<Bool> {
-  proved require @p_values.size == @shares.size and is_divided(@start, @shares)
-  proved require has_passed.size == @shares.size
-  claim result.size == @shares.size
+  proved require @p_values.size == @stakes.size and is_divided(@start, @stakes)
+  proved require has_passed.size == @stakes.size
+  claim result.size == @stakes.size
   claim every at, passes in result { passes == (not has_passed[at] and @can_pass(has_passed, at)) }
 
-  held = handing_on.allowances_at(@start, @shares, has_passed)
+  held = handing_on.allowances_at(@start, @stakes, has_passed)
   List.filled_by(held.size, at => {
     not has_passed[at]
       and held[at] is some(allowance)
@@ -100,22 +100,22 @@ fn Trial.test_round(self, has_passed: [Bool]) -> List<Bool> {
 // Where nothing is handed on, a question passes in the round after its parent or never. So one look
 // at each is enough, however deep the tree is.
 fn Trial.run_downward(self) -> List<Size?> {
-  proved require @p_values.size == @shares.size and is_divided(@start, @shares)
-  proved require every share in @shares { share.rule == :keep }
-  claim result.size == @shares.size and every at in 0..result.size { @follows_parent(result, at) }
+  proved require @p_values.size == @stakes.size and is_divided(@start, @stakes)
+  proved require every stake in @stakes { stake.rule == :keep }
+  claim result.size == @stakes.size and every at in 0..result.size { @follows_parent(result, at) }
 
   var passed_in = List<Size?>()
-  for at, share in @shares {
+  for at, stake in @stakes {
     invariant passed_in.size == at and every done in 0..at { @follows_parent(passed_in, done) }
 
-    round: Size? = if share.parent is some(parent) {
+    round: Size? = if stake.parent is some(parent) {
       passed_in[parent].map(earlier => earlier + 1)
     } else {
       0
     }
 
     passes =
-      round is not none and @p_values[at] is some(p_value) and p_value.is_at_most(share.allowance)
+      round is not none and @p_values[at] is some(p_value) and p_value.is_at_most(stake.allowance)
     passed_in.push(if passes { round } else { none })
   }
 

@@ -7,7 +7,7 @@ import ./sketches { Line, from_lines, from_sketch }
 const start = Fraction.of(1, 20)
 
 fn run_on(outline: Outline, p_values: [Probability?]) -> List<Size?> {
-  Trial { start, shares: allowances.share_out(outline, start), p_values }.run()
+  Trial { start, stakes: allowances.stakes_of(outline, start), p_values }.run()
 }
 
 // Lists the round in which each question passes, counting from 1, or - if it never does.
@@ -39,7 +39,7 @@ test "a question with no p-value keeps its branch from finishing" {
   expect rounds_of(":{each("next", "share")} A -B C", "0 ? 0.03") == "1 - -"
 }
 
-// P-values up to the starting allowance, which often tie with a share of it.
+// P-values up to the starting allowance, which often tie with a fraction of it.
 type Divisor = Int where 1 <= it <= 24
 data Row { line: Line, divisor: Divisor }
 
@@ -58,11 +58,11 @@ test "testing one at a time, in any order, passes the same questions" (
   rule: Rule,
 ) {
   outline = from_lines(rows.map(row => row.line), rule)
-  shares = allowances.share_out(outline, start)
+  stakes = allowances.stakes_of(outline, start)
   p_values = rows.map(row => row.p_value())
   var has_passed = List.filled(rows.size, false)
   loop {
-    held = handing_on.allowances_at(start, shares, has_passed)
+    held = handing_on.allowances_at(start, stakes, has_passed)
     ready = List.filled_by(rows.size, at => at).filter(at => {
       allowance = held[at] else return false
       not has_passed[at] and p_values[at] is some(p) and allowance.covers(p)

@@ -1,5 +1,5 @@
 // Gives each question its verdict, once the rounds are over.
-import ./allowances { Share, is_divided, is_shared_out }
+import ./allowances { Stake, is_divided, are_stakes_of }
 import ./fraction { Fraction }
 import ./handing_on
 import ./notation { Probability }
@@ -16,7 +16,7 @@ pub data Outcome { p_values: List<Probability?>, passed_in: List<Size?>, verdict
 
 // The verdict that a question deserves, given the rounds.
 pub spec fn deserved(
-  share: Share,
+  stake: Stake,
   p_values: [Probability?],
   passed_in: [Size?],
   at: Int,
@@ -24,31 +24,31 @@ pub spec fn deserved(
   require 0 <= at < passed_in.size and at < p_values.size
 
   if passed_in[at] is not none { return :passed }
-  if share.parent is some(parent) and passed_in.get(parent) is not some(some(_)) { return :blocked }
+  if stake.parent is some(parent) and passed_in.get(parent) is not some(some(_)) { return :blocked }
   if p_values[at] is none { :no_p_value } else { :failed }
 }
 
-pub spec fn is_judged(start: Fraction, shares: [Share], outcome: Outcome) -> Bool {
-  outcome.verdicts.size == shares.size
-    and outcome.p_values.size == shares.size
-    and outcome.passed_in.size == shares.size
-    and Trial { start, shares, p_values: outcome.p_values }.is_recorded_in(outcome.passed_in)
-    and every at, share in shares {
-      outcome.verdicts[at] == deserved(share, outcome.p_values, outcome.passed_in, at)
+pub spec fn is_judged(start: Fraction, stakes: [Stake], outcome: Outcome) -> Bool {
+  outcome.verdicts.size == stakes.size
+    and outcome.p_values.size == stakes.size
+    and outcome.passed_in.size == stakes.size
+    and Trial { start, stakes, p_values: outcome.p_values }.is_recorded_in(outcome.passed_in)
+    and every at, stake in stakes {
+      outcome.verdicts[at] == deserved(stake, outcome.p_values, outcome.passed_in, at)
     }
 }
 
-pub fn judge(start: Fraction, shares: [Share], take p_values: List<Probability?>) -> Outcome {
-  proved require p_values.size == shares.size and is_divided(start, shares)
-  claim is_judged(start, shares, result) and result.p_values == old p_values
+pub fn judge(start: Fraction, stakes: [Stake], take p_values: List<Probability?>) -> Outcome {
+  proved require p_values.size == stakes.size and is_divided(start, stakes)
+  claim is_judged(start, stakes, result) and result.p_values == old p_values
 
-  passed_in = Trial { start, shares, p_values }.run()
+  passed_in = Trial { start, stakes, p_values }.run()
   var verdicts = List<Verdict>()
-  for at, share in shares {
+  for at, stake in stakes {
     verdicts.push(
       if passed_in[at] is not none {
         :passed
-      } else if share.parent is some(parent) and passed_in[parent] is none {
+      } else if stake.parent is some(parent) and passed_in[parent] is none {
         :blocked
       } else if p_values[at] is none {
         :no_p_value
@@ -76,34 +76,34 @@ pub fn Outcome.moment_of(self, at: Size) -> List<Bool> {
 pub proof fn nothing_passes_beneath_a_failure(
   outline: Outline,
   start: Fraction,
-  shares: [Share],
+  stakes: [Stake],
   outcome: Outcome,
   outer: Int,
   inner: Int,
 ) {
-  require is_shared_out(outline, start, shares) and is_judged(start, shares, outcome)
+  require are_stakes_of(outline, start, stakes) and is_judged(start, stakes, outcome)
   require outline.is_beneath(inner, outer) and outcome.verdicts[outer] != :passed
   decreases inner
   claim outcome.verdicts[inner] == :blocked
 
-  passing_keeps_to_the_budget(start, shares, outcome)
-  if shares[inner].parent is some(parent) and parent != outer {
-    nothing_passes_beneath_a_failure(outline, start, shares, outcome, outer, parent)
+  passing_keeps_to_the_budget(start, stakes, outcome)
+  if stakes[inner].parent is some(parent) and parent != outer {
+    nothing_passes_beneath_a_failure(outline, start, stakes, outcome, outer, parent)
   }
 }
 
 // Only a question that an allowance has reached can pass. So the questions that pass are a moment
 // of a trial, as `budget.in_play_is_within_start` requires.
-pub proof fn passing_keeps_to_the_budget(start: Fraction, shares: [Share], outcome: Outcome) {
-  require is_judged(start, shares, outcome)
+pub proof fn passing_keeps_to_the_budget(start: Fraction, stakes: [Stake], outcome: Outcome) {
+  require is_judged(start, stakes, outcome)
 
   spec has_passed = outcome.verdicts.map(verdict => verdict == :passed)
-  claim every at, share in shares {
-    handing_on.is_reached(share, has_passed) == (outcome.verdicts[at] != :blocked)
+  claim every at, stake in stakes {
+    handing_on.is_reached(stake, has_passed) == (outcome.verdicts[at] != :blocked)
   } by {
     if outcome.passed_in[at] is not none {
       rounds.passes_are_reached(
-        Trial { start, shares, p_values: outcome.p_values },
+        Trial { start, stakes, p_values: outcome.p_values },
         outcome.passed_in,
         at,
       )

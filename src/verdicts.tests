@@ -5,8 +5,8 @@ import ./sketches { from_sketch }
 // A ? stands for a missing p-value. The starting allowance is 0.05.
 fn verdicts_of(sketch: Str, p_values: Str) -> List<Verdict> {
   start = Fraction.of(1, 20)
-  shares = allowances.share_out(from_sketch(sketch), start)
-  judge(start, shares, p_values.words().map(word => notation.parse(word))).verdicts
+  stakes = allowances.stakes_of(from_sketch(sketch), start)
+  judge(start, stakes, p_values.words().map(word => notation.parse(word))).verdicts
 }
 
 expect verdicts_of("", "").is_empty()

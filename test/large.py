@@ -39,7 +39,7 @@ def make_plan(start, next_depth):
 def with_rules(plan):
     """Gives most families next or share, and the first set p-values near their allowances."""
     plan["top_level_rule"] = "share"
-    parents, allowances = share_out(plan)
+    parents, allowances = parents_and_allowances(plan)
     for at, question in enumerate(plan["questions"]):
         if random.random() < 0.9:
             question["children_rule"] = random.choice(["next", "share"])
@@ -48,7 +48,7 @@ def with_rules(plan):
     return plan
 
 
-def share_out(plan):
+def parents_and_allowances(plan):
     """Returns each question's parent and allowance. The top level's parent is -1."""
     parents, path, totals = [], [-1], Counter()
     for at, question in enumerate(plan["questions"]):
@@ -66,7 +66,7 @@ def share_out(plan):
 def pass_count(plan):
     """Tests the first set one question at a time, until none can pass."""
     questions, children, passed = plan["questions"], defaultdict(list), set()
-    for at, parent in enumerate(share_out(plan)[0]):
+    for at, parent in enumerate(parents_and_allowances(plan)[0]):
         children[parent].append(at)
 
     def test_family(parent, rule, source):
@@ -98,7 +98,7 @@ def check_procedure(plan):
     steps = re.findall(r'^\d+\. (?:If Q(\d+) passes, test|Test) Q\d+, ".*", at (\S+)', text, re.M)
     parents = [int(gate or 0) - 1 for gate, _ in steps]
     allowances = [Fraction(threshold) for _, threshold in steps]
-    assert (parents, allowances) == share_out(plan)
+    assert (parents, allowances) == parents_and_allowances(plan)
 
     # If every question that has children passes, exactly the starting amount is still in play.
     gates = set(parents)
@@ -154,7 +154,7 @@ def check_screen(plan):
 
 def check_typed_allowance(plan):
     """Types a figure in the deepest family of two or more, once a far too fine one is refused."""
-    parents, allowances = share_out(plan)
+    parents, allowances = parents_and_allowances(plan)
     questions, sizes = plan["questions"], Counter(parents)
     _, parent = max((each["depth"], at) for each, at in zip(questions, parents) if sizes[at] > 1)
     family = [at for at in range(COUNT) if parents[at] == parent]

@@ -9,7 +9,7 @@ test "an empty plan says how to begin" {
   expect screen.shows("There are no questions yet.") and screen.app.prompt is none
 }
 
-test "questions are added, and show their shares and allowances" {
+test "questions are added, and show their parts and allowances" {
   var screen = open("")
   screen.press("aSurvival\raQuality of life\rkcPain\raSleep\raMood\r")
   expect screen.shows("Q1 Survival 1 of 2 1/40 0.025")
