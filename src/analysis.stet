@@ -20,42 +20,42 @@ pub type Analysis {
 }
   claim are_stakes_of(@plan.outline, @plan.start, @stakes) and is_divided(@plan.start, @stakes)
   claim @stakes == allowances.stakes_of(@plan.outline, @plan.start)
-  claim @outcomes.size == @plan.scenarios.size
+  claim @outcomes.size == @plan.sets.size
   claim every outcome in @outcomes { is_judged(@plan.start, @stakes, outcome) }
 
   // Each question is judged by its own p-value.
-  claim every set, outcome in @outcomes {
+  claim every set_index, outcome in @outcomes {
     every at, question in @plan.outline.questions {
-      outcome.p_values.get(at) == some(@plan.scenarios[set].p_values.get(question.id))
+      outcome.p_values.get(at) == some(@plan.sets[set_index].p_values.get(question.id))
     }
   }
 
-// A conclusion that an edit has won or lost: the question at `at`, in the scenario at `set`.
-pub data Change { set: Size, at: Size, is_gained: Bool }
+// A conclusion that an edit has won or lost: the question at `at`, in the set at `set_index`.
+pub data Change { set_index: Size, at: Size, is_gained: Bool }
 
 pub fn Analysis.new(take plan: Plan) -> Analysis {
   stakes = allowances.stakes_of(plan.outline, plan.start)
   var outcomes = List<Outcome>()
-  for scenario in plan.scenarios {
-    outcomes.push(verdicts.judge(plan.start, stakes, scenario.in_order(plan.outline)))
+  for set in plan.sets {
+    outcomes.push(verdicts.judge(plan.start, stakes, set.in_order(plan.outline)))
   }
 
   Analysis { plan, stakes, outcomes }
 }
 
-// Compares the questions that both plans have. If a scenario has come or gone, the rest can't be
+// Compares the questions that both plans have. If a set has come or gone, the rest can't be
 // paired up, but nor has that edit changed them.
 pub fn Analysis.changes_since(self, earlier: Analysis) -> List<Change> {
   if @outcomes.size != earlier.outcomes.size { return [] }
 
   var earlier_places = Map<QuestionId, Size>(), changes = List<Change>()
   for at, question in earlier.plan.outline.questions { earlier_places[question.id] = at }
-  for set, outcome in @outcomes {
+  for set_index, outcome in @outcomes {
     for at, question in @plan.outline.questions {
       was_at = earlier_places.get(question.id) else continue
       passes = outcome.verdicts[at] == :passed
-      passed = earlier.outcomes[set].verdicts[was_at] == :passed
-      if passes != passed { changes.push(Change { set, at, is_gained: passes }) }
+      passed = earlier.outcomes[set_index].verdicts[was_at] == :passed
+      if passes != passed { changes.push(Change { set_index, at, is_gained: passes }) }
     }
   }
 
@@ -72,17 +72,17 @@ pub spec fn Analysis.is_left_holding(self, outcome: Outcome, at: Int) -> Bool {
 }
 
 // In every set of every plan, the allowances that are left in play total no more than the start.
-pub proof fn each_set_keeps_to_the_budget(analysis: Analysis, set: Size, is_counted: [Bool]) {
-  require set < analysis.outcomes.size and is_counted.size == analysis.stakes.size
+pub proof fn each_set_keeps_to_the_budget(analysis: Analysis, set_index: Size, is_counted: [Bool]) {
+  require set_index < analysis.outcomes.size and is_counted.size == analysis.stakes.size
   require every at, counts in is_counted {
-    counts == analysis.is_left_holding(analysis.outcomes[set], at)
+    counts == analysis.is_left_holding(analysis.outcomes[set_index], at)
   }
 
-  spec has_passed = analysis.outcomes[set].verdicts.map(verdict => verdict == :passed)
+  spec has_passed = analysis.outcomes[set_index].verdicts.map(verdict => verdict == :passed)
   spec start = analysis.plan.start
   claim total_is_within(amounts_at(start, analysis.stakes, has_passed), is_counted, start)
 
-  verdicts.passing_keeps_to_the_budget(start, analysis.stakes, analysis.outcomes[set])
+  verdicts.passing_keeps_to_the_budget(start, analysis.stakes, analysis.outcomes[set_index])
   has_handed_down = range_list(0, is_counted.size).map(at => has_passed[at] and not is_counted[at])
   budget.in_play_is_within_start(start, analysis.stakes, has_passed, has_handed_down, is_counted)
 }

@@ -23,13 +23,15 @@ test "p-values move with their questions, so a new order changes no conclusion" 
 
 test "nesting wins a conclusion in one set and loses one in another" {
   before = Analysis(plan_of(from_sketch("A B"), ["0.04 0.5", "0.5 0.01"]))
-  expect moved(before, 1, :nest).changes_since(before)
-    == [Change { set: 0, at: 0, is_gained: true }, Change { set: 1, at: 1, is_gained: false }]
+  expect moved(before, 1, :nest).changes_since(before) == [
+    Change { set_index: 0, at: 0, is_gained: true },
+    Change { set_index: 1, at: 1, is_gained: false },
+  ]
 }
 
 test "a new question can cost its siblings their conclusions" {
   before = Analysis(plan_of(from_sketch("A"), ["0.04"]))
   var draft = before.plan
   _ = draft.outline.add_sibling(0, "B")
-  expect Analysis(draft).changes_since(before) == [Change { set: 0, at: 0, is_gained: false }]
+  expect Analysis(draft).changes_since(before) == [Change { set_index: 0, at: 0, is_gained: false }]
 }

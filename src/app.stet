@@ -5,7 +5,7 @@ import ./commentary
 import ./figures { Misfit }
 import ./notation { Probability }
 import ./outline { Move, Name, Outline, Parts, Rule, label }
-import ./plan { Plan, Scenario, StartingAllowance }
+import ./plan { Plan, PValueSet, StartingAllowance }
 import ./procedure
 import ./proportions { takes_figure }
 
@@ -67,14 +67,14 @@ pub data Notice { text: Text, is_refusal: Bool = false, vital: Text = "" }
 data Refusal { reason: Text }
 
 // A plan that undo or redo can go to, with the selection that it had.
-data Version { plan: Frozen<Plan>, row: Size, set: Size }
+data Version { plan: Frozen<Plan>, row: Size, set_index: Size }
 
-// `row` is the selected question, or 0 if there are none. `set` is the selected set of p-values.
-// `changes` are the conclusions that the last edit won or lost.
+// `row` is the selected question, or 0 if there are none. `set_index` is the selected set of
+// p-values. `changes` are the conclusions that the last edit won or lost.
 pub type App {
   pub readonly analysis: Frozen<Analysis>,
   pub readonly row: Size = 0,
-  pub readonly set: Size = 0,
+  pub readonly set_index: Size = 0,
   pub readonly changes: List<Change> = [],
   pub notice: Notice? = none,
   pub prompt: Prompt? = none,
@@ -95,7 +95,7 @@ pub fn App.new(take plan: Plan) -> App { App { analysis: Frozen.of(Analysis(plan
 
 pub fn App.outline(self) -> read Outline { @analysis.plan.outline }
 
-pub fn App.scenario(self) -> read Scenario { @analysis.plan.scenarios[@set] }
+pub fn App.selected_set(self) -> read PValueSet { @analysis.plan.sets[@set_index] }
 
 // Does nothing if there's no such question.
 pub fn App.select_row(edit self, row: Int) {
@@ -106,9 +106,9 @@ pub fn App.select_row(edit self, row: Int) {
 }
 
 // Does nothing if there's no such set.
-pub fn App.select_set(edit self, set: Int) {
-  if 0 <= set < @analysis.outcomes.size {
-    @set = set
+pub fn App.select_set(edit self, set_index: Int) {
+  if 0 <= set_index < @analysis.outcomes.size {
+    @set_index = set_index
     @notice = none
   }
 }
@@ -182,13 +182,13 @@ fn App.try_command(edit self, command: Command) fails Refusal {
     :step_rule => @step_rule()
     :set_start => @prompt = Prompt { field: :start }
     :edit_p_value => {
-      p_value = @analysis.outcomes[@set].p_values[@selected()]
+      p_value = @analysis.outcomes[@set_index].p_values[@selected()]
       @prompt = Prompt { field: :p_value, text: p_value.map(p => notation.as_exact(p)) else "" }
     }
     :clear_p_value => @clear_p_value()
     :new_set => @prompt = Prompt { field: :new_set_name }
     :copy_set => @prompt = Prompt { field: :copied_set_name }
-    :rename_set => @prompt = Prompt { field: :set_name, text: @scenario().name }
+    :rename_set => @prompt = Prompt { field: :set_name, text: @selected_set().name }
     :delete_set => @delete_set()
     :undo => {
       earlier = @past.pop() else fail Refusal { reason: "There's nothing to undo." }
@@ -204,7 +204,7 @@ fn App.try_command(edit self, command: Command) fails Refusal {
 }
 
 fn App.try_answer(edit self, field: Field, text: Str) fails Refusal {
-  var draft = @analysis.plan, row = @row, set = @set
+  var draft = @analysis.plan, row = @row, set_index = @set_index
   match field {
     :sibling_name if draft.outline.size() == 0 => _ = draft.outline.append(0, parse_name(text))
     :sibling_name => row = draft.outline.add_sibling(row, parse_name(text))
@@ -214,26 +214,26 @@ fn App.try_answer(edit self, field: Field, text: Str) fails Refusal {
     :allowance => draft.outline = @outline_giving(parse_allowance(text))
     :start => draft.start = parse_start(text)
     :p_value => {
-      draft.set_p_value(set, row, if text.is_empty() { none } else { parse_p_value(text) })
+      draft.set_p_value(set_index, row, if text.is_empty() { none } else { parse_p_value(text) })
 
       // A set is usually typed from top to bottom.
       if row + 1 < draft.outline.size() { row += 1 }
     }
     :new_set_name => {
-      set += 1
+      set_index += 1
       row = 0
-      draft.scenarios.insert(set, Scenario { name: parse_name(text) })
+      draft.sets.insert(set_index, PValueSet { name: parse_name(text) })
     }
     :copied_set_name => {
-      set += 1
-      draft.scenarios.insert(set, Scenario { ..@scenario(), name: parse_name(text) })
+      set_index += 1
+      draft.sets.insert(set_index, PValueSet { ..@selected_set(), name: parse_name(text) })
     }
-    :set_name => draft.scenarios[set].name = parse_name(text)
+    :set_name => draft.sets[set_index].name = parse_name(text)
   }
 
   earlier = @analysis
   @adopt(draft)
-  (@row, @set) = (row, set)
+  (@row, @set_index) = (row, set_index)
   if field == :allowance { @tell_of_figure(earlier.value) }
 }
 
@@ -339,19 +339,19 @@ table rule_after(rule: Rule) -> Rule {
 
 fn App.clear_p_value(edit self) fails Refusal {
   var draft = @analysis.plan
-  draft.set_p_value(@set, @selected(), none)
+  draft.set_p_value(@set_index, @selected(), none)
   @adopt(draft)
 }
 
 fn App.delete_set(edit self) fails Refusal {
   var draft = @analysis.plan
-  if draft.scenarios.size == 1 {
+  if draft.sets.size == 1 {
     fail Refusal { reason: "This is the only set, so it has to stay." }
   }
 
-  deleted = draft.scenarios.remove(@set)
+  deleted = draft.sets.remove(@set_index)
   @adopt(draft, "Deleted the set \"{deleted.name}\".")
-  if @set == @analysis.outcomes.size { @set -= 1 }
+  if @set_index == @analysis.outcomes.size { @set_index -= 1 }
 }
 
 // Every edit ends here. `remark` says what it did, if the screen doesn't make that plain.
@@ -366,12 +366,12 @@ fn App.adopt(edit self, take draft: Plan, take remark: Text? = none) {
 }
 
 fn App.version(self) -> Version {
-  Version { plan: Frozen.of(@analysis.plan), row: @row, set: @set }
+  Version { plan: Frozen.of(@analysis.plan), row: @row, set_index: @set_index }
 }
 
 fn App.restore(edit self, version: Version, take remark: Text) {
   @analyze(version.plan.value, remark)
-  (@row, @set) = (version.row, version.set)
+  (@row, @set_index) = (version.row, version.set_index)
 }
 
 fn App.analyze(edit self, take plan: Plan, take remark: Text?) {

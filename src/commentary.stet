@@ -10,8 +10,8 @@ const shortest_range = 5
 
 pub data Explanation { text: Text, names_givers: Bool }
 
-pub fn explain(analysis: Analysis, set: Size, at: Size) -> Explanation {
-  outcome = analysis.outcomes[set]
+pub fn explain(analysis: Analysis, set_index: Size, at: Size) -> Explanation {
+  outcome = analysis.outcomes[set_index]
   stake = analysis.stakes[at]
   moment = outcome.moment_of(at)
   givers = handing_on.givers_to(analysis.stakes, moment, at)
@@ -30,8 +30,7 @@ pub fn explain(analysis: Analysis, set: Size, at: Size) -> Explanation {
     :passed => "{label(at)} passes: {p_value} is within {allowance}."
     :failed => "{label(at)} fails: {p_value} is above {allowance}."
     :no_p_value => "{label(at)} needs a p-value. It holds {allowance}."
-    :blocked =>
-      "{label(at)} isn't tested, since {blocker(analysis, set, at)}. It would hold {allowance}."
+    :blocked => "{label(at)} isn't tested, since {blocker(analysis, set_index, at)}. It would hold {allowance}."
   }
 
   Explanation { text, names_givers: not givers.is_empty() }
@@ -62,8 +61,8 @@ fn name_all(tree: Outline, places: [Size]) -> Text {
 }
 
 // Names the question at which the allowance stopped.
-fn blocker(analysis: Analysis, set: Size, blocked: Size) -> Text {
-  verdicts = analysis.outcomes[set].verdicts
+fn blocker(analysis: Analysis, set_index: Size, blocked: Size) -> Text {
+  verdicts = analysis.outcomes[set_index].verdicts
   var at = blocked
   while verdicts[at] == :blocked {
     at = analysis.stakes[at].parent else panic("a top-level question is never blocked")
@@ -89,7 +88,7 @@ pub fn describe_figure(earlier: Analysis, later: Analysis, at: Size) -> Text? {
 // Returns a sentence for each set that has changed, such as "Hopeful gains Q2 and loses Q4, Q5."
 pub fn describe_changes(analysis: Analysis, changes: [Change]) -> List<Text> {
   var sentences = List<Text>()
-  for set, in_set in changes.group_by(change => change.set) {
+  for set_index, in_set in changes.group_by(change => change.set_index) {
     var clauses = List<Text>()
     for (verb, is_gained) in [("gains", true), ("loses", false)] {
       labels =
@@ -97,7 +96,7 @@ pub fn describe_changes(analysis: Analysis, changes: [Change]) -> List<Text> {
       if not labels.is_empty() { clauses.push("{verb} {labels.join(", ")}") }
     }
 
-    sentences.push("{analysis.plan.scenarios[set].name} {clauses.join(" and ")}.")
+    sentences.push("{analysis.plan.sets[set_index].name} {clauses.join(" and ")}.")
   }
 
   sentences

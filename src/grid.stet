@@ -18,17 +18,18 @@ const min_name_width = 12
 const heading = Style { bold: true }
 const muted = Style { dim: true }
 
-// `sets` are those that are on the screen. Any other column that's left out has a width of 0.
+// `set_columns` are those that are on the screen. Any other column that's left out has a width
+// of 0.
 pub type Layout {
   label_width: Size,
   name_width: Size,
   parts_width: Size,
   rule_width: Size,
   allowance_width: Size,
-  sets: List<SetColumn>,
+  set_columns: List<SetColumn>,
 }
 
-data SetColumn { set: Size, width: Size }
+data SetColumn { set_index: Size, width: Size }
 
 // Each has a mark of its own, so that it can be read without color.
 table verdict_look(verdict: Verdict) -> (Str, Style) {
@@ -81,34 +82,43 @@ pub fn lay_out(app: App, columns: Size) -> Layout {
   set_count = app.analysis.outcomes.size
   name_width = max(min(wanted, room - min_set_width * min(set_count, 2)), min_name_width)
   sets_shown = max((room - name_width) / min_set_width, 0)
-  first_set = max(app.set + 1 - sets_shown, 0)
-  end_set = min(first_set + sets_shown, set_count)
-  sets = set_columns(app, first_set, end_set, room - name_width)
-  Layout { label_width, name_width, parts_width, rule_width, allowance_width, sets }
+  first_index = max(app.set_index + 1 - sets_shown, 0)
+  end_index = min(first_index + sets_shown, set_count)
+  set_columns = fit_set_columns(app, first_index, end_index, room - name_width)
+  Layout { label_width, name_width, parts_width, rule_width, allowance_width, set_columns }
 }
 
 // Width that's left over goes to the shortest names first, so that the most are whole.
-fn set_columns(app: App, first_set: Size, end_set: Size, room: Int) -> List<SetColumn> {
+fn fit_set_columns(app: App, first_index: Size, end_index: Size, room: Int) -> List<SetColumn> {
   var columns = List<SetColumn>()
-  for set in first_set..end_set { columns.push(SetColumn { set, width: min_set_width }) }
+  for set_index in first_index..end_index {
+    columns.push(SetColumn { set_index, width: min_set_width })
+  }
 
   var left_over = room - min_set_width * columns.size
-  for set in columns.map(column => column.set).sorted_by(set => heading_width(app, set)) {
-    extra = (heading_width(app, set) - min_set_width).clamp(0, left_over)
-    columns[set - first_set].width += extra
+  for set_index in columns
+      .map(column => column.set_index)
+      .sorted_by(set_index => heading_width(app, set_index)) {
+    extra = (heading_width(app, set_index) - min_set_width).clamp(0, left_over)
+    columns[set_index - first_index].width += extra
     left_over -= extra
   }
 
   columns
 }
 
-fn set_heading(app: App, set: Size) -> Text { " {app.analysis.plan.scenarios[set].name}" }
+fn set_heading(app: App, set_index: Size) -> Text { " {app.analysis.plan.sets[set_index].name}" }
 
-fn heading_width(app: App, set: Size) -> Size { tui.display_width(set_heading(app, set)) + 1 }
+fn heading_width(app: App, set_index: Size) -> Size {
+  tui.display_width(set_heading(app, set_index)) + 1
+}
 
 // Whether the selected set's heading has the whole of its name.
 pub fn names_selected_set(app: App, layout: Layout) -> Bool {
-  layout.sets.any(column => column.set == app.set and column.width >= heading_width(app, app.set))
+  layout.set_columns.any(
+    column => column.set_index == app.set_index
+      and column.width >= heading_width(app, app.set_index)
+  )
 }
 
 fn headings(app: App, layout: Layout) -> List<Run> {
@@ -120,9 +130,9 @@ fn headings(app: App, layout: Layout) -> List<Run> {
     cell("Allowance", layout.allowance_width, heading),
   ]
 
-  for SetColumn { set, width } in layout.sets {
-    style = Style { bold: true, color: if set == app.set { :yellow } else { :usual } }
-    runs.push(cell(set_heading(app, set), width, style))
+  for SetColumn { set_index, width } in layout.set_columns {
+    style = Style { bold: true, color: if set_index == app.set_index { :yellow } else { :usual } }
+    runs.push(cell(set_heading(app, set_index), width, style))
   }
 
   runs
@@ -130,16 +140,16 @@ fn headings(app: App, layout: Layout) -> List<Run> {
 
 fn totals(app: App, layout: Layout) -> List<Run> {
   set_count = app.analysis.outcomes.size
-  are_all_shown = layout.sets.size == set_count
-  place = if are_all_shown { "" } else { "‹ set {app.set + 1} of {set_count} ›" }
+  are_all_shown = layout.set_columns.size == set_count
+  place = if are_all_shown { "" } else { "‹ set {app.set_index + 1} of {set_count} ›" }
   var runs: List<Run> = [
     cell("", layout.label_width),
     cell("Conclusions", layout.name_width + layout.parts_width + layout.rule_width, heading),
     cell(place, layout.allowance_width, muted),
   ]
 
-  for SetColumn { set, width } in layout.sets {
-    passes = app.analysis.outcomes[set].pass_count()
+  for SetColumn { set_index, width } in layout.set_columns {
+    passes = app.analysis.outcomes[set_index].pass_count()
     total = out_of(passes, "{app.outline().size()}", min_set_width - 1)
     runs.push(cell(" {total}", width, heading))
   }
@@ -163,11 +173,15 @@ fn question_row(app: App, layout: Layout, at: Size) -> List<Run> {
     cell(allowance_text(stake.allowance), layout.allowance_width, Style { color: :cyan }),
   ]
 
-  for SetColumn { set, width } in layout.sets {
-    outcome = app.analysis.outcomes[set]
+  for SetColumn { set_index, width } in layout.set_columns {
+    outcome = app.analysis.outcomes[set_index]
     (text, style) = verdict_text(outcome, stake, at, room: width - 2)
-    runs.push(Run { text: change_mark(app, set, at), style: Style { color: :yellow, bold: true } })
-    is_cursor = is_selected and set == app.set
+    runs.push(Run {
+      text: change_mark(app, set_index, at),
+      style: Style { color: :yellow, bold: true },
+    })
+
+    is_cursor = is_selected and set_index == app.set_index
     runs.push(cell(text, width - 1, Style { ..style, reverse: is_cursor }))
   }
 
@@ -187,8 +201,9 @@ fn verdict_text(outcome: Outcome, stake: Stake, at: Size, room: Int) -> (Text, S
   (if spaced.char_count() <= room { spaced } else { "{mark}»{number}" }, style)
 }
 
-fn change_mark(app: App, set: Size, at: Size) -> Str {
-  change = app.changes.first_where(change => change.set == set and change.at == at) else return " "
+fn change_mark(app: App, set_index: Size, at: Size) -> Str {
+  change = app.changes.first_where(change => change.set_index == set_index and change.at == at)
+    else return " "
   if change.is_gained { "▲" } else { "▼" }
 }
 

@@ -2,36 +2,36 @@
 // Nothing here runs.
 part of analysis
 
-pub spec fn trial_of(analysis: Analysis, set: Size) -> Trial {
-  require set < analysis.outcomes.size
+pub spec fn trial_of(analysis: Analysis, set_index: Size) -> Trial {
+  require set_index < analysis.outcomes.size
 
   Trial {
     start: analysis.plan.start,
     stakes: analysis.stakes,
-    p_values: analysis.outcomes[set].p_values,
+    p_values: analysis.outcomes[set_index].p_values,
   }
 }
 
-pub spec fn passes_of(analysis: Analysis, set: Size) -> [Bool] {
-  require set < analysis.outcomes.size
-  claim result == analysis.outcomes[set].passed_in.map(entry => entry is not none)
+pub spec fn passes_of(analysis: Analysis, set_index: Size) -> [Bool] {
+  require set_index < analysis.outcomes.size
+  claim result == analysis.outcomes[set_index].passed_in.map(entry => entry is not none)
 
-  analysis.outcomes[set].verdicts.map(verdict => verdict == :passed)
+  analysis.outcomes[set_index].verdicts.map(verdict => verdict == :passed)
 }
 
 // Testing the questions one at a time, in any order, until none can pass, passes the same ones as
 // the rounds do.
-pub proof fn order_of_testing_changes_nothing(analysis: Analysis, set: Size, order: [Int]) {
-  require set < analysis.outcomes.size
+pub proof fn order_of_testing_changes_nothing(analysis: Analysis, set_index: Size, order: [Int]) {
+  require set_index < analysis.outcomes.size
 
-  spec trial = trial_of(analysis, set)
+  spec trial = trial_of(analysis, set_index)
 
   require trial.is_over(trial.passed_in_turn(order))
 
-  claim trial.passed_in_turn(order) == passes_of(analysis, set)
+  claim trial.passed_in_turn(order) == passes_of(analysis, set_index)
 
-  rounds.turns_lead_to_any_end(trial, order, passes_of(analysis, set))
-  prove every at, entry in analysis.outcomes[set].passed_in {
+  rounds.turns_lead_to_any_end(trial, order, passes_of(analysis, set_index))
+  prove every at, entry in analysis.outcomes[set_index].passed_in {
     entry is none or trial.passed_in_turn(order)[at]
   } by {
     if entry is some(round) {
@@ -50,23 +50,34 @@ pub spec fn is_divided_alike(first: Analysis, second: Analysis) -> Bool {
 }
 
 // Whatever passes with keep throughout passes under any rules.
-pub proof fn handing_on_costs_no_conclusion(kept: Analysis, ruled: Analysis, set: Size, at: Size) {
+pub proof fn handing_on_costs_no_conclusion(
+  kept: Analysis,
+  ruled: Analysis,
+  set_index: Size,
+  at: Size,
+) {
   require is_divided_alike(kept, ruled) and kept.plan.outline.top_level_rule == :keep
   require every question in kept.plan.outline.questions { question.children_rule == :keep }
-  require set < kept.outcomes.size and set < ruled.outcomes.size and at < kept.stakes.size
-  require kept.outcomes[set].p_values == ruled.outcomes[set].p_values
-  require kept.outcomes[set].verdicts[at] == :passed
+  require set_index < kept.outcomes.size
+    and set_index < ruled.outcomes.size
+    and at < kept.stakes.size
+  require kept.outcomes[set_index].p_values == ruled.outcomes[set_index].p_values
+  require kept.outcomes[set_index].verdicts[at] == :passed
   decreases at
-  claim ruled.outcomes[set].verdicts[at] == :passed
+  claim ruled.outcomes[set_index].verdicts[at] == :passed
 
   // It passed at the Allowance column's figure, which is the same in both plans.
   prove every each, stake in kept.stakes { stake.rule == :keep } by {
     prove has_its_stake(kept.plan.outline, kept.plan.start, kept.stakes, each)
   }
 
-  rounds.kept_passes_are_within_column(trial_of(kept, set), kept.outcomes[set].passed_in, at)
+  rounds.kept_passes_are_within_column(
+    trial_of(kept, set_index),
+    kept.outcomes[set_index].passed_in,
+    at,
+  )
   rules_leave_the_column_alone(kept, ruled, at)
-  if kept.outcomes[set].p_values[at] is some(p_value) {
+  if kept.outcomes[set_index].p_values[at] is some(p_value) {
     growth.order_is_transitive(
       p_value.ratio(),
       kept.stakes[at].allowance.ratio(),
@@ -74,13 +85,13 @@ pub proof fn handing_on_costs_no_conclusion(kept: Analysis, ruled: Analysis, set
     )
   }
 
-  rounds.passes_are_reached(trial_of(kept, set), kept.outcomes[set].passed_in, at)
+  rounds.passes_are_reached(trial_of(kept, set_index), kept.outcomes[set_index].passed_in, at)
   if kept.stakes[at].parent is some(parent) {
-    handing_on_costs_no_conclusion(kept, ruled, set, parent)
+    handing_on_costs_no_conclusion(kept, ruled, set_index, parent)
   }
 
-  if not passes_of(ruled, set)[at] {
-    rounds.column_is_enough(trial_of(ruled, set), passes_of(ruled, set), at)
+  if not passes_of(ruled, set_index)[at] {
+    rounds.column_is_enough(trial_of(ruled, set_index), passes_of(ruled, set_index), at)
   }
 }
 
@@ -170,14 +181,14 @@ proof fn all_beneath_are_finished(analysis: Analysis, has_passed: [Bool], outer:
 // allowance of that moment is what decided the verdict.
 pub proof fn explanations_go_by_the_deciding_round(
   analysis: Analysis,
-  set: Size,
+  set_index: Size,
   at: Size,
   moment: [Bool],
 ) {
-  require set < analysis.outcomes.size and at < analysis.stakes.size
+  require set_index < analysis.outcomes.size and at < analysis.stakes.size
 
-  spec trial = trial_of(analysis, set)
-  spec outcome = analysis.outcomes[set]
+  spec trial = trial_of(analysis, set_index)
+  spec outcome = analysis.outcomes[set_index]
 
   require outcome.moment_of(at) == moment
 
@@ -185,7 +196,7 @@ pub proof fn explanations_go_by_the_deciding_round(
     == if outcome.passed_in[at] is some(round) {
       trial.passed_after(round)
     } else {
-      passes_of(analysis, set)
+      passes_of(analysis, set_index)
     }
 
   claim trial.can_pass(moment, at) == (outcome.verdicts[at] == :passed)

@@ -145,11 +145,11 @@ fn Model.waiting(self, passes: Holdings) -> Holdings {
 }
 
 // Returns the questions that pass, with what each held when it did.
-fn Model.test_in_rounds(self, set: Size) -> Holdings {
+fn Model.test_in_rounds(self, set_index: Size) -> Holdings {
   var passes = Holdings()
   for _ in @nodes {
     for name, holding in @waiting(passes) {
-      p_value = @nodes[@place(name)].p_values[set] else continue
+      p_value = @nodes[@place(name)].p_values[set_index] else continue
       if is_within(p_value, holding.amount) { passes[name] = holding }
     }
   }
@@ -223,8 +223,8 @@ table move_key(move: Move) -> Str {
   :unnest => "H"
 }
 
-// Makes an edit to the node at `at`, in the set at `set`. Returns the keys that do the same.
-fn Model.apply(edit self, change: Edit, at: Size, set: Size, name: Str) -> Text {
+// Makes an edit to the node at `at`, in the set at `set_index`. Returns the keys that do the same.
+fn Model.apply(edit self, change: Edit, at: Size, set_index: Size, name: Str) -> Text {
   blank = List<Number?>.filled(@set_count, none)
   match change {
     :add_sibling => {
@@ -272,12 +272,15 @@ fn Model.apply(edit self, change: Edit, at: Size, set: Size, name: Str) -> Text 
       "A{start.typed}\r"
     }
     :set_p_value(p_value) => {
-      @nodes[at].p_values[set] = p_value
+      @nodes[at].p_values[set_index] = p_value
       if p_value is some(number) { "e{erase_line}{number.typed}\r" } else { "x" }
     }
     :new_set | :copy_set => {
       for edit node in @nodes {
-        node.p_values.insert(set + 1, if change is :copy_set { node.p_values[set] } else { none })
+        node.p_values.insert(
+          set_index + 1,
+          if change is :copy_set { node.p_values[set_index] } else { none },
+        )
       }
 
       @set_count += 1
@@ -285,7 +288,7 @@ fn Model.apply(edit self, change: Edit, at: Size, set: Size, name: Str) -> Text 
     }
     :delete_set => {
       if @set_count > 1 {
-        for edit node in @nodes { _ = node.p_values.remove(set) }
+        for edit node in @nodes { _ = node.p_values.remove(set_index) }
         @set_count -= 1
       }
 
@@ -295,9 +298,9 @@ fn Model.apply(edit self, change: Edit, at: Size, set: Size, name: Str) -> Text 
   }
 }
 
-fn mark(row: Row, set: Size, passes: Holdings) -> Str {
+fn mark(row: Row, set_index: Size, passes: Holdings) -> Str {
   if row.node.parent != "" and not passes.has(row.node.parent) { return "·" }
-  p_value = row.node.p_values[set] else return "?"
+  p_value = row.node.p_values[set_index] else return "?"
   if not passes.has(row.node.name) { return "✗" }
   if is_within(p_value, row.allowance) { "✓" } else { "✓»" }
 }
@@ -313,11 +316,11 @@ fn check_screen(model: Model, screen: Str) {
   lines =
     screen.replace("▲", " ").replace("▼", " ").lines().map(line => line.words().list().join(" "))
   expect lines[0].contains("Starting allowance {model.start.top}/{model.start.bottom} (")
-  passes = List.filled_by(model.set_count, set => model.test_in_rounds(set))
+  passes = List.filled_by(model.set_count, set_index => model.test_in_rounds(set_index))
   for at, row in rows {
     var cells = List<Text>()
-    for set, p_value in row.node.p_values {
-      cells.push(mark(row, set, passes[set]))
+    for set_index, p_value in row.node.p_values {
+      cells.push(mark(row, set_index, passes[set_index]))
       if p_value is some(number) { cells.push(number.shown) }
     }
 
@@ -335,14 +338,14 @@ fn check_screen(model: Model, screen: Str) {
   }
 }
 
-fn check_explanations(model: Model, app: App, set: Size) {
+fn check_explanations(model: Model, app: App, set_index: Size) {
   rows = model.rows()
-  passes = model.test_in_rounds(set)
+  passes = model.test_in_rounds(set_index)
   waiting = model.waiting(passes)
   for at, row in rows {
     Holding { amount, givers } =
       copy (passes.get(row.node.name) else waiting.get(row.node.name) else continue)
-    text = commentary.explain(app.analysis.value, set, at).text
+    text = commentary.explain(app.analysis.value, set_index, at).text
     (held, added) = text.cut_text(", up from ")
     expect held.contains(" {amount.top}/{amount.bottom} (")
     expect (added is none) == (amount == row.allowance)
@@ -443,14 +446,14 @@ fn check_file(model: Model, text: Str) {
       parts: row.node.parts,
       children_rule: row.node.rule,
     }),
-    sets: List.filled_by(model.set_count, set => FileSet {
-      p_values: rows.map(row => row.node.p_values[set].map(number => "{number.shown}")),
+    sets: List.filled_by(model.set_count, set_index => FileSet {
+      p_values: rows.map(row => row.node.p_values[set_index].map(number => "{number.shown}")),
     }),
   }
 }
 
-// `row` and `set` choose among those that there are.
-data Step { change: Edit, row: u8, set: u8 }
+// `row` and `set_index` choose among those that there are.
+data Step { change: Edit, row: u8, set_index: u8 }
 type Steps = List<Step> where it.size <= 12
 type FewSteps = List<Step> where it.size <= 4
 type Presses = Int where 0 <= it <= 2
@@ -471,9 +474,9 @@ fn Run.take_step(edit self, step: Step) {
       model.nodes.push(Node { name, parent: "", p_values: List.filled(model.set_count, none) })
       keys = "a{name}\r"
     } else {
-      (row, set) = (step.row % rows.size, step.set % model.set_count)
-      keys = home + "j".repeat(row) + "h".repeat(model.set_count) + "l".repeat(set)
-      keys.add(model.apply(step.change, model.place(rows[row].node.name), set, name))
+      (row, set_index) = (step.row % rows.size, step.set_index % model.set_count)
+      keys = home + "j".repeat(row) + "h".repeat(model.set_count) + "l".repeat(set_index)
+      keys.add(model.apply(step.change, model.place(rows[row].node.name), set_index, name))
       if step.change is :set_allowance(figure) {
         owed = sentence_owed(@versions[@versions.size - 1], model, row, figure)
       }
@@ -486,7 +489,7 @@ fn Run.take_step(edit self, step: Step) {
   now = @versions[@versions.size - 1]
   check_screen(now, @screen.text)
   check_message(owed, @screen.beneath_table())
-  for set in 0..now.set_count { check_explanations(now, @screen.app, set) }
+  for set_index in 0..now.set_count { check_explanations(now, @screen.app, set_index) }
   check_procedure(now, procedure.numbered(@screen.app.analysis.value))
   check_file(now, plan_format.encode(@screen.app.analysis.plan))
 }
@@ -501,16 +504,19 @@ fn begin() -> Run {
     (:add_sibling, 1),
     (:add_sibling, 0),
   ] {
-    run.take_step(Step { change, row, set: 0 })
+    run.take_step(Step { change, row, set_index: 0 })
   }
 
-  for set in 0..2 {
-    if set > 0 { run.take_step(Step { change: :new_set, row: 0, set: 0 }) }
+  for set_index in 0..2 {
+    if set_index > 0 {
+      run.take_step(Step { change: :new_set, row: 0, set_index: 0 })
+    }
+
     for row in 0..5 {
       run.take_step(Step {
-        change: :set_p_value(Number.all[row + set]),
+        change: :set_p_value(Number.all[row + set_index]),
         row: u8(row),
-        set: u8(set),
+        set_index: u8(set_index),
       })
     }
   }
@@ -533,11 +539,13 @@ test "a session that starts with rules, and p-values that can finish a branch, a
   set_time_limit(120s)
   var run = begin()
   for (row, presses) in [(u8(0), top_presses), (u8(1), inner_presses)] {
-    for _ in 0..presses { run.take_step(Step { change: :step_rule, row, set: 0 }) }
+    for _ in 0..presses {
+      run.take_step(Step { change: :step_rule, row, set_index: 0 })
+    }
   }
 
   for row, p_value in p_values {
-    run.take_step(Step { change: :set_p_value(p_value), row: u8(row), set: 0 })
+    run.take_step(Step { change: :set_p_value(p_value), row: u8(row), set_index: 0 })
   }
 
   for step in steps { run.take_step(step) }
@@ -563,24 +571,27 @@ test "each edit, in each set, agrees with the model and can be undone" {
     :delete_set,
   ]
   for change in moves + others {
-    for (row, set) in [(u8(1), u8(0)), (3, 1)] {
+    for (row, set_index) in [(u8(1), u8(0)), (3, 1)] {
       version_count = run.versions.size
-      run.take_step(Step { change, row, set })
-      if run.versions.size > version_count { run.take_step(Step { change: :undo, row, set }) }
+      run.take_step(Step { change, row, set_index })
+      if run.versions.size > version_count { run.take_step(Step { change: :undo, row, set_index }) }
     }
   }
 }
 
 test "tiny allowances, one after another, agree with the model until their parts are too many" {
   var run = begin()
-  for _ in 0..4 { run.take_step(Step { change: :add_sibling, row: 0, set: 0 }) }
   for _ in 0..4 {
-    run.take_step(Step { change: :set_allowance(:tiny), row: 8, set: 0 })
-    run.take_step(Step { change: :move(:up), row: 8, set: 0 })
-    run.take_step(Step { change: :set_parts(7), row: 0, set: 0 })
+    run.take_step(Step { change: :add_sibling, row: 0, set_index: 0 })
   }
 
-  run.take_step(Step { change: :set_allowance(:tiny), row: 0, set: 0 })
+  for _ in 0..4 {
+    run.take_step(Step { change: :set_allowance(:tiny), row: 8, set_index: 0 })
+    run.take_step(Step { change: :move(:up), row: 8, set_index: 0 })
+    run.take_step(Step { change: :set_parts(7), row: 0, set_index: 0 })
+  }
+
+  run.take_step(Step { change: :set_allowance(:tiny), row: 0, set_index: 0 })
   expect run.screen.app.outline().questions[0].parts == 7
 }
 
@@ -588,13 +599,13 @@ test "a figure for any member of a family of any size is told as the model tells
   set_time_limit(120s)
   var run = begin()
   for _ in 0..5 {
-    run.take_step(Step { change: :add_sibling, row: 0, set: 0 })
+    run.take_step(Step { change: :add_sibling, row: 0, set_index: 0 })
     for row in 0..run.screen.app.outline().size() {
       for figure in [Number.tiny, :sixtieth] {
         version_count = run.versions.size
-        run.take_step(Step { change: :set_allowance(figure), row: u8(row), set: 0 })
+        run.take_step(Step { change: :set_allowance(figure), row: u8(row), set_index: 0 })
         if run.versions.size > version_count {
-          run.take_step(Step { change: :undo, row: 0, set: 0 })
+          run.take_step(Step { change: :undo, row: 0, set_index: 0 })
         }
       }
     }
@@ -604,6 +615,6 @@ test "a figure for any member of a family of any size is told as the model tells
 test "a question added after a deletion inherits no p-value" {
   var run = begin()
   for (change, row) in [(Edit.delete, u8(4)), (:add_sibling, 0), (:delete, 1), (:add_child, 0)] {
-    run.take_step(Step { change, row, set: 0 })
+    run.take_step(Step { change, row, set_index: 0 })
   }
 }

@@ -3,7 +3,7 @@ import json { Json }
 import ./notation { Probability }
 import ./numerals { is_probability, stands_for }
 import ./outline { Name, Outline, Parts, QuestionId, Rule, label }
-import ./plan { Plan, Scenario, Scenarios, StartingAllowance }
+import ./plan { Plan, PValueSet, PValueSets, StartingAllowance }
 
 // A rule that's left out is keep, so a plan that hands nothing on is saved as it always was.
 data SavedPlan {
@@ -27,9 +27,9 @@ spec fn is_record_of(saved: SavedPlan, plan: Plan) -> Bool {
   stands_for(saved.starting_allowance, plan.start)
     and (saved.top_level_rule else :keep) == plan.outline.top_level_rule
     and lists_questions(saved.questions, plan.outline)
-    and saved.sets.size == plan.scenarios.size
-    and every set, scenario in plan.scenarios {
-      lists_p_values(saved.sets[set], scenario, plan.outline)
+    and saved.sets.size == plan.sets.size
+    and every set_index, set in plan.sets {
+      lists_p_values(saved.sets[set_index], set, plan.outline)
     }
 }
 
@@ -42,11 +42,11 @@ spec fn lists_questions(saved: [SavedQuestion], outline: Outline) -> Bool {
   }
 }
 
-spec fn lists_p_values(saved: SavedSet, scenario: Scenario, outline: Outline) -> Bool {
-  saved.name == scenario.name
+spec fn lists_p_values(saved: SavedSet, set: PValueSet, outline: Outline) -> Bool {
+  saved.name == set.name
     and saved.p_values.size == outline.questions.size
     and every at, question in outline.questions {
-      is_entry_for(saved.p_values[at], scenario.p_values.get(question.id))
+      is_entry_for(saved.p_values[at], set.p_values.get(question.id))
     }
 }
 
@@ -79,9 +79,9 @@ fn to_saved(plan: Plan) -> SavedPlan {
     })
   }
 
-  sets = plan.scenarios.map(scenario => SavedSet {
-    name: scenario.name,
-    p_values: scenario.in_order(plan.outline).map(entry => entry.map(p => notation.as_exact(p))),
+  sets = plan.sets.map(set => SavedSet {
+    name: set.name,
+    p_values: set.in_order(plan.outline).map(entry => entry.map(p => notation.as_exact(p))),
   })
 
   top_level_rule = unless_keep(plan.outline.top_level_rule)
@@ -137,27 +137,27 @@ fn from_saved(saved: SavedPlan) -> Plan fails InvalidPlan {
 
   outline.set_rule(none, saved.top_level_rule else :keep)
 
-  var scenarios = List<Scenario>()
-  for set in saved.sets { scenarios.push(decode_set(set, outline)) }
-  if scenarios.is_empty() { fail InvalidPlan { reason: "it has no set of p-values" } }
-  Plan { start, outline, scenarios }
+  var sets = List<PValueSet>()
+  for saved_set in saved.sets { sets.push(decode_set(saved_set, outline)) }
+  if sets.is_empty() { fail InvalidPlan { reason: "it has no set of p-values" } }
+  Plan { start, outline, sets }
 }
 
-fn decode_set(set: SavedSet, outline: Outline) -> Scenario fails InvalidPlan {
-  claim if succeeds { lists_p_values(set, result, outline) }
-  claim if set.p_values.size == outline.questions.size
-      and (every entry in set.p_values { entry is none or is_probability(entry else "") }) {
+fn decode_set(saved: SavedSet, outline: Outline) -> PValueSet fails InvalidPlan {
+  claim if succeeds { lists_p_values(saved, result, outline) }
+  claim if saved.p_values.size == outline.questions.size
+      and (every entry in saved.p_values { entry is none or is_probability(entry else "") }) {
     succeeds
   }
 
-  if set.p_values.size != outline.size() {
-    fail InvalidPlan { reason: "{set.name} needs a p-value or a null for each question" }
+  if saved.p_values.size != outline.size() {
+    fail InvalidPlan { reason: "{saved.name} needs a p-value or a null for each question" }
   }
 
   var p_values = Map<QuestionId, Probability>()
-  for at, entry in set.p_values {
+  for at, entry in saved.p_values {
     invariant every done in 0..at {
-      is_entry_for(set.p_values[done], p_values.get(outline.questions[done].id))
+      is_entry_for(saved.p_values[done], p_values.get(outline.questions[done].id))
     }
 
     invariant every later in at..outline.questions.size {
@@ -166,11 +166,11 @@ fn decode_set(set: SavedSet, outline: Outline) -> Scenario fails InvalidPlan {
 
     text = entry else continue
     p_values[outline.questions[at].id] = notation.parse(text) else fail InvalidPlan {
-      reason: "the p-value of {label(at)} in {set.name} must be from 0 to 1",
+      reason: "the p-value of {label(at)} in {saved.name} must be from 0 to 1",
     }
   }
 
-  Scenario { name: set.name, p_values: Frozen.of(p_values) }
+  PValueSet { name: saved.name, p_values: Frozen.of(p_values) }
 }
 
 // Whether two plans are the same to their user. Only their ids may differ.
@@ -178,17 +178,17 @@ pub spec fn is_same_plan(first: Plan, second: Plan) -> Bool {
   first.start.equals(second.start.top(), second.start.bottom())
     and first.outline.depths == second.outline.depths
     and first.outline.top_level_rule == second.outline.top_level_rule
-    and first.scenarios.size == second.scenarios.size
-    and (every set, scenario in first.scenarios { scenario.name == second.scenarios[set].name })
+    and first.sets.size == second.sets.size
+    and (every set_index, set in first.sets { set.name == second.sets[set_index].name })
     and every at, question in first.outline.questions {
       other = second.outline.questions[at]
       question.name == other.name
         and question.parts == other.parts
         and question.children_rule == other.children_rule
-        and every set, scenario in first.scenarios {
+        and every set_index, set in first.sets {
           is_same_p_value(
-            scenario.p_values.get(question.id),
-            second.scenarios[set].p_values.get(other.id),
+            set.p_values.get(question.id),
+            second.sets[set_index].p_values.get(other.id),
           )
         }
     }

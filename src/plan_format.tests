@@ -14,8 +14,8 @@ fn refusal(from: Str, to: Str) -> Text {
 test "a file is read" {
   loaded = decode(sample)
   expect notation.as_fraction(loaded.start) == "1/40" and to_sketch(loaded.outline) == "A*3 -B"
-  expect loaded.scenarios[0].name == "Hopeful"
-  expect loaded.scenarios[0].in_order(loaded.outline) == [notation.parse("1/3"), none]
+  expect loaded.sets[0].name == "Hopeful"
+  expect loaded.sets[0].in_order(loaded.outline) == [notation.parse("1/3"), none]
 }
 
 test "a file is written as it was read" {

@@ -102,7 +102,7 @@ pub spec fn takes_figure(earlier: Analysis, later: Analysis, at: Int, typed: [u8
       later.plan.outline,
     )
     and later.plan.start == earlier.plan.start
-    and identical(later.plan.scenarios, earlier.plan.scenarios)
+    and identical(later.plan.sets, earlier.plan.sets)
 }
 
 // Whether each question that has a weight has parts to match, and all else is as it was.

@@ -4,7 +4,7 @@
 import ./fraction { Fraction }
 import ./notation
 import ./outline { Outline, Rule }
-import ./plan { Plan, Scenario, StartingAllowance }
+import ./plan { Plan, PValueSet, StartingAllowance }
 
 pub const heart_json: [u8] = embed "../examples/heart.json"
 
@@ -64,14 +64,14 @@ pub type Rest = Int where 1 <= it <= 200
 
 pub fn Start.allowance(self) -> StartingAllowance { Fraction.of(u64(@top), u64(@top + @rest)) }
 
-// Each of `sets` lists p-values in the outline's order, with ? for a missing one.
-pub fn plan_of(take outline: Outline, sets: [Str]) -> Plan {
-  scenarios = List.filled_by(sets.size, set => Scenario { name: "Set {set + 1}" })
-  var draft = Plan { ..Plan(), outline, scenarios }
-  for set, p_values in sets {
+// Each of `p_value_lists` has p-values in the outline's order, with ? for a missing one.
+pub fn plan_of(take outline: Outline, p_value_lists: [Str]) -> Plan {
+  sets = List.filled_by(p_value_lists.size, set_index => PValueSet { name: "Set {set_index + 1}" })
+  var draft = Plan { ..Plan(), outline, sets }
+  for set_index, p_values in p_value_lists {
     for at, word in p_values.words().list() {
       if word != "?" {
-        draft.set_p_value(set, at, notation.parse(word) else panic("bad {word}"))
+        draft.set_p_value(set_index, at, notation.parse(word) else panic("bad {word}"))
       }
     }
   }

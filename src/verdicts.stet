@@ -10,8 +10,8 @@ import ./rounds { Trial }
 // is one that holds none, since a question above it didn't pass.
 pub type Verdict = passed | failed | no_p_value | blocked
 
-// What happens in one scenario. `passed_in` is the round in which a question passed. All three
-// lists are in the outline's order.
+// What happens in one set of p-values. `passed_in` is the round in which a question passed. All
+// three lists are in the outline's order.
 pub data Outcome { p_values: List<Probability?>, passed_in: List<Size?>, verdicts: List<Verdict> }
 
 // The verdict that a question deserves, given the rounds.

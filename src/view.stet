@@ -72,7 +72,7 @@ fn questions_page(edit app: App) {
     }
 
     ui.separator()
-    set_name = if grid.names_selected_set(app, layout) { "" } else { "{app.scenario().name}: " }
+    set_name = if grid.names_selected_set(app, layout) { "" } else { "{app.selected_set().name}: " }
     message(app, set_name, columns, rows)
     ui.column(height: :fixed(2), () => if app.prompt is none {
       command_keys(edit app)
@@ -87,7 +87,7 @@ fn questions_page(edit app: App) {
 fn message(app: App, set_name: Str, columns: Size, rows: Size) {
   var text = "", wanted = rows_for(set_name, columns) + 1
   if app.notice is none and app.outline().size() > 0 {
-    explanation = commentary.explain(app.analysis.value, app.set, app.row)
+    explanation = commentary.explain(app.analysis.value, app.set_index, app.row)
     text = "{set_name}{explanation.text}"
     if explanation.names_givers { wanted = max(wanted, rows_for(text, columns)) }
   }
@@ -134,8 +134,8 @@ fn command_keys(edit app: App) {
 
   if ui.is_pressed(:char('k')) { app.select_row(app.row - 1) }
   if ui.is_pressed(:char('j')) { app.select_row(app.row + 1) }
-  if ui.is_pressed(:char('h')) or ui.is_pressed(:left) { app.select_set(app.set - 1) }
-  if ui.is_pressed(:char('l')) or ui.is_pressed(:right) { app.select_set(app.set + 1) }
+  if ui.is_pressed(:char('h')) or ui.is_pressed(:left) { app.select_set(app.set_index - 1) }
+  if ui.is_pressed(:char('l')) or ui.is_pressed(:right) { app.select_set(app.set_index + 1) }
   if ui.is_pressed(:enter) { app.run(:edit_p_value) }
 
   // A comma or a bound opens the prompt only to be refused there, or the digits after it would pass

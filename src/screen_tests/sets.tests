@@ -17,7 +17,7 @@ fn open_optimistic(columns: Int) -> Screen {
 // Opens a plan whose first question passes in each of these sets.
 fn open_sets(names: [Text], sketch: Str, chosen: Size, width: Int) -> Screen {
   var draft = plan_of(from_sketch(sketch), List<Str>.filled(names.size, "0.001"))
-  for set, name in names { draft.scenarios[set].name = name }
+  for set_index, name in names { draft.sets[set_index].name = name }
   var screen = open_plan(draft, (width, 24))
   screen.press("l".repeat(chosen))
   screen
@@ -40,7 +40,7 @@ test "sets are added, copied, renamed and deleted" {
   screen.press("{right}0.2\r")
   expect screen.shows("✓ 0.01 ▼✗ 0.2 ?")
   screen.press("DDD")
-  expect screen.shows("the only set") and screen.app.scenario().name == "First"
+  expect screen.shows("the only set") and screen.app.selected_set().name == "First"
 }
 
 test "a new set goes after the chosen one, and deleting one chooses the next, or else the last" {
@@ -51,9 +51,10 @@ test "a new set goes after the chosen one, and deleting one chooses the next, or
   expect screen.shows("› Q1") and screen.shows("Hopeful Copy Blank Near miss")
   screen.press("D")
   expect screen.message() == `Deleted the set "Blank".`
-  expect screen.app.scenario().name == "Near miss"
+  expect screen.app.selected_set().name == "Near miss"
   screen.press("D")
-  expect screen.message() == `Deleted the set "Near miss".` and screen.app.scenario().name == "Copy"
+  expect screen.message() == `Deleted the set "Near miss".`
+    and screen.app.selected_set().name == "Copy"
 }
 
 test "sets that don't fit scroll into view" {
@@ -82,9 +83,9 @@ test "long names of sets use all the spare width and no more, and the chosen one
   scrolls: Bool,
 ) {
   set_time_limit(120s)
-  letters = List.filled_by(drawn.size, set => "{Char(u8('V' + set))}")
-  names = List.filled_by(drawn.size, set => {
-    "{letters[set]}{(if drawn[set].is_wide { "生" } else { "n" }).repeat(drawn[set].length)}!"
+  letters = List.filled_by(drawn.size, set_index => "{Char(u8('V' + set_index))}")
+  names = List.filled_by(drawn.size, set_index => {
+    "{letters[set_index]}{(if drawn[set_index].is_wide { "生" } else { "n" }).repeat(drawn[set_index].length)}!"
   })
 
   chosen = choice % names.size
@@ -101,13 +102,13 @@ test "long names of sets use all the spare width and no more, and the chosen one
 
   headings = screen.text.lines()[2]
   shown = List
-    .filled_by(names.size, set => set)
-    .filter(set => plain.text.lines()[2].contains(letters[set]))
-  are_all_whole = shown.all(set => headings.contains(names[set]))
-  for at, set in shown {
+    .filled_by(names.size, set_index => set_index)
+    .filter(set_index => plain.text.lines()[2].contains(letters[set_index]))
+  are_all_whole = shown.all(set_index => headings.contains(names[set_index]))
+  for at, set_index in shown {
     room = (starts.get(at + 1) else width) - starts[at]
-    needed = max(tui.display_width(names[set]) + 2, 12)
-    expect room >= 12 and headings.contains(names[set]) == (room >= needed)
+    needed = max(tui.display_width(names[set_index]) + 2, 12)
+    expect room >= 12 and headings.contains(names[set_index]) == (room >= needed)
     if at + 1 < shown.size or not are_all_whole { expect room <= needed }
   }
 
