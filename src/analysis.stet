@@ -82,7 +82,7 @@ pub proof fn each_set_keeps_to_the_budget(analysis: Analysis, set_index: Size, i
   spec start = analysis.plan.start
   claim total_is_within(amounts_at(start, analysis.stakes, has_passed), is_counted, start)
 
-  verdicts.passing_keeps_to_the_budget(start, analysis.stakes, analysis.outcomes[set_index])
+  verdicts.blocked_means_unreached(start, analysis.stakes, analysis.outcomes[set_index])
   has_handed_down = range_list(0, is_counted.size).map(at => has_passed[at] and not is_counted[at])
   budget.in_play_is_within_start(start, analysis.stakes, has_passed, has_handed_down, is_counted)
 }

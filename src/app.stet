@@ -5,7 +5,7 @@ import ./commentary
 import ./figures { Misfit }
 import ./notation { Probability }
 import ./outline { Move, Name, Outline, Parts, Rule, label }
-import ./plan { Plan, PValueSet, StartingAllowance }
+import ./plan { Plan, PValueSet, Allowance }
 import ./procedure
 import ./proportions { takes_figure }
 
@@ -301,7 +301,7 @@ fn App.add_parts(edit self, extra: Int) fails Refusal {
   @adopt(draft)
 }
 
-fn App.outline_giving(self, figure: StartingAllowance) -> Outline fails Refusal {
+fn App.outline_giving(self, figure: Allowance) -> Outline fails Refusal {
   figures.outline_giving(@analysis.value, @row, figure) catch misfit {
     fail Refusal { reason: @why_not(misfit) }
   }
@@ -395,14 +395,14 @@ fn parse_parts(text: Str) -> Parts fails Refusal {
   }
 }
 
-fn parse_start(text: Str) -> StartingAllowance fails Refusal {
-  plan.parse_start(text) else fail Refusal {
+fn parse_start(text: Str) -> Allowance fails Refusal {
+  plan.parse_allowance(text) else fail Refusal {
     reason: "The starting allowance is above 0 and below 1, such as 0.05, 2.5% or 1/40.",
   }
 }
 
-fn parse_allowance(text: Str) -> StartingAllowance fails Refusal {
-  plan.parse_start(text) else fail Refusal {
+fn parse_allowance(text: Str) -> Allowance fails Refusal {
+  plan.parse_allowance(text) else fail Refusal {
     reason: "An allowance is a number above 0 and below 1, such as 0.035, 3% or 1/60.",
   }
 }

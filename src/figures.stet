@@ -4,7 +4,7 @@ import ./allowances { Stake, is_divided, parts_in_family }
 import ./analysis { Analysis }
 import ./fraction { Fraction }
 import ./outline { Outline, Parts }
-import ./plan { StartingAllowance }
+import ./plan { Allowance }
 import ./proportions {
   are_weights_for, changes_only_parts_under, follows_weights, has_room_for, is_given,
   is_last_sibling, makes_up, parts_making_up,
@@ -23,8 +23,7 @@ type Role = chosen | keeps_its_own | makes_up | outside_family
 
 // Returns the outline in which the question at `at` has this allowance, with the smallest parts
 // for its family.
-pub fn outline_giving(analysis: Analysis, at: Size, figure: StartingAllowance) -> Outline
-    fails Misfit {
+pub fn outline_giving(analysis: Analysis, at: Size, figure: Allowance) -> Outline fails Misfit {
   require at < analysis.stakes.size
 
   spec start = analysis.plan.start
@@ -58,12 +57,8 @@ pub fn outline_giving(analysis: Analysis, at: Size, figure: StartingAllowance) -
 
 // Returns whole numbers in proportion to the family's new allowances, and 0 for the other
 // questions.
-fn weights_giving(
-  start: Fraction,
-  stakes: [Stake],
-  at: Size,
-  figure: StartingAllowance,
-) -> List<Nat> fails Misfit {
+fn weights_giving(start: Fraction, stakes: [Stake], at: Size, figure: Allowance) -> List<Nat>
+    fails Misfit {
   proved require at < stakes.size and is_divided(start, stakes)
   proved require stakes[at].family_parts.value() == parts_in_family(stakes, stakes[at].parent)
   claim if succeeds { are_weights_for(start, stakes, at, figure, result) }

@@ -7,7 +7,7 @@ fn give(sketch: Str, number: Int, figure: Str) -> Text fails Misfit {
     outline_giving(
       Analysis(plan_of(from_sketch(sketch), [""])),
       number - 1,
-      plan.parse_start(figure) else panic("bad {figure}"),
+      plan.parse_allowance(figure) else panic("bad {figure}"),
     )
   )
 }

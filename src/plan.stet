@@ -4,8 +4,9 @@ import ./notation { Probability }
 import ./numerals { stands_for, written_value }
 import ./outline { Name, Outline, QuestionId }
 
-// With 0 nothing could be shown, and with 1 nothing would be controlled.
-pub type StartingAllowance = Probability where is_between_0_and_1(it), "must be between 0 and 1"
+// An allowance that can be entered, to start with or for one question. With 0 nothing could be
+// shown, and with 1 nothing would be controlled.
+pub type Allowance = Probability where is_between_0_and_1(it), "must be between 0 and 1"
 
 // An imagined set of p-values. They go by id, so each follows its question through the tree. Those
 // of a removed question are harmless, since its id isn't used again. They're frozen so that the
@@ -14,18 +15,18 @@ pub data PValueSet { name: Name, p_values: Frozen<Map<QuestionId, Probability>> 
 
 pub type PValueSets = List<PValueSet> where it.size > 0, "must have at least one set"
 
-pub data Plan { start: StartingAllowance, outline: Outline, sets: PValueSets }
+pub data Plan { start: Allowance, outline: Outline, sets: PValueSets }
 
 fn is_between_0_and_1(value: Fraction) -> Bool {
   not value.is_zero() and value.numerator.compare(value.denominator) < 0
 }
 
-pub fn parse_start(text: Str) -> StartingAllowance? {
+pub fn parse_allowance(text: Str) -> Allowance? {
   claim if result is some(start) { stands_for(text, start) }
   claim (result is not none)
     == (written_value(text.trim()) is some(value) and 0 < value.top < value.bottom)
 
-  StartingAllowance.of(try notation.parse(text))
+  Allowance.of(try notation.parse(text))
 }
 
 pub fn Plan.new() -> Plan {

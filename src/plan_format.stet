@@ -3,7 +3,7 @@ import json { Json }
 import ./notation { Probability }
 import ./numerals { is_probability, stands_for }
 import ./outline { Name, Outline, Parts, QuestionId, Rule, label }
-import ./plan { Plan, PValueSet, PValueSets, StartingAllowance }
+import ./plan { Plan, PValueSet, PValueSets, Allowance }
 
 // A rule that's left out is keep, so a plan that hands nothing on is saved as it always was.
 data SavedPlan {
@@ -121,7 +121,7 @@ fn from_saved(saved: SavedPlan) -> Plan fails InvalidPlan {
     if is_record_of(saved, original) { succeeds }
   }
 
-  start = plan.parse_start(saved.starting_allowance)
+  start = plan.parse_allowance(saved.starting_allowance)
     else fail InvalidPlan { reason: "the starting allowance must be between 0 and 1" }
 
   var outline = Outline()

@@ -4,7 +4,7 @@
 import ./fraction { Fraction }
 import ./notation
 import ./outline { Outline, Rule }
-import ./plan { Plan, PValueSet, StartingAllowance }
+import ./plan { Plan, PValueSet, Allowance }
 
 pub const heart_json: [u8] = embed "../examples/heart.json"
 
@@ -62,7 +62,7 @@ pub fn from_lines(lines: [Line], top_level_rule: Rule = :keep) -> Outline {
 pub data Start { top: FewParts, rest: Rest }
 pub type Rest = Int where 1 <= it <= 200
 
-pub fn Start.allowance(self) -> StartingAllowance { Fraction.of(u64(@top), u64(@top + @rest)) }
+pub fn Start.allowance(self) -> Allowance { Fraction.of(u64(@top), u64(@top + @rest)) }
 
 // Each of `p_value_lists` has p-values in the outline's order, with ? for a missing one.
 pub fn plan_of(take outline: Outline, p_value_lists: [Str]) -> Plan {

@@ -86,15 +86,14 @@ pub proof fn nothing_passes_beneath_a_failure(
   decreases inner
   claim outcome.verdicts[inner] == :blocked
 
-  passing_keeps_to_the_budget(start, stakes, outcome)
+  blocked_means_unreached(start, stakes, outcome)
   if stakes[inner].parent is some(parent) and parent != outer {
     nothing_passes_beneath_a_failure(outline, start, stakes, outcome, outer, parent)
   }
 }
 
-// Only a question that an allowance has reached can pass. So the questions that pass are a moment
-// of a trial, as `budget.in_play_is_within_start` requires.
-pub proof fn passing_keeps_to_the_budget(start: Fraction, stakes: [Stake], outcome: Outcome) {
+// A question is blocked exactly when no allowance has reached it, so one that passes was reached.
+pub proof fn blocked_means_unreached(start: Fraction, stakes: [Stake], outcome: Outcome) {
   require is_judged(start, stakes, outcome)
 
   spec has_passed = outcome.verdicts.map(verdict => verdict == :passed)
