@@ -1,70 +1,21 @@
 // What the user is doing, and what each command does to the plan. Nothing here draws.
 import unicode
 import ./analysis { Analysis, Change }
+import ./commands { Command }
 import ./commentary
-import ./figures { Misfit }
-import ./notation { Probability }
-import ./outline { Move, Name, Outline, Parts, Rule, label }
-import ./plan { Plan, PValueSet, Allowance }
-import ./procedure
+import ./figures
+import ./notation
+import ./outline { Move, Outline, Parts, Rule, label }
+import ./plan { Plan, PValueSet }
+import ./prompts { Field, Prompt, read_allowance, read_name, read_p_value, read_parts }
 import ./proportions { takes_figure }
-
-pub table Command | key: Char | help: Str {
-  add_sibling     | 'a'       | "add a question after this one"
-  add_child       | 'c'       | "add a child beneath it"
-  rename          | 'r'       | "rename it"
-  delete          | 'd'       | "delete it and all beneath it"
-  move_up         | 'K'       | "move it above its sibling"
-  move_down       | 'J'       | "move it below its sibling"
-  nest            | 'L'       | "nest it under the sibling above"
-  unnest          | 'H'       | "move it out, beside its parent"
-  more_parts      | '+'       | "give it one more part"
-  fewer_parts     | '-'       | "give it one part fewer"
-  set_parts       | 's'       | "type its parts"
-  set_allowance   | '='       | "type its allowance, which sets its family's parts"
-  step_rule       | 'f'       | "step its family's rule through keep, next and share"
-  set_start       | 'A'       | "set the starting allowance"
-  edit_p_value    | 'e'       | "edit its p-value"
-  clear_p_value   | 'x'       | "clear its p-value"
-  new_set         | 'n'       | "add a blank set of p-values"
-  copy_set        | 'N'       | "add a copy of this set"
-  rename_set      | 'R'       | "rename this set"
-  delete_set      | 'D'       | "delete this set"
-  undo            | 'u'       | "undo"
-  redo            | 'U'       | "redo"
-}
-
-// Journals print "at most" and "at least" in three ways each.
-pub const bound_signs = "<>≤≥≦≧⩽⩾"
-
-// No key edits the plan if she might press it to begin a p-value, or a bound on one.
-claim every command: Command {
-  command.key is not '0'..='9' | '.' | ',' | '<' | '>' | '≤' | '≥' | '≦' | '≧' | '⩽' | '⩾'
-}
-
-// What a line of text is being typed for.
-pub table Field   | title: Str {
-  sibling_name    | "New question"
-  child_name      | "New child question"
-  question_name   | "Name"
-  parts           | "Parts, as a whole number"
-  allowance       | "Allowance of this question"
-  start           | "Starting allowance"
-  p_value         | "p-value"
-  new_set_name    | "New set of p-values"
-  copied_set_name | "Name of the copy"
-  set_name        | "Name of this set"
-}
+import ./refusals { Refusal }
 
 pub type Page = questions | procedure | help
-
-pub data Prompt { field: Field, text: Text = "" }
 
 // What the last command did, or why it was refused. `vital` is as much of the start of its text as
 // the screen has to make room for.
 pub data Notice { text: Text, is_refusal: Bool = false, vital: Text = "" }
-
-data Refusal { reason: Text }
 
 // A plan that undo or redo can go to, with the selection that it had.
 data Version { plan: Frozen<Plan>, row: Size, set_index: Size }
@@ -127,7 +78,7 @@ pub fn App.type_p_value(edit self, first: Char) {
 pub fn App.run(edit self, command: Command) {
   @notice = none
   @try_command(command) catch refusal {
-    @notice = Notice { text: refusal.reason, is_refusal: true }
+    @notice = Notice { text: refusal.reason(@analysis.value, @row), is_refusal: true }
   }
 }
 
@@ -153,7 +104,8 @@ pub fn App.submit(edit self) {
   prompt = copy (@prompt else return)
   @notice = none
   @try_answer(prompt.field, unicode.trim(prompt.text)) catch refusal {
-    @notice = Notice { text: refusal.reason, is_refusal: true, vital: refusal.reason }
+    reason = refusal.reason(@analysis.value, @row)
+    @notice = Notice { text: reason, is_refusal: true, vital: reason }
     return
   }
 
@@ -191,12 +143,12 @@ fn App.try_command(edit self, command: Command) fails Refusal {
     :rename_set => @prompt = Prompt { field: :set_name, text: @selected_set().name }
     :delete_set => @delete_set()
     :undo => {
-      earlier = @past.pop() else fail Refusal { reason: "There's nothing to undo." }
+      earlier = @past.pop() else fail Refusal.nothing_to_undo
       @future.push(@version())
       @restore(earlier, "Undone.")
     }
     :redo => {
-      later = @future.pop() else fail Refusal { reason: "There's nothing to redo." }
+      later = @future.pop() else fail Refusal.nothing_to_redo
       @past.push(@version())
       @restore(later, "Redone.")
     }
@@ -206,15 +158,20 @@ fn App.try_command(edit self, command: Command) fails Refusal {
 fn App.try_answer(edit self, field: Field, text: Str) fails Refusal {
   var draft = @analysis.plan, row = @row, set_index = @set_index
   match field {
-    :sibling_name if draft.outline.size() == 0 => _ = draft.outline.append(0, parse_name(text))
-    :sibling_name => row = draft.outline.add_sibling(row, parse_name(text))
-    :child_name => row = draft.outline.add_child(row, parse_name(text))
-    :question_name => draft.outline.rename(row, parse_name(text))
-    :parts => draft.outline.set_parts(row, parse_parts(text))
-    :allowance => draft.outline = @outline_giving(parse_allowance(text))
-    :start => draft.start = parse_start(text)
+    :sibling_name if draft.outline.size() == 0 => _ = draft.outline.append(0, read_name(text))
+    :sibling_name => row = draft.outline.add_sibling(row, read_name(text))
+    :child_name => row = draft.outline.add_child(row, read_name(text))
+    :question_name => draft.outline.rename(row, read_name(text))
+    :parts => draft.outline.set_parts(row, read_parts(text))
+    :allowance => {
+      figure = read_allowance(text, :not_an_allowance)
+      draft.outline = figures.outline_giving(@analysis.value, row, figure) catch misfit {
+        fail Refusal.misfit(misfit)
+      }
+    }
+    :start => draft.start = read_allowance(text, :not_a_starting_allowance)
     :p_value => {
-      draft.set_p_value(set_index, row, if text.is_empty() { none } else { parse_p_value(text) })
+      draft.set_p_value(set_index, row, read_p_value(text))
 
       // A set is usually typed from top to bottom.
       if row + 1 < draft.outline.size() { row += 1 }
@@ -222,13 +179,13 @@ fn App.try_answer(edit self, field: Field, text: Str) fails Refusal {
     :new_set_name => {
       set_index += 1
       row = 0
-      draft.sets.insert(set_index, PValueSet { name: parse_name(text) })
+      draft.sets.insert(set_index, PValueSet { name: read_name(text) })
     }
     :copied_set_name => {
       set_index += 1
-      draft.sets.insert(set_index, PValueSet { ..@selected_set(), name: parse_name(text) })
+      draft.sets.insert(set_index, PValueSet { ..@selected_set(), name: read_name(text) })
     }
-    :set_name => draft.sets[set_index].name = parse_name(text)
+    :set_name => draft.sets[set_index].name = read_name(text)
   }
 
   earlier = @analysis
@@ -245,10 +202,7 @@ fn App.tell_of_figure(edit self, earlier: Analysis) {
 }
 
 fn App.selected(self) -> Size fails Refusal {
-  if @outline().size() == 0 {
-    fail Refusal { reason: "There are no questions yet. Press a to add one." }
-  }
-
+  if @outline().size() == 0 { fail Refusal.no_questions }
   @row
 }
 
@@ -275,51 +229,18 @@ fn App.delete_branch(edit self) fails Refusal {
 
 fn App.move(edit self, move: Move) fails Refusal {
   var draft = @analysis.plan
-  row = draft.outline.move(@selected(), move) else fail Refusal { reason: why_stuck(move) }
+  row = draft.outline.move(@selected(), move) else fail Refusal.nowhere_to_go(move)
   @adopt(draft)
   @row = row
-}
-
-table why_stuck(move: Move) -> Str {
-  :up     => "It's already the first of its siblings."
-  :down   => "It's already the last of its siblings."
-  :nest   => "There's no sibling above it to nest it under."
-  :unnest => "It's already at the top level."
 }
 
 fn App.add_parts(edit self, extra: Int) fails Refusal {
   at = @selected()
   var draft = @analysis.plan
-  sum = draft.outline.questions[at].parts.checked_add(extra)
-    else fail Refusal { reason: "That's the most parts that a question can have." }
-
-  parts = Parts.of(sum) else fail Refusal {
-    reason: "A question has at least one part. To shrink its share, give its siblings more.",
-  }
-
+  sum = draft.outline.questions[at].parts.checked_add(extra) else fail Refusal.most_parts
+  parts = Parts.of(sum) else fail Refusal.fewest_parts
   draft.outline.set_parts(at, parts)
   @adopt(draft)
-}
-
-fn App.outline_giving(self, figure: Allowance) -> Outline fails Refusal {
-  figures.outline_giving(@analysis.value, @row, figure) catch misfit {
-    fail Refusal { reason: @why_not(misfit) }
-  }
-}
-
-fn App.why_not(self, misfit: Misfit) -> Text {
-  match misfit {
-    :no_siblings => {
-      stake = @analysis.stakes[@row]
-      origin = procedure.origin(@outline().questions[@row], stake)
-      "It has no siblings to make up the difference, so it has {origin}, {notation.in_prose(stake.allowance)}."
-    }
-    :leaves_none_below(room) =>
-      "That leaves nothing for the siblings below it. Enter less than {notation.in_prose(room)}."
-    :leaves_none_above(room) =>
-      "That leaves nothing for the siblings above it. Enter less than {notation.in_prose(room)}."
-    :too_many_parts => "To give exactly that figure would take more parts than a question can have. You can press Esc, set each of the family's parts to 1 with s and type the figures from the top down, or use a shorter figure."
-  }
 }
 
 fn App.step_rule(edit self) fails Refusal {
@@ -345,10 +266,7 @@ fn App.clear_p_value(edit self) fails Refusal {
 
 fn App.delete_set(edit self) fails Refusal {
   var draft = @analysis.plan
-  if draft.sets.size == 1 {
-    fail Refusal { reason: "This is the only set, so it has to stay." }
-  }
-
+  if draft.sets.size == 1 { fail Refusal.only_set }
   deleted = draft.sets.remove(@set_index)
   @adopt(draft, "Deleted the set \"{deleted.name}\".")
   if @set_index == @analysis.outcomes.size { @set_index -= 1 }
@@ -382,36 +300,4 @@ fn App.analyze(edit self, take plan: Plan, take remark: Text?) {
   @notice = if sentences.is_empty() { none } else { Notice { text: sentences.join(" ") } }
   @analysis = Frozen.of(analysis)
   @revision += 1
-}
-
-fn parse_name(text: Str) -> Name fails Refusal {
-  Name.of(text) else fail Refusal { reason: "A name is one line of text that isn't blank." }
-}
-
-fn parse_parts(text: Str) -> Parts fails Refusal {
-  if text.to_int() is some(number) and number >= 1 { return number }
-  fail Refusal {
-    reason: "Parts are a whole number from 1 up. For 80% and 20%, give two siblings 4 and 1, or 80 and 20.",
-  }
-}
-
-fn parse_start(text: Str) -> Allowance fails Refusal {
-  plan.parse_allowance(text) else fail Refusal {
-    reason: "The starting allowance is above 0 and below 1, such as 0.05, 2.5% or 1/40.",
-  }
-}
-
-fn parse_allowance(text: Str) -> Allowance fails Refusal {
-  plan.parse_allowance(text) else fail Refusal {
-    reason: "An allowance is a number above 0 and below 1, such as 0.035, 3% or 1/60.",
-  }
-}
-
-fn parse_p_value(text: Str) -> Probability fails Refusal {
-  if bound_signs.chars.any(sign => text.starts_with("{sign}")) {
-    fail Refusal { reason: "A bound can't be tested. Enter one number, such as 0.001." }
-  }
-
-  notation.parse(text)
-    else fail Refusal { reason: "A p-value is a number from 0 to 1, such as 0.03, 5e-8 or 1/60." }
 }

@@ -1,7 +1,8 @@
 // What the screen shows, and what each key does.
 import extra/term_ui as ui
 import extra/tui { Style }
-import ./app { App, Command, Notice, bound_signs }
+import ./app { App, Notice }
+import ./commands { Command, bound_signs }
 import ./commentary
 import ./grid
 import ./notation

@@ -1,7 +1,7 @@
 // What a run leaves on the disk.
 import file_details
 import io
-import /src/app { Command }
+import /src/commands { Command }
 import /src/keys { ctrl_c }
 import /src/main { put_file, run_with }
 import /src/sketches { heart_json }

@@ -1,5 +1,5 @@
 // The pages that show the procedure and the help.
-import /src/app { Command }
+import /src/commands { Command }
 import /src/keys { end, escape }
 import /src/screens { open }
 

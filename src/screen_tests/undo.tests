@@ -1,5 +1,5 @@
 // Undo and redo.
-import /src/app { Command }
+import /src/commands { Command }
 import /src/keys { end, erase_line, escape }
 import /src/screens { Screen, open, open_heart }
 
