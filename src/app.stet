@@ -4,6 +4,7 @@ import ./analysis { Analysis, Change }
 import ./commands { Command }
 import ./commentary
 import ./figures
+import ./history { History, Version }
 import ./notation
 import ./outline { Move, Outline, Parts, Rule, label }
 import ./plan { Plan, PValueSet }
@@ -16,9 +17,6 @@ pub type Page = questions | procedure | help
 // What the last command did, or why it was refused. `vital` is as much of the start of its text as
 // the screen has to make room for.
 pub data Notice { text: Text, is_refusal: Bool = false, vital: Text = "" }
-
-// A plan that undo or redo can go to, with the selection that it had.
-data Version { plan: Frozen<Plan>, row: Size, set_index: Size }
 
 // `row` is the selected question, or 0 if there are none. `set_index` is the selected set of
 // p-values. `changes` are the conclusions that the last edit won or lost.
@@ -33,8 +31,7 @@ pub type App {
   pub is_confirming_export: Bool = false,
   pub save_problem: Text? = none,
   pub readonly revision: Int = 0,  // goes up whenever the plan changes
-  past: List<Version> = [],
-  future: List<Version> = [],
+  history: History = History(),
 }
   // No edit goes unnoticed by the save.
   claim every method {
@@ -143,13 +140,11 @@ fn App.try_command(edit self, command: Command) fails Refusal {
     :rename_set => @prompt = Prompt { field: :set_name, text: @selected_set().name }
     :delete_set => @delete_set()
     :undo => {
-      earlier = @past.pop() else fail Refusal.nothing_to_undo
-      @future.push(@version())
+      earlier = @history.undo(@version()) else fail Refusal.nothing_to_undo
       @restore(earlier, "Undone.")
     }
     :redo => {
-      later = @future.pop() else fail Refusal.nothing_to_redo
-      @past.push(@version())
+      later = @history.redo(@version()) else fail Refusal.nothing_to_redo
       @restore(later, "Redone.")
     }
   }
@@ -278,8 +273,7 @@ fn App.adopt(edit self, take draft: Plan, take remark: Text? = none) {
   claim identical(@analysis, old @analysis) or identical(@analysis.plan, old draft)
 
   if draft == @analysis.plan { return }
-  @past.push(@version())
-  @future.clear()
+  @history.record(@version())
   @analyze(draft, remark)
 }
 
