@@ -2,11 +2,12 @@
 import unicode
 import ./analysis { Analysis, Change }
 import ./commands { Command }
-import ./commentary
+import ./commentary { Remark }
 import ./figures
 import ./history { History, Version }
+import ./message { Message }
 import ./notation
-import ./outline { Move, Outline, Parts, Rule, label }
+import ./outline { Move, Outline, Parts, Rule }
 import ./plan { Plan, PValueSet }
 import ./prompts { Field, Prompt, read_allowance, read_name, read_p_value, read_parts }
 import ./proportions { takes_figure }
@@ -14,18 +15,15 @@ import ./refusals { Refusal }
 
 pub type Page = questions | procedure | help
 
-// What the last command did, or why it was refused. `vital` is as much of the start of its text as
-// the screen has to make room for.
-pub data Notice { text: Text, is_refusal: Bool = false, vital: Text = "" }
-
-// `row` is the selected question, or 0 if there are none. `set_index` is the selected set of
-// p-values. `changes` are the conclusions that the last edit won or lost.
+// `row` is the selected question, or 0 if there are none, and `set_index` is the selected set of
+// p-values. `changes` are the conclusions that the last edit won or lost. `message` says what the
+// last command did or why it was refused, in place of the selected verdict's explanation.
 pub type App {
   pub readonly analysis: Frozen<Analysis>,
   pub readonly row: Size = 0,
   pub readonly set_index: Size = 0,
   pub readonly changes: List<Change> = [],
-  pub notice: Notice? = none,
+  pub message: Message? = none,
   pub prompt: Prompt? = none,
   pub readonly page: Page = :questions,
   pub is_confirming_export: Bool = false,
@@ -49,7 +47,7 @@ pub fn App.selected_set(self) -> read PValueSet { @analysis.plan.sets[@set_index
 pub fn App.select_row(edit self, row: Int) {
   if 0 <= row < @outline().size() and row != @row {
     @row = row
-    @notice = none
+    @message = none
   }
 }
 
@@ -57,13 +55,13 @@ pub fn App.select_row(edit self, row: Int) {
 pub fn App.select_set(edit self, set_index: Int) {
   if 0 <= set_index < @analysis.outcomes.size {
     @set_index = set_index
-    @notice = none
+    @message = none
   }
 }
 
 pub fn App.turn_to(edit self, page: Page) {
   @page = page
-  @notice = none
+  @message = none
 }
 
 // Starts a new p-value with the key that was pressed, as a spreadsheet does.
@@ -73,9 +71,9 @@ pub fn App.type_p_value(edit self, first: Char) {
 }
 
 pub fn App.run(edit self, command: Command) {
-  @notice = none
+  @message = none
   @try_command(command) catch refusal {
-    @notice = Notice { text: refusal.reason(@analysis.value, @row), is_refusal: true }
+    @message = Message { tone: :refusal, rest: refusal.reason(@analysis.value, @row) }
   }
 }
 
@@ -94,15 +92,15 @@ pub fn App.submit(edit self) {
       takes_figure((old @analysis).value, @analysis.value, @row, unicode.trim(asked.text))
         and @row == old @row
     } else {
-      identical(self, App { ..old self, notice: @notice })
+      identical(self, App { ..old self, message: @message })
     }
   }
 
   prompt = copy (@prompt else return)
-  @notice = none
+  @message = none
   @try_answer(prompt.field, unicode.trim(prompt.text)) catch refusal {
-    reason = refusal.reason(@analysis.value, @row)
-    @notice = Notice { text: reason, is_refusal: true, vital: reason }
+    // The reason ends with what she can type instead, so it mustn't be cut short.
+    @message = Message { tone: :refusal, vital: refusal.reason(@analysis.value, @row) }
     return
   }
 
@@ -111,7 +109,7 @@ pub fn App.submit(edit self) {
 
 pub fn App.cancel(edit self) {
   @prompt = none
-  @notice = none
+  @message = none
 }
 
 fn App.try_command(edit self, command: Command) fails Refusal {
@@ -141,17 +139,17 @@ fn App.try_command(edit self, command: Command) fails Refusal {
     :delete_set => @delete_set()
     :undo => {
       earlier = @history.undo(@version()) else fail Refusal.nothing_to_undo
-      @restore(earlier, "Undone.")
+      @restore(earlier, :undone)
     }
     :redo => {
       later = @history.redo(@version()) else fail Refusal.nothing_to_redo
-      @restore(later, "Redone.")
+      @restore(later, :redone)
     }
   }
 }
 
 fn App.try_answer(edit self, field: Field, text: Str) fails Refusal {
-  var draft = @analysis.plan, row = @row, set_index = @set_index
+  var draft = @analysis.plan, row = @row, set_index = @set_index, remark: Remark? = none
   match field {
     :sibling_name if draft.outline.size() == 0 => _ = draft.outline.append(0, read_name(text))
     :sibling_name => row = draft.outline.add_sibling(row, read_name(text))
@@ -163,6 +161,8 @@ fn App.try_answer(edit self, field: Field, text: Str) fails Refusal {
       draft.outline = figures.outline_giving(@analysis.value, row, figure) catch misfit {
         fail Refusal.misfit(misfit)
       }
+
+      remark = :gave_figure(row)
     }
     :start => draft.start = read_allowance(text, :not_a_starting_allowance)
     :p_value => {
@@ -183,17 +183,8 @@ fn App.try_answer(edit self, field: Field, text: Str) fails Refusal {
     :set_name => draft.sets[set_index].name = read_name(text)
   }
 
-  earlier = @analysis
-  @adopt(draft)
+  @adopt(draft, remark)
   (@row, @set_index) = (row, set_index)
-  if field == :allowance { @tell_of_figure(earlier.value) }
-}
-
-// Begins the message with what a typed allowance did. Any conclusions won or lost follow.
-fn App.tell_of_figure(edit self, earlier: Analysis) {
-  vital = commentary.describe_figure(earlier, @analysis.value, @row) else return
-  text = if @notice is some(conclusions) { "{vital} {conclusions.text}" } else { vital }
-  @notice = Notice { text, vital }
 }
 
 fn App.selected(self) -> Size fails Refusal {
@@ -209,16 +200,8 @@ fn App.ask_about_question(edit self, field: Field, take text: Text = "") fails R
 fn App.delete_branch(edit self) fails Refusal {
   at = @selected()
   var draft = @analysis.plan
-  beneath = draft.outline.branch_end(at) - at - 1
-  others = if beneath == 0 {
-    ""
-  } else {
-    " and {beneath.with_noun("question", "questions")} beneath it"
-  }
-
-  text = "Deleted \"{draft.outline.questions[at].name}\"{others}."
   draft.outline.remove_branch(at)
-  @adopt(draft, text)
+  @adopt(draft, :deleted_branch(at))
   if at == @outline().size() and at > 0 { @row = at - 1 }
 }
 
@@ -241,10 +224,8 @@ fn App.add_parts(edit self, extra: Int) fails Refusal {
 fn App.step_rule(edit self) fails Refusal {
   parent = @analysis.stakes[@selected()].parent
   var draft = @analysis.plan
-  rule = rule_after(draft.outline.rule_under(parent))
-  draft.outline.set_rule(parent, rule)
-  family = if parent is some(at) { "{label(at)}'s children" } else { "the top level" }
-  @adopt(draft, "The rule for {family} is now {rule.name}.")
+  draft.outline.set_rule(parent, rule_after(draft.outline.rule_under(parent)))
+  @adopt(draft, :stepped_rule(parent))
 }
 
 table rule_after(rule: Rule) -> Rule {
@@ -262,13 +243,13 @@ fn App.clear_p_value(edit self) fails Refusal {
 fn App.delete_set(edit self) fails Refusal {
   var draft = @analysis.plan
   if draft.sets.size == 1 { fail Refusal.only_set }
-  deleted = draft.sets.remove(@set_index)
-  @adopt(draft, "Deleted the set \"{deleted.name}\".")
+  _ = draft.sets.remove(@set_index)
+  @adopt(draft, :deleted_set(@set_index))
   if @set_index == @analysis.outcomes.size { @set_index -= 1 }
 }
 
-// Every edit ends here. `remark` says what it did, if the screen doesn't make that plain.
-fn App.adopt(edit self, take draft: Plan, take remark: Text? = none) {
+// Every edit ends here.
+fn App.adopt(edit self, take draft: Plan, remark: Remark? = none) {
   claim @analysis.plan.outline == (old draft).outline and @analysis.plan.start == (old draft).start
   claim identical(@analysis, old @analysis) or identical(@analysis.plan, old draft)
 
@@ -281,17 +262,15 @@ fn App.version(self) -> Version {
   Version { plan: Frozen.of(@analysis.plan), row: @row, set_index: @set_index }
 }
 
-fn App.restore(edit self, version: Version, take remark: Text) {
+fn App.restore(edit self, version: Version, remark: Remark) {
   @analyze(version.plan.value, remark)
   (@row, @set_index) = (version.row, version.set_index)
 }
 
-fn App.analyze(edit self, take plan: Plan, take remark: Text?) {
+fn App.analyze(edit self, take plan: Plan, remark: Remark?) {
   analysis = Analysis(plan)
   @changes = analysis.changes_since(@analysis.value)
-  var sentences = commentary.describe_changes(analysis, @changes)
-  if take remark is some(first) { sentences.insert(0, first) }
-  @notice = if sentences.is_empty() { none } else { Notice { text: sentences.join(" ") } }
+  @message = commentary.describe_edit(@analysis.value, analysis, remark, @changes)
   @analysis = Frozen.of(analysis)
   @revision += 1
 }

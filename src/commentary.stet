@@ -1,6 +1,7 @@
 // Says in words why a question has its verdict, and what an edit has done to the plan.
 import ./analysis { Analysis, Change }
 import ./handing_on
+import ./message { Message }
 import ./notation { as_exact, in_prose }
 import ./outline { Outline, label }
 import ./procedure
@@ -8,9 +9,8 @@ import ./procedure
 // This many neighboring siblings, or more, are named as a range.
 const shortest_range = 5
 
-pub data Explanation { text: Text, names_givers: Bool }
-
-pub fn explain(analysis: Analysis, set_index: Size, at: Size) -> Explanation {
+// `opening` goes before the explanation.
+pub fn explain(analysis: Analysis, set_index: Size, at: Size, opening: Str = "") -> Message {
   outcome = analysis.outcomes[set_index]
   stake = analysis.stakes[at]
   moment = outcome.moment_of(at)
@@ -33,7 +33,12 @@ pub fn explain(analysis: Analysis, set_index: Size, at: Size) -> Explanation {
     :blocked => "{label(at)} isn't tested, since {blocker(analysis, set_index, at)}. It would hold {allowance}."
   }
 
-  Explanation { text, names_givers: not givers.is_empty() }
+  // The finished branches come last, where they'd be the first thing to be cut off.
+  if givers.is_empty() {
+    Message { tone: :explanation, rest: "{opening}{text}" }
+  } else {
+    Message { tone: :explanation, vital: "{opening}{text}" }
+  }
 }
 
 // Returns text such as "the finished branches Q1 to Q8, Q10 and Q11".
@@ -71,8 +76,62 @@ fn blocker(analysis: Analysis, set_index: Size, blocked: Size) -> Text {
   "{label(at)} {if verdicts[at] == :failed { "failed" } else { "has no p-value" }}"
 }
 
+// An edit that's put into words, since the table doesn't make plain what it did. Positions are
+// those before the edit.
+pub type Remark =
+  | deleted_branch(at: Size)
+  | deleted_set(set_index: Size)
+  | stepped_rule(parent: Size?)
+  | gave_figure(at: Size)
+  | undone
+  | redone
+
+// Says what an edit did, and then which conclusions it won and lost, if there's anything to say.
+pub fn describe_edit(
+  earlier: Analysis,
+  later: Analysis,
+  remark: Remark?,
+  changes: [Change],
+) -> Message? {
+  var vital = "", sentences = describe_changes(later, changes)
+  if remark is some(made) and describe_remark(earlier, later, made) is some(sentence) {
+    if is_vital(made) { vital = sentence } else { sentences.insert(0, sentence) }
+  }
+
+  if vital.is_empty() and sentences.is_empty() { return none }
+  Message { tone: :news, vital, rest: sentences.join(" ") }
+}
+
+// She has to be told of allowances that changed without her choosing their questions.
+fn is_vital(remark: Remark) -> Bool { remark is :gave_figure(_) }
+
+fn describe_remark(earlier: Analysis, later: Analysis, remark: Remark) -> Text? {
+  match remark {
+    :deleted_branch(at) => describe_deletion(earlier.plan.outline, at)
+    :deleted_set(set_index) => "Deleted the set \"{earlier.plan.sets[set_index].name}\"."
+    :stepped_rule(parent) => {
+      family = if parent is some(at) { "{label(at)}'s children" } else { "the top level" }
+      "The rule for {family} is now {later.plan.outline.rule_under(parent).name}."
+    }
+    :gave_figure(at) => describe_figure(earlier, later, at)
+    :undone => "Undone."
+    :redone => "Redone."
+  }
+}
+
+fn describe_deletion(tree: Outline, at: Size) -> Text {
+  beneath = tree.branch_end(at) - at - 1
+  others = if beneath == 0 {
+    ""
+  } else {
+    " and {beneath.with_noun("question", "questions")} beneath it"
+  }
+
+  "Deleted \"{tree.questions[at].name}\"{others}."
+}
+
 // Says what a figure that was typed for the question at `at` has done to its family, if anything.
-pub fn describe_figure(earlier: Analysis, later: Analysis, at: Size) -> Text? {
+fn describe_figure(earlier: Analysis, later: Analysis, at: Size) -> Text? {
   var moved = List<Size>()
   for other, stake in later.stakes {
     is_sibling = other != at and stake.parent == later.stakes[at].parent
@@ -86,7 +145,7 @@ pub fn describe_figure(earlier: Analysis, later: Analysis, at: Size) -> Text? {
 }
 
 // Returns a sentence for each set that has changed, such as "Hopeful gains Q2 and loses Q4, Q5."
-pub fn describe_changes(analysis: Analysis, changes: [Change]) -> List<Text> {
+fn describe_changes(analysis: Analysis, changes: [Change]) -> List<Text> {
   var sentences = List<Text>()
   for set_index, in_set in changes.group_by(change => change.set_index) {
     var clauses = List<Text>()

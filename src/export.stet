@@ -1,7 +1,8 @@
 // The key that writes the procedure to a text file, and asks before it replaces one.
 import io
 import extra/term_ui as ui
-import ./app { App, Notice }
+import ./app { App }
+import ./message { Message }
 import ./procedure
 import ./unsaved
 
@@ -54,7 +55,7 @@ fn write(edit app: App, paths: Paths, may_replace: Bool) {
   claim before io.save_new(_, written, _) { written == shown }
 
   app.is_confirming_export = false
-  app.notice = none
+  app.message = none
   text = procedure.numbered(app.analysis.value)
   {
     if io.is_same_file(paths.procedure, paths.plan) { return refuse_the_plan(edit app) }
@@ -80,7 +81,10 @@ fn write(edit app: App, paths: Paths, may_replace: Bool) {
       }
     }
 
-    app.notice = Notice { text: "Wrote the procedure to {paths.procedure.display()}." }
+    app.message = Message {
+      tone: :news,
+      rest: "Wrote the procedure to {paths.procedure.display()}.",
+    }
   } catch e {
     if e.reason is :exists { app.is_confirming_export = true } else { refuse(edit app, "{e}") }
   }
@@ -91,5 +95,5 @@ fn refuse_the_plan(edit app: App) {
 }
 
 fn refuse(edit app: App, reason: Str) {
-  app.notice = Notice { text: "Not written: {reason}", is_refusal: true }
+  app.message = Message { tone: :refusal, rest: "Not written: {reason}" }
 }

@@ -11,9 +11,10 @@ import tasks
 import terminal
 import extra/term_ui as ui
 import ./analysis { Analysis }
-import ./app { App, Notice }
+import ./app { App }
 import ./export { Paths }
 import ./held_output { Backlog, Held, HoldWrites, WaitToSuspend }
+import ./message { Message }
 import ./plan { Plan }
 import ./plan_file { FileProblem, PlanFile }
 import ./plan_format
@@ -97,7 +98,7 @@ fn run_on_screen(edit state: State, paths: Paths, edit left: Unsaved?) -> ui.End
   ending
 }
 
-fn report(message: Str) -> u8 { io.report(1, "trial-order: {system.unquoted_line(message)}") }
+fn report(problem: Str) -> u8 { io.report(1, "trial-order: {system.unquoted_line(problem)}") }
 
 fn edit_plan(take file: PlanFile, take opened: Plan, paths: Paths) -> u8 {
   // The work is saved however the view ended, and a run never ends quietly with it unsaved.
@@ -108,8 +109,9 @@ fn edit_plan(take file: PlanFile, take opened: Plan, paths: Paths) -> u8 {
 
   var state = State { app: App(opened), file }
   if unsaved.first_name(paths.plan) is some(name) {
-    state.app.notice = Notice {
-      text: "{name} is beside this plan, and may hold work that wasn't saved.",
+    state.app.message = Message {
+      tone: :news,
+      rest: "{name} is beside this plan, and may hold work that wasn't saved.",
     }
   }
 

@@ -345,7 +345,7 @@ fn check_explanations(model: Model, app: App, set_index: Size) {
   for at, row in rows {
     Holding { amount, givers } =
       copy (passes.get(row.node.name) else waiting.get(row.node.name) else continue)
-    text = commentary.explain(app.analysis.value, set_index, at).text
+    text = commentary.explain(app.analysis.value, set_index, at).text()
     (held, added) = text.cut_text(", up from ")
     expect held.contains(" {amount.top}/{amount.bottom} (")
     expect (added is none) == (amount == row.allowance)

@@ -1,10 +1,11 @@
 // What the screen shows, and what each key does.
 import extra/term_ui as ui
 import extra/tui { Style }
-import ./app { App, Notice }
+import ./app { App }
 import ./commands { Command, bound_signs }
 import ./commentary
 import ./grid
+import ./message { Message, Tone }
 import ./notation
 import ./procedure
 
@@ -74,7 +75,11 @@ fn questions_page(edit app: App) {
 
     ui.separator()
     set_name = if grid.names_selected_set(app, layout) { "" } else { "{app.selected_set().name}: " }
-    message(app, set_name, columns, rows)
+    current = current_message(app, set_name)
+    ui.column(
+      height: :fixed(message_rows(current, set_name, columns, rows)),
+      () => show_message(current),
+    )
     ui.column(height: :fixed(2), () => if app.prompt is none {
       command_keys(edit app)
     } else {
@@ -83,34 +88,34 @@ fn questions_page(edit app: App) {
   })
 }
 
-// The message has two rows. A set's name that wraps adds more, and so do naming finished branches
-// and the vital part of a notice, for as long as the table keeps a question.
-fn message(app: App, set_name: Str, columns: Size, rows: Size) {
-  var text = "", wanted = rows_for(set_name, columns) + 1
-  if app.notice is none and app.outline().size() > 0 {
-    explanation = commentary.explain(app.analysis.value, app.set_index, app.row)
-    text = "{set_name}{explanation.text}"
-    if explanation.names_givers { wanted = max(wanted, rows_for(text, columns)) }
-  }
+// Returns the last command's message, or else the explanation of the selected verdict.
+fn current_message(app: App, set_name: Str) -> Message {
+  if app.message is some(latest) { return latest }
+  if app.outline().size() == 0 { return Message { tone: :explanation } }
+  commentary.explain(app.analysis.value, app.set_index, app.row, opening: set_name)
+}
 
-  if app.notice is some(latest) {
-    // The mark for what's cut off mustn't take the place of a vital word.
-    cut_mark = if latest.vital == latest.text { "" } else { " …" }
-    wanted = max(wanted, rows_for("{latest.vital}{cut_mark}", columns))
-  }
+// A message takes rows from the table for its vital part, for as long as that keeps a question.
+fn message_rows(current: Message, set_name: Str, columns: Size, rows: Size) -> Size {
+  // Any message gets the rows that an explanation would, so that the table doesn't jump.
+  usual = rows_for(set_name, columns) + 1
 
+  // The mark for what's cut off mustn't take the place of a vital word.
+  needed = rows_for("{current.vital}{if current.rest.is_empty() { "" } else { " …" }}", columns)
   other_rows = 6  // the headings, one question, the totals, a separator and the hints
-  ui.column(height: :fixed(max(min(wanted, rows - other_rows), 2)), () => {
-    if app.notice is some(latest) { show_notice(latest) } else { ui.text(text) }
-  })
+  max(min(max(usual, needed), rows - other_rows), 2)
 }
 
 fn rows_for(text: Str, columns: Size) -> Size {
   tui.wrap([tui.Run { text, style: Style {} }], columns).size
 }
 
-fn show_notice(notice: Notice) {
-  ui.text(notice.text, style: Style { color: if notice.is_refusal { :red } else { :yellow } })
+fn show_message(shown: Message) { ui.text(shown.text(), style: tone_style(shown.tone)) }
+
+table tone_style(tone: Tone) -> Style {
+  :explanation => Style {}
+  :news        => Style { color: :yellow }
+  :refusal     => Style { color: :red }
 }
 
 fn prompt_line(edit app: App) {
@@ -165,7 +170,7 @@ fn procedure_page(edit app: App) {
   }))
 
   ui.separator()
-  if app.notice is some(latest) { show_notice(latest) }
+  if app.message is some(latest) { show_message(latest) }
   hints("w write to a file  ↑/↓ scroll  Esc back  q quit")
   if ui.is_pressed(:escape) or ui.is_pressed(:char('p')) { app.turn_to(:questions) }
 }

@@ -20,7 +20,7 @@ test "parts are stepped or typed" {
 test "parts that are out of range are refused" {
   var screen = open("A")
   screen.press(each("-", "s0\r", "s-1\r", "s0.5\r", "s99999999999999999999\r"))
-  expect screen.app.notice?.is_refusal == true and screen.sketch() == "A"
+  expect screen.app.message?.tone == :refusal and screen.sketch() == "A"
 
   screen = open("A*{Int.max_value()}")
   screen.press("+")

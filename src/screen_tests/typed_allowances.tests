@@ -84,7 +84,7 @@ test "a typed allowance says which siblings made up the difference, unless nothi
 
   screen = open("A*80 B*20")
   screen.press("=4%\r")
-  expect screen.sketch() == "A*4 B" and screen.app.notice is none
+  expect screen.sketch() == "A*4 B" and screen.app.message is none
 }
 
 test "an allowance that was meant as a p-value says what it did, and is undone at once" {
