@@ -2,7 +2,7 @@
 //
 // An ordinary write blocks the whole program, even after a signal. term_ui and std/terminal use one
 // to finish a draw, and to tidy the screen or set it up again. Here its bytes are held instead,
-// until the next draw, whose wait a signal can end, or until the caller calls `write_held`.
+// until the next draw, whose wait a signal can end, or until the last save is over.
 import screen_io { ScreenIo }
 import system { Stdout }
 
@@ -16,19 +16,19 @@ fn Backlog.put_back(edit self, bytes: [u8]) { @bytes = concat([bytes, @bytes]) }
 
 fn Backlog.take_all(edit self) -> List<u8> { replace(edit @bytes, []) }
 
-// Returns what it was before.
-fn Backlog.set_suspending(edit self, is_so: Bool) -> Bool { replace(edit @is_suspending, is_so) }
+fn Backlog.set_suspending(edit self, is_so: Bool) { @is_suspending = is_so }
 
-pub shared port Held = Backlog { add, put_back, take_all, set_suspending }
+fn Backlog.may_flush(self) -> Bool { @is_suspending }
+
+pub shared port Held = Backlog { add, put_back, take_all, set_suspending, may_flush }
 
 pub data HoldWrites {}
 
 pub HoldWrites is Stdout {
   fn write(self, data: [u8]) { Held.add(data) }
 
-  // The shell's screen has to be back before the program stops, so that one flush goes through.
   fn flush(self) -> Stdout.flush {
-    if Held.set_suspending(false) { write_held() } else { :done }
+    if Held.may_flush() { write_and_flush(Held.take_all()) } else { :done }
   }
 
   // A draw that's cut short gets no more time, which would come out of the last save's.
@@ -49,7 +49,8 @@ pub HoldWrites is Stdout {
   }
 }
 
-// This goes inside HoldWrites.
+// Lets Ctrl-Z give the shell its screen back, which has to reach the terminal before the program
+// stops. Its Stdout has to be HoldWrites, so that it can wait for what's held.
 pub data WaitToSuspend {}
 
 pub WaitToSuspend is ScreenIo {
@@ -59,8 +60,11 @@ pub WaitToSuspend is ScreenIo {
   fn suspend(self) -> ScreenIo.suspend {
     match Stdout.write_unbuffered([], 0) {
       :done => {
-        _ = Held.set_suspending(true)
-        ScreenIo.suspend()
+        // std/terminal flushes once, just before it stops. What it writes at `fg` is held as usual.
+        Held.set_suspending(true)
+        answer = ScreenIo.suspend()
+        Held.set_suspending(false)
+        answer
       }
       :timed_out | :canceled => :canceled
       :torn(_) | :failed(_) | :malformed => :unavailable
@@ -68,8 +72,8 @@ pub WaitToSuspend is ScreenIo {
   }
 }
 
-// Call this outside HoldWrites. It blocks for as long as the terminal is frozen.
-pub fn write_held() -> Stdout.flush {
-  Stdout.write(Held.take_all())
+// This blocks for as long as the terminal is frozen.
+pub fn write_and_flush(held: [u8]) -> Stdout.flush {
+  Stdout.write(held)
   Stdout.flush()
 }

@@ -30,6 +30,6 @@ test "what's held comes out once and in order, wherever a draw is cut short" {
     else => 0
   }
 
-  expect write_held() is :done and Stdout.out == "held{"draw"[..drawn]}"
+  expect write_and_flush(Held.take_all()) is :done and Stdout.out == "held{"draw"[..drawn]}"
   expect drawn == max(room - 4, 0)
 }

@@ -168,3 +168,17 @@ test "Ctrl-Z gives the shell its screen back, and the table is drawn again after
     }) == 0
   }
 }
+
+test "after Ctrl-Z and fg, a frozen terminal still doesn't hold up the last save" {
+  run_as_written()
+  Stdin.after(1s, "aA\r{ctrl_z}")
+  Signals.after(1100ms, :cont)
+  Stdin.after(3s, "aB\r")
+  Signals.after(5s, :term)
+  frozen_at = Clock.monotonic() + 2500ms
+  with Stdout = FreezingStdout { frozen_at, takes_part: false, sketch: "A B" } {
+    _ = run_with(() => suffer(:replaced))
+  }
+
+  expect saved_sketch("plan.json.unsaved-1") == "A B"
+}
