@@ -15,12 +15,19 @@ pub spec fn parts_under(outline: Outline, parent: Int?) -> Int {
   })
 }
 
-// Whether the question at `at` gets its parts' worth of its parent's allowance, or at the top level
-// of the starting allowance.
+// What the family of the question at `at` divides before anything is handed on: its parent's
+// allowance, or else the start. Only claims use this, and the code works it out for itself.
+pub spec fn source_for(start: Fraction, stakes: [Stake], at: Int) -> Fraction {
+  require 0 <= at < stakes.size and (stakes[at].parent else -1) < at
+
+  if stakes[at].parent is some(parent) { stakes[parent].allowance } else { start }
+}
+
+// Whether the question at `at` gets its parts' worth of what its family divides.
 pub spec fn has_its_stake(outline: Outline, start: Fraction, stakes: [Stake], at: Int) -> Bool {
   if not 0 <= at < stakes.size or not outline.has_parent(at, stakes[at].parent) { return false }
   stake = stakes[at]
-  source = if stake.parent is some(parent) { stakes[parent].allowance } else { start }
+  source = source_for(start, stakes, at)
   rule = if stake.parent is some(parent) {
     outline.questions[parent].children_rule
   } else {
@@ -56,8 +63,8 @@ pub spec fn parts_in_family(stakes: [Stake], parent: Int?) -> Int {
 
 // What `are_stakes_of` says of the stakes alone, which is all that the rounds look at.
 pub spec fn is_divided(start: Fraction, stakes: [Stake]) -> Bool {
-  is_tree(stakes) and every stake in stakes {
-    source = if stake.parent is some(parent) { stakes[parent].allowance } else { start }
+  is_tree(stakes) and every at, stake in stakes {
+    source = source_for(start, stakes, at)
     whole = parts_in_family(stakes, stake.parent)
     stake.allowance.equals(source.top() * stake.parts, source.bottom() * whole)
   }

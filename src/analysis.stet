@@ -2,7 +2,7 @@
 // its claims keep it from going stale.
 part guarantees
 
-import ./allowances { Stake, has_its_stake, is_divided, are_stakes_of, parts_in_family }
+import ./allowances { Stake, has_its_stake, is_divided, are_stakes_of, parts_in_family, source_for }
 import ./budget { amounts_at }
 import ./fraction { Ratio }
 import ./growth
@@ -12,6 +12,7 @@ import ./plan { Plan }
 import ./rounds { Trial }
 import ./totals { total_is_within }
 import ./verdicts { Outcome, is_judged }
+import ./lemmas/ratios
 
 pub type Analysis {
   pub readonly plan: Plan,

@@ -8,6 +8,7 @@ import ./handing_on {
   allowance_of, is_reached, parts_carried, parts_counted, portion_of, source_of, whole_of,
 }
 import ./totals { in_units, total_is_within, units_add_up }
+import ./lemmas/ratios
 
 // What each question holds at one moment, or would hold if it had been reached.
 pub spec fn amounts_at(start: Fraction, stakes: [Stake], has_passed: [Bool]) -> [Ratio] {
@@ -185,7 +186,7 @@ proof fn family_is_within_source(
   } by {
     if stakes[at].parent == parent {
       portion = portion_of(stakes, has_passed, at)
-      portion_in_units(source, source_units, portion, units[at], denominator, whole)
+      ratios.portion_in_units(source, source_units, portion, units[at], denominator, whole)
     }
   }
 
@@ -235,19 +236,4 @@ proof fn no_part_is_held_twice(stakes: [Stake], has_passed: [Bool], parent: Int?
       prove is_under_next == (stakes[count - 1].rule == :next)
     }
   }
-}
-
-// Over a common denominator, a portion's numerator is its parts / whole of its source's.
-proof fn portion_in_units(
-  source: Ratio,
-  source_units: Int,
-  portion: Ratio,
-  units: Int,
-  denominator: Int,
-  whole: Int,
-) {
-  require source.bottom > 0 and portion.bottom > 0 and (portion.top == 0 or portion.bottom == whole)
-  require source.equals(source_units, denominator)
-    and source.times(portion).equals(units, denominator)
-  claim whole * units == source_units * portion.top and (whole > 0 or units == 0)
 }

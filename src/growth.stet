@@ -1,8 +1,9 @@
 // Proves that a pass never lowers what an unfinished branch holds. That's why handing on costs no
 // conclusion, and why the order of testing doesn't matter. Nothing here runs.
-import ./allowances { Stake, is_divided, is_tree, parts_in_family }
+import ./allowances { Stake, is_divided, is_tree, parts_in_family, source_for }
 import ./fraction { Fraction, Ratio }
 import ./handing_on { allowance_of, is_finished, parts_carried, portion_of, source_of, whole_of }
+import ./lemmas/ratios
 
 // Whether all that has passed at one moment has passed at another.
 pub spec fn leads_to(earlier: [Bool], later: [Bool]) -> Bool {
@@ -97,10 +98,9 @@ pub proof fn column_is_before_handing_on(
     column_is_before_handing_on(start, stakes, has_passed, parent)
   }
 
-  source = if stake.parent is some(parent) { stakes[parent].allowance } else { start }
-  same_portion(
+  ratios.same_portion(
     stake.allowance.ratio(),
-    source.ratio(),
+    source_for(start, stakes, at).ratio(),
     source_of(start, stakes, has_passed, stake.parent),
     stake.parts,
     whole,
@@ -113,17 +113,4 @@ proof fn nothing_is_carried(stakes: [Stake], has_passed: [Bool], parent: Int?, a
   claim parts_carried(stakes, has_passed, parent, at) == 0
 
   if at > 0 { nothing_is_carried(stakes, has_passed, parent, at - 1) }
-}
-
-// A portion of one source is the same portion of an equal one.
-pub proof fn same_portion(portion: Ratio, source: Ratio, equal: Ratio, parts: Int, whole: Int) {
-  require source.bottom > 0 and source.equals(equal.top, equal.bottom)
-  require portion.equals(source.top * parts, source.bottom * whole)
-  claim portion.equals(equal.top * parts, equal.bottom * whole)
-}
-
-pub proof fn order_is_transitive(low: Ratio, middle: Ratio, high: Ratio) {
-  require low.bottom > 0 and middle.bottom > 0 and high.bottom > 0
-  require low.is_at_most(middle) and middle.is_at_most(high)
-  claim low.is_at_most(high)
 }

@@ -78,7 +78,7 @@ pub proof fn handing_on_costs_no_conclusion(
   )
   rules_leave_the_column_alone(kept, ruled, at)
   if kept.outcomes[set_index].p_values[at] is some(p_value) {
-    growth.order_is_transitive(
+    ratios.order_is_transitive(
       p_value.ratio(),
       kept.stakes[at].allowance.ratio(),
       ruled.stakes[at].allowance.ratio(),
@@ -114,28 +114,15 @@ pub proof fn rules_leave_the_column_alone(first: Analysis, second: Analysis, at:
   whole = parts_in_family(first.stakes, other.parent)
   prove whole == parts_in_family(second.stakes, other.parent) and whole > 0
   if other.parent is some(parent) { rules_leave_the_column_alone(first, second, parent) }
-  source = if other.parent is some(parent) {
-    first.stakes[parent].allowance
-  } else {
-    first.plan.start
-  }
-
-  equal = if other.parent is some(parent) {
-    second.stakes[parent].allowance
-  } else {
-    second.plan.start
-  }
-
-  growth.same_portion(
-    first.stakes[at].allowance.ratio(),
-    source.ratio(),
-    equal.ratio(),
-    other.parts,
-    whole,
+  portion = Ratio { top: other.parts, bottom: whole }
+  ratios.portions_are_equal(
+    first.stakes[at].allowance,
+    source_for(first.plan.start, first.stakes, at),
+    portion,
+    other.allowance,
+    source_for(second.plan.start, second.stakes, at),
+    portion,
   )
-  portion = equal.ratio().times(Ratio { top: other.parts, bottom: whole })
-  growth.order_is_transitive(first.stakes[at].allowance.ratio(), portion, other.allowance.ratio())
-  growth.order_is_transitive(other.allowance.ratio(), portion, first.stakes[at].allowance.ratio())
 }
 
 // A branch is finished exactly when its question and all beneath it in the outline have passed.

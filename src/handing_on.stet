@@ -78,7 +78,7 @@ pub spec fn allowance_of(start: Fraction, stakes: [Stake], has_passed: [Bool], a
   source.times(portion_of(stakes, has_passed, at))
 }
 
-// The allowance that the family under this parent divides.
+// What the family under this parent divides at this moment.
 pub spec fn source_of(start: Fraction, stakes: [Stake], has_passed: [Bool], parent: Int?) -> Ratio {
   require if parent is some(at) { 0 <= at < stakes.size }
 

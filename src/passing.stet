@@ -98,7 +98,7 @@ pub proof fn column_is_enough(trial: Trial, has_passed: [Bool], at: Int) {
   column = trial.stakes[at].allowance.ratio()
   first = allowance_of(trial.start, trial.stakes, trial.passed_after(0), at)
   held = allowance_of(trial.start, trial.stakes, has_passed, at)
-  growth.order_is_transitive(column, first, held)
+  ratios.order_is_transitive(column, first, held)
 }
 
 // Wherever testing can end, all that the rounds pass has passed.

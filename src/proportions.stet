@@ -1,11 +1,12 @@
 // Says what a typed allowance has to do, and proves that parts in the right proportions do it.
 // Nothing here runs.
 import big { Nat }
-import ./allowances { Stake, has_its_stake, is_tree, parts_in_family }
+import ./allowances { Stake, has_its_stake, is_tree, parts_in_family, source_for }
 import ./analysis { Analysis }
 import ./fraction { Fraction, Ratio }
 import ./numerals { stands_for }
 import ./outline { Outline }
+import ./lemmas/ratios
 
 pub spec fn is_last_sibling(stakes: [Stake], at: Int) -> Bool {
   require 0 <= at < stakes.size
@@ -32,13 +33,6 @@ pub spec fn parts_making_up(stakes: [Stake], at: Int) -> Int {
 
   range_list(0, stakes.size)
     .sum(other => if makes_up(stakes, at, other) { stakes[other].parts } else { 0 })
-}
-
-// What the family of the question at `at` divides.
-pub spec fn source_for(start: Fraction, stakes: [Stake], at: Int) -> Fraction {
-  require 0 <= at < stakes.size and is_tree(stakes)
-
-  if stakes[at].parent is some(parent) { stakes[parent].allowance } else { start }
 }
 
 // Whether a figure leaves something for the siblings that make up the difference. If there are
@@ -282,7 +276,7 @@ proof fn source_is_left_alone(parent: Int, earlier: Analysis, later: Analysis, a
   prove whole == parts_in_family(later.stakes, was.parent)
   family_has_parts(earlier.stakes, at)
   if was.parent is some(above) { source_is_left_alone(parent, earlier, later, above) }
-  portions_are_equal(
+  ratios.portions_are_equal(
     later.stakes[at].allowance,
     source_for(later.plan.start, later.stakes, at),
     Ratio { top: was.parts, bottom: whole },
@@ -290,33 +284,6 @@ proof fn source_is_left_alone(parent: Int, earlier: Analysis, later: Analysis, a
     source_for(earlier.plan.start, earlier.stakes, at),
     Ratio { top: was.parts, bottom: whole },
   )
-}
-
-// Equal portions of equal sources are equal.
-proof fn portions_are_equal(
-  first: Fraction,
-  first_source: Fraction,
-  first_portion: Ratio,
-  second: Fraction,
-  second_source: Fraction,
-  second_portion: Ratio,
-) {
-  spec one = first_source.ratio().times(first_portion)
-  spec other = second_source.ratio().times(second_portion)
-
-  require first_portion.bottom > 0 and second_portion.bottom > 0
-  require first.equals(one.top, one.bottom) and second.equals(other.top, other.bottom)
-  require first_source.equals(second_source.top(), second_source.bottom())
-  require first_portion.equals(second_portion.top, second_portion.bottom)
-
-  claim first.equals(second.top(), second.bottom())
-
-  prove one.equals(other.top, other.bottom)
-}
-
-proof fn divisor_cancels(top: Int, bottom: Int, other_top: Int, other_bottom: Int, divisor: Int) {
-  require divisor > 0 and top * divisor * other_bottom == other_top * bottom * divisor
-  claim top * other_bottom == other_top * bottom
 }
 
 proof fn parts_add_up(stakes: [Stake], parent: Int?, weights: [Nat], divisor: Int, count: Int) {
@@ -370,7 +337,7 @@ pub proof fn weights_give_the_figure(
   family_has_parts(before, at)
   family_has_parts(after, at)
   prove total == divisor * new_whole and divisor > 0
-  portions_are_equal(
+  ratios.portions_are_equal(
     after[at].allowance,
     new_source,
     Ratio { top: after[at].parts, bottom: new_whole },
@@ -386,8 +353,8 @@ pub proof fn weights_give_the_figure(
   } by {
     prove weights[other].value() == after[other].parts * divisor
     prove weights[other].value() * whole == had.parts * total
-    divisor_cancels(after[other].parts, new_whole, had.parts, whole, divisor)
-    portions_are_equal(
+    ratios.divisor_cancels(after[other].parts, new_whole, had.parts, whole, divisor)
+    ratios.portions_are_equal(
       after[other].allowance,
       new_source,
       Ratio { top: after[other].parts, bottom: new_whole },
@@ -406,7 +373,7 @@ pub proof fn weights_give_the_figure(
   } by {
     prove weights[one].value() == after[one].parts * divisor
     prove weights[other].value() == after[other].parts * divisor
-    divisor_cancels(
+    ratios.divisor_cancels(
       after[one].parts,
       after[other].parts,
       before[one].parts,

@@ -6,6 +6,7 @@ import ./fraction { Fraction }
 import ./growth { leads_to }
 import ./handing_on { allowance_of, is_reached }
 import ./notation { Probability }
+import ./lemmas/ratios
 
 // `stakes` and `p_values` are in the outline's order.
 pub data Trial { start: read Fraction, stakes: [Stake], p_values: [Probability?] }
