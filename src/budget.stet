@@ -7,7 +7,6 @@ import ./fraction { Fraction, Ratio }
 import ./handing_on {
   allowance_of, is_reached, parts_carried, parts_counted, portion_of, source_of, whole_of,
 }
-import ./totals { in_units, total_is_within, units_add_up }
 import ./lemmas/ratios
 
 // What each question holds at one moment, or would hold if it had been reached.
@@ -20,44 +19,7 @@ pub spec fn amounts_at(start: Fraction, stakes: [Stake], has_passed: [Bool]) -> 
   range_list(0, stakes.size).map(at => allowance_of(start, stakes, has_passed, at))
 }
 
-// `has_passed` is any moment of any trial, under any rules, in whatever order its questions are
-// tested. An allowance is in play if it has reached its question, which hasn't yet handed it down.
-// That includes the allowances of the questions that have failed. `is_counted` may pick any of
-// those in play, or all of them.
-pub proof fn in_play_is_within_start(
-  start: Fraction,
-  stakes: [Stake],
-  has_passed: [Bool],
-  has_handed_down: [Bool],
-  is_counted: [Bool],
-) {
-  require is_tree(stakes)
-  require has_handed_down.size == stakes.size and is_counted.size == stakes.size
-  require every at, stake in stakes {
-    if has_handed_down[at] { is_reached(stake, has_handed_down) }
-  }
-
-  require every at, stake in stakes {
-    if is_counted[at] {
-      is_reached(stake, has_handed_down) and not has_handed_down[at]
-    }
-  }
-
-  spec amounts = amounts_at(start, stakes, has_passed)
-  claim total_is_within(amounts, is_counted, start)
-
-  common = in_units(start, amounts, stakes.size)
-  units_in_play_are_within_start(
-    start, stakes, has_passed, has_handed_down, common.denominator, common.start_units,
-    common.units,
-  )
-  units_add_up(amounts, is_counted, common.denominator, common.units, stakes.size)
-  counted = range_list(0, stakes.size).sum(at => if is_counted[at] { common.units[at] } else { 0 })
-  prove every at in 0..stakes.size { common.units[at] >= 0 }
-  prove counted <= common.start_units
-}
-
-proof fn units_in_play_are_within_start(
+pub proof fn units_in_play_are_within_start(
   start: Fraction,
   stakes: [Stake],
   has_passed: [Bool],

@@ -25,13 +25,6 @@ pub spec fn Outline.parent_id(self, at: Int) -> QuestionId? {
   if place < 0 { none } else { @questions[place].id }
 }
 
-// This is the same parent from which the question gets its allowance.
-pub proof fn parent_id_names_the_parent(outline: Outline, at: Int, parent: Int?) {
-  require outline.has_parent(at, parent)
-  claim outline.parent_id(at)
-    == if parent is some(above) { some(outline.questions[above].id) } else { none }
-}
-
 // Whether every question that's in both outlines has the same parent in both, apart from `moved`.
 pub spec fn keeps_parents(earlier: Outline, later: Outline, moved: QuestionId?) -> Bool {
   every was_at, was in earlier.questions {

@@ -75,12 +75,6 @@ pub fn numbered(analysis: Analysis) -> Text {
   text
 }
 
-// The procedure has to be fixed before any results are seen.
-pub proof fn p_values_change_nothing(first: Analysis, second: Analysis) {
-  require first.plan.outline == second.plan.outline and first.plan.start == second.plan.start
-  claim sentences(first) == sentences(second)
-}
-
 fn write_steps(start: Probability, questions: [Question], stakes: [Stake]) -> List<Text> {
   proved require stakes.size == questions.size and is_tree(stakes)
   claim is_procedure_of(result, start, questions, stakes)

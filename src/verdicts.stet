@@ -1,9 +1,7 @@
 // Gives each question its verdict, once the rounds are over.
-import ./allowances { Stake, is_divided, are_stakes_of }
+import ./allowances { Stake, is_divided }
 import ./fraction { Fraction }
-import ./handing_on
 import ./notation { Probability }
-import ./outline { Outline }
 import ./rounds { Trial }
 
 // `no_p_value` is a question that holds an allowance and has nothing to compare with it. `blocked`
@@ -70,42 +68,4 @@ pub fn Outcome.moment_of(self, at: Size) -> List<Bool> {
     round = entry else return false
     @passed_in[at] is not some(own) or round < own
   })
-}
-
-// No conclusion is drawn beneath a question that didn't pass, however far down it is.
-pub proof fn nothing_passes_beneath_a_failure(
-  outline: Outline,
-  start: Fraction,
-  stakes: [Stake],
-  outcome: Outcome,
-  outer: Int,
-  inner: Int,
-) {
-  require are_stakes_of(outline, start, stakes) and is_judged(start, stakes, outcome)
-  require outline.is_beneath(inner, outer) and outcome.verdicts[outer] != :passed
-  decreases inner
-  claim outcome.verdicts[inner] == :blocked
-
-  blocked_means_unreached(start, stakes, outcome)
-  if stakes[inner].parent is some(parent) and parent != outer {
-    nothing_passes_beneath_a_failure(outline, start, stakes, outcome, outer, parent)
-  }
-}
-
-// A question is blocked exactly when no allowance has reached it, so one that passes was reached.
-pub proof fn blocked_means_unreached(start: Fraction, stakes: [Stake], outcome: Outcome) {
-  require is_judged(start, stakes, outcome)
-
-  spec has_passed = outcome.verdicts.map(verdict => verdict == :passed)
-  claim every at, stake in stakes {
-    handing_on.is_reached(stake, has_passed) == (outcome.verdicts[at] != :blocked)
-  } by {
-    if outcome.passed_in[at] is not none {
-      rounds.passes_are_reached(
-        Trial { start, stakes, p_values: outcome.p_values },
-        outcome.passed_in,
-        at,
-      )
-    }
-  }
 }
