@@ -6,10 +6,11 @@
 part of analysis
 
 import ./allowances { has_its_stake, is_tree, parts_in_family, source_for }
-import ./budget { amounts_at }
+import ./lemmas/budget
 import ./fraction { Fraction, Ratio }
-import ./handing_on { is_finished, is_reached }
+import ./handing_on { amounts_at, is_finished, is_reached }
 import ./lemmas/branches
+import ./lemmas/passing
 import ./lemmas/ratios
 import ./outline { Outline }
 import ./procedure
@@ -113,12 +114,12 @@ pub proof fn in_play_is_within_start(
   spec amounts = amounts_at(start, stakes, has_passed)
   claim total_is_within(amounts, is_counted, start)
 
-  common = totals.in_units(start, amounts, stakes.size)
+  common = budget.in_units(start, amounts, stakes.size)
   budget.units_in_play_are_within_start(
     start, stakes, has_passed, has_handed_down, common.denominator, common.start_units,
     common.units,
   )
-  totals.units_add_up(amounts, is_counted, common.denominator, common.units, stakes.size)
+  budget.units_add_up(amounts, is_counted, common.denominator, common.units, stakes.size)
   counted = range_list(0, stakes.size).sum(at => if is_counted[at] { common.units[at] } else { 0 })
   prove every at in 0..stakes.size { common.units[at] >= 0 }
   prove counted <= common.start_units
@@ -219,7 +220,7 @@ pub proof fn explanations_go_by_the_deciding_round(
 
   if outcome.passed_in[at] is some(round) {
     prove every other, passed in moment { passed == trial.passed_after(round)[other] } by {
-      rounds.record_gives_each_round(trial, outcome.passed_in, round, other)
+      passing.record_gives_each_round(trial, outcome.passed_in, round, other)
     }
 
     prove moment == trial.passed_after(round)
@@ -278,7 +279,7 @@ pub proof fn handing_on_costs_no_conclusion(
     prove has_its_stake(kept.plan.outline, kept.plan.start, kept.stakes, each)
   }
 
-  rounds.kept_passes_are_within_column(
+  passing.kept_passes_are_within_column(
     trial_of(kept, set_index),
     kept.outcomes[set_index].passed_in,
     at,
@@ -292,13 +293,13 @@ pub proof fn handing_on_costs_no_conclusion(
     )
   }
 
-  rounds.passes_are_reached(trial_of(kept, set_index), kept.outcomes[set_index].passed_in, at)
+  passing.passes_are_reached(trial_of(kept, set_index), kept.outcomes[set_index].passed_in, at)
   if kept.stakes[at].parent is some(parent) {
     handing_on_costs_no_conclusion(kept, ruled, set_index, parent)
   }
 
   if not passes_of(ruled, set_index)[at] {
-    rounds.column_is_enough(trial_of(ruled, set_index), passes_of(ruled, set_index), at)
+    passing.column_is_enough(trial_of(ruled, set_index), passes_of(ruled, set_index), at)
   }
 }
 
@@ -313,12 +314,12 @@ pub proof fn order_of_testing_changes_nothing(analysis: Analysis, set_index: Siz
 
   claim trial.passed_in_turn(order) == passes_of(analysis, set_index)
 
-  rounds.turns_lead_to_any_end(trial, order, passes_of(analysis, set_index))
+  passing.turns_lead_to_any_end(trial, order, passes_of(analysis, set_index))
   prove every at, entry in analysis.outcomes[set_index].passed_in {
     entry is none or trial.passed_in_turn(order)[at]
   } by {
     if entry is some(round) {
-      rounds.rounds_lead_to_any_end(trial, round + 1, trial.passed_in_turn(order))
+      passing.rounds_lead_to_any_end(trial, round + 1, trial.passed_in_turn(order))
     }
   }
 }

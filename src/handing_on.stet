@@ -78,6 +78,16 @@ pub spec fn allowance_of(start: Fraction, stakes: [Stake], has_passed: [Bool], a
   source.times(portion_of(stakes, has_passed, at))
 }
 
+// What each question holds at one moment, or would hold if it had been reached.
+pub spec fn amounts_at(start: Fraction, stakes: [Stake], has_passed: [Bool]) -> [Ratio] {
+  opaque
+
+  claim result.size == stakes.size
+  claim every at, amount in result { amount == allowance_of(start, stakes, has_passed, at) }
+
+  range_list(0, stakes.size).map(at => allowance_of(start, stakes, has_passed, at))
+}
+
 // What the family under this parent divides at this moment.
 pub spec fn source_of(start: Fraction, stakes: [Stake], has_passed: [Bool], parent: Int?) -> Ratio {
   require if parent is some(at) { 0 <= at < stakes.size }

@@ -1,12 +1,9 @@
 // Tests one imagined set of p-values in rounds, until a round passes nothing.
-part passing
-
 import ./allowances { Stake, is_divided }
 import ./fraction { Fraction }
-import ./growth { leads_to }
 import ./handing_on { allowance_of, is_reached }
+import ./lemmas/passing
 import ./notation { Probability }
-import ./lemmas/ratios
 
 // `stakes` and `p_values` are in the outline's order.
 pub data Trial { start: read Fraction, stakes: [Stake], p_values: [Probability?] }
@@ -28,6 +25,17 @@ pub spec fn Trial.passed_after(self, count: Int) -> [Bool] {
   if count <= 0 { return places.map(_ => false) }
   before = @passed_after(count - 1)
   places.map(at => before[at] or @can_pass(before, at))
+}
+
+// Which questions have passed after these have been tested, one at a time. Allowances move after
+// each test, and a question may be tested many times.
+pub spec fn Trial.passed_in_turn(self, order: [Int]) -> [Bool] {
+  decreases order.size
+  claim result.size == @stakes.size
+
+  last = order.last() else return @passed_after(0)
+  before = @passed_in_turn(order[..order.size - 1])
+  if @can_pass(before, last) { before.with_item_at(last, true) } else { before }
 }
 
 // Whether no other question can pass.
@@ -52,7 +60,7 @@ pub fn Trial.run(self) -> List<Size?> {
 
   if @stakes.all(stake => stake.rule == :keep) {
     downward = @run_downward()
-    proof downward_is_in_rounds(self, downward)
+    proof passing.downward_is_in_rounds(self, downward)
     return downward
   }
 
@@ -96,6 +104,24 @@ fn Trial.test_round(self, has_passed: [Bool]) -> List<Bool> {
       and @p_values[at] is some(p_value)
       and allowance.covers(p_value)
   })
+}
+
+// Whether a question's p-value is within the Allowance column's figure.
+pub spec fn Trial.is_within_column(self, at: Int) -> Bool {
+  0 <= at < @stakes.size
+    and @p_values.get(at) is some(some(p_value))
+    and p_value.ratio().is_at_most(@stakes[at].allowance.ratio())
+}
+
+// Whether a question passes in the round after its parent, or never if it's not within that figure.
+pub spec fn Trial.follows_parent(self, passed_in: [Size?], at: Int) -> Bool {
+  require 0 <= at < passed_in.size <= @stakes.size
+
+  if not @is_within_column(at) { return passed_in[at] is none }
+  parent = @stakes[at].parent else return passed_in[at] == 0
+  if parent >= at { return false }
+  earlier = passed_in[parent] else return passed_in[at] is none
+  passed_in[at] is some(round) and round == earlier + 1
 }
 
 // Where nothing is handed on, a question passes in the round after its parent or never. So one look

@@ -5,6 +5,7 @@ import /src/fraction { Fraction }
 import /src/handing_on { is_finished }
 import /src/rounds { Trial }
 import /src/verdicts { Outcome, is_judged }
+import ./passing
 
 // A question is blocked exactly when no allowance has reached it, so one that passes was reached.
 pub proof fn blocked_means_unreached(start: Fraction, stakes: [Stake], outcome: Outcome) {
@@ -15,7 +16,7 @@ pub proof fn blocked_means_unreached(start: Fraction, stakes: [Stake], outcome: 
     handing_on.is_reached(stake, has_passed) == (outcome.verdicts[at] != :blocked)
   } by {
     if outcome.passed_in[at] is not none {
-      rounds.passes_are_reached(
+      passing.passes_are_reached(
         Trial { start, stakes, p_values: outcome.p_values },
         outcome.passed_in,
         at,

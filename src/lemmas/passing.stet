@@ -1,21 +1,9 @@
-// Lemmas about which questions pass. Nothing here runs.
-part of rounds
-
-pub spec fn Trial.is_within_column(self, at: Int) -> Bool {
-  0 <= at < @stakes.size
-    and @p_values.get(at) is some(some(p_value))
-    and p_value.ratio().is_at_most(@stakes[at].allowance.ratio())
-}
-
-spec fn Trial.follows_parent(self, passed_in: [Size?], at: Int) -> Bool {
-  require 0 <= at < passed_in.size <= @stakes.size
-
-  if not @is_within_column(at) { return passed_in[at] is none }
-  parent = @stakes[at].parent else return passed_in[at] == 0
-  if parent >= at { return false }
-  earlier = passed_in[parent] else return passed_in[at] is none
-  passed_in[at] is some(round) and round == earlier + 1
-}
+// Lemmas about which questions pass.
+import /src/allowances { is_divided }
+import /src/handing_on { allowance_of, is_reached }
+import /src/rounds { Trial }
+import ./growth { leads_to }
+import ./ratios
 
 // Until something is handed on, a question is tested at the Allowance column's figure.
 pub proof fn column_decides(trial: Trial, has_passed: [Bool], at: Int) {
@@ -36,7 +24,7 @@ pub proof fn kept_passes_are_within_column(trial: Trial, passed_in: [Size?], at:
   if passed_in[at] is some(round) { column_decides(trial, trial.passed_after(round), at) }
 }
 
-proof fn downward_is_in_rounds(trial: Trial, passed_in: [Size?]) {
+pub proof fn downward_is_in_rounds(trial: Trial, passed_in: [Size?]) {
   require is_divided(trial.start, trial.stakes) and passed_in.size == trial.stakes.size
   require every stake in trial.stakes { stake.rule == :keep }
   require every at in 0..passed_in.size { trial.follows_parent(passed_in, at) }
@@ -126,17 +114,6 @@ pub proof fn passes_are_reached(trial: Trial, passed_in: [Size?], at: Int) {
   if passed_in[at] is some(round) {
     rounds_lead_to_any_end(trial, round, passed_in.map(entry => entry is not none))
   }
-}
-
-// Which questions have passed after these have been tested, one at a time. Allowances move after
-// each test, and a question may be tested many times.
-pub spec fn Trial.passed_in_turn(self, order: [Int]) -> [Bool] {
-  decreases order.size
-  claim result.size == @stakes.size
-
-  last = order.last() else return @passed_after(0)
-  before = @passed_in_turn(order[..order.size - 1])
-  if @can_pass(before, last) { before.with_item_at(last, true) } else { before }
 }
 
 // Wherever testing can end, all that passes in any order has passed.

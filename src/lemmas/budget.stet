@@ -1,23 +1,14 @@
-// Proves that the allowances in play never total more than the starting amount. Nothing here runs.
+// Lemmas that show that the allowances in play never total more than the starting amount.
 //
 // To add fractions up, the proof puts them over a common denominator. `units` are their numerators
 // over that.
-import ./allowances { Stake, is_tree }
-import ./fraction { Fraction, Ratio }
-import ./handing_on {
+import /src/allowances { Stake, is_tree }
+import /src/fraction { Fraction, Ratio }
+import /src/handing_on {
   allowance_of, is_reached, parts_carried, parts_counted, portion_of, source_of, whole_of,
 }
-import ./lemmas/ratios
-
-// What each question holds at one moment, or would hold if it had been reached.
-pub spec fn amounts_at(start: Fraction, stakes: [Stake], has_passed: [Bool]) -> [Ratio] {
-  opaque
-
-  claim result.size == stakes.size
-  claim every at, amount in result { amount == allowance_of(start, stakes, has_passed, at) }
-
-  range_list(0, stakes.size).map(at => allowance_of(start, stakes, has_passed, at))
-}
+import /src/totals { are_fractions, total_of }
+import ./ratios
 
 pub proof fn units_in_play_are_within_start(
   start: Fraction,
@@ -197,5 +188,55 @@ proof fn no_part_is_held_twice(stakes: [Stake], has_passed: [Bool], parent: Int?
     if stakes[count - 1].parent == parent {
       prove is_under_next == (stakes[count - 1].rule == :next)
     }
+  }
+}
+
+// `start_units` and `units` are numerators over `denominator`.
+pub spec data InUnits { denominator: Int, start_units: Int, units: List<Int> }
+
+// Puts the starting allowance and the first `count` amounts over the product of their denominators.
+pub spec fn in_units(start: Fraction, amounts: [Ratio], count: Int) -> InUnits {
+  opaque
+
+  require 0 <= count <= amounts.size and are_fractions(amounts)
+  decreases count
+  claim result.denominator > 0 and start.equals(result.start_units, result.denominator)
+  claim result.units.size == count
+  claim every at in 0..count { amounts[at].equals(result.units[at], result.denominator) }
+
+  if count == 0 {
+    return InUnits { denominator: start.bottom(), start_units: start.top(), units: [] }
+  }
+
+  rest = in_units(start, amounts, count - 1)
+  last = amounts[count - 1]
+  InUnits {
+    denominator: rest.denominator * last.bottom,
+    start_units: rest.start_units * last.bottom,
+    units: rest.units.map(units => units * last.bottom) + [last.top * rest.denominator],
+  }
+}
+
+// Over a common denominator, adding the numerators adds the fractions.
+pub proof fn units_add_up(
+  amounts: [Ratio],
+  is_counted: [Bool],
+  denominator: Int,
+  units: [Int],
+  count: Int,
+) {
+  require 0 <= count <= amounts.size
+    and is_counted.size == amounts.size
+    and units.size == amounts.size
+  require are_fractions(amounts)
+    and every at, amount in amounts { amount.equals(units[at], denominator) }
+  decreases count
+
+  spec total = total_of(amounts, is_counted, count)
+  claim total.top * denominator
+    == range_list(0, count).sum(at => if is_counted[at] { units[at] } else { 0 }) * total.bottom
+
+  if count > 0 {
+    units_add_up(amounts, is_counted, denominator, units, count - 1)
   }
 }
