@@ -3,6 +3,7 @@ import big { Nat }
 import ./allowances { Stake, is_divided, parts_in_family }
 import ./analysis { Analysis }
 import ./fraction { Fraction }
+import ./lemmas/weighting
 import ./outline { Outline, Parts }
 import ./plan { Allowance }
 import ./proportions {
@@ -49,7 +50,7 @@ pub fn outline_giving(analysis: Analysis, at: Size, figure: Allowance) -> Outlin
       is_given(analysis.stakes, later.stakes, at, figure)
     }
   } by {
-    proportions.weights_give_the_figure(analysis, later, at, figure, weights, divisor.value())
+    weighting.weights_give_the_figure(analysis, later, at, figure, weights, divisor.value())
   }
 
   outline
@@ -75,13 +76,13 @@ fn weights_giving(start: Fraction, stakes: [Stake], at: Size, figure: Allowance)
   if making_up.is_zero() {
     if not (figure.is_at_most(source) and source.is_at_most(figure)) { fail Misfit.no_siblings }
     alone = roles.map(role => Nat.from_u64(if role == :chosen { 1 } else { 0 }))
-    proof proportions.only_child_weighs_all(start, stakes, at, figure, alone)
+    proof weighting.only_child_weighs_all(start, stakes, at, figure, alone)
     return alone
   }
 
   // Over a common denominator, these are one of the present parts, the figure, and what it leaves.
   whole = stakes[at].family_parts
-  proof proportions.family_has_parts(stakes, at)
+  proof weighting.family_has_parts(stakes, at)
   in_play = making_up.add(parts_of(stakes[at]))
   one_part = source.numerator.mul(figure.denominator)
   wanted = figure.numerator.mul(source.denominator).mul(whole)
@@ -105,7 +106,7 @@ fn weights_giving(start: Fraction, stakes: [Stake], at: Size, figure: Allowance)
     :outside_family => Nat.zero()
   })
 
-  proof proportions.scaled_parts_are_weights(
+  proof weighting.scaled_parts_are_weights(
     start,
     stakes,
     at,

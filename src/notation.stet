@@ -3,6 +3,7 @@
 import big { Nat, power }
 import system
 import ./fraction { Fraction }
+import ./lemmas/writing
 import ./numerals {
   decimal_value, fraction_text, is_cut_from, is_digits, is_probability, is_read_as, stands_for,
   whole_value, written_value,
@@ -56,7 +57,7 @@ fn parse_decimal(text: Str, shift: Size) -> Fraction? {
 
   (whole, after_point) = text.cut('.')
   places = after_point else ""
-  proof numerals.digits_join(whole, places)
+  proof writing.digits_join(whole, places)
   proof big.exponents_add(10, places.size, shift)
   Fraction(try parse_digits("{whole}{places}"), ten.pow(places.size + shift))
 }
@@ -72,7 +73,7 @@ pub fn as_fraction(value: Fraction) -> Text {
   claim result == fraction_text(value)
   claim stands_for(result, value)
 
-  proof numerals.fraction_reads_back(value)
+  proof writing.fraction_reads_back(value)
   if is_whole(value) { "{value.numerator}" } else { "{value.numerator}/{value.denominator}" }
 }
 
@@ -125,11 +126,11 @@ fn to_places(value: Probability, places: Size) -> ShortDecimal {
   var digits = division.quotient.decimal()
   zeros = places - digits.size
   proof value.numerator.equals_by_value(value.denominator)
-  proof numerals.digits_fit(division.quotient.value(), places)
+  proof writing.digits_fit(division.quotient.value(), places)
   if is_exact {
     spec all_digits = digits
     drop_final_zeros(edit digits)
-    proof numerals.zeros_cancel(
+    proof writing.zeros_cancel(
       value,
       value_of_digits(digits, 10),
       zeros + digits.size,
@@ -163,10 +164,10 @@ fn after_zeros(zeros: Size, digits: Str) -> Text {
     and value.bottom == power(10, zeros + digits.size)
 
   if max_leading_zeros < zeros < max_exponent {
-    proof numerals.exponent_reads_back(digits, zeros + 1)
+    proof writing.exponent_reads_back(digits, zeros + 1)
     "{digits[..1]}{if digits.size > 1 { "." } else { "" }}{digits[1..]}e-{zeros + 1}"
   } else {
-    proof numerals.point_reads_back("0".repeat(zeros), digits)
+    proof writing.point_reads_back("0".repeat(zeros), digits)
     "0.{"0".repeat(zeros)}{digits}"
   }
 }

@@ -1,6 +1,6 @@
 // Lemmas that show that a pass never lowers what an unfinished branch holds. That's why handing on
 // costs no conclusion, and why the order of testing doesn't matter.
-import /src/allowances { Stake, is_divided, is_tree, parts_in_family, source_for }
+import /src/allowances { Stake, is_divided, parts_in_family, source_for }
 import /src/fraction { Fraction, Ratio }
 import /src/handing_on { allowance_of, is_finished, parts_carried, portion_of, source_of, whole_of }
 import ./ratios
