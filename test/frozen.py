@@ -1,86 +1,60 @@
 #!/usr/bin/env python3
 """Ends the built program by a signal while its terminal takes no output, and its plan is unsaved."""
-import fcntl
-import json
 import os
-import pty
 import signal
-import struct
 import termios
 import time
 from pathlib import Path
 
-PROGRAM = os.environ["PROGRAM"]
+from on_terminal import Run
+
 HEART = (Path(__file__).parent.parent / "examples" / "heart.json").read_text()
 THEIRS = HEART + "\n"
 
 
-class Run:
-    """A run that has added a question to a plan that another program changed, and warned of it."""
+def start_unsaved(folder):
+    """Returns a run that has added a question to a plan that another program changed, and warned."""
+    os.mkdir(folder)
+    run = Run(f"{folder}/p.json", HEART, columns=160, rows=50)
+    run.wait_for("Conclusions")
+    run.plan.write_text(THEIRS)
+    run.press("aBleeding\r")
+    run.wait_for(r"\.unsaved")
+    return run
 
-    def __init__(self, name):
-        os.mkdir(name)
-        self.plan = Path(name, "p.json")
-        self.plan.write_text(HEART)
-        self.child, self.terminal = pty.fork()
-        if self.child == 0:
-            fcntl.ioctl(0, termios.TIOCSWINSZ, struct.pack("4H", 50, 160, 0, 0))
-            for each in [signal.SIGHUP, signal.SIGTERM]:
-                signal.signal(each, signal.SIG_DFL)
-            os.write(1, f"{os.ttyname(0)}\n".encode())
-            os.execve(PROGRAM, [PROGRAM, self.plan], {"TERM": "xterm"})
 
-        self.seen = b""
-        os.set_blocking(self.terminal, False)
-        self.wait_for(b"Conclusions")
-        self.plan.write_text(THEIRS)
-        os.write(self.terminal, b"aBleeding\r")
-        self.wait_for(b".unsaved")
+def fill(run):
+    for _ in range(20):
+        run.press("?")
+        time.sleep(0.03)
 
-    def wait_for(self, text):
-        deadline = time.monotonic() + 30
-        while text not in self.seen:
-            assert time.monotonic() < deadline, f"it didn't show {text}"
-            try:
-                self.seen += os.read(self.terminal, 1 << 16)
-            except BlockingIOError:
-                time.sleep(0.01)
 
-    def fill(self):
-        for _ in range(20):
-            os.write(self.terminal, b"?")
-            time.sleep(0.03)
-
-    def suspend_output(self):
-        its_end = os.open(self.seen.split()[0], os.O_RDWR | os.O_NOCTTY)
-        termios.tcflow(its_end, termios.TCOOFF)
-        os.close(its_end)
-
-    def check_end(self, sent):
-        assert os.waitstatus_to_exitcode(os.waitpid(self.child, 0)[1]) == -sent, self.plan
-        assert self.plan.read_text() == THEIRS, self.plan
-        assert sorted(os.listdir(self.plan.parent)) == ["p.json", "p.json.unsaved-1"], self.plan
-        kept = json.loads(Path(f"{self.plan}.unsaved-1").read_text())
-        assert kept["questions"][6]["name"] == "Bleeding", self.plan
+def suspend_output(run):
+    its_end = os.open(run.terminal_name, os.O_RDWR | os.O_NOCTTY)
+    termios.tcflow(its_end, termios.TCOOFF)
+    os.close(its_end)
 
 
 # Each takes some seconds to give up on its terminal, so they all wait together.
 runs = []
-for freeze in [Run.fill, Run.suspend_output]:
+for freeze in [fill, suspend_output]:
     for name, keys, signals in [
-        ("term", b"", [signal.SIGTERM]),
-        ("hup", b"", [signal.SIGHUP]),
-        ("term-and-cont", b"", [signal.SIGTERM, signal.SIGCONT]),
-        ("quit-first", b"q", [signal.SIGTERM]),
-        ("ctrl-z-first", b"\x1a", [signal.SIGTERM]),
+        ("term", "", [signal.SIGTERM]),
+        ("hup", "", [signal.SIGHUP]),
+        ("term-and-cont", "", [signal.SIGTERM, signal.SIGCONT]),
+        ("quit-first", "q", [signal.SIGTERM]),
+        ("ctrl-z-first", "\x1a", [signal.SIGTERM]),
     ]:
-        run = Run(f"{freeze.__name__}-{name}")
+        run = start_unsaved(f"{freeze.__name__}-{name}")
         freeze(run)
-        os.write(run.terminal, keys)
+        run.press(keys)
         time.sleep(0.1)
         for sent in signals:
-            os.kill(run.child, sent)
+            run.child.send_signal(sent)
         runs.append((run, signals[0]))
 
 for run, sent in runs:
-    run.check_end(sent)
+    assert run.exit_code() == -sent, run.plan
+    assert run.plan.read_text() == THEIRS, run.plan
+    assert sorted(os.listdir(run.plan.parent)) == ["p.json", "p.json.unsaved-1"], run.plan
+    assert run.kept_questions(1)[6] == "Bleeding", run.plan

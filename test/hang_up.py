@@ -3,19 +3,15 @@
 
 The plan is outside the working folder, which the limits in package.stet have to allow for.
 """
-import fcntl
 import json
 import os
-import pty
 import signal
-import struct
-import termios
 import time
 from pathlib import Path
 
-PROGRAM = os.environ["PROGRAM"]
+from on_terminal import SIGNALS, Run
+
 THEIRS = "another program's text"
-SIGNALS = [signal.SIGHUP, signal.SIGINT, signal.SIGQUIT, signal.SIGTERM]
 
 # It's large enough for a signal to come in the middle of a save.
 PLAN = json.dumps({
@@ -25,66 +21,48 @@ PLAN = json.dumps({
 })
 
 
-class Run:
-    """A run that has added a question and saved it, in a file that has since been replaced."""
+def start_replaced(name):
+    """Returns a run that has added a question and saved it, in a file that's since been replaced."""
+    plan = Path(f"../{name}.json").absolute()
+    os.symlink("elsewhere/missing", f"{plan}.unsaved-1")
+    run = Run(plan, PLAN, columns=80, rows=24)
+    run.wait_for("Conclusions")
+    run.press("aBleeding\r")
+    run.wait_until(lambda _: "Bleeding" in plan.read_text(), "its first save")
+    plan.write_text(THEIRS)
+    return run
 
-    def __init__(self, name):
-        self.plan = Path(f"../{name}.json").absolute()
-        self.plan.write_text(PLAN)
-        os.symlink("elsewhere/missing", f"{self.plan}.unsaved-1")
-        self.child, self.terminal = pty.fork()
-        if self.child == 0:
-            fcntl.ioctl(0, termios.TIOCSWINSZ, struct.pack("4H", 24, 80, 0, 0))
-            for each in SIGNALS:
-                signal.signal(each, signal.SIG_DFL)
-            os.execve(PROGRAM, [PROGRAM, self.plan], {"TERM": "xterm"})
 
-        self.seen = b""
-        os.set_blocking(self.terminal, False)
-        self.wait_until(lambda: b"Conclusions" in self.seen)
-        os.write(self.terminal, b"aBleeding\r")
-        self.wait_until(lambda: "Bleeding" in self.plan.read_text())
-        self.plan.write_text(THEIRS)
+def begin_last_save(run, key):
+    run.press(key)
+    time.sleep(0.01)
 
-    def wait_until(self, is_done):
-        deadline = time.monotonic() + 30
-        while not is_done():
-            assert time.monotonic() < deadline, "the program didn't get that far"
-            try:
-                self.seen += os.read(self.terminal, 1 << 16)
-            except BlockingIOError:
-                time.sleep(0.01)
 
-    def quit(self, key):
-        """Returns as the last save begins."""
-        os.write(self.terminal, key)
-        time.sleep(0.01)
-
-    def check_end(self):
-        """Checks that the work was kept, and returns the exit code."""
-        code = os.waitstatus_to_exitcode(os.waitpid(self.child, 0)[1])
-        assert self.plan.read_text() == THEIRS and not os.path.exists("missing")
-        kept = json.loads(Path(f"{self.plan}.unsaved-2").read_text())
-        assert len(kept["questions"]) == 2001 and kept["questions"][1]["name"] == "Bleeding"
-        return code
+def check_end(run):
+    """Checks that the work was kept, and returns the exit code."""
+    code = run.exit_code()
+    assert run.plan.read_text() == THEIRS and not os.path.exists("missing")
+    kept = run.kept_questions(2)
+    assert len(kept) == 2001 and kept[1] == "Bleeding"
+    return code
 
 
 os.mkdir("elsewhere")
 os.chdir("elsewhere")
 
-run = Run("closed")
-os.close(run.terminal)
-assert run.check_end() == -signal.SIGHUP
+run = start_replaced("closed")
+run.close_terminal()
+assert check_end(run) == -signal.SIGHUP
 
-for key in [b"q", b"\x03"]:
+for key in ["q", "\x03"]:
     for sent in SIGNALS:
-        run = Run(f"{key.hex()}-{sent.name}")
-        run.quit(key)
-        os.kill(run.child, sent)
-        run.check_end()
-        os.close(run.terminal)
+        run = start_replaced(f"{ord(key):02x}-{sent.name}")
+        begin_last_save(run, key)
+        run.child.send_signal(sent)
+        check_end(run)
+        run.close_terminal()
 
-run = Run("quit-and-closed")
-run.quit(b"q")
-os.close(run.terminal)
-run.check_end()
+run = start_replaced("quit-and-closed")
+begin_last_save(run, "q")
+run.close_terminal()
+check_end(run)

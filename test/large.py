@@ -1,23 +1,18 @@
 #!/usr/bin/env python3
 """Runs large plans through the built program, and checks it against Python's own fractions."""
-import fcntl
 import json
 import math
-import os
-import pty
 import random
 import re
-import select
-import struct
 import subprocess
 import sys
-import termios
 import time
 from collections import Counter, defaultdict
 from contextlib import contextmanager
 from fractions import Fraction
 
-PROGRAM = os.environ["PROGRAM"]
+from on_terminal import PROGRAM, Run
+
 COUNT = 2000
 SETS = 20
 sys.setrecursionlimit(2 * COUNT)
@@ -117,38 +112,25 @@ def check_file(plan):
         assert values_in(json.load(file)) == values_in(plan)
 
 
-def wait_for(terminal, pattern):
-    seen = b""
-    while not re.search(pattern.encode(), seen):
-        assert select.select([terminal], [], [], 30)[0], f"it didn't show {pattern}"
-        seen += os.read(terminal, 1 << 16)
-
-
 @contextmanager
 def on_screen(plan):
     """Opens the plan on a terminal, and quits afterward."""
-    with open("plan.json", "w") as file:
-        json.dump(plan, file)
-    terminal, its_end = pty.openpty()
-    fcntl.ioctl(its_end, termios.TIOCSWINSZ, struct.pack("4H", 40, 120, 0, 0))
-    child = subprocess.Popen(
-        [PROGRAM, "plan.json"], stdin=its_end, stdout=its_end, env={"TERM": "xterm"}
-    )
+    run = Run("plan.json", json.dumps(plan), columns=120, rows=40)
     try:
-        yield terminal
-        os.write(terminal, b"q")
-        wait_for(terminal, r"\x1b\[\?1049l")  # It has left the full screen.
-        assert child.wait(30) == 0
+        yield run
+        run.press("q")
+        run.wait_for(r"\x1b\[\?1049l")  # It has left the full screen.
+        assert run.exit_code() == 0
     finally:
-        child.kill()
+        run.child.kill()
 
 
 def check_screen(plan):
     """Checks the verdicts, and gives the first question another part."""
-    with on_screen(plan) as terminal:
-        wait_for(terminal, rf"Conclusions.* set 1 of {SETS} [^ ]* +(\x1b\[[0-9;]*m)* {pass_count(plan)} ")
-        os.write(terminal, b"+\x1b[Fkkp")
-        wait_for(terminal, "write to a file")
+    with on_screen(plan) as run:
+        run.wait_for(rf"Conclusions.* set 1 of {SETS} [^ ]* +(\x1b\[[0-9;]*m)* {pass_count(plan)} ")
+        run.press("+\x1b[Fkkp")
+        run.wait_for("write to a file")
     plan["questions"][0]["parts"] += 1
 
 
@@ -160,12 +142,12 @@ def check_typed_allowance(plan):
     family = [at for at in range(COUNT) if parents[at] == parent]
     chosen, last = family[-2:]
     figure = allowances[chosen] * Fraction(3, 7)
-    with on_screen(plan) as terminal:
-        wait_for(terminal, "Conclusions")
-        os.write(terminal, b"\x1b[F" + b"k" * (COUNT - 1 - chosen) + b"=1e-9999\r")
-        wait_for(terminal, "more.*parts")
-        os.write(terminal, f"\x15{figure}\rp".encode())
-        wait_for(terminal, "write to a file")
+    with on_screen(plan) as run:
+        run.wait_for("Conclusions")
+        run.press("\x1b[F" + "k" * (COUNT - 1 - chosen) + "=1e-9999\r")
+        run.wait_for("more.*parts")
+        run.press(f"\x15{figure}\rp")
+        run.wait_for("write to a file")
 
     allowances[last] += allowances[chosen] - figure
     allowances[chosen] = figure
@@ -184,18 +166,18 @@ def check_many_rounds():
         "questions": [{"name": "Endpoint", "depth": 0, "parts": 1}] * 500,
         "sets": [{"name": f"Set {n}", "p_values": p_values} for n in range(1, 6)],
     }
-    with on_screen(plan) as terminal:
-        wait_for(terminal, "(500 of 500.*){5}")
+    with on_screen(plan) as run:
+        run.wait_for("(500 of 500.*){5}")
         started = time.monotonic()
-        os.write(terminal, b"1/9999\r")
-        wait_for(terminal, "Set 1 loses Q1, Q2")
+        run.press("1/9999\r")
+        run.wait_for("Set 1 loses Q1, Q2")
         assert time.monotonic() - started < 1
 
         # Only what changes is drawn, so turn the page and come back to read the whole line.
-        os.write(terminal, b"p")
-        wait_for(terminal, "write to a file")
-        os.write(terminal, b"p")
-        wait_for(terminal, "Conclusions.* 0 of 500(.* 500 of 500){4}")
+        run.press("p")
+        run.wait_for("write to a file")
+        run.press("p")
+        run.wait_for("Conclusions.* 0 of 500(.* 500 of 500){4}")
 
 
 def check_busy_escape():
@@ -207,12 +189,12 @@ def check_busy_escape():
         "questions": [{"name": "Endpoint", "depth": 0, "parts": 1} for _ in range(COUNT)],
         "sets": [{"name": f"Set {n}", "p_values": list(p_values)} for n in range(10)],
     }
-    with on_screen(plan) as terminal:
-        wait_for(terminal, "Conclusions")
+    with on_screen(plan) as run:
+        run.wait_for("Conclusions")
         for key in "+=\x1b0.03\rp":
-            os.write(terminal, key.encode())
+            run.press(key)
             time.sleep(0.25)
-        wait_for(terminal, "write to a file")
+        run.wait_for("write to a file")
 
     plan["questions"][0]["parts"] = 2
     plan["sets"][0]["p_values"][0] = "0.03"
