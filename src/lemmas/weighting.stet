@@ -227,8 +227,6 @@ pub proof fn weights_give_the_figure(
       }
     }
   } by {
-    prove weights[one].value() == after[one].parts * divisor
-    prove weights[other].value() == after[other].parts * divisor
     ratios.divisor_cancels(
       after[one].parts,
       after[other].parts,
