@@ -3,7 +3,7 @@ import file_details
 import io
 import system { Stdout }
 import tasks
-import /src/keys { escape }
+import /src/keys { end, escape }
 import /src/main {
   printed_procedure, put_file, run, run_with, saved_sketch, screen_text, start_with_heart,
   was_logged,
@@ -19,6 +19,21 @@ test "w writes the procedure that --print prints" {
   expect run() == 0
   expect Fs.files["procedure.txt"].contains(`4. If Q1 passes, test Q2, "B", at 1/20 (0.05)`)
   expect printed_procedure("plan.json") == io.read_text("procedure.txt")
+}
+
+test "the example in README.md goes from opening a plan to its written procedure" {
+  start_with_heart()
+  Env.arguments = ["heart.json", "--out", "steps.txt"]
+  Stdin.after(1s, "{end}L")
+  Stdin.after(3s, "pwq")
+  expect run_with(() => {
+    expect screen_text().contains("› Q7 └ Stroke              1 of 3    1/60  0.01666…    ✓ 0.006")
+    expect screen_text().contains("Hopeful loses Q3. Near miss gains Q1, Q2, Q3.")
+  }) == 0
+
+  written = io.read_text("steps.txt")
+  expect written.contains(`9. If Q1 passes, test Q7, "Stroke", at 1/60 (just over 0.01666)`)
+  expect printed_procedure("heart.json") == written
 }
 
 test "a typed starting allowance reaches the file, the next run and the procedure" {
