@@ -3,7 +3,7 @@ stet 55 sha384:26ddffcae810c9e652173bd82c143449b901fbec22662ef3d37be99e9c436ea6b
 // All that this program may access. If its code needs more, stet check says what to add.
 limits src/main.stet
   // Unsaved work goes beside the plan, and no narrower line can name a file there. A claim in
-  // src/main.stet lists the three functions that write, and a test in src/main.tests compares the
-  // whole disk before and after a run.
+  // src/main.stet lists the three functions that write, and src/run_tests/footprint.tests compares
+  // the whole disk before and after a run.
   may edit anything
   may run nothing
