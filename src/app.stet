@@ -138,11 +138,13 @@ fn App.try_command(edit self, command: Command) fails Refusal {
     :rename_set => @prompt = Prompt { field: :set_name, text: @selected_set().name }
     :delete_set => @delete_set()
     :undo => {
-      earlier = @history.undo(@version()) else fail Refusal.nothing_to_undo
+      if not @history.can_undo() { fail Refusal.nothing_to_undo }
+      earlier = @history.undo(@version())
       @restore(earlier, :undone)
     }
     :redo => {
-      later = @history.redo(@version()) else fail Refusal.nothing_to_redo
+      if not @history.can_redo() { fail Refusal.nothing_to_redo }
+      later = @history.redo(@version())
       @restore(later, :redone)
     }
   }

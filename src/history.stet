@@ -14,16 +14,22 @@ pub fn History.record(edit self, take replaced: Version) {
   @future.clear()
 }
 
-// Returns the version before `current`, if there is one.
-pub fn History.undo(edit self, take current: Version) -> Version? {
-  earlier = try @past.pop()
+pub fn History.can_undo(self) -> Bool { not @past.is_empty() }
+
+pub fn History.can_redo(self) -> Bool { not @future.is_empty() }
+
+// Returns the version before `current`.
+pub fn History.undo(edit self, take current: Version) -> Version {
+  require @can_undo()
+
   @future.push(current)
-  earlier
+  @past.remove(@past.size - 1)
 }
 
-// Returns the version that was last undone, if there is one.
-pub fn History.redo(edit self, take current: Version) -> Version? {
-  later = try @future.pop()
+// Returns the version that was last undone.
+pub fn History.redo(edit self, take current: Version) -> Version {
+  require @can_redo()
+
   @past.push(current)
-  later
+  @future.remove(@future.size - 1)
 }
