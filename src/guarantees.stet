@@ -6,10 +6,10 @@
 part of analysis
 
 import ./allowances { has_its_stake, is_tree, parts_in_family, source_for }
-import ./lemmas/budget
 import ./fraction { Fraction, Ratio }
 import ./handing_on { amounts_at, is_finished, is_reached }
 import ./lemmas/branches
+import ./lemmas/budget
 import ./lemmas/passing
 import ./lemmas/ratios
 import ./outline { Outline }
